@@ -1,0 +1,149 @@
+// Turns a team's minutes into its bonus. Each figure is rounded before the next step uses it, so a
+// supervisor can redo the statement with a calculator.
+import json { Json }
+import ./scheme as schemes { HourlyRate, Multiplier, Percent, Pesos, Scheme }
+
+pub type StandardMinutes = Decimal(3)
+pub type EarnedMinutes = StandardMinutes where it >= 0, "can't be negative"
+
+// A team's week in numbers. Two workers for one hour make 120 minutes.
+pub data Tally is Json {
+  earned_minutes: EarnedMinutes,
+  attended_minutes: Size,
+  available_minutes: Size,  // those attended, less those excused
+  rework_minutes: Size,
+  defects: Size,
+}
+
+// The pace less the rework is the net efficiency, which is looked up on the curve.
+pub data Efficiency is Json { pace: Percent, rework: Percent, net: Percent }
+
+pub data Pay is Json {
+  efficiency: Efficiency?,  // none if no minutes were available
+  pesos_per_hour: HourlyRate,
+  before_quality: Pesos,
+  multiplier: Multiplier,
+  bonus: Pesos,
+}
+
+// A figure doesn't fit in the 18 digits that its type has.
+pub data TooLarge {}
+
+pub fn pay_for(scheme: Scheme, tally: Tally) -> Pay {
+  claim if succeeds { result.bonus >= 0 }
+  claim if succeeds and tally.attended_minutes == 0 { result.bonus == 0 }
+  claim if succeeds { follows_scheme(result, scheme, tally) }
+
+  efficiency = efficiency_of(tally)
+
+  // With every minute excused there's nothing to measure, and any lower rate could be a loss.
+  pesos_per_hour = if efficiency is some(measured) {
+    scheme.rate_at(measured.net)
+  } else {
+    scheme.top_rate()
+  }
+
+  // Excused minutes are paid too, or another team's stoppage would shrink the bonus.
+  before_quality = Pesos.units(scale(pesos_per_hour.units, tally.attended_minutes, 60))
+  multiplier = scheme.multiplier_for(tally.defects)
+  bonus = Pesos.units(scale(before_quality.units, multiplier.units, 1000))
+  Pay { efficiency, pesos_per_hour, before_quality, multiplier, bonus }
+}
+
+fn efficiency_of(tally: Tally) -> Efficiency? {
+  if tally.attended_minutes == 0 or tally.available_minutes == 0 { return none }
+
+  // Earned minutes count in thousandths, and a Percent in ten-thousandths of the whole.
+  pace = Percent.units(scale(tally.earned_minutes.units, 10, tally.available_minutes))
+
+  // Against the minutes available, the same rework would weigh more after an excused stoppage.
+  rework = Percent.units(scale(tally.rework_minutes, 10_000, tally.attended_minutes))
+  Efficiency { pace, rework, net: pace - rework }
+}
+
+// Returns amount * times / per, to the nearest whole number, with a half rounded up.
+fn scale(amount: Int, times: Int, per: Int) -> Int {
+  require amount >= 0, times >= 0, per >= 1
+  claim if succeeds {
+    result >= 0 and result == (2 * amount * times + per) / (2 * per)
+  }
+
+  amount.mul_div(times, per, :half_up) else fail TooLarge {}
+}
+
+spec fn rounded(numerator: Int, denominator: Int) -> Int {
+  if denominator <= 0 { 0 } else { (2 * numerator + denominator) / (2 * denominator) }
+}
+
+// The formulas in README.md, with no limit on a figure's size.
+pub spec fn follows_scheme(pay: Pay, scheme: Scheme, tally: Tally) -> Bool {
+  is_measured = tally.attended_minutes > 0 and tally.available_minutes > 0
+  rate_is_right = match pay.efficiency {
+    none => not is_measured and pay.pesos_per_hour == scheme.top_rate()
+    some(efficiency) => is_measured
+      and efficiency.pace.units == rounded(tally.earned_minutes.units * 10, tally.available_minutes)
+      and efficiency.rework.units == rounded(tally.rework_minutes * 10_000, tally.attended_minutes)
+      and efficiency.net.units == efficiency.pace.units - efficiency.rework.units
+      and pay.pesos_per_hour == scheme.rate_at(efficiency.net)
+  }
+
+  rate_is_right
+    and pay.before_quality.units == rounded(pay.pesos_per_hour.units * tally.attended_minutes, 60)
+    and pay.multiplier == scheme.multiplier_for(tally.defects)
+    and pay.bonus.units == rounded(pay.before_quality.units * pay.multiplier.units, 1000)
+}
+
+// Says that a team attended for as long in both weeks, and that in the first it earned at least as
+// much for each minute available, with no more rework and no more defects.
+pub spec fn is_no_worse(better: Tally, worse: Tally) -> Bool {
+  keeps_pace = better.available_minutes == 0
+    or (worse.available_minutes > 0
+      and better.earned_minutes.units * worse.available_minutes
+        >= worse.earned_minutes.units * better.available_minutes)
+
+  keeps_pace
+    and better.attended_minutes == worse.attended_minutes
+    and better.rework_minutes <= worse.rework_minutes
+    and better.defects <= worse.defects
+}
+
+// However many minutes are excused, and however many vehicles are lost with them, a team that keeps
+// its pace and its quality keeps its bonus.
+pub proof fn keeping_pace_keeps_the_bonus(
+  scheme: Scheme,
+  better: Tally,
+  higher: Pay,
+  worse: Tally,
+  lower: Pay,
+) {
+  require follows_scheme(higher, scheme, better), follows_scheme(lower, scheme, worse)
+  require is_no_worse(better, worse)
+  claim higher.bonus >= lower.bonus
+
+  if higher.efficiency is some(high) and lower.efficiency is some(low) {
+    rounding_keeps_order(
+      worse.earned_minutes.units * 10,
+      worse.available_minutes,
+      better.earned_minutes.units * 10,
+      better.available_minutes,
+    )
+    rounding_keeps_order(
+      better.rework_minutes * 10_000,
+      better.attended_minutes,
+      worse.rework_minutes * 10_000,
+      worse.attended_minutes,
+    )
+    schemes.more_efficiency_never_pays_less(scheme, low.net, high.net)
+  }
+
+  prove higher.pesos_per_hour >= lower.pesos_per_hour
+  prove higher.before_quality >= lower.before_quality >= 0
+  schemes.more_defects_never_pay_more(scheme, better.defects, worse.defects)
+  prove higher.before_quality.units * higher.multiplier.units
+    >= lower.before_quality.units * lower.multiplier.units
+}
+
+proof fn rounding_keeps_order(low: Int, low_per: Int, high: Int, high_per: Int) {
+  require low >= 0, high >= 0, low_per > 0, high_per > 0, low * high_per <= high * low_per
+  claim rounded(low, low_per) <= rounded(high, high_per)
+}
