@@ -1,0 +1,133 @@
+// Refuses records that would pay the wrong amount if they were taken at their word.
+import ./clock { ClockTime }
+import ./records { Plant, Stint, Week, minutes_in_week }
+
+// Where a mistake is, such as attendance[3]. Positions count from 0.
+pub type Entry = attendance(Size) | stoppage(Size) | defect(Size)
+
+Entry is Shown {
+  fn text(self) -> Text {
+    match self {
+      :attendance(at) => "attendance[{at}]"
+      :stoppage(at) => "stoppages[{at}]"
+      :defect(at) => "defects[{at}]"
+    }
+  }
+}
+
+pub type Problem =
+  | repeated_name(name: Text)
+  | repeated_station(station: Text)
+  | unknown_worker(entry: Entry, id: Text)
+  | unknown_team(entry: Entry, name: Text)
+  | unknown_cause(entry: Entry, name: Text)
+  | outside_week(entry: Entry)
+  | overlap(worker: Text, first: Entry, second: Entry)
+
+pub Problem is Shown {
+  fn text(self) -> Text {
+    match self {
+      :repeated_name(name) => "the plant has two teams or outside causes named \"{name}\""
+      :repeated_station(station) => "the plant has two stations named \"{station}\""
+      :unknown_worker(entry, id) => "{entry}: \"{id}\" isn't among the week's workers"
+      :unknown_team(entry, name) => "{entry}: \"{name}\" isn't a team"
+      :unknown_cause(entry, name) => "{entry}: \"{name}\" is neither a team nor an outside cause"
+      :outside_week(entry) => "{entry}: isn't within the seven days from the week's start"
+      :overlap(worker, first, second) =>
+        "{first} and {second} count the same minutes for worker \"{worker}\""
+    }
+  }
+}
+
+pub spec fn counts_no_minute_twice(attendance: [Stint]) -> Bool {
+  every later in 0..attendance.size {
+    every earlier in 0..later {
+      attendance[earlier].worker != attendance[later].worker
+        or attendance[earlier].to.minute <= attendance[later].from.minute
+        or attendance[later].to.minute <= attendance[earlier].from.minute
+    }
+  }
+}
+
+pub fn check_records(plant: Plant, week: Week) {
+  claim if succeeds { counts_no_minute_twice(week.attendance) }
+
+  check_plant(plant)
+  check_entries(plant, week)
+  check_overlaps(week.attendance)
+}
+
+fn check_plant(plant: Plant) {
+  var names = Set<Text>(), stations = Set<Text>()
+  for name in plant.teams.map(team => team.name) + plant.outside_causes {
+    if not names.add(name) { fail Problem.repeated_name(name) }
+  }
+
+  for team in plant.teams {
+    for station in team.stations {
+      if not stations.add(station.name) { fail Problem.repeated_station(station.name) }
+    }
+  }
+}
+
+fn check_entries(plant: Plant, week: Week) {
+  teams = Set.of(plant.teams.map(team => team.name))
+  causes = teams.union(Set.of(plant.outside_causes))
+  for at, stint in week.attendance {
+    entry = Entry.attendance(at)
+    if not week.workers.has(stint.worker) { fail Problem.unknown_worker(entry, stint.worker) }
+    if not teams.has(stint.team) { fail Problem.unknown_team(entry, stint.team) }
+    if not is_within(week, stint.from, stint.to) { fail Problem.outside_week(entry) }
+  }
+
+  for at, stoppage in week.stoppages {
+    entry = Entry.stoppage(at)
+    if not causes.has(stoppage.caused_by) { fail Problem.unknown_cause(entry, stoppage.caused_by) }
+    if not is_within(week, stoppage.from, stoppage.to) { fail Problem.outside_week(entry) }
+    if stoppage.stopped is some(stopped) {
+      for team in stopped {
+        if not teams.has(team) { fail Problem.unknown_team(entry, team) }
+      }
+    }
+  }
+
+  for at, defect in week.defects {
+    entry = Entry.defect(at)
+    if not causes.has(defect.caused_by) { fail Problem.unknown_cause(entry, defect.caused_by) }
+    if defect.repaired_by is some(team) and not teams.has(team) {
+      fail Problem.unknown_team(entry, team)
+    }
+  }
+}
+
+fn is_within(week: Week, from: ClockTime, to: ClockTime) -> Bool {
+  week.starts.minute <= from.minute and to.minute <= week.starts.minute + minutes_in_week
+}
+
+// Only a supervisor knows which of two overlapping stints is right, so neither is chosen.
+fn check_overlaps(attendance: [Stint]) {
+  claim succeeds == counts_no_minute_twice(attendance)
+
+  var positions_by_worker = Map<Text, List<Size>>()
+  for later, stint in attendance {
+    invariant counts_no_minute_twice(attendance[..later])
+    invariant every earlier in 0..later {
+      positions_by_worker.get(attendance[earlier].worker) is some(seen) and seen.has(earlier)
+    }
+
+    invariant every worker, seen in positions_by_worker {
+      every earlier in seen { earlier < later and attendance[earlier].worker == worker }
+    }
+
+    edit positions = positions_by_worker.get_or_insert(stint.worker, [])
+    if positions.first_where(at => overlaps(attendance[at], stint)) is some(earlier) {
+      fail Problem.overlap(stint.worker, :attendance(earlier), :attendance(later))
+    }
+
+    positions.push(later)
+  }
+}
+
+fn overlaps(a: Stint, b: Stint) -> Bool {
+  a.from.minute < b.to.minute and b.from.minute < a.to.minute
+}

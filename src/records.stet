@@ -1,0 +1,57 @@
+// What the plant and its supervisors supply.
+import json { Json }
+import ./clock { ClockTime }
+import ./pay { EarnedMinutes }
+import ./scheme { Scheme }
+
+pub const minutes_in_week = 7 * 24 * 60
+
+pub type Count = Int where it >= 0, "can't be negative"
+
+// What stays the same from week to week.
+pub data Plant is Json {
+  scheme: Scheme,
+  teams: List<Team>,
+  // What a stoppage or a defect can be assigned to, apart from a team. They're listed so that a
+  // misspelled team isn't taken for one, and let off.
+  outside_causes: List<Text> = [],
+}
+
+pub data Team is Json { name: Text, stations: List<Station> }
+
+// The standard minutes are the work that one vehicle of each model needs at this station.
+pub data Station is Json { name: Text, standard_minutes: Map<Text, EarnedMinutes> }
+
+// The records for the seven days from `starts`.
+pub data Week is Json {
+  starts: ClockTime,
+  vehicles: Map<Text, Count>,  // those completed, by model
+  workers: Map<Text, Text>,    // each worker's name, by id
+  attendance: List<Stint>,
+  stoppages: List<Stoppage> = [],
+  defects: List<Defect> = [],
+}
+
+// A worker's unbroken time in one team. The minute `to` isn't part of it.
+pub data Stint is Json { worker: Text, team: Text, from: ClockTime, to: ClockTime }
+  where from.minute < to.minute, "must end after it begins"
+
+pub fn Stint.minutes(self) -> Size { @to.minute - @from.minute }
+
+pub type StoppedTeams = List<Text>
+  where it.size > 0, "must name a team, or be left out for the whole line"
+
+pub data Stoppage is Json {
+  from: ClockTime,
+  to: ClockTime,
+  caused_by: Text,                // a team or an outside cause
+  stopped: StoppedTeams? = none,  // none for the whole line
+  note: Text = "",
+} where from.minute < to.minute, "must end after it begins"
+
+pub data Defect is Json {
+  caused_by: Text,  // a team or an outside cause
+  rework_minutes: Count,
+  repaired_by: Text? = none,  // the team that left its own work to repair it, if any did
+  note: Text = "",
+}
