@@ -23,6 +23,7 @@ pub type Problem =
   | unknown_cause(entry: Entry, name: Text)
   | outside_week(entry: Entry)
   | overlap(worker: Text, first: Entry, second: Entry)
+  | no_standard(station: Text, model: Text)
 
 pub Problem is Shown {
   fn text(self) -> Text {
@@ -35,6 +36,8 @@ pub Problem is Shown {
       :outside_week(entry) => "{entry}: isn't within the seven days from the week's start"
       :overlap(worker, first, second) =>
         "{first} and {second} count the same minutes for worker \"{worker}\""
+      :no_standard(station, model) =>
+        "station \"{station}\" has no standard minutes for model \"{model}\""
     }
   }
 }
