@@ -24,6 +24,7 @@ pub type Problem =
   | outside_week(entry: Entry)
   | overlap(worker: Text, first: Entry, second: Entry)
   | no_standard(station: Text, model: Text)
+  | too_many_repairs(team: Text, repairing: Int, running: Int)
 
 pub Problem is Shown {
   fn text(self) -> Text {
@@ -38,6 +39,9 @@ pub Problem is Shown {
         "{first} and {second} count the same minutes for worker \"{worker}\""
       :no_standard(station, model) =>
         "station \"{station}\" has no standard minutes for model \"{model}\""
+      :too_many_repairs(team, repairing, running) =>
+        "team \"{team}\" has {repairing} minutes of repairs for others, but attended only "
+          + "{running} outside excused stoppages"
     }
   }
 }

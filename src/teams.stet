@@ -1,0 +1,104 @@
+// Works out one team's bonus, and keeps the records that explain it.
+import json { Json }
+import ./checks { Problem }
+import ./earnings { ModelWork, total_earned, work_by_model }
+import ./pay { Pay, Tally, TooLarge, follows_scheme, keeping_pace_keeps_the_bonus, pay_for }
+import ./records { Defect, Stoppage, Team, Week }
+import ./scheme { Scheme }
+import ./stoppages { ExcusedStoppage, excuse_stoppages, stopped_minutes }
+
+part proofs/fairness
+
+pub data Assessment is Json {
+  team: Text,
+  work: List<ModelWork>,
+  excused_stoppages: List<ExcusedStoppage>,
+  excused_repairs: List<Defect>,  // defects from elsewhere that this team repaired
+  own_stoppages: List<Stoppage>,
+  own_defects: List<Defect>,
+  tally: Tally,
+  pay: Pay,
+}
+
+// The week has to have passed `check_records`.
+pub fn assess(scheme: Scheme, week: Week, team: Team) -> Assessment {
+  claim if succeeds {
+    result.team == team.name
+      and is_tally_of(result.tally, week, team.name)
+      and follows_scheme(result.pay, scheme, result.tally)
+      and result.pay.bonus >= 0
+  }
+
+  claim if succeeds {
+    work_by_model(team, week.vehicles) returns work
+      and result.tally.earned_minutes.units == work.sum(line => line.minutes.units)
+  }
+
+  name = team.name
+  work = work_by_model(team, week.vehicles)
+  excused_stoppages = excuse_stoppages(week, name)
+  excused_repairs =
+    week.defects.filter(defect => defect.repaired_by == name and defect.caused_by != name)
+  own_stoppages = week.stoppages.filter(stoppage => stoppage.caused_by == name)
+  own_defects = week.defects.filter(defect => defect.caused_by == name)
+
+  attended = week.attendance.filter(stint => stint.team == name).sum(stint => stint.minutes())
+  running = attended - excused_stoppages.sum(excused => excused.minutes)
+  repairing = total_rework(excused_repairs)
+  if repairing > running { fail Problem.too_many_repairs(name, repairing, running) }
+
+  tally = Tally {
+    earned_minutes: total_earned(work),
+    attended_minutes: attended,
+    available_minutes: running - repairing,
+    rework_minutes: total_rework(own_defects),
+    defects: own_defects.size,
+  }
+
+  pay = pay_for(scheme, tally)
+  Assessment {
+    team: name,
+    work,
+    excused_stoppages,
+    excused_repairs,
+    own_stoppages,
+    own_defects,
+    tally,
+    pay,
+  }
+}
+
+fn total_rework(defects: [Defect]) -> Size {
+  claim if succeeds { result == defects.sum(defect => defect.rework_minutes) }
+
+  var total: Size = 0
+  for defect in defects {
+    sum = total.checked_add(defect.rework_minutes) else fail TooLarge {}
+    total = Size.of(sum) else fail TooLarge {}
+  }
+
+  total
+}
+
+pub spec fn is_tally_of(tally: Tally, week: Week, team: Str) -> Bool {
+  attended = week.attendance.sum(stint => if stint.team == team {
+    stint.to.minute - stint.from.minute
+  } else {
+    0
+  })
+
+  repairing = week.defects.sum(
+    defect => if defect.caused_by != team and defect.repaired_by == team {
+      defect.rework_minutes
+    } else {
+      0
+    }
+  )
+  rework =
+    week.defects.sum(defect => if defect.caused_by == team { defect.rework_minutes } else { 0 })
+
+  tally.attended_minutes == attended
+    and tally.available_minutes == attended - stopped_minutes(week, team) - repairing
+    and tally.rework_minutes == rework
+    and tally.defects == week.defects.count(defect => defect.caused_by == team)
+}
