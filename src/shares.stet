@@ -1,0 +1,73 @@
+// Divides a team's bonus among its workers.
+import json { Json }
+import ./records { Stint }
+import ./scheme { Pesos }
+
+pub data Share is Json { worker: Text, minutes: Size, amount: Pesos }
+
+pub spec fn minutes_worked(attendance: [Stint], team: Str, worker: Str) -> Int {
+  attendance.sum(stint => if stint.team == team and stint.worker == worker {
+    stint.to.minute - stint.from.minute
+  } else {
+    0
+  })
+}
+
+pub spec fn minutes_attended(attendance: [Stint], team: Str) -> Int {
+  attendance.sum(stint => if stint.team == team { stint.to.minute - stint.from.minute } else { 0 })
+}
+
+// Says that the shares add up to the bonus, and that each worker in the team has just one, which is
+// less than a centavo from their exact part by minutes.
+pub spec fn is_fair_split(shares: [Share], bonus: Pesos, attendance: [Stint], team: Str) -> Bool {
+  attended = minutes_attended(attendance, team)
+  is_exact = shares.sum(share => share.amount.units) == bonus.units
+  is_by_minutes = every share in shares {
+    share.amount >= 0
+      and share.minutes == minutes_worked(attendance, team, share.worker)
+      and -attended < share.amount.units * attended - bonus.units * share.minutes < attended
+  }
+
+  has_everyone = every stint in attendance {
+    stint.team != team or any share in shares { share.worker == stint.worker }
+  }
+
+  has_nobody_twice = every later in 0..shares.size {
+    every earlier in 0..later { shares[earlier].worker != shares[later].worker }
+  }
+
+  is_exact and is_by_minutes and has_everyone and has_nobody_twice
+}
+
+// Returns the shares in order of worker id. That order also breaks a tie for a leftover centavo, so
+// the order of the attendance records changes nothing.
+pub fn share_out(bonus: Pesos, attendance: [Stint], team: Str) -> List<Share> {
+  proved require bonus >= 0, bonus == 0 or minutes_attended(attendance, team) > 0
+  claim is_fair_split(result, bonus, attendance, team)
+
+  workers = minutes_by_worker(attendance, team).entry_list().sorted_by(entry => entry.key[..])
+  if workers.is_empty() { return [] }
+  amounts = bonus.split_by_weights(workers.map(entry => Int(entry.value)))
+    else panic("each stint lasts at least a minute")
+  List.filled_by(workers.size, at => Share {
+    worker: workers[at].key,
+    minutes: workers[at].value,
+    amount: amounts[at],
+  })
+}
+
+fn minutes_by_worker(attendance: [Stint], team: Str) -> Map<Text, Size> {
+  claim result.values().sum() == minutes_attended(attendance, team)
+  claim every worker: Text {
+    (result.get(worker) else 0) == minutes_worked(attendance, team, worker)
+  }
+
+  claim every stint in attendance { stint.team != team or result.has(stint.worker) }
+
+  var minutes = Map<Text, Size>()
+  for stint in attendance {
+    if stint.team == team { minutes.get_or_insert(stint.worker, 0) += stint.minutes() }
+  }
+
+  minutes
+}
