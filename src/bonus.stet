@@ -1,0 +1,81 @@
+// The library's entry point: `calculate` turns a week's records into its bonus statement.
+import json { Json }
+import ./checks { check_records, counts_no_minute_twice }
+import ./clock { ClockTime }
+import ./pay { TooLarge }
+import ./records { Plant, Team, Week }
+import ./scheme { Pesos, Scheme }
+import ./shares { Share, is_fair_split, share_out }
+import ./teams { Assessment, assess }
+
+pub data Statement is Json {
+  starts: ClockTime,
+  teams: List<TeamBonus>,    // in the plant's order
+  workers: List<WorkerPay>,  // in order of id, including any who didn't attend
+  total: Pesos,
+}
+
+pub data TeamBonus is Json { assessment: Assessment, shares: List<Share> }
+
+pub data WorkerPay is Json { id: Text, name: Text, parts: List<TeamPart> = [], total: Pesos = 0 }
+
+// What a worker gets from one team.
+pub data TeamPart is Json { team: Text, minutes: Size, amount: Pesos }
+
+// Fails with a `checks.Problem` if the records can't be right, or with `pay.TooLarge`.
+pub fn calculate(plant: Plant, week: Week) -> Statement {
+  claim if succeeds { counts_no_minute_twice(week.attendance) }
+  claim if succeeds { result.teams.size == plant.teams.size }
+
+  // The laws in proofs/fairness.stet are about `assess`, and this carries them to the statement.
+  claim if succeeds {
+    every at, team in plant.teams {
+      result.teams[at].assessment == assess(plant.scheme, week, team)
+    }
+  }
+
+  claim if succeeds {
+    every team in result.teams {
+      team.assessment.pay.bonus >= 0
+        and is_fair_split(
+          team.shares, team.assessment.pay.bonus, week.attendance, team.assessment.team,
+        )
+    }
+  }
+
+  check_records(plant, week)
+  teams = plant.teams.map(team => team_bonus(plant.scheme, week, team))
+  var total: Pesos = 0
+  for team in teams {
+    total = total.checked_add(team.assessment.pay.bonus) else fail TooLarge {}
+  }
+
+  workers = pay_by_worker(week.workers, teams)
+  Statement { starts: week.starts, teams, workers, total }
+}
+
+fn team_bonus(scheme: Scheme, week: Week, team: Team) -> TeamBonus {
+  assessment = assess(scheme, week, team)
+  shares = share_out(assessment.pay.bonus, week.attendance, team.name)
+  TeamBonus { assessment, shares }
+}
+
+// No worker's total can overflow, since the total of all teams didn't.
+fn pay_by_worker(names: Map<Text, Text>, teams: [TeamBonus]) -> List<WorkerPay> {
+  var workers = Map<Text, WorkerPay>()
+  for id, name in names { workers[id] = WorkerPay { id, name } }
+  for team in teams {
+    for share in team.shares {
+      edit worker = workers.get(share.worker) else panic("an unknown worker was refused earlier")
+      worker.parts.push(TeamPart {
+        team: team.assessment.team,
+        minutes: share.minutes,
+        amount: share.amount,
+      })
+
+      worker.total += share.amount
+    }
+  }
+
+  workers.values().sorted_by(worker => worker.id[..])
+}
