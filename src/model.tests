@@ -1,0 +1,147 @@
+// Compares `calculate` with a slow model of README.md's formulas, on a line that runs for 12
+// minutes.
+import ./bonus { calculate }
+import ./checks { Problem }
+import ./records { Defect, Stoppage, Week }
+import ./samples { line_stoppage, sample_plant, stint }
+import ./samples
+
+type Minute = Int where 0 <= it < 12
+type Few = Int where 0 <= it <= 3
+
+table Party | text: Str {
+  trim      | "Trim"
+  chassis   | "Chassis"
+  supplier  | "Supplier"
+}
+
+type Crew = trim | chassis
+
+fn Crew.party(self) -> Party {
+  if self is :trim { :trim } else { :chassis }
+}
+
+data Stop { cause: Party, only: Crew?, first: Minute, length: Few }
+data Fault { cause: Party, repairer: Crew?, minutes: Few }
+
+data Scene {
+  places: [[Crew?; 12]; 3],  // where each of three workers is in each minute
+  sedans: Few,
+  suvs: Bool,
+  stops: [Stop?; 3],
+  faults: [Fault?; 4],
+}
+
+fn Scene.week(self) -> Week {
+  var week = Week { ..samples.sample_week(), attendance: [] }
+  week.vehicles = Map.of_pairs([("Sedan", @sedans), ("SUV", if @suvs { 1 } else { 0 })])
+  for worker, places in @places {
+    var from = 0
+    for to in 1..=12 {
+      if to < 12 and places[to] == places[from] { continue }
+      if places[from] is some(crew) {
+        week.attendance.push(stint("{worker + 1}", crew.party().text, from, to))
+      }
+
+      from = to
+    }
+  }
+
+  for stop in @stops.filter_map(each => each) {
+    var stoppage = line_stoppage(stop.cause.text, stop.first, stop.first + stop.length + 1)
+    if stop.only is some(crew) { stoppage.stopped = [crew.party().text] }
+    week.stoppages.push(stoppage)
+  }
+
+  for fault in @faults.filter_map(each => each) {
+    var defect = Defect { caused_by: fault.cause.text, rework_minutes: fault.minutes }
+    if fault.repairer is some(crew) { defect.repaired_by = crew.party().text }
+    week.defects.push(defect)
+  }
+
+  week
+}
+
+fn nearest(numerator: Int, denominator: Int) -> Int {
+  numerator / denominator + if 2 * (numerator % denominator) >= denominator { 1 } else { 0 }
+}
+
+// The sample curve, from hundredths of a percent to centavos an hour.
+fn model_rate(efficiency: Int) -> Int {
+  if efficiency < 8500 { return 0 }
+  if efficiency < 10_000 { return 500 + (efficiency - 8500) }
+  min(3000, 2000 + nearest((efficiency - 10_000) * 2, 3))
+}
+
+// Returns each worker's centavos from this team, or none if its repairs are impossible.
+fn Scene.model_shares(self, crew: Crew) -> List<Int>? {
+  stops = @stops.filter_map(each => each)
+  faults = @faults.filter_map(each => each)
+  minutes = @places.map(places => places.count(place => place == crew))
+  attended = minutes.sum()
+  var available = 0
+  for minute in 0..12 {
+    is_excused = stops.any(
+      stop => stop.cause != crew.party()
+        and (stop.only else crew) == crew
+        and stop.first <= minute <= stop.first + stop.length
+    )
+    if not is_excused { available += @places.count(places => places[minute] == crew) }
+  }
+
+  var rework = 0, defects = 0
+  for fault in faults {
+    if fault.cause == crew.party() {
+      rework += fault.minutes
+      defects += 1
+    } else if fault.repairer == crew {
+      available -= fault.minutes
+    }
+  }
+
+  if available < 0 { return none }
+  if attended == 0 { return [0, 0, 0] }
+  suvs = if @suvs { 1 } else { 0 }
+  earned_tenths = if crew is :trim { 80 * @sedans + 120 * suvs } else { 30 * @sedans + 75 * suvs }
+  rate = if available == 0 {
+    3000
+  } else {
+    model_rate(nearest(earned_tenths * 1000, available) - nearest(rework * 10_000, attended))
+  }
+
+  multiplier_tenths = if defects == 0 { 11 } else if defects < 3 { 10 } else { 5 }
+  bonus = nearest(nearest(rate * attended, 60) * multiplier_tenths, 10)
+
+  // Each centavo goes to whoever is furthest below their exact part.
+  var shares: List<Int> = [0, 0, 0]
+  for _ in 0..bonus {
+    var neediest = 0
+    for at in 1..3 {
+      if bonus * (minutes[at] - minutes[neediest]) > attended * (shares[at] - shares[neediest]) {
+        neediest = at
+      }
+    }
+
+    shares[neediest] += 1
+  }
+
+  shares
+}
+
+test "every worker's pay matches the model" (scene: Scene) {
+  (some(trim), some(chassis)) = (scene.model_shares(:trim), scene.model_shares(:chassis)) else {
+    expect calculate(sample_plant(), scene.week()) fails Problem.too_many_repairs(_, _, _)
+    return
+  }
+
+  statement = calculate(sample_plant(), scene.week())
+  expect statement.teams.map(team => team.assessment.pay.bonus.units) == [trim.sum(), chassis.sum()]
+  expect statement.total.units == trim.sum() + chassis.sum()
+  expect statement.workers.size == 3
+  for at, worker in statement.workers {
+    expect worker.total.units == trim[at] + chassis[at]
+    expect worker.parts.sum(part => part.amount) == worker.total
+    expect worker.parts.sum(part => part.minutes)
+      == scene.places[at].count(place => place is not none)
+  }
+}
