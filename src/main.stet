@@ -1,4 +1,4 @@
-// team-bonus PLANT WEEK
+// team-bonus PLANT WEEK [--json]
 //
 // Reads the plant's and the week's records, and prints the week's bonus statement.
 import cli
@@ -9,14 +9,16 @@ import ./bonus
 import ./checks { Problem }
 import ./pay { TooLarge }
 import ./records { Plant, Week }
+import ./report
 
 // Works out a week's team bonuses, and each worker's share.
 data Options {
   plant: cli.File,  // the bonus scheme, teams and standard minutes, in JSON
   week: cli.File,   // the week's vehicles, attendance, stoppages and defects, in JSON
+  is_json: Bool,    // print the statement as JSON, for another program
 }
 
-Options is cli.Cli { plant as "PLANT", week as "WEEK" }
+Options is cli.Cli { plant as "PLANT", week as "WEEK", is_json as "--json" }
 
 // Each case holds the message for the user.
 type Failure = refused(Text) | read_failed(Text) | write_failed(Text)
@@ -37,7 +39,12 @@ fn run(options: Options) {
     })
   }
 
-  output = json.pretty(json.encode(statement)) + "\n"
+  output = if options.is_json {
+    json.pretty(json.encode(statement)) + "\n"
+  } else {
+    report.explain(statement)
+  }
+
   io.with_stdout(add => add(output)) catch e {
     fail Failure.write_failed("the output is incomplete: {e.text()}")
   }

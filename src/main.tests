@@ -3,6 +3,7 @@ import server/scenarios { CommandResult, run_command, start_command, write_file 
 
 const plant_json: Str = embed "../examples/plant.json"
 const week_json: Str = embed "../examples/week.json"
+const statement_text: Str = embed "../examples/statement.txt"
 
 fn with_tool(scene: fn()) {
   scenarios.run(main, autostart: false, files: [("plant", plant_json), ("week", week_json)], scene)
@@ -18,9 +19,15 @@ fn refusal(message: Str) -> CommandResult {
   CommandResult { exit_code: 1, stderr: "team-bonus: {message}\n" }
 }
 
+test "the example's statement explains each step" with scenarios {
+  with_tool(() => {
+    expect run_command("plant week") == CommandResult { stdout: statement_text }
+  })
+}
+
 test "the example's statement can be read by another program" with scenarios {
   with_tool(() => {
-    statement = json.decode_strict<bonus.Statement>(run_command("plant week").stdout)
+    statement = json.decode_strict<bonus.Statement>(run_command("plant week --json").stdout)
     expect statement.workers.map(worker => "{worker.id} {worker.total}")
       == ["1041 338.80", "1187 318.32", "1230 174.96"]
   })

@@ -20,7 +20,7 @@ expect_text() {
 
 examples=$(dirname "$0")/../examples
 expect_exit 0 "$PROGRAM" "$examples/plant.json" "$examples/week.json"
-expect_text out 832.08
+diff "$examples/statement.txt" out
 
 sed 's/"Power"/"Powr"/' "$examples/week.json" > misspelled.json
 expect_exit 1 "$PROGRAM" "$examples/plant.json" misspelled.json

@@ -1,0 +1,119 @@
+// Writes a statement as plain text, with each step that a supervisor has to explain.
+import printf { replace_control_chars }
+import unicode
+import ./bonus { Statement, TeamBonus, WorkerPay }
+import ./pay { StandardMinutes }
+import ./records { Defect, Stoppage }
+import ./scheme { Pesos }
+import ./teams { Assessment }
+
+// A label, its figure, and where the figure comes from.
+type Row = List<Text>
+
+pub fn explain(statement: Statement) -> Text {
+  names = Map.of(statement.workers, worker => (worker.id, worker.name))
+  var text = "Production bonus for the week from {statement.starts}\n"
+  text += "Amounts are in pesos. Minutes are added up over a team's workers.\n"
+  for team in statement.teams {
+    rows = minute_rows(team.assessment) + bonus_rows(team.assessment) + share_rows(team, names)
+    text += section("Team {team.assessment.team}", rows)
+  }
+
+  text + section("Workers", statement.workers.map(worker_row) + [["Total", pesos(statement.total)]])
+}
+
+fn section(title: Str, rows: [Row]) -> Text {
+  "\n{replace_control_chars(title)}\n" + unicode.format_table(rows, [:left, :right])
+}
+
+fn minute_rows(team: Assessment) -> List<Row> {
+  var rows: List<Row> = [["Minutes earned", minutes(team.tally.earned_minutes)]]
+  for work in team.work {
+    basis = "{work.vehicles.with_commas()} built x {minutes(work.minutes_each)} standard minutes"
+    rows.push(["  {work.model}", minutes(work.minutes), basis])
+  }
+
+  rows.push(["Minutes available", team.tally.available_minutes.with_commas()])
+  rows.push(["  Attended", team.tally.attended_minutes.with_commas()])
+  for excused in team.excused_stoppages {
+    rows.push([
+      "  Excused stoppage",
+      (-excused.minutes).with_commas(),
+      stoppage_text(excused.stoppage),
+    ])
+  }
+
+  for defect in team.excused_repairs {
+    rows.push(["  Excused repair", (-defect.rework_minutes).with_commas(), defect_text(defect)])
+  }
+
+  for stoppage in team.own_stoppages { rows.push(["  Not excused", "", stoppage_text(stoppage)]) }
+
+  rows.push(["Minutes of rework", team.tally.rework_minutes.with_commas()])
+  for defect in team.own_defects {
+    rows.push(["  Defect", defect.rework_minutes.with_commas(), defect_text(defect)])
+  }
+
+  rows
+}
+
+fn bonus_rows(team: Assessment) -> List<Row> {
+  if team.tally.attended_minutes == 0 {
+    return [["Team bonus", pesos(team.pay.bonus), "nobody attended"]]
+  }
+
+  rate = pesos(team.pay.pesos_per_hour)
+  rate_rows: List<Row> = match team.pay.efficiency {
+    none => [["Pesos per hour", rate, "the top of the curve, as every minute was excused"]]
+    some(efficiency) => [
+      ["Efficiency", "{efficiency.net}%"],
+      ["  Pace", "{efficiency.pace}%", "earned / available"],
+      ["  Less rework", "{efficiency.rework}%", "rework / attended"],
+      ["Pesos per hour", rate, "the curve at {efficiency.net}%"],
+    ]
+  }
+
+  before_quality = pesos(team.pay.before_quality)
+  attended = team.tally.attended_minutes.with_commas()
+  multiplier = team.pay.multiplier.text().without_trailing_zeros()
+  rate_rows + [
+    ["Before quality", before_quality, "{rate} x {attended} minutes attended / 60"],
+    ["Quality multiplier", multiplier, team.tally.defects.with_noun("defect", "defects")],
+    ["Team bonus", pesos(team.pay.bonus), "{before_quality} x {multiplier}"],
+  ]
+}
+
+fn share_rows(team: TeamBonus, names: Map<Text, Text>) -> List<Row> {
+  attended = team.assessment.tally.attended_minutes.with_commas()
+  team.shares.map(share => {
+    name = names.get(share.worker) else panic("a statement lists each worker who has a share")
+    [
+      "  {share.worker} {name}",
+      pesos(share.amount),
+      "{share.minutes.with_commas()} of {attended} minutes",
+    ]
+  })
+}
+
+fn worker_row(worker: WorkerPay) -> Row {
+  parts = worker.parts.map(part => "{pesos(part.amount)} from {part.team}")
+  sources = if parts.is_empty() { "didn't attend" } else { parts.join(" + ") }
+  ["{worker.id} {worker.name}", pesos(worker.total), sources]
+}
+
+fn stoppage_text(stoppage: Stoppage) -> Text {
+  length = (stoppage.to.minute - stoppage.from.minute).with_commas()
+  with_note("{stoppage.from} for {length} min, caused by {stoppage.caused_by}", stoppage.note)
+}
+
+fn defect_text(defect: Defect) -> Text {
+  repairer = if defect.repaired_by is some(team) { ", repaired by {team}" } else { "" }
+  with_note("caused by {defect.caused_by}{repairer}", defect.note)
+}
+
+fn with_note(text: Str, note: Str) -> Text {
+  if note.is_blank() { text } else { "{text}: {note}" }
+}
+
+fn pesos(amount: Pesos) -> Text { amount.text().with_commas() }
+fn minutes(amount: StandardMinutes) -> Text { amount.text().without_trailing_zeros().with_commas() }

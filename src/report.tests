@@ -1,0 +1,25 @@
+import ./bonus { calculate }
+import ./records { Week }
+import ./samples { line_stoppage, sample_plant, sample_week, stint }
+
+// Returns the report's lines, without the spaces that line up its columns.
+fn lines_for(week: Week) -> List<Text> {
+  explain(calculate(sample_plant(), week)).lines().map(line => line.words().list().join(" "))
+}
+
+test "a team or a worker with no attendance is told why there's no bonus" {
+  lines = lines_for(Week { ..sample_week(), attendance: [stint("1", "Trim", 0, 480)] })
+  expect lines.has("Team bonus 0.00 nobody attended")
+  expect lines.has("3 Carmen 0.00 didn't attend")
+}
+
+test "a week that's wholly excused says where its rate comes from" {
+  lines = lines_for(Week { ..sample_week(), stoppages: [line_stoppage("Supplier", 0, 480)] })
+  expect lines.has("Pesos per hour 30.00 the top of the curve, as every minute was excused")
+}
+
+test "a name can't add a line to the report" {
+  var week = sample_week()
+  week.workers["1"] = "Ana\nTotal 9,999.00"
+  expect lines_for(week).size == lines_for(sample_week()).size
+}
