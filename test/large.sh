@@ -1,0 +1,45 @@
+#!/bin/sh
+# Runs a week that's larger than a real plant's: 500 teams, 10,000 workers who each move between two
+# teams every day, and 2,000 stoppages and 5,000 defects from outside.
+set -eu
+
+awk 'BEGIN {
+  print "{\"scheme\": {\"quality\": [{\"from_defects\": 0, \"multiplier\": 1}], \"curve\": ["
+  print "{\"efficiency\": 50, \"pesos_per_hour\": 0}, {\"efficiency\": 150, \"pesos_per_hour\": 40}]},"
+  print "\"outside_causes\": [\"Supplier\"], \"teams\": ["
+  for (t = 0; t < 500; t++) {
+    printf "%s{\"name\": \"Team %d\", \"stations\": [", t ? "," : "", t
+    printf "{\"name\": \"Station %d\", \"standard_minutes\": {\"Sedan\": 20}}]}\n", t
+  }
+  print "]}"
+}' > plant.json
+
+awk 'function span(day, from, to) {
+  return sprintf("\"from\": \"2027-01-%02d %02d:%02d\", \"to\": \"2027-01-%02d %02d:%02d\"",
+    4 + day, from / 60, from % 60, 4 + day, to / 60, to % 60)
+}
+BEGIN {
+  print "{\"starts\": \"2027-01-04 00:00\", \"vehicles\": {\"Sedan\": 2200}, \"workers\": {"
+  for (w = 0; w < 10000; w++) printf "%s\"%d\": \"Worker %d\"\n", w ? "," : "", w, w
+  print "}, \"attendance\": ["
+  for (n = 0; n < 100000; n++) {
+    w = n % 10000; half = int(n / 10000) % 2; from = 360 + 240 * half
+    printf "%s{\"worker\": \"%d\", \"team\": \"Team %d\", %s}\n", n ? "," : "",
+      w, (w + half) % 500, span(int(n / 20000), from, from + 240)
+  }
+  print "], \"stoppages\": ["
+  for (n = 0; n < 2000; n++) {
+    from = 400 + int(n / 5) % 40
+    printf "%s{\"caused_by\": \"Supplier\", %s}\n", n ? "," : "", span(n % 5, from, from + 1)
+  }
+  print "], \"defects\": ["
+  for (n = 0; n < 5000; n++) printf "%s{\"caused_by\": \"Supplier\", \"rework_minutes\": 9}\n", n ? "," : ""
+  print "]}"
+}' > week.json
+
+# The line ran for 2,200 of its 2,400 minutes, so each team is at 100%, which pays 20 pesos an hour.
+"$PROGRAM" plant.json week.json > statement.txt
+test "$(grep -c ' 800.00  400.00 from Team [0-9]* + 400.00 from Team' statement.txt)" = 10000
+tail -n 1 statement.txt | grep -q '^Total  *8,000,000.00$'
+
+"$PROGRAM" plant.json week.json --json | tail -n 2 | grep -qF '"total": 8000000.00'
