@@ -28,3 +28,28 @@ SPEC.md gives no formulas, so these are decisions that the plant should confirm.
 4. I share in each team that I worked in, by my minutes there.
 5. The shares add up to the team's bonus, to the centavo.
 6. No bonus and no share is negative.
+
+## Other rules that a user would notice
+- Pace and rework are each rounded to 0.01%, and the hourly rate, the amount before quality and the
+  bonus to the centavo. A half rounds up, and each step uses the rounded figure before it.
+- Shares are rounded down, and leftover centavos go to those who lost the most by that. A tie goes to
+  the id that sorts first as text, so "10" comes before "9".
+- Overlapping attendance for a worker is refused, even within one team. Nothing is merged or guessed.
+- A break that shouldn't count is left out of attendance. To pay it without counting it as available,
+  enter it as a stoppage with an outside cause.
+- Attendance and stoppages must lie within the week, so one that crosses its end has to be split.
+- Times are whole minutes on the plant's clock, with no time zone. A plant near the border has to
+  write a week in which its clocks change in just one of the two offsets.
+- A stoppage is excused for the workers who were in the team at the time, even if the team's own
+  stoppage overlaps it. A minute in several is shown under the first in the records.
+- A repair has minutes but no time of day, so one that was done during an excused stoppage should be
+  entered without `repaired_by`, or its minutes are excused again. The week is refused if a team's
+  repairs for others exceed the minutes that it attended outside excused stoppages.
+- Each defect entry counts as one defect, even with 0 minutes of rework.
+- Names and ids must match exactly. An unknown worker, team, cause or JSON field is refused, and so
+  are a repeated team, cause or station.
+- Every station needs a standard for each model that was built. It may be 0.
+- A curve that falls, or a multiplier that rises with defects, is refused.
+- Standards and multipliers take up to three decimals, and pesos and percentages two. More are
+  refused, not rounded. So is a figure too large to hold, which takes about 17 digits.
+- A team that nobody attended has no bonus. Amounts are before tax, and the statement is in English.
