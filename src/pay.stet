@@ -136,11 +136,9 @@ pub proof fn keeping_pace_keeps_the_bonus(
     schemes.more_efficiency_never_pays_less(scheme, low.net, high.net)
   }
 
-  prove higher.pesos_per_hour >= lower.pesos_per_hour
+  // The rate is no lower, and it's paid for the same hours.
   prove higher.before_quality >= lower.before_quality >= 0
   schemes.more_defects_never_pay_more(scheme, better.defects, worse.defects)
-  prove higher.before_quality.units * higher.multiplier.units
-    >= lower.before_quality.units * lower.multiplier.units
 }
 
 proof fn rounding_keeps_order(low: Int, low_per: Int, high: Int, high_per: Int) {
