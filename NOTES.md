@@ -42,6 +42,8 @@ SPEC.md gives no formulas, so these are decisions that the plant should confirm.
   write a week in which its clocks change in just one of the two offsets.
 - A stoppage is excused for the workers who were in the team at the time, even if the team's own
   stoppage overlaps it. A minute in several is shown under the first in the records.
+- A stoppage is made good by excusing its minutes, and no vehicles are credited for it. So `stopped`
+  has to list each team that was starved or blocked, and the times have to cover the restart.
 - A repair has minutes but no time of day, so one that was done during an excused stoppage should be
   entered without `repaired_by`, or its minutes are excused again. The week is refused if a team's
   repairs for others exceed the minutes that it attended outside excused stoppages.
