@@ -28,3 +28,8 @@ expect_text err 'neither a team nor an outside cause'
 
 expect_exit 2 "$PROGRAM" "$examples/plant.json" missing
 expect_text err 'no such file or folder'
+
+if [ -c /dev/full ]; then
+  expect_exit 3 sh -c '"$PROGRAM" "$1/plant.json" "$1/week.json" > /dev/full' sh "$examples"
+  expect_text err 'the output is incomplete'
+fi
