@@ -1,7 +1,7 @@
 // Whole weeks on a line whose standard pace is a vehicle a minute. Teams A and B have six workers
 // each, who attend from 06:00 to 14:00, Monday to Friday.
 import ./bonus { calculate }
-import ./records { Plant, Station, Stoppage, Team, Week }
+import ./records { Defect, Plant, Station, Stoppage, Team, Week }
 import ./samples { line_stoppage, minute, sample_scheme, stint }
 import ./teams { Assessment }
 
@@ -77,4 +77,67 @@ test "a supplier's stoppages don't make a team's own cost more" {
   ]))
   expect pace_and_bonus(a) == "90.00%, 2640.00"
   expect b.pay.bonus == 5280
+}
+
+test "repairing a team's own defect slows its running pace, and by more in a shorter week" {
+  defects: List<Defect> = [Defect { caused_by: "A", rework_minutes: 360, repaired_by: "A" }]
+  whole = Week { ..line_week(2340, []), defects }
+  expect pace_and_bonus(assess_both(whole).0) == "97.50%, 3600.00"
+
+  var shorter = Week { ..line_week(2280, []), defects }
+  shorter.defects.push(Defect { caused_by: "Supplier", rework_minutes: 360, repaired_by: "A" })
+  expect pace_and_bonus(assess_both(shorter).0) == "97.44%, 3585.60"
+
+  four_days = Week { ..line_week(1860, [all_day("B", monday)]), defects }
+  expect pace_and_bonus(assess_both(four_days).0) == "96.88%, 3451.20"
+}
+
+type Weekday = Int where 0 <= it < 5
+type Hour = Int where 0 <= it < 8
+type VehiclesPerHour = Int where 60 <= it <= 80
+
+table Cause | text: Str {
+  a         | "A"
+  b         | "B"
+  supplier  | "Supplier"
+}
+
+// The whole line stops for some hours of a shift, or all of A spend an hour on a repair.
+type Mishap = stop(cause: Cause, weekday: Weekday, first: Hour, last: Hour) | repair(cause: Cause)
+
+// Returns A's bonus at a steady running pace. Four mishaps leave it at least a day to run.
+fn steady_bonus(rate: VehiclesPerHour, mishaps: [Mishap]) -> Int {
+  var week = line_week(0, []), stopped_hours = Set<(Int, Int)>()
+  for mishap in mishaps {
+    match mishap {
+      :stop(cause, weekday, first, last) => {
+        (from, to) = (min(first, last), max(first, last) + 1)
+        for hour in from..to { stopped_hours.add((weekday, hour)) }
+        starts = weekday * day
+        week.stoppages.push(line_stoppage(cause.text, starts + from * 60, starts + to * 60))
+      }
+      :repair(cause) =>
+        week.defects.push(Defect { caused_by: cause.text, rework_minutes: 360, repaired_by: "A" })
+    }
+  }
+
+  // The hour that A spends on a defect of its own counts as running.
+  repair_hours = week.defects.count(defect => defect.caused_by != "A")
+  week.vehicles["Sedan"] = rate * (40 - stopped_hours.size - repair_hours)
+  assess_both(week).0.pay.bonus.units
+}
+
+test "vehicles lost to others never cost a team, and those that it loses never pay it" (
+  rate: VehiclesPerHour,
+  earlier: [Mishap?; 3],
+  added: Mishap,
+) {
+  mishaps = earlier.filter_map(each => each)
+  before = steady_bonus(rate, mishaps)
+  after = steady_bonus(rate, mishaps + [added])
+  if added is :stop(:a, _, _, _) | :repair(:a) {
+    expect after <= before
+  } else {
+    expect after >= before
+  }
 }

@@ -40,6 +40,24 @@ pub spec fn stopped_minutes(week: Week, team: Str) -> Int {
     })
 }
 
+// The minutes attended in the team's own stoppages that stopped it, apart from any that are excused.
+pub spec fn own_idle_minutes(week: Week, team: Str) -> Int {
+  range_list(0, minutes_in_week).sum(minute => {
+    clock_minute = week.starts.minute + minute
+    is_idle = is_self_stopped(week.stoppages, team, clock_minute)
+      and not is_stopped(week.stoppages, team, clock_minute)
+    if is_idle { workers_present(week, team, minute) } else { 0 }
+  })
+}
+
+spec fn is_self_stopped(stoppages: [Stoppage], team: Str, clock_minute: Int) -> Bool {
+  any stoppage in stoppages {
+    stoppage.caused_by == team
+      and (stoppage.stopped is not some(teams) or teams.has(team))
+      and stoppage.from.minute <= clock_minute < stoppage.to.minute
+  }
+}
+
 // The week has to have passed `check_records`.
 pub fn excuse_stoppages(week: Week, team: Str) -> List<ExcusedStoppage> {
   claim result.sum(excused => excused.minutes) == stopped_minutes(week, team)

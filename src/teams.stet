@@ -5,7 +5,7 @@ import ./earnings { ModelWork, total_earned, work_by_model }
 import ./pay { Pay, Tally, TooLarge, follows_scheme, keeping_pace_keeps_the_bonus, pay_for }
 import ./records { Defect, Stoppage, Team, Week }
 import ./scheme { Scheme }
-import ./stoppages { ExcusedStoppage, excuse_stoppages, stopped_minutes }
+import ./stoppages { ExcusedStoppage, excuse_stoppages, own_idle_minutes, stopped_minutes }
 
 part proofs/fairness
 

@@ -1,5 +1,27 @@
-// Each law compares a team's bonus in two weeks whose records differ by one stoppage or one defect.
+// Each law compares a team's bonus in two weeks.
 part of teams
+
+// The weeks may differ in any way in their vehicles, and in other people's stoppages and defects.
+pub proof fn vehicles_lost_to_others_cost_nothing(
+  scheme: Scheme,
+  team: Team,
+  usual: Week,
+  disrupted: Week,
+) {
+  require own_idle_minutes(disrupted, team.name) <= own_idle_minutes(usual, team.name)
+  claim if assess(scheme, usual, team) returns before {
+    if assess(scheme, disrupted, team) returns after {
+      ran_before = before.tally.available_minutes - own_idle_minutes(usual, team.name)
+      ran_after = after.tally.available_minutes - own_idle_minutes(disrupted, team.name)
+      works_as_well = ran_before > 0 and ran_after > 0
+        and after.tally.earned_minutes.units * ran_before >= before.tally.earned_minutes.units * ran_after
+        and after.tally.attended_minutes == before.tally.attended_minutes
+        and after.tally.rework_minutes <= before.tally.rework_minutes
+        and after.tally.defects <= before.tally.defects
+      if works_as_well { after.pay.bonus >= before.pay.bonus }
+    }
+  }
+}
 
 pub proof fn stoppage_elsewhere_costs_nothing(
   scheme: Scheme,
