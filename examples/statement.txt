@@ -30,6 +30,9 @@ Minutes available     1,035
   Attended            1,080
   Excused stoppage      -45  2027-01-04 09:00 for 45 min, caused by Supplier: No wire harnesses
   Not excused                2027-01-05 10:00 for 20 min, caused by Chassis: Jammed axle lift
+Own idle minutes         20
+  Own stoppage           20  2027-01-05 10:00 for 20 min, caused by Chassis: Jammed axle lift
+Minutes running       1,015  1,035 available - 20 own idle
 Minutes of rework        40
   Defect                 25  caused by Chassis, repaired by Trim: Loose brake line
   Defect                 15  caused by Chassis: Missed torque

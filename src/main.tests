@@ -33,6 +33,14 @@ test "the example's statement can be read by another program" with scenarios {
   })
 }
 
+test "the JSON gives own idle and running minutes" with scenarios {
+  with_tool(() => {
+    output = run_command("plant week --json").stdout
+    expect output.contains(`"own_idle_minutes": 20,`)
+      and output.contains(`"running_minutes": 1015,`)
+  })
+}
+
 test "a mistake in the records is named, and nothing is paid" with scenarios {
   with_tool(() => {
     expect run_changed(`"to": "2027-01-05 12:00"`, `"to": "2027-01-05 12:01"`)

@@ -11,9 +11,13 @@ pub data Tally is Json {
   earned_minutes: EarnedMinutes,
   attended_minutes: Size,
   available_minutes: Size,  // those attended, less those excused
+  own_idle_minutes: Size,   // those in the team's own stoppages, and in no excused one
+  running_minutes: Int,     // can be negative, if it repaired for others while it stood idle
   rework_minutes: Size,
   defects: Size,
 }
+  where own_idle_minutes <= attended_minutes
+    and running_minutes == available_minutes - own_idle_minutes
 
 // The pace less the rework is the net efficiency, which is looked up on the curve.
 pub data Efficiency is Json { pace: Percent, rework: Percent, net: Percent }

@@ -5,6 +5,8 @@ const standard_week = Tally {
   earned_minutes: 4800,
   attended_minutes: 4800,
   available_minutes: 4800,
+  own_idle_minutes: 0,
+  running_minutes: 4800,
   rework_minutes: 0,
   defects: 1,
 }
@@ -22,6 +24,8 @@ test "each figure is rounded before the next uses it" {
     earned_minutes: 4700.5,
     attended_minutes: 4801,
     available_minutes: 4500,
+    own_idle_minutes: 0,
+    running_minutes: 4500,
     rework_minutes: 100,
     defects: 0,
   }
@@ -37,7 +41,7 @@ test "each figure is rounded before the next uses it" {
 
 test "an excused stoppage that costs half the week's vehicles costs no bonus" {
   whole = Tally { ..standard_week, rework_minutes: 240 }
-  halved = Tally { ..whole, earned_minutes: 2400, available_minutes: 2400 }
+  halved = Tally { ..whole, earned_minutes: 2400, available_minutes: 2400, running_minutes: 2400 }
   expect bonus_for(whole) == 1200
   expect bonus_for(halved) == 1200
 }
@@ -47,14 +51,30 @@ test "more rework than work leaves a bonus of nothing, and no debt" {
 }
 
 test "a week that's wholly excused pays the top of the curve" {
-  expect bonus_for(Tally { ..standard_week, earned_minutes: 0, available_minutes: 0 }) == 2400
+  expect bonus_for(Tally {
+    ..standard_week,
+    earned_minutes: 0,
+    available_minutes: 0,
+    running_minutes: 0,
+  }) == 2400
 }
 
 test "a team that nobody attended has no bonus" {
-  expect bonus_for(Tally { ..standard_week, attended_minutes: 0, available_minutes: 0 }) == 0
+  expect bonus_for(Tally {
+    ..standard_week,
+    attended_minutes: 0,
+    available_minutes: 0,
+    running_minutes: 0,
+  }) == 0
 }
 
 test "a figure that's too large is refused" {
-  absurd = Tally { ..standard_week, earned_minutes: 9_000_000_000_000_000, available_minutes: 1 }
+  absurd = Tally {
+    ..standard_week,
+    earned_minutes: 9_000_000_000_000_000,
+    available_minutes: 1,
+    running_minutes: 1,
+  }
+
   expect bonus_for(absurd) fails TooLarge {}
 }

@@ -49,12 +49,25 @@ fn minute_rows(team: Assessment) -> List<Row> {
 
   for stoppage in team.own_stoppages { rows.push(["  Not excused", "", stoppage_text(stoppage)]) }
 
+  if team.tally.own_idle_minutes > 0 { rows += idle_rows(team) }
+
   rows.push(["Minutes of rework", team.tally.rework_minutes.with_commas()])
   for defect in team.own_defects {
     rows.push(["  Defect", defect.rework_minutes.with_commas(), defect_text(defect)])
   }
 
   rows
+}
+
+fn idle_rows(team: Assessment) -> List<Row> {
+  own_idle = team.tally.own_idle_minutes.with_commas()
+  var rows: List<Row> = [["Own idle minutes", own_idle]]
+  for own in team.own_idle_stoppages {
+    rows.push(["  Own stoppage", own.minutes.with_commas(), stoppage_text(own.stoppage)])
+  }
+
+  basis = "{team.tally.available_minutes.with_commas()} available - {own_idle} own idle"
+  rows + [["Minutes running", team.tally.running_minutes.with_commas(), basis]]
 }
 
 fn bonus_rows(team: Assessment) -> List<Row> {

@@ -1,20 +1,25 @@
-// Finds how many of a team's minutes were lost to stoppages caused elsewhere.
+// Finds how many of a team's minutes were lost to other people's stoppages, and to its own.
 import json { Json }
 import ./records { Stoppage, Week, minutes_in_week }
 
-// A minute that several stoppages share belongs to the first of them in the records.
-pub data ExcusedStoppage is Json { stoppage: Stoppage, minutes: Size }
+pub data StoppageMinutes is Json { stoppage: Stoppage, minutes: Size }
 
-pub fn is_excused(stoppage: Stoppage, team: Str) -> Bool {
-  claim if stoppage.caused_by == team { not result }
-  claim if stoppage.caused_by != team {
-    result == match stoppage.stopped {
-      none => true
-      some(teams) => teams.has(team)
-    }
+// The stoppages that stopped a team. A minute that several share belongs to the first excused one
+// in the records, or else to the first of the team's own.
+pub data Downtime { excused: List<StoppageMinutes>, own: List<StoppageMinutes> }
+
+// What a stoppage is to one team.
+type Effect = excused | own | not_stopped
+
+fn effect_on(team: Str, stoppage: Stoppage) -> Effect {
+  claim if stoppage.caused_by == team { result != :excused } else { result != :own }
+  claim (result != :not_stopped) == match stoppage.stopped {
+    none => true
+    some(teams) => teams.has(team)
   }
 
-  stoppage.caused_by != team and (stoppage.stopped is not some(teams) or teams.has(team))
+  if stoppage.stopped is some(teams) and not teams.has(team) { return :not_stopped }
+  if stoppage.caused_by == team { :own } else { :excused }
 }
 
 // Here and below, a minute is counted from the week's start.
@@ -25,67 +30,83 @@ pub spec fn workers_present(week: Week, team: Str, minute: Int) -> Int {
   )
 }
 
-pub spec fn is_stopped(stoppages: [Stoppage], team: Str, clock_minute: Int) -> Bool {
+spec fn is_stopped(stoppages: [Stoppage], team: Str, effect: Effect, clock_minute: Int) -> Bool {
   any stoppage in stoppages {
-    is_excused(stoppage, team) and stoppage.from.minute <= clock_minute < stoppage.to.minute
+    effect_on(team, stoppage) == effect
+      and stoppage.from.minute <= clock_minute < stoppage.to.minute
   }
 }
 
+// The minutes attended in excused stoppages.
 pub spec fn stopped_minutes(week: Week, team: Str) -> Int {
   range_list(0, minutes_in_week)
-    .sum(minute => if is_stopped(week.stoppages, team, week.starts.minute + minute) {
+    .sum(minute => if is_stopped(week.stoppages, team, :excused, week.starts.minute + minute) {
       workers_present(week, team, minute)
     } else {
       0
     })
 }
 
-// The minutes attended in the team's own stoppages that stopped it, apart from any that are excused.
+// The minutes attended in the team's own stoppages that stopped it, except any that are excused.
 pub spec fn own_idle_minutes(week: Week, team: Str) -> Int {
   range_list(0, minutes_in_week).sum(minute => {
     clock_minute = week.starts.minute + minute
-    is_idle = is_self_stopped(week.stoppages, team, clock_minute)
-      and not is_stopped(week.stoppages, team, clock_minute)
+    is_idle = is_stopped(week.stoppages, team, :own, clock_minute)
+      and not is_stopped(week.stoppages, team, :excused, clock_minute)
     if is_idle { workers_present(week, team, minute) } else { 0 }
   })
 }
 
-spec fn is_self_stopped(stoppages: [Stoppage], team: Str, clock_minute: Int) -> Bool {
-  any stoppage in stoppages {
-    stoppage.caused_by == team
-      and (stoppage.stopped is not some(teams) or teams.has(team))
-      and stoppage.from.minute <= clock_minute < stoppage.to.minute
-  }
+// The week has to have passed `check_records`.
+pub fn downtime_of(week: Week, team: Str) -> Downtime {
+  claim result.excused.sum(each => each.minutes) == stopped_minutes(week, team)
+  claim result.own.sum(each => each.minutes) == own_idle_minutes(week, team)
+
+  var counts = headcounts(week, team)
+  excused = take_stoppages(edit counts, week, team, :excused)
+  own = take_stoppages(edit counts, week, team, :own)
+  Downtime { excused, own }
 }
 
-// The week has to have passed `check_records`.
-pub fn excuse_stoppages(week: Week, team: Str) -> List<ExcusedStoppage> {
-  claim result.sum(excused => excused.minutes) == stopped_minutes(week, team)
+// Clears the minutes of each stoppage that has this effect, and returns what each one took.
+fn take_stoppages(
+  edit counts: List<Size>,
+  week: Week,
+  team: Str,
+  effect: Effect,
+) -> List<StoppageMinutes> {
+  require counts.size == minutes_in_week
+  claim counts.size == minutes_in_week
+  claim result.sum(each => each.minutes) + counts.sum() == (old counts).sum()
+  claim every minute in 0..minutes_in_week {
+    counts[minute]
+      == if is_stopped(week.stoppages, team, effect, week.starts.minute + minute) {
+        0
+      } else {
+        (old counts)[minute]
+      }
+  }
 
-  var not_yet_excused = headcounts(week, team), excused = List<ExcusedStoppage>()
-  spec present = not_yet_excused
+  var taken = List<StoppageMinutes>()
   for at, stoppage in week.stoppages {
-    invariant not_yet_excused.size == minutes_in_week
-    invariant excused.sum(each => each.minutes) + not_yet_excused.sum() == present.sum()
+    invariant counts.size == minutes_in_week
+    invariant taken.sum(each => each.minutes) + counts.sum() == (old counts).sum()
     invariant every minute in 0..minutes_in_week {
-      not_yet_excused[minute]
-        == if is_stopped(week.stoppages[..at], team, week.starts.minute + minute) {
+      counts[minute]
+        == if is_stopped(week.stoppages[..at], team, effect, week.starts.minute + minute) {
           0
         } else {
-          present[minute]
+          (old counts)[minute]
         }
     }
 
-    if not is_excused(stoppage, team) { continue }
+    if effect_on(team, stoppage) != effect { continue }
     from = stoppage.from.minute - week.starts.minute
     to = stoppage.to.minute - week.starts.minute
-    excused.push(ExcusedStoppage {
-      stoppage,
-      minutes: take_minutes(edit not_yet_excused, from, to),
-    })
+    taken.push(StoppageMinutes { stoppage, minutes: take_minutes(edit counts, from, to) })
   }
 
-  excused
+  taken
 }
 
 // Returns how many workers the team had in each minute of the week.

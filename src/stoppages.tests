@@ -1,7 +1,7 @@
 import ./samples { line_stoppage, sample_week, stint }
 
 fn minutes_excused(team: Str, take stoppages: List<Stoppage>) -> List<Size> {
-  excuse_stoppages(Week { ..sample_week(), stoppages }, team).map(excused => excused.minutes)
+  downtime_of(Week { ..sample_week(), stoppages }, team).excused.map(each => each.minutes)
 }
 
 test "a stoppage is excused for each worker in each team but the one that caused it" {
@@ -33,6 +33,28 @@ test "only the minutes that a worker spent in the team are excused" {
     stoppages: [line_stoppage("Supplier", 90, 10_080)],
   }
 
-  expect excuse_stoppages(week, "Trim")[0].minutes == 10
-  expect excuse_stoppages(week, "Chassis")[0].minutes == 30
+  expect downtime_of(week, "Trim").excused[0].minutes == 10
+  expect downtime_of(week, "Chassis").excused[0].minutes == 30
+}
+
+fn minutes_idle(team: Str, take stoppages: List<Stoppage>) -> List<Size> {
+  downtime_of(Week { ..sample_week(), stoppages }, team).own.map(each => each.minutes)
+}
+
+test "a team is idle for the minutes attended in its own stoppage, if that stopped it" {
+  stoppage = line_stoppage("Trim", 450, 600)
+  expect minutes_idle("Trim", [stoppage]) == [60]
+  expect minutes_idle("Trim", [Stoppage { ..stoppage, stopped: ["Trim"] }]) == [60]
+  expect minutes_idle("Trim", [Stoppage { ..stoppage, stopped: ["Chassis"] }]) == []
+  expect minutes_idle("Chassis", [stoppage]) == []
+}
+
+test "a minute is idle once, and not at all if it's excused" {
+  stoppages: List<Stoppage> = [
+    line_stoppage("Chassis", 20, 60),
+    line_stoppage("Chassis", 0, 100),
+    line_stoppage("Supplier", 50, 90),
+  ]
+
+  expect minutes_idle("Chassis", stoppages) == [30, 30]
 }

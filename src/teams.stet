@@ -5,16 +5,17 @@ import ./earnings { ModelWork, total_earned, work_by_model }
 import ./pay { Pay, Tally, TooLarge, follows_scheme, keeping_pace_keeps_the_bonus, pay_for }
 import ./records { Defect, Stoppage, Team, Week }
 import ./scheme { Scheme }
-import ./stoppages { ExcusedStoppage, excuse_stoppages, own_idle_minutes, stopped_minutes }
+import ./stoppages { StoppageMinutes, downtime_of, own_idle_minutes, stopped_minutes }
 
 part proofs/fairness
 
 pub data Assessment is Json {
   team: Text,
   work: List<ModelWork>,
-  excused_stoppages: List<ExcusedStoppage>,
+  excused_stoppages: List<StoppageMinutes>,
   excused_repairs: List<Defect>,  // defects from elsewhere that this team repaired
   own_stoppages: List<Stoppage>,
+  own_idle_stoppages: List<StoppageMinutes>,  // those of its own that stopped this team
   own_defects: List<Defect>,
   tally: Tally,
   pay: Pay,
@@ -36,21 +37,25 @@ pub fn assess(scheme: Scheme, week: Week, team: Team) -> Assessment {
 
   name = team.name
   work = work_by_model(team, week.vehicles)
-  excused_stoppages = excuse_stoppages(week, name)
+  downtime = downtime_of(week, name)
   excused_repairs =
     week.defects.filter(defect => defect.repaired_by == name and defect.caused_by != name)
   own_stoppages = week.stoppages.filter(stoppage => stoppage.caused_by == name)
   own_defects = week.defects.filter(defect => defect.caused_by == name)
 
   attended = week.attendance.filter(stint => stint.team == name).sum(stint => stint.minutes())
-  running = attended - excused_stoppages.sum(excused => excused.minutes)
+  not_excused = attended - downtime.excused.sum(each => each.minutes)
   repairing = total_rework(excused_repairs)
-  if repairing > running { fail Problem.too_many_repairs(name, repairing, running) }
+  if repairing > not_excused { fail Problem.too_many_repairs(name, repairing, not_excused) }
 
+  available = not_excused - repairing
+  own_idle = downtime.own.sum(each => each.minutes)
   tally = Tally {
     earned_minutes: total_earned(work),
     attended_minutes: attended,
-    available_minutes: running - repairing,
+    available_minutes: available,
+    own_idle_minutes: own_idle,
+    running_minutes: available - own_idle,
     rework_minutes: total_rework(own_defects),
     defects: own_defects.size,
   }
@@ -59,9 +64,10 @@ pub fn assess(scheme: Scheme, week: Week, team: Team) -> Assessment {
   Assessment {
     team: name,
     work,
-    excused_stoppages,
+    excused_stoppages: downtime.excused,
     excused_repairs,
     own_stoppages,
+    own_idle_stoppages: downtime.own,
     own_defects,
     tally,
     pay,
@@ -99,6 +105,7 @@ pub spec fn is_tally_of(tally: Tally, week: Week, team: Str) -> Bool {
 
   tally.attended_minutes == attended
     and tally.available_minutes == attended - stopped_minutes(week, team) - repairing
+    and tally.own_idle_minutes == own_idle_minutes(week, team)
     and tally.rework_minutes == rework
     and tally.defects == week.defects.count(defect => defect.caused_by == team)
 }

@@ -27,6 +27,8 @@ test "rework is charged to its source, and excused for the team that did it" {
     earned_minutes: 480,
     attended_minutes: 480,
     available_minutes: 480,
+    own_idle_minutes: 0,
+    running_minutes: 480,
     rework_minutes: 48,
     defects: 1,
   }
@@ -36,6 +38,8 @@ test "rework is charged to its source, and excused for the team that did it" {
     earned_minutes: 960,
     attended_minutes: 960,
     available_minutes: 912,
+    own_idle_minutes: 0,
+    running_minutes: 912,
     rework_minutes: 0,
     defects: 0,
   }

@@ -13,8 +13,10 @@ pub proof fn vehicles_lost_to_others_cost_nothing(
     if assess(scheme, disrupted, team) returns after {
       ran_before = before.tally.available_minutes - own_idle_minutes(usual, team.name)
       ran_after = after.tally.available_minutes - own_idle_minutes(disrupted, team.name)
-      works_as_well = ran_before > 0 and ran_after > 0
-        and after.tally.earned_minutes.units * ran_before >= before.tally.earned_minutes.units * ran_after
+      works_as_well = ran_before > 0
+        and ran_after > 0
+        and after.tally.earned_minutes.units * ran_before
+          >= before.tally.earned_minutes.units * ran_after
         and after.tally.attended_minutes == before.tally.attended_minutes
         and after.tally.rework_minutes <= before.tally.rework_minutes
         and after.tally.defects <= before.tally.defects
