@@ -34,11 +34,23 @@ Minutes are added up over the team's workers.
 
     earned      = vehicles x standard minutes, for each model at each of the team's stations
     available   = attended - stoppages caused elsewhere - repairs of defects from elsewhere
-    efficiency  = earned / available - rework on the team's own defects / attended
+    own idle    = attended in the team's own stoppages that stopped it, and in no excused one
+    running     = available - own idle
+    pace        = (earned / running) x (attended - own idle) / attended
+    efficiency  = pace - rework on the team's own defects / attended
     bonus       = the curve's rate x hours attended x the multiplier for the team's own defects
     share       = bonus x the worker's minutes in the team / attended
 
-NOTES.md has the reasons, the rounding, and the decisions that the plant should confirm.
+Earned / running is the *running pace*. Own idle minutes, rework and the hours paid all go by the
+minutes attended, and quality by the count of defects, since nobody else's stoppage can shrink those.
+Recording an own stoppage with the same vehicles means that the team ran faster, which may raise its
+bonus if it has excused minutes.
+
+**A team has to run to have a pace.** If it has minutes available but running is zero or less, its
+pace is 0 when it earned nothing, however much of its week others took. If it earned anything, the
+week is refused, naming the team. A wholly excused week pays the top of the curve.
+
+NOTES.md has the rounding, the smaller rules and the open questions.
 
 ## The library
 `calculate(plant, week)` in src/bonus.stet returns a `Statement`, and `explain` in src/report.stet
@@ -65,11 +77,14 @@ fn main() {
 ## What's proved, and what's tested
 These are proved for all records that `calculate` accepts:
 - With the other records unchanged, adding a stoppage or a defect that's assigned elsewhere never
-  lowers a team's bonus, and adding one of its own never raises it.
-- If vehicles are lost too, a team keeps its bonus as long as it earns as much for each minute
-  available, with the same attendance and no more defects or rework.
-- Minutes attended, minutes available, rework and defects are counted as above, and no stopped minute
-  is excused for two stoppages. The efficiency and the bonus follow from them by the formulas.
+  lowers a team's bonus, and adding a defect of its own never raises it.
+- If vehicles are lost too, a team that still runs keeps its bonus as long as it keeps its running
+  pace, with the same minutes attended and no more idle minutes, defects or rework of its own.
+- At the same running pace, adding a stoppage of its own never raises a team's bonus. Nor does it
+  with the same vehicles, if the team has no excused minutes.
+- Minutes attended, available, own idle and running, rework and defects are counted as above, and a
+  minute in several stoppages counts once in those totals. The efficiency and the bonus follow from
+  them by the formulas. A team with minutes available but none running has earned nothing.
 - A team's shares add up to its bonus exactly. Each of its workers has one share, less than a centavo
   from their exact part by minutes. No bonus and no share is negative.
 
@@ -78,6 +93,7 @@ refuse every overlap, and nothing else.
 
 These are only tested, by examples, and the first three against a slow model too: the minutes earned
 from the mix of models; the curve's rate between points and the choice of quality tier (it's proved
-that better results never pay less); adding up each worker's shares and the grand total; the other
-refusals; reading the files; and the printed statement. A week of 10,000 workers in 500 teams, with
-2,000 stoppages of the whole line, takes about two seconds.
+that better results never pay less); adding up each worker's shares and the grand total; which
+stoppage a shared minute is shown under; the other refusals; reading the files; and the printed
+statement. A week of 10,000 workers in 500 teams, with 2,000 stoppages of the whole line, takes about
+two seconds.

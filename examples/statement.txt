@@ -36,18 +36,18 @@ Minutes running       1,015  1,035 available - 20 own idle
 Minutes of rework        40
   Defect                 25  caused by Chassis, repaired by Trim: Loose brake line
   Defect                 15  caused by Chassis: Missed torque
-Efficiency           92.15%
-  Pace               95.85%  earned / available
+Efficiency           92.22%
+  Pace               95.92%  (992 earned / 1,015 running) x (1,080 attended - 20 own idle) / 1,080
   Less rework         3.70%  rework / attended
-Pesos per hour        12.15  the curve at 92.15%
-Before quality       218.70  12.15 x 1,080 minutes attended / 60
+Pesos per hour        12.22  the curve at 92.22%
+Before quality       219.96  12.22 x 1,080 minutes attended / 60
 Quality multiplier      0.9  2 defects
-Team bonus           196.83  218.70 x 0.9
-  1187 Beto Núñez     21.87  120 of 1,080 minutes
-  1230 Carmen Solís  174.96  960 of 1,080 minutes
+Team bonus           197.96  219.96 x 0.9
+  1187 Beto Núñez     22.00  120 of 1,080 minutes
+  1230 Carmen Solís  175.96  960 of 1,080 minutes
 
 Workers
 1041 Ana Ríos      338.80  338.80 from Trim
-1187 Beto Núñez    318.32  296.45 from Trim + 21.87 from Chassis
-1230 Carmen Solís  174.96  174.96 from Chassis
-Total              832.08
+1187 Beto Núñez    318.45  296.45 from Trim + 22.00 from Chassis
+1230 Carmen Solís  175.96  175.96 from Chassis
+Total              833.21

@@ -25,6 +25,7 @@ pub type Problem =
   | overlap(worker: Text, first: Entry, second: Entry)
   | no_standard(station: Text, model: Text)
   | too_many_repairs(team: Text, repairing: Int, running: Int)
+  | earned_without_running(team: Text)
 
 pub Problem is Shown {
   fn text(self) -> Text {
@@ -42,6 +43,8 @@ pub Problem is Shown {
       :too_many_repairs(team, repairing, running) =>
         "team \"{team}\" has {repairing} minutes of repairs for others, but attended only "
           + "{running} outside excused stoppages"
+      :earned_without_running(team) => "team \"{team}\" earned minutes from the vehicles built, but stoppages and repairs leave it "
+        + "no minutes running"
     }
   }
 }

@@ -1,6 +1,7 @@
 // Whole weeks on a line whose standard pace is a vehicle a minute. Teams A and B have six workers
 // each, who attend from 06:00 to 14:00, Monday to Friday.
 import ./bonus { calculate }
+import ./checks { Problem }
 import ./records { Defect, Plant, Station, Stoppage, Team, Week }
 import ./samples { line_stoppage, minute, sample_scheme, stint }
 import ./teams { Assessment }
@@ -66,6 +67,7 @@ test "a team bears its own stoppage" {
 test "another team's stoppage doesn't make a team's own cost more" {
   (a, b) = assess_both(line_week(1680, [four_hours_by_a(), all_day("B", monday)]))
   expect pace_and_bonus(a) == "90.00%, 2640.00"
+  expect a.tally.own_idle_minutes == 1440 and a.tally.running_minutes == 10_080
   expect pace_and_bonus(b) == "80.00%, 0.00"
 }
 
@@ -77,6 +79,59 @@ test "a supplier's stoppages don't make a team's own cost more" {
   ]))
   expect pace_and_bonus(a) == "90.00%, 2640.00"
   expect b.pay.bonus == 5280
+}
+
+test "running faster makes up for a team's own stoppage" {
+  (a, b) = assess_both(line_week(1848, [four_hours_by_a(), all_day("B", monday)]))
+  expect pace_and_bonus(a) == "99.00%, 5016.00"
+  expect pace_and_bonus(b) == "88.00%, 2112.00"
+}
+
+test "a team isn't idle in its own stoppage if that stopped only others" {
+  stops_b = Stoppage { ..four_hours_by_a(), stopped: ["B"] }
+  (a, _) = assess_both(line_week(1680, [stops_b, all_day("B", monday)]))
+  expect a.tally.own_idle_minutes == 0
+  expect pace_and_bonus(a) == "87.50%, 1980.00"
+}
+
+test "a team bears each of its idle minutes once, unless it's excused" {
+  (a, b) = assess_both(line_week(2040, [
+    four_hours_by_a(),
+    line_stoppage("A", tuesday + 60, tuesday + 180),
+    line_stoppage("Supplier", tuesday + 120, tuesday + 360),
+  ]))
+
+  expect a.tally.own_idle_minutes == 720
+  expect pace_and_bonus(a) == "95.00%, 3960.00"
+  expect b.pay.bonus == 5280
+}
+
+test "a repair for others doesn't make a team's own stoppage cost more" {
+  var week = line_week(1920, [four_hours_by_a()])
+  week.defects.push(Defect { caused_by: "Supplier", rework_minutes: 1440, repaired_by: "A" })
+  expect pace_and_bonus(assess_both(week).0) == "90.00%, 2640.00"
+}
+
+test "a team that never ran has a pace of 0, and can't have earned anything" {
+  stoppages: List<Stoppage> = [
+    all_day("Supplier", monday),
+    line_stoppage("A", tuesday, friday + shift),
+  ]
+  (a, b) = assess_both(line_week(0, stoppages))
+  expect pace_and_bonus(a) == "0.00%, 0.00"
+  expect pace_and_bonus(b) == "no pace, 7920.00"
+  expect assess_both(line_week(1, stoppages)) fails Problem.earned_without_running("A")
+}
+
+test "repairs while idle can leave less than no running time, or a wholly excused week" {
+  var week = line_week(0, [four_hours_by_a()])
+  week.defects.push(Defect { caused_by: "Supplier", rework_minutes: 14_399, repaired_by: "A" })
+  expect assess_both(week).0.tally.running_minutes == -1439
+  expect pace_and_bonus(assess_both(week).0) == "0.00%, 0.00"
+  week.vehicles["Sedan"] = 1
+  expect assess_both(week) fails Problem.earned_without_running("A")
+  week.defects[0].rework_minutes = 14_400
+  expect pace_and_bonus(assess_both(week).0) == "no pace, 7920.00"
 }
 
 test "repairing a team's own defect slows its running pace, and by more in a shorter week" {

@@ -29,7 +29,7 @@ test "the example's statement can be read by another program" with scenarios {
   with_tool(() => {
     statement = json.decode_strict<bonus.Statement>(run_command("plant week --json").stdout)
     expect statement.workers.map(worker => "{worker.id} {worker.total}")
-      == ["1041 338.80", "1187 318.32", "1230 174.96"]
+      == ["1041 338.80", "1187 318.45", "1230 175.96"]
   })
 }
 
@@ -49,6 +49,14 @@ test "a mistake in the records is named, and nothing is paid" with scenarios {
       == refusal(`stoppages[2]: "Powr" is neither a team nor an outside cause`)
     expect run_changed("SUV", "Pickup")
       == refusal(`station "Doors" has no standard minutes for model "Pickup"`)
+    expect run_changed(
+      `"from": "2027-01-05 10:00", "to": "2027-01-05 10:20"`,
+      `"from": "2027-01-04 06:00", "to": "2027-01-05 14:00", "stopped": ["Chassis"]`,
+    )
+      == refusal(
+        `team "Chassis" earned minutes from the vehicles built, but stoppages and repairs leave it `
+          + "no minutes running"
+      )
     expect run_changed("130", "9223372036854775807")
       == refusal("a count, a standard or a rate is too large to calculate with")
     expect run_changed("130", "-130") == refusal(`changed: "vehicles.Sedan": can't be negative`)

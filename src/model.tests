@@ -73,20 +73,25 @@ fn model_rate(efficiency: Int) -> Int {
   min(3000, 2000 + nearest((efficiency - 10_000) * 2, 3))
 }
 
-// Returns each worker's centavos from this team, or none if its repairs are impossible.
-fn Scene.model_shares(self, crew: Crew) -> List<Int>? {
+fn Stop.holds_up(self, crew: Crew, minute: Int) -> Bool {
+  (@only else crew) == crew and @first <= minute <= @first + @length
+}
+
+type Refusal = too_many_repairs | never_ran
+
+// Returns each worker's centavos from this team.
+fn Scene.model_shares(self, crew: Crew) -> List<Int> {
   stops = @stops.filter_map(each => each)
   faults = @faults.filter_map(each => each)
   minutes = @places.map(places => places.count(place => place == crew))
   attended = minutes.sum()
-  var available = 0
+  var available = 0, own_idle = 0
   for minute in 0..12 {
-    is_excused = stops.any(
-      stop => stop.cause != crew.party()
-        and (stop.only else crew) == crew
-        and stop.first <= minute <= stop.first + stop.length
-    )
-    if not is_excused { available += @places.count(places => places[minute] == crew) }
+    causes = stops.filter(stop => stop.holds_up(crew, minute)).map(stop => stop.cause)
+    if causes.any(cause => cause != crew.party()) { continue }
+    present = @places.count(places => places[minute] == crew)
+    available += present
+    if causes.has(crew.party()) { own_idle += present }
   }
 
   var rework = 0, defects = 0
@@ -99,14 +104,19 @@ fn Scene.model_shares(self, crew: Crew) -> List<Int>? {
     }
   }
 
-  if available < 0 { return none }
+  if available < 0 { fail Refusal.too_many_repairs }
   if attended == 0 { return [0, 0, 0] }
   suvs = if @suvs { 1 } else { 0 }
   earned_tenths = if crew is :trim { 80 * @sedans + 120 * suvs } else { 30 * @sedans + 75 * suvs }
+  running = available - own_idle
   rate = if available == 0 {
     3000
+  } else if running <= 0 {
+    if earned_tenths > 0 { fail Refusal.never_ran }
+    0
   } else {
-    model_rate(nearest(earned_tenths * 1000, available) - nearest(rework * 10_000, attended))
+    pace = nearest(earned_tenths * 1000 * (attended - own_idle), running * attended)
+    model_rate(pace - nearest(rework * 10_000, attended))
   }
 
   multiplier_tenths = if defects == 0 { 11 } else if defects < 3 { 10 } else { 5 }
@@ -129,8 +139,14 @@ fn Scene.model_shares(self, crew: Crew) -> List<Int>? {
 }
 
 test "every worker's pay matches the model" (scene: Scene) {
-  (some(trim), some(chassis)) = (scene.model_shares(:trim), scene.model_shares(:chassis)) else {
-    expect calculate(sample_plant(), scene.week()) fails Problem.too_many_repairs(_, _, _)
+  (trim, chassis) = (scene.model_shares(:trim), scene.model_shares(:chassis)) catch refusal {
+    match refusal {
+      :too_many_repairs =>
+        expect calculate(sample_plant(), scene.week()) fails Problem.too_many_repairs(_, _, _)
+      :never_ran =>
+        expect calculate(sample_plant(), scene.week()) fails Problem.earned_without_running(_)
+    }
+
     return
   }
 

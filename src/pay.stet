@@ -57,12 +57,28 @@ pub fn pay_for(scheme: Scheme, tally: Tally) -> Pay {
 fn efficiency_of(tally: Tally) -> Efficiency? {
   if tally.attended_minutes == 0 or tally.available_minutes == 0 { return none }
 
-  // Earned minutes count in thousandths, and a Percent in ten-thousandths of the whole.
-  pace = Percent.units(scale(tally.earned_minutes.units, 10, tally.available_minutes))
+  pace = pace_of(tally)
 
   // Against the minutes available, the same rework would weigh more after an excused stoppage.
   rework = Percent.units(scale(tally.rework_minutes, 10_000, tally.attended_minutes))
   Efficiency { pace, rework, net: pace - rework }
+}
+
+// The pace while running, cut by the part of its attendance that the team itself left idle. Against
+// the minutes available, the same idle minutes would weigh more after an excused stoppage.
+fn pace_of(tally: Tally) -> Percent {
+  require tally.attended_minutes > 0
+  claim if succeeds { result.units >= 0 and result.units == pace_units(tally) }
+
+  // `assess` refuses the week if such a team earned anything.
+  if tally.running_minutes <= 0 { return 0 }
+
+  // Earned minutes count in thousandths, and a Percent in ten-thousandths of the whole.
+  not_idle = tally.attended_minutes - tally.own_idle_minutes
+  numerator = i128(tally.earned_minutes.units) * 10 * not_idle
+  denominator = i128(tally.running_minutes) * tally.attended_minutes
+  pace = numerator.div_round(denominator, :half_up) else never
+  Percent.units(Int.of(pace) else fail TooLarge {})
 }
 
 // Returns amount * times / per, to the nearest whole number, with a half rounded up.
@@ -79,13 +95,20 @@ spec fn rounded(numerator: Int, denominator: Int) -> Int {
   if denominator <= 0 { 0 } else { (2 * numerator + denominator) / (2 * denominator) }
 }
 
+spec fn pace_units(tally: Tally) -> Int {
+  rounded(
+    tally.earned_minutes.units * 10 * (tally.attended_minutes - tally.own_idle_minutes),
+    tally.running_minutes * tally.attended_minutes,
+  )
+}
+
 // The formulas in README.md, with no limit on a figure's size.
 pub spec fn follows_scheme(pay: Pay, scheme: Scheme, tally: Tally) -> Bool {
   is_measured = tally.attended_minutes > 0 and tally.available_minutes > 0
   rate_is_right = match pay.efficiency {
     none => not is_measured and pay.pesos_per_hour == scheme.top_rate()
     some(efficiency) => is_measured
-      and efficiency.pace.units == rounded(tally.earned_minutes.units * 10, tally.available_minutes)
+      and efficiency.pace.units == pace_units(tally)
       and efficiency.rework.units == rounded(tally.rework_minutes * 10_000, tally.attended_minutes)
       and efficiency.net.units == efficiency.pace.units - efficiency.rework.units
       and pay.pesos_per_hour == scheme.rate_at(efficiency.net)
@@ -97,13 +120,33 @@ pub spec fn follows_scheme(pay: Pay, scheme: Scheme, tally: Tally) -> Bool {
     and pay.bonus.units == rounded(pay.before_quality.units * pay.multiplier.units, 1000)
 }
 
-// Says that a team attended for as long in both weeks, and that in the first it earned at least as
-// much for each minute available, with no more rework and no more defects.
+// Says that a team ran at least as fast in the first week, with no more idle minutes of its own, or
+// else that it did nothing in the second.
+spec fn keeps_running_pace(better: Tally, worse: Tally) -> Bool {
+  worse.running_minutes <= 0
+    or worse.earned_minutes == 0
+    or (better.running_minutes > 0
+      and better.own_idle_minutes <= worse.own_idle_minutes
+      and better.earned_minutes.units * worse.running_minutes
+        >= worse.earned_minutes.units * better.running_minutes)
+}
+
+// Says that a team earned at least as much for each minute available in the first week. That's a
+// fair comparison unless the second had both idle and excused minutes.
+spec fn keeps_available_pace(better: Tally, worse: Tally) -> Bool {
+  (worse.own_idle_minutes == 0 or worse.available_minutes == worse.attended_minutes)
+    and better.running_minutes > 0
+    and better.available_minutes <= better.attended_minutes
+    and better.earned_minutes.units * worse.available_minutes
+      >= worse.earned_minutes.units * better.available_minutes
+}
+
+// Says that a team attended for as long in both weeks, and that in the first it kept its pace, with
+// no more rework and no more defects.
 pub spec fn is_no_worse(better: Tally, worse: Tally) -> Bool {
   keeps_pace = better.available_minutes == 0
     or (worse.available_minutes > 0
-      and better.earned_minutes.units * worse.available_minutes
-        >= worse.earned_minutes.units * better.available_minutes)
+      and (keeps_running_pace(better, worse) or keeps_available_pace(better, worse)))
 
   keeps_pace
     and better.attended_minutes == worse.attended_minutes
@@ -125,12 +168,12 @@ pub proof fn keeping_pace_keeps_the_bonus(
   claim higher.bonus >= lower.bonus
 
   if higher.efficiency is some(high) and lower.efficiency is some(low) {
-    rounding_keeps_order(
-      worse.earned_minutes.units * 10,
-      worse.available_minutes,
-      better.earned_minutes.units * 10,
-      better.available_minutes,
-    )
+    if keeps_running_pace(better, worse) {
+      running_pace_orders_paces(better, worse)
+    } else {
+      available_pace_orders_paces(better, worse)
+    }
+
     rounding_keeps_order(
       better.rework_minutes * 10_000,
       better.attended_minutes,
@@ -143,6 +186,73 @@ pub proof fn keeping_pace_keeps_the_bonus(
   // The rate is no lower, and it's paid for the same hours.
   prove higher.before_quality >= lower.before_quality >= 0
   schemes.more_defects_never_pay_more(scheme, better.defects, worse.defects)
+}
+
+proof fn running_pace_orders_paces(better: Tally, worse: Tally) {
+  require keeps_running_pace(better, worse), better.attended_minutes == worse.attended_minutes
+  require better.attended_minutes > 0
+  claim pace_units(better) >= pace_units(worse)
+
+  attended = better.attended_minutes
+  if worse.running_minutes > 0 and worse.earned_minutes > 0 {
+    products_keep_order(
+      worse.earned_minutes.units * better.running_minutes,
+      better.earned_minutes.units * worse.running_minutes,
+      (attended - worse.own_idle_minutes) * attended,
+      (attended - better.own_idle_minutes) * attended,
+    )
+    rounding_keeps_order(
+      worse.earned_minutes.units * 10 * (attended - worse.own_idle_minutes),
+      worse.running_minutes * attended,
+      better.earned_minutes.units * 10 * (attended - better.own_idle_minutes),
+      better.running_minutes * attended,
+    )
+  }
+}
+
+proof fn available_pace_orders_paces(better: Tally, worse: Tally) {
+  require keeps_available_pace(better, worse), worse.running_minutes > 0, worse.attended_minutes > 0
+  claim pace_units(better) >= pace_units(worse)
+
+  compare_with_available_pace(worse)
+  rounding_keeps_order(
+    worse.earned_minutes.units * 10,
+    worse.available_minutes,
+    better.earned_minutes.units * 10,
+    better.available_minutes,
+  )
+  compare_with_available_pace(better)
+}
+
+// The pace is at least earned / available, and only differs with both idle and excused minutes.
+proof fn compare_with_available_pace(tally: Tally) {
+  require tally.running_minutes > 0, tally.attended_minutes > 0
+  claim if tally.available_minutes <= tally.attended_minutes {
+    pace_units(tally) >= rounded(tally.earned_minutes.units * 10, tally.available_minutes)
+  }
+
+  claim if tally.own_idle_minutes == 0 or tally.available_minutes == tally.attended_minutes {
+    pace_units(tally) <= rounded(tally.earned_minutes.units * 10, tally.available_minutes)
+  }
+
+  earned = tally.earned_minutes.units * 10
+  numerator = earned * (tally.attended_minutes - tally.own_idle_minutes)
+  denominator = tally.running_minutes * tally.attended_minutes
+  excused = tally.attended_minutes - tally.available_minutes
+  prove numerator * tally.available_minutes - earned * denominator
+    == earned * tally.own_idle_minutes * excused
+  if excused >= 0 {
+    rounding_keeps_order(earned, tally.available_minutes, numerator, denominator)
+  }
+
+  if tally.own_idle_minutes == 0 or excused == 0 {
+    rounding_keeps_order(numerator, denominator, earned, tally.available_minutes)
+  }
+}
+
+proof fn products_keep_order(low: Int, high: Int, low_times: Int, high_times: Int) {
+  require 0 <= low <= high, 0 <= low_times <= high_times
+  claim low * low_times <= high * high_times
 }
 
 proof fn rounding_keeps_order(low: Int, low_per: Int, high: Int, high_per: Int) {

@@ -46,6 +46,24 @@ test "an excused stoppage that costs half the week's vehicles costs no bonus" {
   expect bonus_for(halved) == 1200
 }
 
+test "the pace is rounded once, and a half rounds up" {
+  tally = Tally {
+    ..standard_week,
+    available_minutes: 4400,
+    own_idle_minutes: 2400,
+    running_minutes: 2000,
+  }
+
+  // Half of 180.005% is 90.0025%. Rounding the running pace first would give 90.01%.
+  expect pace_of(Tally { ..tally, earned_minutes: 3600.1 }) == 90
+  expect pace_of(Tally { ..tally, earned_minutes: 3600.2 }) == 90.01
+}
+
+test "a pace that fits isn't refused for the size of the products behind it" {
+  expect pace_of(Tally { ..standard_week, earned_minutes: 4_800_000_000_000_000 })
+    == 100_000_000_000_000
+}
+
 test "more rework than work leaves a bonus of nothing, and no debt" {
   expect bonus_for(Tally { ..standard_week, rework_minutes: 100_000 }) == 0
 }

@@ -2,7 +2,7 @@
 import printf { replace_control_chars }
 import unicode
 import ./bonus { Statement, TeamBonus, WorkerPay }
-import ./pay { StandardMinutes }
+import ./pay { StandardMinutes, Tally }
 import ./records { Defect, Stoppage }
 import ./scheme { Pesos }
 import ./teams { Assessment }
@@ -80,7 +80,7 @@ fn bonus_rows(team: Assessment) -> List<Row> {
     none => [["Pesos per hour", rate, "the top of the curve, as every minute was excused"]]
     some(efficiency) => [
       ["Efficiency", "{efficiency.net}%"],
-      ["  Pace", "{efficiency.pace}%", "earned / available"],
+      ["  Pace", "{efficiency.pace}%", pace_basis(team.tally)],
       ["  Less rework", "{efficiency.rework}%", "rework / attended"],
       ["Pesos per hour", rate, "the curve at {efficiency.net}%"],
     ]
@@ -94,6 +94,15 @@ fn bonus_rows(team: Assessment) -> List<Row> {
     ["Quality multiplier", multiplier, team.tally.defects.with_noun("defect", "defects")],
     ["Team bonus", pesos(team.pay.bonus), "{before_quality} x {multiplier}"],
   ]
+}
+
+fn pace_basis(tally: Tally) -> Text {
+  if tally.own_idle_minutes == 0 { return "earned / available" }
+  if tally.running_minutes <= 0 { return "no minutes running, and none earned" }
+
+  attended = tally.attended_minutes.with_commas()
+  "({minutes(tally.earned_minutes)} earned / {tally.running_minutes.with_commas()} running)"
+    + " x ({attended} attended - {tally.own_idle_minutes.with_commas()} own idle) / {attended}"
 }
 
 fn share_rows(team: TeamBonus, names: Map<Text, Text>) -> List<Row> {

@@ -18,6 +18,28 @@ test "a week that's wholly excused says where its rate comes from" {
   expect lines.has("Pesos per hour 30.00 the top of the curve, as every minute was excused")
 }
 
+test "own idle minutes are shown by stoppage, with the figures for the pace" {
+  lines = lines_for(Week {
+    ..sample_week(),
+    stoppages: [
+      line_stoppage("Trim", 0, 60),
+      line_stoppage("Trim", 30, 120),
+      line_stoppage("Supplier", 90, 150),
+    ],
+  })
+
+  expect lines.has("Own idle minutes 180")
+  expect lines.has("Own stoppage 120 2027-01-04 06:00 for 60 min, caused by Trim")
+  expect lines.has("Own stoppage 60 2027-01-04 06:30 for 90 min, caused by Trim")
+  expect lines.has("Minutes running 660 840 available - 180 own idle")
+  expect lines.has("Pace 118.18% (960 earned / 660 running) x (960 attended - 180 own idle) / 960")
+}
+
+test "a team that never ran is told why its pace is 0" {
+  week = Week { ..sample_week(), vehicles: Map(), stoppages: [line_stoppage("Trim", 0, 480)] }
+  expect lines_for(week).has("Pace 0.00% no minutes running, and none earned")
+}
+
 test "a name can't add a line to the report" {
   var week = sample_week()
   week.workers["1"] = "Ana\nTotal 9,999.00"

@@ -2,7 +2,9 @@
 import json { Json }
 import ./checks { Problem }
 import ./earnings { ModelWork, total_earned, work_by_model }
-import ./pay { Pay, Tally, TooLarge, follows_scheme, keeping_pace_keeps_the_bonus, pay_for }
+import ./pay {
+  Pay, Tally, TooLarge, follows_scheme, is_no_worse, keeping_pace_keeps_the_bonus, pay_for,
+}
 import ./records { Defect, Stoppage, Team, Week }
 import ./scheme { Scheme }
 import ./stoppages { StoppageMinutes, downtime_of, own_idle_minutes, stopped_minutes }
@@ -35,6 +37,10 @@ pub fn assess(scheme: Scheme, week: Week, team: Team) -> Assessment {
       and result.tally.earned_minutes.units == work.sum(line => line.minutes.units)
   }
 
+  claim if succeeds and result.tally.available_minutes > 0 and result.tally.running_minutes <= 0 {
+    result.tally.earned_minutes == 0
+  }
+
   name = team.name
   work = work_by_model(team, week.vehicles)
   downtime = downtime_of(week, name)
@@ -58,6 +64,10 @@ pub fn assess(scheme: Scheme, week: Week, team: Team) -> Assessment {
     running_minutes: available - own_idle,
     rework_minutes: total_rework(own_defects),
     defects: own_defects.size,
+  }
+
+  if available > 0 and tally.running_minutes <= 0 and tally.earned_minutes > 0 {
+    fail Problem.earned_without_running(name)
   }
 
   pay = pay_for(scheme, tally)

@@ -8,21 +8,34 @@ pub proof fn vehicles_lost_to_others_cost_nothing(
   usual: Week,
   disrupted: Week,
 ) {
-  require own_idle_minutes(disrupted, team.name) <= own_idle_minutes(usual, team.name)
   claim if assess(scheme, usual, team) returns before {
     if assess(scheme, disrupted, team) returns after {
-      ran_before = before.tally.available_minutes - own_idle_minutes(usual, team.name)
-      ran_after = after.tally.available_minutes - own_idle_minutes(disrupted, team.name)
-      works_as_well = ran_before > 0
-        and ran_after > 0
-        and after.tally.earned_minutes.units * ran_before
-          >= before.tally.earned_minutes.units * ran_after
-        and after.tally.attended_minutes == before.tally.attended_minutes
-        and after.tally.rework_minutes <= before.tally.rework_minutes
-        and after.tally.defects <= before.tally.defects
-      if works_as_well { after.pay.bonus >= before.pay.bonus }
+      if works_as_well(after.tally, before.tally) { after.pay.bonus >= before.pay.bonus }
     }
   }
+
+  if assess(scheme, usual, team) returns before {
+    if assess(scheme, disrupted, team) returns after {
+      if works_as_well(after.tally, before.tally) {
+        keeping_pace_keeps_the_bonus(scheme, after.tally, after.pay, before.tally, before.pay)
+      }
+    }
+  }
+}
+
+spec fn works_as_well(after: Tally, before: Tally) -> Bool {
+  before.running_minutes > 0
+    and after.running_minutes > 0
+    and runs_as_fast(after, before)
+    and after.attended_minutes == before.attended_minutes
+    and after.own_idle_minutes <= before.own_idle_minutes
+    and after.rework_minutes <= before.rework_minutes
+    and after.defects <= before.defects
+}
+
+spec fn runs_as_fast(tally: Tally, other: Tally) -> Bool {
+  tally.earned_minutes.units * other.running_minutes
+    >= other.earned_minutes.units * tally.running_minutes
 }
 
 pub proof fn stoppage_elsewhere_costs_nothing(
@@ -33,6 +46,7 @@ pub proof fn stoppage_elsewhere_costs_nothing(
   at: Size,
 ) {
   require adds_stoppage(without, with_it, at), with_it.stoppages[at].caused_by != team.name
+  require identical(without.vehicles, with_it.vehicles)
   claim if assess(scheme, without, team) returns before {
     if assess(scheme, with_it, team) returns after { after.pay.bonus >= before.pay.bonus }
   }
@@ -40,6 +54,9 @@ pub proof fn stoppage_elsewhere_costs_nothing(
   if assess(scheme, without, team) returns before {
     if assess(scheme, with_it, team) returns after {
       prove stopped_minutes(with_it, team.name) >= stopped_minutes(without, team.name)
+      prove own_idle_minutes(with_it, team.name) <= own_idle_minutes(without, team.name)
+      prove stopped_minutes(with_it, team.name) + own_idle_minutes(with_it, team.name)
+        >= stopped_minutes(without, team.name) + own_idle_minutes(without, team.name)
       keeping_pace_keeps_the_bonus(scheme, after.tally, after.pay, before.tally, before.pay)
     }
   }
@@ -64,6 +81,8 @@ pub proof fn defect_elsewhere_costs_nothing(
   }
 }
 
+// This holds at the same running pace, or if the team no longer runs. With no minutes excused, it
+// also holds for the same vehicles.
 pub proof fn own_stoppage_gains_nothing(
   scheme: Scheme,
   team: Team,
@@ -73,13 +92,29 @@ pub proof fn own_stoppage_gains_nothing(
 ) {
   require adds_stoppage(without, with_it, at), with_it.stoppages[at].caused_by == team.name
   claim if assess(scheme, without, team) returns before {
-    if assess(scheme, with_it, team) returns after { after.pay.bonus <= before.pay.bonus }
+    if assess(scheme, with_it, team) returns after {
+      if runs_as_fast(before.tally, after.tally) or after.tally.running_minutes <= 0 {
+        after.pay.bonus <= before.pay.bonus
+      }
+    }
+  }
+
+  claim if assess(scheme, without, team) returns before {
+    if assess(scheme, with_it, team) returns after {
+      if identical(without.vehicles, with_it.vehicles)
+          and before.tally.available_minutes == before.tally.attended_minutes {
+        after.pay.bonus <= before.pay.bonus
+      }
+    }
   }
 
   if assess(scheme, without, team) returns before {
     if assess(scheme, with_it, team) returns after {
       prove stopped_minutes(with_it, team.name) == stopped_minutes(without, team.name)
-      keeping_pace_keeps_the_bonus(scheme, before.tally, before.pay, after.tally, after.pay)
+      prove own_idle_minutes(with_it, team.name) >= own_idle_minutes(without, team.name)
+      if is_no_worse(before.tally, after.tally) {
+        keeping_pace_keeps_the_bonus(scheme, before.tally, before.pay, after.tally, after.pay)
+      }
     }
   }
 }
@@ -103,10 +138,15 @@ pub proof fn own_defect_gains_nothing(
   }
 }
 
+// The vehicles may differ too.
 spec fn adds_stoppage(without: Week, with_it: Week, at: Int) -> Bool {
   0 <= at < with_it.stoppages.size
     and without.stoppages == with_it.stoppages.without(at)
-    and identical(without, Week { ..with_it, stoppages: without.stoppages })
+    and identical(without, Week {
+      ..with_it,
+      stoppages: without.stoppages,
+      vehicles: without.vehicles,
+    })
 }
 
 spec fn adds_defect(without: Week, with_it: Week, at: Int) -> Bool {
