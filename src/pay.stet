@@ -185,6 +185,8 @@ pub proof fn keeping_pace_keeps_the_bonus(
 
   // The rate is no lower, and it's paid for the same hours.
   prove higher.before_quality >= lower.before_quality >= 0
+
+  // Nor is the multiplier any lower.
   schemes.more_defects_never_pay_more(scheme, better.defects, worse.defects)
 }
 
@@ -195,12 +197,6 @@ proof fn running_pace_orders_paces(better: Tally, worse: Tally) {
 
   attended = better.attended_minutes
   if worse.running_minutes > 0 and worse.earned_minutes > 0 {
-    products_keep_order(
-      worse.earned_minutes.units * better.running_minutes,
-      better.earned_minutes.units * worse.running_minutes,
-      (attended - worse.own_idle_minutes) * attended,
-      (attended - better.own_idle_minutes) * attended,
-    )
     rounding_keeps_order(
       worse.earned_minutes.units * 10 * (attended - worse.own_idle_minutes),
       worse.running_minutes * attended,
@@ -239,6 +235,8 @@ proof fn compare_with_available_pace(tally: Tally) {
   numerator = earned * (tally.attended_minutes - tally.own_idle_minutes)
   denominator = tally.running_minutes * tally.attended_minutes
   excused = tally.attended_minutes - tally.available_minutes
+
+  // This is the gap between the two fractions, over their common denominator.
   prove numerator * tally.available_minutes - earned * denominator
     == earned * tally.own_idle_minutes * excused
   if excused >= 0 {
@@ -248,11 +246,6 @@ proof fn compare_with_available_pace(tally: Tally) {
   if tally.own_idle_minutes == 0 or excused == 0 {
     rounding_keeps_order(numerator, denominator, earned, tally.available_minutes)
   }
-}
-
-proof fn products_keep_order(low: Int, high: Int, low_times: Int, high_times: Int) {
-  require 0 <= low <= high, 0 <= low_times <= high_times
-  claim low * low_times <= high * high_times
 }
 
 proof fn rounding_keeps_order(low: Int, low_per: Int, high: Int, high_per: Int) {

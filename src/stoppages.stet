@@ -88,18 +88,7 @@ fn take_stoppages(
   }
 
   var taken = List<StoppageMinutes>()
-  for at, stoppage in week.stoppages {
-    invariant counts.size == minutes_in_week
-    invariant taken.sum(each => each.minutes) + counts.sum() == (old counts).sum()
-    invariant every minute in 0..minutes_in_week {
-      counts[minute]
-        == if is_stopped(week.stoppages[..at], team, effect, week.starts.minute + minute) {
-          0
-        } else {
-          (old counts)[minute]
-        }
-    }
-
+  for stoppage in week.stoppages {
     if effect_on(team, stoppage) != effect { continue }
     from = stoppage.from.minute - week.starts.minute
     to = stoppage.to.minute - week.starts.minute
