@@ -43,3 +43,15 @@ test "$(grep -c ' 800.00  400.00 from Team [0-9]* + 400.00 from Team' statement.
 tail -n 1 statement.txt | grep -q '^Total  *8,000,000.00$'
 
 "$PROGRAM" plant.json week.json --json | tail -n 2 | grep -qF '"total": 8000000.00'
+
+# Each team also stops itself for 120 minutes, which leaves it at 95%, for 18 pesos an hour.
+awk '{ sub(/"Sedan": 2200/, "\"Sedan\": 2080"); print }
+/"stoppages"/ {
+  for (t = 0; t < 500; t++) {
+    printf "{\"caused_by\": \"Team %d\", \"stopped\": [\"Team %d\"], ", t, t
+    print "\"from\": \"2027-01-04 09:00\", \"to\": \"2027-01-04 11:00\"},"
+  }
+}' week.json > idle.json
+
+"$PROGRAM" plant.json idle.json > statement.txt
+tail -n 1 statement.txt | grep -q '^Total  *7,200,000.00$'
