@@ -79,7 +79,8 @@ These are proved for all records that `calculate` accepts:
 - With the other records unchanged, adding a stoppage or a defect that's assigned elsewhere never
   lowers a team's bonus, and adding a defect of its own never raises it.
 - If vehicles are lost too, a team that still runs keeps its bonus as long as it keeps its running
-  pace, with the same minutes attended and no more idle minutes, defects or rework of its own.
+  pace, with the same minutes attended and no more idle minutes, defects or rework of its own. With
+  no idle minutes, that means earning as much for each minute available.
 - At the same running pace, adding a stoppage of its own never raises a team's bonus. Nor does it
   with the same vehicles, if the team has no excused minutes.
 - Minutes attended, available, own idle and running, rework and defects are counted as above, and a
