@@ -134,17 +134,40 @@ test "repairs while idle can leave less than no running time, or a wholly excuse
   expect pace_and_bonus(assess_both(week).0) == "no pace, 7920.00"
 }
 
-test "repairing a team's own defect slows its running pace, and by more in a shorter week" {
-  defects: List<Defect> = [Defect { caused_by: "A", rework_minutes: 360, repaired_by: "A" }]
-  whole = Week { ..line_week(2340, []), defects }
-  expect pace_and_bonus(assess_both(whole).0) == "97.50%, 3600.00"
+fn efficiency_and_bonus(team: Assessment) -> Text {
+  efficiency = team.pay.efficiency else return "no efficiency, {team.pay.bonus}"
+  "{efficiency.net}%, {team.pay.bonus}"
+}
 
-  var shorter = Week { ..line_week(2280, []), defects }
-  shorter.defects.push(Defect { caused_by: "Supplier", rework_minutes: 360, repaired_by: "A" })
-  expect pace_and_bonus(assess_both(shorter).0) == "97.44%, 3585.60"
+// A week in which all of A spend an hour repairing a defect of their own.
+fn repair_week(vehicles: Int, take stoppages: List<Stoppage>) -> Week {
+  Week {
+    ..line_week(vehicles, stoppages),
+    defects: [Defect { caused_by: "A", rework_minutes: 360, repaired_by: "A" }],
+  }
+}
 
-  four_days = Week { ..line_week(1860, [all_day("B", monday)]), defects }
-  expect pace_and_bonus(assess_both(four_days).0) == "96.88%, 3451.20"
+test "a team that repairs its own defect bears the time and the rework" {
+  (a, b) = assess_both(repair_week(2340, []))
+  expect pace_and_bonus(a) == "97.50%, 3600.00"
+  expect efficiency_and_bonus(a) == "95.00%, 3600.00"
+  expect b.pay.bonus == 4620
+}
+
+test "another team's stoppage doesn't make a team's own repair cost more" {
+  (a, _) = assess_both(repair_week(1860, [all_day("B", monday)]))
+  expect efficiency_and_bonus(a) == "95.00%, 3600.00"
+}
+
+test "a supplier's stoppages don't make a team's own repair cost more" {
+  week = repair_week(1380, [all_day("Supplier", monday), all_day("Supplier", wednesday)])
+  expect efficiency_and_bonus(assess_both(week).0) == "95.00%, 3600.00"
+}
+
+test "a repair for others doesn't make a team's own repair cost more" {
+  var week = repair_week(2280, [])
+  week.defects.push(Defect { caused_by: "Supplier", rework_minutes: 360, repaired_by: "A" })
+  expect efficiency_and_bonus(assess_both(week).0) == "95.00%, 3600.00"
 }
 
 type Weekday = Int where 0 <= it < 5
