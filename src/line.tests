@@ -172,6 +172,7 @@ test "a repair for others doesn't make a team's own repair cost more" {
 
 type Weekday = Int where 0 <= it < 5
 type Hour = Int where 0 <= it < 8
+type ReworkHours = Int where 0 <= it <= 3
 type VehiclesPerHour = Int where 60 <= it <= 80
 
 table Cause | text: Str {
@@ -180,12 +181,15 @@ table Cause | text: Str {
   supplier  | "Supplier"
 }
 
-// The whole line stops for some hours of a shift, or all of A spend an hour on a repair.
-type Mishap = stop(cause: Cause, weekday: Weekday, first: Hour, last: Hour) | repair(cause: Cause)
+type Mishap =
+  | stop(cause: Cause, weekday: Weekday, first: Hour, last: Hour)  // the whole line stops
+  | repair(cause: Cause, hours: ReworkHours)  // all of A leave their work to repair a defect
+  | defect(cause: Cause, hours: ReworkHours, is_repaired_by_b: Bool)  // A works on
 
-// Returns A's bonus at a steady running pace. Four mishaps leave it at least a day to run.
+// Returns A's bonus if it builds at a steady rate whenever it's neither stopped nor repairing. Four
+// mishaps leave it at least a day to run.
 fn steady_bonus(rate: VehiclesPerHour, mishaps: [Mishap]) -> Int {
-  var week = line_week(0, []), stopped_hours = Set<(Int, Int)>()
+  var week = line_week(0, []), stopped_hours = Set<(Int, Int)>(), repair_hours = 0
   for mishap in mishaps {
     match mishap {
       :stop(cause, weekday, first, last) => {
@@ -194,13 +198,22 @@ fn steady_bonus(rate: VehiclesPerHour, mishaps: [Mishap]) -> Int {
         starts = weekday * day
         week.stoppages.push(line_stoppage(cause.text, starts + from * 60, starts + to * 60))
       }
-      :repair(cause) =>
-        week.defects.push(Defect { caused_by: cause.text, rework_minutes: 360, repaired_by: "A" })
+      :repair(cause, hours) => {
+        repair_hours += hours
+        week.defects.push(Defect {
+          caused_by: cause.text,
+          rework_minutes: hours * 360,
+          repaired_by: "A",
+        })
+      }
+      :defect(cause, hours, is_repaired_by_b) => {
+        var defect = Defect { caused_by: cause.text, rework_minutes: hours * 360 }
+        if is_repaired_by_b { defect.repaired_by = "B" }
+        week.defects.push(defect)
+      }
     }
   }
 
-  // The hour that A spends on a defect of its own counts as running.
-  repair_hours = week.defects.count(defect => defect.caused_by != "A")
   week.vehicles["Sedan"] = rate * (40 - stopped_hours.size - repair_hours)
   assess_both(week).0.pay.bonus.units
 }
@@ -213,7 +226,7 @@ test "vehicles lost to others never cost a team, and those that it loses never p
   mishaps = earlier.filter_map(each => each)
   before = steady_bonus(rate, mishaps)
   after = steady_bonus(rate, mishaps + [added])
-  if added is :stop(:a, _, _, _) | :repair(:a) {
+  if added is :stop(:a, _, _, _) | :repair(:a, _) | :defect(:a, _, _) {
     expect after <= before
   } else {
     expect after >= before
