@@ -1,20 +1,15 @@
 # Notes
 
 ## Open questions for the owner
-1. **Should the time that a team spends repairing its own defect count as own idle minutes?** Here it
-   counts as running, so it slows the running pace, and by more in a week that others cut short. Six
-   workers who lose an hour that way get 3,600.00, or 3,451.20 if another team also stops for a day.
-   If the team stopped for the repair, recording that as its own stoppage too avoids the loss.
-2. **Should a team get nothing when others stop it for all the rest of its week?** With one idle
-   minute of its own and every other minute excused, it never ran, so its pace is 0. Without that
-   minute it gets the top of the curve.
+None.
 
 ## Rules that must always hold
 1. My team never loses bonus for a stoppage or a defect that's assigned to somebody else, even if we
    stood idle for it or repaired it. That holds when it costs vehicles too, as long as we still run,
-   at the same running pace and with no more idle minutes or defects of our own.
-2. Rework is charged to the team where the defect began, and a team never gains by its own defects.
-   At the same running pace, it never gains by its own stoppage.
+   at the same running pace and with no more idle minutes, repairs, rework or defects of our own.
+2. Rework is charged to the team where the defect began. At the same running pace, a team never
+   gains by its own stoppage, or by its own defect, whoever repairs it. Nor does it gain by its own
+   defect with the same vehicles, unless it repaired that itself in a week with excused minutes.
 3. None of my minutes is counted twice, in one team or in two.
 4. I share in each team that I worked in, by my minutes there.
 5. The shares add up to the team's bonus, to the centavo.

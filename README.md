@@ -35,22 +35,25 @@ Minutes are added up over the team's workers.
     earned      = vehicles x standard minutes, for each model at each of the team's stations
     available   = attended - stoppages caused elsewhere - repairs of defects from elsewhere
     own idle    = attended in the team's own stoppages that stopped it, and in no excused one
-    running     = available - own idle
-    pace        = (earned / running) x (attended - own idle) / attended
+    own repairs = rework on the team's own defects that are recorded as repaired by it
+    running     = available - own idle - own repairs
+    pace        = (earned / running) x (attended - own idle - own repairs) / attended
     efficiency  = pace - rework on the team's own defects / attended
     bonus       = the curve's rate x hours attended x the multiplier for the team's own defects
     share       = bonus x the worker's minutes in the team / attended
 
-Earned / running is the *running pace*. Own idle minutes, rework and the hours paid all go by the
-minutes attended, and quality by the count of defects, since nobody else's stoppage can shrink those.
-Recording an own stoppage with the same vehicles means that the team ran faster, which may raise its
-bonus if it has excused minutes.
+Earned / running is the *running pace*. Own idle minutes, own repairs, rework and the hours paid all
+go by the minutes attended, and quality by the count of defects, since nobody else's stoppage can
+shrink those. Recording an own stoppage or an own repair with the same vehicles means that the team
+ran faster, which may raise its bonus if it has excused minutes. Don't record the same minutes as
+both, or they come off running twice.
 
 **A team has to run to have a pace.** If it has minutes available but running is zero or less, its
 pace is 0 when it earned nothing, however much of its week others took. If it earned anything, the
-week is refused, naming the team. A wholly excused week pays the top of the curve.
+week is refused, naming the team. A wholly excused week pays the top of the curve, but with one
+minute of own idle time or own repairs, and every other minute excused, the pace is 0.
 
-NOTES.md has the rounding, the smaller rules and the open questions.
+NOTES.md has the rounding and the smaller rules.
 
 ## The library
 `calculate(plant, week)` in src/bonus.stet returns a `Statement`, and `explain` in src/report.stet
@@ -77,15 +80,19 @@ fn main() {
 ## What's proved, and what's tested
 These are proved for all records that `calculate` accepts:
 - With the other records unchanged, adding a stoppage or a defect that's assigned elsewhere never
-  lowers a team's bonus, and adding a defect of its own never raises it.
+  lowers a team's bonus.
 - If vehicles are lost too, a team that still runs keeps its bonus as long as it keeps its running
-  pace, with the same minutes attended and no more idle minutes, defects or rework of its own. With
-  no idle minutes, that means earning as much for each minute available.
+  pace, with the same minutes attended, no more own idle and own repair minutes taken together, and
+  no more defects or rework of its own. With no own idle minutes or own repairs, that means earning
+  as much for each minute available.
 - At the same running pace, adding a stoppage of its own never raises a team's bonus. Nor does it
   with the same vehicles, if the team has no excused minutes.
-- Minutes attended, available, own idle and running, rework and defects are counted as above, and a
-  minute in several stoppages counts once in those totals. The efficiency and the bonus follow from
-  them by the formulas. A team with minutes available but none running has earned nothing.
+- At the same running pace, adding a defect of its own never raises a team's bonus, whoever repairs
+  it. Nor does it with the same vehicles, unless the team repaired it and has excused minutes.
+- Minutes attended, available, own idle and running, own repairs, rework and defects are counted as
+  above, and a minute in several stoppages counts once in those totals. The efficiency and the bonus
+  follow from them by the formulas. A team with minutes available but none running has earned
+  nothing.
 - A team's shares add up to its bonus exactly. Each of its workers has one share, less than a centavo
   from their exact part by minutes. No bonus and no share is negative.
 

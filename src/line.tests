@@ -151,12 +151,15 @@ test "a team that repairs its own defect bears the time and the rework" {
   (a, b) = assess_both(repair_week(2340, []))
   expect pace_and_bonus(a) == "97.50%, 3600.00"
   expect efficiency_and_bonus(a) == "95.00%, 3600.00"
+  expect a.tally.own_repair_minutes == 360 and a.tally.running_minutes == 14_040
   expect b.pay.bonus == 4620
 }
 
 test "another team's stoppage doesn't make a team's own repair cost more" {
   (a, _) = assess_both(repair_week(1860, [all_day("B", monday)]))
   expect efficiency_and_bonus(a) == "95.00%, 3600.00"
+  expect a.tally.own_idle_minutes == 0
+  expect a.tally.own_repair_minutes == 360 and a.tally.running_minutes == 11_160
 }
 
 test "a supplier's stoppages don't make a team's own repair cost more" {
@@ -168,6 +171,47 @@ test "a repair for others doesn't make a team's own repair cost more" {
   var week = repair_week(2280, [])
   week.defects.push(Defect { caused_by: "Supplier", rework_minutes: 360, repaired_by: "A" })
   expect efficiency_and_bonus(assess_both(week).0) == "95.00%, 3600.00"
+}
+
+test "a team bears its own stoppage and its own repair together" {
+  (a, _) = assess_both(repair_week(1620, [all_day("B", monday), four_hours_by_a()]))
+  expect efficiency_and_bonus(a) == "85.00%, 1200.00"
+  expect a.tally.own_idle_minutes == 1440
+  expect a.tally.own_repair_minutes == 360 and a.tally.running_minutes == 9720
+}
+
+test "a defect that another team repaired, or none did, isn't an own repair" {
+  var week = repair_week(1860, [all_day("B", monday)])
+  week.defects[0].repaired_by = if each(true, false) { "B" } else { none }
+  (a, b) = assess_both(week)
+  expect efficiency_and_bonus(a) == "94.38%, 3451.20"
+  expect a.tally.own_repair_minutes == 0 and b.tally.own_repair_minutes == 0
+}
+
+test "a repair for others isn't an own repair" {
+  var week = repair_week(1740, [all_day("B", monday)])
+  week.defects.push(Defect { caused_by: "Supplier", rework_minutes: 720, repaired_by: "A" })
+  (a, _) = assess_both(week)
+  expect efficiency_and_bonus(a) == "95.00%, 3600.00"
+  expect a.tally.own_repair_minutes == 360 and a.tally.running_minutes == 10_440
+}
+
+test "running faster makes up for a team's own repair" {
+  (a, _) = assess_both(repair_week(2046, [all_day("B", monday)]))
+  expect efficiency_and_bonus(a) == "104.75%, 5560.80"
+}
+
+test "a team that only repaired its own defect has a pace of 0, and can't have earned anything" {
+  var week = repair_week(0, [all_day("B", monday)])
+  week.defects[0].rework_minutes = each(11_520, 11_521, 14_401)
+  expect pace_and_bonus(assess_both(week).0) == "0.00%, 0.00"
+  week.vehicles["Sedan"] = 1
+  expect assess_both(week) fails Problem.earned_without_running("A")
+}
+
+test "a wholly excused week pays the top of the curve, even with an own repair" {
+  week = repair_week(0, [line_stoppage("Supplier", monday, friday + shift)])
+  expect pace_and_bonus(assess_both(week).0) == "no pace, 7200.00"
 }
 
 type Weekday = Int where 0 <= it < 5

@@ -41,6 +41,24 @@ test "the JSON gives own idle and running minutes" with scenarios {
   })
 }
 
+test "the JSON gives own repair minutes, even for a team with none" with scenarios {
+  with_tool(() => {
+    write_file("changed", week_json.replace(`"repaired_by": "Trim"`, `"repaired_by": "Chassis"`))
+    output = run_command("plant changed --json").stdout
+    expect output.contains(`"own_repair_minutes": 0,`)
+    expect output.contains(`"own_repair_minutes": 25,`)
+      and output.contains(`"running_minutes": 990,`)
+  })
+}
+
+test "a statement that was saved without own repair minutes can still be read" with scenarios {
+  with_tool(() => {
+    output = run_command("plant week --json").stdout
+    expect json.decode_strict<bonus.Statement>(output.replace(`"own_repair_minutes": 0,`, ""))
+      == json.decode_strict<bonus.Statement>(output)
+  })
+}
+
 test "a mistake in the records is named, and nothing is paid" with scenarios {
   with_tool(() => {
     expect run_changed(`"to": "2027-01-05 12:00"`, `"to": "2027-01-05 12:01"`)

@@ -94,11 +94,12 @@ fn Scene.model_shares(self, crew: Crew) -> List<Int> {
     if causes.has(crew.party()) { own_idle += present }
   }
 
-  var rework = 0, defects = 0
+  var rework = 0, own_repairs = 0, defects = 0
   for fault in faults {
     if fault.cause == crew.party() {
       rework += fault.minutes
       defects += 1
+      if fault.repairer == crew { own_repairs += fault.minutes }
     } else if fault.repairer == crew {
       available -= fault.minutes
     }
@@ -108,14 +109,14 @@ fn Scene.model_shares(self, crew: Crew) -> List<Int> {
   if attended == 0 { return [0, 0, 0] }
   suvs = if @suvs { 1 } else { 0 }
   earned_tenths = if crew is :trim { 80 * @sedans + 120 * suvs } else { 30 * @sedans + 75 * suvs }
-  running = available - own_idle
+  running = available - own_idle - own_repairs
   rate = if available == 0 {
     3000
   } else if running <= 0 {
     if earned_tenths > 0 { fail Refusal.never_ran }
     0
   } else {
-    pace = nearest(earned_tenths * 1000 * (attended - own_idle), running * attended)
+    pace = nearest(earned_tenths * 1000 * (attended - own_idle - own_repairs), running * attended)
     model_rate(pace - nearest(rework * 10_000, attended))
   }
 

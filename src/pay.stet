@@ -10,14 +10,16 @@ pub type EarnedMinutes = StandardMinutes where it >= 0, "can't be negative"
 pub data Tally is Json {
   earned_minutes: EarnedMinutes,
   attended_minutes: Size,
-  available_minutes: Size,  // those attended, less those excused
-  own_idle_minutes: Size,   // those in the team's own stoppages, and in no excused one
-  running_minutes: Int,     // can be negative, if it repaired for others while it stood idle
+  available_minutes: Size,       // those attended, less those excused
+  own_idle_minutes: Size,        // those in the team's own stoppages, and in no excused one
+  own_repair_minutes: Size = 0,  // the rework on its own defects that it did itself
+  running_minutes: Int,          // can be negative, since a repair has no time of day
   rework_minutes: Size,
   defects: Size,
 }
   where own_idle_minutes <= attended_minutes
-    and running_minutes == available_minutes - own_idle_minutes
+    and available_minutes <= attended_minutes
+    and running_minutes == available_minutes - own_idle_minutes - own_repair_minutes
 
 // The pace less the rework is the net efficiency, which is looked up on the curve.
 pub data Efficiency is Json { pace: Percent, rework: Percent, net: Percent }
@@ -64,8 +66,8 @@ fn efficiency_of(tally: Tally) -> Efficiency? {
   Efficiency { pace, rework, net: pace - rework }
 }
 
-// The pace while running, cut by the part of its attendance that the team itself left idle. Against
-// the minutes available, the same idle minutes would weigh more after an excused stoppage.
+// The pace while running, cut by the part of its attendance that the team lost to its own stoppages
+// and repairs. Against the minutes available, those would weigh more after an excused stoppage.
 fn pace_of(tally: Tally) -> Percent {
   require tally.attended_minutes > 0
   claim if succeeds { result.units >= 0 and result.units == pace_units(tally) }
@@ -74,8 +76,8 @@ fn pace_of(tally: Tally) -> Percent {
   if tally.running_minutes <= 0 { return 0 }
 
   // Earned minutes count in thousandths, and a Percent in ten-thousandths of the whole.
-  not_idle = tally.attended_minutes - tally.own_idle_minutes
-  numerator = i128(tally.earned_minutes.units) * 10 * not_idle
+  not_lost = tally.attended_minutes - tally.own_idle_minutes - tally.own_repair_minutes
+  numerator = i128(tally.earned_minutes.units) * 10 * not_lost
   denominator = i128(tally.running_minutes) * tally.attended_minutes
   pace = numerator.div_round(denominator, :half_up) else never
   Percent.units(Int.of(pace) else fail TooLarge {})
@@ -95,9 +97,14 @@ spec fn rounded(numerator: Int, denominator: Int) -> Int {
   if denominator <= 0 { 0 } else { (2 * numerator + denominator) / (2 * denominator) }
 }
 
+// Every promise counts a team's own idle minutes and its own repairs together.
+pub spec fn own_lost_minutes(tally: Tally) -> Int {
+  tally.own_idle_minutes + tally.own_repair_minutes
+}
+
 spec fn pace_units(tally: Tally) -> Int {
   rounded(
-    tally.earned_minutes.units * 10 * (tally.attended_minutes - tally.own_idle_minutes),
+    tally.earned_minutes.units * 10 * (tally.attended_minutes - own_lost_minutes(tally)),
     tally.running_minutes * tally.attended_minutes,
   )
 }
@@ -120,21 +127,21 @@ pub spec fn follows_scheme(pay: Pay, scheme: Scheme, tally: Tally) -> Bool {
     and pay.bonus.units == rounded(pay.before_quality.units * pay.multiplier.units, 1000)
 }
 
-// Says that a team ran at least as fast in the first week, with no more idle minutes of its own, or
+// Says that a team ran at least as fast in the first week, with no more lost minutes of its own, or
 // else that it did nothing in the second.
 spec fn keeps_running_pace(better: Tally, worse: Tally) -> Bool {
   worse.running_minutes <= 0
     or worse.earned_minutes == 0
     or (better.running_minutes > 0
-      and better.own_idle_minutes <= worse.own_idle_minutes
+      and own_lost_minutes(better) <= own_lost_minutes(worse)
       and better.earned_minutes.units * worse.running_minutes
         >= worse.earned_minutes.units * better.running_minutes)
 }
 
 // Says that a team earned at least as much for each minute available in the first week. That's a
-// fair comparison unless the second had both idle and excused minutes.
+// fair comparison unless the second had both excused minutes and lost minutes of its own.
 spec fn keeps_available_pace(better: Tally, worse: Tally) -> Bool {
-  (worse.own_idle_minutes == 0 or worse.available_minutes == worse.attended_minutes)
+  (own_lost_minutes(worse) == 0 or worse.available_minutes == worse.attended_minutes)
     and better.running_minutes > 0
     and better.available_minutes <= better.attended_minutes
     and better.earned_minutes.units * worse.available_minutes
@@ -198,9 +205,9 @@ proof fn running_pace_orders_paces(better: Tally, worse: Tally) {
   attended = better.attended_minutes
   if worse.running_minutes > 0 and worse.earned_minutes > 0 {
     rounding_keeps_order(
-      worse.earned_minutes.units * 10 * (attended - worse.own_idle_minutes),
+      worse.earned_minutes.units * 10 * (attended - own_lost_minutes(worse)),
       worse.running_minutes * attended,
-      better.earned_minutes.units * 10 * (attended - better.own_idle_minutes),
+      better.earned_minutes.units * 10 * (attended - own_lost_minutes(better)),
       better.running_minutes * attended,
     )
   }
@@ -220,30 +227,30 @@ proof fn available_pace_orders_paces(better: Tally, worse: Tally) {
   compare_with_available_pace(better)
 }
 
-// The pace is at least earned / available, and only differs with both idle and excused minutes.
+// The pace is at least earned / available, and only differs with both lost and excused minutes.
 proof fn compare_with_available_pace(tally: Tally) {
   require tally.running_minutes > 0, tally.attended_minutes > 0
   claim if tally.available_minutes <= tally.attended_minutes {
     pace_units(tally) >= rounded(tally.earned_minutes.units * 10, tally.available_minutes)
   }
 
-  claim if tally.own_idle_minutes == 0 or tally.available_minutes == tally.attended_minutes {
+  claim if own_lost_minutes(tally) == 0 or tally.available_minutes == tally.attended_minutes {
     pace_units(tally) <= rounded(tally.earned_minutes.units * 10, tally.available_minutes)
   }
 
   earned = tally.earned_minutes.units * 10
-  numerator = earned * (tally.attended_minutes - tally.own_idle_minutes)
+  numerator = earned * (tally.attended_minutes - own_lost_minutes(tally))
   denominator = tally.running_minutes * tally.attended_minutes
   excused = tally.attended_minutes - tally.available_minutes
 
   // This is the gap between the two fractions, over their common denominator.
   prove numerator * tally.available_minutes - earned * denominator
-    == earned * tally.own_idle_minutes * excused
+    == earned * own_lost_minutes(tally) * excused
   if excused >= 0 {
     rounding_keeps_order(earned, tally.available_minutes, numerator, denominator)
   }
 
-  if tally.own_idle_minutes == 0 or excused == 0 {
+  if own_lost_minutes(tally) == 0 or excused == 0 {
     rounding_keeps_order(numerator, denominator, earned, tally.available_minutes)
   }
 }

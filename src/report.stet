@@ -50,6 +50,18 @@ fn minute_rows(team: Assessment) -> List<Row> {
   for stoppage in team.own_stoppages { rows.push(["  Not excused", "", stoppage_text(stoppage)]) }
 
   if team.tally.own_idle_minutes > 0 { rows += idle_rows(team) }
+  if team.tally.own_repair_minutes > 0 {
+    rows.push([
+      "Own repair minutes",
+      team.tally.own_repair_minutes.with_commas(),
+      "the defects below that were repaired by {team.team}",
+    ])
+  }
+
+  if own_deductions(team.tally) is some(deductions) {
+    basis = "{team.tally.available_minutes.with_commas()} available - {deductions}"
+    rows.push(["Minutes running", team.tally.running_minutes.with_commas(), basis])
+  }
 
   rows.push(["Minutes of rework", team.tally.rework_minutes.with_commas()])
   for defect in team.own_defects {
@@ -60,14 +72,26 @@ fn minute_rows(team: Assessment) -> List<Row> {
 }
 
 fn idle_rows(team: Assessment) -> List<Row> {
-  own_idle = team.tally.own_idle_minutes.with_commas()
-  var rows: List<Row> = [["Own idle minutes", own_idle]]
+  var rows: List<Row> = [["Own idle minutes", team.tally.own_idle_minutes.with_commas()]]
   for own in team.own_idle_stoppages {
     rows.push(["  Own stoppage", own.minutes.with_commas(), stoppage_text(own.stoppage)])
   }
 
-  basis = "{team.tally.available_minutes.with_commas()} available - {own_idle} own idle"
-  rows + [["Minutes running", team.tally.running_minutes.with_commas(), basis]]
+  rows
+}
+
+// Returns text such as "20 own idle - 15 own repairs", or none if the team has neither.
+fn own_deductions(tally: Tally) -> Text? {
+  var terms = List<Text>()
+  if tally.own_idle_minutes > 0 {
+    terms.push("{tally.own_idle_minutes.with_commas()} own idle")
+  }
+
+  if tally.own_repair_minutes > 0 {
+    terms.push("{tally.own_repair_minutes.with_commas()} own repairs")
+  }
+
+  if terms.is_empty() { none } else { terms.join(" - ") }
 }
 
 fn bonus_rows(team: Assessment) -> List<Row> {
@@ -97,12 +121,12 @@ fn bonus_rows(team: Assessment) -> List<Row> {
 }
 
 fn pace_basis(tally: Tally) -> Text {
-  if tally.own_idle_minutes == 0 { return "earned / available" }
+  deductions = own_deductions(tally) else return "earned / available"
   if tally.running_minutes <= 0 { return "no minutes running, and none earned" }
 
   attended = tally.attended_minutes.with_commas()
   "({minutes(tally.earned_minutes)} earned / {tally.running_minutes.with_commas()} running)"
-    + " x ({attended} attended - {tally.own_idle_minutes.with_commas()} own idle) / {attended}"
+    + " x ({attended} attended - {deductions}) / {attended}"
 }
 
 fn share_rows(team: TeamBonus, names: Map<Text, Text>) -> List<Row> {

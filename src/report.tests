@@ -35,6 +35,40 @@ test "own idle minutes are shown by stoppage, with the figures for the pace" {
   expect lines.has("Pace 118.18% (960 earned / 660 running) x (960 attended - 180 own idle) / 960")
 }
 
+test "own repairs are shown, with the figures for the pace" {
+  var week = Week {
+    ..sample_week(),
+    stoppages: [line_stoppage("Supplier", 0, 60)],
+    defects: [
+      Defect { caused_by: "Trim", rework_minutes: 25, repaired_by: "Trim" },
+      Defect { caused_by: "Trim", rework_minutes: 15, repaired_by: "Trim" },
+      Defect { caused_by: "Trim", rework_minutes: 7, repaired_by: "Chassis" },
+    ],
+  }
+
+  lines = lines_for(week)
+  expect lines.filter(line => line.starts_with("Own "))
+    == ["Own repair minutes 40 the defects below that were repaired by Trim"]
+  expect lines.has("Defect 25 caused by Trim, repaired by Trim")
+  expect lines.has("Minutes running 800 840 available - 40 own repairs")
+  expect lines.has(
+    "Pace 115.00% (960 earned / 800 running) x (960 attended - 40 own repairs) / 960"
+  )
+
+  week.stoppages.push(line_stoppage("Trim", 60, 90))
+  with_idle = lines_for(week)
+  expect with_idle.has("Minutes running 740 840 available - 60 own idle - 40 own repairs")
+  expect with_idle.has(
+    "Pace 116.22% (960 earned / 740 running) x (960 attended - 60 own idle - 40 own repairs) / 960"
+  )
+}
+
+test "a team that only repaired is told why its pace is 0" {
+  defect = Defect { caused_by: "Trim", rework_minutes: 960, repaired_by: "Trim" }
+  week = Week { ..sample_week(), vehicles: Map(), defects: [defect] }
+  expect lines_for(week).has("Pace 0.00% no minutes running, and none earned")
+}
+
 test "a team that never ran is told why its pace is 0" {
   week = Week { ..sample_week(), vehicles: Map(), stoppages: [line_stoppage("Trim", 0, 480)] }
   expect lines_for(week).has("Pace 0.00% no minutes running, and none earned")

@@ -3,7 +3,8 @@ import json { Json }
 import ./checks { Problem }
 import ./earnings { ModelWork, total_earned, work_by_model }
 import ./pay {
-  Pay, Tally, TooLarge, follows_scheme, is_no_worse, keeping_pace_keeps_the_bonus, pay_for,
+  Pay, Tally, TooLarge, follows_scheme, is_no_worse, keeping_pace_keeps_the_bonus, own_lost_minutes,
+  pay_for,
 }
 import ./records { Defect, Stoppage, Team, Week }
 import ./scheme { Scheme }
@@ -56,12 +57,14 @@ pub fn assess(scheme: Scheme, week: Week, team: Team) -> Assessment {
 
   available = not_excused - repairing
   own_idle = downtime.own.sum(each => each.minutes)
+  own_repairs = total_rework(own_defects.filter(defect => defect.repaired_by == name))
   tally = Tally {
     earned_minutes: total_earned(work),
     attended_minutes: attended,
     available_minutes: available,
     own_idle_minutes: own_idle,
-    running_minutes: available - own_idle,
+    own_repair_minutes: own_repairs,
+    running_minutes: available - own_idle - own_repairs,
     rework_minutes: total_rework(own_defects),
     defects: own_defects.size,
   }
@@ -110,12 +113,20 @@ pub spec fn is_tally_of(tally: Tally, week: Week, team: Str) -> Bool {
       0
     }
   )
+  own_repairs = week.defects.sum(
+    defect => if defect.caused_by == team and defect.repaired_by == team {
+      defect.rework_minutes
+    } else {
+      0
+    }
+  )
   rework =
     week.defects.sum(defect => if defect.caused_by == team { defect.rework_minutes } else { 0 })
 
   tally.attended_minutes == attended
     and tally.available_minutes == attended - stopped_minutes(week, team) - repairing
     and tally.own_idle_minutes == own_idle_minutes(week, team)
+    and tally.own_repair_minutes == own_repairs
     and tally.rework_minutes == rework
     and tally.defects == week.defects.count(defect => defect.caused_by == team)
 }

@@ -28,7 +28,7 @@ spec fn works_as_well(after: Tally, before: Tally) -> Bool {
     and after.running_minutes > 0
     and runs_as_fast(after, before)
     and after.attended_minutes == before.attended_minutes
-    and after.own_idle_minutes <= before.own_idle_minutes
+    and own_lost_minutes(after) <= own_lost_minutes(before)
     and after.rework_minutes <= before.rework_minutes
     and after.defects <= before.defects
 }
@@ -70,6 +70,7 @@ pub proof fn defect_elsewhere_costs_nothing(
   at: Size,
 ) {
   require adds_defect(without, with_it, at), with_it.defects[at].caused_by != team.name
+  require identical(without.vehicles, with_it.vehicles)
   claim if assess(scheme, without, team) returns before {
     if assess(scheme, with_it, team) returns after { after.pay.bonus >= before.pay.bonus }
   }
@@ -119,6 +120,8 @@ pub proof fn own_stoppage_gains_nothing(
   }
 }
 
+// This holds at the same running pace, or if the team no longer runs. It also holds for the same
+// vehicles, unless the team repaired the defect itself in a week with excused minutes.
 pub proof fn own_defect_gains_nothing(
   scheme: Scheme,
   team: Team,
@@ -128,17 +131,33 @@ pub proof fn own_defect_gains_nothing(
 ) {
   require adds_defect(without, with_it, at), with_it.defects[at].caused_by == team.name
   claim if assess(scheme, without, team) returns before {
-    if assess(scheme, with_it, team) returns after { after.pay.bonus <= before.pay.bonus }
+    if assess(scheme, with_it, team) returns after {
+      if runs_as_fast(before.tally, after.tally) or after.tally.running_minutes <= 0 {
+        after.pay.bonus <= before.pay.bonus
+      }
+    }
+  }
+
+  claim if assess(scheme, without, team) returns before {
+    if assess(scheme, with_it, team) returns after {
+      if identical(without.vehicles, with_it.vehicles)
+          and (with_it.defects[at].repaired_by != team.name
+            or before.tally.available_minutes == before.tally.attended_minutes) {
+        after.pay.bonus <= before.pay.bonus
+      }
+    }
   }
 
   if assess(scheme, without, team) returns before {
     if assess(scheme, with_it, team) returns after {
-      keeping_pace_keeps_the_bonus(scheme, before.tally, before.pay, after.tally, after.pay)
+      if is_no_worse(before.tally, after.tally) {
+        keeping_pace_keeps_the_bonus(scheme, before.tally, before.pay, after.tally, after.pay)
+      }
     }
   }
 }
 
-// The vehicles may differ too.
+// Here and below, the vehicles may differ too.
 spec fn adds_stoppage(without: Week, with_it: Week, at: Int) -> Bool {
   0 <= at < with_it.stoppages.size
     and without.stoppages == with_it.stoppages.without(at)
@@ -152,5 +171,5 @@ spec fn adds_stoppage(without: Week, with_it: Week, at: Int) -> Bool {
 spec fn adds_defect(without: Week, with_it: Week, at: Int) -> Bool {
   0 <= at < with_it.defects.size
     and without.defects == with_it.defects.without(at)
-    and identical(without, Week { ..with_it, defects: without.defects })
+    and identical(without, Week { ..with_it, defects: without.defects, vehicles: without.vehicles })
 }
