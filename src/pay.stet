@@ -143,7 +143,6 @@ spec fn keeps_running_pace(better: Tally, worse: Tally) -> Bool {
 spec fn keeps_available_pace(better: Tally, worse: Tally) -> Bool {
   (own_lost_minutes(worse) == 0 or worse.available_minutes == worse.attended_minutes)
     and better.running_minutes > 0
-    and better.available_minutes <= better.attended_minutes
     and better.earned_minutes.units * worse.available_minutes
       >= worse.earned_minutes.units * better.available_minutes
 }
@@ -230,10 +229,7 @@ proof fn available_pace_orders_paces(better: Tally, worse: Tally) {
 // The pace is at least earned / available, and only differs with both lost and excused minutes.
 proof fn compare_with_available_pace(tally: Tally) {
   require tally.running_minutes > 0, tally.attended_minutes > 0
-  claim if tally.available_minutes <= tally.attended_minutes {
-    pace_units(tally) >= rounded(tally.earned_minutes.units * 10, tally.available_minutes)
-  }
-
+  claim pace_units(tally) >= rounded(tally.earned_minutes.units * 10, tally.available_minutes)
   claim if own_lost_minutes(tally) == 0 or tally.available_minutes == tally.attended_minutes {
     pace_units(tally) <= rounded(tally.earned_minutes.units * 10, tally.available_minutes)
   }
@@ -246,10 +242,7 @@ proof fn compare_with_available_pace(tally: Tally) {
   // This is the gap between the two fractions, over their common denominator.
   prove numerator * tally.available_minutes - earned * denominator
     == earned * own_lost_minutes(tally) * excused
-  if excused >= 0 {
-    rounding_keeps_order(earned, tally.available_minutes, numerator, denominator)
-  }
-
+  rounding_keeps_order(earned, tally.available_minutes, numerator, denominator)
   if own_lost_minutes(tally) == 0 or excused == 0 {
     rounding_keeps_order(numerator, denominator, earned, tally.available_minutes)
   }
