@@ -55,3 +55,15 @@ awk '{ sub(/"Sedan": 2200/, "\"Sedan\": 2080"); print }
 
 "$PROGRAM" plant.json idle.json > statement.txt
 tail -n 1 statement.txt | grep -q '^Total  *7,200,000.00$'
+
+# Each team also spends an hour repairing a defect of its own, which leaves it at 90%, for 16 pesos.
+awk '{ sub(/"Sedan": 2080/, "\"Sedan\": 2020"); print }
+/"defects"/ {
+  for (t = 0; t < 500; t++) {
+    printf "{\"caused_by\": \"Team %d\", \"repaired_by\": \"Team %d\", ", t, t
+    print "\"rework_minutes\": 1200},"
+  }
+}' idle.json > repairs.json
+
+"$PROGRAM" plant.json repairs.json > statement.txt
+tail -n 1 statement.txt | grep -q '^Total  *6,400,000.00$'
