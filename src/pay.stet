@@ -1,7 +1,9 @@
 // Turns a team's minutes into its bonus. Each figure is rounded before the next step uses it, so a
 // supervisor can redo the statement with a calculator.
 import json { Json }
-import ./scheme as schemes { HourlyRate, Multiplier, Percent, Pesos, Scheme }
+import ./scheme as schemes {
+  HourlyRate, Multiplier, Percent, Pesos, Scheme, is_multiplier_for, is_rate_at, is_top_rate,
+}
 
 pub type StandardMinutes = Decimal(3)
 pub type EarnedMinutes = StandardMinutes where it >= 0, "can't be negative"
@@ -113,17 +115,17 @@ spec fn pace_units(tally: Tally) -> Int {
 pub spec fn follows_scheme(pay: Pay, scheme: Scheme, tally: Tally) -> Bool {
   is_measured = tally.attended_minutes > 0 and tally.available_minutes > 0
   rate_is_right = match pay.efficiency {
-    none => not is_measured and pay.pesos_per_hour == scheme.top_rate()
+    none => not is_measured and is_top_rate(pay.pesos_per_hour, scheme.curve)
     some(efficiency) => is_measured
       and efficiency.pace.units == pace_units(tally)
       and efficiency.rework.units == rounded(tally.rework_minutes * 10_000, tally.attended_minutes)
       and efficiency.net.units == efficiency.pace.units - efficiency.rework.units
-      and pay.pesos_per_hour == scheme.rate_at(efficiency.net)
+      and is_rate_at(pay.pesos_per_hour, scheme.curve, efficiency.net)
   }
 
   rate_is_right
     and pay.before_quality.units == rounded(pay.pesos_per_hour.units * tally.attended_minutes, 60)
-    and pay.multiplier == scheme.multiplier_for(tally.defects)
+    and is_multiplier_for(pay.multiplier, scheme.quality, tally.defects)
     and pay.bonus.units == rounded(pay.before_quality.units * pay.multiplier.units, 1000)
 }
 
@@ -186,14 +188,22 @@ pub proof fn keeping_pace_keeps_the_bonus(
       worse.rework_minutes * 10_000,
       worse.attended_minutes,
     )
-    schemes.more_efficiency_never_pays_less(scheme, low.net, high.net)
+    schemes.more_efficiency_never_pays_less(
+      scheme.curve, low.net, lower.pesos_per_hour, high.net, higher.pesos_per_hour,
+    )
+  } else if lower.efficiency is some(low) {
+    schemes.no_rate_is_above_the_top(
+      scheme.curve, low.net, lower.pesos_per_hour, higher.pesos_per_hour,
+    )
   }
 
   // The rate is no lower, and it's paid for the same hours.
   prove higher.before_quality >= lower.before_quality >= 0
 
   // Nor is the multiplier any lower.
-  schemes.more_defects_never_pay_more(scheme, better.defects, worse.defects)
+  schemes.more_defects_never_pay_more(
+    scheme.quality, better.defects, higher.multiplier, worse.defects, lower.multiplier,
+  )
 }
 
 proof fn running_pace_orders_paces(better: Tally, worse: Tally) {

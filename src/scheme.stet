@@ -1,6 +1,8 @@
 // The plant's bonus curve and quality multipliers.
 import json { Json }
 
+part proofs/scheme_order
+
 pub type Pesos = Decimal(2)
 pub type Percent = Decimal(2)
 pub type Factor = Decimal(3)
@@ -37,11 +39,58 @@ fn is_falling(tiers: [QualityTier]) -> Bool {
 
 pub data Scheme is Json { curve: Curve, quality: QualityTiers }
 
-pub fn Scheme.top_rate(self) -> HourlyRate { @curve[@curve.size - 1].pesos_per_hour }
+// Says that a rate is the highest of any point.
+pub spec fn is_top_rate(rate: Pesos, curve: Curve) -> Bool {
+  (any point in curve { point.pesos_per_hour == rate })
+    and every point in curve { point.pesos_per_hour <= rate }
+}
 
 // The rate is nothing below the first point, follows a straight line between two points, and stays
 // level after the last.
+pub spec fn is_rate_at(rate: Pesos, curve: Curve, efficiency: Percent) -> Bool {
+  last = curve[curve.size - 1]
+  if efficiency < curve[0].efficiency { return rate == 0 }
+  if efficiency >= last.efficiency { return rate == last.pesos_per_hour }
+  any i in 1..curve.size {
+    curve[i - 1].efficiency <= efficiency < curve[i].efficiency
+      and is_on_line(rate, curve[i - 1], curve[i], efficiency)
+  }
+}
+
+// Says that a rate is the centavo nearest to the line through two points, or the higher of two that
+// are as near. Both heights are multiplied by the width, to keep them whole.
+spec fn is_on_line(rate: Pesos, low: CurvePoint, high: CurvePoint, efficiency: Percent) -> Bool {
+  opaque
+
+  claim if result
+      and low.efficiency <= efficiency < high.efficiency
+      and low.pesos_per_hour <= high.pesos_per_hour {
+    low.pesos_per_hour <= rate <= high.pesos_per_hour
+  }
+
+  width = high.efficiency.units - low.efficiency.units
+  line = low.pesos_per_hour.units * (high.efficiency.units - efficiency.units)
+    + high.pesos_per_hour.units * (efficiency.units - low.efficiency.units)
+  -width < 2 * (rate.units * width - line) <= width
+}
+
+// Says that a multiplier is that of a tier which has begun, while the next one hasn't.
+pub spec fn is_multiplier_for(multiplier: Factor, tiers: QualityTiers, defects: Int) -> Bool {
+  any i in 0..tiers.size {
+    tiers[i].multiplier == multiplier
+      and tiers[i].from_defects <= defects
+      and (i + 1 == tiers.size or defects < tiers[i + 1].from_defects)
+  }
+}
+
+pub fn Scheme.top_rate(self) -> HourlyRate {
+  claim is_top_rate(result, @curve)
+
+  @curve[@curve.size - 1].pesos_per_hour
+}
+
 pub fn Scheme.rate_at(self, efficiency: Percent) -> HourlyRate {
+  claim is_rate_at(result, @curve, efficiency)
   claim result <= @top_rate()
   claim if efficiency < @curve[0].efficiency { result == 0 }
   claim every point in @curve {
@@ -57,6 +106,7 @@ fn rate_between(low: CurvePoint, high: CurvePoint, efficiency: Percent) -> Hourl
   require low.efficiency <= efficiency < high.efficiency
   require low.pesos_per_hour <= high.pesos_per_hour
   claim low.pesos_per_hour <= result <= high.pesos_per_hour
+  claim is_on_line(result, low, high, efficiency)
 
   rise: Pesos = high.pesos_per_hour - low.pesos_per_hour
   covered = efficiency.units - low.efficiency.units
@@ -65,17 +115,9 @@ fn rate_between(low: CurvePoint, high: CurvePoint, efficiency: Percent) -> Hourl
 }
 
 pub fn Scheme.multiplier_for(self, defects: Size) -> Multiplier {
+  claim is_multiplier_for(result, @quality, defects)
+
   tier = @quality.last_where(tier => tier.from_defects <= defects)
     else panic("the first tier begins at 0 defects")
   tier.multiplier
-}
-
-pub proof fn more_efficiency_never_pays_less(scheme: Scheme, lower: Percent, higher: Percent) {
-  require lower <= higher
-  claim scheme.rate_at(lower) <= scheme.rate_at(higher)
-}
-
-pub proof fn more_defects_never_pay_more(scheme: Scheme, fewer: Size, more: Size) {
-  require fewer <= more
-  claim scheme.multiplier_for(fewer) >= scheme.multiplier_for(more)
 }

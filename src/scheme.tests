@@ -14,6 +14,19 @@ test "between two points the rate follows a straight line, to the nearest centav
   expect sample_scheme().rate_at(102) == 21.33
 }
 
+test "a rate that's half a centavo from two others rounds up" {
+  scheme = Scheme {
+    ..sample_scheme(),
+    curve: [
+      CurvePoint { efficiency: 90, pesos_per_hour: 10 },
+      CurvePoint { efficiency: 100, pesos_per_hour: 10.01 },
+    ],
+  }
+
+  expect scheme.rate_at(94.99) == 10
+  expect scheme.rate_at(95) == 10.01
+}
+
 test "a quality tier lasts until the next one begins" {
   expect sample_scheme().multiplier_for(0) == 1.1
   expect sample_scheme().multiplier_for(each(1, 2)) == 1
