@@ -2,7 +2,7 @@
 import json { Json }
 import ./checks { Problem }
 import ./pay { EarnedMinutes, StandardMinutes, TooLarge }
-import ./records { Count, Team }
+import ./records { Count, Station, Team }
 
 pub data ModelWork is Json {
   model: Text,
@@ -11,8 +11,34 @@ pub data ModelWork is Json {
   minutes: EarnedMinutes,
 }
 
-// Returns a line for each model that was built.
+// Here and below, standard minutes are counted in thousandths.
+spec fn standard_at(station: Station, model: Str) -> Int {
+  if station.standard_minutes.get(model) is some(minutes) { minutes.units } else { 0 }
+}
+
+// Vehicles x standard minutes, for each model at each of the team's stations.
+pub spec fn earned_units(team: Team, vehicles: Map<Text, Count>) -> Int {
+  vehicles.entry_list()
+    .sum(built => built.value * team.stations.sum(station => standard_at(station, built.key)))
+}
+
+// Says that each model that was built has a line, in order, and that the line's figures are right.
+pub spec fn itemizes_work(work: [ModelWork], team: Team, vehicles: Map<Text, Count>) -> Bool {
+  built = vehicles.entry_list().filter(entry => entry.value > 0)
+  work.size == built.size and every at, line in work {
+    line.model == built[at].key
+      and line.vehicles == built[at].value
+      and line.minutes_each.units == team.stations.sum(station => standard_at(station, line.model))
+      and line.minutes.units == line.vehicles * line.minutes_each.units
+  }
+}
+
 pub fn work_by_model(team: Team, vehicles: Map<Text, Count>) -> List<ModelWork> {
+  claim if succeeds { itemizes_work(result, team, vehicles) }
+  claim if succeeds {
+    result.sum(line => line.minutes.units) == earned_units(team, vehicles)
+  }
+
   var work = List<ModelWork>()
   for model, count in vehicles {
     if count == 0 { continue }
@@ -26,6 +52,10 @@ pub fn work_by_model(team: Team, vehicles: Map<Text, Count>) -> List<ModelWork> 
 
 // A missing standard isn't taken for 0, since that would underpay a team for each new model.
 fn minutes_per_vehicle(team: Team, model: Str) -> EarnedMinutes {
+  claim if succeeds {
+    result.units == team.stations.sum(station => standard_at(station, model))
+  }
+
   var total: StandardMinutes = 0
   for station in team.stations {
     minutes = station.standard_minutes.get(model) else fail Problem.no_standard(station.name, model)

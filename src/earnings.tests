@@ -19,6 +19,12 @@ test "a model needs a standard only if some were built" {
   expect trim_earns([("Pickup", 1)]) fails Problem.no_standard("Doors", "Pickup")
 }
 
+test "standards that each fit, but not together, are refused" {
+  var team = copy sample_plant().teams[0]
+  for edit station in team.stations { station.standard_minutes["Sedan"] = 5_000_000_000_000_000 }
+  expect work_by_model(team, Map.of_pairs([("Sedan", 1)])) fails TooLarge {}
+}
+
 test "a count that's too large is refused" {
   expect trim_earns([("Sedan", Int.max_value())]) fails TooLarge {}
   expect trim_earns([

@@ -1,7 +1,7 @@
 // Works out one team's bonus, and keeps the records that explain it.
 import json { Json }
 import ./checks { Problem }
-import ./earnings { ModelWork, total_earned, work_by_model }
+import ./earnings { ModelWork, earned_units, itemizes_work, total_earned, work_by_model }
 import ./pay {
   Pay, Tally, TooLarge, follows_scheme, is_no_worse, keeping_pace_keeps_the_bonus, own_lost_minutes,
   pay_for,
@@ -34,8 +34,9 @@ pub fn assess(scheme: Scheme, week: Week, team: Team) -> Assessment {
   }
 
   claim if succeeds {
-    work_by_model(team, week.vehicles) returns work
-      and result.tally.earned_minutes.units == work.sum(line => line.minutes.units)
+    result.tally.earned_minutes.units == earned_units(team, week.vehicles)
+      and itemizes_work(result.work, team, week.vehicles)
+      and result.tally.earned_minutes.units == result.work.sum(line => line.minutes.units)
   }
 
   claim if succeeds and result.tally.available_minutes > 0 and result.tally.running_minutes <= 0 {
