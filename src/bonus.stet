@@ -8,6 +8,8 @@ import ./scheme { Pesos, Scheme }
 import ./shares { Share, is_fair_split, share_out }
 import ./teams { Assessment, assess }
 
+part payroll
+
 pub data Statement is Json {
   starts: ClockTime,
   teams: List<TeamBonus>,    // in the plant's order
@@ -43,6 +45,17 @@ pub fn calculate(plant: Plant, week: Week) -> Statement {
     }
   }
 
+  claim if succeeds {
+    lists_everyone_once(result.workers, week.workers) and every worker in result.workers {
+      worker.total >= 0 and is_paid_their_shares(worker, result.teams)
+    }
+  }
+
+  claim if succeeds {
+    result.total.units == result.teams.sum(team => team.assessment.pay.bonus.units)
+      and result.total.units == result.workers.sum(worker => worker.total.units)
+  }
+
   check_records(plant, week)
   teams = plant.teams.map(team => team_bonus(plant.scheme, week, team))
   var total: Pesos = 0
@@ -58,24 +71,4 @@ fn team_bonus(scheme: Scheme, week: Week, team: Team) -> TeamBonus {
   assessment = assess(scheme, week, team)
   shares = share_out(assessment.pay.bonus, week.attendance, team.name)
   TeamBonus { assessment, shares }
-}
-
-// No worker's total can overflow, since the total of all teams didn't.
-fn pay_by_worker(names: Map<Text, Text>, teams: [TeamBonus]) -> List<WorkerPay> {
-  var workers = Map<Text, WorkerPay>()
-  for id, name in names { workers[id] = WorkerPay { id, name } }
-  for team in teams {
-    for share in team.shares {
-      edit worker = workers.get(share.worker) else panic("an unknown worker was refused earlier")
-      worker.parts.push(TeamPart {
-        team: team.assessment.team,
-        minutes: share.minutes,
-        amount: share.amount,
-      })
-
-      worker.total += share.amount
-    }
-  }
-
-  workers.values().sorted_by(worker => worker.id[..])
 }

@@ -20,6 +20,17 @@ test "a worker who moved is paid from both teams, and one who was absent from ne
   ]
 }
 
+test "ids are ordered as text, and two workers may have the same name" {
+  week = Week {
+    ..sample_week(),
+    workers: Map.of_pairs([("9", "Ana"), ("10", "Ana")]),
+    attendance: [stint("9", "Trim", 0, 480), stint("10", "Chassis", 0, 480)],
+  }
+
+  expect calculate(sample_plant(), week).workers.map(worker => "{worker.id} {worker.total}")
+    == ["10 176.00", "9 264.00"]
+}
+
 test "a week with nothing in it pays nothing" {
   statement = calculate(sample_plant(), Week { ..sample_week(), vehicles: Map(), attendance: [] })
   expect statement.total == 0 and statement.teams.all(team => team.shares.is_empty())
