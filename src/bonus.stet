@@ -1,6 +1,6 @@
 // The library's entry point: `calculate` turns a week's records into its bonus statement.
 import json { Json }
-import ./checks { check_records, counts_no_minute_twice }
+import ./checks { check_records, counts_no_minute_twice, is_well_formed }
 import ./clock { ClockTime }
 import ./pay { TooLarge }
 import ./records { Plant, Team, Week }
@@ -26,7 +26,10 @@ pub data TeamPart is Json { team: Text, minutes: Size, amount: Pesos }
 
 // Fails with a `checks.Problem` if the records can't be right, or with `pay.TooLarge`.
 pub fn calculate(plant: Plant, week: Week) -> Statement {
-  claim if succeeds { counts_no_minute_twice(week.attendance) }
+  claim if succeeds {
+    is_well_formed(plant, week) and counts_no_minute_twice(week.attendance)
+  }
+
   claim if succeeds { result.teams.size == plant.teams.size }
 
   // The laws in proofs/fairness.stet are about `assess`, and this carries them to the statement.

@@ -1,6 +1,6 @@
 // Refuses records that would pay the wrong amount if they were taken at their word.
 import ./clock { ClockTime }
-import ./records { Plant, Stint, Week, minutes_in_week }
+import ./records { Defect, Plant, Stint, Stoppage, Week, minutes_in_week }
 
 // Where a mistake is, such as attendance[3]. Positions count from 0.
 pub type Entry = attendance(Size) | stoppage(Size) | defect(Size)
@@ -59,8 +59,68 @@ pub spec fn counts_no_minute_twice(attendance: [Stint]) -> Bool {
   }
 }
 
+spec fn has_no_repeats(names: [Text]) -> Bool {
+  every later in 0..names.size {
+    every earlier in 0..later { names[earlier] != names[later] }
+  }
+}
+
+// Says that a name stands for one team or one outside cause, and that a station is in one team.
+pub spec fn has_distinct_names(plant: Plant) -> Bool {
+  has_no_repeats(plant.teams.map(team => team.name) + plant.outside_causes)
+    and has_no_repeats(plant.teams.flat_map(team => team.stations.map(station => station.name)))
+}
+
+pub spec fn is_team(plant: Plant, name: Str) -> Bool {
+  any team in plant.teams { team.name == name }
+}
+
+spec fn is_cause(plant: Plant, name: Str) -> Bool {
+  is_team(plant, name) or plant.outside_causes.has(name)
+}
+
+pub spec fn lies_in_week(week: Week, from: ClockTime, to: ClockTime) -> Bool {
+  from.minute - week.starts.minute >= 0 and to.minute - week.starts.minute <= 7 * 24 * 60
+}
+
+pub spec fn is_valid_stint(plant: Plant, week: Week, stint: Stint) -> Bool {
+  week.workers.has(stint.worker)
+    and is_team(plant, stint.team)
+    and lies_in_week(week, stint.from, stint.to)
+}
+
+pub spec fn is_valid_stoppage(plant: Plant, week: Week, stoppage: Stoppage) -> Bool {
+  stops_teams = match stoppage.stopped {
+    none => true
+    some(names) => every name in names { is_team(plant, name) }
+  }
+
+  stops_teams
+    and is_cause(plant, stoppage.caused_by)
+    and lies_in_week(week, stoppage.from, stoppage.to)
+}
+
+pub spec fn is_valid_defect(plant: Plant, defect: Defect) -> Bool {
+  is_cause(plant, defect.caused_by) and match defect.repaired_by {
+    none => true
+    some(name) => is_team(plant, name)
+  }
+}
+
+spec fn has_valid_entries(plant: Plant, week: Week) -> Bool {
+  (every stint in week.attendance { is_valid_stint(plant, week, stint) })
+    and (every stoppage in week.stoppages { is_valid_stoppage(plant, week, stoppage) })
+    and (every defect in week.defects { is_valid_defect(plant, defect) })
+}
+
+pub spec fn is_well_formed(plant: Plant, week: Week) -> Bool {
+  has_distinct_names(plant)
+    and has_valid_entries(plant, week)
+    and counts_no_minute_twice(week.attendance)
+}
+
 pub fn check_records(plant: Plant, week: Week) {
-  claim if succeeds { counts_no_minute_twice(week.attendance) }
+  claim succeeds == is_well_formed(plant, week)
 
   check_plant(plant)
   check_entries(plant, week)
@@ -68,19 +128,32 @@ pub fn check_records(plant: Plant, week: Week) {
 }
 
 fn check_plant(plant: Plant) {
-  var names = Set<Text>(), stations = Set<Text>()
-  for name in plant.teams.map(team => team.name) + plant.outside_causes {
-    if not names.add(name) { fail Problem.repeated_name(name) }
+  claim succeeds == has_distinct_names(plant)
+
+  names = plant.teams.map(team => team.name) + plant.outside_causes
+  if first_repeat(names) is some(name) { fail Problem.repeated_name(name) }
+
+  stations = plant.teams.flat_map(team => team.stations.map(station => station.name))
+  if first_repeat(stations) is some(name) { fail Problem.repeated_station(name) }
+}
+
+fn first_repeat(names: [Text]) -> Text? {
+  claim (result is none) == has_no_repeats(names)
+
+  var seen = Set<Text>()
+  for done, name in names {
+    invariant has_no_repeats(names[..done])
+    invariant every each: Text { seen.has(each) == names[..done].has(each) }
+
+    if not seen.add(name) { return name }
   }
 
-  for team in plant.teams {
-    for station in team.stations {
-      if not stations.add(station.name) { fail Problem.repeated_station(station.name) }
-    }
-  }
+  none
 }
 
 fn check_entries(plant: Plant, week: Week) {
+  claim succeeds == has_valid_entries(plant, week)
+
   teams = Set.of(plant.teams.map(team => team.name))
   causes = teams.union(Set.of(plant.outside_causes))
   for at, stint in week.attendance {

@@ -1,4 +1,3 @@
-import ./records { Defect, Stoppage }
 import ./samples { line_stoppage, sample_plant, sample_week, stint }
 
 fn check_stint(added: Stint) {
@@ -66,4 +65,27 @@ test "two teams can't both earn a station's minutes" {
   var plant = sample_plant()
   plant.teams[1].stations[0].name = "Doors"
   expect check_records(plant, sample_week()) fails Problem.repeated_station("Doors")
+}
+
+test "each refusal says what's wrong, and where" {
+  (problem, message) = each(
+    (Problem.repeated_name("Trim"), `the plant has two teams or outside causes named "Trim"`),
+    (Problem.repeated_station("Doors"), `the plant has two stations named "Doors"`),
+    (
+      Problem.unknown_worker(:attendance(3), "01"),
+      `attendance[3]: "01" isn't among the week's workers`,
+    ),
+    (Problem.unknown_team(:defect(2), "Trm"), `defects[2]: "Trm" isn't a team`),
+    (
+      Problem.outside_week(:stoppage(1)),
+      "stoppages[1]: isn't within the seven days from the week's start",
+    ),
+    (
+      Problem.too_many_repairs("Trim", 480, 479),
+      `team "Trim" has 480 minutes of repairs for others, but attended only 479 outside `
+        + "excused stoppages",
+    ),
+  )
+
+  expect problem.text() == message
 }
