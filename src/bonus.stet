@@ -1,14 +1,16 @@
 // The library's entry point: `calculate` turns a week's records into its bonus statement.
 import json { Json }
-import ./checks { check_records, counts_no_minute_twice, is_well_formed }
+import ./checks {
+  check_records, counts_no_minute_twice, has_distinct_names, is_team, is_well_formed,
+}
 import ./clock { ClockTime }
 import ./pay { TooLarge }
-import ./records { Plant, Team, Week }
+import ./records { Plant, Stint, Team, Week }
 import ./scheme { Pesos, Scheme }
-import ./shares { Share, is_fair_split, share_out }
+import ./shares { Share, is_fair_split, minutes_worked, share_out }
 import ./teams { Assessment, assess }
 
-part payroll
+part payroll, proofs/minutes_once
 
 pub data Statement is Json {
   starts: ClockTime,
@@ -55,6 +57,10 @@ pub fn calculate(plant: Plant, week: Week) -> Statement {
   }
 
   claim if succeeds {
+    every worker in result.workers { is_paid_each_minute_once(worker, week.attendance) }
+  }
+
+  claim if succeeds {
     result.total.units == result.teams.sum(team => team.assessment.pay.bonus.units)
       and result.total.units == result.workers.sum(worker => worker.total.units)
   }
@@ -67,6 +73,10 @@ pub fn calculate(plant: Plant, week: Week) -> Statement {
   }
 
   workers = pay_by_worker(week.workers, teams)
+  prove every worker in workers { is_paid_each_minute_once(worker, week.attendance) } by {
+    each_minute_is_paid_once(plant, week, teams, worker)
+  }
+
   Statement { starts: week.starts, teams, workers, total }
 }
 
