@@ -22,6 +22,12 @@ pub spec fn earned_units(team: Team, vehicles: Map<Text, Count>) -> Int {
     .sum(built => built.value * team.stations.sum(station => standard_at(station, built.key)))
 }
 
+pub spec fn has_standards(team: Team, vehicles: Map<Text, Count>) -> Bool {
+  every model, count in vehicles {
+    count == 0 or every station in team.stations { station.standard_minutes.has(model) }
+  }
+}
+
 // Says that each model that was built has a line, in order, and that the line's figures are right.
 pub spec fn itemizes_work(work: [ModelWork], team: Team, vehicles: Map<Text, Count>) -> Bool {
   built = vehicles.entry_list().filter(entry => entry.value > 0)
@@ -38,6 +44,10 @@ pub fn work_by_model(team: Team, vehicles: Map<Text, Count>) -> List<ModelWork> 
   claim if succeeds {
     result.sum(line => line.minutes.units) == earned_units(team, vehicles)
   }
+
+  claim if succeeds { has_standards(team, vehicles) }
+  claim if fails Problem(_) { not has_standards(team, vehicles) }
+  claim if fails TooLarge(_) { earned_units(team, vehicles) > Int.max_value() }
 
   var work = List<ModelWork>()
   for model, count in vehicles {
@@ -56,6 +66,18 @@ fn minutes_per_vehicle(team: Team, model: Str) -> EarnedMinutes {
     result.units == team.stations.sum(station => standard_at(station, model))
   }
 
+  claim if succeeds {
+    every station in team.stations { station.standard_minutes.has(model) }
+  }
+
+  claim if fails Problem(_) {
+    any station in team.stations { not station.standard_minutes.has(model) }
+  }
+
+  claim if fails TooLarge(_) {
+    team.stations.sum(station => standard_at(station, model)) > Int.max_value()
+  }
+
   var total: StandardMinutes = 0
   for station in team.stations {
     minutes = station.standard_minutes.get(model) else fail Problem.no_standard(station.name, model)
@@ -67,6 +89,7 @@ fn minutes_per_vehicle(team: Team, model: Str) -> EarnedMinutes {
 
 pub fn total_earned(work: [ModelWork]) -> EarnedMinutes {
   claim if succeeds { result.units == work.sum(line => line.minutes.units) }
+  claim fails == (work.sum(line => line.minutes.units) > Int.max_value())
 
   var total: StandardMinutes = 0
   for line in work {

@@ -37,10 +37,18 @@ pub data Pay is Json {
 // A figure doesn't fit in the 18 digits that its type has.
 pub data TooLarge {}
 
+// Up to this many minutes, none is too large. That's a 48-hour week for over 300,000 workers.
+pub const most_real_minutes = 1_000_000_000
+
 pub fn pay_for(scheme: Scheme, tally: Tally) -> Pay {
   claim if succeeds { result.bonus >= 0 }
   claim if succeeds and tally.attended_minutes == 0 { result.bonus == 0 }
   claim if succeeds { follows_scheme(result, scheme, tally) }
+
+  // The bound on the bonus is only there to show that the grand total fits too.
+  claim if schemes.has_real_size(scheme) and has_real_minutes(tally) {
+    succeeds and result.bonus.units <= 2_000_000_000 * tally.attended_minutes
+  }
 
   efficiency = efficiency_of(tally)
 
@@ -58,6 +66,12 @@ pub fn pay_for(scheme: Scheme, tally: Tally) -> Pay {
   Pay { efficiency, pesos_per_hour, before_quality, multiplier, bonus }
 }
 
+spec fn has_real_minutes(tally: Tally) -> Bool {
+  tally.earned_minutes.units <= 1000 * most_real_minutes
+    and tally.attended_minutes <= most_real_minutes
+    and tally.rework_minutes <= most_real_minutes
+}
+
 fn efficiency_of(tally: Tally) -> Efficiency? {
   if tally.attended_minutes == 0 or tally.available_minutes == 0 { return none }
 
@@ -73,6 +87,7 @@ fn efficiency_of(tally: Tally) -> Efficiency? {
 fn pace_of(tally: Tally) -> Percent {
   require tally.attended_minutes > 0
   claim if succeeds { result.units >= 0 and result.units == pace_units(tally) }
+  claim if has_real_minutes(tally) { succeeds }
 
   // `assess` refuses the week if such a team earned anything.
   if tally.running_minutes <= 0 { return 0 }
@@ -91,6 +106,8 @@ fn scale(amount: Int, times: Int, per: Int) -> Int {
   claim if succeeds {
     result >= 0 and result == (2 * amount * times + per) / (2 * per)
   }
+
+  claim if amount * times <= Int.max_value() * per { succeeds }
 
   amount.mul_div(times, per, :half_up) else fail TooLarge {}
 }

@@ -39,6 +39,12 @@ fn is_falling(tiers: [QualityTier]) -> Bool {
 
 pub data Scheme is Json { curve: Curve, quality: QualityTiers }
 
+// Limits far beyond any real plant's, under which no figure is too large. No code tests them.
+pub spec fn has_real_size(scheme: Scheme) -> Bool {
+  (every point in scheme.curve { point.pesos_per_hour <= 1_000_000 })
+    and every tier in scheme.quality { tier.multiplier <= 1000 }
+}
+
 // Says that a rate is the highest of any point.
 pub spec fn is_top_rate(rate: Pesos, curve: Curve) -> Bool {
   (any point in curve { point.pesos_per_hour == rate })

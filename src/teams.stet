@@ -1,13 +1,16 @@
 // Works out one team's bonus, and keeps the records that explain it.
 import json { Json }
 import ./checks { Problem }
-import ./earnings { ModelWork, earned_units, itemizes_work, total_earned, work_by_model }
+import ./earnings {
+  ModelWork, earned_units, has_standards, itemizes_work, total_earned, work_by_model,
+}
 import ./pay {
-  Pay, Tally, TooLarge, follows_scheme, is_no_worse, keeping_pace_keeps_the_bonus, own_lost_minutes,
-  pay_for,
+  Pay, Tally, TooLarge, follows_scheme, is_no_worse, keeping_pace_keeps_the_bonus,
+  most_real_minutes, own_lost_minutes, pay_for,
 }
 import ./records { Defect, Stoppage, Team, Week }
-import ./scheme { Scheme }
+import ./scheme { Scheme, has_real_size }
+import ./shares { minutes_attended }
 import ./stoppages { StoppageMinutes, downtime_of, own_idle_minutes, stopped_minutes }
 
 part proofs/fairness
@@ -43,6 +46,12 @@ pub fn assess(scheme: Scheme, week: Week, team: Team) -> Assessment {
     result.tally.earned_minutes == 0
   }
 
+  claim if succeeds { can_be_assessed(week, team) }
+  claim if fails Problem(_) { not can_be_assessed(week, team) }
+  claim if can_be_assessed(week, team) and has_real_size(scheme) and has_real_figures(week, team) {
+    succeeds and result.pay.bonus.units <= 2_000_000_000 * result.tally.attended_minutes
+  }
+
   name = team.name
   work = work_by_model(team, week.vehicles)
   downtime = downtime_of(week, name)
@@ -53,6 +62,16 @@ pub fn assess(scheme: Scheme, week: Week, team: Team) -> Assessment {
 
   attended = week.attendance.filter(stint => stint.team == name).sum(stint => stint.minutes())
   not_excused = attended - downtime.excused.sum(each => each.minutes)
+  prove attended == minutes_attended(week.attendance, name)
+  prove not_excused == attended - stopped_minutes(week, name)
+  prove not_excused <= attended
+  prove excused_repairs.sum(defect => defect.rework_minutes) == repairs_for_others(week, name)
+  prove own_defects.sum(defect => defect.rework_minutes) == rework_minutes(week, name)
+  prove own_defects
+      .filter(defect => defect.repaired_by == name)
+      .sum(defect => defect.rework_minutes)
+    == own_repair_minutes(week, name)
+  prove own_repair_minutes(week, name) <= rework_minutes(week, name)
   repairing = total_rework(excused_repairs)
   if repairing > not_excused { fail Problem.too_many_repairs(name, repairing, not_excused) }
 
@@ -70,6 +89,7 @@ pub fn assess(scheme: Scheme, week: Week, team: Team) -> Assessment {
     defects: own_defects.size,
   }
 
+  prove is_tally_of(tally, week, name)
   if available > 0 and tally.running_minutes <= 0 and tally.earned_minutes > 0 {
     fail Problem.earned_without_running(name)
   }
@@ -90,6 +110,9 @@ pub fn assess(scheme: Scheme, week: Week, team: Team) -> Assessment {
 
 fn total_rework(defects: [Defect]) -> Size {
   claim if succeeds { result == defects.sum(defect => defect.rework_minutes) }
+  claim if fails {
+    defects.sum(defect => defect.rework_minutes) > most_real_minutes
+  }
 
   var total: Size = 0
   for defect in defects {
@@ -100,34 +123,60 @@ fn total_rework(defects: [Defect]) -> Size {
   total
 }
 
-pub spec fn is_tally_of(tally: Tally, week: Week, team: Str) -> Bool {
-  attended = week.attendance.sum(stint => if stint.team == team {
-    stint.to.minute - stint.from.minute
+spec fn repairs_for_others(week: Week, team: Str) -> Int {
+  week.defects.sum(defect => if defect.caused_by != team and defect.repaired_by == team {
+    defect.rework_minutes
   } else {
     0
   })
+}
 
-  repairing = week.defects.sum(
-    defect => if defect.caused_by != team and defect.repaired_by == team {
-      defect.rework_minutes
-    } else {
-      0
-    }
-  )
-  own_repairs = week.defects.sum(
-    defect => if defect.caused_by == team and defect.repaired_by == team {
-      defect.rework_minutes
-    } else {
-      0
-    }
-  )
-  rework =
-    week.defects.sum(defect => if defect.caused_by == team { defect.rework_minutes } else { 0 })
+spec fn own_repair_minutes(week: Week, team: Str) -> Int {
+  week.defects.sum(defect => if defect.caused_by == team and defect.repaired_by == team {
+    defect.rework_minutes
+  } else {
+    0
+  })
+}
 
-  tally.attended_minutes == attended
-    and tally.available_minutes == attended - stopped_minutes(week, team) - repairing
+spec fn rework_minutes(week: Week, team: Str) -> Int {
+  week.defects.sum(defect => if defect.caused_by == team { defect.rework_minutes } else { 0 })
+}
+
+pub spec fn available_minutes(week: Week, team: Str) -> Int {
+  minutes_attended(week.attendance, team)
+    - stopped_minutes(week, team)
+    - repairs_for_others(week, team)
+}
+
+pub spec fn running_minutes(week: Week, team: Str) -> Int {
+  available_minutes(week, team) - own_idle_minutes(week, team) - own_repair_minutes(week, team)
+}
+
+pub spec fn is_tally_of(tally: Tally, week: Week, team: Str) -> Bool {
+  tally.attended_minutes == minutes_attended(week.attendance, team)
+    and tally.available_minutes == available_minutes(week, team)
     and tally.own_idle_minutes == own_idle_minutes(week, team)
-    and tally.own_repair_minutes == own_repairs
-    and tally.rework_minutes == rework
+    and tally.own_repair_minutes == own_repair_minutes(week, team)
+    and tally.running_minutes == running_minutes(week, team)
+    and tally.rework_minutes == rework_minutes(week, team)
     and tally.defects == week.defects.count(defect => defect.caused_by == team)
+}
+
+// Says that a team has its standards, and that its minutes could be true: it didn't repair for
+// longer than it had, and it ran, earned nothing or was wholly excused.
+pub spec fn can_be_assessed(week: Week, team: Team) -> Bool {
+  available = available_minutes(week, team.name)
+  has_standards(team, week.vehicles)
+    and available >= 0
+    and (available == 0
+      or running_minutes(week, team.name) > 0
+      or earned_units(team, week.vehicles) == 0)
+}
+
+// No stoppage, and nobody else's defect, has any bearing on this.
+pub spec fn has_real_figures(week: Week, team: Team) -> Bool {
+  earned_units(team, week.vehicles) <= 1000 * most_real_minutes
+    and minutes_attended(week.attendance, team.name) <= most_real_minutes
+    and rework_minutes(week, team.name) <= most_real_minutes
 }
