@@ -1,14 +1,14 @@
 // The library's entry point: `calculate` turns a week's records into its bonus statement.
 import json { Json }
 import ./checks {
-  check_records, counts_no_minute_twice, has_distinct_names, is_team, is_well_formed,
+  Problem, check_records, counts_no_minute_twice, has_distinct_names, is_team, is_well_formed,
 }
 import ./clock { ClockTime }
-import ./pay { TooLarge }
+import ./pay { TooLarge, most_real_minutes }
 import ./records { Plant, Stint, Team, Week }
-import ./scheme { Pesos, Scheme }
-import ./shares { Share, is_fair_split, minutes_worked, share_out }
-import ./teams { Assessment, assess }
+import ./scheme { Pesos, Scheme, has_real_size }
+import ./shares { Share, is_fair_split, minutes_attended, minutes_worked, share_out }
+import ./teams { Assessment, assess, can_be_assessed, has_real_figures }
 
 part payroll, proofs/minutes_once
 
@@ -26,10 +26,24 @@ pub data WorkerPay is Json { id: Text, name: Text, parts: List<TeamPart> = [], t
 // What a worker gets from one team.
 pub data TeamPart is Json { team: Text, minutes: Size, amount: Pesos }
 
+// These are all of the reasons to find a problem in the records.
+pub spec fn is_valid(plant: Plant, week: Week) -> Bool {
+  is_well_formed(plant, week) and every team in plant.teams { can_be_assessed(week, team) }
+}
+
+// Larger records may be paid too, if their figures fit.
+pub spec fn is_of_real_size(plant: Plant, week: Week) -> Bool {
+  has_real_size(plant.scheme)
+    and plant.teams.sum(team => minutes_attended(week.attendance, team.name)) <= most_real_minutes
+    and every team in plant.teams { has_real_figures(week, team) }
+}
+
 // Fails with a `checks.Problem` if the records can't be right, or with `pay.TooLarge`.
 pub fn calculate(plant: Plant, week: Week) -> Statement {
+  claim if is_valid(plant, week) and is_of_real_size(plant, week) { succeeds }
+  claim if fails Problem(_) { not is_valid(plant, week) }
   claim if succeeds {
-    is_well_formed(plant, week) and counts_no_minute_twice(week.attendance)
+    is_valid(plant, week) and counts_no_minute_twice(week.attendance)
   }
 
   claim if succeeds { result.teams.size == plant.teams.size }
@@ -67,11 +81,13 @@ pub fn calculate(plant: Plant, week: Week) -> Statement {
 
   check_records(plant, week)
   teams = plant.teams.map(team => team_bonus(plant.scheme, week, team))
-  var total: Pesos = 0
-  for team in teams {
-    total = total.checked_add(team.assessment.pay.bonus) else fail TooLarge {}
+  prove if is_of_real_size(plant, week) {
+    teams.sum(team => team.assessment.pay.bonus.units) <= Int.max_value()
+  } by {
+    real_bonuses_fit(plant, week, teams)
   }
 
+  total = grand_total(teams)
   workers = pay_by_worker(week.workers, teams)
   prove every worker in workers { is_paid_each_minute_once(worker, week.attendance) } by {
     each_minute_is_paid_once(plant, week, teams, worker)
@@ -84,4 +100,40 @@ fn team_bonus(scheme: Scheme, week: Week, team: Team) -> TeamBonus {
   assessment = assess(scheme, week, team)
   shares = share_out(assessment.pay.bonus, week.attendance, team.name)
   TeamBonus { assessment, shares }
+}
+
+fn grand_total(teams: [TeamBonus]) -> Pesos {
+  proved require every team in teams { team.assessment.pay.bonus >= 0 }
+  claim if succeeds {
+    result.units == teams.sum(team => team.assessment.pay.bonus.units)
+  }
+
+  claim fails == (teams.sum(team => team.assessment.pay.bonus.units) > Int.max_value())
+
+  var total: Pesos = 0
+  for team in teams {
+    total = total.checked_add(team.assessment.pay.bonus) else fail TooLarge {}
+  }
+
+  total
+}
+
+proof fn real_bonuses_fit(plant: Plant, week: Week, teams: [TeamBonus]) {
+  require is_of_real_size(plant, week), teams.size == plant.teams.size
+  require every at, team in teams {
+    team.assessment.pay.bonus.units
+      <= 2_000_000_000 * minutes_attended(week.attendance, plant.teams[at].name)
+  }
+
+  claim teams.sum(team => team.assessment.pay.bonus.units) <= Int.max_value()
+
+  prove teams.sum(team => team.assessment.pay.bonus.units)
+    <= plant.teams.sum(team => 2_000_000_000 * minutes_attended(week.attendance, team.name))
+
+  sum_scaled(
+    plant.teams,
+    2_000_000_000,
+    team => minutes_attended(week.attendance, team.name),
+    team => 2_000_000_000 * minutes_attended(week.attendance, team.name),
+  )
 }
