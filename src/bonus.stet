@@ -1,13 +1,15 @@
 // The library's entry point: `calculate` turns a week's records into its bonus statement.
 import json { Json }
 import ./checks {
-  Problem, check_records, counts_no_minute_twice, has_distinct_names, is_team, is_well_formed,
+  Problem, check_records, counts_no_minute_twice, has_distinct_names, is_countable, is_team,
+  is_well_formed,
 }
 import ./clock { ClockTime }
 import ./pay { TooLarge, most_real_minutes }
 import ./records { Plant, Stint, Team, Week }
 import ./scheme { Pesos, Scheme, has_real_size }
 import ./shares { Share, is_fair_split, minutes_attended, minutes_worked, share_out }
+import ./stoppages { attendance_is_bounded }
 import ./teams { Assessment, assess, can_be_assessed, has_real_figures }
 
 part payroll, proofs/minutes_once
@@ -40,10 +42,12 @@ pub spec fn is_of_real_size(plant: Plant, week: Week) -> Bool {
 
 // Fails with a `checks.Problem` if the records can't be right, or with `pay.TooLarge`.
 pub fn calculate(plant: Plant, week: Week) -> Statement {
+  claim never panics
+  claim terminates
   claim if is_valid(plant, week) and is_of_real_size(plant, week) { succeeds }
   claim if fails Problem(_) { not is_valid(plant, week) }
   claim if succeeds {
-    is_valid(plant, week) and counts_no_minute_twice(week.attendance)
+    is_valid(plant, week) and is_countable(week) and counts_no_minute_twice(week.attendance)
   }
 
   claim if succeeds { result.teams.size == plant.teams.size }
@@ -80,7 +84,7 @@ pub fn calculate(plant: Plant, week: Week) -> Statement {
   }
 
   check_records(plant, week)
-  teams = plant.teams.map(team => team_bonus(plant.scheme, week, team))
+  teams = team_bonuses(plant, week)
   prove if is_of_real_size(plant, week) {
     teams.sum(team => team.assessment.pay.bonus.units) <= Int.max_value()
   } by {
@@ -88,6 +92,8 @@ pub fn calculate(plant: Plant, week: Week) -> Statement {
   }
 
   total = grand_total(teams)
+  prove every team in teams { are_payable(team.shares, week.workers) }
+  prove teams.sum(team => team.shares.sum(share => share.amount.units)) == total.units
   workers = pay_by_worker(week.workers, teams)
   prove every worker in workers { is_paid_each_minute_once(worker, week.attendance) } by {
     each_minute_is_paid_once(plant, week, teams, worker)
@@ -96,7 +102,26 @@ pub fn calculate(plant: Plant, week: Week) -> Statement {
   Statement { starts: week.starts, teams, workers, total }
 }
 
+fn team_bonuses(plant: Plant, week: Week) -> List<TeamBonus> {
+  proved require is_countable(week)
+  claim never panics
+  claim if succeeds {
+    every team in result {
+      are_payable(team.shares, week.workers)
+        and team.assessment.pay.bonus >= 0
+        and team.shares.sum(share => share.amount.units) == team.assessment.pay.bonus.units
+    }
+  }
+
+  plant.teams.map(team => team_bonus(plant.scheme, week, team))
+}
+
 fn team_bonus(scheme: Scheme, week: Week, team: Team) -> TeamBonus {
+  proved require is_countable(week)
+  claim never panics
+  claim terminates
+
+  proof attendance_is_bounded(week, team.name)
   assessment = assess(scheme, week, team)
   shares = share_out(assessment.pay.bonus, week.attendance, team.name)
   TeamBonus { assessment, shares }

@@ -119,6 +119,19 @@ pub spec fn is_well_formed(plant: Plant, week: Week) -> Bool {
     and counts_no_minute_twice(week.attendance)
 }
 
+// The part of `is_well_formed` that counting a team's minutes relies on.
+pub spec fn is_countable(week: Week) -> Bool {
+  stints_fit = every stint in week.attendance {
+    week.workers.has(stint.worker) and lies_in_week(week, stint.from, stint.to)
+  }
+
+  stoppages_fit = every stoppage in week.stoppages {
+    lies_in_week(week, stoppage.from, stoppage.to)
+  }
+
+  stints_fit and stoppages_fit and counts_no_minute_twice(week.attendance)
+}
+
 pub fn check_records(plant: Plant, week: Week) {
   claim succeeds == is_well_formed(plant, week)
 

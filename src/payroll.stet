@@ -33,8 +33,10 @@ spec fn lists_everyone_once(workers: [WorkerPay], names: Map<Text, Text>) -> Boo
   has_everyone and has_nobody_else and is_in_order
 }
 
-// No worker's total can overflow, since the total of all teams didn't.
 fn pay_by_worker(names: Map<Text, Text>, teams: [TeamBonus]) -> List<WorkerPay> {
+  proved require every team in teams { are_payable(team.shares, names) }
+  proved require teams.sum(team => team.shares.sum(share => share.amount.units)) <= Int.max_value()
+  claim never panics
   claim lists_everyone_once(result, names)
   claim every worker in result { is_paid_their_shares(worker, teams) }
   claim result.sum(worker => worker.total.units)
@@ -43,6 +45,7 @@ fn pay_by_worker(names: Map<Text, Text>, teams: [TeamBonus]) -> List<WorkerPay> 
   var workers = unpaid_workers(names)
   for done, team in teams {
     invariant is_roster(workers, names)
+    invariant every _, worker in workers { worker.total >= 0 }
     invariant every _, worker in workers { is_paid_their_shares(worker, teams[..done]) }
     invariant total_paid(workers)
       == teams[..done].sum(each => each.shares.sum(share => share.amount.units))
@@ -51,6 +54,10 @@ fn pay_by_worker(names: Map<Text, Text>, teams: [TeamBonus]) -> List<WorkerPay> 
   }
 
   in_order_of_id(workers)
+}
+
+spec fn are_payable(shares: [Share], names: Map<Text, Text>) -> Bool {
+  every share in shares { share.amount >= 0 and names.has(share.worker) }
 }
 
 spec fn is_roster(workers: Map<Text, WorkerPay>, names: Map<Text, Text>) -> Bool {
@@ -73,11 +80,16 @@ fn unpaid_workers(names: Map<Text, Text>) -> Map<Text, WorkerPay> {
 }
 
 fn add_shares(edit workers: Map<Text, WorkerPay>, shares: [Share], team: Text) {
+  proved require every share in shares { share.amount >= 0 and workers.has(share.worker) }
+  proved require every _, worker in workers { worker.total >= 0 }
+  proved require total_paid(workers) + shares.sum(share => share.amount.units) <= Int.max_value()
+  claim never panics
   claim every id: Text { workers.has(id) == (old workers).has(id) }
   claim every id, before in old workers { gains(before, workers[id], shares, team, id) }
   claim total_paid(workers) == total_paid(old workers) + shares.sum(share => share.amount.units)
 
   for done, share in shares {
+    invariant every _, each in workers { each.total >= 0 }
     invariant every id: Text { workers.has(id) == (old workers).has(id) }
     invariant every id, before in old workers {
       gains(before, workers[id], shares[..done], team, id)

@@ -28,6 +28,10 @@ pub spec fn is_fair_split(shares: [Share], bonus: Pesos, attendance: [Stint], te
       and -attended < share.amount.units * attended - bonus.units * share.minutes < attended
   }
 
+  has_nobody_else = every share in shares {
+    any stint in attendance { stint.team == team and stint.worker == share.worker }
+  }
+
   has_everyone = every stint in attendance {
     stint.team != team or any share in shares { share.worker == stint.worker }
   }
@@ -36,13 +40,15 @@ pub spec fn is_fair_split(shares: [Share], bonus: Pesos, attendance: [Stint], te
     every earlier in 0..later { shares[earlier].worker != shares[later].worker }
   }
 
-  is_exact and is_by_minutes and has_everyone and has_nobody_twice
+  is_exact and is_by_minutes and has_everyone and has_nobody_else and has_nobody_twice
 }
 
 // Returns the shares in order of worker id. That order also breaks a tie for a leftover centavo, so
 // the order of the attendance records changes nothing.
 pub fn share_out(bonus: Pesos, attendance: [Stint], team: Str) -> List<Share> {
   proved require bonus >= 0, bonus == 0 or minutes_attended(attendance, team) > 0
+  proved require minutes_attended(attendance, team) <= Size.largest()
+  claim never panics
   claim is_fair_split(result, bonus, attendance, team)
 
   workers = minutes_by_worker(attendance, team).entry_list().sorted_by(entry => entry.key[..])
@@ -57,12 +63,18 @@ pub fn share_out(bonus: Pesos, attendance: [Stint], team: Str) -> List<Share> {
 }
 
 fn minutes_by_worker(attendance: [Stint], team: Str) -> Map<Text, Size> {
+  proved require minutes_attended(attendance, team) <= Size.largest()
+  claim never panics
+  claim every _, minutes in result { minutes > 0 }
   claim result.values().sum() == minutes_attended(attendance, team)
   claim every worker: Text {
     (result.get(worker) else 0) == minutes_worked(attendance, team, worker)
   }
 
   claim every stint in attendance { stint.team != team or result.has(stint.worker) }
+  claim every worker, _ in result {
+    any stint in attendance { stint.team == team and stint.worker == worker }
+  }
 
   var minutes = Map<Text, Size>()
   for stint in attendance {

@@ -1,6 +1,10 @@
 // Finds how many of a team's minutes were lost to other people's stoppages, and to its own.
 import json { Json }
-import ./records { Stoppage, Week, minutes_in_week }
+import ./records { Stint, Stoppage, Week, minutes_in_week }
+import ./shares { minutes_attended }
+import ./checks { is_countable }
+
+part proofs/headcounts
 
 pub data StoppageMinutes is Json { stoppage: Stoppage, minutes: Size }
 
@@ -57,11 +61,15 @@ pub spec fn own_idle_minutes(week: Week, team: Str) -> Int {
   })
 }
 
-// The week has to have passed `check_records`.
 pub fn downtime_of(week: Week, team: Str) -> Downtime {
+  proved require is_countable(week)
+  claim never panics
   claim result.excused.sum(each => each.minutes) == stopped_minutes(week, team)
   claim result.own.sum(each => each.minutes) == own_idle_minutes(week, team)
+  claim result.excused.sum(each => each.minutes) + result.own.sum(each => each.minutes)
+    <= minutes_attended(week.attendance, team)
 
+  proof attendance_is_bounded(week, team)
   var counts = headcounts(week, team)
   excused = take_stoppages(edit counts, week, team, :excused)
   own = take_stoppages(edit counts, week, team, :own)
@@ -76,6 +84,8 @@ fn take_stoppages(
   effect: Effect,
 ) -> List<StoppageMinutes> {
   require counts.size == minutes_in_week
+  proved require is_countable(week), counts.sum() <= Size.largest()
+  claim never panics
   claim counts.size == minutes_in_week
   claim result.sum(each => each.minutes) + counts.sum() == (old counts).sum()
   claim every minute in 0..minutes_in_week {
@@ -100,7 +110,10 @@ fn take_stoppages(
 
 // Returns how many workers the team had in each minute of the week.
 fn headcounts(week: Week, team: Str) -> List<Size> {
+  proved require is_countable(week)
+  claim never panics
   claim result.size == minutes_in_week
+  claim result.sum() == minutes_attended(week.attendance, team)
   claim every minute in 0..minutes_in_week { result[minute] == workers_present(week, team, minute) }
 
   var counts = List<Size>.filled(minutes_in_week, 0)
@@ -111,18 +124,27 @@ fn headcounts(week: Week, team: Str) -> List<Size> {
     }
   }
 
+  proof headcounts_add_up(week, team)
   counts
 }
 
 // Clears a span of minutes, and returns the total that it held.
 fn take_minutes(edit counts: List<Size>, from: Int, to: Int) -> Size {
   require 0 <= from <= to <= counts.size
+  proved require counts.sum() <= Size.largest()
+  claim never panics
   claim counts.size == old counts.size and counts.sum() + result == (old counts).sum()
   claim every minute in 0..counts.size {
     counts[minute] == if from <= minute < to { 0 } else { (old counts)[minute] }
   }
 
   var total: Size = 0
-  for minute in from..to { total += replace(edit counts[minute], 0) }
+  for minute in from..to {
+    invariant counts.sum() + total == (old counts).sum()
+
+    prove counts[minute] <= counts.sum()
+    total += replace(edit counts[minute], 0)
+  }
+
   total
 }

@@ -1,6 +1,6 @@
 // Works out one team's bonus, and keeps the records that explain it.
 import json { Json }
-import ./checks { Problem }
+import ./checks { Problem, is_countable }
 import ./earnings {
   ModelWork, earned_units, has_standards, itemizes_work, total_earned, work_by_model,
 }
@@ -11,7 +11,9 @@ import ./pay {
 import ./records { Defect, Stoppage, Team, Week }
 import ./scheme { Scheme, has_real_size }
 import ./shares { minutes_attended }
-import ./stoppages { StoppageMinutes, downtime_of, own_idle_minutes, stopped_minutes }
+import ./stoppages {
+  StoppageMinutes, attendance_is_bounded, downtime_of, own_idle_minutes, stopped_minutes,
+}
 
 part proofs/fairness
 
@@ -27,8 +29,10 @@ pub data Assessment is Json {
   pay: Pay,
 }
 
-// The week has to have passed `check_records`.
 pub fn assess(scheme: Scheme, week: Week, team: Team) -> Assessment {
+  proved require is_countable(week)  // `check_records` sees to that.
+  claim never panics
+  claim terminates
   claim if succeeds {
     result.team == team.name
       and is_tally_of(result.tally, week, team.name)
@@ -53,6 +57,7 @@ pub fn assess(scheme: Scheme, week: Week, team: Team) -> Assessment {
   }
 
   name = team.name
+  proof attendance_is_bounded(week, name)
   work = work_by_model(team, week.vehicles)
   downtime = downtime_of(week, name)
   excused_repairs =
@@ -60,6 +65,10 @@ pub fn assess(scheme: Scheme, week: Week, team: Team) -> Assessment {
   own_stoppages = week.stoppages.filter(stoppage => stoppage.caused_by == name)
   own_defects = week.defects.filter(defect => defect.caused_by == name)
 
+  prove week.attendance
+      .filter(stint => stint.team == name)
+      .sum(stint => stint.to.minute - stint.from.minute)
+    == minutes_attended(week.attendance, name)
   attended = week.attendance.filter(stint => stint.team == name).sum(stint => stint.minutes())
   not_excused = attended - downtime.excused.sum(each => each.minutes)
   prove attended == minutes_attended(week.attendance, name)

@@ -1,4 +1,4 @@
-// Each law compares a team's bonus in two weeks.
+// Each law compares a team's bonus in two weeks. Every week that `calculate` accepts is countable.
 part of teams
 
 // The weeks may differ in any way in their vehicles, and in other people's stoppages and defects.
@@ -8,6 +8,7 @@ pub proof fn vehicles_lost_to_others_cost_nothing(
   usual: Week,
   disrupted: Week,
 ) {
+  require is_countable(usual), is_countable(disrupted)
   claim if assess(scheme, usual, team) returns before {
     if assess(scheme, disrupted, team) returns after {
       if works_as_well(after.tally, before.tally) { after.pay.bonus >= before.pay.bonus }
@@ -45,6 +46,7 @@ pub proof fn stoppage_elsewhere_costs_nothing(
   with_it: Week,
   at: Size,
 ) {
+  require is_countable(without), is_countable(with_it)
   require adds_stoppage(without, with_it, at), with_it.stoppages[at].caused_by != team.name
   require identical(without.vehicles, with_it.vehicles)
   claim if assess(scheme, without, team) returns before {
@@ -69,6 +71,7 @@ pub proof fn defect_elsewhere_costs_nothing(
   with_it: Week,
   at: Size,
 ) {
+  require is_countable(without), is_countable(with_it)
   require adds_defect(without, with_it, at), with_it.defects[at].caused_by != team.name
   require identical(without.vehicles, with_it.vehicles)
   claim if assess(scheme, without, team) returns before {
@@ -91,6 +94,7 @@ pub proof fn own_stoppage_gains_nothing(
   with_it: Week,
   at: Size,
 ) {
+  require is_countable(without), is_countable(with_it)
   require adds_stoppage(without, with_it, at), with_it.stoppages[at].caused_by == team.name
   claim if assess(scheme, without, team) returns before {
     if assess(scheme, with_it, team) returns after {
@@ -129,6 +133,7 @@ pub proof fn own_defect_gains_nothing(
   with_it: Week,
   at: Size,
 ) {
+  require is_countable(without), is_countable(with_it)
   require adds_defect(without, with_it, at), with_it.defects[at].caused_by == team.name
   claim if assess(scheme, without, team) returns before {
     if assess(scheme, with_it, team) returns after {
