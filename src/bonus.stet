@@ -2,7 +2,7 @@
 import json { Json }
 import ./checks {
   Problem, check_records, counts_no_minute_twice, has_distinct_names, is_countable, is_team,
-  is_well_formed,
+  is_valid_defect, is_valid_stoppage, is_well_formed,
 }
 import ./clock { ClockTime }
 import ./pay { TooLarge, most_real_minutes }
@@ -10,9 +10,13 @@ import ./records { Plant, Stint, Team, Week }
 import ./scheme { Pesos, Scheme, has_real_size }
 import ./shares { Share, is_fair_split, minutes_attended, minutes_worked, share_out }
 import ./stoppages { attendance_is_bounded }
-import ./teams { Assessment, assess, can_be_assessed, has_real_figures }
+import ./teams {
+  Assessment, adds_defect, adds_stoppage, assess, available_minutes, can_be_assessed,
+  defect_elsewhere_keeps_the_bonus, has_real_figures, is_assessment_of, running_minutes,
+  stoppage_elsewhere_keeps_the_bonus,
+}
 
-part payroll, proofs/minutes_once
+part payroll, proofs/acceptance, proofs/minutes_once
 
 pub data Statement is Json {
   starts: ClockTime,
@@ -56,6 +60,7 @@ pub fn calculate(plant: Plant, week: Week) -> Statement {
   claim if succeeds {
     every at, team in plant.teams {
       result.teams[at].assessment == assess(plant.scheme, week, team)
+        and is_assessment_of(result.teams[at].assessment, plant.scheme, week, team)
     }
   }
 
@@ -141,24 +146,4 @@ fn grand_total(teams: [TeamBonus]) -> Pesos {
   }
 
   total
-}
-
-proof fn real_bonuses_fit(plant: Plant, week: Week, teams: [TeamBonus]) {
-  require is_of_real_size(plant, week), teams.size == plant.teams.size
-  require every at, team in teams {
-    team.assessment.pay.bonus.units
-      <= 2_000_000_000 * minutes_attended(week.attendance, plant.teams[at].name)
-  }
-
-  claim teams.sum(team => team.assessment.pay.bonus.units) <= Int.max_value()
-
-  prove teams.sum(team => team.assessment.pay.bonus.units)
-    <= plant.teams.sum(team => 2_000_000_000 * minutes_attended(week.attendance, team.name))
-
-  sum_scaled(
-    plant.teams,
-    2_000_000_000,
-    team => minutes_attended(week.attendance, team.name),
-    team => 2_000_000_000 * minutes_attended(week.attendance, team.name),
-  )
 }

@@ -112,6 +112,18 @@ test "a repair for others doesn't make a team's own stoppage cost more" {
   expect pace_and_bonus(assess_both(week).0) == "90.00%, 2640.00"
 }
 
+test "a week is paid however little of it others leave, down to a minute or none" {
+  stoppage = line_stoppage("Supplier", monday + 1, friday + shift)
+  (a, b) = assess_both(line_week(1, [stoppage]))
+  expect pace_and_bonus(a) == "100.00%, 5280.00" and b.pay.bonus == 5280
+
+  var week = line_week(1, [stoppage])
+  week.defects.push(Defect { caused_by: "Supplier", rework_minutes: 6, repaired_by: "A" })
+  expect pace_and_bonus(assess_both(week).0) == "no pace, 7920.00"
+  week.defects[0].rework_minutes = 7
+  expect assess_both(week) fails Problem.too_many_repairs("A", 7, 6)
+}
+
 test "a team that never ran has a pace of 0, and can't have earned anything" {
   stoppages: List<Stoppage> = [
     all_day("Supplier", monday),

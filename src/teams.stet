@@ -33,23 +33,7 @@ pub fn assess(scheme: Scheme, week: Week, team: Team) -> Assessment {
   proved require is_countable(week)  // `check_records` sees to that.
   claim never panics
   claim terminates
-  claim if succeeds {
-    result.team == team.name
-      and is_tally_of(result.tally, week, team.name)
-      and follows_scheme(result.pay, scheme, result.tally)
-      and result.pay.bonus >= 0
-  }
-
-  claim if succeeds {
-    result.tally.earned_minutes.units == earned_units(team, week.vehicles)
-      and itemizes_work(result.work, team, week.vehicles)
-      and result.tally.earned_minutes.units == result.work.sum(line => line.minutes.units)
-  }
-
-  claim if succeeds and result.tally.available_minutes > 0 and result.tally.running_minutes <= 0 {
-    result.tally.earned_minutes == 0
-  }
-
+  claim if succeeds { is_assessment_of(result, scheme, week, team) }
   claim if succeeds { can_be_assessed(week, team) }
   claim if fails Problem(_) { not can_be_assessed(week, team) }
   claim if can_be_assessed(week, team) and has_real_size(scheme) and has_real_figures(week, team) {
@@ -170,6 +154,26 @@ pub spec fn is_tally_of(tally: Tally, week: Week, team: Str) -> Bool {
     and tally.running_minutes == running_minutes(week, team)
     and tally.rework_minutes == rework_minutes(week, team)
     and tally.defects == week.defects.count(defect => defect.caused_by == team)
+}
+
+// Says that each of a team's figures follows from the records, by the formulas in README.md.
+pub spec fn is_assessment_of(
+  assessment: Assessment,
+  scheme: Scheme,
+  week: Week,
+  team: Team,
+) -> Bool {
+  tally = assessment.tally
+  is_earned = tally.earned_minutes.units == earned_units(team, week.vehicles)
+    and itemizes_work(assessment.work, team, week.vehicles)
+    and tally.earned_minutes.units == assessment.work.sum(line => line.minutes.units)
+    and (tally.available_minutes == 0 or tally.running_minutes > 0 or tally.earned_minutes == 0)
+
+  is_earned
+    and assessment.team == team.name
+    and is_tally_of(tally, week, team.name)
+    and follows_scheme(assessment.pay, scheme, tally)
+    and assessment.pay.bonus >= 0
 }
 
 // Says that a team has its standards, and that its minutes could be true: it didn't repair for

@@ -55,13 +55,32 @@ pub proof fn stoppage_elsewhere_costs_nothing(
 
   if assess(scheme, without, team) returns before {
     if assess(scheme, with_it, team) returns after {
-      prove stopped_minutes(with_it, team.name) >= stopped_minutes(without, team.name)
-      prove own_idle_minutes(with_it, team.name) <= own_idle_minutes(without, team.name)
-      prove stopped_minutes(with_it, team.name) + own_idle_minutes(with_it, team.name)
-        >= stopped_minutes(without, team.name) + own_idle_minutes(without, team.name)
-      keeping_pace_keeps_the_bonus(scheme, after.tally, after.pay, before.tally, before.pay)
+      stoppage_elsewhere_keeps_the_bonus(scheme, team, without, before, with_it, after, at)
     }
   }
+}
+
+pub proof fn stoppage_elsewhere_keeps_the_bonus(
+  scheme: Scheme,
+  team: Team,
+  without: Week,
+  before: Assessment,
+  with_it: Week,
+  after: Assessment,
+  at: Size,
+) {
+  require is_assessment_of(before, scheme, without, team),
+    is_assessment_of(after, scheme, with_it, team)
+  require adds_stoppage(without, with_it, at), with_it.stoppages[at].caused_by != team.name
+  require identical(without.vehicles, with_it.vehicles)
+  claim after.pay.bonus >= before.pay.bonus
+
+  prove stopped_minutes(with_it, team.name) >= stopped_minutes(without, team.name)
+  prove own_idle_minutes(with_it, team.name) <= own_idle_minutes(without, team.name)
+  prove stopped_minutes(with_it, team.name) + own_idle_minutes(with_it, team.name)
+    >= stopped_minutes(without, team.name) + own_idle_minutes(without, team.name)
+
+  keeping_pace_keeps_the_bonus(scheme, after.tally, after.pay, before.tally, before.pay)
 }
 
 pub proof fn defect_elsewhere_costs_nothing(
@@ -80,9 +99,27 @@ pub proof fn defect_elsewhere_costs_nothing(
 
   if assess(scheme, without, team) returns before {
     if assess(scheme, with_it, team) returns after {
-      keeping_pace_keeps_the_bonus(scheme, after.tally, after.pay, before.tally, before.pay)
+      defect_elsewhere_keeps_the_bonus(scheme, team, without, before, with_it, after, at)
     }
   }
+}
+
+pub proof fn defect_elsewhere_keeps_the_bonus(
+  scheme: Scheme,
+  team: Team,
+  without: Week,
+  before: Assessment,
+  with_it: Week,
+  after: Assessment,
+  at: Size,
+) {
+  require is_assessment_of(before, scheme, without, team),
+    is_assessment_of(after, scheme, with_it, team)
+  require adds_defect(without, with_it, at), with_it.defects[at].caused_by != team.name
+  require identical(without.vehicles, with_it.vehicles)
+  claim after.pay.bonus >= before.pay.bonus
+
+  keeping_pace_keeps_the_bonus(scheme, after.tally, after.pay, before.tally, before.pay)
 }
 
 // This holds at the same running pace, or if the team no longer runs. With no minutes excused, it
@@ -163,7 +200,7 @@ pub proof fn own_defect_gains_nothing(
 }
 
 // Here and below, the vehicles may differ too.
-spec fn adds_stoppage(without: Week, with_it: Week, at: Int) -> Bool {
+pub spec fn adds_stoppage(without: Week, with_it: Week, at: Int) -> Bool {
   0 <= at < with_it.stoppages.size
     and without.stoppages == with_it.stoppages.without(at)
     and identical(without, Week {
@@ -173,7 +210,7 @@ spec fn adds_stoppage(without: Week, with_it: Week, at: Int) -> Bool {
     })
 }
 
-spec fn adds_defect(without: Week, with_it: Week, at: Int) -> Bool {
+pub spec fn adds_defect(without: Week, with_it: Week, at: Int) -> Bool {
   0 <= at < with_it.defects.size
     and without.defects == with_it.defects.without(at)
     and identical(without, Week { ..with_it, defects: without.defects, vehicles: without.vehicles })

@@ -1,0 +1,104 @@
+// The laws in fairness.stet compare two weeks that were both accepted. These two say that the
+// second week is accepted, so that a refusal can't stand in for a loss.
+part of bonus
+
+pub proof fn stoppage_elsewhere_is_still_paid(
+  plant: Plant,
+  without: Week,
+  with_it: Week,
+  at: Size,
+) {
+  require adds_stoppage(without, with_it, at), identical(without.vehicles, with_it.vehicles)
+  require is_valid_stoppage(plant, with_it, with_it.stoppages[at])
+  require is_of_real_size(plant, with_it), each_team_runs_or_is_excused(plant, with_it)
+  claim if calculate(plant, without) returns before {
+    calculate(plant, with_it) returns after
+      and costs_only(with_it.stoppages[at].caused_by, before, after)
+  }
+
+  if calculate(plant, without) returns before {
+    prove is_valid(plant, with_it)
+    if calculate(plant, with_it) returns after {
+      prove every i, team in plant.teams {
+        if team.name != with_it.stoppages[at].caused_by {
+          after.teams[i].assessment.pay.bonus >= before.teams[i].assessment.pay.bonus
+        }
+      } by {
+        stoppage_elsewhere_keeps_the_bonus(
+          plant.scheme,
+          team,
+          without,
+          before.teams[i].assessment,
+          with_it,
+          after.teams[i].assessment,
+          at,
+        )
+      }
+    }
+  }
+}
+
+pub proof fn defect_elsewhere_is_still_paid(plant: Plant, without: Week, with_it: Week, at: Size) {
+  require adds_defect(without, with_it, at), identical(without.vehicles, with_it.vehicles)
+  require is_valid_defect(plant, with_it.defects[at])
+  require is_of_real_size(plant, with_it), each_team_runs_or_is_excused(plant, with_it)
+  claim if calculate(plant, without) returns before {
+    calculate(plant, with_it) returns after
+      and costs_only(with_it.defects[at].caused_by, before, after)
+  }
+
+  if calculate(plant, without) returns before {
+    prove is_valid(plant, with_it)
+    if calculate(plant, with_it) returns after {
+      prove every i, team in plant.teams {
+        if team.name != with_it.defects[at].caused_by {
+          after.teams[i].assessment.pay.bonus >= before.teams[i].assessment.pay.bonus
+        }
+      } by {
+        defect_elsewhere_keeps_the_bonus(
+          plant.scheme,
+          team,
+          without,
+          before.teams[i].assessment,
+          with_it,
+          after.teams[i].assessment,
+          at,
+        )
+      }
+    }
+  }
+}
+
+// A team that nobody attended has no minutes available, so it meets this too.
+spec fn each_team_runs_or_is_excused(plant: Plant, week: Week) -> Bool {
+  every team in plant.teams {
+    running_minutes(week, team.name) > 0 or available_minutes(week, team.name) == 0
+  }
+}
+
+spec fn costs_only(cause: Str, before: Statement, after: Statement) -> Bool {
+  after.teams.size == before.teams.size and every at, team in before.teams {
+    team.assessment.team == cause
+      or after.teams[at].assessment.pay.bonus >= team.assessment.pay.bonus
+  }
+}
+
+proof fn real_bonuses_fit(plant: Plant, week: Week, teams: [TeamBonus]) {
+  require is_of_real_size(plant, week), teams.size == plant.teams.size
+  require every at, team in teams {
+    team.assessment.pay.bonus.units
+      <= 2_000_000_000 * minutes_attended(week.attendance, plant.teams[at].name)
+  }
+
+  claim teams.sum(team => team.assessment.pay.bonus.units) <= Int.max_value()
+
+  prove teams.sum(team => team.assessment.pay.bonus.units)
+    <= plant.teams.sum(team => 2_000_000_000 * minutes_attended(week.attendance, team.name))
+
+  sum_scaled(
+    plant.teams,
+    2_000_000_000,
+    team => minutes_attended(week.attendance, team.name),
+    team => 2_000_000_000 * minutes_attended(week.attendance, team.name),
+  )
+}
