@@ -54,7 +54,9 @@ pub fn calculate(plant: Plant, week: Week) -> Statement {
     is_valid(plant, week) and is_countable(week) and counts_no_minute_twice(week.attendance)
   }
 
-  claim if succeeds { result.teams.size == plant.teams.size }
+  claim if succeeds {
+    result.starts == week.starts and result.teams.size == plant.teams.size
+  }
 
   // The laws in proofs/fairness.stet are about `assess`, and this carries them to the statement.
   claim if succeeds {

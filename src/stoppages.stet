@@ -61,11 +61,27 @@ pub spec fn own_idle_minutes(week: Week, team: Str) -> Int {
   })
 }
 
+// Says that each stoppage that stopped a team is in the right list, and that their minutes add up.
+pub spec fn lists_downtime(
+  excused: [StoppageMinutes],
+  own: [StoppageMinutes],
+  week: Week,
+  team: Str,
+) -> Bool {
+  excused.map(each => each.stoppage) == with_effect(week.stoppages, team, :excused)
+    and own.map(each => each.stoppage) == with_effect(week.stoppages, team, :own)
+    and excused.sum(each => each.minutes) == stopped_minutes(week, team)
+    and own.sum(each => each.minutes) == own_idle_minutes(week, team)
+}
+
+spec fn with_effect(stoppages: [Stoppage], team: Str, effect: Effect) -> [Stoppage] {
+  stoppages.filter(stoppage => effect_on(team, stoppage) == effect)
+}
+
 pub fn downtime_of(week: Week, team: Str) -> Downtime {
   proved require is_countable(week)
   claim never panics
-  claim result.excused.sum(each => each.minutes) == stopped_minutes(week, team)
-  claim result.own.sum(each => each.minutes) == own_idle_minutes(week, team)
+  claim lists_downtime(result.excused, result.own, week, team)
   claim result.excused.sum(each => each.minutes) + result.own.sum(each => each.minutes)
     <= minutes_attended(week.attendance, team)
 
@@ -87,6 +103,7 @@ fn take_stoppages(
   proved require is_countable(week), counts.sum() <= Size.largest()
   claim never panics
   claim counts.size == minutes_in_week
+  claim result.map(each => each.stoppage) == with_effect(week.stoppages, team, effect)
   claim result.sum(each => each.minutes) + counts.sum() == (old counts).sum()
   claim every minute in 0..minutes_in_week {
     counts[minute]

@@ -8,11 +8,12 @@ import ./pay {
   Pay, Tally, TooLarge, follows_scheme, is_no_worse, keeping_pace_keeps_the_bonus,
   most_real_minutes, own_lost_minutes, pay_for,
 }
-import ./records { Defect, Stoppage, Team, Week }
+import ./records { Defect, Stint, Stoppage, Team, Week }
 import ./scheme { Scheme, has_real_size }
 import ./shares { minutes_attended }
 import ./stoppages {
-  StoppageMinutes, attendance_is_bounded, downtime_of, own_idle_minutes, stopped_minutes,
+  StoppageMinutes, attendance_is_bounded, downtime_of, lists_downtime, own_idle_minutes,
+  stopped_minutes,
 }
 
 part proofs/fairness
@@ -49,12 +50,8 @@ pub fn assess(scheme: Scheme, week: Week, team: Team) -> Assessment {
   own_stoppages = week.stoppages.filter(stoppage => stoppage.caused_by == name)
   own_defects = week.defects.filter(defect => defect.caused_by == name)
 
-  prove week.attendance
-      .filter(stint => stint.team == name)
-      .sum(stint => stint.to.minute - stint.from.minute)
-    == minutes_attended(week.attendance, name)
-  attended = week.attendance.filter(stint => stint.team == name).sum(stint => stint.minutes())
-  not_excused = attended - downtime.excused.sum(each => each.minutes)
+  attended = attended_by(week.attendance, name)
+  not_excused = attended - total_minutes(downtime.excused)
   prove attended == minutes_attended(week.attendance, name)
   prove not_excused == attended - stopped_minutes(week, name)
   prove not_excused <= attended
@@ -69,7 +66,7 @@ pub fn assess(scheme: Scheme, week: Week, team: Team) -> Assessment {
   if repairing > not_excused { fail Problem.too_many_repairs(name, repairing, not_excused) }
 
   available = not_excused - repairing
-  own_idle = downtime.own.sum(each => each.minutes)
+  own_idle = total_minutes(downtime.own)
   own_repairs = total_rework(own_defects.filter(defect => defect.repaired_by == name))
   tally = Tally {
     earned_minutes: total_earned(work),
@@ -99,6 +96,26 @@ pub fn assess(scheme: Scheme, week: Week, team: Team) -> Assessment {
     tally,
     pay,
   }
+}
+
+fn attended_by(attendance: [Stint], team: Str) -> Size {
+  proved require minutes_attended(attendance, team) <= Size.largest()
+  claim never panics
+  claim result == minutes_attended(attendance, team)
+
+  prove attendance
+      .filter(stint => stint.team == team)
+      .sum(stint => stint.to.minute - stint.from.minute)
+    == minutes_attended(attendance, team)
+  attendance.filter(stint => stint.team == team).sum(stint => stint.minutes())
+}
+
+fn total_minutes(stoppages: [StoppageMinutes]) -> Size {
+  proved require stoppages.sum(each => each.minutes) <= Size.largest()
+  claim never panics
+  claim result == stoppages.sum(each => each.minutes)
+
+  stoppages.sum(each => each.minutes)
 }
 
 fn total_rework(defects: [Defect]) -> Size {
@@ -170,10 +187,21 @@ pub spec fn is_assessment_of(
     and (tally.available_minutes == 0 or tally.running_minutes > 0 or tally.earned_minutes == 0)
 
   is_earned
+    and lists_its_records(assessment, week)
     and assessment.team == team.name
     and is_tally_of(tally, week, team.name)
     and follows_scheme(assessment.pay, scheme, tally)
     and assessment.pay.bonus >= 0
+}
+
+// Says that the records shown to explain a team's figures are the right ones, in their order.
+spec fn lists_its_records(assessment: Assessment, week: Week) -> Bool {
+  team = assessment.team
+  assessment.own_defects == week.defects.filter(defect => defect.caused_by == team)
+    and assessment.excused_repairs
+      == week.defects.filter(defect => defect.repaired_by == team and defect.caused_by != team)
+    and assessment.own_stoppages == week.stoppages.filter(stoppage => stoppage.caused_by == team)
+    and lists_downtime(assessment.excused_stoppages, assessment.own_idle_stoppages, week, team)
 }
 
 // Says that a team has its standards, and that its minutes could be true: it didn't repair for
