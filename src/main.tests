@@ -15,6 +15,12 @@ fn run_changed(from: Str, to: Str) -> CommandResult {
   run_command("plant changed")
 }
 
+// The same, for the plant's records.
+fn run_changed_plant(from: Str, to: Str) -> CommandResult {
+  write_file("changed", plant_json.replace(from, to))
+  run_command("changed week")
+}
+
 fn refusal(message: Str) -> CommandResult {
   CommandResult { exit_code: 1, stderr: "team-bonus: {message}\n" }
 }
@@ -84,6 +90,50 @@ test "a mistake in the records is named, and nothing is paid" with scenarios {
       `changed: "stopages": line 14: stopages isn't allowed here. Did you mean stoppages?`
     )
     expect run_changed("1187\": ", "1041\": ") == refusal(`changed: "workers.1041": appears twice`)
+  })
+}
+
+test "a figure with too many decimals is refused, not rounded" with scenarios {
+  with_tool(() => {
+    expect run_changed_plant("3.8", "3.801").exit_code == 0
+    expect run_changed_plant("0.9", "0.901").exit_code == 0
+    expect run_changed_plant("3.8", "3.8001") == refusal(
+      `changed: "teams[0].stations[0].standard_minutes.Sedan": must have at most 3 digits after the point`
+    )
+    expect run_changed_plant("0.9", "0.9001") == refusal(
+      `changed: "scheme.quality[2].multiplier": must have at most 3 digits after the point`
+    )
+    expect run_changed_plant("85", "85.001") == refusal(
+      `changed: "scheme.curve[0].efficiency": must have at most 2 digits after the point`
+    )
+    expect run_changed_plant("30", "30.001") == refusal(
+      `changed: "scheme.curve[2].pesos_per_hour": must have at most 2 digits after the point`
+    )
+  })
+}
+
+test "an entry that would be ignored or paid wrongly is refused as it's read" with scenarios {
+  with_tool(() => {
+    expect run_changed_plant("3.8", "-3.8")
+      == refusal(`changed: "teams[0].stations[0].standard_minutes.Sedan": can't be negative`)
+    expect run_changed_plant("outside_causes", "outside_cause") == refusal(
+      `changed: "outside_cause": line 24: outside_cause isn't allowed here. Did you mean outside_causes?`
+    )
+    expect run_changed(`"SUV"`, `"Sedan"`) == refusal(`changed: "vehicles.Sedan": appears twice`)
+    expect run_changed("130", "130.5")
+      == refusal(`changed: "vehicles.Sedan": must be a whole number`)
+    expect run_changed(`"to": "2027-01-05 12:00"`, `"to": "2027-01-05 06:00"`)
+      == refusal(`changed: "attendance[3]": must end after it begins`)
+    expect run_changed(`["Trim"]`, "[]") == refusal(
+      `changed: "stoppages[2].stopped": must name a team, or be left out for the whole line`
+    )
+    expect run_changed("25", "-25")
+      == refusal(`changed: "defects[0].rework_minutes": can't be negative`)
+    expect run_changed("repaired_by", "repaired") == refusal(
+      `changed: "defects[0].repaired": line 20: repaired isn't allowed here. Did you mean repaired_by?`
+    )
+    expect run_changed("09:45", "09:45:00Z")
+      == refusal(`changed: "stoppages[0].to": must be a date and a time, such as 2027-01-04 06:00`)
   })
 }
 
