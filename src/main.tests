@@ -36,6 +36,8 @@ test "the example's statement can be read by another program" with scenarios {
     statement = json.decode_strict<bonus.Statement>(run_command("plant week --json").stdout)
     expect statement.workers.map(worker => "{worker.id} {worker.total}")
       == ["1041 338.80", "1187 318.45", "1230 175.96"]
+    expect statement
+      == bonus.calculate(json.decode_strict<Plant>(plant_json), json.decode_strict<Week>(week_json))
   })
 }
 

@@ -1,8 +1,10 @@
 // Compares `calculate` with a slow model of README.md's formulas, on a line that runs for 12
 // minutes.
-import ./bonus { calculate }
+import json
+import ./bonus { Statement, calculate }
 import ./checks { Problem }
 import ./records { Defect, Stoppage, Week }
+import ./report { explain }
 import ./samples { line_stoppage, sample_plant, stint }
 import ./samples
 
@@ -161,4 +163,35 @@ test "every worker's pay matches the model" (scene: Scene) {
     expect worker.parts.sum(part => part.minutes)
       == scene.places[at].count(place => place is not none)
   }
+}
+
+fn as_pesos(centavos: Int) -> Text { "{centavos / 100}.{(centavos % 100).zero_pad(2)}" }
+
+// The proofs end at the Statement, and these are the two ways in which it leaves the program.
+test "the printed statement and the JSON both give the model's pay" (scene: Scene) {
+  (trim, chassis) = (scene.model_shares(:trim), scene.model_shares(:chassis)) catch _ {
+    return  // The test above expects the refusal.
+  }
+
+  statement = calculate(sample_plant(), scene.week())
+  expect json.decode_strict<Statement>(json.pretty(json.encode(statement))) == statement
+
+  names: List<Text> = ["1 Ana", "2 Beto", "3 Carmen"]
+  var expected = List<Text>()
+  for (crew, shares) in [(Crew.trim, trim), (Crew.chassis, chassis)] {
+    expected.push("Team bonus {as_pesos(shares.sum())}")
+    for at, name in names {
+      if scene.places[at].any(place => place == crew) {
+        expected.push("{name} {as_pesos(shares[at])}")
+      }
+    }
+  }
+
+  for at, name in names { expected.push("{name} {as_pesos(trim[at] + chassis[at])}") }
+  expected.push("Total {as_pesos(trim.sum() + chassis.sum())}")
+
+  // A row that pays has a label of one or two words, and then its amount.
+  rows = explain(statement).lines().map(line => line.words().list().first_items(3).join(" "))
+  labels = names + ["Team bonus", "Total"]
+  expect rows.filter(row => labels.any(label => row.starts_with(label))) == expected
 }
