@@ -155,7 +155,6 @@ fn first_repeat(names: [Text]) -> Text? {
 
   var seen = Set<Text>()
   for done, name in names {
-    invariant has_no_repeats(names[..done])
     invariant every each: Text { seen.has(each) == names[..done].has(each) }
 
     if not seen.add(name) { return name }

@@ -209,6 +209,7 @@ pub proof fn keeping_pace_keeps_the_bonus(
       scheme.curve, low.net, lower.pesos_per_hour, high.net, higher.pesos_per_hour,
     )
   } else if lower.efficiency is some(low) {
+    // A wholly excused week pays the top rate, which no measured week can beat.
     schemes.no_rate_is_above_the_top(
       scheme.curve, low.net, lower.pesos_per_hour, higher.pesos_per_hour,
     )

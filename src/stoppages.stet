@@ -159,7 +159,6 @@ fn take_minutes(edit counts: List<Size>, from: Int, to: Int) -> Size {
   for minute in from..to {
     invariant counts.sum() + total == (old counts).sum()
 
-    prove counts[minute] <= counts.sum()
     total += replace(edit counts[minute], 0)
   }
 

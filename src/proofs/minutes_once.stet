@@ -35,8 +35,6 @@ proof fn each_minute_is_paid_once(plant: Plant, week: Week, teams: [TeamBonus], 
 
   prove worker.parts.sum(part => part.minutes)
     == teams.sum(team => minutes_worked(week.attendance, team.assessment.team, id))
-  prove teams.sum(team => minutes_worked(week.attendance, team.assessment.team, id))
-    == plant.teams.sum(team => minutes_worked(week.attendance, team.name, id))
   teams_cover_the_attendance(plant, week, id)
 }
 
@@ -71,13 +69,6 @@ proof fn teams_cover_the_attendance(plant: Plant, week: Week, id: Str) {
   claim plant.teams.sum(team => minutes_worked(week.attendance, team.name, id))
     == week.attendance.sum(stint => minutes_of(stint, id))
 
-  prove every stint in week.attendance {
-    minutes_of(stint, id)
-      == plant.teams.sum(team => if stint.team == team.name { minutes_of(stint, id) } else { 0 })
-  } by {
-    name_picks_one_team(plant, stint.team, minutes_of(stint, id))
-  }
-
   sum_by_rows_or_columns(
     plant.teams,
     week.attendance,
@@ -85,15 +76,4 @@ proof fn teams_cover_the_attendance(plant: Plant, week: Week, id: Str) {
     team => minutes_worked(week.attendance, team.name, id),
     stint => minutes_of(stint, id),
   )
-}
-
-proof fn name_picks_one_team(plant: Plant, name: Str, amount: Int) {
-  require has_distinct_names(plant), is_team(plant, name)
-  claim plant.teams.sum(team => if name == team.name { amount } else { 0 }) == amount
-
-  names = plant.teams.map(team => team.name) + plant.outside_causes
-  prove every at, team in plant.teams { names[at] == team.name }
-  if plant.teams.find_where(team => team.name == name) is some(at) {
-    sum_differs_at(plant.teams, at, team => if name == team.name { amount } else { 0 }, _ => 0)
-  }
 }

@@ -14,16 +14,6 @@ pub proof fn more_efficiency_never_pays_less(
   claim low_rate <= high_rate
 
   points_are_in_order(curve)
-  prove every i in 1..curve.size {
-    if curve[i - 1].efficiency <= lower
-        and higher < curve[i].efficiency
-        and is_on_line(low_rate, curve[i - 1], curve[i], lower)
-        and is_on_line(high_rate, curve[i - 1], curve[i], higher) {
-      low_rate <= high_rate
-    }
-  } by {
-    line_never_falls(curve[i - 1], curve[i], lower, low_rate, higher, high_rate)
-  }
 }
 
 proof fn points_are_in_order(curve: Curve) {
@@ -33,20 +23,6 @@ proof fn points_are_in_order(curve: Curve) {
         and curve[earlier].pesos_per_hour <= curve[later].pesos_per_hour
     }
   }
-}
-
-proof fn line_never_falls(
-  low: CurvePoint,
-  high: CurvePoint,
-  lower: Percent,
-  low_rate: Pesos,
-  higher: Percent,
-  high_rate: Pesos,
-) {
-  require low.efficiency < high.efficiency, low.pesos_per_hour <= high.pesos_per_hour
-  require lower <= higher
-  require is_on_line(low_rate, low, high, lower), is_on_line(high_rate, low, high, higher)
-  claim low_rate <= high_rate
 }
 
 pub proof fn no_rate_is_above_the_top(curve: Curve, efficiency: Percent, rate: Pesos, top: Pesos) {
