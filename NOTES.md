@@ -14,6 +14,10 @@ None.
 4. I share in each team that I worked in, by my minutes there.
 5. The shares add up to the team's bonus, to the centavo.
 6. No bonus and no share is negative.
+7. My total is the sum of my shares. The workers' totals add up to the grand total, as the teams'
+   bonuses do.
+8. A week is refused only for a reason that README.md or these notes give, whoever's stoppages and
+   defects it has.
 
 ## Other rules that a user would notice
 - A team whose every minute attended is excused gets the top of the curve, times its quality

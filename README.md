@@ -78,7 +78,36 @@ fn main() {
 ```
 
 ## What's proved, and what's tested
-These are proved for all records that `calculate` accepts:
+**Which weeks are paid.** `calculate` is proved to end without a crash for any records, unless memory
+runs out. It checks on every call for the mistakes below. It's proved to refuse each of them, and to
+report no other problem:
+- a repeated team, cause or station; an unknown worker, team or cause; a time outside the week; or
+  attendance that counts a worker's minute twice
+- a station with no standard for a model that was built
+- a team that repaired for others for longer than it attended outside excused stoppages
+- a team that earned something and has minutes available, but none running
+
+Its only other refusal is of a figure that's too large. A week with none of those mistakes is proved
+to be paid if rates are at most a million pesos an hour, multipliers at most 1,000, and each of these
+at most a billion minutes: the whole attendance, a team's minutes earned, and a team's rework. Above
+those limits it may be paid or refused.
+
+**The figures.** These are proved of every statement:
+- A team's minutes earned are the vehicles times the standard minutes at each of its stations, and
+  each model that was built has its line.
+- Minutes attended, available, own idle and running, own repairs, rework and defects are counted as
+  above, and a minute in several stoppages counts once in those totals. The stoppages and defects
+  that are listed for a team are the right ones.
+- The efficiency and the bonus follow by the formulas. The rate is nothing below the curve's first
+  point, the centavo nearest to the straight line between two, and level after the last. The
+  multiplier is that of the tier which the team's count of defects falls in.
+- A team's shares add up to its bonus exactly. Each of its workers, and nobody else, has one share,
+  less than a centavo from their exact part by minutes. No bonus and no share is negative.
+- Each of the week's workers is listed once. Their total is the sum of their own shares, and the
+  minutes behind those add up to just the minutes that they attended.
+- The workers' totals add up to the grand total, and so do the teams' bonuses.
+
+**Fairness.** These are proved of any two weeks that are both paid:
 - With the other records unchanged, adding a stoppage or a defect that's assigned elsewhere never
   lowers a team's bonus.
 - If vehicles are lost too, a team that still runs keeps its bonus as long as it keeps its running
@@ -89,19 +118,20 @@ These are proved for all records that `calculate` accepts:
   with the same vehicles, if the team has no excused minutes.
 - At the same running pace, adding a defect of its own never raises a team's bonus, whoever repairs
   it. Nor does it with the same vehicles, unless the team repaired it and has excused minutes.
-- Minutes attended, available, own idle and running, own repairs, rework and defects are counted as
-  above, and a minute in several stoppages counts once in those totals. The efficiency and the bonus
-  follow from them by the formulas. A team with minutes available but none running has earned
-  nothing.
-- A team's shares add up to its bonus exactly. Each of its workers has one share, less than a centavo
-  from their exact part by minutes. No bonus and no share is negative.
 
-It's checked on every call that no worker's attendance counts a minute twice. That check is proved to
-refuse every overlap, and nothing else.
+A week that was paid is proved to be paid still after one more stoppage or defect, if that entry has
+known names and lies in the week, the limits above hold, and every team still runs or has exactly no
+minutes available. Otherwise somebody else's stoppage or defect can bring on one of the last two
+mistakes in the list, and nobody is paid until the records are corrected.
 
-These are only tested, by examples, and the first three against a slow model too: the minutes earned
-from the mix of models; the curve's rate between points and the choice of quality tier (it's proved
-that better results never pay less); adding up each worker's shares and the grand total; which
-stoppage a shared minute is shown under; the other refusals; reading the files; and the printed
-statement. A week of 10,000 workers in 500 teams, with 2,000 stoppages of the whole line, takes about
-two seconds.
+**Where the proofs stop.** They begin at the `Plant` and the `Week`, and end at the `Statement`. The
+laws of fairness are about a team's bonus, and not about how its leftover centavos fall. The rules of
+a single record, such as that a curve never falls or that a stint ends after it begins, are checked
+when it's read or built. These are only tested:
+- against a slow model and by examples: who gets a leftover centavo, and the amounts that the printed
+  statement and the JSON pay
+- by examples: reading the files and their times; which entry a refusal names, and its wording; which
+  stoppage a shared minute is shown under; the rest of the printed statement; and the exit codes
+
+A week of 10,000 workers in 500 teams, with 2,000 stoppages of the whole line, takes about two
+seconds.

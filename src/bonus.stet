@@ -1,8 +1,8 @@
 // The library's entry point: `calculate` turns a week's records into its bonus statement.
 import json { Json }
 import ./checks {
-  Problem, check_records, counts_no_minute_twice, has_distinct_names, is_countable, is_team,
-  is_valid_defect, is_valid_stoppage, is_well_formed,
+  Problem, check_records, counts_no_minute_twice, is_countable, is_valid_defect, is_valid_stoppage,
+  is_well_formed,
 }
 import ./clock { ClockTime }
 import ./pay { TooLarge, most_real_minutes }
@@ -109,6 +109,7 @@ pub fn calculate(plant: Plant, week: Week) -> Statement {
   Statement { starts: week.starts, teams, workers, total }
 }
 
+// Its claim is what adding up the totals needs in order not to panic.
 fn team_bonuses(plant: Plant, week: Week) -> List<TeamBonus> {
   proved require is_countable(week)
   claim never panics

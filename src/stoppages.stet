@@ -1,8 +1,8 @@
 // Finds how many of a team's minutes were lost to other people's stoppages, and to its own.
 import json { Json }
+import ./checks { is_countable }
 import ./records { Stint, Stoppage, Week, minutes_in_week }
 import ./shares { minutes_attended }
-import ./checks { is_countable }
 
 part proofs/headcounts
 
