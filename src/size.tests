@@ -2,7 +2,8 @@
 // anything that's copied with it is multiplied by the number of teams.
 import tasks
 import ./bonus { calculate }
-import ./records { Plant, Station, Stoppage, Team, Week }
+import ./records { Defect, Plant, Station, Stoppage, Team, Week }
+import ./report { explain }
 import ./samples { line_stoppage, minute, sample_scheme, stint }
 
 // Each team has one worker for one shift.
@@ -29,4 +30,29 @@ test "stoppages that name 200 teams are paid in little memory" {
   week = Week { ..quiet, stoppages: List.filled(100, stoppage) }
   limits = tasks.Limits { memory: 32 << 20 }
   expect tasks.isolated(limits: limits, () => calculate(plant, week).total) == 200 * 176
+}
+
+test "memory grows with the lines that are printed, whoever the records name" {
+  (team_count, record_count) = each((20, 500), (100, 100), (500, 20))
+  names = List.filled_by(team_count, at => "Team {at}")
+  (plant, quiet) = line_of(names)
+  cause = each("Supplier", "Team 0")
+  named = each(0, team_count / 2, team_count)  // Naming none stops the whole line.
+
+  var week = quiet
+  for at in 0..record_count {
+    var stoppage = line_stoppage(cause, at % 60, at % 60 + 1)
+    if named > 0 { stoppage.stopped = copy names[..named] }
+    week.stoppages.push(stoppage)
+    week.defects.push(Defect {
+      caused_by: cause,
+      rework_minutes: 1,
+      repaired_by: names[at % team_count],
+    })
+  }
+
+  // A team has about 15 lines of its own, and one for each stoppage.
+  limits = tasks.Limits { memory: 2000 * team_count * (15 + record_count) }
+  printed = tasks.isolated(limits: limits, () => explain(calculate(plant, week)).size)
+  expect printed > 0
 }
