@@ -41,7 +41,7 @@ test "a misspelled name is refused wherever it is" {
   expect check_stoppage(line_stoppage("Trm", 0, 5)) fails Problem.unknown_cause(:stoppage(0), "Trm")
   expect check_stoppage(Stoppage {
     ..line_stoppage("Trim", 0, 5),
-    stopped: ["Trim", "Supplier"],
+    stopped: Frozen.of(["Trim", "Supplier"]),
   }) fails Problem.unknown_team(:stoppage(0), "Supplier")
 
   expect check_defect(Defect { caused_by: "Trm", rework_minutes: 5 }) fails Problem.unknown_cause(

@@ -88,7 +88,7 @@ test "running faster makes up for a team's own stoppage" {
 }
 
 test "a team isn't idle in its own stoppage if that stopped only others" {
-  stops_b = Stoppage { ..four_hours_by_a(), stopped: ["B"] }
+  stops_b = Stoppage { ..four_hours_by_a(), stopped: Frozen.of(["B"]) }
   (a, _) = assess_both(line_week(1680, [stops_b, all_day("B", monday)]))
   expect a.tally.own_idle_minutes == 0
   expect pace_and_bonus(a) == "87.50%, 1980.00"

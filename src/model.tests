@@ -51,7 +51,7 @@ fn Scene.week(self) -> Week {
 
   for stop in @stops.filter_map(each => each) {
     var stoppage = line_stoppage(stop.cause.text, stop.first, stop.first + stop.length + 1)
-    if stop.only is some(crew) { stoppage.stopped = [crew.party().text] }
+    if stop.only is some(crew) { stoppage.stopped = Frozen.of([crew.party().text]) }
     week.stoppages.push(stoppage)
   }
 

@@ -41,11 +41,13 @@ pub fn Stint.minutes(self) -> Size { @to.minute - @from.minute }
 pub type StoppedTeams = List<Text>
   where it.size > 0, "must name a team, or be left out for the whole line"
 
+// A statement lists a stoppage under each team that it stopped. `stopped` is shared among them, as
+// copies would take memory by the square of the number of teams.
 pub data Stoppage is Json {
   from: ClockTime,
   to: ClockTime,
-  caused_by: Text,                // a team or an outside cause
-  stopped: StoppedTeams? = none,  // none for the whole line
+  caused_by: Text,                        // a team or an outside cause
+  stopped: Frozen<StoppedTeams>? = none,  // none for the whole line
   note: Text = "",
 } where from.minute < to.minute, "must end after it begins"
 

@@ -26,7 +26,7 @@ fn line_of(names: [Text]) -> (Plant, Week) {
 test "stoppages that name 200 teams are paid in little memory" {
   names = List.filled_by(200, at => "Team {at}")
   (plant, quiet) = line_of(names)
-  stoppage = Stoppage { ..line_stoppage("Supplier", 0, 10), stopped: names }
+  stoppage = Stoppage { ..line_stoppage("Supplier", 0, 10), stopped: Frozen.of(names) }
   week = Week { ..quiet, stoppages: List.filled(100, stoppage) }
   limits = tasks.Limits { memory: 32 << 20 }
   expect tasks.isolated(limits: limits, () => calculate(plant, week).total) == 200 * 176
@@ -42,7 +42,7 @@ test "memory grows with the lines that are printed, whoever the records name" {
   var week = quiet
   for at in 0..record_count {
     var stoppage = line_stoppage(cause, at % 60, at % 60 + 1)
-    if named > 0 { stoppage.stopped = copy names[..named] }
+    if named > 0 { stoppage.stopped = Frozen.of(copy names[..named]) }
     week.stoppages.push(stoppage)
     week.defects.push(Defect {
       caused_by: cause,

@@ -11,7 +11,7 @@ test "a stoppage is excused for each worker in each team but the one that caused
 }
 
 test "a stoppage of some teams doesn't excuse the rest" {
-  stoppage = Stoppage { ..line_stoppage("Supplier", 60, 90), stopped: ["Chassis"] }
+  stoppage = Stoppage { ..line_stoppage("Supplier", 60, 90), stopped: Frozen.of(["Chassis"]) }
   expect minutes_excused("Chassis", [stoppage]) == [30]
   expect minutes_excused("Trim", [stoppage]) == []
 }
@@ -44,8 +44,8 @@ fn minutes_idle(team: Str, take stoppages: List<Stoppage>) -> List<Size> {
 test "a team is idle for the minutes attended in its own stoppage, if that stopped it" {
   stoppage = line_stoppage("Trim", 450, 600)
   expect minutes_idle("Trim", [stoppage]) == [60]
-  expect minutes_idle("Trim", [Stoppage { ..stoppage, stopped: ["Trim"] }]) == [60]
-  expect minutes_idle("Trim", [Stoppage { ..stoppage, stopped: ["Chassis"] }]) == []
+  expect minutes_idle("Trim", [Stoppage { ..stoppage, stopped: Frozen.of(["Trim"]) }]) == [60]
+  expect minutes_idle("Trim", [Stoppage { ..stoppage, stopped: Frozen.of(["Chassis"]) }]) == []
   expect minutes_idle("Chassis", [stoppage]) == []
 }
 
