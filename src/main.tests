@@ -67,6 +67,16 @@ test "a statement that was saved without own repair minutes can still be read" w
   })
 }
 
+fn reprint(saved: Str) -> Text { report.explain(json.decode_strict<bonus.Statement>(saved)) }
+
+test "a saved statement that has lost a worker is refused, and doesn't crash the report" {
+  plant = json.decode_strict<Plant>(plant_json)
+  saved = json.encode(bonus.calculate(plant, json.decode_strict<Week>(week_json)))
+  damaged = saved.replace(`"id":"1187"`, `"id":"1178"`)
+  expect reprint(saved) == statement_text
+  expect reprint(damaged) fails json.Error { .. }
+}
+
 test "a mistake in the records is named, and nothing is paid" with scenarios {
   with_tool(() => {
     expect run_changed(`"to": "2027-01-05 12:00"`, `"to": "2027-01-05 12:01"`)
