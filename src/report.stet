@@ -11,6 +11,8 @@ import ./teams { Assessment }
 type Row = List<Text>
 
 pub fn explain(statement: Statement) -> Text {
+  claim never panics
+
   names = Map.of(statement.workers, worker => (worker.id, worker.name))
   var text = "Production bonus for the week from {statement.starts}\n"
   text += "Amounts are in pesos. Minutes are added up over a team's workers.\n"
