@@ -23,6 +23,17 @@ pub data Statement is Json {
   teams: List<TeamBonus>,    // in the plant's order
   workers: List<WorkerPay>,  // in order of id, including any who didn't attend
   total: Pesos,
+} where lists_each_sharer(workers, teams), "must list each worker who has a share"
+
+fn lists_each_sharer(workers: [WorkerPay], teams: [TeamBonus]) -> Bool {
+  claim result == every team in teams {
+    every share in team.shares {
+      any worker in workers { worker.id == share.worker }
+    }
+  }
+
+  ids = Set.of(workers.map(worker => worker.id))
+  teams.all(team => team.shares.all(share => ids.has(share.worker)))
 }
 
 pub data TeamBonus is Json { assessment: Assessment, shares: List<Share> }

@@ -17,6 +17,7 @@ pub fn explain(statement: Statement) -> Text {
   var text = "Production bonus for the week from {statement.starts}\n"
   text += "Amounts are in pesos. Minutes are added up over a team's workers.\n"
   for team in statement.teams {
+    prove every share in team.shares { names.has(share.worker) }
     rows = minute_rows(team.assessment) + bonus_rows(team.assessment) + share_rows(team, names)
     text += section("Team {team.assessment.team}", rows)
   }
