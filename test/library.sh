@@ -27,3 +27,54 @@ END
 
 stet run src/main.stet > out
 printf '%s\n' 'Ana Ríos: 338.80' 'Beto Núñez: 318.45' 'Carmen Solís: 175.96' | diff - out
+
+# A caller can do all that README.md offers, without reading any JSON.
+cat > src/main.tests <<'END'
+import plant/team_bonus {
+  ClockTime, CurvePoint, Defect, Problem, QualityTier, Scheme, Statement, Station, Stint, Stoppage,
+  Team, TooLarge, calculate, explain,
+}
+
+fn at(clock: Str) -> ClockTime { ClockTime.read("2027-01-04 {clock}") else panic("that's a time") }
+
+fn pay(vehicles: Int, cause: Str) -> Statement {
+  doors = Station { name: "Doors", standard_minutes: Map.of_pairs([("Sedan", 4)]) }
+  plant = Plant {
+    scheme: Scheme {
+      curve: [CurvePoint { efficiency: 100, pesos_per_hour: 20 }],
+      quality: [QualityTier { from_defects: 0, multiplier: 1 }],
+    },
+    teams: [Team { name: "Trim", stations: [doors] }],
+    outside_causes: ["Supplier"],
+  }
+
+  calculate(plant, Week {
+    starts: at("00:00"),
+    vehicles: Map.of_pairs([("Sedan", vehicles)]),
+    workers: Map.of_pairs([("1", "Ana")]),
+    attendance: [Stint { worker: "1", team: "Trim", from: at("06:00"), to: at("14:00") }],
+    stoppages: [
+      Stoppage { from: at("06:00"), to: at("07:00"), caused_by: cause, stopped: Frozen.of(["Trim"]) },
+    ],
+    defects: [Defect { caused_by: "Supplier", rework_minutes: 20, repaired_by: "Trim" }],
+  })
+}
+
+test "records can be built by hand, and each part of the statement read" {
+  statement = pay(100, "Supplier")
+  team = statement.teams[0].assessment
+  expect team.work[0].minutes == 400 and team.excused_stoppages[0].minutes == 60
+  expect team.tally.available_minutes == 400 and team.pay.efficiency?.net == 100
+  expect statement.teams[0].shares[0].amount == 160 and statement.workers[0].parts[0].amount == 160
+  expect explain(statement).lines().last() == "Total  160.00"
+  expect json.decode_strict<Statement>(json.encode(statement)) == statement
+}
+
+test "refusals can be told apart, and shown" {
+  expect pay(100, "Suplier") fails Problem.unknown_cause(:stoppage(0), "Suplier")
+  expect "{Problem.repeated_station("Doors")}" == `the plant has two stations named "Doors"`
+  expect pay(Int.max_value(), "Supplier") fails TooLarge {}
+}
+END
+
+stet test src/main.tests
