@@ -56,22 +56,21 @@ minute of own idle time or own repairs, and every other minute excused, the pace
 NOTES.md has the rounding and the smaller rules.
 
 ## The library
-`calculate(plant, week)` in src/bonus.stet returns a `Statement`, and `explain` in src/report.stet
-words it. Neither touches a file. Build the types in src/records.stet yourself, or read them from
-JSON, as this program does when it's saved in the project's top folder:
+Add it to your project with `stet add DIR plant/team_bonus`, where DIR is this folder. team_bonus.stet
+lists what you can use. `calculate(plant, week)` returns a `Statement`, and `explain` words it. Neither
+touches a file. Build the records yourself, or read them from JSON, as this program does:
 
 ```stet
 import json
-import ./src/bonus
-import ./src/records { Plant, Week }
+import plant/team_bonus { Plant, Week }
 
-const plant_json: Str = embed "examples/plant.json"
-const week_json: Str = embed "examples/week.json"
+const plant_json: Str = embed "plant.json"
+const week_json: Str = embed "week.json"
 
 fn main() {
   plant = json.decode_strict<Plant>(plant_json)
   week = json.decode_strict<Week>(week_json)
-  for worker in bonus.calculate(plant, week).workers {
+  for worker in team_bonus.calculate(plant, week).workers {
     Console.print("{worker.name}: {worker.total}")
   }
 }

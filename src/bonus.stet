@@ -1,4 +1,4 @@
-// The library's entry point: `calculate` turns a week's records into its bonus statement.
+// Turns a week's records into its bonus statement. Callers reach it through team_bonus.stet.
 import json { Json }
 import ./checks {
   Problem, check_records, counts_no_minute_twice, is_countable, is_valid_defect, is_valid_stoppage,

@@ -5,11 +5,7 @@ import cli
 import io
 import json { Json }
 import system
-import ./bonus
-import ./checks { Problem }
-import ./pay { TooLarge }
-import ./records { Plant, Week }
-import ./report
+import team_bonus { Plant, Problem, TooLarge, Week }
 
 // Works out a week's team bonuses, and each worker's share.
 data Options {
@@ -32,7 +28,7 @@ fn read_records<T: Json + Owned>(file: cli.File) -> T {
 fn run(options: Options) {
   plant = read_records<Plant>(options.plant)
   week = read_records<Week>(options.week)
-  statement = bonus.calculate(plant, week) catch e {
+  statement = team_bonus.calculate(plant, week) catch e {
     fail Failure.refused(match e {
       Problem(problem) => problem.text()
       TooLarge(_) => "a count, a standard or a rate is too large to calculate with"
@@ -42,7 +38,7 @@ fn run(options: Options) {
   output = if options.is_json {
     json.pretty(json.encode(statement)) + "\n"
   } else {
-    report.explain(statement)
+    team_bonus.explain(statement)
   }
 
   io.with_stdout(add => add(output)) catch e {

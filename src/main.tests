@@ -33,11 +33,13 @@ test "the example's statement explains each step" with scenarios {
 
 test "the example's statement can be read by another program" with scenarios {
   with_tool(() => {
-    statement = json.decode_strict<bonus.Statement>(run_command("plant week --json").stdout)
+    statement = json.decode_strict<team_bonus.Statement>(run_command("plant week --json").stdout)
     expect statement.workers.map(worker => "{worker.id} {worker.total}")
       == ["1041 338.80", "1187 318.45", "1230 175.96"]
-    expect statement
-      == bonus.calculate(json.decode_strict<Plant>(plant_json), json.decode_strict<Week>(week_json))
+    expect statement == team_bonus.calculate(
+      json.decode_strict<Plant>(plant_json),
+      json.decode_strict<Week>(week_json),
+    )
   })
 }
 
@@ -62,16 +64,18 @@ test "the JSON gives own repair minutes, even for a team with none" with scenari
 test "a statement that was saved without own repair minutes can still be read" with scenarios {
   with_tool(() => {
     output = run_command("plant week --json").stdout
-    expect json.decode_strict<bonus.Statement>(output.replace(`"own_repair_minutes": 0,`, ""))
-      == json.decode_strict<bonus.Statement>(output)
+    expect json.decode_strict<team_bonus.Statement>(output.replace(`"own_repair_minutes": 0,`, ""))
+      == json.decode_strict<team_bonus.Statement>(output)
   })
 }
 
-fn reprint(saved: Str) -> Text { report.explain(json.decode_strict<bonus.Statement>(saved)) }
+fn reprint(saved: Str) -> Text {
+  team_bonus.explain(json.decode_strict<team_bonus.Statement>(saved))
+}
 
 test "a saved statement that has lost a worker is refused, and doesn't crash the report" {
   plant = json.decode_strict<Plant>(plant_json)
-  saved = json.encode(bonus.calculate(plant, json.decode_strict<Week>(week_json)))
+  saved = json.encode(team_bonus.calculate(plant, json.decode_strict<Week>(week_json)))
   damaged = saved.replace(`"id":"1187"`, `"id":"1178"`)
   expect reprint(saved) == statement_text
   expect reprint(damaged) fails json.Error { .. }
@@ -174,7 +178,7 @@ test "damaged records are refused or paid exactly, and never crash" (
   var plant_bytes = copy plant_json.bytes, week_bytes = copy week_json.bytes
   edit damaged = if is_plant { plant_bytes } else { week_bytes }
   damaged[Int(position) % damaged.size] = new_byte
-  statement = bonus.calculate(
+  statement = team_bonus.calculate(
     json.decode_strict<Plant>(plant_bytes),
     json.decode_strict<Week>(week_bytes),
   ) catch _ {

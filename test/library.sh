@@ -6,15 +6,15 @@ library=$(cd "$(dirname "$0")/.." && pwd)
 stet new payroll tool empty > /dev/null
 cd payroll
 stet add "$library" plant/team_bonus
-cp "$library/examples/plant.json" "$library/examples/week.json" .
+cp "$library/examples/plant.json" "$library/examples/week.json" src
 
 # This is the program in README.md.
 cat > src/main.stet <<'END'
 import json
 import plant/team_bonus { Plant, Week }
 
-const plant_json: Str = embed "../plant.json"
-const week_json: Str = embed "../week.json"
+const plant_json: Str = embed "plant.json"
+const week_json: Str = embed "week.json"
 
 fn main() {
   plant = json.decode_strict<Plant>(plant_json)
