@@ -96,7 +96,8 @@ those limits it may be paid or refused.
   each model that was built has its line.
 - Minutes attended, available, own idle and running, own repairs, rework and defects are counted as
   above, and a minute in several stoppages counts once in those totals. The stoppages and defects
-  that are listed for a team are the right ones.
+  that are listed for a team are the right ones, and each stoppage has the minutes attended in it,
+  less any that are shown under an earlier one.
 - The efficiency and the bonus follow by the formulas. The rate is nothing below the curve's first
   point, the centavo nearest to the straight line between two, and level after the last. The
   multiplier is that of the tier which the team's count of defects falls in.
@@ -129,8 +130,8 @@ a single record, such as that a curve never falls or that a stint ends after it 
 when it's read or built. These are only tested:
 - against a slow model and by examples: who gets a leftover centavo, and the amounts that the printed
   statement and the JSON pay
-- by examples: reading the files and their times; which entry a refusal names, and its wording; which
-  stoppage a shared minute is shown under; the rest of the printed statement; and the exit codes
+- by examples: reading the files and their times; which entry a refusal names, and its wording; the
+  rest of the printed statement; and the exit codes
 
 A week of 10,000 workers in 500 teams, with 2,000 stoppages of the whole line, takes about two
 seconds.

@@ -61,7 +61,54 @@ pub spec fn own_idle_minutes(week: Week, team: Str) -> Int {
   })
 }
 
-// Says that each stoppage that stopped a team is in the right list, and that their minutes add up.
+spec fn covers(stoppage: Stoppage, clock_minute: Int) -> Bool {
+  stoppage.from.minute <= clock_minute < stoppage.to.minute
+}
+
+spec fn any_covers(listed: [StoppageMinutes], clock_minute: Int) -> Bool {
+  any each in listed { covers(each.stoppage, clock_minute) }
+}
+
+// The minutes attended in a stoppage, and in none of the earlier ones.
+spec fn new_minutes(week: Week, team: Str, stoppage: Stoppage, earlier: [StoppageMinutes]) -> Int {
+  opaque
+
+  range_list(0, minutes_in_week).sum(minute => {
+    clock_minute = week.starts.minute + minute
+    is_new = covers(stoppage, clock_minute) and not any_covers(earlier, clock_minute)
+    if is_new { workers_present(week, team, minute) } else { 0 }
+  })
+}
+
+// Says that each stoppage is shown with the minutes attended in it, less those shown above it.
+spec fn shows_new_minutes(
+  above: [StoppageMinutes],
+  listed: [StoppageMinutes],
+  week: Week,
+  team: Str,
+) -> Bool {
+  opaque
+
+  every at, each in listed {
+    each.minutes == new_minutes(week, team, each.stoppage, above + listed[..at])
+  }
+}
+
+// Says that the counts are of the team's workers, in the minutes that no listed stoppage covers.
+spec fn counts_the_rest(counts: [Size], listed: [StoppageMinutes], week: Week, team: Str) -> Bool {
+  opaque
+
+  counts.size == minutes_in_week and every minute in 0..minutes_in_week {
+    counts[minute]
+      == if any_covers(listed, week.starts.minute + minute) {
+        0
+      } else {
+        workers_present(week, team, minute)
+      }
+  }
+}
+
+// Says that each stoppage that stopped a team is in the right list, with the right minutes.
 pub spec fn lists_downtime(
   excused: [StoppageMinutes],
   own: [StoppageMinutes],
@@ -72,6 +119,8 @@ pub spec fn lists_downtime(
     and own.map(each => each.stoppage) == with_effect(week.stoppages, team, :own)
     and excused.sum(each => each.minutes) == stopped_minutes(week, team)
     and own.sum(each => each.minutes) == own_idle_minutes(week, team)
+    and shows_new_minutes([], excused, week, team)
+    and shows_new_minutes(excused, own, week, team)
 }
 
 spec fn with_effect(stoppages: [Stoppage], team: Str, effect: Effect) -> [Stoppage] {
@@ -87,24 +136,35 @@ pub fn downtime_of(week: Week, team: Str) -> Downtime {
 
   proof attendance_is_bounded(week, team)
   var counts = headcounts(week, team)
-  excused = take_stoppages(edit counts, week, team, :excused)
-  own = take_stoppages(edit counts, week, team, :own)
+  excused = take_stoppages(edit counts, week, team, :excused, proof_only([]))
+  spec available = counts
+  own = take_stoppages(edit counts, week, team, :own, proof_only(excused))
+  prove available.sum() == range_list(0, minutes_in_week).sum(minute => available[minute])
+  prove counts.sum() == range_list(0, minutes_in_week).sum(minute => counts[minute])
+  prove range_list(0, minutes_in_week).sum(minute => available[minute] - counts[minute])
+    == own_idle_minutes(week, team)
+  prove available.sum() - counts.sum() == own_idle_minutes(week, team)
   Downtime { excused, own }
 }
 
-// Clears the minutes of each stoppage that has this effect, and returns what each one took.
+// Clears the minutes of each stoppage that has this effect, and returns what each one took. `above`
+// has the stoppages that were taken before.
 fn take_stoppages(
   edit counts: List<Size>,
   week: Week,
   team: Str,
   effect: Effect,
+  above: ProofOnly<List<StoppageMinutes>>,
 ) -> List<StoppageMinutes> {
+  proved require counts_the_rest(counts, above, week, team)
   require counts.size == minutes_in_week
   proved require is_countable(week), counts.sum() <= Size.largest()
   claim never panics
   claim counts.size == minutes_in_week
   claim result.map(each => each.stoppage) == with_effect(week.stoppages, team, effect)
   claim result.sum(each => each.minutes) + counts.sum() == (old counts).sum()
+  claim shows_new_minutes(above, result, week, team)
+  claim counts_the_rest(counts, above + result, week, team)
   claim every minute in 0..minutes_in_week {
     counts[minute]
       == if is_stopped(week.stoppages, team, effect, week.starts.minute + minute) {
@@ -116,10 +176,15 @@ fn take_stoppages(
 
   var taken = List<StoppageMinutes>()
   for stoppage in week.stoppages {
+    invariant shows_new_minutes(above, taken, week, team)
+    invariant counts_the_rest(counts, above + taken, week, team)
+
     if effect_on(team, stoppage) != effect { continue }
     from = stoppage.from.minute - week.starts.minute
     to = stoppage.to.minute - week.starts.minute
-    taken.push(StoppageMinutes { stoppage, minutes: take_minutes(edit counts, from, to) })
+    minutes = take_minutes(edit counts, from, to)
+    prove minutes == new_minutes(week, team, stoppage, above + taken)
+    taken.push(StoppageMinutes { stoppage, minutes })
   }
 
   taken
@@ -151,6 +216,8 @@ fn take_minutes(edit counts: List<Size>, from: Int, to: Int) -> Size {
   proved require counts.sum() <= Size.largest()
   claim never panics
   claim counts.size == old counts.size and counts.sum() + result == (old counts).sum()
+  claim result == range_list(0, counts.size)
+    .sum(minute => if from <= minute < to { (old counts)[minute] } else { 0 })
   claim every minute in 0..counts.size {
     counts[minute] == if from <= minute < to { 0 } else { (old counts)[minute] }
   }
