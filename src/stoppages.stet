@@ -139,10 +139,9 @@ pub fn downtime_of(week: Week, team: Str) -> Downtime {
   excused = take_stoppages(edit counts, week, team, :excused, proof_only([]))
   spec available = counts
   own = take_stoppages(edit counts, week, team, :own, proof_only(excused))
-  prove available.sum() == range_list(0, minutes_in_week).sum(minute => available[minute])
+
+  // What the team's own stoppages took from the counts is its idle time.
   prove counts.sum() == range_list(0, minutes_in_week).sum(minute => counts[minute])
-  prove range_list(0, minutes_in_week).sum(minute => available[minute] - counts[minute])
-    == own_idle_minutes(week, team)
   prove available.sum() - counts.sum() == own_idle_minutes(week, team)
   Downtime { excused, own }
 }
@@ -176,6 +175,7 @@ fn take_stoppages(
 
   var taken = List<StoppageMinutes>()
   for stoppage in week.stoppages {
+    // Each stoppage takes just what the earlier ones left.
     invariant shows_new_minutes(above, taken, week, team)
     invariant counts_the_rest(counts, above + taken, week, team)
 
