@@ -1,7 +1,29 @@
 # Notes
 
 ## Open questions for the owner
-None.
+The figures are for the example's curve, and teams A and B of six workers, who attend for 40 hours
+and build a vehicle a minute, at 6 standard minutes a team. Such a week pays each 5,280.00.
+
+1. **May somebody else's stoppage take away a team's best hours?** Here it may. With one worker away
+   on Monday, A keeps up and gets 5,690.96. If B stops the line that day, A gets 5,104.00, though it
+   works just as before. Its running pace is the average of what's left, so rule 1 allows this, but
+   SPEC.md says "never". Losing the models that earn it most does the same. The alternative is to
+   credit the lost vehicles at the line's planned rate and mix, which the records would have to give.
+2. **Should somebody else's stoppage be able to hold up everyone's pay?** Here it can. If B repaired
+   for others for 14,000 of its 14,400 minutes, a supplier's two-hour stoppage of the whole line gets
+   the week refused, until B is left out of `stopped` or the repairs are corrected. The alternative
+   is to take B as wholly excused. That pays the top rate for a mistyped repair too.
+3. **Should repairs for others excuse a team's own stoppage?** Here they can. If A stops the line all
+   week and records 14,400 minutes of repairs for a supplier, it's wholly excused, and gets 7,920.00.
+   With a minute less it gets nothing. Only the rule below on `repaired_by` prevents that, and nothing
+   checks it. The alternative is to refuse repairs that don't fit outside the team's own stoppages.
+4. **May a worker lose a centavo when the team's bonus rises?** Here they may, as the leftover
+   centavos fall anew. In one week, a repair for another team took the bonus from 5,801.79 to
+   5,804.41, and a one-minute share from 0.41 to 0.40. The alternative is a method that never takes a
+   centavo back, which is harder to redo by hand.
+5. **Does payroll need `stopped` in the JSON?** Here a stoppage's whole list is repeated under each
+   team in it. With 500 teams, 200 stoppages that name nearly all make 1.4 GB of JSON, and need twice
+   that in memory. The alternative is to leave the list out, as the printed statement does.
 
 ## Rules that must always hold
 1. My team never loses bonus for a stoppage or a defect that's assigned to somebody else, even if we
@@ -44,11 +66,16 @@ None.
   its own stoppage, should be entered without `repaired_by`, or its minutes come off running twice.
   The week is refused if a team's repairs for others exceed the minutes that it attended outside
   excused stoppages.
+- A defect excuses only the team that repaired it. Other teams that waited for the repair lose bonus
+  for the vehicles, unless a stoppage is entered that names just them.
 - Each defect entry counts as one defect, even with 0 minutes of rework.
 - Names and ids must match exactly. An unknown worker, team, cause or JSON field is refused, and so
   are a repeated team, cause or station.
-- Every station needs a standard for each model that was built. It may be 0.
+- Every station needs a standard for each model that was built. It may be 0. A team with no stations
+  earns no minutes.
 - A curve that falls, or a multiplier that rises with defects, is refused.
 - Standards and multipliers take up to three decimals, and pesos and percentages two. More are
   refused, not rounded. So is a figure too large to hold, which takes about 17 digits.
+- A saved statement is refused if somebody has a share but isn't among its workers. Its figures aren't
+  checked again.
 - A team that nobody attended has no bonus. Amounts are before tax, and the statement is in English.

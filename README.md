@@ -46,7 +46,8 @@ Earned / running is the *running pace*. Own idle minutes, own repairs, rework an
 go by the minutes attended, and quality by the count of defects, since nobody else's stoppage can
 shrink those. Recording an own stoppage or an own repair with the same vehicles means that the team
 ran faster, which may raise its bonus if it has excused minutes. Don't record the same minutes as
-both, or they come off running twice.
+both, or they come off running twice. If other teams waited for a repair, enter a stoppage whose
+`stopped` names just them.
 
 **A team has to run to have a pace.** If it has minutes available but running is zero or less, its
 pace is 0 when it earned nothing, however much of its week others took. If it earned anything, the
@@ -78,8 +79,8 @@ fn main() {
 
 ## What's proved, and what's tested
 **Which weeks are paid.** `calculate` is proved to end without a crash for any records, unless memory
-runs out. It checks on every call for the mistakes below. It's proved to refuse each of them, and to
-report no other problem:
+runs out. It checks on every call for the mistakes below. It's proved to refuse a week that has any
+of them, and to find a problem in no other week:
 - a repeated team, cause or station; an unknown worker, team or cause; a time outside the week; or
   attendance that counts a worker's minute twice
 - a station with no standard for a model that was built
@@ -119,19 +120,23 @@ those limits it may be paid or refused.
 - At the same running pace, adding a defect of its own never raises a team's bonus, whoever repairs
   it. Nor does it with the same vehicles, unless the team repaired it and has excused minutes.
 
-A week that was paid is proved to be paid still after one more stoppage or defect, if that entry has
-known names and lies in the week, the limits above hold, and every team still runs or has exactly no
-minutes available. Otherwise somebody else's stoppage or defect can bring on one of the last two
-mistakes in the list, and nobody is paid until the records are corrected.
+A week that was paid is proved to be paid still after one more stoppage or defect, if the vehicles
+are the same, that entry has known names and lies in the week, the limits above hold, and every team
+still runs or has exactly no minutes available. Otherwise somebody else's stoppage or defect can bring
+on one of the last two mistakes in the list, and nobody is paid until the records are corrected.
 
-**Where the proofs stop.** They begin at the `Plant` and the `Week`, and end at the `Statement`. The
-laws of fairness are about a team's bonus, and not about how its leftover centavos fall. The rules of
-a single record, such as that a curve never falls or that a stint ends after it begins, are checked
-when it's read or built. These are only tested:
+No law covers a week in which others took away a team's fastest hours, or cost it vehicles without a
+stoppage that names it. Its running pace falls then, and so may its bonus.
+
+**Where the proofs stop.** They begin at the `Plant` and the `Week`, and end at the `Statement`. Of
+`explain`, it's only proved that it never crashes. The laws of fairness are about a team's bonus, and
+not about how its leftover centavos fall. The rules of a single record, such as that a curve never
+falls or that a stint ends after it begins, are checked when it's read or built. These are only tested:
 - against a slow model and by examples: who gets a leftover centavo, and the amounts that the printed
   statement and the JSON pay
-- by examples: reading the files and their times; which entry a refusal names, and its wording; the
-  rest of the printed statement; and the exit codes
+- by examples: reading the files and their times; which mistake and entry a refusal names, and its
+  wording; the rest of the printed statement; the memory used; and the exit codes
 
 A week of 10,000 workers in 500 teams, with 2,000 stoppages of the whole line, takes about two
-seconds.
+seconds. If each of those names nearly every team, the printed statement takes about three, and
+the JSON is too large to use (NOTES.md, question 5).
