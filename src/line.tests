@@ -135,15 +135,39 @@ test "a team that never ran has a pace of 0, and can't have earned anything" {
   expect assess_both(line_week(1, stoppages)) fails Problem.earned_without_running("A")
 }
 
-test "repairs while idle can leave less than no running time, or a wholly excused week" {
-  var week = line_week(0, [four_hours_by_a()])
-  week.defects.push(Defect { caused_by: "Supplier", rework_minutes: 14_399, repaired_by: "A" })
-  expect assess_both(week).0.tally.running_minutes == -1439
+fn all_week(caused_by: Str) -> Stoppage { line_stoppage(caused_by, monday, friday + shift) }
+
+fn supplier_repair(rework_minutes: Int) -> Defect {
+  Defect { caused_by: "Supplier", rework_minutes, repaired_by: "A" }
+}
+
+test "a team that stopped the line all week had no minutes to repair for others" {
+  minutes = each(14_400, 14_399, 1)
+  var week = Week { ..line_week(0, [all_week("A")]), defects: [supplier_repair(minutes)] }
+  expect assess_both(week) fails Problem.too_many_repairs("A", minutes, 0)
+
+  week.defects[0].repaired_by = none
+  (a, b) = assess_both(week)
+  expect a.pay.bonus == 0 and b.pay.bonus == 7920
+}
+
+test "repairs for others have to fit outside a team's own stoppage" {
+  (vehicles, minutes) = each((2160, 14_400), (0, 14_400), (1, 14_399), (0, 14_399), (0, 12_961))
+  week = Week { ..line_week(vehicles, [four_hours_by_a()]), defects: [supplier_repair(minutes)] }
+  expect assess_both(week) fails Problem.too_many_repairs("A", minutes, 12_960)
+}
+
+test "repairs for others may fill what a team's own stoppage leaves, and don't excuse it" {
+  var week = Week { ..line_week(0, [four_hours_by_a()]), defects: [supplier_repair(12_960)] }
+  expect assess_both(week).0.tally.running_minutes == 0
   expect pace_and_bonus(assess_both(week).0) == "0.00%, 0.00"
   week.vehicles["Sedan"] = 1
   expect assess_both(week) fails Problem.earned_without_running("A")
-  week.defects[0].rework_minutes = 14_400
-  expect pace_and_bonus(assess_both(week).0) == "no pace, 7920.00"
+}
+
+test "repairs for others that fit are taken at their word, even for a whole week" {
+  (a, b) = assess_both(Week { ..line_week(2400, []), defects: [supplier_repair(14_400)] })
+  expect pace_and_bonus(a) == "no pace, 7920.00" and b.pay.bonus == 5280
 }
 
 fn efficiency_and_bonus(team: Assessment) -> Text {
@@ -224,6 +248,19 @@ test "a team that only repaired its own defect has a pace of 0, and can't have e
 test "a wholly excused week pays the top of the curve, even with an own repair" {
   week = repair_week(0, [line_stoppage("Supplier", monday, friday + shift)])
   expect pace_and_bonus(assess_both(week).0) == "no pace, 7200.00"
+}
+
+test "a team's own stoppage and own repair aren't refused in a week that others wholly excuse" {
+  (a, b) = assess_both(repair_week(0, [all_week("A"), all_week("Supplier")]))
+  expect a.pay.bonus == 7200 and b.pay.bonus == 7920
+}
+
+test "own repairs don't count toward the limit on repairs for others" {
+  var week = repair_week(0, [four_hours_by_a()])
+  week.defects.push(supplier_repair(12_960))
+  expect pace_and_bonus(assess_both(week).0) == "0.00%, 0.00"
+  week.defects[1].rework_minutes = 12_961
+  expect assess_both(week) fails Problem.too_many_repairs("A", 12_961, 12_960)
 }
 
 type Weekday = Int where 0 <= it < 5
