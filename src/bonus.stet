@@ -11,7 +11,7 @@ import ./scheme { Pesos, Scheme, has_real_size }
 import ./shares { Share, is_fair_split, minutes_attended, minutes_worked, share_out }
 import ./stoppages { attendance_is_bounded }
 import ./teams {
-  Assessment, adds_defect, adds_stoppage, assess, available_minutes, can_be_assessed,
+  Assessment, adds_defect, adds_stoppage, assess, available_minutes, bears_its_idle_minutes, can_be_assessed,
   defect_elsewhere_keeps_the_bonus, has_real_figures, is_assessment_of, running_minutes,
   stoppage_elsewhere_keeps_the_bonus,
 }
@@ -75,6 +75,10 @@ pub fn calculate(plant: Plant, week: Week) -> Statement {
       result.teams[at].assessment == assess(plant.scheme, week, team)
         and is_assessment_of(result.teams[at].assessment, plant.scheme, week, team)
     }
+  }
+
+  claim if succeeds {
+    every team in result.teams { bears_its_idle_minutes(team.assessment, week) }
   }
 
   claim if succeeds {

@@ -96,6 +96,8 @@ fn Scene.model_shares(self, crew: Crew) -> List<Int> {
     if causes.has(crew.party()) { own_idle += present }
   }
 
+  // A minute can't be both idle and a repair for others.
+  var free_to_repair = available - own_idle
   var rework = 0, own_repairs = 0, defects = 0
   for fault in faults {
     if fault.cause == crew.party() {
@@ -104,10 +106,11 @@ fn Scene.model_shares(self, crew: Crew) -> List<Int> {
       if fault.repairer == crew { own_repairs += fault.minutes }
     } else if fault.repairer == crew {
       available -= fault.minutes
+      free_to_repair -= fault.minutes
     }
   }
 
-  if available < 0 { fail Refusal.too_many_repairs }
+  if free_to_repair < 0 { fail Refusal.too_many_repairs }
   if attended == 0 { return [0, 0, 0] }
   suvs = if @suvs { 1 } else { 0 }
   earned_tenths = if crew is :trim { 80 * @sedans + 120 * suvs } else { 30 * @sedans + 75 * suvs }

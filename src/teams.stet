@@ -35,6 +35,7 @@ pub fn assess(scheme: Scheme, week: Week, team: Team) -> Assessment {
   claim never panics
   claim terminates
   claim if succeeds { is_assessment_of(result, scheme, week, team) }
+  claim if succeeds { bears_its_idle_minutes(result, week) }
   claim if succeeds { can_be_assessed(week, team) }
   claim if fails Problem(_) { not can_be_assessed(week, team) }
   claim if can_be_assessed(week, team) and has_real_size(scheme) and has_real_figures(week, team) {
@@ -202,6 +203,14 @@ spec fn lists_its_records(assessment: Assessment, week: Week) -> Bool {
       == week.defects.filter(defect => defect.repaired_by == team and defect.caused_by != team)
     and assessment.own_stoppages == week.stoppages.filter(stoppage => stoppage.caused_by == team)
     and lists_downtime(assessment.excused_stoppages, assessment.own_idle_stoppages, week, team)
+}
+
+// Says that a team which stood idle in its own stoppage is measured, and not paid as wholly excused,
+// and that nothing excuses those minutes.
+pub spec fn bears_its_idle_minutes(assessment: Assessment, week: Week) -> Bool {
+  idle = own_idle_minutes(week, assessment.team)
+  (idle == 0 or assessment.pay.efficiency is not none)
+    and assessment.tally.available_minutes >= idle
 }
 
 // Says that a team has its standards, and that its minutes could be true: it didn't repair for
