@@ -13,15 +13,11 @@ and build a vehicle a minute, at 6 standard minutes a team. Such a week pays eac
    for others for 14,000 of its 14,400 minutes, a supplier's two-hour stoppage of the whole line gets
    the week refused, until B is left out of `stopped` or the repairs are corrected. The alternative
    is to take B as wholly excused. That pays the top rate for a mistyped repair too.
-3. **Should repairs for others excuse a team's own stoppage?** Here they can. If A stops the line all
-   week and records 14,400 minutes of repairs for a supplier, it's wholly excused, and gets 7,920.00.
-   With a minute less it gets nothing. Only the rule below on `repaired_by` prevents that, and nothing
-   checks it. The alternative is to refuse repairs that don't fit outside the team's own stoppages.
-4. **May a worker lose a centavo when the team's bonus rises?** Here they may, as the leftover
+3. **May a worker lose a centavo when the team's bonus rises?** Here they may, as the leftover
    centavos fall anew. In one week, a repair for another team took the bonus from 5,801.79 to
    5,804.41, and a one-minute share from 0.41 to 0.40. The alternative is a method that never takes a
    centavo back, which is harder to redo by hand.
-5. **Does payroll need `stopped` in the JSON?** Here a stoppage's whole list is repeated under each
+4. **Does payroll need `stopped` in the JSON?** Here a stoppage's whole list is repeated under each
    team in it. With 500 teams, 200 stoppages that name nearly all make 1.4 GB of JSON, and need twice
    that in memory. The alternative is to leave the list out, as the printed statement does.
 
@@ -40,6 +36,8 @@ and build a vehicle a minute, at 6 standard minutes a team. Such a week pays eac
    bonuses do.
 8. A week is refused only for a reason that README.md or these notes give, whoever's stoppages and
    defects it has.
+9. A team with own idle minutes is never paid as wholly excused. A week is refused if a team's repairs
+   for others exceed the minutes that it attended outside excused stoppages and its own idle minutes.
 
 ## Other rules that a user would notice
 - A team whose every minute attended is excused gets the top of the curve, times its quality
@@ -62,10 +60,8 @@ and build a vehicle a minute, at 6 standard minutes a team. Such a week pays eac
   else under the first of the team's own.
 - A stoppage is made good by excusing its minutes, and no vehicles are credited for it. So `stopped`
   has to list each team that was starved or blocked, and the times have to cover the restart.
-- A repair has minutes but no time of day, so one that was done while the team was stopped, even by
-  its own stoppage, should be entered without `repaired_by`, or its minutes come off running twice.
-  The week is refused if a team's repairs for others exceed the minutes that it attended outside
-  excused stoppages.
+- A repair that was made while the team was stopped, but is entered with `repaired_by` and fits, comes
+  off running twice.
 - A defect excuses only the team that repaired it. Other teams that waited for the repair lose bonus
   for the vehicles, unless a stoppage is entered that names just them.
 - Each defect entry counts as one defect, even with 0 minutes of rework.

@@ -49,6 +49,16 @@ ran faster, which may raise its bonus if it has excused minutes. Don't record th
 both, or they come off running twice. If other teams waited for a repair, enter a stoppage whose
 `stopped` names just them.
 
+**Repairs for others have to fit.** A minute can't be both stopped and a repair. The week is refused,
+naming the team, its repair minutes and the limit, if a team's repairs for others exceed
+
+    attended - stoppages caused elsewhere - own idle
+
+Equal is accepted, and own repairs don't count toward it. Enter a repair that was made while the team
+was stopped without `repaired_by`. Repairs have no time of day, so those that fit are taken at their
+word: a team that never stopped itself, and records its whole week as repairs for others, is paid as
+wholly excused.
+
 **A team has to run to have a pace.** If it has minutes available but running is zero or less, its
 pace is 0 when it earned nothing, however much of its week others took. If it earned anything, the
 week is refused, naming the team. A wholly excused week pays the top of the curve, but with one
@@ -84,7 +94,8 @@ of them, and to find a problem in no other week:
 - a repeated team, cause or station; an unknown worker, team or cause; a time outside the week; or
   attendance that counts a worker's minute twice
 - a station with no standard for a model that was built
-- a team that repaired for others for longer than it attended outside excused stoppages
+- a team that repaired for others for longer than it attended outside excused stoppages and own
+  idle minutes
 - a team that earned something and has minutes available, but none running
 
 Its only other refusal is of a figure that's too large. A week with none of those mistakes is proved
@@ -102,6 +113,7 @@ those limits it may be paid or refused.
 - The efficiency and the bonus follow by the formulas. The rate is nothing below the curve's first
   point, the centavo nearest to the straight line between two, and level after the last. The
   multiplier is that of the tier which the team's count of defects falls in.
+- A team with own idle minutes is never paid as wholly excused, and they all count as available.
 - A team's shares add up to its bonus exactly. Each of its workers, and nobody else, has one share,
   less than a centavo from their exact part by minutes. No bonus and no share is negative.
 - Each of the week's workers is listed once. Their total is the sum of their own shares, and the
@@ -122,8 +134,9 @@ those limits it may be paid or refused.
 
 A week that was paid is proved to be paid still after one more stoppage or defect, if the vehicles
 are the same, that entry has known names and lies in the week, the limits above hold, and every team
-still runs or has exactly no minutes available. Otherwise somebody else's stoppage or defect can bring
-on one of the last two mistakes in the list, and nobody is paid until the records are corrected.
+still runs, or has exactly no minutes available and none own idle. Otherwise somebody else's stoppage
+or defect can bring on one of the last two mistakes in the list, and nobody is paid until the records
+are corrected.
 
 No law covers a week in which others took away a team's fastest hours, or cost it vehicles without a
 stoppage that names it. Its running pace falls then, and so may its bonus.
@@ -139,4 +152,4 @@ falls or that a stint ends after it begins, are checked when it's read or built.
 
 A week of 10,000 workers in 500 teams, with 2,000 stoppages of the whole line, takes about two
 seconds. If each of those names nearly every team, the printed statement takes about three, and
-the JSON is too large to use (NOTES.md, question 5).
+the JSON is too large to use (NOTES.md, question 4).

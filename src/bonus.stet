@@ -9,11 +9,11 @@ import ./pay { TooLarge, most_real_minutes }
 import ./records { Plant, Stint, Team, Week }
 import ./scheme { Pesos, Scheme, has_real_size }
 import ./shares { Share, is_fair_split, minutes_attended, minutes_worked, share_out }
-import ./stoppages { attendance_is_bounded }
+import ./stoppages { attendance_is_bounded, own_idle_minutes }
 import ./teams {
-  Assessment, adds_defect, adds_stoppage, assess, available_minutes, bears_its_idle_minutes, can_be_assessed,
-  defect_elsewhere_keeps_the_bonus, has_real_figures, is_assessment_of, running_minutes,
-  stoppage_elsewhere_keeps_the_bonus,
+  Assessment, adds_defect, adds_stoppage, assess, available_minutes, bears_its_idle_minutes,
+  can_be_assessed, defect_elsewhere_keeps_the_bonus, has_real_figures, is_assessment_of,
+  running_minutes, stoppage_elsewhere_keeps_the_bonus,
 }
 
 part payroll, proofs/acceptance, proofs/minutes_once

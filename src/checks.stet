@@ -24,7 +24,7 @@ pub type Problem =
   | outside_week(entry: Entry)
   | overlap(worker: Text, first: Entry, second: Entry)
   | no_standard(station: Text, model: Text)
-  | too_many_repairs(team: Text, repairing: Int, running: Int)
+  | too_many_repairs(team: Text, repairing: Int, limit: Int)
   | earned_without_running(team: Text)
 
 pub Problem is Shown {
@@ -40,9 +40,10 @@ pub Problem is Shown {
         "{first} and {second} count the same minutes for worker \"{worker}\""
       :no_standard(station, model) =>
         "station \"{station}\" has no standard minutes for model \"{model}\""
-      :too_many_repairs(team, repairing, running) =>
+      :too_many_repairs(team, repairing, limit) =>
         "team \"{team}\" has {repairing} minutes of repairs for others, but attended only "
-          + "{running} outside excused stoppages"
+          + "{limit} outside stoppages; a repair made while the team was stopped is entered "
+          + "without repaired_by"
       :earned_without_running(team) => "team \"{team}\" earned minutes from the vehicles built, but stoppages and repairs leave it "
         + "no minutes running"
     }

@@ -83,7 +83,7 @@ test "each refusal says what's wrong, and where" {
     (
       Problem.too_many_repairs("Trim", 480, 479),
       `team "Trim" has 480 minutes of repairs for others, but attended only 479 outside `
-        + "excused stoppages",
+        + "stoppages; a repair made while the team was stopped is entered without repaired_by",
     ),
   )
 

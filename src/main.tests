@@ -97,6 +97,14 @@ test "a mistake in the records is named, and nothing is paid" with scenarios {
         `team "Chassis" earned minutes from the vehicles built, but stoppages and repairs leave it `
           + "no minutes running"
       )
+    expect run_changed(
+      `"Supplier", "rework_minutes": 30`,
+      `"Supplier", "rework_minutes": 1016, "repaired_by": "Chassis"`,
+    )
+      == refusal(
+        `team "Chassis" has 1016 minutes of repairs for others, but attended only 1015 outside `
+          + "stoppages; a repair made while the team was stopped is entered without repaired_by"
+      )
     expect run_changed("130", "9223372036854775807")
       == refusal("a count, a standard or a rate is too large to calculate with")
     expect run_changed("130", "-130") == refusal(`changed: "vehicles.Sedan": can't be negative`)

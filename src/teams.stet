@@ -64,10 +64,11 @@ pub fn assess(scheme: Scheme, week: Week, team: Team) -> Assessment {
     == own_repair_minutes(week, name)
   prove own_repair_minutes(week, name) <= rework_minutes(week, name)
   repairing = total_rework(excused_repairs)
-  if repairing > not_excused { fail Problem.too_many_repairs(name, repairing, not_excused) }
+  own_idle = total_minutes(downtime.own)
+  not_stopped = not_excused - own_idle
+  if repairing > not_stopped { fail Problem.too_many_repairs(name, repairing, not_stopped) }
 
   available = not_excused - repairing
-  own_idle = total_minutes(downtime.own)
   own_repairs = total_rework(own_defects.filter(defect => defect.repaired_by == name))
   tally = Tally {
     earned_minutes: total_earned(work),
@@ -154,6 +155,13 @@ spec fn rework_minutes(week: Week, team: Str) -> Int {
   week.defects.sum(defect => if defect.caused_by == team { defect.rework_minutes } else { 0 })
 }
 
+// A minute in which a team was stopped, by anyone, can't also be a repair for others.
+spec fn repair_limit(week: Week, team: Str) -> Int {
+  minutes_attended(week.attendance, team)
+    - stopped_minutes(week, team)
+    - own_idle_minutes(week, team)
+}
+
 pub spec fn available_minutes(week: Week, team: Str) -> Int {
   minutes_attended(week.attendance, team)
     - stopped_minutes(week, team)
@@ -205,20 +213,20 @@ spec fn lists_its_records(assessment: Assessment, week: Week) -> Bool {
     and lists_downtime(assessment.excused_stoppages, assessment.own_idle_stoppages, week, team)
 }
 
-// Says that a team which stood idle in its own stoppage is measured, and not paid as wholly excused,
-// and that nothing excuses those minutes.
+// Says that a team which stood idle in its own stoppage is measured, and not paid as wholly
+// excused, and that nothing excuses those minutes.
 pub spec fn bears_its_idle_minutes(assessment: Assessment, week: Week) -> Bool {
   idle = own_idle_minutes(week, assessment.team)
   (idle == 0 or assessment.pay.efficiency is not none)
     and assessment.tally.available_minutes >= idle
 }
 
-// Says that a team has its standards, and that its minutes could be true: it didn't repair for
-// longer than it had, and it ran, earned nothing or was wholly excused.
+// Says that a team has its standards, and that its minutes could be true: its repairs for others
+// fit outside its stoppages, and it ran, earned nothing or was wholly excused.
 pub spec fn can_be_assessed(week: Week, team: Team) -> Bool {
   available = available_minutes(week, team.name)
   has_standards(team, week.vehicles)
-    and available >= 0
+    and repairs_for_others(week, team.name) <= repair_limit(week, team.name)
     and (available == 0
       or running_minutes(week, team.name) > 0
       or earned_units(team, week.vehicles) == 0)

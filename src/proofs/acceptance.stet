@@ -69,10 +69,12 @@ pub proof fn defect_elsewhere_is_still_paid(plant: Plant, without: Week, with_it
   }
 }
 
-// A team that nobody attended has no minutes available, so it meets this too.
+// A team that nobody attended has no minutes available, so it meets this too. One that has own idle
+// minutes but none available has more repairs for others than fit.
 spec fn each_team_runs_or_is_excused(plant: Plant, week: Week) -> Bool {
   every team in plant.teams {
-    running_minutes(week, team.name) > 0 or available_minutes(week, team.name) == 0
+    running_minutes(week, team.name) > 0
+      or (available_minutes(week, team.name) == 0 and own_idle_minutes(week, team.name) == 0)
   }
 }
 
