@@ -1,8 +1,10 @@
 // Whole weeks on a line whose standard pace is a vehicle a minute. Teams A and B have six workers
 // each, who attend from 06:00 to 14:00, Monday to Friday.
-import ./bonus { calculate }
+import json
+import ./bonus { Statement, calculate }
 import ./checks { Problem }
 import ./records { Defect, Plant, Station, Stoppage, Team, Week }
+import ./report { explain }
 import ./samples { line_stoppage, minute, sample_scheme, stint }
 import ./teams { Assessment }
 
@@ -261,6 +263,46 @@ test "own repairs don't count toward the limit on repairs for others" {
   expect pace_and_bonus(assess_both(week).0) == "0.00%, 0.00"
   week.defects[1].rework_minutes = 12_961
   expect assess_both(week) fails Problem.too_many_repairs("A", 12_961, 12_960)
+}
+
+fn named_teams_statement() -> Statement {
+  stoppage = Stoppage { ..four_hours_by_a(), stopped: Frozen.of(["A", "B"]) }
+  calculate(line_plant(), line_week(2160, [stoppage]))
+}
+
+test "the JSON names the teams that were stopped just once, under the team that stopped them" {
+  statement = named_teams_statement()
+  expect statement.teams.map(team => team.assessment.pay.bonus) == [2640, 5280]
+
+  saved = json.encode(statement)
+  expect saved.count(`"stopped"`) == 1
+  expect json.parse(saved)
+      .at("teams")
+      .item(0)
+      .at("assessment")
+      .at("own_stoppages")
+      .item(0)
+      .at("stopped")
+      .json()
+    == `["A","B"]`
+  expect json.decode_strict<Statement>(saved) == statement
+}
+
+// An earlier version saved and printed these, so don't make them again with this one.
+const named_teams_json: Str = embed "../test/saved/named_teams.json"
+const named_teams_text: Str = embed "../test/saved/named_teams.txt"
+const repairs_while_idle_json: Str = embed "../test/saved/repairs_while_idle.json"
+const repairs_while_idle_text: Str = embed "../test/saved/repairs_while_idle.txt"
+
+test "a statement that was saved with `stopped` under every team is still the same statement" {
+  expect named_teams_json.count(`"stopped"`) == 3
+  statement = json.decode_strict<Statement>(named_teams_json)
+  expect statement == named_teams_statement()
+  expect explain(statement) == named_teams_text
+}
+
+test "a statement that was saved for a week that's now refused still opens and prints" {
+  expect explain(json.decode_strict<Statement>(repairs_while_idle_json)) == repairs_while_idle_text
 }
 
 type Weekday = Int where 0 <= it < 5

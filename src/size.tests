@@ -1,5 +1,6 @@
-// Tests the memory that a long line needs. A stoppage is listed under each team that it stopped, so
-// anything that's copied with it is multiplied by the number of teams.
+// Tests the memory and the JSON that a long line needs. A stoppage is listed under each team that
+// it stopped, so anything that's copied with it is multiplied by the number of teams.
+import json
 import tasks
 import ./bonus { calculate }
 import ./records { Defect, Plant, Station, Stoppage, Team, Week }
@@ -55,4 +56,13 @@ test "memory grows with the lines that are printed, whoever the records name" {
   limits = tasks.Limits { memory: 2000 * team_count * (15 + record_count) }
   printed = tasks.isolated(limits: limits, () => explain(calculate(plant, week)).size)
   expect printed > 0
+}
+
+test "stoppages that name 199 teams make no more JSON than those of the whole line" {
+  names = List.filled_by(200, at => "Team {at}")
+  (plant, quiet) = line_of(names)
+  whole_line = List.filled_by(200, at => line_stoppage("Supplier", at, at + 1))
+  named = whole_line.map(stoppage => Stoppage { ..stoppage, stopped: Frozen.of(copy names[1..]) })
+  expect json.encode(calculate(plant, Week { ..quiet, stoppages: named })).size
+    <= json.encode(calculate(plant, Week { ..quiet, stoppages: whole_line })).size
 }
