@@ -17,9 +17,6 @@ and build a vehicle a minute, at 6 standard minutes a team. Such a week pays eac
    centavos fall anew. In one week, a repair for another team took the bonus from 5,801.79 to
    5,804.41, and a one-minute share from 0.41 to 0.40. The alternative is a method that never takes a
    centavo back, which is harder to redo by hand.
-4. **Does payroll need `stopped` in the JSON?** Here a stoppage's whole list is repeated under each
-   team in it. With 500 teams, 200 stoppages that name nearly all make 1.4 GB of JSON, and need twice
-   that in memory. The alternative is to leave the list out, as the printed statement does.
 
 ## Rules that must always hold
 1. My team never loses bonus for a stoppage or a defect that's assigned to somebody else, even if we
@@ -38,6 +35,10 @@ and build a vehicle a minute, at 6 standard minutes a team. Such a week pays eac
    defects it has.
 9. A team with own idle minutes is never paid as wholly excused. A week is refused if a team's repairs
    for others exceed the minutes that it attended outside excused stoppages and its own idle minutes.
+10. The JSON's size grows with the entries that it lists and the size of the records, and not with the
+    square of the number of teams.
+11. A statement that's saved and read back is the same statement, and one that an earlier version
+    saved still opens and prints as it did.
 
 ## Other rules that a user would notice
 - A team whose every minute attended is excused gets the top of the curve, times its quality

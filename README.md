@@ -10,6 +10,10 @@ worker's share, and shows every step so that a supervisor can explain it.
 It exits with 1 if it refuses the records, and says why; with 2 for a wrong command line or a file
 that it can't read; and with 3 if output was lost.
 
+Only the week's records and a team's `own_stoppages` tell which teams were stopped. The JSON leaves
+`stopped` out under `excused_stoppages` and `own_idle_stoppages`, so there its absence doesn't mean
+the whole line. If an older statement has it there, it's dropped as the statement is read.
+
 ## The records
 Start from the two files in examples/. Their curve and multipliers are made up.
 
@@ -151,5 +155,5 @@ falls or that a stint ends after it begins, are checked when it's read or built.
   wording; the rest of the printed statement; the memory used; and the exit codes
 
 A week of 10,000 workers in 500 teams, with 2,000 stoppages of the whole line, takes about two
-seconds. If each of those names nearly every team, the printed statement takes about three, and
-the JSON is too large to use (NOTES.md, question 4).
+seconds. If each of those names nearly every team, it takes about three. Either way the JSON is about
+240 MB, as it lists each stoppage under each team.

@@ -53,6 +53,7 @@ pub type TeamBonus = bonus.TeamBonus
 pub type Assessment = teams.Assessment
 pub type ModelWork = earnings.ModelWork
 pub type StoppageMinutes = stoppages.StoppageMinutes
+pub type StoppageSummary = stoppages.StoppageSummary
 pub type Tally = pay.Tally
 pub type Pay = pay.Pay
 pub type Efficiency = pay.Efficiency

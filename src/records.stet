@@ -41,8 +41,7 @@ pub fn Stint.minutes(self) -> Size { @to.minute - @from.minute }
 pub type StoppedTeams = List<Text>
   where it.size > 0, "must name a team, or be left out for the whole line"
 
-// A statement lists a stoppage under each team that it stopped. `stopped` is shared among them, as
-// copies would take memory by the square of the number of teams.
+// A statement shares `stopped` with the week, since the list may name hundreds of teams.
 pub data Stoppage is Json {
   from: ClockTime,
   to: ClockTime,

@@ -3,8 +3,9 @@ import printf { replace_control_chars }
 import unicode
 import ./bonus { Statement, TeamBonus, WorkerPay }
 import ./pay { StandardMinutes, Tally }
-import ./records { Defect, Stoppage }
+import ./records { Defect }
 import ./scheme { Pesos }
+import ./stoppages { StoppageSummary, summary_of }
 import ./teams { Assessment }
 
 // A label, its figure, and where the figure comes from.
@@ -50,7 +51,9 @@ fn minute_rows(team: Assessment) -> List<Row> {
     rows.push(["  Excused repair", (-defect.rework_minutes).with_commas(), defect_text(defect)])
   }
 
-  for stoppage in team.own_stoppages { rows.push(["  Not excused", "", stoppage_text(stoppage)]) }
+  for stoppage in team.own_stoppages {
+    rows.push(["  Not excused", "", stoppage_text(summary_of(stoppage))])
+  }
 
   if team.tally.own_idle_minutes > 0 { rows += idle_rows(team) }
   if team.tally.own_repair_minutes > 0 {
@@ -150,7 +153,7 @@ fn worker_row(worker: WorkerPay) -> Row {
   ["{worker.id} {worker.name}", pesos(worker.total), sources]
 }
 
-fn stoppage_text(stoppage: Stoppage) -> Text {
+fn stoppage_text(stoppage: StoppageSummary) -> Text {
   length = (stoppage.to.minute - stoppage.from.minute).with_commas()
   with_note("{stoppage.from} for {length} min, caused by {stoppage.caused_by}", stoppage.note)
 }

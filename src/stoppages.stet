@@ -1,12 +1,44 @@
 // Finds how many of a team's minutes were lost to other people's stoppages, and to its own.
 import json { Json }
 import ./checks { is_countable }
+import ./clock { ClockTime }
 import ./records { Stint, Stoppage, Week, minutes_in_week }
 import ./shares { minutes_attended }
 
 part proofs/headcounts
 
-pub data StoppageMinutes is Json { stoppage: Stoppage, minutes: Size }
+// A stoppage as it's listed under each team that it stopped. It leaves out `stopped`, which would
+// make a statement grow by the square of the number of teams.
+pub data StoppageSummary is Json {
+  from: ClockTime,
+  to: ClockTime,
+  caused_by: Text,
+  note: Text = "",
+} where from.minute < to.minute, "must end after it begins"
+
+pub fn summary_of(stoppage: Stoppage) -> StoppageSummary {
+  // The claims on a team's lists use this too, so they wouldn't notice a slip here.
+  claim result.from == stoppage.from and result.to == stoppage.to
+  claim result.caused_by == stoppage.caused_by and result.note == stoppage.note
+
+  StoppageSummary {
+    from: stoppage.from,
+    to: stoppage.to,
+    caused_by: stoppage.caused_by,
+    note: stoppage.note,
+  }
+}
+
+// It's read as a whole stoppage, since statements that earlier versions saved have `stopped` here.
+pub StoppageSummary is StandIn {
+  fn stand_in(self) -> Stoppage {
+    Stoppage { from: @from, to: @to, caused_by: @caused_by, note: @note }
+  }
+
+  fn from_stand_in(take stoppage: Stoppage) -> StoppageSummary? { summary_of(stoppage) }
+}
+
+pub data StoppageMinutes is Json { stoppage: StoppageSummary, minutes: Size }
 
 // The stoppages that stopped a team. A minute that several share belongs to the first excused one
 // in the records, or else to the first of the team's own.
@@ -61,7 +93,7 @@ pub spec fn own_idle_minutes(week: Week, team: Str) -> Int {
   })
 }
 
-spec fn covers(stoppage: Stoppage, clock_minute: Int) -> Bool {
+spec fn covers(stoppage: StoppageSummary, clock_minute: Int) -> Bool {
   stoppage.from.minute <= clock_minute < stoppage.to.minute
 }
 
@@ -70,7 +102,12 @@ spec fn any_covers(listed: [StoppageMinutes], clock_minute: Int) -> Bool {
 }
 
 // The minutes attended in a stoppage, and in none of the earlier ones.
-spec fn new_minutes(week: Week, team: Str, stoppage: Stoppage, earlier: [StoppageMinutes]) -> Int {
+spec fn new_minutes(
+  week: Week,
+  team: Str,
+  stoppage: StoppageSummary,
+  earlier: [StoppageMinutes],
+) -> Int {
   opaque
 
   range_list(0, minutes_in_week).sum(minute => {
@@ -123,8 +160,8 @@ pub spec fn lists_downtime(
     and shows_new_minutes(excused, own, week, team)
 }
 
-spec fn with_effect(stoppages: [Stoppage], team: Str, effect: Effect) -> [Stoppage] {
-  stoppages.filter(stoppage => effect_on(team, stoppage) == effect)
+spec fn with_effect(stoppages: [Stoppage], team: Str, effect: Effect) -> [StoppageSummary] {
+  stoppages.filter(stoppage => effect_on(team, stoppage) == effect).map(summary_of)
 }
 
 pub fn downtime_of(week: Week, team: Str) -> Downtime {
@@ -183,8 +220,8 @@ fn take_stoppages(
     from = stoppage.from.minute - week.starts.minute
     to = stoppage.to.minute - week.starts.minute
     minutes = take_minutes(edit counts, from, to)
-    prove minutes == new_minutes(week, team, stoppage, above + taken)
-    taken.push(StoppageMinutes { stoppage, minutes })
+    prove minutes == new_minutes(week, team, summary_of(stoppage), above + taken)
+    taken.push(StoppageMinutes { stoppage: summary_of(stoppage), minutes })
   }
 
   taken

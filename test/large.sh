@@ -42,7 +42,17 @@ BEGIN {
 test "$(grep -c ' 800.00  400.00 from Team [0-9]* + 400.00 from Team' statement.txt)" = 10000
 tail -n 1 statement.txt | grep -q '^Total  *8,000,000.00$'
 
-"$PROGRAM" plant.json week.json --json | tail -n 2 | grep -qF '"total": 8000000.00'
+"$PROGRAM" plant.json week.json --json > statement.json
+tail -n 2 statement.json | grep -qF '"total": 8000000.00'
+
+# Each stoppage names all the teams but one, and the JSON is no larger for it.
+awk 'BEGIN { for (t = 1; t < 500; t++) names = names (t > 1 ? "," : "") "\"Team " t "\"" }
+{ sub(/"Supplier", "from"/, "\"Supplier\", \"stopped\": [" names "], \"from\""); print }
+' week.json > named.json
+
+"$PROGRAM" plant.json named.json --json > named_statement.json
+test "$(grep -c '"stopped"' named.json)" = 2000
+test "$(wc -c < named_statement.json)" -le "$(wc -c < statement.json)"
 
 # Each team also stops itself for 120 minutes, which leaves it at 95%, for 18 pesos an hour.
 awk '{ sub(/"Sedan": 2200/, "\"Sedan\": 2080"); print }
