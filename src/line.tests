@@ -265,6 +265,31 @@ test "own repairs don't count toward the limit on repairs for others" {
   expect assess_both(week) fails Problem.too_many_repairs("A", 12_961, 12_960)
 }
 
+// Returns the lines that are printed for A, without the spaces that line up their columns.
+fn printed_for_a(week: Week) -> List<Text> {
+  (before_b, _) = explain(calculate(line_plant(), week)).cut_text("\nTeam B\n")
+  before_b.lines().map(line => line.words().list().join(" "))
+}
+
+test "each repair for others and each own stoppage has its line" {
+  lines = printed_for_a(Week {
+    ..line_week(2190, [
+      line_stoppage("A", tuesday, tuesday + 60),
+      line_stoppage("A", wednesday, wednesday + 120),
+    ]),
+    defects: [supplier_repair(60), supplier_repair(120)],
+  })
+
+  expect lines.filter(line => line.starts_with("Excused") or line.starts_with("Not excused")) == [
+    "Excused repair -60 caused by Supplier, repaired by A",
+    "Excused repair -120 caused by Supplier, repaired by A",
+    "Not excused 2027-01-05 06:00 for 60 min, caused by A",
+    "Not excused 2027-01-06 06:00 for 120 min, caused by A",
+  ]
+
+  expect lines.has("Efficiency 92.50%") and lines.has("Team bonus 3,300.00 3,000.00 x 1.1")
+}
+
 fn named_teams_statement() -> Statement {
   stoppage = Stoppage { ..four_hours_by_a(), stopped: Frozen.of(["A", "B"]) }
   calculate(line_plant(), line_week(2160, [stoppage]))

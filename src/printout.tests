@@ -1,0 +1,210 @@
+// Reads the printed statement back, and compares it with the Statement. Each part of that is drawn
+// by itself, so a figure or a record that's printed in another's place won't happen to match.
+import sim
+import ./bonus { Statement, TeamBonus, TeamPart, WorkerPay }
+import ./clock { ClockTime }
+import ./earnings { ModelWork }
+import ./pay { Efficiency, Pay, StandardMinutes, Tally }
+import ./records { Defect, Stoppage }
+import ./report { explain }
+import ./samples { line_stoppage, minute }
+import ./scheme { Factor, Percent, Pesos }
+import ./shares { Share }
+import ./stoppages { StoppageMinutes, summary_of }
+import ./teams { Assessment }
+
+type TeamCount = Int where 0 <= it <= 4
+
+const names: List<Text> = ["Ana", "Beto", "Carmen", "Diego"]
+
+// It has up to eight digits, and is often 0.
+fn draw_size() -> Size { Sim.below(10.pow(Sim.below(9))) }
+fn draw_signed() -> Int { draw_size() - draw_size() }
+fn draw_name() -> Text { names[Sim.below(names.size)] }
+
+fn draw_note() -> Text {
+  if Sim.below(2) == 0 { "" } else { "Ask {draw_name()}" }
+}
+
+// Most lists are short and a few are long. Some have the same entry twice.
+fn draw_list<T: Owned + Copy>(draw: fn() -> T) -> List<T> {
+  var list = List<T>()
+  for _ in 0..Sim.below(if Sim.below(20) == 0 { 120 } else { 4 }) {
+    entry = draw()
+    if Sim.below(5) == 0 { list.push(entry) }
+    list.push(entry)
+  }
+
+  list
+}
+
+fn draw_stoppage() -> Stoppage {
+  from = Sim.below(5000)
+  var stoppage = line_stoppage(draw_name(), from, from + 1 + Sim.below(5000))
+  stoppage.note = draw_note()
+  if Sim.below(2) == 0 { stoppage.stopped = Frozen.of([draw_name()]) }
+  stoppage
+}
+
+fn draw_stoppage_minutes() -> StoppageMinutes {
+  StoppageMinutes { stoppage: summary_of(draw_stoppage()), minutes: draw_size() }
+}
+
+fn draw_defect() -> Defect {
+  var defect = Defect { caused_by: draw_name(), rework_minutes: draw_size(), note: draw_note() }
+  if Sim.below(2) == 0 { defect.repaired_by = draw_name() }
+  defect
+}
+
+fn draw_work() -> ModelWork {
+  ModelWork {
+    model: "Model {draw_name()}",
+    vehicles: draw_size(),
+    minutes_each: StandardMinutes.units(draw_size()),
+    minutes: StandardMinutes.units(draw_size()),
+  }
+}
+
+fn draw_tally() -> Tally {
+  attended = draw_size()
+  available = Sim.below(attended + 1)
+  own_idle = if Sim.below(3) == 0 { 0 } else { Sim.below(attended + 1) }
+  own_repairs = if Sim.below(3) == 0 { 0 } else { draw_size() }
+  Tally {
+    earned_minutes: StandardMinutes.units(draw_size()),
+    attended_minutes: attended,
+    available_minutes: available,
+    own_idle_minutes: own_idle,
+    own_repair_minutes: own_repairs,
+    running_minutes: available - own_idle - own_repairs,
+    rework_minutes: draw_size(),
+    defects: draw_size(),
+  }
+}
+
+fn draw_pay() -> Pay {
+  efficiency = Efficiency {
+    pace: Percent.units(draw_size()),
+    rework: Percent.units(draw_size()),
+    net: Percent.units(draw_signed()),
+  }
+
+  Pay {
+    efficiency: if Sim.below(5) == 0 { none } else { efficiency },
+    pesos_per_hour: draw_pesos(),
+    before_quality: draw_pesos(),
+    multiplier: Factor.units(draw_size()),
+    bonus: draw_pesos(),
+  }
+}
+
+fn draw_pesos() -> Pesos { Pesos.units(draw_size()) }
+
+fn draw_team(name: Str, workers: [WorkerPay]) -> TeamBonus {
+  TeamBonus {
+    assessment: Assessment {
+      team: name,
+      work: draw_list(() => draw_work()),
+      excused_stoppages: draw_list(() => draw_stoppage_minutes()),
+      excused_repairs: draw_list(() => draw_defect()),
+      own_stoppages: draw_list(() => draw_stoppage()),
+      own_idle_stoppages: draw_list(() => draw_stoppage_minutes()),
+      own_defects: draw_list(() => draw_defect()),
+      tally: draw_tally(),
+      pay: draw_pay(),
+    },
+    shares: workers
+      .filter(_ => Sim.below(3) > 0)
+      .map(worker => Share { worker: worker.id, minutes: draw_size(), amount: draw_pesos() }),
+  }
+}
+
+fn draw_statement(team_count: TeamCount) -> Statement {
+  worker_names = draw_list(() => draw_name())
+  workers = List.filled_by(worker_names.size, at => WorkerPay {
+    id: "#{at}",
+    name: worker_names[at],
+    parts: draw_list(() => TeamPart {
+      team: draw_name(),
+      minutes: draw_size(),
+      amount: draw_pesos(),
+    }),
+    total: draw_pesos(),
+  })
+
+  teams = List.filled_by(team_count, at => draw_team(names[at], workers))
+  Statement { starts: minute(Sim.below(5000)), teams, workers, total: draw_pesos() }
+}
+
+// Returns the heading, each team's section and the workers', without the spaces that line them up.
+fn sections_of(statement: Statement) -> List<List<Text>> {
+  explain(statement)
+    .split_text("\n\n")
+    .map(section => section.lines().map(line => line.words().list().join(" ")))
+}
+
+fn labeled(lines: [Text], label: Str) -> List<Text> {
+  lines.filter_map(line => line.strip_prefix(label).map(rest => Text(rest.trim())))
+}
+
+fn noted(text: Str, note: Str) -> Text {
+  if note == "" { text } else { "{text}: {note}" }
+}
+
+fn stoppage_words(from: ClockTime, to: ClockTime, cause: Str, note: Str) -> Text {
+  noted("{from} for {(to.minute - from.minute).with_commas()} min, caused by {cause}", note)
+}
+
+fn StoppageMinutes.words(self, sign: Int) -> Text {
+  "{(sign * @minutes).with_commas()} "
+    + stoppage_words(@stoppage.from, @stoppage.to, @stoppage.caused_by, @stoppage.note)
+}
+
+fn Defect.words(self, sign: Int) -> Text {
+  repairer = @repaired_by.map(team => ", repaired by {team}") else ""
+  noted("{(sign * @rework_minutes).with_commas()} caused by {@caused_by}{repairer}", @note)
+}
+
+fn first_words(lines: [Text], count: Size) -> List<Text> {
+  lines.map(line => line.words().list().first_items(count).join(" "))
+}
+
+test "every record behind a team's figures is printed under that team, in order" (
+  team_count: TeamCount,
+) {
+  statement = draw_statement(team_count)
+  sections = sections_of(statement)
+  expect sections.size == team_count + 2
+  for at, bonus in statement.teams {
+    (team, lines) = (bonus.assessment, sections[at + 1])
+    expect lines[0] == "Team {team.team}"
+    expect first_words(lines.filter(line => line.starts_with("Model")), 2)
+      == team.work.map(work => work.model)
+    expect labeled(lines, "Excused stoppage") == team.excused_stoppages.map(each => each.words(-1))
+    expect labeled(lines, "Excused repair") == team.excused_repairs.map(each => each.words(-1))
+    expect labeled(lines, "Not excused")
+      == team.own_stoppages.map(own => stoppage_words(own.from, own.to, own.caused_by, own.note))
+    expect labeled(lines, "Defect") == team.own_defects.map(each => each.words(1))
+
+    // With no idle minutes there's no such figure to explain.
+    idle = team.own_idle_stoppages.filter(_ => team.tally.own_idle_minutes > 0)
+    expect labeled(lines, "Own stoppage") == idle.map(each => each.words(1))
+  }
+}
+
+test "every worker is printed, with each of their shares" (team_count: TeamCount) {
+  statement = draw_statement(team_count)
+  sections = sections_of(statement)
+  name_of = Map.of(statement.workers, worker => (worker.id, worker.name))
+  for at, team in statement.teams {
+    expect first_words(sections[at + 1].filter(line => line.starts_with("#")), 2)
+      == team.shares.map(share => "{share.worker} {name_of[share.worker]}")
+  }
+
+  lines = sections[team_count + 1].filter(line => line.starts_with("#"))
+  expect first_words(lines, 2) == statement.workers.map(worker => "{worker.id} {worker.name}")
+  for at, worker in statement.workers {
+    expect first_words(lines[at].split_text(" from ").list()[1..].map(rest => Text(rest)), 1)
+      == worker.parts.map(part => part.team)
+  }
+}
