@@ -290,6 +290,15 @@ test "each repair for others and each own stoppage has its line" {
   expect lines.has("Efficiency 92.50%") and lines.has("Team bonus 3,300.00 3,000.00 x 1.1")
 }
 
+test "an efficiency below zero is printed with its sign" {
+  defect = Defect { caused_by: "A", rework_minutes: 1440 }
+  lines = printed_for_a(Week { ..line_week(100, []), defects: [defect] })
+  expect lines.has("Pace 4.17% earned / available")
+  expect lines.has("Less rework 10.00% rework / attended")
+  expect lines.has("Efficiency -5.83%") and lines.has("Pesos per hour 0.00 the curve at -5.83%")
+  expect lines.has("Team bonus 0.00 0.00 x 1")
+}
+
 fn named_teams_statement() -> Statement {
   stoppage = Stoppage { ..four_hours_by_a(), stopped: Frozen.of(["A", "B"]) }
   calculate(line_plant(), line_week(2160, [stoppage]))

@@ -208,3 +208,113 @@ test "every worker is printed, with each of their shares" (team_count: TeamCount
       == worker.parts.map(part => part.team)
   }
 }
+
+// It has as many decimals as any figure in a statement.
+type Figure = Decimal(3)
+
+fn whole(number: Int) -> Figure { Figure.units(number * 1000) }
+
+fn widened<D: Decimal>(number: D) -> Figure {
+  Figure.from_decimal(number, :down) else panic("it fits")
+}
+
+// Returns each line that has this label as its numbers, from left to right.
+fn figures(lines: [Text], label: Str) -> List<List<Figure>> {
+  labeled(lines, label).map(line => {
+    line.words().filter_map(word => Figure.read(word.trim_chars(ascii_set("()%")).replace(",", "")))
+  })
+}
+
+// The terms that are taken off for a team's own lost minutes. One that's 0 isn't shown.
+fn own_losses(tally: Tally) -> List<Figure> {
+  [tally.own_idle_minutes, tally.own_repair_minutes]
+    .filter(lost => lost > 0)
+    .map(lost => whole(lost))
+}
+
+fn work_terms(work: ModelWork) -> List<Figure> {
+  [widened(work.minutes), whole(work.vehicles), widened(work.minutes_each)]
+}
+
+fn line_if(is_shown: Bool, take line: List<Figure>) -> List<List<Figure>> {
+  if is_shown { [line] } else { [] }
+}
+
+test "each of a team's printed minutes is the statement's own" (team_count: TeamCount) {
+  statement = draw_statement(team_count)
+  sections = sections_of(statement)
+  expect sections[0][0] == "Production bonus for the week from {statement.starts}"
+  for at, bonus in statement.teams {
+    (tally, lines) = (bonus.assessment.tally, sections[at + 1])
+    expect figures(lines, "Minutes earned") == [[widened(tally.earned_minutes)]]
+    expect figures(lines, "Model") == bonus.assessment.work.map(work_terms)
+    expect figures(lines, "Minutes available") == [[whole(tally.available_minutes)]]
+    expect figures(lines, "Attended") == [[whole(tally.attended_minutes)]]
+    expect figures(lines, "Own idle minutes")
+      == line_if(tally.own_idle_minutes > 0, [whole(tally.own_idle_minutes)])
+    expect figures(lines, "Own repair minutes")
+      == line_if(tally.own_repair_minutes > 0, [whole(tally.own_repair_minutes)])
+    expect figures(lines, "Minutes running") == line_if(
+      not own_losses(tally).is_empty(),
+      [whole(tally.running_minutes), whole(tally.available_minutes)] + own_losses(tally),
+    )
+    expect figures(lines, "Minutes of rework") == [[whole(tally.rework_minutes)]]
+  }
+}
+
+// The figures that are given for a pace, where it isn't just earned / available.
+fn pace_terms(tally: Tally) -> List<Figure> {
+  if own_losses(tally).is_empty() or tally.running_minutes <= 0 { return [] }
+  attended = whole(tally.attended_minutes)
+  [widened(tally.earned_minutes), whole(tally.running_minutes), attended]
+    + own_losses(tally)
+    + [attended]
+}
+
+test "each printed step to a team's bonus is the statement's own" (team_count: TeamCount) {
+  statement = draw_statement(team_count)
+  sections = sections_of(statement)
+  for at, bonus in statement.teams {
+    (tally, pay, lines) = (bonus.assessment.tally, bonus.assessment.pay, sections[at + 1])
+    if tally.attended_minutes == 0 {
+      expect figures(lines, "Team bonus") == [[widened(pay.bonus)]]
+      continue
+    }
+
+    rate = widened(pay.pesos_per_hour)
+    if pay.efficiency is some(efficiency) {
+      expect figures(lines, "Efficiency") == [[widened(efficiency.net)]]
+      expect figures(lines, "Pace") == [[widened(efficiency.pace)] + pace_terms(tally)]
+      expect figures(lines, "Less rework") == [[widened(efficiency.rework)]]
+      expect figures(lines, "Pesos per hour") == [[rate, widened(efficiency.net)]]
+    } else {
+      expect figures(lines, "Efficiency") == [] and figures(lines, "Pesos per hour") == [[rate]]
+    }
+
+    (before_quality, multiplier) = (widened(pay.before_quality), widened(pay.multiplier))
+    expect figures(lines, "Before quality")
+      == [[before_quality, rate, whole(tally.attended_minutes), 60]]
+    expect figures(lines, "Quality multiplier") == [[multiplier, whole(tally.defects)]]
+    expect figures(lines, "Team bonus") == [[widened(pay.bonus), before_quality, multiplier]]
+  }
+}
+
+test "each printed share and total is the statement's own" (team_count: TeamCount) {
+  statement = draw_statement(team_count)
+  sections = sections_of(statement)
+  for at, team in statement.teams {
+    attended = whole(team.assessment.tally.attended_minutes)
+    for share in team.shares {
+      expect figures(sections[at + 1], "{share.worker} ")
+        == [[widened(share.amount), whole(share.minutes), attended]]
+    }
+  }
+
+  lines = sections[team_count + 1]
+  for worker in statement.workers {
+    expect figures(lines, "{worker.id} ")
+      == [[widened(worker.total)] + worker.parts.map(part => widened(part.amount))]
+  }
+
+  expect figures(lines, "Total") == [[widened(statement.total)]]
+}
