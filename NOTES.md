@@ -32,13 +32,15 @@ and build a vehicle a minute, at 6 standard minutes a team. Such a week pays eac
 7. My total is the sum of my shares. The workers' totals add up to the grand total, as the teams'
    bonuses do.
 8. A week is refused only for a reason that README.md or these notes give, whoever's stoppages and
-   defects it has.
+   defects it has. A refusal names the entry that's wrong.
 9. A team with own idle minutes is never paid as wholly excused. A week is refused if a team's repairs
    for others exceed the minutes that it attended outside excused stoppages and its own idle minutes.
 10. The JSON's size grows with the entries that it lists and the size of the records, and not with the
     square of the number of teams.
 11. A statement that's saved and read back is the same statement, and one that an earlier version
     saved still opens and prints as it did.
+12. The printed statement lists every record behind a team's figures, and each figure in it is the
+    statement's own.
 
 ## Other rules that a user would notice
 - A team whose every minute attended is excused gets the top of the curve, times its quality

@@ -102,6 +102,9 @@ of them, and to find a problem in no other week:
   idle minutes
 - a team that earned something and has minutes available, but none running
 
+The `Problem` that it gives is proved to be true of the records: the entry that it names has that
+mistake, and its names and minutes are the right ones. If there are several, it may name any.
+
 Its only other refusal is of a figure that's too large. A week with none of those mistakes is proved
 to be paid if rates are at most a million pesos an hour, multipliers at most 1,000, and each of these
 at most a billion minutes: the whole attendance, a team's minutes earned, and a team's rework. Above
@@ -151,8 +154,9 @@ not about how its leftover centavos fall. The rules of a single record, such as 
 falls or that a stint ends after it begins, are checked when it's read or built. These are only tested:
 - against a slow model and by examples: who gets a leftover centavo, and the amounts that the printed
   statement and the JSON pay
-- by examples: reading the files and their times; which mistake and entry a refusal names, and its
-  wording; the rest of the printed statement; the memory used; and the exit codes
+- on drawn statements: that the printed one lists every record, and that each figure is its own
+- by examples: reading the files and their times; opening saved statements; a refusal's wording; the
+  printed statement's layout; the size of the JSON; the memory used; and the exit codes
 
 A week of 10,000 workers in 500 teams, with 2,000 stoppages of the whole line, takes about two
 seconds. If each of those names nearly every team, it takes about three. Either way the JSON is about

@@ -1,8 +1,8 @@
 // Turns a week's records into its bonus statement. Callers reach it through team_bonus.stet.
 import json { Json }
 import ./checks {
-  Problem, check_records, counts_no_minute_twice, is_countable, is_valid_defect, is_valid_stoppage,
-  is_well_formed,
+  Problem, check_records, counts_no_minute_twice, is_countable, is_in_records, is_valid_defect,
+  is_valid_stoppage, is_well_formed,
 }
 import ./clock { ClockTime }
 import ./pay { TooLarge, most_real_minutes }
@@ -13,7 +13,7 @@ import ./stoppages { attendance_is_bounded, own_idle_minutes }
 import ./teams {
   Assessment, adds_defect, adds_stoppage, assess, available_minutes, bears_its_idle_minutes,
   can_be_assessed, defect_elsewhere_keeps_the_bonus, has_real_figures, is_assessment_of,
-  running_minutes, stoppage_elsewhere_keeps_the_bonus,
+  is_true_of_team, running_minutes, stoppage_elsewhere_keeps_the_bonus,
 }
 
 part payroll, proofs/acceptance, proofs/minutes_once
@@ -61,6 +61,11 @@ pub fn calculate(plant: Plant, week: Week) -> Statement {
   claim terminates
   claim if is_valid(plant, week) and is_of_real_size(plant, week) { succeeds }
   claim if fails Problem(_) { not is_valid(plant, week) }
+  claim if fails Problem(problem) {
+    is_in_records(problem, plant, week)
+      or any team in plant.teams { is_true_of_team(problem, week, team) }
+  }
+
   claim if succeeds {
     is_valid(plant, week) and is_countable(week) and counts_no_minute_twice(week.attendance)
   }

@@ -133,8 +133,66 @@ pub spec fn is_countable(week: Week) -> Bool {
   stints_fit and stoppages_fit and counts_no_minute_twice(week.attendance)
 }
 
+// Says that the records have this very mistake, in the entry and with the name that it gives.
+pub spec fn is_in_records(problem: Problem, plant: Plant, week: Week) -> Bool {
+  match problem {
+    :repeated_name(name) =>
+      is_repeated(name, plant.teams.map(team => team.name) + plant.outside_causes)
+    :repeated_station(name) =>
+      is_repeated(name, plant.teams.flat_map(team => team.stations.map(station => station.name)))
+    :unknown_worker(:attendance(at), id) =>
+      at < week.attendance.size and week.attendance[at].worker == id and not week.workers.has(id)
+    :unknown_team(entry, name) => names_team(week, entry, name) and not is_team(plant, name)
+    :unknown_cause(entry, name) => names_cause(week, entry, name) and not is_cause(plant, name)
+    :outside_week(entry) => lies_outside_week(week, entry)
+    :overlap(worker, :attendance(first), :attendance(second)) =>
+      share_a_minute(week.attendance, worker, first, second)
+    else => false
+  }
+}
+
+spec fn is_repeated(name: Str, names: [Text]) -> Bool {
+  any later in 0..names.size { names[later] == name and names[..later].has(name) }
+}
+
+spec fn names_team(week: Week, entry: Entry, name: Str) -> Bool {
+  match entry {
+    :attendance(at) => at < week.attendance.size and week.attendance[at].team == name
+    :stoppage(at) =>
+      at < week.stoppages.size and week.stoppages[at].stopped is some(teams) and teams.has(name)
+    :defect(at) => at < week.defects.size and week.defects[at].repaired_by == name
+  }
+}
+
+spec fn names_cause(week: Week, entry: Entry, name: Str) -> Bool {
+  match entry {
+    :attendance(_) => false
+    :stoppage(at) => at < week.stoppages.size and week.stoppages[at].caused_by == name
+    :defect(at) => at < week.defects.size and week.defects[at].caused_by == name
+  }
+}
+
+spec fn lies_outside_week(week: Week, entry: Entry) -> Bool {
+  match entry {
+    :attendance(at) => at < week.attendance.size
+      and not lies_in_week(week, week.attendance[at].from, week.attendance[at].to)
+    :stoppage(at) => at < week.stoppages.size
+      and not lies_in_week(week, week.stoppages[at].from, week.stoppages[at].to)
+    :defect(_) => false
+  }
+}
+
+spec fn share_a_minute(attendance: [Stint], worker: Str, first: Int, second: Int) -> Bool {
+  0 <= first < second < attendance.size
+    and attendance[first].worker == worker
+    and attendance[second].worker == worker
+    and max(attendance[first].from.minute, attendance[second].from.minute)
+      < min(attendance[first].to.minute, attendance[second].to.minute)
+}
+
 pub fn check_records(plant: Plant, week: Week) {
   claim succeeds == is_well_formed(plant, week)
+  claim if fails Problem(problem) { is_in_records(problem, plant, week) }
 
   check_plant(plant)
   check_entries(plant, week)
@@ -153,6 +211,7 @@ fn check_plant(plant: Plant) {
 
 fn first_repeat(names: [Text]) -> Text? {
   claim (result is none) == has_no_repeats(names)
+  claim if result is some(name) { is_repeated(name, names) }
 
   var seen = Set<Text>()
   for done, name in names {
@@ -166,6 +225,7 @@ fn first_repeat(names: [Text]) -> Text? {
 
 fn check_entries(plant: Plant, week: Week) {
   claim succeeds == has_valid_entries(plant, week)
+  claim if fails Problem(problem) { is_in_records(problem, plant, week) }
 
   teams = Set.of(plant.teams.map(team => team.name))
   causes = teams.union(Set.of(plant.outside_causes))
@@ -203,6 +263,10 @@ fn is_within(week: Week, from: ClockTime, to: ClockTime) -> Bool {
 // Only a supervisor knows which of two overlapping stints is right, so neither is chosen.
 fn check_overlaps(attendance: [Stint]) {
   claim succeeds == counts_no_minute_twice(attendance)
+  claim if fails Problem(problem) {
+    problem is :overlap(worker, :attendance(first), :attendance(second))
+      and share_a_minute(attendance, worker, first, second)
+  }
 
   var positions_by_worker = Map<Text, List<Size>>()
   for later, stint in attendance {

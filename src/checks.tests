@@ -55,6 +55,81 @@ test "a misspelled name is refused wherever it is" {
   }) fails Problem.unknown_team(:defect(0), "Supplier")
 }
 
+// Twelve entries of each kind, with no mistake. Each stint is an hour after the one before.
+fn long_week() -> Week {
+  Week {
+    ..sample_week(),
+    attendance: List.filled_by(12, at => stint("1", "Trim", 60 * at, 60 * at + 60)),
+    stoppages: List.filled(12, line_stoppage("Supplier", 0, 5)),
+    defects: List.filled(12, Defect { caused_by: "Supplier", rework_minutes: 5 }),
+  }
+}
+
+fn refusal_of(week: Week) -> Text {
+  check_records(sample_plant(), week) catch problem { return problem.text() }
+  "accepted"
+}
+
+type WrongField =
+  | stint_worker
+  | stint_team
+  | stint_time
+  | stoppage_cause
+  | stoppage_team
+  | stoppage_time
+  | defect_cause
+  | defect_team
+
+test "a refusal's words name the entry that's wrong, wherever it is in its list" {
+  at = each(0..12)
+  var week = long_week()
+  expected = match each(WrongField.all) {
+    :stint_worker => {
+      week.attendance[at].worker = "X"
+      `attendance[N]: "X" isn't among the week's workers`
+    }
+    :stint_team => {
+      week.attendance[at].team = "X"
+      `attendance[N]: "X" isn't a team`
+    }
+    :stint_time => {
+      week.attendance[at] = stint("1", "Trim", -1, 0)
+      "attendance[N]: isn't within the seven days from the week's start"
+    }
+    :stoppage_cause => {
+      week.stoppages[at].caused_by = "X"
+      `stoppages[N]: "X" is neither a team nor an outside cause`
+    }
+    :stoppage_team => {
+      week.stoppages[at].stopped = Frozen.of(["Trim", "X"])
+      `stoppages[N]: "X" isn't a team`
+    }
+    :stoppage_time => {
+      week.stoppages[at] = line_stoppage("Trim", 0, 10_081)
+      "stoppages[N]: isn't within the seven days from the week's start"
+    }
+    :defect_cause => {
+      week.defects[at].caused_by = "X"
+      `defects[N]: "X" is neither a team nor an outside cause`
+    }
+    :defect_team => {
+      week.defects[at].repaired_by = "X"
+      `defects[N]: "X" isn't a team`
+    }
+  }
+
+  expect refusal_of(week) == expected.replace("N", "{at}")
+}
+
+test "a refusal's words name both stints that overlap" {
+  second = each(1..12)
+  first = each(0..second)
+  var week = long_week()
+  week.attendance[second] = week.attendance[first]
+  expect refusal_of(week)
+    == "attendance[{first}] and attendance[{second}] count the same minutes for worker \"1\""
+}
+
 test "a name stands for one team or one outside cause" {
   var plant = sample_plant()
   if each(true, false) { plant.teams[1].name = "Trim" } else { plant.outside_causes.push("Trim") }

@@ -28,6 +28,13 @@ pub spec fn has_standards(team: Team, vehicles: Map<Text, Count>) -> Bool {
   }
 }
 
+// Says that the problem names a station of this team and a model, and that it has no such standard.
+pub spec fn lacks_standard(problem: Problem, team: Team, model: Str) -> Bool {
+  any station in team.stations {
+    problem == :no_standard(station.name, model) and not station.standard_minutes.has(model)
+  }
+}
+
 // Says that each model that was built has a line, in order, and that the line's figures are right.
 pub spec fn itemizes_work(work: [ModelWork], team: Team, vehicles: Map<Text, Count>) -> Bool {
   built = vehicles.entry_list().filter(entry => entry.value > 0)
@@ -47,6 +54,10 @@ pub fn work_by_model(team: Team, vehicles: Map<Text, Count>) -> List<ModelWork> 
 
   claim if succeeds { has_standards(team, vehicles) }
   claim if fails Problem(_) { not has_standards(team, vehicles) }
+  claim if fails Problem(problem) {
+    any model, count in vehicles { count > 0 and lacks_standard(problem, team, model) }
+  }
+
   claim if fails TooLarge(_) { earned_units(team, vehicles) > Int.max_value() }
 
   var work = List<ModelWork>()
@@ -70,10 +81,7 @@ fn minutes_per_vehicle(team: Team, model: Str) -> EarnedMinutes {
     every station in team.stations { station.standard_minutes.has(model) }
   }
 
-  claim if fails Problem(_) {
-    any station in team.stations { not station.standard_minutes.has(model) }
-  }
-
+  claim if fails Problem(problem) { lacks_standard(problem, team, model) }
   claim if fails TooLarge(_) {
     team.stations.sum(station => standard_at(station, model)) > Int.max_value()
   }

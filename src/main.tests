@@ -87,6 +87,8 @@ test "a mistake in the records is named, and nothing is paid" with scenarios {
       == refusal(`attendance[3] and attendance[4] count the same minutes for worker "1187"`)
     expect run_changed(`"Power"`, `"Powr"`)
       == refusal(`stoppages[2]: "Powr" is neither a team nor an outside cause`)
+    expect run_changed(`"Supplier", "rework_minutes"`, `"Suplier", "rework_minutes"`)
+      == refusal(`defects[2]: "Suplier" is neither a team nor an outside cause`)
     expect run_changed("SUV", "Pickup")
       == refusal(`station "Doors" has no standard minutes for model "Pickup"`)
     expect run_changed(

@@ -2,7 +2,8 @@
 import json { Json }
 import ./checks { Problem, is_countable }
 import ./earnings {
-  ModelWork, earned_units, has_standards, itemizes_work, total_earned, work_by_model,
+  ModelWork, earned_units, has_standards, itemizes_work, lacks_standard, total_earned,
+  work_by_model,
 }
 import ./pay {
   Pay, Tally, TooLarge, follows_scheme, is_no_worse, keeping_pace_keeps_the_bonus,
@@ -38,6 +39,7 @@ pub fn assess(scheme: Scheme, week: Week, team: Team) -> Assessment {
   claim if succeeds { bears_its_idle_minutes(result, week) }
   claim if succeeds { can_be_assessed(week, team) }
   claim if fails Problem(_) { not can_be_assessed(week, team) }
+  claim if fails Problem(problem) { is_true_of_team(problem, week, team) }
   claim if can_be_assessed(week, team) and has_real_size(scheme) and has_real_figures(week, team) {
     succeeds and result.pay.bonus.units <= 2_000_000_000 * result.tally.attended_minutes
   }
@@ -230,6 +232,21 @@ pub spec fn can_be_assessed(week: Week, team: Team) -> Bool {
     and (available == 0
       or running_minutes(week, team.name) > 0
       or earned_units(team, week.vehicles) == 0)
+}
+
+// Says that a team has this very problem, with the names and the figures that it gives.
+pub spec fn is_true_of_team(problem: Problem, week: Week, team: Team) -> Bool {
+  match problem {
+    :too_many_repairs(name, repairing, limit) => name == team.name
+      and repairing == repairs_for_others(week, name)
+      and limit == repair_limit(week, name)
+      and repairing > limit
+    :earned_without_running(name) => name == team.name
+      and earned_units(team, week.vehicles) > 0
+      and available_minutes(week, name) > 0
+      and running_minutes(week, name) <= 0
+    else => any model, count in week.vehicles { count > 0 and lacks_standard(problem, team, model) }
+  }
 }
 
 // No stoppage, and nobody else's defect, has any bearing on this.
