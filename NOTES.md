@@ -1,27 +1,13 @@
 # Notes
 
 ## Open questions for the owner
-The figures are for the example's curve, and teams A and B of six workers, who attend for 40 hours
-and build a vehicle a minute, at 6 standard minutes a team. Such a week pays each 5,280.00.
-
-1. **May somebody else's stoppage take away a team's best hours?** Here it may. With one worker away
-   on Monday, A keeps up and gets 5,690.96. If B stops the line that day, A gets 5,104.00, though it
-   works just as before. Its running pace is the average of what's left, so rule 1 allows this, but
-   SPEC.md says "never". Losing the models that earn it most does the same. The alternative is to
-   credit the lost vehicles at the line's planned rate and mix, which the records would have to give.
-2. **Should somebody else's stoppage be able to hold up everyone's pay?** Here it can. If B repaired
-   for others for 14,000 of its 14,400 minutes, a supplier's two-hour stoppage of the whole line gets
-   the week refused, until B is left out of `stopped` or the repairs are corrected. The alternative
-   is to take B as wholly excused. That pays the top rate for a mistyped repair too.
-3. **May a worker lose a centavo when the team's bonus rises?** Here they may, as the leftover
-   centavos fall anew. In one week, a repair for another team took the bonus from 5,801.79 to
-   5,804.41, and a one-minute share from 0.41 to 0.40. The alternative is a method that never takes a
-   centavo back, which is harder to redo by hand.
+None.
 
 ## Rules that must always hold
 1. My team never loses bonus for a stoppage or a defect that's assigned to somebody else, even if we
    stood idle for it or repaired it. That holds when it costs vehicles too, as long as we still run,
    at the same running pace and with no more idle minutes, repairs, rework or defects of our own.
+   We're measured on the hours that are left, even if the lost ones would have been our best.
 2. Rework is charged to the team where the defect began. At the same running pace, a team never
    gains by its own stoppage, or by its own defect, whoever repairs it. Nor does it gain by its own
    defect with the same vehicles, unless it repaired that itself in a week with excused minutes.
@@ -34,7 +20,8 @@ and build a vehicle a minute, at 6 standard minutes a team. Such a week pays eac
 8. A week is refused only for a reason that README.md or these notes give, whoever's stoppages and
    defects it has. A refusal names the entry that's wrong.
 9. A team with own idle minutes is never paid as wholly excused. A week is refused if a team's repairs
-   for others exceed the minutes that it attended outside excused stoppages and its own idle minutes.
+   for others exceed the minutes that it attended outside excused stoppages and its own idle minutes,
+   whoever's stoppage shows it.
 10. The JSON's size grows with the entries that it lists and the size of the records, and not with the
     square of the number of teams.
 11. A statement that's saved and read back is the same statement, and one that an earlier version
@@ -51,7 +38,7 @@ and build a vehicle a minute, at 6 standard minutes a team. Such a week pays eac
 - Pace and rework are each rounded once, to 0.01%, and the hourly rate, the amount before quality and
   the bonus to the centavo. A half rounds up, and each step uses the rounded figure before it.
 - Shares are rounded down, and leftover centavos go to those who lost the most by that. A tie goes to
-  the id that sorts first as text, so "10" comes before "9".
+  the id that sorts first as text, so "10" comes before "9". They fall anew with each bonus.
 - Overlapping attendance for a worker is refused, even within one team. Nothing is merged or guessed.
 - A break that shouldn't count is left out of attendance. To pay it without counting it as available,
   enter it as a stoppage with an outside cause.

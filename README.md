@@ -58,15 +58,23 @@ naming the team, its repair minutes and the limit, if a team's repairs for other
 
     attended - stoppages caused elsewhere - own idle
 
-Equal is accepted, and own repairs don't count toward it. Enter a repair that was made while the team
-was stopped without `repaired_by`. Repairs have no time of day, so those that fit are taken at their
-word: a team that never stopped itself, and records its whole week as repairs for others, is paid as
-wholly excused.
+Equal is accepted, and own repairs don't count toward it. It doesn't matter whose stoppage shows that
+they don't fit, so even a supplier's can hold up everyone's pay until the records are corrected. A
+repair that was made while the team was stopped is entered without `repaired_by`. Repairs have no time
+of day, so those that fit are taken at their word: a team with no own idle minutes that records its
+whole week as repairs for others is paid as wholly excused.
 
 **A team has to run to have a pace.** If it has minutes available but running is zero or less, its
 pace is 0 when it earned nothing, however much of its week others took. If it earned anything, the
 week is refused, naming the team. A wholly excused week pays the top of the curve, but with one
 minute of own idle time or own repairs, and every other minute excused, the pace is 0.
+
+**A team is measured on the hours that are left.** A week's count can't tell what the lost hours
+would have built. So if somebody else's stoppage takes away a team's fastest hours, or the models that
+earn it most, its running pace falls, and so may its bonus.
+
+**Leftover centavos fall anew with each bonus.** So a worker's share in a team can drop when that
+team's bonus rises, though never by more than a centavo.
 
 NOTES.md has the rounding and the smaller rules.
 

@@ -172,6 +172,23 @@ test "repairs for others that fit are taken at their word, even for a whole week
   expect pace_and_bonus(a) == "no pace, 7920.00" and b.pay.bonus == 5280
 }
 
+test "a team is measured on the hours that are left, even if others took its best ones" {
+  var week = line_week(2400, [])
+  week.attendance.remove(0)  // One of A is away on Monday, and the rest keep up.
+  expect pace_and_bonus(assess_both(week).0) == "103.45%, 5690.96"
+
+  week.stoppages.push(all_day("B", monday))
+  week.vehicles["Sedan"] = 1920
+  expect pace_and_bonus(assess_both(week).0) == "100.00%, 5104.00"
+}
+
+test "repairs that don't fit get the week refused, whoever's stoppage shows it" {
+  var week = Week { ..line_week(2280, []), defects: [supplier_repair(14_000)] }
+  expect assess_both(week) succeeds
+  week.stoppages.push(line_stoppage(each("Supplier", "B", "A"), monday, monday + 120))
+  expect assess_both(week) fails Problem.too_many_repairs("A", 14_000, 13_680)
+}
+
 fn efficiency_and_bonus(team: Assessment) -> Text {
   efficiency = team.pay.efficiency else return "no efficiency, {team.pay.bonus}"
   "{efficiency.net}%, {team.pay.bonus}"

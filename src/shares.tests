@@ -26,3 +26,9 @@ test "a tie goes to the first id, whatever the order of the records" {
   expect share_out(1, attendance, "Trim").map(share => "{share.worker} {share.amount}")
     == ["1 0.34", "2 0.33", "3 0.33"]
 }
+
+test "leftover centavos fall anew with each bonus, so a share can drop by one as the bonus rises" {
+  attendance = [stint("1", "Trim", 0, 360), stint("2", "Trim", 0, 360), stint("3", "Trim", 0, 120)]
+  expect share_out(0.10, attendance, "Trim").map(share => share.amount) == [0.04, 0.04, 0.02]
+  expect share_out(0.11, attendance, "Trim").map(share => share.amount) == [0.05, 0.05, 0.01]
+}
