@@ -28,13 +28,22 @@ None.
     saved still opens and prints as it did.
 12. The printed statement lists every record behind a team's figures, and each figure in it is the
     statement's own.
+13. No vehicle is earned twice at one station. Where the plant has shifts, their vehicles add up to
+    the week's, model by model.
+14. What another shift built never changes my shift's bonuses.
+15. Where the plant has shifts, the lines for them and for "No shift" add up to the grand total.
 
 ## Other rules that a user would notice
 - A team whose every minute attended is excused gets the top of the curve, times its quality
   multiplier, since any less could be a loss.
 - A team that repairs its own defect bears both the time and the deduction.
-- Every team earns on all of the line's vehicles. Crews that share stations on different shifts need
-  a week's records each, and then nothing compares a worker's attendance across them.
+- A team earns on all of its shift's reports, even those for hours in which nobody attended it.
+- A plant without shifts refuses any shift report, as its shift is unknown.
+- A shared station's standards are the same if they have the same models with the same minutes, in any
+  order. A model that only one team lists is a difference, even if none was built.
+- A team's lines for models are in the order of the week's `vehicles`, without those that its shift
+  didn't build. A report's counts are printed as they were entered, even a 0.
+- Any text names a shift, even "" or "No shift". Only a team whose `shift` is left out or null has none.
 - Pace and rework are each rounded once, to 0.01%, and the hourly rate, the amount before quality and
   the bonus to the centavo. A half rounds up, and each step uses the rounded figure before it.
 - Shares are rounded down, and leftover centavos go to those who lost the most by that. A tie goes to
@@ -42,7 +51,8 @@ None.
 - Overlapping attendance for a worker is refused, even within one team. Nothing is merged or guessed.
 - A break that shouldn't count is left out of attendance. To pay it without counting it as available,
   enter it as a stoppage with an outside cause.
-- Attendance and stoppages must lie within the week, so one that crosses its end has to be split.
+- Attendance, stoppages and shift reports must lie within the week, so one that crosses its end has to
+  be split.
 - Times are whole minutes on the plant's clock, with no time zone. A plant near the border has to
   write a week in which its clocks change in just one of the two offsets.
 - A stoppage is excused for the workers who were in the team at the time, even if the team's own
@@ -55,10 +65,10 @@ None.
 - A defect excuses only the team that repaired it. Other teams that waited for the repair lose bonus
   for the vehicles, unless a stoppage is entered that names just them.
 - Each defect entry counts as one defect, even with 0 minutes of rework.
-- Names and ids must match exactly. An unknown worker, team, cause or JSON field is refused, and so
-  are a repeated team, cause or station.
-- Every station needs a standard for each model that was built. It may be 0. A team with no stations
-  earns no minutes.
+- Names and ids must match exactly. An unknown worker, team, shift, cause or JSON field is refused,
+  and so are a repeated team or cause, and a station that's repeated other than on different shifts.
+- Every station needs a standard for each model that its team earns on. It may be 0. A team with no
+  stations earns no minutes.
 - A curve that falls, or a multiplier that rises with defects, is refused.
 - Standards and multipliers take up to three decimals, and pesos and percentages two. More are
   refused, not rounded. So is a figure too large to hold, which takes about 17 digits.
