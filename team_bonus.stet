@@ -45,6 +45,7 @@ pub type Stint = records.Stint
 pub type Stoppage = records.Stoppage
 pub type StoppedTeams = records.StoppedTeams
 pub type Defect = records.Defect
+pub type ShiftReport = records.ShiftReport
 pub type ClockTime = clock.ClockTime
 
 // The statement.

@@ -1,9 +1,11 @@
 // Refuses records that would pay the wrong amount if they were taken at their word.
 import ./clock { ClockTime }
-import ./records { Defect, Plant, Stint, Stoppage, Week, minutes_in_week }
+import ./records { Defect, Plant, ShiftReport, Stint, Stoppage, Week, minutes_in_week }
+
+part shift_checks
 
 // Where a mistake is, such as attendance[3]. Positions count from 0.
-pub type Entry = attendance(Size) | stoppage(Size) | defect(Size)
+pub type Entry = attendance(Size) | stoppage(Size) | defect(Size) | shift_report(Size)
 
 Entry is Shown {
   fn text(self) -> Text {
@@ -11,6 +13,7 @@ Entry is Shown {
       :attendance(at) => "attendance[{at}]"
       :stoppage(at) => "stoppages[{at}]"
       :defect(at) => "defects[{at}]"
+      :shift_report(at) => "shift_reports[{at}]"
     }
   }
 }
@@ -26,6 +29,8 @@ pub type Problem =
   | no_standard(station: Text, model: Text)
   | too_many_repairs(team: Text, repairing: Int, limit: Int)
   | earned_without_running(team: Text)
+  | unknown_shift(entry: Entry, name: Text)
+  | reports_overlap(shift: Text, first: Entry, second: Entry)
 
 pub Problem is Shown {
   fn text(self) -> Text {
@@ -46,6 +51,9 @@ pub Problem is Shown {
           + "without repaired_by"
       :earned_without_running(team) => "team \"{team}\" earned minutes from the vehicles built, but stoppages and repairs leave it "
         + "no minutes running"
+      :unknown_shift(entry, name) => "{entry}: \"{name}\" isn't any team's shift"
+      :reports_overlap(shift, first, second) =>
+        "{first} and {second} cover the same minutes of shift \"{shift}\""
     }
   }
 }
@@ -118,6 +126,7 @@ pub spec fn is_well_formed(plant: Plant, week: Week) -> Bool {
   has_distinct_names(plant)
     and has_valid_entries(plant, week)
     and counts_no_minute_twice(week.attendance)
+    and has_valid_shifts(plant, week)
 }
 
 // The part of `is_well_formed` that counting a team's minutes relies on.
@@ -147,6 +156,11 @@ pub spec fn is_in_records(problem: Problem, plant: Plant, week: Week) -> Bool {
     :outside_week(entry) => lies_outside_week(week, entry)
     :overlap(worker, :attendance(first), :attendance(second)) =>
       share_a_minute(week.attendance, worker, first, second)
+    :unknown_shift(:shift_report(at), name) => at < week.shift_reports.size
+      and week.shift_reports[at].shift == name
+      and not is_shift(plant, name)
+    :reports_overlap(shift, :shift_report(first), :shift_report(second)) =>
+      report_the_same_minute(week.shift_reports, shift, first, second)
     else => false
   }
 }
@@ -161,12 +175,13 @@ spec fn names_team(week: Week, entry: Entry, name: Str) -> Bool {
     :stoppage(at) =>
       at < week.stoppages.size and week.stoppages[at].stopped is some(teams) and teams.has(name)
     :defect(at) => at < week.defects.size and week.defects[at].repaired_by == name
+    :shift_report(_) => false
   }
 }
 
 spec fn names_cause(week: Week, entry: Entry, name: Str) -> Bool {
   match entry {
-    :attendance(_) => false
+    :attendance(_) | :shift_report(_) => false
     :stoppage(at) => at < week.stoppages.size and week.stoppages[at].caused_by == name
     :defect(at) => at < week.defects.size and week.defects[at].caused_by == name
   }
@@ -179,6 +194,8 @@ spec fn lies_outside_week(week: Week, entry: Entry) -> Bool {
     :stoppage(at) => at < week.stoppages.size
       and not lies_in_week(week, week.stoppages[at].from, week.stoppages[at].to)
     :defect(_) => false
+    :shift_report(at) => at < week.shift_reports.size
+      and not lies_in_week(week, week.shift_reports[at].from, week.shift_reports[at].to)
   }
 }
 
@@ -197,6 +214,7 @@ pub fn check_records(plant: Plant, week: Week) {
   check_plant(plant)
   check_entries(plant, week)
   check_overlaps(week.attendance)
+  check_shifts(plant, week)
 }
 
 fn check_plant(plant: Plant) {

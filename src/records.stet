@@ -17,7 +17,8 @@ pub data Plant is Json {
   outside_causes: List<Text> = [],
 }
 
-pub data Team is Json { name: Text, stations: List<Station> }
+// The plant's shifts are those that its teams name.
+pub data Team is Json { name: Text, shift: Text? = none, stations: List<Station> }
 
 // The standard minutes are the work that one vehicle of each model needs at this station.
 pub data Station is Json { name: Text, standard_minutes: Map<Text, EarnedMinutes> }
@@ -30,7 +31,16 @@ pub data Week is Json {
   attendance: List<Stint>,
   stoppages: List<Stoppage> = [],
   defects: List<Defect> = [],
+  shift_reports: List<ShiftReport> = [],  // in any order
 }
+
+// What one shift completed in a span of time. The minute `to` isn't part of it.
+pub data ShiftReport is Json {
+  shift: Text,
+  from: ClockTime,
+  to: ClockTime,
+  vehicles: Map<Text, Count> = Map(),
+} where from.minute < to.minute, "must end after it begins"
 
 // A worker's unbroken time in one team. The minute `to` isn't part of it.
 pub data Stint is Json { worker: Text, team: Text, from: ClockTime, to: ClockTime }

@@ -1,0 +1,93 @@
+// Refuses shift reports that don't agree with the plant, each other or the rest of the week.
+part of checks
+
+spec fn is_shift(plant: Plant, name: Str) -> Bool {
+  any team in plant.teams { team.shift == name }
+}
+
+spec fn has_valid_reports(plant: Plant, week: Week) -> Bool {
+  every report in week.shift_reports {
+    is_shift(plant, report.shift) and lies_in_week(week, report.from, report.to)
+  }
+}
+
+spec fn reports_no_minute_twice(reports: [ShiftReport]) -> Bool {
+  every later in 0..reports.size {
+    every earlier in 0..later {
+      reports[earlier].shift != reports[later].shift
+        or reports[earlier].to.minute <= reports[later].from.minute
+        or reports[later].to.minute <= reports[earlier].from.minute
+    }
+  }
+}
+
+spec fn has_valid_shifts(plant: Plant, week: Week) -> Bool {
+  has_valid_reports(plant, week) and reports_no_minute_twice(week.shift_reports)
+}
+
+spec fn report_the_same_minute(
+  reports: [ShiftReport],
+  shift: Str,
+  first: Int,
+  second: Int,
+) -> Bool {
+  0 <= first < second < reports.size
+    and reports[first].shift == shift
+    and reports[second].shift == shift
+    and max(reports[first].from.minute, reports[second].from.minute)
+      < min(reports[first].to.minute, reports[second].to.minute)
+}
+
+fn check_shifts(plant: Plant, week: Week) {
+  claim succeeds == has_valid_shifts(plant, week)
+  claim if fails Problem(problem) { is_in_records(problem, plant, week) }
+
+  check_reports(plant, week)
+  check_report_overlaps(week.shift_reports)
+}
+
+fn check_reports(plant: Plant, week: Week) {
+  claim succeeds == has_valid_reports(plant, week)
+  claim if fails Problem(problem) { is_in_records(problem, plant, week) }
+
+  for at, report in week.shift_reports {
+    entry = Entry.shift_report(at)
+    if not plant.teams.any(team => team.shift == report.shift) {
+      fail Problem.unknown_shift(entry, report.shift)
+    }
+
+    if not is_within(week, report.from, report.to) { fail Problem.outside_week(entry) }
+  }
+}
+
+// Reports of different shifts may overlap, as they do at a handover.
+fn check_report_overlaps(reports: [ShiftReport]) {
+  claim succeeds == reports_no_minute_twice(reports)
+  claim if fails Problem(problem) {
+    problem is :reports_overlap(shift, :shift_report(first), :shift_report(second))
+      and report_the_same_minute(reports, shift, first, second)
+  }
+
+  var positions_by_shift = Map<Text, List<Size>>()
+  for later, report in reports {
+    invariant reports_no_minute_twice(reports[..later])
+    invariant every earlier in 0..later {
+      positions_by_shift.get(reports[earlier].shift) is some(seen) and seen.has(earlier)
+    }
+
+    invariant every shift, seen in positions_by_shift {
+      every earlier in seen { earlier < later and reports[earlier].shift == shift }
+    }
+
+    edit positions = positions_by_shift.get_or_insert(report.shift, [])
+    if positions.first_where(at => reports_overlap(reports[at], report)) is some(earlier) {
+      fail Problem.reports_overlap(report.shift, :shift_report(earlier), :shift_report(later))
+    }
+
+    positions.push(later)
+  }
+}
+
+fn reports_overlap(a: ShiftReport, b: ShiftReport) -> Bool {
+  a.from.minute < b.to.minute and b.from.minute < a.to.minute
+}

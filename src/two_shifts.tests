@@ -1,0 +1,107 @@
+// Whole weeks on a line with two shifts. A1 and B1 are on Day, from 06:00 to 14:00, and A2 and B2
+// on Evening, from 14:00 to 22:00. Each has six workers, who attend from Monday to Friday.
+import ./bonus { calculate }
+import ./checks { Problem }
+import ./pay { EarnedMinutes }
+import ./records { Plant, ShiftReport, Station, Team, Week }
+import ./samples { minute, sample_scheme, stint }
+
+type Weekday = monday | tuesday | wednesday | thursday | friday | saturday | sunday
+
+// The samples count their minutes from Monday at 06:00.
+fn time(day: Weekday, hour: Int, minutes: Int = 0) -> Int {
+  (24 * Int(day) + hour - 6) * 60 + minutes
+}
+
+fn station(name: Str, sedan: EarnedMinutes = 6, suv: EarnedMinutes = 8) -> Station {
+  Station { name, standard_minutes: Map.of_pairs([("Sedan", sedan), ("SUV", suv)]) }
+}
+
+fn usual_plant() -> Plant {
+  Plant {
+    scheme: sample_scheme(),
+    teams: [
+      Team { name: "A1", shift: "Day", stations: [station("Doors")] },
+      Team { name: "B1", shift: "Day", stations: [station("Axles")] },
+      Team { name: "A2", shift: "Evening", stations: [station("Seats")] },
+      Team { name: "B2", shift: "Evening", stations: [station("Wheels")] },
+    ],
+  }
+}
+
+fn empty_report(shift: Str, from: Int, to: Int) -> ShiftReport {
+  ShiftReport { shift, from: minute(from), to: minute(to) }
+}
+
+// It has ten reports of 480 Sedans, in time order. A worker's id is such as "A1-6".
+fn usual_week() -> Week {
+  var week = Week {
+    starts: minute(time(:monday, 0)),
+    vehicles: Map.of_pairs([("Sedan", 4800)]),
+    workers: Map(),
+    attendance: [],
+  }
+
+  for day in Weekday.all[..5] {
+    for (shift, hour) in [("Day", 6), ("Evening", 14)] {
+      (from, to) = (time(day, hour), time(day, hour + 8))
+      vehicles = Map<Text, records.Count>.of_pairs([("Sedan", 480)])
+      week.shift_reports.push(ShiftReport { ..empty_report(shift, from, to), vehicles })
+      for team in usual_plant().teams.filter(each => each.shift == shift) {
+        for number in 1..=6 {
+          id = "{team.name}-{number}"
+          week.workers[id] = "Worker"
+          week.attendance.push(stint(id, team.name, from, to))
+        }
+      }
+    }
+  }
+
+  week
+}
+
+fn with_report(shift: Str, from: Int, to: Int) -> Week {
+  var week = usual_week()
+  week.shift_reports.push(empty_report(shift, from, to))
+  week
+}
+
+fn refusal_of(week: Week, plant: Plant = usual_plant()) -> Text {
+  _ = calculate(plant, week) catch Problem(problem) { return problem.text() }
+  "paid"
+}
+
+test "a report's shift has to be one that a team names" {
+  expect refusal_of(with_report("Evning", time(:saturday, 14), time(:saturday, 22)))
+    == `shift_reports[10]: "Evning" isn't any team's shift`
+}
+
+test "a plant without shifts takes no reports" {
+  week = Week { ..samples.sample_week(), shift_reports: [empty_report("Day", 0, 480)] }
+  expect refusal_of(week, samples.sample_plant())
+    == `shift_reports[0]: "Day" isn't any team's shift`
+}
+
+test "a report may pass midnight, but not either end of the week" {
+  outside = "shift_reports[10]: isn't within the seven days from the week's start"
+  expect refusal_of(with_report("Day", time(:saturday, 22), time(:sunday, 24))) == "paid"
+  expect refusal_of(with_report("Day", time(:saturday, 22), time(:sunday, 24, 1))) == outside
+  expect refusal_of(with_report("Day", time(:monday, 0), time(:monday, 1))) == "paid"
+  expect refusal_of(with_report("Day", time(:monday, 0) - 1, time(:monday, 1))) == outside
+}
+
+test "two reports of one shift can't share a minute" {
+  (from, to) = each(
+    (time(:monday, 13, 59), time(:monday, 15)),
+    (time(:monday, 5), time(:monday, 6, 1)),
+    (time(:monday, 8), time(:monday, 9)),
+    (time(:monday, 5), time(:monday, 15)),
+  )
+
+  expect refusal_of(with_report("Day", from, to))
+    == `shift_reports[0] and shift_reports[10] cover the same minutes of shift "Day"`
+}
+
+test "a report may touch those of its shift, and overlap another's" {
+  expect refusal_of(with_report("Day", time(:monday, 14), time(:tuesday, 6))) == "paid"
+}
