@@ -1,6 +1,7 @@
 // Refuses records that would pay the wrong amount if they were taken at their word.
 import ./clock { ClockTime }
 import ./records { Defect, Plant, ShiftReport, Stint, Stoppage, Week, minutes_in_week }
+import ./vehicles { add_up_reports, count_in, reported_count }
 
 part shift_checks
 
@@ -31,6 +32,7 @@ pub type Problem =
   | earned_without_running(team: Text)
   | unknown_shift(entry: Entry, name: Text)
   | reports_overlap(shift: Text, first: Entry, second: Entry)
+  | vehicles_differ(model: Text, in_reports: i128, in_week: Int)
 
 pub Problem is Shown {
   fn text(self) -> Text {
@@ -54,6 +56,8 @@ pub Problem is Shown {
       :unknown_shift(entry, name) => "{entry}: \"{name}\" isn't any team's shift"
       :reports_overlap(shift, first, second) =>
         "{first} and {second} cover the same minutes of shift \"{shift}\""
+      :vehicles_differ(model, in_reports, in_week) =>
+        "the shift reports add up to {in_reports} of model \"{model}\", but vehicles has {in_week}"
     }
   }
 }
@@ -161,6 +165,10 @@ pub spec fn is_in_records(problem: Problem, plant: Plant, week: Week) -> Bool {
       and not is_shift(plant, name)
     :reports_overlap(shift, :shift_report(first), :shift_report(second)) =>
       report_the_same_minute(week.shift_reports, shift, first, second)
+    :vehicles_differ(model, in_reports, in_week) => has_shifts(plant)
+      and in_reports == reported_count(week.shift_reports, none, model)
+      and in_week == count_in(week.vehicles, model)
+      and in_reports != in_week
     else => false
   }
 }

@@ -1,6 +1,10 @@
 // Refuses shift reports that don't agree with the plant, each other or the rest of the week.
 part of checks
 
+pub spec fn has_shifts(plant: Plant) -> Bool {
+  any team in plant.teams { team.shift is not none }
+}
+
 spec fn is_shift(plant: Plant, name: Str) -> Bool {
   any team in plant.teams { team.shift == name }
 }
@@ -21,8 +25,16 @@ spec fn reports_no_minute_twice(reports: [ShiftReport]) -> Bool {
   }
 }
 
+pub spec fn reports_add_up(week: Week) -> Bool {
+  every model: Text {
+    reported_count(week.shift_reports, none, model) == count_in(week.vehicles, model)
+  }
+}
+
 spec fn has_valid_shifts(plant: Plant, week: Week) -> Bool {
-  has_valid_reports(plant, week) and reports_no_minute_twice(week.shift_reports)
+  has_valid_reports(plant, week)
+    and reports_no_minute_twice(week.shift_reports)
+    and (not has_shifts(plant) or reports_add_up(week))
 }
 
 spec fn report_the_same_minute(
@@ -44,6 +56,7 @@ fn check_shifts(plant: Plant, week: Week) {
 
   check_reports(plant, week)
   check_report_overlaps(week.shift_reports)
+  if plant.teams.any(team => team.shift is not none) { check_vehicles(week) }
 }
 
 fn check_reports(plant: Plant, week: Week) {
@@ -90,4 +103,15 @@ fn check_report_overlaps(reports: [ShiftReport]) {
 
 fn reports_overlap(a: ShiftReport, b: ShiftReport) -> Bool {
   a.from.minute < b.to.minute and b.from.minute < a.to.minute
+}
+
+fn check_vehicles(week: Week) {
+  claim succeeds == reports_add_up(week)
+
+  totals = add_up_reports(week.shift_reports, none)
+  for model in week.vehicles.keys() + totals.keys() {
+    in_reports = totals.get(model) else 0
+    in_week = week.vehicles.get(model) else 0
+    if in_reports != in_week { fail Problem.vehicles_differ(model, in_reports, in_week) }
+  }
 }

@@ -105,3 +105,35 @@ test "two reports of one shift can't share a minute" {
 test "a report may touch those of its shift, and overlap another's" {
   expect refusal_of(with_report("Day", time(:monday, 14), time(:tuesday, 6))) == "paid"
 }
+
+test "the reports have to add up to the week's vehicles" {
+  var week = usual_week()
+  (sedans, total) = each((840, 5160), (479, 4799))
+  week.shift_reports[0].vehicles["Sedan"] = sedans
+  expect refusal_of(week)
+    == "the shift reports add up to {total} of model \"Sedan\", but vehicles has 4800"
+}
+
+test "a model that's left out of the week's vehicles, or of the reports, counts as 0" {
+  var week = usual_week()
+  week.shift_reports[0].vehicles["SUV"] = 1
+  expect refusal_of(week) == `the shift reports add up to 1 of model "SUV", but vehicles has 0`
+  week.shift_reports[0].vehicles["SUV"] = 0
+  week.vehicles["Pickup"] = 1
+  expect refusal_of(week) == `the shift reports add up to 0 of model "Pickup", but vehicles has 1`
+  week.vehicles["Pickup"] = 0
+  expect refusal_of(week) == "paid"
+}
+
+test "a plant with shifts needs reports, unless nothing was built" {
+  week = Week { ..usual_week(), attendance: [], shift_reports: [] }
+  expect calculate(usual_plant(), week) fails Problem.vehicles_differ("Sedan", 0, 4800)
+  expect refusal_of(Week { ..week, vehicles: Map() }) == "paid"
+}
+
+test "reports whose sum is too large for a count are refused with that sum" {
+  var week = usual_week()
+  for edit report in week.shift_reports { report.vehicles["Sedan"] = Int.max_value() }
+  expect refusal_of(week)
+    == `the shift reports add up to 92233720368547758070 of model "Sedan", but vehicles has 4800`
+}

@@ -1,0 +1,30 @@
+// Counts the vehicles in the shift reports, by model.
+import ./records { Count, ShiftReport }
+
+// A model that's left out counts as 0.
+pub spec fn count_in(vehicles: Map<Text, Count>, model: Str) -> Int { vehicles.get(model) else 0 }
+
+// Here and below, a shift of none takes in every report.
+pub spec fn reported_count(reports: [ShiftReport], shift: Text?, model: Str) -> Int {
+  reports.sum(report => if shift is none or shift == report.shift {
+    count_in(report.vehicles, model)
+  } else {
+    0
+  })
+}
+
+// The totals are wide, so that a refusal can give the figure for any counts that were entered.
+pub fn add_up_reports(reports: [ShiftReport], shift: Text?) -> Map<Text, i128> {
+  claim never panics
+  claim every model: Text {
+    (result.get(model) else 0) == reported_count(reports, shift, model)
+  }
+
+  var totals = Map<Text, i128>()
+  for report in reports {
+    if shift is some(name) and report.shift != name { continue }
+    for model, count in report.vehicles { totals.get_or_insert(model, 0) += count }
+  }
+
+  totals
+}
