@@ -33,6 +33,7 @@ pub type Problem =
   | unknown_shift(entry: Entry, name: Text)
   | reports_overlap(shift: Text, first: Entry, second: Entry)
   | vehicles_differ(model: Text, in_reports: i128, in_week: Int)
+  | outside_shift(entry: Entry, shift: Text)
 
 pub Problem is Shown {
   fn text(self) -> Text {
@@ -58,6 +59,8 @@ pub Problem is Shown {
         "{first} and {second} cover the same minutes of shift \"{shift}\""
       :vehicles_differ(model, in_reports, in_week) =>
         "the shift reports add up to {in_reports} of model \"{model}\", but vehicles has {in_week}"
+      :outside_shift(entry, shift) =>
+        "{entry}: has a minute that no report of shift \"{shift}\" covers"
     }
   }
 }
@@ -169,6 +172,11 @@ pub spec fn is_in_records(problem: Problem, plant: Plant, week: Week) -> Bool {
       and in_reports == reported_count(week.shift_reports, none, model)
       and in_week == count_in(week.vehicles, model)
       and in_reports != in_week
+    :outside_shift(:attendance(at), shift) => at < week.attendance.size
+      and (any team in plant.teams {
+        team.name == week.attendance[at].team and team.shift == shift
+      })
+      and not lies_in_shift(week, shift, week.attendance[at])
     else => false
   }
 }

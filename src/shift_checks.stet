@@ -31,10 +31,29 @@ pub spec fn reports_add_up(week: Week) -> Bool {
   }
 }
 
+spec fn is_reported(reports: [ShiftReport], shift: Str, clock_minute: Int) -> Bool {
+  any report in reports {
+    report.shift == shift and report.from.minute <= clock_minute < report.to.minute
+  }
+}
+
+spec fn lies_in_shift(week: Week, shift: Str, stint: Stint) -> Bool {
+  every clock_minute in stint.from.minute..stint.to.minute {
+    is_reported(week.shift_reports, shift, clock_minute)
+  }
+}
+
+spec fn attends_in_shift(week: Week, team: Str, shift: Str) -> Bool {
+  every stint in week.attendance { stint.team != team or lies_in_shift(week, shift, stint) }
+}
+
 spec fn has_valid_shifts(plant: Plant, week: Week) -> Bool {
   has_valid_reports(plant, week)
     and reports_no_minute_twice(week.shift_reports)
     and (not has_shifts(plant) or reports_add_up(week))
+    and every team in plant.teams {
+      if team.shift is some(shift) { attends_in_shift(week, team.name, shift) }
+    }
 }
 
 spec fn report_the_same_minute(
@@ -51,12 +70,16 @@ spec fn report_the_same_minute(
 }
 
 fn check_shifts(plant: Plant, week: Week) {
+  proved require has_valid_entries(plant, week)
   claim succeeds == has_valid_shifts(plant, week)
   claim if fails Problem(problem) { is_in_records(problem, plant, week) }
 
   check_reports(plant, week)
   check_report_overlaps(week.shift_reports)
   if plant.teams.any(team => team.shift is not none) { check_vehicles(week) }
+  for team in plant.teams {
+    if team.shift is some(shift) { check_attendance(week, team.name, shift) }
+  }
 }
 
 fn check_reports(plant: Plant, week: Week) {
@@ -114,4 +137,48 @@ fn check_vehicles(week: Week) {
     in_week = week.vehicles.get(model) else 0
     if in_reports != in_week { fail Problem.vehicles_differ(model, in_reports, in_week) }
   }
+}
+
+fn check_attendance(week: Week, team: Str, shift: Str) {
+  proved require every stint in week.attendance { lies_in_week(week, stint.from, stint.to) }
+  proved require every report in week.shift_reports { lies_in_week(week, report.from, report.to) }
+  claim never panics
+  claim succeeds == attends_in_shift(week, team, shift)
+  claim if fails Problem(problem) {
+    any at, stint in week.attendance {
+      problem == :outside_shift(:attendance(at), shift)
+        and stint.team == team
+        and not lies_in_shift(week, shift, stint)
+    }
+  }
+
+  is_covered = covered_minutes(week, shift)
+  for at, stint in week.attendance {
+    if stint.team != team { continue }
+    for clock_minute in stint.from.minute..stint.to.minute {
+      if not is_covered[clock_minute - week.starts.minute] {
+        fail Problem.outside_shift(:attendance(at), shift)
+      }
+    }
+  }
+}
+
+// Returns whether a report of this shift covers each minute of the week.
+fn covered_minutes(week: Week, shift: Str) -> List<Bool> {
+  proved require every report in week.shift_reports { lies_in_week(week, report.from, report.to) }
+  claim never panics
+  claim result.size == minutes_in_week
+  claim every minute in 0..minutes_in_week {
+    result[minute] == is_reported(week.shift_reports, shift, week.starts.minute + minute)
+  }
+
+  var is_covered = List.filled(minutes_in_week, false)
+  for report in week.shift_reports {
+    if report.shift != shift { continue }
+    for minute in report.from.minute - week.starts.minute..report.to.minute - week.starts.minute {
+      is_covered[minute] = true
+    }
+  }
+
+  is_covered
 }

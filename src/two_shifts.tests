@@ -137,3 +137,32 @@ test "reports whose sum is too large for a count are refused with that sum" {
   expect refusal_of(week)
     == `the shift reports add up to 92233720368547758070 of model "Sedan", but vehicles has 4800`
 }
+
+// A1's first worker stays on after Monday's shift, until 16:00. That's attendance[120].
+fn stays_on_in(team: Str) -> Week {
+  var week = usual_week()
+  week.attendance.push(stint("A1-1", team, time(:monday, 14), time(:monday, 16)))
+  week
+}
+
+test "each minute attended needs a report of the team's own shift" {
+  uncovered = `attendance[120]: has a minute that no report of shift "Day" covers`
+  var week = stays_on_in("A1")
+  expect refusal_of(week) == uncovered
+
+  // These leave out the last minute, the first, and one between two reports.
+  spans = each<List<(Int, Int)>>([(0, 119)], [(1, 120)], [(0, 60), (61, 120)])
+  for (from, to) in spans {
+    week.shift_reports.push(empty_report("Day", time(:monday, 14, from), time(:monday, 14, to)))
+  }
+
+  expect refusal_of(week) == uncovered
+}
+
+test "a worker's minutes can't be counted on two shifts at a handover" {
+  var week = stays_on_in("A2")
+  week.attendance[120].from = minute(time(:monday, 13, 45))
+  week.shift_reports[1].from = minute(time(:monday, 13, 45))
+  expect refusal_of(week)
+    == `attendance[0] and attendance[120] count the same minutes for worker "A1-1"`
+}
