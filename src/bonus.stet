@@ -12,8 +12,8 @@ import ./shares { Share, is_fair_split, minutes_attended, minutes_worked, share_
 import ./stoppages { attendance_is_bounded, own_idle_minutes }
 import ./teams {
   Assessment, adds_defect, adds_stoppage, assess, available_minutes, bears_its_idle_minutes,
-  can_be_assessed, defect_elsewhere_keeps_the_bonus, has_real_figures, is_assessment_of,
-  is_true_of_team, running_minutes, stoppage_elsewhere_keeps_the_bonus,
+  can_be_assessed, defect_elsewhere_keeps_the_bonus, has_real_figures, has_same_vehicles,
+  is_assessment_of, is_true_of_team, running_minutes, stoppage_elsewhere_keeps_the_bonus,
 }
 
 part payroll, proofs/acceptance, proofs/minutes_once

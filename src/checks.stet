@@ -1,7 +1,7 @@
 // Refuses records that would pay the wrong amount if they were taken at their word.
 import ./clock { ClockTime }
 import ./records { Defect, Plant, ShiftReport, Stint, Stoppage, Week, minutes_in_week }
-import ./vehicles { add_up_reports, count_in, reported_count }
+import ./vehicles { add_up_reports, count_in, reported_count, reports_fit_the_week }
 
 part shift_checks
 
@@ -146,7 +146,10 @@ pub spec fn is_countable(week: Week) -> Bool {
     lies_in_week(week, stoppage.from, stoppage.to)
   }
 
-  stints_fit and stoppages_fit and counts_no_minute_twice(week.attendance)
+  stints_fit
+    and stoppages_fit
+    and counts_no_minute_twice(week.attendance)
+    and reports_fit_the_week(week)
 }
 
 // Says that the records have this very mistake, in the entry and with the name that it gives.

@@ -1,8 +1,9 @@
-// Finds the standard minutes that a team earned from the line's mix of models.
+// Finds the standard minutes that a team earned from its shift's mix of models, or the line's.
 import json { Json }
 import ./checks { Problem }
 import ./pay { EarnedMinutes, StandardMinutes, TooLarge }
-import ./records { Count, Station, Team }
+import ./records { Count, Station, Team, Week }
+import ./vehicles { add_up_reports, count_earned_on, reports_fit_the_week }
 
 pub data ModelWork is Json {
   model: Text,
@@ -17,14 +18,17 @@ spec fn standard_at(station: Station, model: Str) -> Int {
 }
 
 // Vehicles x standard minutes, for each model at each of the team's stations.
-pub spec fn earned_units(team: Team, vehicles: Map<Text, Count>) -> Int {
-  vehicles.entry_list()
-    .sum(built => built.value * team.stations.sum(station => standard_at(station, built.key)))
+pub spec fn earned_units(team: Team, week: Week) -> Int {
+  week.vehicles.keys().sum(model => {
+    minutes_each = team.stations.sum(station => standard_at(station, model))
+    count_earned_on(week, team.shift, model) * minutes_each
+  })
 }
 
-pub spec fn has_standards(team: Team, vehicles: Map<Text, Count>) -> Bool {
-  every model, count in vehicles {
-    count == 0 or every station in team.stations { station.standard_minutes.has(model) }
+pub spec fn has_standards(team: Team, week: Week) -> Bool {
+  every model, _ in week.vehicles {
+    count_earned_on(week, team.shift, model) == 0
+      or every station in team.stations { station.standard_minutes.has(model) }
   }
 }
 
@@ -35,33 +39,40 @@ pub spec fn lacks_standard(problem: Problem, team: Team, model: Str) -> Bool {
   }
 }
 
-// Says that each model that was built has a line, in order, and that the line's figures are right.
-pub spec fn itemizes_work(work: [ModelWork], team: Team, vehicles: Map<Text, Count>) -> Bool {
-  built = vehicles.entry_list().filter(entry => entry.value > 0)
+// Says that each model that the team earns on has a line, in order, with the right figures.
+pub spec fn itemizes_work(work: [ModelWork], team: Team, week: Week) -> Bool {
+  built = week.vehicles.keys().filter(model => count_earned_on(week, team.shift, model) > 0)
   work.size == built.size and every at, line in work {
-    line.model == built[at].key
-      and line.vehicles == built[at].value
+    line.model == built[at]
+      and line.vehicles == count_earned_on(week, team.shift, line.model)
       and line.minutes_each.units == team.stations.sum(station => standard_at(station, line.model))
       and line.minutes.units == line.vehicles * line.minutes_each.units
   }
 }
 
-pub fn work_by_model(team: Team, vehicles: Map<Text, Count>) -> List<ModelWork> {
-  claim if succeeds { itemizes_work(result, team, vehicles) }
+pub fn work_by_model(team: Team, week: Week) -> List<ModelWork> {
+  proved require reports_fit_the_week(week)
+  claim if succeeds { itemizes_work(result, team, week) }
   claim if succeeds {
-    result.sum(line => line.minutes.units) == earned_units(team, vehicles)
+    result.sum(line => line.minutes.units) == earned_units(team, week)
   }
 
-  claim if succeeds { has_standards(team, vehicles) }
-  claim if fails Problem(_) { not has_standards(team, vehicles) }
+  claim if succeeds { has_standards(team, week) }
+  claim if fails Problem(_) { not has_standards(team, week) }
   claim if fails Problem(problem) {
-    any model, count in vehicles { count > 0 and lacks_standard(problem, team, model) }
+    any model, _ in week.vehicles {
+      count_earned_on(week, team.shift, model) > 0 and lacks_standard(problem, team, model)
+    }
   }
 
-  claim if fails TooLarge(_) { earned_units(team, vehicles) > Int.max_value() }
+  claim if fails TooLarge(_) { earned_units(team, week) > Int.max_value() }
 
+  reported = add_up_reports(week.shift_reports, team.shift)
   var work = List<ModelWork>()
-  for model, count in vehicles {
+
+  // The models go in the week's order, so that the order of the reports doesn't matter.
+  for model, in_week in week.vehicles {
+    count = if team.shift is none { in_week } else { Int(reported.get(model) else 0) }
     if count == 0 { continue }
     minutes_each = minutes_per_vehicle(team, model)
     minutes = minutes_each.mul_div(count, 1, :down) else fail TooLarge {}

@@ -16,6 +16,7 @@ import ./stoppages {
   StoppageMinutes, attendance_is_bounded, downtime_of, lists_downtime, own_idle_minutes,
   stopped_minutes,
 }
+import ./vehicles { count_earned_on }
 
 part proofs/fairness
 
@@ -46,7 +47,7 @@ pub fn assess(scheme: Scheme, week: Week, team: Team) -> Assessment {
 
   name = team.name
   proof attendance_is_bounded(week, name)
-  work = work_by_model(team, week.vehicles)
+  work = work_by_model(team, week)
   downtime = downtime_of(week, name)
   excused_repairs =
     week.defects.filter(defect => defect.repaired_by == name and defect.caused_by != name)
@@ -192,8 +193,8 @@ pub spec fn is_assessment_of(
   team: Team,
 ) -> Bool {
   tally = assessment.tally
-  is_earned = tally.earned_minutes.units == earned_units(team, week.vehicles)
-    and itemizes_work(assessment.work, team, week.vehicles)
+  is_earned = tally.earned_minutes.units == earned_units(team, week)
+    and itemizes_work(assessment.work, team, week)
     and tally.earned_minutes.units == assessment.work.sum(line => line.minutes.units)
     and (tally.available_minutes == 0 or tally.running_minutes > 0 or tally.earned_minutes == 0)
 
@@ -227,11 +228,9 @@ pub spec fn bears_its_idle_minutes(assessment: Assessment, week: Week) -> Bool {
 // fit outside its stoppages, and it ran, earned nothing or was wholly excused.
 pub spec fn can_be_assessed(week: Week, team: Team) -> Bool {
   available = available_minutes(week, team.name)
-  has_standards(team, week.vehicles)
+  has_standards(team, week)
     and repairs_for_others(week, team.name) <= repair_limit(week, team.name)
-    and (available == 0
-      or running_minutes(week, team.name) > 0
-      or earned_units(team, week.vehicles) == 0)
+    and (available == 0 or running_minutes(week, team.name) > 0 or earned_units(team, week) == 0)
 }
 
 // Says that a team has this very problem, with the names and the figures that it gives.
@@ -242,16 +241,18 @@ pub spec fn is_true_of_team(problem: Problem, week: Week, team: Team) -> Bool {
       and limit == repair_limit(week, name)
       and repairing > limit
     :earned_without_running(name) => name == team.name
-      and earned_units(team, week.vehicles) > 0
+      and earned_units(team, week) > 0
       and available_minutes(week, name) > 0
       and running_minutes(week, name) <= 0
-    else => any model, count in week.vehicles { count > 0 and lacks_standard(problem, team, model) }
+    else => any model, _ in week.vehicles {
+      count_earned_on(week, team.shift, model) > 0 and lacks_standard(problem, team, model)
+    }
   }
 }
 
 // No stoppage, and nobody else's defect, has any bearing on this.
 pub spec fn has_real_figures(week: Week, team: Team) -> Bool {
-  earned_units(team, week.vehicles) <= 1000 * most_real_minutes
+  earned_units(team, week) <= 1000 * most_real_minutes
     and minutes_attended(week.attendance, team.name) <= most_real_minutes
     and rework_minutes(week, team.name) <= most_real_minutes
 }

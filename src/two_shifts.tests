@@ -1,10 +1,11 @@
 // Whole weeks on a line with two shifts. A1 and B1 are on Day, from 06:00 to 14:00, and A2 and B2
 // on Evening, from 14:00 to 22:00. Each has six workers, who attend from Monday to Friday.
-import ./bonus { calculate }
+import ./bonus { Statement, calculate }
 import ./checks { Problem }
 import ./pay { EarnedMinutes }
-import ./records { Plant, ShiftReport, Station, Team, Week }
-import ./samples { minute, sample_scheme, stint }
+import ./records { Count, Defect, Plant, ShiftReport, Station, Team, Week }
+import ./samples { line_stoppage, minute, sample_scheme, stint }
+import ./scheme { Pesos }
 
 type Weekday = monday | tuesday | wednesday | thursday | friday | saturday | sunday
 
@@ -45,7 +46,7 @@ fn usual_week() -> Week {
   for day in Weekday.all[..5] {
     for (shift, hour) in [("Day", 6), ("Evening", 14)] {
       (from, to) = (time(day, hour), time(day, hour + 8))
-      vehicles = Map<Text, records.Count>.of_pairs([("Sedan", 480)])
+      vehicles = Map<Text, Count>.of_pairs([("Sedan", 480)])
       week.shift_reports.push(ShiftReport { ..empty_report(shift, from, to), vehicles })
       for team in usual_plant().teams.filter(each => each.shift == shift) {
         for number in 1..=6 {
@@ -165,4 +166,98 @@ test "a worker's minutes can't be counted on two shifts at a handover" {
   week.shift_reports[1].from = minute(time(:monday, 13, 45))
   expect refusal_of(week)
     == `attendance[0] and attendance[120] count the same minutes for worker "A1-1"`
+}
+
+fn bonuses(statement: Statement) -> List<Pesos> {
+  statement.teams.map(team => team.assessment.pay.bonus)
+}
+
+// A2 stops the line for half of Tuesday's Evening shift.
+fn evening_stoppage_week() -> Week {
+  var week = usual_week()
+  week.stoppages.push(line_stoppage("A2", time(:tuesday, 14), time(:tuesday, 18)))
+  week.shift_reports[3].vehicles["Sedan"] = 240
+  week.vehicles["Sedan"] = 4560
+  week
+}
+
+test "the evening's stoppage costs the day shift nothing" {
+  statement = calculate(usual_plant(), evening_stoppage_week())
+  expect bonuses(statement) == [5280, 5280, 2640, 5280] and statement.total == 18_480
+  expect statement.teams[0].shares.map(share => share.amount) == [880, 880, 880, 880, 880, 880]
+}
+
+// Each Evening report has 240 Sedans and 198 SUVs.
+fn evening_suvs_week() -> Week {
+  var week = usual_week()
+  for edit report in week.shift_reports {
+    if report.shift == "Evening" {
+      report.vehicles = Map.of_pairs([("Sedan", 240), ("SUV", 198)])
+    }
+  }
+
+  week.vehicles = Map.of_pairs([("Sedan", 3600), ("SUV", 990)])
+  week
+}
+
+// Team C has no shift, and one worker, who attends from 10:00 to 18:00.
+fn with_team_c(take week: Week) -> (Plant, Week) {
+  var plant = usual_plant()
+  plant.teams.push(Team { name: "C", stations: [station("Audit", 0.5, 0.5)] })
+  week.workers["C-1"] = "Worker"
+  for day in Weekday.all[..5] {
+    week.attendance.push(stint("C-1", "C", time(day, 10), time(day, 18)))
+  }
+
+  (plant, week)
+}
+
+test "each shift earns on its own mix, and a team without one on the whole week's" {
+  (plant, week) = with_team_c(evening_suvs_week())
+  statement = calculate(plant, week)
+  expect bonuses(statement) == [5280, 5280, 6159.12, 6159.12, 687.72]
+  expect statement.teams[2..4].all(team => team.assessment.pay.efficiency?.net == 105)
+  expect statement.teams[4].assessment.tally.earned_minutes == 2295
+  expect statement.total == 23_565.96
+}
+
+test "a station needs standards only for the models that its team earns on" {
+  (plant, week) = with_team_c(evening_suvs_week())
+  trunks = Station { name: "Trunks", standard_minutes: Map.of_pairs([("Sedan", 0)]) }
+  var in_b1 = copy plant, in_b2 = copy plant
+  in_b1.teams[1].stations.push(trunks)
+  in_b2.teams[3].stations.push(trunks)
+  expect calculate(in_b1, week) == calculate(plant, week)
+  expect calculate(in_b2, week) fails Problem.no_standard("Trunks", "SUV")
+}
+
+test "a stoppage over the handover and a repair for the other shift are both excused" {
+  var week = usual_week()
+  week.stoppages.push(line_stoppage("A1", time(:tuesday, 13), time(:tuesday, 15)))
+  week.defects.push(Defect { caused_by: "A1", rework_minutes: 360, repaired_by: "A2" })
+  for at in 2..=3 { week.shift_reports[at].vehicles["Sedan"] = 420 }
+  week.vehicles["Sedan"] = 4680
+
+  teams = calculate(usual_plant(), week).teams
+  (a1, a2) = (teams[0].assessment, teams[2].assessment)
+  expect a1.tally.own_idle_minutes == 360 and a1.pay.bonus == 3600
+  expect a2.tally.available_minutes == 13_680 and a2.pay.bonus == 5742
+}
+
+test "a worker who stays on with the next crew has one total" {
+  statement = calculate(usual_plant(), stays_on_in("A2"))
+  expect bonuses(statement) == [5280, 5280, 5103.05, 5280]
+  expect statement.workers[0].total == 922.17
+  expect statement.workers[0].parts.map(part => "{part.amount} from {part.team}")
+    == ["880.00 from A1", "42.17 from A2"]
+}
+
+test "overtime that has a report is paid, even as one entry that spans two reports" {
+  var week = stays_on_in("A1")
+  week.shift_reports.push(empty_report("Day", time(:monday, 14), time(:monday, 16)))
+  if each(false, true) { week.attendance[0].to = week.attendance.remove(120).to }
+
+  statement = calculate(usual_plant(), week)
+  expect bonuses(statement) == [5103.05, 5280, 5280, 5280]
+  expect statement.workers[0].total == 885.65
 }

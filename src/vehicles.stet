@@ -1,5 +1,5 @@
 // Counts the vehicles in the shift reports, by model.
-import ./records { Count, ShiftReport }
+import ./records { Count, ShiftReport, Week }
 
 // A model that's left out counts as 0.
 pub spec fn count_in(vehicles: Map<Text, Count>, model: Str) -> Int { vehicles.get(model) else 0 }
@@ -11,6 +11,21 @@ pub spec fn reported_count(reports: [ShiftReport], shift: Text?, model: Str) -> 
   } else {
     0
   })
+}
+
+// The vehicles that a team with this shift earns on. With none, that's all of the week's.
+pub spec fn count_earned_on(week: Week, shift: Text?, model: Str) -> Int {
+  if shift is none {
+    count_in(week.vehicles, model)
+  } else {
+    reported_count(week.shift_reports, shift, model)
+  }
+}
+
+pub spec fn reports_fit_the_week(week: Week) -> Bool {
+  every model: Text {
+    reported_count(week.shift_reports, none, model) <= count_in(week.vehicles, model)
+  }
 }
 
 // The totals are wide, so that a refusal can give the figure for any counts that were entered.

@@ -8,7 +8,7 @@ pub proof fn stoppage_elsewhere_is_still_paid(
   with_it: Week,
   at: Size,
 ) {
-  require adds_stoppage(without, with_it, at), identical(without.vehicles, with_it.vehicles)
+  require adds_stoppage(without, with_it, at), has_same_vehicles(without, with_it)
   require is_valid_stoppage(plant, with_it, with_it.stoppages[at])
   require is_of_real_size(plant, with_it), each_team_runs_or_is_excused(plant, with_it)
   claim if calculate(plant, without) returns before {
@@ -39,7 +39,7 @@ pub proof fn stoppage_elsewhere_is_still_paid(
 }
 
 pub proof fn defect_elsewhere_is_still_paid(plant: Plant, without: Week, with_it: Week, at: Size) {
-  require adds_defect(without, with_it, at), identical(without.vehicles, with_it.vehicles)
+  require adds_defect(without, with_it, at), has_same_vehicles(without, with_it)
   require is_valid_defect(plant, with_it.defects[at])
   require is_of_real_size(plant, with_it), each_team_runs_or_is_excused(plant, with_it)
   claim if calculate(plant, without) returns before {

@@ -48,7 +48,7 @@ pub proof fn stoppage_elsewhere_costs_nothing(
 ) {
   require is_countable(without), is_countable(with_it)
   require adds_stoppage(without, with_it, at), with_it.stoppages[at].caused_by != team.name
-  require identical(without.vehicles, with_it.vehicles)
+  require has_same_vehicles(without, with_it)
   claim if assess(scheme, without, team) returns before {
     if assess(scheme, with_it, team) returns after { after.pay.bonus >= before.pay.bonus }
   }
@@ -72,7 +72,7 @@ pub proof fn stoppage_elsewhere_keeps_the_bonus(
   require is_assessment_of(before, scheme, without, team),
     is_assessment_of(after, scheme, with_it, team)
   require adds_stoppage(without, with_it, at), with_it.stoppages[at].caused_by != team.name
-  require identical(without.vehicles, with_it.vehicles)
+  require has_same_vehicles(without, with_it)
   claim after.pay.bonus >= before.pay.bonus
 
   prove stopped_minutes(with_it, team.name) >= stopped_minutes(without, team.name)
@@ -92,7 +92,7 @@ pub proof fn defect_elsewhere_costs_nothing(
 ) {
   require is_countable(without), is_countable(with_it)
   require adds_defect(without, with_it, at), with_it.defects[at].caused_by != team.name
-  require identical(without.vehicles, with_it.vehicles)
+  require has_same_vehicles(without, with_it)
   claim if assess(scheme, without, team) returns before {
     if assess(scheme, with_it, team) returns after { after.pay.bonus >= before.pay.bonus }
   }
@@ -116,7 +116,7 @@ pub proof fn defect_elsewhere_keeps_the_bonus(
   require is_assessment_of(before, scheme, without, team),
     is_assessment_of(after, scheme, with_it, team)
   require adds_defect(without, with_it, at), with_it.defects[at].caused_by != team.name
-  require identical(without.vehicles, with_it.vehicles)
+  require has_same_vehicles(without, with_it)
   claim after.pay.bonus >= before.pay.bonus
 
   keeping_pace_keeps_the_bonus(scheme, after.tally, after.pay, before.tally, before.pay)
@@ -143,7 +143,7 @@ pub proof fn own_stoppage_gains_nothing(
 
   claim if assess(scheme, without, team) returns before {
     if assess(scheme, with_it, team) returns after {
-      if identical(without.vehicles, with_it.vehicles)
+      if has_same_vehicles(without, with_it)
           and before.tally.available_minutes == before.tally.attended_minutes {
         after.pay.bonus <= before.pay.bonus
       }
@@ -182,7 +182,7 @@ pub proof fn own_defect_gains_nothing(
 
   claim if assess(scheme, without, team) returns before {
     if assess(scheme, with_it, team) returns after {
-      if identical(without.vehicles, with_it.vehicles)
+      if has_same_vehicles(without, with_it)
           and (with_it.defects[at].repaired_by != team.name
             or before.tally.available_minutes == before.tally.attended_minutes) {
         after.pay.bonus <= before.pay.bonus
@@ -199,7 +199,11 @@ pub proof fn own_defect_gains_nothing(
   }
 }
 
-// Here and below, the vehicles may differ too.
+pub spec fn has_same_vehicles(week: Week, other: Week) -> Bool {
+  identical(week.vehicles, other.vehicles) and identical(week.shift_reports, other.shift_reports)
+}
+
+// Here and below, the vehicles and the shift reports may differ too.
 pub spec fn adds_stoppage(without: Week, with_it: Week, at: Int) -> Bool {
   0 <= at < with_it.stoppages.size
     and without.stoppages == with_it.stoppages.without(at)
@@ -207,11 +211,17 @@ pub spec fn adds_stoppage(without: Week, with_it: Week, at: Int) -> Bool {
       ..with_it,
       stoppages: without.stoppages,
       vehicles: without.vehicles,
+      shift_reports: without.shift_reports,
     })
 }
 
 pub spec fn adds_defect(without: Week, with_it: Week, at: Int) -> Bool {
   0 <= at < with_it.defects.size
     and without.defects == with_it.defects.without(at)
-    and identical(without, Week { ..with_it, defects: without.defects, vehicles: without.vehicles })
+    and identical(without, Week {
+      ..with_it,
+      defects: without.defects,
+      vehicles: without.vehicles,
+      shift_reports: without.shift_reports,
+    })
 }
