@@ -1,9 +1,11 @@
 // Refuses records that would pay the wrong amount if they were taken at their word.
 import ./clock { ClockTime }
-import ./records { Defect, Plant, ShiftReport, Stint, Stoppage, Week, minutes_in_week }
+import ./records {
+  Defect, Plant, ShiftReport, Station, Stint, Stoppage, Team, Week, minutes_in_week,
+}
 import ./vehicles { add_up_reports, count_in, reported_count, reports_fit_the_week }
 
-part shift_checks
+part shift_checks, station_checks
 
 // Where a mistake is, such as attendance[3]. Positions count from 0.
 pub type Entry = attendance(Size) | stoppage(Size) | defect(Size) | shift_report(Size)
@@ -34,6 +36,7 @@ pub type Problem =
   | reports_overlap(shift: Text, first: Entry, second: Entry)
   | vehicles_differ(model: Text, in_reports: i128, in_week: Int)
   | outside_shift(entry: Entry, shift: Text)
+  | standards_differ(station: Text)
 
 pub Problem is Shown {
   fn text(self) -> Text {
@@ -61,6 +64,8 @@ pub Problem is Shown {
         "the shift reports add up to {in_reports} of model \"{model}\", but vehicles has {in_week}"
       :outside_shift(entry, shift) =>
         "{entry}: has a minute that no report of shift \"{shift}\" covers"
+      :standards_differ(station) =>
+        "station \"{station}\" doesn't have the same standard minutes in each team that lists it"
     }
   }
 }
@@ -81,10 +86,9 @@ spec fn has_no_repeats(names: [Text]) -> Bool {
   }
 }
 
-// Says that a name stands for one team or one outside cause, and that a station is in one team.
+// Says that a name stands for one team or one outside cause.
 pub spec fn has_distinct_names(plant: Plant) -> Bool {
   has_no_repeats(plant.teams.map(team => team.name) + plant.outside_causes)
-    and has_no_repeats(plant.teams.flat_map(team => team.stations.map(station => station.name)))
 }
 
 pub spec fn is_team(plant: Plant, name: Str) -> Bool {
@@ -131,6 +135,7 @@ spec fn has_valid_entries(plant: Plant, week: Week) -> Bool {
 
 pub spec fn is_well_formed(plant: Plant, week: Week) -> Bool {
   has_distinct_names(plant)
+    and shares_only_across_shifts(listings_of(plant.teams))
     and has_valid_entries(plant, week)
     and counts_no_minute_twice(week.attendance)
     and has_valid_shifts(plant, week)
@@ -157,8 +162,7 @@ pub spec fn is_in_records(problem: Problem, plant: Plant, week: Week) -> Bool {
   match problem {
     :repeated_name(name) =>
       is_repeated(name, plant.teams.map(team => team.name) + plant.outside_causes)
-    :repeated_station(name) =>
-      is_repeated(name, plant.teams.flat_map(team => team.stations.map(station => station.name)))
+    :repeated_station(_) | :standards_differ(_) => is_in_listings(problem, listings_of(plant.teams))
     :unknown_worker(:attendance(at), id) =>
       at < week.attendance.size and week.attendance[at].worker == id and not week.workers.has(id)
     :unknown_team(entry, name) => names_team(week, entry, name) and not is_team(plant, name)
@@ -231,6 +235,7 @@ pub fn check_records(plant: Plant, week: Week) {
   claim if fails Problem(problem) { is_in_records(problem, plant, week) }
 
   check_plant(plant)
+  check_stations(plant.teams)
   check_entries(plant, week)
   check_overlaps(week.attendance)
   check_shifts(plant, week)
@@ -241,9 +246,6 @@ fn check_plant(plant: Plant) {
 
   names = plant.teams.map(team => team.name) + plant.outside_causes
   if first_repeat(names) is some(name) { fail Problem.repeated_name(name) }
-
-  stations = plant.teams.flat_map(team => team.stations.map(station => station.name))
-  if first_repeat(stations) is some(name) { fail Problem.repeated_station(name) }
 }
 
 fn first_repeat(names: [Text]) -> Text? {

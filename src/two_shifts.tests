@@ -1,5 +1,6 @@
 // Whole weeks on a line with two shifts. A1 and B1 are on Day, from 06:00 to 14:00, and A2 and B2
 // on Evening, from 14:00 to 22:00. Each has six workers, who attend from Monday to Friday.
+// A1 and A2 share the station Doors, and B1 and B2 share Axles.
 import ./bonus { Statement, calculate }
 import ./checks { Problem }
 import ./pay { EarnedMinutes }
@@ -24,8 +25,8 @@ fn usual_plant() -> Plant {
     teams: [
       Team { name: "A1", shift: "Day", stations: [station("Doors")] },
       Team { name: "B1", shift: "Day", stations: [station("Axles")] },
-      Team { name: "A2", shift: "Evening", stations: [station("Seats")] },
-      Team { name: "B2", shift: "Evening", stations: [station("Wheels")] },
+      Team { name: "A2", shift: "Evening", stations: [station("Doors")] },
+      Team { name: "B2", shift: "Evening", stations: [station("Axles")] },
     ],
   }
 }
@@ -260,4 +261,36 @@ test "overtime that has a report is paid, even as one entry that spans two repor
   statement = calculate(usual_plant(), week)
   expect bonuses(statement) == [5103.05, 5280, 5280, 5280]
   expect statement.workers[0].total == 885.65
+}
+
+// Nobody attends A3.
+fn with_team_a3(shift: Text?, doors: Station = station("Doors")) -> Plant {
+  var plant = usual_plant()
+  plant.teams.push(Team { name: "A3", shift, stations: [doors] })
+  plant
+}
+
+test "a station is shared only by teams that each have a different shift" {
+  var plant = with_team_a3(each<Text?>("Day", "Evening", none))
+  if each(false, true) { plant.teams.reverse() }
+  expect calculate(plant, usual_week()) fails Problem.repeated_station("Doors")
+}
+
+test "a team with a shift can't list a station twice" {
+  var plant = usual_plant()
+  plant.teams[0].stations.push(station("Doors"))
+  expect calculate(plant, usual_week()) fails Problem.repeated_station("Doors")
+}
+
+test "a third shift may share a station, with its standards in any order" {
+  reordered = Station { name: "Doors", standard_minutes: Map.of_pairs([("SUV", 8), ("Sedan", 6)]) }
+  statement = calculate(with_team_a3("Night", each(station("Doors"), reordered)), usual_week())
+  expect bonuses(statement) == [5280, 5280, 5280, 5280, 0] and statement.total == 21_120
+}
+
+test "a shared station has the same standards in each team, even for a model that wasn't built" {
+  sedans_only = Station { name: "Doors", standard_minutes: Map.of_pairs([("Sedan", 6)]) }
+  doors = each(station("Doors", sedan: 6.5), station("Doors", suv: 8.001), sedans_only)
+  expect refusal_of(usual_week(), with_team_a3("Night", doors))
+    == `station "Doors" doesn't have the same standard minutes in each team that lists it`
 }
