@@ -59,6 +59,7 @@ pub type Tally = pay.Tally
 pub type Pay = pay.Pay
 pub type Efficiency = pay.Efficiency
 pub type Share = shares.Share
+pub type ShiftBonus = bonus.ShiftBonus
 pub type WorkerPay = bonus.WorkerPay
 pub type TeamPart = bonus.TeamPart
 

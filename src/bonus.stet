@@ -6,7 +6,7 @@ import ./checks {
 }
 import ./clock { ClockTime }
 import ./pay { TooLarge, most_real_minutes }
-import ./records { Plant, Stint, Team, Week }
+import ./records { Plant, ShiftReport, Stint, Team, Week }
 import ./scheme { Pesos, Scheme, has_real_size }
 import ./shares { Share, is_fair_split, minutes_attended, minutes_worked, share_out }
 import ./stoppages { attendance_is_bounded, own_idle_minutes }
@@ -16,12 +16,13 @@ import ./teams {
   is_assessment_of, is_true_of_team, running_minutes, stoppage_elsewhere_keeps_the_bonus,
 }
 
-part payroll, proofs/acceptance, proofs/minutes_once
+part payroll, shift_totals, proofs/acceptance, proofs/minutes_once
 
 pub data Statement is Json {
   starts: ClockTime,
-  teams: List<TeamBonus>,    // in the plant's order
-  workers: List<WorkerPay>,  // in order of id, including any who didn't attend
+  teams: List<TeamBonus>,         // in the plant's order
+  shifts: List<ShiftBonus> = [],  // empty if the plant has no shifts
+  workers: List<WorkerPay>,       // in order of id, including any who didn't attend
   total: Pesos,
 } where lists_each_sharer(workers, teams), "must list each worker who has a share"
 
@@ -126,7 +127,8 @@ pub fn calculate(plant: Plant, week: Week) -> Statement {
     each_minute_is_paid_once(plant, week, teams, worker)
   }
 
-  Statement { starts: week.starts, teams, workers, total }
+  shifts = shift_bonuses(teams, week.shift_reports)
+  Statement { starts: week.starts, teams, shifts, workers, total }
 }
 
 // Its claim is what adding up the totals needs in order not to panic.

@@ -73,6 +73,17 @@ fn reprint(saved: Str) -> Text {
   team_bonus.explain(json.decode_strict<team_bonus.Statement>(saved))
 }
 
+// The last version without shifts saved this for the example, so don't make it again.
+const before_shifts_json: Str = embed "../test/saved/before_shifts.json"
+
+test "a statement from before shifts prints as it did, and keeps its fields" with scenarios {
+  expect reprint(before_shifts_json) == statement_text
+  with_tool(() => {
+    output = run_command("plant week --json").stdout
+    expect output.replace("  \"shifts\": [],\n", "") == before_shifts_json
+  })
+}
+
 test "a saved statement that has lost a worker is refused, and doesn't crash the report" {
   plant = json.decode_strict<Plant>(plant_json)
   saved = json.encode(team_bonus.calculate(plant, json.decode_strict<Week>(week_json)))

@@ -22,6 +22,7 @@ part proofs/fairness
 
 pub data Assessment is Json {
   team: Text,
+  shift: Text? = none,
   work: List<ModelWork>,
   excused_stoppages: List<StoppageMinutes>,
   excused_repairs: List<Defect>,  // defects from elsewhere that this team repaired
@@ -92,6 +93,7 @@ pub fn assess(scheme: Scheme, week: Week, team: Team) -> Assessment {
   pay = pay_for(scheme, tally)
   Assessment {
     team: name,
+    shift: team.shift,
     work,
     excused_stoppages: downtime.excused,
     excused_repairs,
@@ -201,6 +203,7 @@ pub spec fn is_assessment_of(
   is_earned
     and lists_its_records(assessment, week)
     and assessment.team == team.name
+    and assessment.shift == team.shift
     and is_tally_of(tally, week, team.name)
     and follows_scheme(assessment.pay, scheme, tally)
     and assessment.pay.bonus >= 0

@@ -1,7 +1,8 @@
 // Whole weeks on a line with two shifts. A1 and B1 are on Day, from 06:00 to 14:00, and A2 and B2
 // on Evening, from 14:00 to 22:00. Each has six workers, who attend from Monday to Friday.
 // A1 and A2 share the station Doors, and B1 and B2 share Axles.
-import ./bonus { Statement, calculate }
+import json
+import ./bonus { ShiftBonus, Statement, calculate }
 import ./checks { Problem }
 import ./pay { EarnedMinutes }
 import ./records { Count, Defect, Plant, ShiftReport, Station, Team, Week }
@@ -293,4 +294,46 @@ test "a shared station has the same standards in each team, even for a model tha
   doors = each(station("Doors", sedan: 6.5), station("Doors", suv: 8.001), sedans_only)
   expect refusal_of(usual_week(), with_team_a3("Night", doors))
     == `station "Doors" doesn't have the same standard minutes in each team that lists it`
+}
+
+test "each shift has its teams, the sum of their bonuses, and its reports" {
+  week = evening_stoppage_week()
+  reports = week.shift_reports.group_by(report => report.shift)
+  expect calculate(usual_plant(), week).shifts == [
+    ShiftBonus { name: "Day", teams: ["A1", "B1"], bonus: 10_560, reports: reports["Day"] },
+    ShiftBonus { name: "Evening", teams: ["A2", "B2"], bonus: 7920, reports: reports["Evening"] },
+  ]
+}
+
+test "the order of the reports changes nothing, however they order their models" {
+  var mixed = evening_suvs_week()
+  mixed.shift_reports[9].vehicles = Map.of_pairs([("SUV", 198), ("Sedan", 240)])
+  week = each(evening_stoppage_week(), mixed)
+  reversed = Week { ..week, shift_reports: week.shift_reports.reversed() }
+  expect json.encode(calculate(usual_plant(), reversed))
+    == json.encode(calculate(usual_plant(), week))
+}
+
+test "shifts are in the order in which the plant first names them, and teams with none are last" {
+  (plant, week) = with_team_c(evening_suvs_week())
+  shifts = calculate(Plant { ..plant, teams: plant.teams.reversed() }, week).shifts
+  expect shifts.map(shift => shift.name) == ["Evening", "Day", none]
+  expect shifts[2] == ShiftBonus { name: none, teams: ["C"], bonus: 687.72, reports: [] }
+}
+
+test "a shift that didn't work is still listed" {
+  expect calculate(with_team_a3("Night"), usual_week()).shifts[2]
+    == ShiftBonus { name: "Night", teams: ["A3"], bonus: 0, reports: [] }
+}
+
+test "the JSON has the shifts, and reads back as the same statement" {
+  (plant, week) = with_team_c(evening_suvs_week())
+  statement = calculate(plant, week)
+  saved = json.encode(statement)
+  expect saved.contains(
+    `"shifts":[{"name":"Day","teams":["A1","B1"],"bonus":10560.00,"reports":[{"shift":"Day",`
+      + `"from":"2027-01-04 06:00","to":"2027-01-04 14:00","vehicles":{"Sedan":480}},`
+  )
+  expect saved.contains(`{"teams":["C"],"bonus":687.72,"reports":[]}]`)
+  expect json.decode_strict<Statement>(saved) == statement
 }

@@ -1,0 +1,57 @@
+// Adds up the teams' bonuses by shift.
+part of bonus
+
+// A shift's teams and reports. The one with no name has the teams that have no shift.
+pub data ShiftBonus is Json {
+  name: Text?,
+  teams: List<Text>,  // in the plant's order
+  bonus: Pesos,
+  reports: List<ShiftReport>,  // in time order
+}
+
+// In centavos.
+spec fn bonus_of_shift(teams: [TeamBonus], name: Text?) -> Int {
+  teams.sum(team => if team.assessment.shift == name { team.assessment.pay.bonus.units } else { 0 })
+}
+
+// Says that a shift has just its own teams, the sum of their bonuses, and its reports in order.
+spec fn is_summary_of(shift: ShiftBonus, teams: [TeamBonus], reports: [ShiftReport]) -> Bool {
+  own_teams = teams.filter(team => team.assessment.shift == shift.name)
+  shift.teams == own_teams.map(team => team.assessment.team)
+    and shift.bonus.units == bonus_of_shift(teams, shift.name)
+    and is_permutation(shift.reports, reports.filter(report => shift.name == report.shift))
+    and every at in 1..shift.reports.size {
+      shift.reports[at - 1].from.minute <= shift.reports[at].from.minute
+    }
+}
+
+fn shift_bonuses(teams: [TeamBonus], reports: [ShiftReport]) -> List<ShiftBonus> {
+  shift_names(teams).map(name => shift_bonus(name, teams, reports))
+}
+
+// Returns the shifts in the order in which they're first named, and then none if a team has no
+// shift. A plant without shifts gets an empty list.
+fn shift_names(teams: [TeamBonus]) -> List<Text?> {
+  var names = List<Text?>()
+  for team in teams {
+    if team.assessment.shift is not none { names.push_unique(team.assessment.shift) }
+  }
+
+  if not names.is_empty() and teams.any(team => team.assessment.shift is none) { names.push(none) }
+  names
+}
+
+fn shift_bonus(name: Text?, teams: [TeamBonus], reports: [ShiftReport]) -> ShiftBonus {
+  claim is_summary_of(result, teams, reports)
+
+  var team_names = List<Text>(), bonus: Pesos = 0
+  for team in teams {
+    if team.assessment.shift != name { continue }
+    team_names.push(team.assessment.team)
+    bonus += team.assessment.pay.bonus
+  }
+
+  var own_reports = reports.filter(report => name == report.shift)
+  own_reports.sort_by(report => report.from.minute)
+  ShiftBonus { name, teams: team_names, bonus, reports: own_reports }
+}
