@@ -1,11 +1,11 @@
 // Reads the printed statement back, and compares it with the Statement. Each part of that is drawn
 // by itself, so a figure or a record that's printed in another's place won't happen to match.
 import sim
-import ./bonus { Statement, TeamBonus, TeamPart, WorkerPay }
+import ./bonus { ShiftBonus, Statement, TeamBonus, TeamPart, WorkerPay }
 import ./clock { ClockTime }
 import ./earnings { ModelWork }
 import ./pay { Efficiency, Pay, StandardMinutes, Tally }
-import ./records { Defect, Stoppage }
+import ./records { Defect, ShiftReport, Stoppage }
 import ./report { explain }
 import ./samples { line_stoppage, minute }
 import ./scheme { Factor, Percent, Pesos }
@@ -100,10 +100,32 @@ fn draw_pay() -> Pay {
 
 fn draw_pesos() -> Pesos { Pesos.units(draw_size()) }
 
+fn draw_shift_name() -> Text? {
+  if Sim.below(2) == 0 { none } else { "Crew {draw_name()}" }
+}
+
+fn draw_report() -> ShiftReport {
+  from = Sim.below(5000)
+  to = from + 1 + Sim.below(5000)
+  var report = ShiftReport { shift: draw_name(), from: minute(from), to: minute(to) }
+  for name in draw_list(() => draw_name()) { report.vehicles["Model {name}"] = draw_size() }
+  report
+}
+
+fn draw_shift() -> ShiftBonus {
+  ShiftBonus {
+    name: draw_shift_name(),
+    teams: draw_list(() => draw_name()) + [draw_name()],
+    bonus: draw_pesos(),
+    reports: draw_list(() => draw_report()),
+  }
+}
+
 fn draw_team(name: Str, workers: [WorkerPay]) -> TeamBonus {
   TeamBonus {
     assessment: Assessment {
       team: name,
+      shift: draw_shift_name(),
       work: draw_list(() => draw_work()),
       excused_stoppages: draw_list(() => draw_stoppage_minutes()),
       excused_repairs: draw_list(() => draw_defect()),
@@ -133,14 +155,20 @@ fn draw_statement(team_count: TeamCount) -> Statement {
   })
 
   teams = List.filled_by(team_count, at => draw_team(names[at], workers))
-  Statement { starts: minute(Sim.below(5000)), teams, workers, total: draw_pesos() }
+  shifts = draw_list(() => draw_shift())
+  Statement { starts: minute(Sim.below(5000)), teams, shifts, workers, total: draw_pesos() }
 }
 
-// Returns the heading, each team's section and the workers', without the spaces that line them up.
+// Returns the heading, each team's section, any for the shifts, and the workers', without the
+// spaces that line them up.
 fn sections_of(statement: Statement) -> List<List<Text>> {
   explain(statement)
     .split_text("\n\n")
     .map(section => section.lines().map(line => line.words().list().join(" ")))
+}
+
+fn workers_section(statement: Statement) -> Int {
+  statement.teams.size + if statement.shifts.is_empty() { 1 } else { 2 }
 }
 
 fn labeled(lines: [Text], label: Str) -> List<Text> {
@@ -174,10 +202,10 @@ test "every record behind a team's figures is printed under that team, in order"
 ) {
   statement = draw_statement(team_count)
   sections = sections_of(statement)
-  expect sections.size == team_count + 2
+  expect sections.size == workers_section(statement) + 1
   for at, bonus in statement.teams {
     (team, lines) = (bonus.assessment, sections[at + 1])
-    expect lines[0] == "Team {team.team}"
+    expect lines[0] == "Team {team.team}" + (team.shift.map(name => ", shift {name}") else "")
     expect first_words(lines.filter(line => line.starts_with("Model")), 2)
       == team.work.map(work => work.model)
     expect labeled(lines, "Excused stoppage") == team.excused_stoppages.map(each => each.words(-1))
@@ -201,7 +229,7 @@ test "every worker is printed, with each of their shares" (team_count: TeamCount
       == team.shares.map(share => "{share.worker} {name_of[share.worker]}")
   }
 
-  lines = sections[team_count + 1].filter(line => line.starts_with("#"))
+  lines = sections[workers_section(statement)].filter(line => line.starts_with("#"))
   expect first_words(lines, 2) == statement.workers.map(worker => "{worker.id} {worker.name}")
   for at, worker in statement.workers {
     expect first_words(lines[at].split_text(" from ").list()[1..].map(rest => Text(rest)), 1)
@@ -310,11 +338,34 @@ test "each printed share and total is the statement's own" (team_count: TeamCoun
     }
   }
 
-  lines = sections[team_count + 1]
+  lines = sections[workers_section(statement)]
   for worker in statement.workers {
     expect figures(lines, "{worker.id} ")
       == [[widened(worker.total)] + worker.parts.map(part => widened(part.amount))]
   }
 
   expect figures(lines, "Total") == [[widened(statement.total)]]
+}
+
+fn ShiftReport.words(self) -> Text {
+  var words = "Report {@from} for {(@to.minute - @from.minute).with_commas()} min:"
+  for model, count in @vehicles { words += " {count.with_commas()} {model}," }
+  if @vehicles.is_empty() { "{words} no vehicles" } else { words.trim_suffix(",") }
+}
+
+test "each shift is printed with its own bonus, teams and reports" (team_count: TeamCount) {
+  statement = draw_statement(team_count)
+  var expected: List<Text> = ["Shifts"]
+  for shift in statement.shifts {
+    name = shift.name else "No shift"
+    expected.push("{name} {shift.bonus.text().with_commas()} {shift.teams.join(", ")}")
+    expected += shift.reports.map(report => report.words())
+  }
+
+  sections = sections_of(statement)
+  if statement.shifts.is_empty() {
+    expect not sections.any(lines => lines[0] == "Shifts")
+  } else {
+    expect sections[team_count + 1] == expected
+  }
 }

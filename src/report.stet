@@ -1,9 +1,9 @@
 // Writes a statement as plain text, with each step that a supervisor has to explain.
 import printf { replace_control_chars }
 import unicode
-import ./bonus { Statement, TeamBonus, WorkerPay }
+import ./bonus { ShiftBonus, Statement, TeamBonus, WorkerPay }
 import ./pay { StandardMinutes, Tally }
-import ./records { Defect }
+import ./records { Defect, ShiftReport }
 import ./scheme { Pesos }
 import ./stoppages { StoppageSummary, summary_of }
 import ./teams { Assessment }
@@ -20,7 +20,11 @@ pub fn explain(statement: Statement) -> Text {
   for team in statement.teams {
     prove every share in team.shares { names.has(share.worker) }
     rows = minute_rows(team.assessment) + bonus_rows(team.assessment) + share_rows(team, names)
-    text += section("Team {team.assessment.team}", rows)
+    text += section(team_title(team.assessment), rows)
+  }
+
+  if not statement.shifts.is_empty() {
+    text += section("Shifts", statement.shifts.flat_map(shift_rows))
   }
 
   text + section("Workers", statement.workers.map(worker_row) + [["Total", pesos(statement.total)]])
@@ -28,6 +32,10 @@ pub fn explain(statement: Statement) -> Text {
 
 fn section(title: Str, rows: [Row]) -> Text {
   "\n{replace_control_chars(title)}\n" + unicode.format_table(rows, [:left, :right])
+}
+
+fn team_title(team: Assessment) -> Text {
+  if team.shift is some(shift) { "Team {team.team}, shift {shift}" } else { "Team {team.team}" }
 }
 
 fn minute_rows(team: Assessment) -> List<Row> {
@@ -145,6 +153,19 @@ fn share_rows(team: TeamBonus, names: Map<Text, Text>) -> List<Row> {
       "{share.minutes.with_commas()} of {attended} minutes",
     ]
   })
+}
+
+fn shift_rows(shift: ShiftBonus) -> List<Row> {
+  var rows: List<Row> = [[shift.name else "No shift", pesos(shift.bonus), shift.teams.join(", ")]]
+  for report in shift.reports { rows.push(["  Report", "", report_text(report)]) }
+  rows
+}
+
+fn report_text(report: ShiftReport) -> Text {
+  length = (report.to.minute - report.from.minute).with_commas()
+  counts = report.vehicles.map((model, count) => "{count.with_commas()} {model}")
+  built = if counts.is_empty() { "no vehicles" } else { counts.join(", ") }
+  "{report.from} for {length} min: {built}"
 }
 
 fn worker_row(worker: WorkerPay) -> Row {

@@ -6,6 +6,7 @@ import ./bonus { ShiftBonus, Statement, calculate }
 import ./checks { Problem }
 import ./pay { EarnedMinutes }
 import ./records { Count, Defect, Plant, ShiftReport, Station, Team, Week }
+import ./report { explain }
 import ./samples { line_stoppage, minute, sample_scheme, stint }
 import ./scheme { Pesos }
 
@@ -336,4 +337,20 @@ test "the JSON has the shifts, and reads back as the same statement" {
   )
   expect saved.contains(`{"teams":["C"],"bonus":687.72,"reports":[]}]`)
   expect json.decode_strict<Statement>(saved) == statement
+}
+
+test "a team is headed by its shift, and its lines have that shift's counts" {
+  (plant, week) = with_team_c(evening_suvs_week())
+  lines = explain(calculate(plant, week)).lines().map(line => line.words().list().join(" "))
+  (title, models) = each<(Text, List<Text>)>(
+    ("Team A1, shift Day", ["Sedan 14,400 2,400"]),
+    ("Team A2, shift Evening", ["Sedan 7,200 1,200", "SUV 7,920 990"]),
+    ("Team C", ["Sedan 1,800 3,600", "SUV 495 990"]),
+  )
+
+  section = lines.split_where(line => line == "").filter(part => part[0] == title)[0]
+  expect section
+      .filter(line => line.contains(" built x "))
+      .map(line => Text(line.cut_text(" built").0))
+    == models
 }
