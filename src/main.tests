@@ -208,3 +208,29 @@ test "damaged records are refused or paid exactly, and never crash" (
 
   expect statement.workers.sum(worker => worker.total) == statement.total
 }
+
+const shifts_plant_json: Str = embed "../examples/two_shifts/plant.json"
+const shifts_week_json: Str = embed "../examples/two_shifts/week.json"
+const shifts_statement_text: Str = embed "../examples/two_shifts/statement.txt"
+
+fn run_two_shifts(week: Str) -> CommandResult {
+  write_file("plant", shifts_plant_json)
+  write_file("week", week)
+  run_command("plant week")
+}
+
+test "the example with two shifts explains each step" with scenarios {
+  with_tool(() => {
+    expect run_two_shifts(shifts_week_json) == CommandResult { stdout: shifts_statement_text }
+  })
+}
+
+test "a report with a negative count, or no minutes, is refused as it's read" with scenarios {
+  with_tool(() => {
+    expect run_two_shifts(shifts_week_json.replace(`"Sedan": 55`, `"Sedan": -55`))
+      == refusal(`week: "shift_reports[1].vehicles.Sedan": can't be negative`)
+    expect run_two_shifts(
+      shifts_week_json.replace(`05 14:00", "vehicles"`, `05 06:00", "vehicles"`)
+    ) == refusal(`week: "shift_reports[2]": must end after it begins`)
+  })
+}

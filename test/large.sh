@@ -77,3 +77,29 @@ awk '{ sub(/"Sedan": 2080/, "\"Sedan\": 2020"); print }
 
 "$PROGRAM" plant.json repairs.json > statement.txt
 tail -n 1 statement.txt | grep -q '^Total  *6,400,000.00$'
+
+# The teams are on two shifts that share 250 stations, and each shift reports every minute of the
+# week by itself. Each built 2,200 vehicles, so the pay is that of the first week above.
+awk '/"Team / {
+  sub(/"stations"/, "\"shift\": \"Shift " t % 2 "\", \"stations\"")
+  sub(/Station [0-9]+/, "Station " int(t / 2))
+  t++
+}
+{ print }' plant.json > shift_plant.json
+
+awk 'function time(minute) {
+  return sprintf("\"2027-01-%02d %02d:%02d\"", 4 + minute / 1440, minute % 1440 / 60, minute % 60)
+}
+/"stoppages"/ {
+  print "], \"shift_reports\": ["
+  for (n = 20159; n >= 0; n--) {
+    printf "{\"shift\": \"Shift %d\", \"from\": %s, \"to\": %s, \"vehicles\": {\"Sedan\": %d}}%s\n",
+      n % 2, time(int(n / 2)), time(int(n / 2) + 1), (n < 4400), n ? "," : ""
+  }
+}
+{ sub(/"Sedan": 2200/, "\"Sedan\": 4400"); print }' week.json > shifts.json
+
+"$PROGRAM" shift_plant.json shifts.json > statement.txt
+test "$(grep -c '^Shift [01]  *4,000,000.00  Team' statement.txt)" = 2
+test "$(grep -c '^  Report ' statement.txt)" = 20160
+tail -n 1 statement.txt | grep -q '^Total  *8,000,000.00$'

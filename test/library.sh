@@ -31,8 +31,8 @@ printf '%s\n' 'Ana Ríos: 338.80' 'Beto Núñez: 318.45' 'Carmen Solís: 175.96'
 # A caller can do all that README.md offers, without reading any JSON.
 cat > src/main.tests <<'END'
 import plant/team_bonus {
-  ClockTime, CurvePoint, Defect, Problem, QualityTier, Scheme, Statement, Station, Stint, Stoppage,
-  Team, TooLarge, calculate, explain,
+  ClockTime, CurvePoint, Defect, Problem, QualityTier, Scheme, ShiftBonus, ShiftReport, Statement,
+  Station, Stint, Stoppage, Team, TooLarge, calculate, explain,
 }
 
 fn at(clock: Str) -> ClockTime { ClockTime.read("2027-01-04 {clock}") else panic("that's a time") }
@@ -74,6 +74,29 @@ test "refusals can be told apart, and shown" {
   expect pay(100, "Suplier") fails Problem.unknown_cause(:stoppage(0), "Suplier")
   expect "{Problem.repeated_station("Doors")}" == `the plant has two stations named "Doors"`
   expect pay(Int.max_value(), "Supplier") fails TooLarge {}
+}
+
+fn pay_shift(reported_by: Str) -> Statement {
+  doors = Station { name: "Doors", standard_minutes: Map.of_pairs([("Sedan", 4)]) }
+  teams: List<Team> = [Team { name: "Trim", shift: "Day", stations: [doors] }]
+  (from, to) = (at("06:00"), at("14:00"))
+  report = ShiftReport { shift: reported_by, from, to, vehicles: Map.of_pairs([("Sedan", 120)]) }
+  calculate(Plant { ..json.decode_strict<Plant>(plant_json), teams }, Week {
+    starts: at("00:00"),
+    vehicles: report.vehicles,
+    workers: Map.of_pairs([("1", "Ana")]),
+    attendance: [Stint { worker: "1", team: "Trim", from, to }],
+    shift_reports: [report],
+  })
+}
+
+test "shifts and their reports can be built by hand, and read from the statement" {
+  statement = pay_shift("Day")
+  day: ShiftBonus = statement.shifts[0]
+  expect day.name == "Day" and day.teams == ["Trim"] and day.bonus == 176
+  expect day.reports[0].to == at("14:00") and day.reports[0].vehicles["Sedan"] == 120
+  expect statement.teams[0].assessment.shift == "Day"
+  expect pay_shift("Dya") fails Problem.unknown_shift(:shift_report(0), "Dya")
 }
 END
 
