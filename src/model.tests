@@ -3,7 +3,7 @@
 import json
 import ./bonus { Statement, calculate }
 import ./checks { Problem }
-import ./records { Defect, Stoppage, Week }
+import ./records { Defect, Plant, ShiftReport, Stoppage, Week }
 import ./report { explain }
 import ./samples { line_stoppage, sample_plant, stint }
 import ./samples
@@ -81,8 +81,12 @@ fn Stop.holds_up(self, crew: Crew, minute: Int) -> Bool {
 
 type Refusal = too_many_repairs | never_ran
 
-// Returns each worker's centavos from this team.
 fn Scene.model_shares(self, crew: Crew) -> List<Int> {
+  @shares_earning_on(crew, @sedans, if @suvs { 1 } else { 0 })
+}
+
+// Returns each worker's centavos from this team.
+fn Scene.shares_earning_on(self, crew: Crew, sedans: Int, suvs: Int) -> List<Int> {
   stops = @stops.filter_map(each => each)
   faults = @faults.filter_map(each => each)
   minutes = @places.map(places => places.count(place => place == crew))
@@ -112,8 +116,7 @@ fn Scene.model_shares(self, crew: Crew) -> List<Int> {
 
   if free_to_repair < 0 { fail Refusal.too_many_repairs }
   if attended == 0 { return [0, 0, 0] }
-  suvs = if @suvs { 1 } else { 0 }
-  earned_tenths = if crew is :trim { 80 * @sedans + 120 * suvs } else { 30 * @sedans + 75 * suvs }
+  earned_tenths = if crew is :trim { 80 * sedans + 120 * suvs } else { 30 * sedans + 75 * suvs }
   running = available - own_idle - own_repairs
   rate = if available == 0 {
     3000
@@ -197,4 +200,118 @@ test "the printed statement and the JSON both give the model's pay" (scene: Scen
   rows = explain(statement).lines().map(line => line.words().list().first_items(3).join(" "))
   labels = names + ["Team bonus", "Total"]
   expect rows.filter(row => labels.any(label => row.starts_with(label))) == expected
+}
+
+type Shift = day | evening
+
+data Report { shift: Shift, first: Minute, length: Few, sedans: Few, has_suv: Bool }
+
+// The same line with shifts. Its vehicles are those of the reports, and not the scene's.
+data ShiftScene {
+  scene: Scene,
+  trim_shift: Shift,
+  chassis_shift: Shift?,
+  drawn_reports: [Report?; 3],
+  forgotten: (Shift, Minute)?,  // a minute that's reported only if a drawn report has it
+}
+
+fn ShiftScene.shift_of(self, crew: Crew) -> Shift? {
+  if crew is :trim { @trim_shift } else { @chassis_shift }
+}
+
+fn times_reported(reports: [Report], shift: Shift, minute: Int) -> Int {
+  reports.count(each => each.shift == shift and each.first <= minute <= each.first + each.length)
+}
+
+// An empty report fills each minute that the drawn ones leave, so that most weeks can be paid.
+fn ShiftScene.reports(self) -> List<Report> {
+  shifts = Crew.all.filter_map(crew => @shift_of(crew))
+  var reports = @drawn_reports.filter_map(each => each).filter(each => shifts.has(each.shift))
+  for shift in shifts {
+    for first in 0..12 {
+      if times_reported(reports, shift, first) > 0 or @forgotten == (shift, first) { continue }
+      reports.push(Report { shift, first, length: 0, sedans: 0, has_suv: false })
+    }
+  }
+
+  reports
+}
+
+// Returns the Sedans and SUVs of one shift, or with none, of the whole week.
+fn ShiftScene.built(self, shift: Shift?) -> (Int, Int) {
+  reports = @reports().filter(each => shift is none or shift == each.shift)
+  (reports.sum(each => each.sedans), reports.count(each => each.has_suv))
+}
+
+fn ShiftScene.records(self) -> (Plant, Week) {
+  var plant = sample_plant(), week = @scene.week()
+  for at, crew in Crew.all {
+    if @shift_of(crew) is some(shift) { plant.teams[at].shift = shift.name }
+  }
+
+  (sedans, suvs) = @built(none)
+  week.vehicles = Map.of_pairs([("Sedan", sedans), ("SUV", suvs)])
+  week.shift_reports = @reports().map(each => ShiftReport {
+    shift: each.shift.name,
+    from: samples.minute(each.first),
+    to: samples.minute(each.first + each.length + 1),
+    vehicles: Map.of_pairs([("Sedan", each.sedans), ("SUV", if each.has_suv { 1 } else { 0 })]),
+  })
+
+  (plant, week)
+}
+
+fn ShiftScene.reports_a_minute_twice(self) -> Bool {
+  reports = @reports()
+  reports.any(each => times_reported(reports, each.shift, each.first) > 1)
+}
+
+fn ShiftScene.has_unreported_attendance(self) -> Bool {
+  reports = @reports()
+  for places in @scene.places {
+    for minute, place in places {
+      shift = @shift_of(place else continue) else continue
+      if times_reported(reports, shift, minute) == 0 { return true }
+    }
+  }
+
+  false
+}
+
+fn ShiftScene.model_shares(self, crew: Crew) -> List<Int> {
+  (sedans, suvs) = @built(@shift_of(crew))
+  @scene.shares_earning_on(crew, sedans, suvs)
+}
+
+test "with shifts, every worker's pay and every refusal match the model" (line: ShiftScene) {
+  (plant, week) = line.records()
+  if line.reports_a_minute_twice() {
+    expect calculate(plant, week) fails Problem.reports_overlap(_, _, _)
+    return
+  }
+
+  if line.has_unreported_attendance() {
+    expect calculate(plant, week) fails Problem.outside_shift(_, _)
+    return
+  }
+
+  (trim, chassis) = (line.model_shares(:trim), line.model_shares(:chassis)) catch refusal {
+    match refusal {
+      :too_many_repairs => expect calculate(plant, week) fails Problem.too_many_repairs(_, _, _)
+      :never_ran => expect calculate(plant, week) fails Problem.earned_without_running(_)
+    }
+
+    return
+  }
+
+  statement = calculate(plant, week)
+  for at, worker in statement.workers { expect worker.total.units == trim[at] + chassis[at] }
+  by_shift: List<Int> = if line.chassis_shift == line.trim_shift {
+    [trim.sum() + chassis.sum()]
+  } else {
+    [trim.sum(), chassis.sum()]
+  }
+
+  expect statement.shifts.map(shift => shift.bonus.units) == by_shift
+  expect json.decode_strict<Statement>(json.encode(statement)) == statement
 }
