@@ -5,6 +5,7 @@ import ./checks {
   is_valid_stoppage, is_well_formed,
 }
 import ./clock { ClockTime }
+import ./earnings { has_standards, same_vehicles_earn_the_same }
 import ./pay { TooLarge, most_real_minutes }
 import ./records { Plant, ShiftReport, Stint, Team, Week }
 import ./scheme { Pesos, Scheme, has_real_size }
@@ -12,9 +13,10 @@ import ./shares { Share, is_fair_split, minutes_attended, minutes_worked, share_
 import ./stoppages { attendance_is_bounded, own_idle_minutes }
 import ./teams {
   Assessment, adds_defect, adds_stoppage, assess, available_minutes, bears_its_idle_minutes,
-  can_be_assessed, defect_elsewhere_keeps_the_bonus, has_real_figures, has_same_vehicles,
-  is_assessment_of, is_true_of_team, running_minutes, stoppage_elsewhere_keeps_the_bonus,
+  can_be_assessed, defect_elsewhere_keeps_the_bonus, has_real_figures, is_assessment_of,
+  is_true_of_team, running_minutes, stoppage_elsewhere_keeps_the_bonus,
 }
+import ./vehicles { has_same_vehicles }
 
 part payroll, shift_totals, proofs/acceptance, proofs/minutes_once
 
@@ -131,7 +133,7 @@ pub fn calculate(plant: Plant, week: Week) -> Statement {
   Statement { starts: week.starts, teams, shifts, workers, total }
 }
 
-// Its claim is what adding up the totals needs in order not to panic.
+// Its claims are what adding up the totals needs in order not to panic, or fail at a real size.
 fn team_bonuses(plant: Plant, week: Week) -> List<TeamBonus> {
   proved require is_countable(week)
   claim never panics
@@ -143,6 +145,13 @@ fn team_bonuses(plant: Plant, week: Week) -> List<TeamBonus> {
     }
   }
 
+  claim if succeeds and is_of_real_size(plant, week) {
+    result.size == plant.teams.size and every at, team in result {
+      team.assessment.pay.bonus.units
+        <= 2_000_000_000 * minutes_attended(week.attendance, plant.teams[at].name)
+    }
+  }
+
   plant.teams.map(team => team_bonus(plant.scheme, week, team))
 }
 
@@ -150,6 +159,10 @@ fn team_bonus(scheme: Scheme, week: Week, team: Team) -> TeamBonus {
   proved require is_countable(week)
   claim never panics
   claim terminates
+  claim if succeeds and has_real_size(scheme) and has_real_figures(week, team) {
+    result.assessment.pay.bonus.units
+      <= 2_000_000_000 * minutes_attended(week.attendance, team.name)
+  }
 
   proof attendance_is_bounded(week, team.name)
   assessment = assess(scheme, week, team)

@@ -3,7 +3,7 @@ import json { Json }
 import ./checks { Problem }
 import ./pay { EarnedMinutes, StandardMinutes, TooLarge }
 import ./records { Count, Station, Team, Week }
-import ./vehicles { add_up_reports, count_earned_on, reports_fit_the_week }
+import ./vehicles { add_up_reports, count_earned_on, has_same_vehicles, reports_fit_the_week }
 
 pub data ModelWork is Json {
   model: Text,
@@ -116,4 +116,10 @@ pub fn total_earned(work: [ModelWork]) -> EarnedMinutes {
   }
 
   total
+}
+
+pub proof fn same_vehicles_earn_the_same(team: Team, week: Week, other: Week) {
+  require has_same_vehicles(week, other)
+  claim has_standards(team, week) == has_standards(team, other)
+  claim earned_units(team, week) == earned_units(team, other)
 }

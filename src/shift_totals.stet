@@ -25,7 +25,15 @@ spec fn is_summary_of(shift: ShiftBonus, teams: [TeamBonus], reports: [ShiftRepo
     }
 }
 
+spec fn can_be_added_up(teams: [TeamBonus]) -> Bool {
+  (every team in teams { team.assessment.pay.bonus >= 0 })
+    and teams.sum(team => team.assessment.pay.bonus.units) <= Int.max_value()
+}
+
 fn shift_bonuses(teams: [TeamBonus], reports: [ShiftReport]) -> List<ShiftBonus> {
+  proved require can_be_added_up(teams)
+  claim never panics
+
   shift_names(teams).map(name => shift_bonus(name, teams, reports))
 }
 
@@ -42,10 +50,14 @@ fn shift_names(teams: [TeamBonus]) -> List<Text?> {
 }
 
 fn shift_bonus(name: Text?, teams: [TeamBonus], reports: [ShiftReport]) -> ShiftBonus {
+  proved require can_be_added_up(teams)
+  claim never panics
   claim is_summary_of(result, teams, reports)
 
   var team_names = List<Text>(), bonus: Pesos = 0
-  for team in teams {
+  for done, team in teams {
+    invariant 0 <= bonus.units <= teams[..done].sum(each => each.assessment.pay.bonus.units)
+
     if team.assessment.shift != name { continue }
     team_names.push(team.assessment.team)
     bonus += team.assessment.pay.bonus

@@ -16,7 +16,7 @@ import ./stoppages {
   StoppageMinutes, attendance_is_bounded, downtime_of, lists_downtime, own_idle_minutes,
   stopped_minutes,
 }
-import ./vehicles { count_earned_on }
+import ./vehicles { count_earned_on, has_same_vehicles }
 
 part proofs/fairness
 

@@ -15,11 +15,17 @@ pub spec fn reported_count(reports: [ShiftReport], shift: Text?, model: Str) -> 
 
 // The vehicles that a team with this shift earns on. With none, that's all of the week's.
 pub spec fn count_earned_on(week: Week, shift: Text?, model: Str) -> Int {
+  claim result >= 0
+
   if shift is none {
     count_in(week.vehicles, model)
   } else {
     reported_count(week.shift_reports, shift, model)
   }
+}
+
+pub spec fn has_same_vehicles(week: Week, other: Week) -> Bool {
+  identical(week.vehicles, other.vehicles) and identical(week.shift_reports, other.shift_reports)
 }
 
 pub spec fn reports_fit_the_week(week: Week) -> Bool {
@@ -36,9 +42,19 @@ pub fn add_up_reports(reports: [ShiftReport], shift: Text?) -> Map<Text, i128> {
   }
 
   var totals = Map<Text, i128>()
-  for report in reports {
+  for done, report in reports {
+    invariant every each: Text { 0 <= (totals.get(each) else 0) <= done * Int.max_value() }
+
     if shift is some(name) and report.shift != name { continue }
-    for model, count in report.vehicles { totals.get_or_insert(model, 0) += count }
+    spec before = totals
+    for model, count in report.vehicles {
+      invariant every each: Text {
+        added = if _rest.has(each) { 0 } else { count_in(report.vehicles, each) }
+        (totals.get(each) else 0) == (before.get(each) else 0) + added
+      }
+
+      totals.get_or_insert(model, 0) += count
+    }
   }
 
   totals

@@ -17,6 +17,10 @@ pub proof fn stoppage_elsewhere_is_still_paid(
   }
 
   if calculate(plant, without) returns before {
+    prove every team in plant.teams { has_standards(team, with_it) } by {
+      same_vehicles_earn_the_same(team, without, with_it)
+    }
+
     prove is_valid(plant, with_it)
     if calculate(plant, with_it) returns after {
       prove every i, team in plant.teams {
@@ -48,6 +52,10 @@ pub proof fn defect_elsewhere_is_still_paid(plant: Plant, without: Week, with_it
   }
 
   if calculate(plant, without) returns before {
+    prove every team in plant.teams { has_standards(team, with_it) } by {
+      same_vehicles_earn_the_same(team, without, with_it)
+    }
+
     prove is_valid(plant, with_it)
     if calculate(plant, with_it) returns after {
       prove every i, team in plant.teams {

@@ -199,10 +199,6 @@ pub proof fn own_defect_gains_nothing(
   }
 }
 
-pub spec fn has_same_vehicles(week: Week, other: Week) -> Bool {
-  identical(week.vehicles, other.vehicles) and identical(week.shift_reports, other.shift_reports)
-}
-
 // Here and below, the vehicles and the shift reports may differ too.
 pub spec fn adds_stoppage(without: Week, with_it: Week, at: Int) -> Bool {
   0 <= at < with_it.stoppages.size
