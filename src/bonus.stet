@@ -1,8 +1,8 @@
 // Turns a week's records into its bonus statement. Callers reach it through team_bonus.stet.
 import json { Json }
 import ./checks {
-  Problem, check_records, counts_no_minute_twice, is_countable, is_in_records, is_valid_defect,
-  is_valid_stoppage, is_well_formed,
+  Problem, check_records, counts_no_minute_twice, has_shifts, is_countable, is_in_records,
+  is_valid_defect, is_valid_stoppage, is_well_formed,
 }
 import ./clock { ClockTime }
 import ./earnings { has_standards, same_vehicles_earn_the_same }
@@ -111,6 +111,15 @@ pub fn calculate(plant: Plant, week: Week) -> Statement {
   claim if succeeds {
     result.total.units == result.teams.sum(team => team.assessment.pay.bonus.units)
       and result.total.units == result.workers.sum(worker => worker.total.units)
+  }
+
+  claim if succeeds {
+    lists_each_shift(result.shifts.map(shift => shift.name), result.teams)
+      and every shift in result.shifts { is_summary_of(shift, result.teams, week.shift_reports) }
+  }
+
+  claim if succeeds and has_shifts(plant) {
+    result.total.units == result.shifts.sum(shift => shift.bonus.units)
   }
 
   check_records(plant, week)

@@ -16,6 +16,8 @@ spec fn bonus_of_shift(teams: [TeamBonus], name: Text?) -> Int {
 
 // Says that a shift has just its own teams, the sum of their bonuses, and its reports in order.
 spec fn is_summary_of(shift: ShiftBonus, teams: [TeamBonus], reports: [ShiftReport]) -> Bool {
+  opaque
+
   own_teams = teams.filter(team => team.assessment.shift == shift.name)
   shift.teams == own_teams.map(team => team.assessment.team)
     and shift.bonus.units == bonus_of_shift(teams, shift.name)
@@ -23,6 +25,16 @@ spec fn is_summary_of(shift: ShiftBonus, teams: [TeamBonus], reports: [ShiftRepo
     and every at in 1..shift.reports.size {
       shift.reports[at - 1].from.minute <= shift.reports[at].from.minute
     }
+}
+
+// Says that each team's shift, or its having none, is listed once, unless no team has a shift.
+spec fn lists_each_shift(names: [Text?], teams: [TeamBonus]) -> Bool {
+  opaque
+
+  if every team in teams { team.assessment.shift is none } { return names.size == 0 }
+  (every team in teams { names.count_of(team.assessment.shift) == 1 }) and every name in names {
+    any team in teams { team.assessment.shift == name }
+  }
 }
 
 spec fn can_be_added_up(teams: [TeamBonus]) -> Bool {
@@ -33,13 +45,46 @@ spec fn can_be_added_up(teams: [TeamBonus]) -> Bool {
 fn shift_bonuses(teams: [TeamBonus], reports: [ShiftReport]) -> List<ShiftBonus> {
   proved require can_be_added_up(teams)
   claim never panics
+  claim lists_each_shift(result.map(shift => shift.name), teams)
+  claim every shift in result { is_summary_of(shift, teams, reports) }
+  claim if any team in teams { team.assessment.shift is not none } {
+    result.sum(shift => shift.bonus.units) == teams.sum(team => team.assessment.pay.bonus.units)
+  }
 
-  shift_names(teams).map(name => shift_bonus(name, teams, reports))
+  names = shift_names(teams)
+  shifts = names.map(name => shift_bonus(name, teams, reports))
+  prove shifts.map(shift => shift.name) == names
+  prove shifts.sum(shift => shift.bonus.units) == names.sum(name => bonus_of_shift(teams, name))
+  proof shifts_cover_the_teams(names, teams)
+  shifts
+}
+
+// Each team is on just one line, so adding up by shift gives the same as adding up by team.
+proof fn shifts_cover_the_teams(names: [Text?], teams: [TeamBonus]) {
+  require lists_each_shift(names, teams)
+  claim if any team in teams { team.assessment.shift is not none } {
+    names.sum(name => bonus_of_shift(teams, name))
+      == teams.sum(team => team.assessment.pay.bonus.units)
+  } by {
+    sum_by_rows_or_columns(
+      names,
+      teams,
+      (name, team) => if team.assessment.shift == name {
+        team.assessment.pay.bonus.units
+      } else {
+        0
+      },
+      name => bonus_of_shift(teams, name),
+      team => team.assessment.pay.bonus.units,
+    )
+  }
 }
 
 // Returns the shifts in the order in which they're first named, and then none if a team has no
 // shift. A plant without shifts gets an empty list.
 fn shift_names(teams: [TeamBonus]) -> List<Text?> {
+  claim lists_each_shift(result, teams)
+
   var names = List<Text?>()
   for team in teams {
     if team.assessment.shift is not none { names.push_unique(team.assessment.shift) }
@@ -52,7 +97,7 @@ fn shift_names(teams: [TeamBonus]) -> List<Text?> {
 fn shift_bonus(name: Text?, teams: [TeamBonus], reports: [ShiftReport]) -> ShiftBonus {
   proved require can_be_added_up(teams)
   claim never panics
-  claim is_summary_of(result, teams, reports)
+  claim result.name == name and is_summary_of(result, teams, reports)
 
   var team_names = List<Text>(), bonus: Pesos = 0
   for done, team in teams {
