@@ -5,8 +5,8 @@ import ./checks {
   is_valid_defect, is_valid_stoppage, is_well_formed,
 }
 import ./clock { ClockTime }
-import ./earnings { has_standards, same_vehicles_earn_the_same }
-import ./pay { TooLarge, most_real_minutes }
+import ./earnings { has_standards, same_counts_earn_the_same, same_vehicles_earn_the_same }
+import ./pay { TooLarge, keeping_pace_keeps_the_bonus, most_real_minutes }
 import ./records { Plant, ShiftReport, Stint, Team, Week }
 import ./scheme { Pesos, Scheme, has_real_size }
 import ./shares { Share, is_fair_split, minutes_attended, minutes_worked, share_out }
@@ -16,9 +16,9 @@ import ./teams {
   can_be_assessed, defect_elsewhere_keeps_the_bonus, has_real_figures, is_assessment_of,
   is_true_of_team, running_minutes, stoppage_elsewhere_keeps_the_bonus,
 }
-import ./vehicles { has_same_vehicles }
+import ./vehicles { has_same_vehicles, reported_count, reports_fit_the_week }
 
-part payroll, shift_totals, proofs/acceptance, proofs/minutes_once
+part payroll, shift_totals, proofs/acceptance, proofs/minutes_once, proofs/other_shifts
 
 pub data Statement is Json {
   starts: ClockTime,

@@ -3,7 +3,10 @@ import json { Json }
 import ./checks { Problem }
 import ./pay { EarnedMinutes, StandardMinutes, TooLarge }
 import ./records { Count, Station, Team, Week }
-import ./vehicles { add_up_reports, count_earned_on, has_same_vehicles, reports_fit_the_week }
+import ./vehicles {
+  add_up_reports, count_earned_on, has_same_vehicles, no_shift_exceeds_the_week,
+  reports_fit_the_week,
+}
 
 pub data ModelWork is Json {
   model: Text,
@@ -19,10 +22,12 @@ spec fn standard_at(station: Station, model: Str) -> Int {
 
 // Vehicles x standard minutes, for each model at each of the team's stations.
 pub spec fn earned_units(team: Team, week: Week) -> Int {
-  week.vehicles.keys().sum(model => {
-    minutes_each = team.stations.sum(station => standard_at(station, model))
-    count_earned_on(week, team.shift, model) * minutes_each
-  })
+  week.vehicles.keys().sum(model => model_units(team, week, model))
+}
+
+spec fn model_units(team: Team, week: Week, model: Str) -> Int {
+  minutes_each = team.stations.sum(station => standard_at(station, model))
+  count_earned_on(week, team.shift, model) * minutes_each
 }
 
 pub spec fn has_standards(team: Team, week: Week) -> Bool {
@@ -122,4 +127,32 @@ pub proof fn same_vehicles_earn_the_same(team: Team, week: Week, other: Week) {
   require has_same_vehicles(week, other)
   claim has_standards(team, week) == has_standards(team, other)
   claim earned_units(team, week) == earned_units(team, other)
+}
+
+// The weeks may list their models in different orders, and each may have some that the other lacks.
+pub proof fn same_counts_earn_the_same(team: Team, week: Week, other: Week) {
+  require reports_fit_the_week(week), reports_fit_the_week(other)
+  require every model: Text {
+    count_earned_on(week, team.shift, model) == count_earned_on(other, team.shift, model)
+  }
+
+  claim earned_units(team, week) == earned_units(team, other)
+
+  no_shift_exceeds_the_week(week, team.shift)
+  no_shift_exceeds_the_week(other, team.shift)
+  prove every model: Text {
+    model_units(team, week, model) == model_units(team, other, model)
+  }
+
+  prove every model: Text {
+    (week.vehicles.has(model) and other.vehicles.has(model)) or model_units(team, week, model) == 0
+  }
+
+  sum_by_rows_or_columns(
+    week.vehicles.keys(),
+    other.vehicles.keys(),
+    (model, same) => if model == same { model_units(team, week, model) } else { 0 },
+    model => model_units(team, week, model),
+    model => model_units(team, other, model),
+  )
 }

@@ -59,3 +59,10 @@ pub fn add_up_reports(reports: [ShiftReport], shift: Text?) -> Map<Text, i128> {
 
   totals
 }
+
+pub proof fn no_shift_exceeds_the_week(week: Week, shift: Text?) {
+  require reports_fit_the_week(week)
+  claim every model: Text {
+    count_earned_on(week, shift, model) <= count_in(week.vehicles, model)
+  }
+}
