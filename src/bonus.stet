@@ -1,11 +1,13 @@
 // Turns a week's records into its bonus statement. Callers reach it through team_bonus.stet.
 import json { Json }
 import ./checks {
-  Problem, check_records, counts_no_minute_twice, has_shifts, is_countable, is_in_records,
-  is_valid_defect, is_valid_stoppage, is_well_formed,
+  Listing, Problem, check_records, counts_no_minute_twice, has_shifts, is_countable, is_in_records,
+  is_valid_defect, is_valid_stoppage, is_well_formed, listings_of, shares_only_across_shifts,
 }
 import ./clock { ClockTime }
-import ./earnings { has_standards, same_counts_earn_the_same, same_vehicles_earn_the_same }
+import ./earnings {
+  ModelWork, has_standards, itemizes_work, same_counts_earn_the_same, same_vehicles_earn_the_same,
+}
 import ./pay { TooLarge, keeping_pace_keeps_the_bonus, most_real_minutes }
 import ./records { Plant, ShiftReport, Stint, Team, Week }
 import ./scheme { Pesos, Scheme, has_real_size }
@@ -16,9 +18,13 @@ import ./teams {
   can_be_assessed, defect_elsewhere_keeps_the_bonus, has_real_figures, is_assessment_of,
   is_true_of_team, running_minutes, stoppage_elsewhere_keeps_the_bonus,
 }
-import ./vehicles { has_same_vehicles, reported_count, reports_fit_the_week }
+import ./vehicles {
+  count_earned_on, count_in, has_same_vehicles, no_shift_exceeds_the_week, reported_count,
+  reports_fit_the_week,
+}
 
-part payroll, shift_totals, proofs/acceptance, proofs/minutes_once, proofs/other_shifts
+part payroll, shift_totals
+part proofs/acceptance, proofs/minutes_once, proofs/other_shifts, proofs/vehicles_once
 
 pub data Statement is Json {
   starts: ClockTime,
