@@ -179,7 +179,6 @@ fn team_bonus(scheme: Scheme, week: Week, team: Team) -> TeamBonus {
       <= 2_000_000_000 * minutes_attended(week.attendance, team.name)
   }
 
-  proof attendance_is_bounded(week, team.name)
   assessment = assess(scheme, week, team)
   shares = share_out(assessment.pay.bonus, week.attendance, team.name)
   TeamBonus { assessment, shares }

@@ -53,7 +53,6 @@ fn shift_bonuses(teams: [TeamBonus], reports: [ShiftReport]) -> List<ShiftBonus>
 
   names = shift_names(teams)
   shifts = names.map(name => shift_bonus(name, teams, reports))
-  prove shifts.map(shift => shift.name) == names
   prove shifts.sum(shift => shift.bonus.units) == names.sum(name => bonus_of_shift(teams, name))
   proof shifts_cover_the_teams(names, teams)
   shifts

@@ -75,6 +75,7 @@ pub proof fn stoppage_elsewhere_keeps_the_bonus(
   require has_same_vehicles(without, with_it)
   claim after.pay.bonus >= before.pay.bonus
 
+  // The stoppage can only excuse more minutes, some of which may have been own idle ones.
   prove stopped_minutes(with_it, team.name) >= stopped_minutes(without, team.name)
   prove own_idle_minutes(with_it, team.name) <= own_idle_minutes(without, team.name)
   prove stopped_minutes(with_it, team.name) + own_idle_minutes(with_it, team.name)

@@ -44,7 +44,6 @@ proof fn lines_have_the_count(work: [ModelWork], team: Team, week: Week, model: 
   require itemizes_work(work, team, week), reports_fit_the_week(week)
   claim count_in_lines(work, model) == count_earned_on(week, team.shift, model)
 
-  no_shift_exceeds_the_week(week, team.shift)
   built = week.vehicles.keys().filter(each => count_earned_on(week, team.shift, each) > 0)
   prove count_in_lines(work, model)
     == built.sum(each => if each == model { count_earned_on(week, team.shift, model) } else { 0 })
@@ -65,9 +64,6 @@ proof fn lines_add_up_by_listing(
   claim earned_at(station, model, teams, paid)
     == listings_of(teams).sum(listing => earned_by(listing, week, station, model))
 
-  prove earned_at(station, model, teams, paid)
-    == teams.sum(team => times_listed(team, station) * count_earned_on(week, team.shift, model))
-
   teams_add_up_by_listing(teams, week, station, model)
 }
 
@@ -78,8 +74,6 @@ proof fn teams_add_up_by_listing(teams: [Team], week: Week, station: Text, model
   if teams.last() is some(team) {
     earlier = teams[..teams.size - 1]
     teams_add_up_by_listing(earlier, week, station, model)
-    added = team.stations.map(each => Listing { shift: team.shift, station: each })
-    prove identical(listings_of(teams), listings_of(earlier) + added)
     count = count_earned_on(week, team.shift, model)
     sum_scaled(
       team.stations,
@@ -87,9 +81,6 @@ proof fn teams_add_up_by_listing(teams: [Team], week: Week, station: Text, model
       each => if each.name == station { 1 } else { 0 },
       each => if each.name == station { count } else { 0 },
     )
-
-    prove added.sum(listing => earned_by(listing, week, station, model))
-      == times_listed(team, station) * count
   }
 }
 
@@ -105,9 +96,7 @@ proof fn listings_earn_each_vehicle_once(
   claim listings.sum(listing => earned_by(listing, week, station, model))
     <= count_in(week.vehicles, model)
 
-  if listings.find_where(each => each.station.name == station and each.shift is none) is some(at) {
-    sum_differs_at(listings, at, listing => earned_by(listing, week, station, model), _ => 0)
-  } else {
+  if not listings.any(each => each.station.name == station and each.shift is none) {
     prove every report in week.shift_reports {
       listings.sum(listing => earned_from(report, listing, station, model))
         <= count_in(report.vehicles, model)
@@ -137,8 +126,4 @@ proof fn report_counts_once(report: ShiftReport, listings: [Listing], station: T
   require shares_only_across_shifts(listings)
   claim listings.sum(listing => earned_from(report, listing, station, model))
     <= count_in(report.vehicles, model)
-
-  if listings.find_where(listing => counts_for(report, listing, station)) is some(at) {
-    sum_differs_at(listings, at, listing => earned_from(report, listing, station, model), _ => 0)
-  }
 }
