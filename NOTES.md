@@ -1,7 +1,12 @@
 # Notes
 
 ## Open questions for the owner
-None.
+1. Should a team without a shift be made good for a stoppage in hours that it didn't attend? It earns
+   on all of the week's vehicles, but a stoppage excuses only those attending. So in a week of 4,800
+   Sedans, a worker at 100% who leaves at 18:00 falls from 880.00 to 660.00 if the evening crew then
+   stops the line and loses 240. That follows the rules for shifts, and rule 1 below allows it since
+   the running pace fell, but SPEC.md says that a team never loses by another's stoppage. For now
+   nothing is made good. Giving the team a shift avoids it.
 
 ## Rules that must always hold
 1. My team never loses bonus for a stoppage or a defect that's assigned to somebody else, even if we

@@ -15,19 +15,21 @@ Only the week's records and a team's `own_stoppages` tell which teams were stopp
 the whole line. If an older statement has it there, it's dropped as the statement is read.
 
 ## The records
-Start from the two files in examples/. Their curve and multipliers are made up.
+Start from the two files in examples/, or for a line with shifts, those in examples/two_shifts/. Their
+curve and multipliers are made up.
 
 | The plant | |
 |-|-|
 | `scheme.curve` | Points of `efficiency` (%) and `pesos_per_hour`. It pays nothing below the first, follows straight lines between them, and is level after the last. |
 | `scheme.quality` | The `multiplier` that applies `from_defects` in the week, starting at 0. |
-| `teams` | Each team's `stations`, with their `standard_minutes` for each model. |
+| `teams` | Each team's `stations`, with their `standard_minutes` for each model. Optional: its `shift`. |
 | `outside_causes` | What else a stoppage or a defect can be assigned to, such as a supplier. |
 
 | The week | |
 |-|-|
 | `starts` | When its seven days begin. |
 | `vehicles` | How many of each model were completed. |
+| `shift_reports` | If the plant has shifts, what each completed, in any order: `shift`, `from`, `to` and any `vehicles`. |
 | `workers` | Each worker's name, by id. |
 | `attendance` | `worker`, `team`, `from` and `to`. A move to another team is a new entry. |
 | `stoppages` | `from`, `to` and `caused_by`. Optional: `note`, and the teams `stopped`, if not the whole line. |
@@ -78,6 +80,33 @@ team's bonus rises, though never by more than a centavo.
 
 NOTES.md has the rounding and the smaller rules.
 
+## Shifts
+The plant's shifts are those that its teams name. A team with a shift earns on just the vehicles in
+that shift's reports, and its stations need standards only for those models. A team without one earns
+on all of the week's, and may attend at any time, so it also bears vehicles lost while it was away.
+
+    {"shift": "Day", "from": "2027-01-04 06:00", "to": "2027-01-04 14:00", "vehicles": {"Sedan": 480}}
+
+Teams may list the same station if each has a shift, no two have the same one, and they give it the
+same standards. Another shift's team is still another team: its stoppages are excused, and so are
+repairs of its defects. A stoppage of the whole line stops whoever is attending. Enter a worker who
+stays on with the next crew in that crew's team. They still have one total.
+
+A report may have no vehicles, pass midnight, or overlap another shift's. The week is refused if:
+- a report has an unknown shift or a negative count, doesn't end after it begins, or isn't within the
+  week
+- two reports of one shift share a minute
+- the plant has shifts, and for some model the reports don't add up to the week's `vehicles`. A model
+  that's left out counts as 0.
+- attendance in a team with a shift has a minute that no report of that shift covers. One entry may
+  span reports that touch.
+
+If the plant has shifts, the statement's section "Shifts" gives each one's bonus and teams, in the
+order in which the plant first names them, with its reports in time order. Teams without a shift are
+summed last, as "No shift". The JSON has the same under `shifts`, each with `name`, `teams`, `bonus`
+and `reports`, and a team's `assessment` has its `shift`. `name` and `shift` are left out where
+there's none, and a plant without shifts has `"shifts": []`.
+
 ## The library
 Add it to your project with `stet add DIR plant/team_bonus`, where DIR is this folder. team_bonus.stet
 lists what you can use. `calculate(plant, week)` returns a `Statement`, and `explain` words it. Neither
@@ -103,9 +132,12 @@ fn main() {
 **Which weeks are paid.** `calculate` is proved to end without a crash for any records, unless memory
 runs out. It checks on every call for the mistakes below. It's proved to refuse a week that has any
 of them, and to find a problem in no other week:
-- a repeated team, cause or station; an unknown worker, team or cause; a time outside the week; or
+- a repeated team or cause; an unknown worker, team, shift or cause; a time outside the week; or
   attendance that counts a worker's minute twice
-- a station with no standard for a model that was built
+- a station that's repeated other than on different shifts, or with different standards
+- reports of one shift that share a minute; reports that don't add up to the week's vehicles, where
+  the plant has shifts; or attendance in a team with a shift that its reports don't cover
+- a station with no standard for a model that its team earns on
 - a team that repaired for others for longer than it attended outside excused stoppages and own
   idle minutes
 - a team that earned something and has minutes available, but none running
@@ -119,8 +151,10 @@ at most a billion minutes: the whole attendance, a team's minutes earned, and a 
 those limits it may be paid or refused.
 
 **The figures.** These are proved of every statement:
-- A team's minutes earned are the vehicles times the standard minutes at each of its stations, and
-  each model that was built has its line.
+- A team's minutes earned are its shift's vehicles, or with no shift the week's, times the standard
+  minutes at each of its stations, and each model that it earns on has its line.
+- No vehicle is earned twice at one station: the teams that list it have, between them, no more of a
+  model than the week built. Where the plant has shifts, their vehicles add up to the week's.
 - Minutes attended, available, own idle and running, own repairs, rework and defects are counted as
   above, and a minute in several stoppages counts once in those totals. The stoppages and defects
   that are listed for a team are the right ones, and each stoppage has the minutes attended in it,
@@ -134,8 +168,14 @@ those limits it may be paid or refused.
 - Each of the week's workers is listed once. Their total is the sum of their own shares, and the
   minutes behind those add up to just the minutes that they attended.
 - The workers' totals add up to the grand total, and so do the teams' bonuses.
+- Where the plant has shifts, each has one line, and so has "No shift" if a team has none. A line has
+  just its own teams, the sum of their bonuses, and its reports in time order. The lines add up to
+  the grand total. A plant without shifts has none.
 
-**Fairness.** These are proved of any two weeks that are both paid:
+**Fairness.** These are proved of any two weeks that are both paid. "The same vehicles" includes the
+same shift reports.
+- If only the vehicles and the reports differ, and a shift built as many of each model, each of its
+  teams has the same bonus, whatever the other shifts built.
 - With the other records unchanged, adding a stoppage or a defect that's assigned elsewhere never
   lowers a team's bonus.
 - If vehicles are lost too, a team that still runs keeps its bonus as long as it keeps its running
@@ -160,12 +200,13 @@ stoppage that names it. Its running pace falls then, and so may its bonus.
 `explain`, it's only proved that it never crashes. The laws of fairness are about a team's bonus, and
 not about how its leftover centavos fall. The rules of a single record, such as that a curve never
 falls or that a stint ends after it begins, are checked when it's read or built. These are only tested:
-- against a slow model and by examples: who gets a leftover centavo, and the amounts that the printed
-  statement and the JSON pay
+- against a slow model and by examples: who gets a leftover centavo, the order of the shifts' lines,
+  and the amounts that the printed statement and the JSON pay
 - on drawn statements: that the printed one lists every record, and that each figure is its own
 - by examples: reading the files and their times; opening saved statements; a refusal's wording; the
   printed statement's layout; the size of the JSON; the memory used; and the exit codes
 
 A week of 10,000 workers in 500 teams, with 2,000 stoppages of the whole line, takes about two
 seconds. If each of those names nearly every team, it takes about three. Either way the JSON is about
-240 MB, as it lists each stoppage under each team.
+240 MB, as it lists each stoppage under each team. Two shifts with a report for every minute of the week
+add less than a second.

@@ -224,6 +224,15 @@ test "each shift earns on its own mix, and a team without one on the whole week'
   expect statement.total == 23_565.96
 }
 
+test "a team without a shift is excused only for the stoppages that it attends" {
+  (plant, week) = with_team_c(evening_stoppage_week())
+  expect bonuses(calculate(plant, with_team_c(usual_week()).1))[4] == 880
+  expect bonuses(calculate(plant, week))[4] == 1043.24
+
+  after_c_left = line_stoppage("A2", time(:tuesday, 18), time(:tuesday, 22))
+  expect bonuses(calculate(plant, Week { ..week, stoppages: [after_c_left] }))[4] == 660
+}
+
 test "a station needs standards only for the models that its team earns on" {
   (plant, week) = with_team_c(evening_suvs_week())
   trunks = Station { name: "Trunks", standard_minutes: Map.of_pairs([("Sedan", 0)]) }
