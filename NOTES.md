@@ -1,12 +1,10 @@
 # Notes
 
 ## Open questions for the owner
-1. Should a team without a shift be made good for a stoppage in hours that it didn't attend? It earns
-   on all of the week's vehicles, but a stoppage excuses only those attending. So in a week of 4,800
-   Sedans, a worker at 100% who leaves at 18:00 falls from 880.00 to 660.00 if the evening crew then
-   stops the line and loses 240. That follows the rules for shifts, and rule 1 below allows it since
-   the running pace fell, but SPEC.md says that a team never loses by another's stoppage. For now
-   nothing is made good. Giving the team a shift avoids it.
+1. Should there be grace where a shift runs over from the week before? Its report has to be split at
+   the week's start, and this week's records don't show that another ended just then. So for now that
+   counts as a start: if the week begins at 00:00, a worker who comes at 00:05 for a shift that began
+   at 22:00 is credited 5 minutes. Beginning the week between shifts avoids it.
 
 ## Rules that must always hold
 1. My team never loses bonus for a stoppage or a defect that's assigned to somebody else, even if we
@@ -16,7 +14,7 @@
 2. Rework is charged to the team where the defect began. At the same running pace, a team never
    gains by its own stoppage, or by its own defect, whoever repairs it. Nor does it gain by its own
    defect with the same vehicles, unless it repaired that itself in a week with excused minutes.
-3. None of my minutes is counted twice, in one team or in two.
+3. None of my minutes is counted twice, in one team or in two, whether attended or credited by grace.
 4. I share in each team that I worked in, by my minutes there.
 5. The shares add up to the team's bonus, to the centavo.
 6. No bonus and no share is negative.
@@ -37,8 +35,15 @@
     the week's, model by model.
 14. What another shift built never changes my shift's bonuses.
 15. Where the plant has shifts, the lines for them and for "No shift" add up to the grand total.
+16. If I get to work within the grace, everyone is paid just as if I'd come at the start.
+17. With no grace, or a grace of 0, nothing is credited, and a week is paid and printed on just the
+    attendance that was entered.
 
 ## Other rules that a user would notice
+- Each attendance entry is a clocking in, so a worker who leaves and is back within the grace is
+  credited with the gap. A minute that they attended in any team wasn't missed, and isn't credited.
+- A missed minute that the grace of two entries covers is credited in the team of the earlier one.
+- Grace is credited even where it lowers a bonus, as coming at the start would have.
 - A team whose every minute attended is excused gets the top of the curve, times its quality
   multiplier, since any less could be a loss.
 - A team that repairs its own defect bears both the time and the deduction.
