@@ -70,6 +70,7 @@ pub type TooLarge = pay.TooLarge
 
 // The kinds of figure.
 pub type Count = records.Count
+pub type GraceMinutes = records.GraceMinutes
 pub type StandardMinutes = pay.StandardMinutes
 pub type EarnedMinutes = pay.EarnedMinutes
 pub type Pesos = scheme.Pesos

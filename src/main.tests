@@ -234,3 +234,22 @@ test "a report with a negative count, or no minutes, is refused as it's read" wi
     ) == refusal(`week: "shift_reports[2]": must end after it begins`)
   })
 }
+
+fn with_grace(plant: Str, minutes: Str) -> Text {
+  plant.replace(`"teams"`, `"grace_minutes": ` + minutes + `, "teams"`)
+}
+
+test "a grace is a whole number of minutes, from 0 to 60" with scenarios {
+  with_tool(() => {
+    (minutes, expected) = each(
+      ("0", CommandResult { stdout: statement_text }),
+      ("60", CommandResult { stdout: statement_text }),
+      ("61", refusal(`plant: "grace_minutes": must be 0 to 60`)),
+      ("-1", refusal(`plant: "grace_minutes": must be 0 to 60`)),
+      ("2.5", refusal(`plant: "grace_minutes": must be a whole number`)),
+    )
+
+    write_file("plant", with_grace(plant_json, minutes))
+    expect run_command("plant week") == expected
+  })
+}

@@ -7,6 +7,7 @@ import ./scheme { Scheme }
 pub const minutes_in_week = 7 * 24 * 60
 
 pub type Count = Int where it >= 0, "can't be negative"
+pub type GraceMinutes = Int where 0 <= it <= 60
 
 // What stays the same from week to week.
 pub data Plant is Json {
@@ -15,6 +16,7 @@ pub data Plant is Json {
   // What a stoppage or a defect can be assigned to, apart from a team. They're listed so that a
   // misspelled team isn't taken for one, and let off.
   outside_causes: List<Text> = [],
+  grace_minutes: GraceMinutes = 0,  // how late a worker may clock in after a shift starts
 }
 
 // The plant's shifts are those that its teams name.
