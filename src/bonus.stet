@@ -8,6 +8,7 @@ import ./clock { ClockTime }
 import ./earnings {
   ModelWork, has_standards, itemizes_work, same_counts_earn_the_same, same_vehicles_earn_the_same,
 }
+import ./grace { credits_of }
 import ./pay { TooLarge, keeping_pace_keeps_the_bonus, most_real_minutes }
 import ./records { Plant, ShiftReport, Stint, Team, Week }
 import ./scheme { Pesos, Scheme, has_real_size }
@@ -129,7 +130,9 @@ pub fn calculate(plant: Plant, week: Week) -> Statement {
   }
 
   check_records(plant, week)
-  teams = team_bonuses(plant, week)
+  credits = credits_of(plant, week)
+  credited = Week { ..week, attendance: week.attendance + credits }
+  teams = team_bonuses(plant, credited)
   prove if is_of_real_size(plant, week) {
     teams.sum(team => team.assessment.pay.bonus.units) <= Int.max_value()
   } by {

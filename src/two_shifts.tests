@@ -10,10 +10,10 @@ import ./report { explain }
 import ./samples { line_stoppage, minute, sample_scheme, stint }
 import ./scheme { Pesos }
 
-type Weekday = monday | tuesday | wednesday | thursday | friday | saturday | sunday
+pub type Weekday = monday | tuesday | wednesday | thursday | friday | saturday | sunday
 
 // The samples count their minutes from Monday at 06:00.
-fn time(day: Weekday, hour: Int, minutes: Int = 0) -> Int {
+pub fn time(day: Weekday, hour: Int, minutes: Int = 0) -> Int {
   (24 * Int(day) + hour - 6) * 60 + minutes
 }
 
@@ -21,7 +21,7 @@ fn station(name: Str, sedan: EarnedMinutes = 6, suv: EarnedMinutes = 8) -> Stati
   Station { name, standard_minutes: Map.of_pairs([("Sedan", sedan), ("SUV", suv)]) }
 }
 
-fn usual_plant() -> Plant {
+pub fn usual_plant() -> Plant {
   Plant {
     scheme: sample_scheme(),
     teams: [
@@ -33,12 +33,12 @@ fn usual_plant() -> Plant {
   }
 }
 
-fn empty_report(shift: Str, from: Int, to: Int) -> ShiftReport {
+pub fn empty_report(shift: Str, from: Int, to: Int) -> ShiftReport {
   ShiftReport { shift, from: minute(from), to: minute(to) }
 }
 
 // It has ten reports of 480 Sedans, in time order. A worker's id is such as "A1-6".
-fn usual_week() -> Week {
+pub fn usual_week() -> Week {
   var week = Week {
     starts: minute(time(:monday, 0)),
     vehicles: Map.of_pairs([("Sedan", 4800)]),
@@ -171,7 +171,7 @@ test "a worker's minutes can't be counted on two shifts at a handover" {
     == `attendance[0] and attendance[120] count the same minutes for worker "A1-1"`
 }
 
-fn bonuses(statement: Statement) -> List<Pesos> {
+pub fn bonuses(statement: Statement) -> List<Pesos> {
   statement.teams.map(team => team.assessment.pay.bonus)
 }
 
@@ -204,7 +204,7 @@ fn evening_suvs_week() -> Week {
 }
 
 // Team C has no shift, and one worker, who attends from 10:00 to 18:00.
-fn with_team_c(take week: Week) -> (Plant, Week) {
+pub fn with_team_c(take week: Week) -> (Plant, Week) {
   var plant = usual_plant()
   plant.teams.push(Team { name: "C", stations: [station("Audit", 0.5, 0.5)] })
   week.workers["C-1"] = "Worker"

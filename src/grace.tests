@@ -1,0 +1,145 @@
+// Late arrivals on the line of two_shifts.tests. The late worker is A1's first, whose id is "A1-1".
+import ./bonus { Statement, calculate }
+import ./checks { Problem }
+import ./records { Defect }
+import ./samples { line_stoppage, minute, stint }
+import ./two_shifts { Weekday, bonuses, empty_report, time, usual_plant, usual_week, with_team_c }
+
+fn plant_with_grace(grace_minutes: GraceMinutes = 10) -> Plant {
+  Plant { ..usual_plant(), grace_minutes }
+}
+
+// Moves the beginning of the worker's stint that has this time.
+fn Week.clock_in(edit self, worker: Str, at: Int) {
+  edit late = @attendance.first_where(
+    each => each.worker == worker and each.from.minute <= minute(at).minute < each.to.minute
+  ) else panic("the worker attends then")
+  late.from = minute(at)
+}
+
+fn late_on_monday(minutes: Int) -> Week {
+  var week = usual_week()
+  week.clock_in("A1-1", time(:monday, 6, minutes))
+  week
+}
+
+fn late_all_week() -> Week {
+  var week = usual_week()
+  for day in Weekday.all[..5] { week.clock_in("A1-1", time(day, 6, 10)) }
+  week
+}
+
+test "a worker who's within the grace all week is paid in full, and so is the team" {
+  statement = calculate(plant_with_grace(), late_all_week())
+  expect bonuses(statement) == [5280, 5280, 5280, 5280]
+  expect statement.workers.all(worker => worker.total == 880)
+}
+
+test "with no grace, or a grace of 0, the minutes count as they were entered" {
+  statement = calculate(each(usual_plant(), plant_with_grace(0)), late_all_week())
+  expect bonuses(statement)[0] == 5322.17
+  expect statement.workers[0].total == 871.57 and statement.workers[1].total == 890.12
+}
+
+test "a minute after the grace, nothing is credited" {
+  var week = late_on_monday(11)
+  week.clock_in("A1-1", time(:tuesday, 6, 4))
+  statement = calculate(plant_with_grace(), week)
+  expect bonuses(statement)[0] == 5289.15 and statement.workers[0].total == 878.15
+}
+
+test "the grace may be a whole hour" {
+  statement = calculate(plant_with_grace(60), late_on_monday(60))
+  expect statement.workers[0].total == 880
+}
+
+fn stopped_for_the_first_hour(cause: Str) -> Statement {
+  var week = late_on_monday(10)
+  week.stoppages.push(line_stoppage(cause, time(:monday, 6), time(:monday, 7)))
+  week.shift_reports[0].vehicles["Sedan"] = 420
+  week.vehicles["Sedan"] = 4740
+  calculate(Plant { ..plant_with_grace(), outside_causes: ["Supplier"] }, week)
+}
+
+test "credited minutes in another's stoppage are excused" {
+  a1 = stopped_for_the_first_hour("Supplier").teams[0].assessment
+  expect a1.excused_stoppages[0].minutes == 360 and a1.pay.bonus == 5280
+}
+
+test "credited minutes in the team's own stoppage are own idle minutes" {
+  a1 = stopped_for_the_first_hour("A1").teams[0]
+  expect a1.assessment.tally.own_idle_minutes == 360 and a1.assessment.pay.bonus == 4620
+  expect a1.shares[0].amount == 770
+}
+
+test "credited minutes count toward the limit on repairs for others" {
+  var week = late_all_week()
+  week.defects.push(Defect { caused_by: "B1", rework_minutes: 14_401, repaired_by: "A1" })
+  expect calculate(plant_with_grace(), week) fails Problem.too_many_repairs("A1", 14_401, 14_400)
+}
+
+test "a report that follows on from its own shift's is no start, but one after another's is" {
+  var week = usual_week()
+  week.shift_reports[0].vehicles["Sedan"] = 240
+  week.shift_reports.push(ShiftReport { ..week.shift_reports[0], from: minute(time(:monday, 10)) })
+  week.shift_reports[0].to = minute(time(:monday, 10))
+  if each(false, true) { week.shift_reports.reverse() }
+  week.clock_in("A1-1", time(:monday, 10, 5))
+  week.clock_in("A2-1", time(:monday, 14, 5))
+
+  expect credits_of(plant_with_grace(), week)
+    == [stint("A2-1", "A2", time(:monday, 14), time(:monday, 14, 5))]
+  statement = calculate(plant_with_grace(), week)
+  expect bonuses(statement) == [5488.60, 5280, 5280, 5280] and statement.workers[0].total == 835.60
+}
+
+test "a team without a shift has no grace" {
+  (plant, usual) = with_team_c(usual_week())
+  var week = usual
+  week.clock_in("C-1", time(:monday, 14, 5))
+  c = calculate(Plant { ..plant, grace_minutes: 10 }, week).teams[4].assessment
+  expect c.tally.attended_minutes == 2155 and c.pay.bonus == 1089.64
+}
+
+// Returns the credits in a week with just this attendance, and these spans of Day's reports.
+fn credits_in(take attendance: List<Stint>, spans: [(Int, Int)] = [(0, 480)]) -> List<Stint> {
+  (plant, usual) = with_team_c(usual_week())
+  shift_reports = spans.map(((from, to)) => empty_report("Day", from, to))
+  week = Week { ..usual, vehicles: Map(), attendance, shift_reports }
+  credits_of(Plant { ..plant, grace_minutes: 10 }, week).sorted_by(credit => credit.from.minute)
+}
+
+fn in_team(team: Str, from: Int, to: Int) -> Stint { stint("A1-1", team, from, to) }
+
+test "there's no grace for leaving early" {
+  expect credits_in([in_team("A1", 0, each(5, 475))]) == []
+}
+
+test "the grace runs from the latest start, across any reports that touch" {
+  expect credits_in([in_team("A1", 8, 480)], [(0, 3), (5, 480)]) == [in_team("A1", 5, 8)]
+  expect credits_in([in_team("A1", 5, 480)], [(0, 3), (5, 480)]) == []
+  expect credits_in([in_team("A1", 8, 480)], [(0, 5), (5, 480)]) == [in_team("A1", 0, 8)]
+}
+
+test "a report at the very beginning of the week is a start" {
+  midnight = time(:monday, 0)
+  expect credits_in([in_team("A1", midnight + 5, 0)], [(midnight, 0)])
+    == [in_team("A1", midnight, midnight + 5)]
+}
+
+test "a minute that the worker attended, in any team, isn't credited" {
+  team = each("A1", "B1", "C")
+  expect credits_in([in_team(team, 0, 5), in_team("A1", 5, 480)]) == []
+  expect credits_in([in_team(team, 0, 3), in_team("A1", 8, 480)]) == [in_team("A1", 3, 8)]
+}
+
+test "the minutes on both sides of a stint that has no grace were missed" {
+  expect credits_in([in_team("C", 2, 5), in_team("A1", 8, 480)])
+    == [in_team("A1", 0, 2), in_team("A1", 5, 8)]
+}
+
+test "a worker who clocks in twice is credited once, in the team that they came to next" {
+  var attendance: List<Stint> = [in_team("B1", 2, 5), in_team("A1", 8, 480)]
+  if each(false, true) { attendance.reverse() }
+  expect credits_in(attendance) == [in_team("B1", 0, 2), in_team("A1", 5, 8)]
+}
