@@ -132,7 +132,7 @@ pub fn calculate(plant: Plant, week: Week) -> Statement {
   check_records(plant, week)
   credits = credits_of(plant, week)
   credited = Week { ..week, attendance: week.attendance + credits }
-  teams = team_bonuses(plant, credited)
+  teams = team_bonuses(plant, credited, credits)
   prove if is_of_real_size(plant, week) {
     teams.sum(team => team.assessment.pay.bonus.units) <= Int.max_value()
   } by {
@@ -152,7 +152,7 @@ pub fn calculate(plant: Plant, week: Week) -> Statement {
 }
 
 // Its claims are what adding up the totals needs in order not to panic, or fail at a real size.
-fn team_bonuses(plant: Plant, week: Week) -> List<TeamBonus> {
+fn team_bonuses(plant: Plant, week: Week, credits: [Stint]) -> List<TeamBonus> {
   proved require is_countable(week)
   claim never panics
   claim if succeeds {
@@ -170,10 +170,10 @@ fn team_bonuses(plant: Plant, week: Week) -> List<TeamBonus> {
     }
   }
 
-  plant.teams.map(team => team_bonus(plant.scheme, week, team))
+  plant.teams.map(team => team_bonus(plant.scheme, week, team, credits))
 }
 
-fn team_bonus(scheme: Scheme, week: Week, team: Team) -> TeamBonus {
+fn team_bonus(scheme: Scheme, week: Week, team: Team, credits: [Stint]) -> TeamBonus {
   proved require is_countable(week)
   claim never panics
   claim terminates
@@ -183,7 +183,7 @@ fn team_bonus(scheme: Scheme, week: Week, team: Team) -> TeamBonus {
   }
 
   assessment = assess(scheme, week, team)
-  shares = share_out(assessment.pay.bonus, week.attendance, team.name)
+  shares = share_out(assessment.pay.bonus, week.attendance, team.name, credits)
   TeamBonus { assessment, shares }
 }
 

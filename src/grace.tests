@@ -1,7 +1,9 @@
 // Late arrivals on the line of two_shifts.tests. The late worker is A1's first, whose id is "A1-1".
+import json
 import ./bonus { Statement, calculate }
 import ./checks { Problem }
 import ./records { Defect }
+import ./report { explain }
 import ./samples { line_stoppage, minute, stint }
 import ./two_shifts { Weekday, bonuses, empty_report, time, usual_plant, usual_week, with_team_c }
 
@@ -35,10 +37,35 @@ test "a worker who's within the grace all week is paid in full, and so is the te
   expect statement.workers.all(worker => worker.total == 880)
 }
 
+fn share_line(statement: Statement, worker: Str) -> Text {
+  lines = explain(statement).lines().map(line => line.words().list().join(" "))
+  lines.first_where(line => line.starts_with(worker)) else panic("the worker has a share")
+}
+
+test "a share gives its credited minutes, in print and in the JSON, only if it has any" {
+  statement = calculate(plant_with_grace(), late_all_week())
+  expect share_line(statement, "A1-1") == "A1-1 Worker 880.00 2,400 of 14,400 minutes, 50 by grace"
+  expect share_line(statement, "A1-2") == "A1-2 Worker 880.00 2,400 of 14,400 minutes"
+
+  saved = json.encode(statement)
+  expect saved.contains(`{"worker":"A1-1","minutes":2400,"grace_minutes":50,"amount":880.00}`)
+  expect saved.count("grace") == 1 and json.decode_strict<Statement>(saved) == statement
+}
+
+test "a worker who moves has their credit shown in just the team that gave it" {
+  var week = late_on_monday(7)
+  week.attendance.push(stint("A1-1", "A2", time(:monday, 14), time(:monday, 16)))
+  week.attendance.push(stint("A1-1", "B2", time(:friday, 14, 3), time(:friday, 16)))
+  shares = calculate(plant_with_grace(), week).teams.flat_map(team => team.shares)
+  expect shares.filter(share => share.worker == "A1-1").map(share => share.grace_minutes)
+    == [7, none, 3]
+}
+
 test "with no grace, or a grace of 0, the minutes count as they were entered" {
   statement = calculate(each(usual_plant(), plant_with_grace(0)), late_all_week())
   expect bonuses(statement)[0] == 5322.17
   expect statement.workers[0].total == 871.57 and statement.workers[1].total == 890.12
+  expect not explain(statement).contains("grace") and not json.encode(statement).contains("grace")
 }
 
 test "a minute after the grace, nothing is credited" {
@@ -46,11 +73,12 @@ test "a minute after the grace, nothing is credited" {
   week.clock_in("A1-1", time(:tuesday, 6, 4))
   statement = calculate(plant_with_grace(), week)
   expect bonuses(statement)[0] == 5289.15 and statement.workers[0].total == 878.15
+  expect share_line(statement, "A1-1") == "A1-1 Worker 878.15 2,389 of 14,389 minutes, 4 by grace"
 }
 
 test "the grace may be a whole hour" {
   statement = calculate(plant_with_grace(60), late_on_monday(60))
-  expect statement.workers[0].total == 880
+  expect statement.teams[0].shares[0].grace_minutes == 60 and statement.workers[0].total == 880
 }
 
 fn stopped_for_the_first_hour(cause: Str) -> Statement {

@@ -121,6 +121,12 @@ fn draw_shift() -> ShiftBonus {
   }
 }
 
+fn draw_share(worker: Str) -> Share {
+  var share = Share { worker, minutes: draw_size(), amount: draw_pesos() }
+  if Sim.below(2) == 0 { share.grace_minutes = 1 + draw_size() }
+  share
+}
+
 fn draw_team(name: Str, workers: [WorkerPay]) -> TeamBonus {
   TeamBonus {
     assessment: Assessment {
@@ -135,9 +141,7 @@ fn draw_team(name: Str, workers: [WorkerPay]) -> TeamBonus {
       tally: draw_tally(),
       pay: draw_pay(),
     },
-    shares: workers
-      .filter(_ => Sim.below(3) > 0)
-      .map(worker => Share { worker: worker.id, minutes: draw_size(), amount: draw_pesos() }),
+    shares: workers.filter(_ => Sim.below(3) > 0).map(worker => draw_share(worker.id)),
   }
 }
 
@@ -333,8 +337,9 @@ test "each printed share and total is the statement's own" (team_count: TeamCoun
   for at, team in statement.teams {
     attended = whole(team.assessment.tally.attended_minutes)
     for share in team.shares {
-      expect figures(sections[at + 1], "{share.worker} ")
-        == [[widened(share.amount), whole(share.minutes), attended]]
+      var terms: List<Figure> = [widened(share.amount), whole(share.minutes), attended]
+      if share.grace_minutes is some(credit) { terms.push(whole(credit)) }
+      expect figures(sections[at + 1], "{share.worker} ") == [terms]
     }
   }
 

@@ -147,10 +147,16 @@ fn share_rows(team: TeamBonus, names: Map<Text, Text>) -> List<Row> {
   attended = team.assessment.tally.attended_minutes.with_commas()
   team.shares.map(share => {
     name = names.get(share.worker) else panic("a statement lists each worker who has a share")
+    grace = if share.grace_minutes is some(credit) {
+      ", {credit.with_commas()} by grace"
+    } else {
+      ""
+    }
+
     [
       "  {share.worker} {name}",
       pesos(share.amount),
-      "{share.minutes.with_commas()} of {attended} minutes",
+      "{share.minutes.with_commas()} of {attended} minutes{grace}",
     ]
   })
 }

@@ -3,7 +3,12 @@ import json { Json }
 import ./records { Stint }
 import ./scheme { Pesos }
 
-pub data Share is Json { worker: Text, minutes: Size, amount: Pesos }
+pub data Share is Json {
+  worker: Text,
+  minutes: Size,
+  grace_minutes: Size? = none,  // how many of those were credited by grace, if any
+  amount: Pesos,
+}
 
 pub spec fn minutes_worked(attendance: [Stint], team: Str, worker: Str) -> Int {
   attendance.sum(stint => if stint.team == team and stint.worker == worker {
@@ -44,8 +49,14 @@ pub spec fn is_fair_split(shares: [Share], bonus: Pesos, attendance: [Stint], te
 }
 
 // Returns the shares in order of worker id. That order also breaks a tie for a leftover centavo, so
-// the order of the attendance records changes nothing.
-pub fn share_out(bonus: Pesos, attendance: [Stint], team: Str) -> List<Share> {
+// the order of the attendance records changes nothing. `credits` is the part of the attendance that
+// was credited by grace.
+pub fn share_out(
+  bonus: Pesos,
+  attendance: [Stint],
+  team: Str,
+  credits: [Stint] = [],
+) -> List<Share> {
   proved require bonus >= 0, bonus == 0 or minutes_attended(attendance, team) > 0
   proved require minutes_attended(attendance, team) <= Size.largest()
   claim never panics
@@ -55,9 +66,11 @@ pub fn share_out(bonus: Pesos, attendance: [Stint], team: Str) -> List<Share> {
   if workers.is_empty() { return [] }
   amounts = bonus.split_by_weights(workers.map(entry => Int(entry.value)))
     else panic("each stint lasts at least a minute")
+  credited = minutes_by_worker(credits, team)
   List.filled_by(workers.size, at => Share {
     worker: workers[at].key,
     minutes: workers[at].value,
+    grace_minutes: credited.get(workers[at].key),
     amount: amounts[at],
   })
 }

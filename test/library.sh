@@ -31,8 +31,8 @@ printf '%s\n' 'Ana Ríos: 338.80' 'Beto Núñez: 318.45' 'Carmen Solís: 175.96'
 # A caller can do all that README.md offers, without reading any JSON.
 cat > src/main.tests <<'END'
 import plant/team_bonus {
-  ClockTime, CurvePoint, Defect, Problem, QualityTier, Scheme, ShiftBonus, ShiftReport, Statement,
-  Station, Stint, Stoppage, Team, TooLarge, calculate, explain,
+  ClockTime, CurvePoint, Defect, GraceMinutes, Problem, QualityTier, Scheme, ShiftBonus,
+  ShiftReport, Statement, Station, Stint, Stoppage, Team, TooLarge, calculate, explain,
 }
 
 fn at(clock: Str) -> ClockTime { ClockTime.read("2027-01-04 {clock}") else panic("that's a time") }
@@ -76,16 +76,16 @@ test "refusals can be told apart, and shown" {
   expect pay(Int.max_value(), "Supplier") fails TooLarge {}
 }
 
-fn pay_shift(reported_by: Str) -> Statement {
+fn pay_shift(reported_by: Str, clocks_in: Str = "06:00", grace_minutes: GraceMinutes = 0) -> Statement {
   doors = Station { name: "Doors", standard_minutes: Map.of_pairs([("Sedan", 4)]) }
   teams: List<Team> = [Team { name: "Trim", shift: "Day", stations: [doors] }]
   (from, to) = (at("06:00"), at("14:00"))
   report = ShiftReport { shift: reported_by, from, to, vehicles: Map.of_pairs([("Sedan", 120)]) }
-  calculate(Plant { ..json.decode_strict<Plant>(plant_json), teams }, Week {
+  calculate(Plant { ..json.decode_strict<Plant>(plant_json), teams, grace_minutes }, Week {
     starts: at("00:00"),
     vehicles: report.vehicles,
     workers: Map.of_pairs([("1", "Ana")]),
-    attendance: [Stint { worker: "1", team: "Trim", from, to }],
+    attendance: [Stint { worker: "1", team: "Trim", from: at(clocks_in), to }],
     shift_reports: [report],
   })
 }
@@ -97,6 +97,11 @@ test "shifts and their reports can be built by hand, and read from the statement
   expect day.reports[0].to == at("14:00") and day.reports[0].vehicles["Sedan"] == 120
   expect statement.teams[0].assessment.shift == "Day"
   expect pay_shift("Dya") fails Problem.unknown_shift(:shift_report(0), "Dya")
+}
+
+test "the grace can be set, and the credit read" {
+  share = pay_shift("Day", clocks_in: "06:07", grace_minutes: 10).teams[0].shares[0]
+  expect share.minutes == 480 and share.grace_minutes == 7 and share.amount == 176
 }
 END
 
