@@ -213,6 +213,7 @@ data ShiftScene {
   chassis_shift: Shift?,
   drawn_reports: [Report?; 3],
   forgotten: (Shift, Minute)?,  // a minute that's reported only if a drawn report has it
+  grace: Minute,
 }
 
 fn ShiftScene.shift_of(self, crew: Crew) -> Shift? {
@@ -244,7 +245,7 @@ fn ShiftScene.built(self, shift: Shift?) -> (Int, Int) {
 }
 
 fn ShiftScene.records(self) -> (Plant, Week) {
-  var plant = sample_plant(), week = @scene.week()
+  var plant = Plant { ..sample_plant(), grace_minutes: @grace }, week = @scene.week()
   for at, crew in Crew.all {
     if @shift_of(crew) is some(shift) { plant.teams[at].shift = shift.name }
   }
@@ -278,9 +279,35 @@ fn ShiftScene.has_unreported_attendance(self) -> Bool {
   false
 }
 
+// Goes through each worker's minutes in order. Whenever they clock in within the grace, they're put
+// in that team for each minute since the start in which they're still nowhere.
+fn ShiftScene.credited(self) -> Scene {
+  reports = @reports()
+  var scene = copy @scene
+  for worker, places in @scene.places {
+    for minute, place in places {
+      if minute > 0 and places[minute - 1] == place { continue }
+      shift = @shift_of(place else continue) else continue
+      var start = minute
+      while times_reported(reports, shift, start - 1) > 0 { start -= 1 }
+      if minute - start > @grace { continue }
+      for missed in start..minute {
+        if scene.places[worker][missed] is none { scene.places[worker][missed] = place }
+      }
+    }
+  }
+
+  scene
+}
+
+fn ShiftScene.model_credit(self, worker: Size, crew: Crew) -> Int {
+  @credited().places[worker].count(place => place == crew)
+    - @scene.places[worker].count(place => place == crew)
+}
+
 fn ShiftScene.model_shares(self, crew: Crew) -> List<Int> {
   (sedans, suvs) = @built(@shift_of(crew))
-  @scene.shares_earning_on(crew, sedans, suvs)
+  @credited().shares_earning_on(crew, sedans, suvs)
 }
 
 test "with shifts, every worker's pay and every refusal match the model" (line: ShiftScene) {
@@ -313,5 +340,13 @@ test "with shifts, every worker's pay and every refusal match the model" (line: 
   }
 
   expect statement.shifts.map(shift => shift.bonus.units) == by_shift
+  for at, crew in Crew.all {
+    for worker in 0..3 {
+      share = statement.teams[at].shares.first_where(each => each.worker == "{worker + 1}")
+      credit = line.model_credit(worker, crew)
+      expect share?.grace_minutes == if credit > 0 { some(credit) } else { none }
+    }
+  }
+
   expect json.decode_strict<Statement>(json.encode(statement)) == statement
 }

@@ -103,3 +103,20 @@ awk 'function time(minute) {
 test "$(grep -c '^Shift [01]  *4,000,000.00  Team' statement.txt)" = 2
 test "$(grep -c '^  Report ' statement.txt)" = 20160
 tail -n 1 statement.txt | grep -q '^Total  *8,000,000.00$'
+
+# Each shift starts twice a day, and all 100,000 entries are 60 minutes late. With that much grace,
+# the statement is that of a punctual week, apart from the credits.
+sed 's/"outside_causes"/"grace_minutes": 60, &/' shift_plant.json > grace_plant.json
+awk '/"shift": .*"from": "[0-9-]* (05|09):59"/ { lost += /"Sedan": 1/; next }
+/"worker"/ { sub(/10:00"}/, "09:59\"}") }
+{ lines[count++] = $0 }
+END {
+  sub(/"Sedan": 4400/, "\"Sedan\": " (4400 - lost), lines[0])
+  for (n = 0; n < count; n++) print lines[n]
+}' shifts.json > punctual.json
+
+sed '/"worker"/ { s/06:00"/07:00"/; s/10:00"/11:00"/; }' punctual.json > late.json
+"$PROGRAM" shift_plant.json punctual.json > punctual.txt
+"$PROGRAM" grace_plant.json late.json > statement.txt
+test "$(grep -c ', 300 by grace$' statement.txt)" = 20000
+sed 's/, 300 by grace$//' statement.txt | cmp - punctual.txt
