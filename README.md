@@ -24,6 +24,7 @@ curve and multipliers are made up.
 | `scheme.quality` | The `multiplier` that applies `from_defects` in the week, starting at 0. |
 | `teams` | Each team's `stations`, with their `standard_minutes` for each model. Optional: its `shift`. |
 | `outside_causes` | What else a stoppage or a defect can be assigned to, such as a supplier. |
+| `grace_minutes` | Optional: how late a worker may clock in after a shift starts. A whole number from 0 to 60, and 0 if it's left out. |
 
 | The week | |
 |-|-|
@@ -84,6 +85,8 @@ NOTES.md has the rounding and the smaller rules.
 The plant's shifts are those that its teams name. A team with a shift earns on just the vehicles in
 that shift's reports, and its stations need standards only for those models. A team without one earns
 on all of the week's, and may attend at any time, so it also bears vehicles lost while it was away.
+**If a stoppage in its absence leaves it short of work,** enter the time that it stood idle as a further
+stoppage, with the same `caused_by`, and with `stopped` naming just that team. Nothing more is made good.
 
     {"shift": "Day", "from": "2027-01-04 06:00", "to": "2027-01-04 14:00", "vehicles": {"Sedan": 480}}
 
@@ -106,6 +109,18 @@ order in which the plant first names them, with its reports in time order. Teams
 summed last, as "No shift". The JSON has the same under `shifts`, each with `name`, `teams`, `bonus`
 and `reports`, and a team's `assessment` has its `shift`. `name` and `shift` are left out where
 there's none, and a plant without shifts has `"shifts": []`.
+
+## Grace
+Enter the times as they were clocked. A shift starts whenever one of its reports begins, unless another
+of its own ends just then. A worker who clocks in to a team no more than `grace_minutes` after the
+latest start of its shift is credited, in that team, with the minutes that they missed since the start.
+A minute later, nothing is credited. Teams without a shift have no grace, and there's none for leaving
+early. A minute that the worker attended in any team, or that's credited for an earlier entry, isn't
+credited again.
+
+Credited minutes count as attended in every figure, including those for stoppages. A share's line ends
+with any that it has, as in "2,400 of 14,400 minutes, 50 by grace". In the JSON and the library that's
+the share's `grace_minutes`, which is left out, or none, where nothing was credited.
 
 ## The library
 Add it to your project with `stet add DIR plant/team_bonus`, where DIR is this folder. team_bonus.stet

@@ -5,7 +5,7 @@ import json
 import ./bonus { ShiftBonus, Statement, calculate }
 import ./checks { Problem }
 import ./pay { EarnedMinutes }
-import ./records { Count, Defect, Plant, ShiftReport, Station, Team, Week }
+import ./records { Count, Defect, Plant, ShiftReport, Station, Stoppage, Team, Week }
 import ./report { explain }
 import ./samples { line_stoppage, minute, sample_scheme, stint }
 import ./scheme { Pesos }
@@ -231,6 +231,20 @@ test "a team without a shift is excused only for the stoppages that it attends" 
 
   after_c_left = line_stoppage("A2", time(:tuesday, 18), time(:tuesday, 22))
   expect bonuses(calculate(plant, Week { ..week, stoppages: [after_c_left] }))[4] == 660
+}
+
+test "a further stoppage makes good a team without a shift that was left short of work" {
+  (plant, usual) = with_team_c(usual_week())
+  with_grace = Plant { ..plant, grace_minutes: 10 }
+  var week = usual
+  week.stoppages.push(line_stoppage("A2", time(:tuesday, 18), time(:tuesday, 22)))
+  week.shift_reports[3].vehicles["Sedan"] = 240
+  week.vehicles["Sedan"] = 4560
+  expect bonuses(calculate(with_grace, week)) == [5280, 5280, 2640, 5280, 660]
+
+  starved = line_stoppage("A2", time(:wednesday, 10), time(:wednesday, 12))
+  week.stoppages.push(Stoppage { ..starved, stopped: Frozen.of(["C"]) })
+  expect bonuses(calculate(with_grace, week)) == [5280, 5280, 2640, 5280, 880]
 }
 
 test "a station needs standards only for the models that its team earns on" {
