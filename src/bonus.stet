@@ -1,18 +1,19 @@
 // Turns a week's records into its bonus statement. Callers reach it through team_bonus.stet.
 import json { Json }
 import ./checks {
-  Listing, Problem, check_records, counts_no_minute_twice, has_shifts, is_countable, is_in_records,
-  is_valid_defect, is_valid_stoppage, is_well_formed, listings_of, shares_only_across_shifts,
+  Listing, Problem, check_records, counts_no_minute_twice, has_distinct_names, has_shifts,
+  is_countable, is_in_records, is_team, is_valid_defect, is_valid_stoppage, is_well_formed,
+  listings_of, shares_only_across_shifts,
 }
 import ./clock { ClockTime }
 import ./earnings {
   ModelWork, has_standards, itemizes_work, same_counts_earn_the_same, same_vehicles_earn_the_same,
 }
-import ./grace { credits_of }
+import ./grace { has_same_starts, same_starts_credit_the_same, with_grace }
 import ./pay { TooLarge, keeping_pace_keeps_the_bonus, most_real_minutes }
 import ./records { Plant, ShiftReport, Stint, Team, Week }
 import ./scheme { Pesos, Scheme, has_real_size }
-import ./shares { Share, is_fair_split, minutes_attended, minutes_worked, share_out }
+import ./shares { Share, is_fair_split, minutes_attended, minutes_worked, share_out, shows_credits }
 import ./stoppages { attendance_is_bounded, own_idle_minutes }
 import ./teams {
   Assessment, adds_defect, adds_stoppage, assess, available_minutes, bears_its_idle_minutes,
@@ -55,7 +56,8 @@ pub data TeamPart is Json { team: Text, minutes: Size, amount: Pesos }
 
 // These are all of the reasons to find a problem in the records.
 pub spec fn is_valid(plant: Plant, week: Week) -> Bool {
-  is_well_formed(plant, week) and every team in plant.teams { can_be_assessed(week, team) }
+  is_well_formed(plant, week)
+    and every team in plant.teams { can_be_assessed(with_grace(plant, week), team) }
 }
 
 // Larger records may be paid too, if their figures fit.
@@ -67,17 +69,19 @@ pub spec fn is_of_real_size(plant: Plant, week: Week) -> Bool {
 
 // Fails with a `checks.Problem` if the records can't be right, or with `pay.TooLarge`.
 pub fn calculate(plant: Plant, week: Week) -> Statement {
+  spec as_paid = with_grace(plant, week)
+
   claim never panics
   claim terminates
-  claim if is_valid(plant, week) and is_of_real_size(plant, week) { succeeds }
+  claim if is_valid(plant, week) and is_of_real_size(plant, as_paid) { succeeds }
   claim if fails Problem(_) { not is_valid(plant, week) }
   claim if fails Problem(problem) {
     is_in_records(problem, plant, week)
-      or any team in plant.teams { is_true_of_team(problem, week, team) }
+      or any team in plant.teams { is_true_of_team(problem, as_paid, team) }
   }
 
   claim if succeeds {
-    is_valid(plant, week) and is_countable(week) and counts_no_minute_twice(week.attendance)
+    is_valid(plant, week) and is_countable(as_paid) and counts_no_minute_twice(as_paid.attendance)
   }
 
   claim if succeeds {
@@ -87,21 +91,27 @@ pub fn calculate(plant: Plant, week: Week) -> Statement {
   // The laws in proofs/fairness.stet are about `assess`, and this carries them to the statement.
   claim if succeeds {
     every at, team in plant.teams {
-      result.teams[at].assessment == assess(plant.scheme, week, team)
-        and is_assessment_of(result.teams[at].assessment, plant.scheme, week, team)
+      result.teams[at].assessment == assess(plant.scheme, as_paid, team)
+        and is_assessment_of(result.teams[at].assessment, plant.scheme, as_paid, team)
     }
   }
 
   claim if succeeds {
-    every team in result.teams { bears_its_idle_minutes(team.assessment, week) }
+    every team in result.teams { bears_its_idle_minutes(team.assessment, as_paid) }
   }
 
   claim if succeeds {
     every team in result.teams {
       team.assessment.pay.bonus >= 0
         and is_fair_split(
-          team.shares, team.assessment.pay.bonus, week.attendance, team.assessment.team,
+          team.shares, team.assessment.pay.bonus, as_paid.attendance, team.assessment.team,
         )
+    }
+  }
+
+  claim if succeeds {
+    every team in result.teams {
+      shows_credits(team.shares, as_paid.attendance[week.attendance.size..], team.assessment.team)
     }
   }
 
@@ -112,7 +122,7 @@ pub fn calculate(plant: Plant, week: Week) -> Statement {
   }
 
   claim if succeeds {
-    every worker in result.workers { is_paid_each_minute_once(worker, week.attendance) }
+    every worker in result.workers { is_paid_each_minute_once(worker, as_paid.attendance) }
   }
 
   claim if succeeds {
@@ -130,30 +140,30 @@ pub fn calculate(plant: Plant, week: Week) -> Statement {
   }
 
   check_records(plant, week)
-  credits = credits_of(plant, week)
-  credited = Week { ..week, attendance: week.attendance + credits }
+  credited = with_grace(plant, week)
+  credits = credited.attendance[week.attendance.size..]
   teams = team_bonuses(plant, credited, credits)
-  prove if is_of_real_size(plant, week) {
+  prove if is_of_real_size(plant, credited) {
     teams.sum(team => team.assessment.pay.bonus.units) <= Int.max_value()
   } by {
-    real_bonuses_fit(plant, week, teams)
+    real_bonuses_fit(plant, credited, teams)
   }
 
   total = grand_total(teams)
   prove every team in teams { are_payable(team.shares, week.workers) }
   prove teams.sum(team => team.shares.sum(share => share.amount.units)) == total.units
   workers = pay_by_worker(week.workers, teams)
-  prove every worker in workers { is_paid_each_minute_once(worker, week.attendance) } by {
-    each_minute_is_paid_once(plant, week, teams, worker)
+  prove every worker in workers { is_paid_each_minute_once(worker, credited.attendance) } by {
+    each_minute_is_paid_once(plant, credited, teams, worker)
   }
 
   shifts = shift_bonuses(teams, week.shift_reports)
   Statement { starts: week.starts, teams, shifts, workers, total }
 }
 
-// Its claims are what adding up the totals needs in order not to panic, or fail at a real size.
+// Here and below, `week` is as it's paid, so its attendance includes the credits.
 fn team_bonuses(plant: Plant, week: Week, credits: [Stint]) -> List<TeamBonus> {
-  proved require is_countable(week)
+  proved require is_countable(week), ends_with_credits(week, credits)
   claim never panics
   claim if succeeds {
     every team in result {
@@ -170,11 +180,41 @@ fn team_bonuses(plant: Plant, week: Week, credits: [Stint]) -> List<TeamBonus> {
     }
   }
 
+  claim if succeeds {
+    result.size == plant.teams.size and every at, team in plant.teams {
+      result[at].assessment == assess(plant.scheme, week, team)
+        and is_assessment_of(result[at].assessment, plant.scheme, week, team)
+    }
+  }
+
+  claim if succeeds {
+    every team in result {
+      is_fair_split(team.shares, team.assessment.pay.bonus, week.attendance, team.assessment.team)
+        and shows_credits(team.shares, credits, team.assessment.team)
+    }
+  }
+
+  claim if fails Problem(problem) {
+    any team in plant.teams {
+      is_true_of_team(problem, week, team) and not can_be_assessed(week, team)
+    }
+  }
+
+  claim if is_of_real_size(plant, week)
+      and every team in plant.teams { can_be_assessed(week, team) } {
+    succeeds
+  }
+
   plant.teams.map(team => team_bonus(plant.scheme, week, team, credits))
 }
 
+spec fn ends_with_credits(week: Week, credits: [Stint]) -> Bool {
+  credits.size <= week.attendance.size
+    and week.attendance[week.attendance.size - credits.size..] == credits
+}
+
 fn team_bonus(scheme: Scheme, week: Week, team: Team, credits: [Stint]) -> TeamBonus {
-  proved require is_countable(week)
+  proved require is_countable(week), ends_with_credits(week, credits)
   claim never panics
   claim terminates
   claim if succeeds and has_real_size(scheme) and has_real_figures(week, team) {

@@ -38,7 +38,7 @@ fn pay_by_worker(names: Map<Text, Text>, teams: [TeamBonus]) -> List<WorkerPay> 
   proved require teams.sum(team => team.shares.sum(share => share.amount.units)) <= Int.max_value()
   claim never panics
   claim lists_everyone_once(result, names)
-  claim every worker in result { is_paid_their_shares(worker, teams) }
+  claim every worker in result { worker.total >= 0 and is_paid_their_shares(worker, teams) }
   claim result.sum(worker => worker.total.units)
     == teams.sum(team => team.shares.sum(share => share.amount.units))
 

@@ -48,6 +48,16 @@ pub spec fn is_fair_split(shares: [Share], bonus: Pesos, attendance: [Stint], te
   is_exact and is_by_minutes and has_everyone and has_nobody_else and has_nobody_twice
 }
 
+// Says that each share gives the minutes credited to its worker in this team, if there are any.
+pub spec fn shows_credits(shares: [Share], credits: [Stint], team: Str) -> Bool {
+  opaque
+
+  every share in shares {
+    credited = minutes_worked(credits, team, share.worker)
+    if share.grace_minutes is some(shown) { shown == credited and shown > 0 } else { credited == 0 }
+  }
+}
+
 // Returns the shares in order of worker id. That order also breaks a tie for a leftover centavo, so
 // the order of the attendance records changes nothing. `credits` is the part of the attendance that
 // was credited by grace.
@@ -59,8 +69,10 @@ pub fn share_out(
 ) -> List<Share> {
   proved require bonus >= 0, bonus == 0 or minutes_attended(attendance, team) > 0
   proved require minutes_attended(attendance, team) <= Size.largest()
+  proved require minutes_attended(credits, team) <= Size.largest()
   claim never panics
   claim is_fair_split(result, bonus, attendance, team)
+  claim shows_credits(result, credits, team)
 
   workers = minutes_by_worker(attendance, team).entry_list().sorted_by(entry => entry.key[..])
   if workers.is_empty() { return [] }

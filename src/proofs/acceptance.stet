@@ -10,15 +10,18 @@ pub proof fn stoppage_elsewhere_is_still_paid(
 ) {
   require adds_stoppage(without, with_it, at), has_same_vehicles(without, with_it)
   require is_valid_stoppage(plant, with_it, with_it.stoppages[at])
-  require is_of_real_size(plant, with_it), each_team_runs_or_is_excused(plant, with_it)
+  require can_run_as_credited(plant, with_it)
   claim if calculate(plant, without) returns before {
     calculate(plant, with_it) returns after
       and costs_only(with_it.stoppages[at].caused_by, before, after)
   }
 
   if calculate(plant, without) returns before {
-    prove every team in plant.teams { has_standards(team, with_it) } by {
-      same_vehicles_earn_the_same(team, without, with_it)
+    prove is_well_formed(plant, with_it)
+    same_starts_credit_the_same(plant, without, with_it)
+    (paid_without, paid_with_it) = (with_grace(plant, without), with_grace(plant, with_it))
+    prove every team in plant.teams { has_standards(team, paid_with_it) } by {
+      same_vehicles_earn_the_same(team, paid_without, paid_with_it)
     }
 
     prove is_valid(plant, with_it)
@@ -31,9 +34,9 @@ pub proof fn stoppage_elsewhere_is_still_paid(
         stoppage_elsewhere_keeps_the_bonus(
           plant.scheme,
           team,
-          without,
+          paid_without,
           before.teams[i].assessment,
-          with_it,
+          paid_with_it,
           after.teams[i].assessment,
           at,
         )
@@ -45,15 +48,18 @@ pub proof fn stoppage_elsewhere_is_still_paid(
 pub proof fn defect_elsewhere_is_still_paid(plant: Plant, without: Week, with_it: Week, at: Size) {
   require adds_defect(without, with_it, at), has_same_vehicles(without, with_it)
   require is_valid_defect(plant, with_it.defects[at])
-  require is_of_real_size(plant, with_it), each_team_runs_or_is_excused(plant, with_it)
+  require can_run_as_credited(plant, with_it)
   claim if calculate(plant, without) returns before {
     calculate(plant, with_it) returns after
       and costs_only(with_it.defects[at].caused_by, before, after)
   }
 
   if calculate(plant, without) returns before {
-    prove every team in plant.teams { has_standards(team, with_it) } by {
-      same_vehicles_earn_the_same(team, without, with_it)
+    prove is_well_formed(plant, with_it)
+    same_starts_credit_the_same(plant, without, with_it)
+    (paid_without, paid_with_it) = (with_grace(plant, without), with_grace(plant, with_it))
+    prove every team in plant.teams { has_standards(team, paid_with_it) } by {
+      same_vehicles_earn_the_same(team, paid_without, paid_with_it)
     }
 
     prove is_valid(plant, with_it)
@@ -66,15 +72,22 @@ pub proof fn defect_elsewhere_is_still_paid(plant: Plant, without: Week, with_it
         defect_elsewhere_keeps_the_bonus(
           plant.scheme,
           team,
-          without,
+          paid_without,
           before.teams[i].assessment,
-          with_it,
+          paid_with_it,
           after.teams[i].assessment,
           at,
         )
       }
     }
   }
+}
+
+// Only a well-formed week has credits. The laws above show that the week is one.
+spec fn can_run_as_credited(plant: Plant, week: Week) -> Bool {
+  if not is_well_formed(plant, week) { return true }
+  credited = with_grace(plant, week)
+  is_of_real_size(plant, credited) and each_team_runs_or_is_excused(plant, credited)
 }
 
 // A team that nobody attended has no minutes available, so it meets this too. One that has own idle

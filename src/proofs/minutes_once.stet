@@ -10,8 +10,12 @@ spec fn minutes_of(stint: Stint, id: Str) -> Int {
   if stint.worker == id { stint.to.minute - stint.from.minute } else { 0 }
 }
 
+spec fn has_each_stint_in_one_team(plant: Plant, week: Week) -> Bool {
+  has_distinct_names(plant) and every stint in week.attendance { is_team(plant, stint.team) }
+}
+
 proof fn each_minute_is_paid_once(plant: Plant, week: Week, teams: [TeamBonus], worker: WorkerPay) {
-  require is_well_formed(plant, week), is_paid_their_shares(worker, teams)
+  require has_each_stint_in_one_team(plant, week), is_paid_their_shares(worker, teams)
   require teams.size == plant.teams.size
   require every at, team in teams {
     team.assessment.team == plant.teams[at].name
@@ -65,7 +69,7 @@ proof fn part_has_the_minutes_worked(
 
 // Each stint is in just one team, so adding up by team gives the same as adding up by stint.
 proof fn teams_cover_the_attendance(plant: Plant, week: Week, id: Str) {
-  require is_well_formed(plant, week)
+  require has_each_stint_in_one_team(plant, week)
   claim plant.teams.sum(team => minutes_worked(week.attendance, team.name, id))
     == week.attendance.sum(stint => minutes_of(stint, id))
 

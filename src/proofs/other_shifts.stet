@@ -1,9 +1,12 @@
 // Shows that what another shift built never changes a shift's bonuses.
 part of bonus
 
-// The weeks may differ in any way in their vehicles, and in the other shifts' reports.
+// The weeks may differ in any way in their vehicles, and in the other shifts' reports. But where
+// there's grace, the times at which shifts start decide what's credited, so those have to be the
+// same.
 pub proof fn other_shifts_change_nothing(plant: Plant, week: Week, other: Week, shift: Text) {
   require differs_only_in_vehicles(week, other), built_the_same(week, other, shift)
+  require plant.grace_minutes == 0 or has_same_starts(week, other)
   claim if calculate(plant, week) returns before {
     if calculate(plant, other) returns after {
       every at, team in plant.teams {
@@ -16,6 +19,7 @@ pub proof fn other_shifts_change_nothing(plant: Plant, week: Week, other: Week, 
 
   if calculate(plant, week) returns before {
     if calculate(plant, other) returns after {
+      same_starts_credit_the_same(plant, week, other)
       prove every at, team in plant.teams {
         if team.shift == shift {
           after.teams[at].assessment.pay.bonus == before.teams[at].assessment.pay.bonus
@@ -24,9 +28,9 @@ pub proof fn other_shifts_change_nothing(plant: Plant, week: Week, other: Week, 
         same_counts_pay_the_same(
           plant.scheme,
           team,
-          week,
+          with_grace(plant, week),
           before.teams[at].assessment,
-          other,
+          with_grace(plant, other),
           after.teams[at].assessment,
         )
       }
