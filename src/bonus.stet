@@ -9,12 +9,18 @@ import ./clock { ClockTime }
 import ./earnings {
   ModelWork, has_standards, itemizes_work, same_counts_earn_the_same, same_vehicles_earn_the_same,
 }
-import ./grace { has_same_starts, same_starts_credit_the_same, with_grace }
+import ./grace {
+  comes_within_grace, grace_gives_the_same_minutes, has_same_minutes, has_same_starts,
+  late_week_is_well_formed, same_starts_credit_the_same, with_grace,
+}
 import ./pay { TooLarge, keeping_pace_keeps_the_bonus, most_real_minutes }
 import ./records { Plant, ShiftReport, Stint, Team, Week }
 import ./scheme { Pesos, Scheme, has_real_size }
-import ./shares { Share, is_fair_split, minutes_attended, minutes_worked, share_out, shows_credits }
-import ./stoppages { attendance_is_bounded, own_idle_minutes }
+import ./shares {
+  Share, are_same_shares, is_fair_split, is_split_in_order, minutes_attended, minutes_worked,
+  same_minutes_share_the_same, share_out, shows_credits,
+}
+import ./stoppages { attendance_is_bounded, own_idle_minutes, same_minutes_add_up_the_same }
 import ./teams {
   Assessment, adds_defect, adds_stoppage, assess, available_minutes, bears_its_idle_minutes,
   can_be_assessed, defect_elsewhere_keeps_the_bonus, has_real_figures, is_assessment_of,
@@ -26,7 +32,8 @@ import ./vehicles {
 }
 
 part payroll, shift_totals
-part proofs/acceptance, proofs/minutes_once, proofs/other_shifts, proofs/vehicles_once
+part proofs/acceptance, proofs/minutes_once, proofs/on_time
+part proofs/other_shifts, proofs/vehicles_once
 
 pub data Statement is Json {
   starts: ClockTime,
@@ -112,6 +119,7 @@ pub fn calculate(plant: Plant, week: Week) -> Statement {
   claim if succeeds {
     every team in result.teams {
       shows_credits(team.shares, as_paid.attendance[week.attendance.size..], team.assessment.team)
+        and is_split_in_order(team.shares, team.assessment.pay.bonus)
     }
   }
 
@@ -191,6 +199,7 @@ fn team_bonuses(plant: Plant, week: Week, credits: [Stint]) -> List<TeamBonus> {
     every team in result {
       is_fair_split(team.shares, team.assessment.pay.bonus, week.attendance, team.assessment.team)
         and shows_credits(team.shares, credits, team.assessment.team)
+        and is_split_in_order(team.shares, team.assessment.pay.bonus)
     }
   }
 

@@ -58,6 +58,17 @@ pub spec fn shows_credits(shares: [Share], credits: [Stint], team: Str) -> Bool 
   }
 }
 
+// Says that the shares are in order of id, and that only their minutes decide who gets a leftover
+// centavo.
+pub spec fn is_split_in_order(shares: [Share], bonus: Pesos) -> Bool {
+  opaque
+
+  shares.map(share => share.worker).strictly_sorted((a, b) => a < b)
+    and (shares.size == 0
+      or bonus.split_by_weights(shares.map(share => Int(share.minutes)))
+        == shares.map(share => share.amount))
+}
+
 // Returns the shares in order of worker id. That order also breaks a tie for a leftover centavo, so
 // the order of the attendance records changes nothing. `credits` is the part of the attendance that
 // was credited by grace.
@@ -73,6 +84,7 @@ pub fn share_out(
   claim never panics
   claim is_fair_split(result, bonus, attendance, team)
   claim shows_credits(result, credits, team)
+  claim is_split_in_order(result, bonus)
 
   workers = minutes_by_worker(attendance, team).entry_list().sorted_by(entry => entry.key[..])
   if workers.is_empty() { return [] }
@@ -107,4 +119,52 @@ fn minutes_by_worker(attendance: [Stint], team: Str) -> Map<Text, Size> {
   }
 
   minutes
+}
+
+// They may differ in how many of their minutes were credited.
+pub spec fn are_same_shares(shares: [Share], others: [Share]) -> Bool {
+  shares.size == others.size and every at, share in shares {
+    share.worker == others[at].worker
+      and share.minutes == others[at].minutes
+      and share.amount == others[at].amount
+  }
+}
+
+pub proof fn same_minutes_share_the_same(
+  bonus: Pesos,
+  team: Text,
+  attendance: [Stint],
+  shares: [Share],
+  other: [Stint],
+  others: [Share],
+) {
+  require is_fair_split(shares, bonus, attendance, team), is_split_in_order(shares, bonus)
+  require is_fair_split(others, bonus, other, team), is_split_in_order(others, bonus)
+  require every worker: Text {
+    minutes_worked(attendance, team, worker) == minutes_worked(other, team, worker)
+  }
+
+  claim are_same_shares(shares, others)
+
+  sharers_have_minutes(shares, bonus, attendance, team)
+  sharers_have_minutes(others, bonus, other, team)
+  same_members_sorted(
+    shares.map(share => share.worker),
+    others.map(share => share.worker),
+    (a, b) => a < b,
+  )
+  prove shares.map(share => Int(share.minutes)) == others.map(share => Int(share.minutes))
+  prove shares.map(share => share.amount) == others.map(share => share.amount)
+}
+
+proof fn sharers_have_minutes(shares: [Share], bonus: Pesos, attendance: [Stint], team: Text) {
+  require is_fair_split(shares, bonus, attendance, team)
+  claim every worker: Text {
+    shares.map(share => share.worker).has(worker) == (minutes_worked(attendance, team, worker) > 0)
+  }
+
+  prove every worker: Text {
+    (minutes_worked(attendance, team, worker) > 0)
+      == any stint in attendance { stint.team == team and stint.worker == worker }
+  }
 }

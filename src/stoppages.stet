@@ -2,8 +2,9 @@
 import json { Json }
 import ./checks { is_countable }
 import ./clock { ClockTime }
+import ./grace { attends, has_same_minutes }
 import ./records { Stint, Stoppage, Week, minutes_in_week }
-import ./shares { minutes_attended }
+import ./shares { minutes_attended, minutes_worked }
 
 part proofs/headcounts
 

@@ -1,4 +1,5 @@
-// Bounds a team's minutes, to show that adding them up never overflows.
+// Shows that adding up a team's minutes never overflows, and doesn't depend on how they're divided
+// into stints.
 part of stoppages
 
 // Nobody is in a team twice in one minute, so it has at most a week of each worker's time.
@@ -63,4 +64,74 @@ proof fn minutes_present(week: Week, team: Str, stint: Stint, until: Int) {
     } else {
       0
     }
+}
+
+pub proof fn same_minutes_add_up_the_same(week: Week, other: Week, team: Text) {
+  require is_countable(week), is_countable(other)
+  require week.starts == other.starts, week.stoppages == other.stoppages
+  require has_same_minutes(week.attendance, other.attendance)
+  claim minutes_attended(week.attendance, team) == minutes_attended(other.attendance, team)
+  claim stopped_minutes(week, team) == stopped_minutes(other, team)
+  claim own_idle_minutes(week, team) == own_idle_minutes(other, team)
+  claim every worker: Text {
+    minutes_worked(week.attendance, team, worker) == minutes_worked(other.attendance, team, worker)
+  } by {
+    minutes_worked_add_up(week, team, worker)
+    minutes_worked_add_up(other, team, worker)
+  }
+
+  prove every minute in 0..minutes_in_week {
+    workers_present(week, team, minute) == workers_present(other, team, minute)
+  } by {
+    no_more_are_present(week, other, team, minute)
+    no_more_are_present(other, week, team, minute)
+  }
+
+  headcounts_add_up(week, team)
+  headcounts_add_up(other, team)
+}
+
+proof fn no_more_are_present(week: Week, other: Week, team: Text, minute: Int) {
+  require is_countable(week),
+    week.starts == other.starts,
+    has_same_minutes(week.attendance, other.attendance)
+  claim workers_present(week, team, minute) <= workers_present(other, team, minute)
+
+  present = week.attendance.filter(stint => is_present(week, team, stint, minute))
+  prove every stint in present {
+    attends(week.attendance, stint.worker, team, week.starts.minute + minute)
+  }
+
+  pigeonhole(
+    present,
+    stint => stint.worker,
+    other.attendance
+      .filter(stint => is_present(other, team, stint, minute))
+      .map(stint => stint.worker),
+  )
+}
+
+proof fn minutes_worked_add_up(week: Week, team: Text, worker: Text) {
+  require is_countable(week)
+  claim range_list(0, minutes_in_week)
+      .sum(minute => if attends(week.attendance, worker, team, week.starts.minute + minute) {
+        1
+      } else {
+        0
+      })
+    == minutes_worked(week.attendance, team, worker)
+
+  own = Week { ..week, attendance: week.attendance.filter(stint => stint.worker == worker) }
+  headcounts_add_up(own, team)
+  prove minutes_attended(own.attendance, team) == minutes_worked(week.attendance, team, worker)
+  prove every minute in 0..minutes_in_week {
+    workers_present(own, team, minute)
+      == if attends(week.attendance, worker, team, week.starts.minute + minute) { 1 } else { 0 }
+  } by {
+    pigeonhole(
+      own.attendance.filter(stint => is_present(own, team, stint, minute)),
+      stint => stint.worker,
+      [worker],
+    )
+  }
 }
