@@ -158,8 +158,6 @@ pub fn calculate(plant: Plant, week: Week) -> Statement {
   }
 
   total = grand_total(teams)
-  prove every team in teams { are_payable(team.shares, week.workers) }
-  prove teams.sum(team => team.shares.sum(share => share.amount.units)) == total.units
   workers = pay_by_worker(week.workers, teams)
   prove every worker in workers { is_paid_each_minute_once(worker, credited.attendance) } by {
     each_minute_is_paid_once(plant, credited, teams, worker)

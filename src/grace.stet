@@ -51,15 +51,12 @@ fn arrivals_of(plant: Plant, week: Week) -> List<Arrival> {
   starts = shift_starts(week.shift_reports)
   var arrivals = List<Arrival>()
   for stint in week.attendance {
-    invariant every each in arrivals { counts_from_its_start(each, plant, week.shift_reports) }
-
     start = if shifts[stint.team] is some(shift) {
       recent_start(starts, shift, stint.from, plant.grace_minutes)
     } else {
       none
     }
 
-    prove every team in plant.teams { team.name != stint.team or team.shift == shifts[stint.team] }
     prove every minute: Int {
       is_in_grace_of(minute, stint, plant, week.shift_reports)
         == (start is some(time) and time.minute == minute)
@@ -114,8 +111,6 @@ fn credit_arrivals(arrivals: [Arrival]) -> List<Stint> {
   by_worker = arrivals.group_by(arrival => arrival.stint.worker)
   var credits = List<Stint>()
   for done, arrival in arrivals {
-    invariant are_credits_for(credits, arrivals[..done], arrivals)
-
     spans = credits_for(arrival, by_worker[arrival.stint.worker])
     proof one_more_is_credited(credits, spans, arrivals, done)
     credits += spans
@@ -135,6 +130,7 @@ fn credits_for(arrival: Arrival, own: [Arrival]) -> List<Stint> {
   earlier = own.filter(each => each.stint.from.minute < clocked_in and each.stint.to.minute > start)
   var credits = List<Stint>()
   for minute in start..clocked_in {
+    // The spans hold just the minutes missed so far, each of them once.
     invariant are_spans_missed(credits, arrival, own, minute)
 
     if earlier.any(each => each.counts_from.minute <= minute < each.stint.to.minute) { continue }

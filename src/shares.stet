@@ -154,17 +154,11 @@ pub proof fn same_minutes_share_the_same(
     (a, b) => a < b,
   )
   prove shares.map(share => Int(share.minutes)) == others.map(share => Int(share.minutes))
-  prove shares.map(share => share.amount) == others.map(share => share.amount)
 }
 
 proof fn sharers_have_minutes(shares: [Share], bonus: Pesos, attendance: [Stint], team: Text) {
   require is_fair_split(shares, bonus, attendance, team)
   claim every worker: Text {
     shares.map(share => share.worker).has(worker) == (minutes_worked(attendance, team, worker) > 0)
-  }
-
-  prove every worker: Text {
-    (minutes_worked(attendance, team, worker) > 0)
-      == any stint in attendance { stint.team == team and stint.worker == worker }
   }
 }

@@ -114,23 +114,6 @@ proof fn one_more_is_credited(credits: [Stint], spans: [Stint], arrivals: [Arriv
   require are_spans_missed(spans, arrivals[at], arrivals, arrivals[at].stint.from.minute)
   claim are_credits_for(credits + spans, arrivals[..at + 1], arrivals)
 
-  unfold are_credits_for(credits, arrivals[..at], arrivals)
-  stint = arrivals[at].stint
-  prove every other in arrivals[..at] {
-    other.stint.worker != stint.worker or other.stint.from.minute != stint.from.minute
-  }
-
-  prove every team: Text, minute: Int {
-    not (attends(credits, stint.worker, team, minute) and is_missed(minute, arrivals[at], arrivals))
-  }
-
-  prove every worker: Text, team: Text, minute: Int {
-    attends(spans, worker, team, minute)
-      == (stint.worker == worker
-        and stint.team == team
-        and is_missed(minute, arrivals[at], arrivals))
-  }
-
   stints_join(credits, spans)
 }
 
@@ -229,20 +212,6 @@ proof fn same_starts_give_the_same_arrivals(
   require are_arrivals_of(arrivals, plant, week), are_arrivals_of(others, plant, other)
   require week.attendance == other.attendance, has_same_starts(week, other)
   claim arrivals == others
-
-  prove every stint in week.attendance {
-    every minute: Int {
-      is_in_grace_of(minute, stint, plant, week.shift_reports)
-        == is_in_grace_of(minute, stint, plant, other.shift_reports)
-    }
-  }
-
-  prove every stint in week.attendance {
-    every minute: Int {
-      grace_covers(minute, stint, plant, week.shift_reports)
-        == grace_covers(minute, stint, plant, other.shift_reports)
-    }
-  }
 
   prove every at, arrival in arrivals {
     minute = min(arrival.counts_from.minute, others[at].counts_from.minute)

@@ -80,6 +80,7 @@ pub proof fn same_minutes_add_up_the_same(week: Week, other: Week, team: Text) {
     minutes_worked_add_up(other, team, worker)
   }
 
+  // Neither week has more workers in any minute, and each total is a sum of those counts.
   prove every minute in 0..minutes_in_week {
     workers_present(week, team, minute) == workers_present(other, team, minute)
   } by {

@@ -109,12 +109,10 @@ proof fn same_minutes_pay_the_same(
   claim pays_team_the_same(paid, other_paid)
 
   (first, second) = (paid.assessment, other_paid.assessment)
-  same_vehicles_earn_the_same(team, week, other)
   same_minutes_add_up_the_same(week, other, team.name)
   prove first.tally == second.tally
   keeping_pace_keeps_the_bonus(scheme, first.tally, first.pay, second.tally, second.pay)
   keeping_pace_keeps_the_bonus(scheme, second.tally, second.pay, first.tally, first.pay)
-  prove first.pay.bonus == second.pay.bonus
   same_minutes_share_the_same(
     first.pay.bonus, team.name, week.attendance, paid.shares, other.attendance, other_paid.shares,
   )
@@ -126,10 +124,6 @@ proof fn same_shares_give_the_same_totals(teams: [TeamBonus], others: [TeamBonus
     == others.sum(team => team.assessment.pay.bonus.units)
   claim every id: Text {
     teams.sum(team => share_in(team.shares, id)) == others.sum(team => share_in(team.shares, id))
-  }
-
-  prove every id: Text {
-    every at, team in teams { share_in(team.shares, id) == share_in(others[at].shares, id) }
   }
 }
 

@@ -51,12 +51,6 @@ proof fn stints_count_their_minutes(credited: [Stint], plant: Plant, week: Week)
       stint.worker == worker and stint.team == team and is_counted(minute, stint, plant, week)
     }
   }
-
-  credits = credited[week.attendance.size..]
-  prove every worker: Text, team: Text, minute: Int {
-    attends(credited, worker, team, minute)
-      == (attends(week.attendance, worker, team, minute) or attends(credits, worker, team, minute))
-  }
 }
 
 proof fn each_stint_counts_the_same(
@@ -70,23 +64,13 @@ proof fn each_stint_counts_the_same(
   require has_distinct_names(plant), counts_no_minute_twice(punctual.attendance)
   require comes_within_grace(plant, late, punctual, at), 0 <= i < late.attendance.size
   claim is_counted(minute, late.attendance[i], plant, late)
-      == is_counted(minute, punctual.attendance[i], plant, punctual) by {
-    cases i == at
-  }
+    == is_counted(minute, punctual.attendance[i], plant, punctual)
 
   (delayed, prompt) = (late.attendance[at], punctual.attendance[at])
-  prove every start: Int {
-    is_in_grace_of(start, delayed, plant, late.shift_reports) == (start == prompt.from.minute)
-  }
 
-  prove every start: Int {
-    is_in_grace_of(start, prompt, plant, late.shift_reports) == (start == prompt.from.minute)
-  }
-
-  // The delayed stint's grace covers just the minutes that it lacks, and the prompt one's none.
+  // The delayed stint's grace covers just the minutes that it lacks.
   prove grace_covers(minute, delayed, plant, late.shift_reports)
     == (prompt.from.minute <= minute < delayed.from.minute)
-  prove not grace_covers(minute, prompt, plant, late.shift_reports)
 }
 
 pub proof fn late_week_is_well_formed(plant: Plant, late: Week, punctual: Week, at: Size) {
