@@ -144,6 +144,8 @@ fn main() {
 ```
 
 ## What's proved, and what's tested
+Below, minutes attended include those credited by grace. Mistakes in an entry go by its times as entered.
+
 **Which weeks are paid.** `calculate` is proved to end without a crash for any records, unless memory
 runs out. It checks on every call for the mistakes below. It's proved to refuse a week that has any
 of them, and to find a problem in no other week:
@@ -187,8 +189,18 @@ those limits it may be paid or refused.
   just its own teams, the sum of their bonuses, and its reports in time order. The lines add up to
   the grand total. A plant without shifts has none.
 
+**Grace.** These are proved:
+- Each worker is credited, in each team, with just the minutes that "Grace" above gives. No minute is
+  both attended and credited, or credited twice. Each share has its own credit, or none if that's 0.
+- If two weeks differ only in one entry, which begins within the grace in one and at the shift's start
+  in the other, and both are paid, then every bonus, share and total is the same, to the centavo. If
+  the punctual week is paid and is within the limits above, the late one is paid too.
+- With a grace of 0, the week that's paid is just the one that was entered. That it prints as it did
+  before there was grace is only tested.
+
 **Fairness.** These are proved of any two weeks that are both paid. "The same vehicles" includes the
-same shift reports.
+same shift reports. Where the plant has grace, every shift has to start at the same times in both
+weeks, since those decide what's credited.
 - If only the vehicles and the reports differ, and a shift built as many of each model, each of its
   teams has the same bonus, whatever the other shifts built.
 - With the other records unchanged, adding a stoppage or a defect that's assigned elsewhere never
@@ -214,7 +226,8 @@ stoppage that names it. Its running pace falls then, and so may its bonus.
 **Where the proofs stop.** They begin at the `Plant` and the `Week`, and end at the `Statement`. Of
 `explain`, it's only proved that it never crashes. The laws of fairness are about a team's bonus, and
 not about how its leftover centavos fall. The rules of a single record, such as that a curve never
-falls or that a stint ends after it begins, are checked when it's read or built. These are only tested:
+falls, that a stint ends after it begins or that the grace is from 0 to 60, are checked when it's read
+or built. These are only tested:
 - against a slow model and by examples: who gets a leftover centavo, the order of the shifts' lines,
   and the amounts that the printed statement and the JSON pay
 - on drawn statements: that the printed one lists every record, and that each figure is its own
@@ -224,4 +237,4 @@ falls or that a stint ends after it begins, are checked when it's read or built.
 A week of 10,000 workers in 500 teams, with 2,000 stoppages of the whole line, takes about two
 seconds. If each of those names nearly every team, it takes about three. Either way the JSON is about
 240 MB, as it lists each stoppage under each team. Two shifts with a report for every minute of the week
-add less than a second.
+add less than a second, and grace for 100,000 late entries about one.
