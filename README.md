@@ -237,4 +237,4 @@ or built. These are only tested:
 A week of 10,000 workers in 500 teams, with 2,000 stoppages of the whole line, takes about two
 seconds. If each of those names nearly every team, it takes about three. Either way the JSON is about
 240 MB, as it lists each stoppage under each team. Two shifts with a report for every minute of the week
-add less than a second, and grace for 100,000 late entries about one.
+add less than a second, and grace for 100,000 late entries one or two.
