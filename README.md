@@ -144,7 +144,8 @@ fn main() {
 ```
 
 ## What's proved, and what's tested
-Below, minutes attended include those credited by grace. Mistakes in an entry go by its times as entered.
+Below, minutes attended include those credited by grace. But an entry is checked for mistakes as it
+was entered, before any credit.
 
 **Which weeks are paid.** `calculate` is proved to end without a crash for any records, unless memory
 runs out. It checks on every call for the mistakes below. It's proved to refuse a week that has any
@@ -179,7 +180,8 @@ those limits it may be paid or refused.
 - The efficiency and the bonus follow by the formulas. The rate is nothing below the curve's first
   point, the centavo nearest to the straight line between two, and level after the last. The
   multiplier is that of the tier which the team's count of defects falls in.
-- A team with own idle minutes is never paid as wholly excused, and they all count as available.
+- A team with own idle minutes is never paid as wholly excused, and they all count as available. Its
+  pace can still reach the top of the curve, as when repairs for others leave it little time running.
 - A team's shares add up to its bonus exactly. Each of its workers, and nobody else, has one share,
   less than a centavo from their exact part by minutes. No bonus and no share is negative.
 - Each of the week's workers is listed once. Their total is the sum of their own shares, and the
@@ -189,22 +191,24 @@ those limits it may be paid or refused.
   just its own teams, the sum of their bonuses, and its reports in time order. The lines add up to
   the grand total. A plant without shifts has none.
 
-**Grace.** These are proved:
+**Grace.** These are proved. The start is the one that the shift's reports give, and not a scheduled
+time, so a report that begins early for one worker moves it for everyone on that shift.
 - Each worker is credited, in each team, with just the minutes that "Grace" above gives. No minute is
-  both attended and credited, or credited twice. Each share has its own credit, or none if that's 0.
-- If two weeks differ only in one entry, which begins within the grace in one and at the shift's start
-  in the other, and both are paid, then every bonus, share and total is the same, to the centavo. If
-  the punctual week is paid and is within the limits above, the late one is paid too.
-- With a grace of 0, the week that's paid is just the one that was entered. That it prints as it did
-  before there was grace is only tested.
+  both attended and credited, or credited twice. A share's `grace_minutes` is that worker's credit in
+  that team.
+- Take a week that's paid and is within the limits above. If a worker who came at the start had come
+  within the grace instead, it would still be paid, with every bonus, share and total the same to the
+  centavo.
+- With a grace of 0, nothing is credited. That such a week prints as it did before there was grace is
+  only tested.
 
 **Fairness.** These are proved of any two weeks that are both paid. "The same vehicles" includes the
 same shift reports. Where the plant has grace, every shift has to start at the same times in both
 weeks, since those decide what's credited.
-- If only the vehicles and the reports differ, and a shift built as many of each model, each of its
-  teams has the same bonus, whatever the other shifts built.
-- With the other records unchanged, adding a stoppage or a defect that's assigned elsewhere never
-  lowers a team's bonus.
+- If only the vehicles and the reports differ, and a shift built the same number of each model in
+  both weeks, each of its teams has the same bonus, whatever the other shifts built.
+- With the vehicles, the attendance and all else unchanged, adding a stoppage or a defect that's
+  assigned elsewhere never lowers a team's bonus.
 - If vehicles are lost too, a team that still runs keeps its bonus as long as it keeps its running
   pace, with the same minutes attended, no more own idle and own repair minutes taken together, and
   no more defects or rework of its own. With no own idle minutes or own repairs, that means earning
@@ -214,25 +218,29 @@ weeks, since those decide what's credited.
 - At the same running pace, adding a defect of its own never raises a team's bonus, whoever repairs
   it. Nor does it with the same vehicles, unless the team repaired it and has excused minutes.
 
-A week that was paid is proved to be paid still after one more stoppage or defect, if the vehicles
-are the same, that entry has known names and lies in the week, the limits above hold, and every team
-still runs, or has exactly no minutes available and none own idle. Otherwise somebody else's stoppage
-or defect can bring on one of the last two mistakes in the list, and nobody is paid until the records
-are corrected.
+Adding a valid stoppage or defect, with the same vehicles and within the limits above, is proved not
+to get a paid week refused, as long as every team still runs, or has 0 minutes available and 0 own
+idle. Otherwise even somebody else's stoppage or defect can bring on one of the last two mistakes under
+"Which weeks are paid", and nobody is paid until the records are corrected.
 
-No law covers a week in which others took away a team's fastest hours, or cost it vehicles without a
-stoppage that names it. Its running pace falls then, and so may its bonus.
+A team can still lose bonus through somebody else's stoppage or defect, if:
+- it loses its fastest hours, or the models that earn it most
+- it loses vehicles with no minutes excused, because it was away or isn't entered as stopped
+- its workers are sent home, since only the hours attended are paid
+- it has some minutes available, but too few to complete a vehicle
 
 **Where the proofs stop.** They begin at the `Plant` and the `Week`, and end at the `Statement`. Of
-`explain`, it's only proved that it never crashes. The laws of fairness are about a team's bonus, and
+`explain`, it's only proved that it never crashes. The rules of fairness are about a team's bonus, and
 not about how its leftover centavos fall. The rules of a single record, such as that a curve never
 falls, that a stint ends after it begins or that the grace is from 0 to 60, are checked when it's read
 or built. These are only tested:
-- against a slow model and by examples: who gets a leftover centavo, the order of the shifts' lines,
-  and the amounts that the printed statement and the JSON pay
-- on drawn statements: that the printed one lists every record, and that each figure is its own
+- against a second, simpler calculation and by examples: who gets a leftover centavo, the order of
+  the shifts' lines, and the amounts that the printed statement and the JSON pay
+- on random statements: that the printout lists every record, and shows the statement's figures
 - by examples: reading the files and their times; opening saved statements; a refusal's wording; the
   printed statement's layout; the size of the JSON; the memory used; and the exit codes
+
+A statement that was saved before the JSON had `own_idle_minutes` doesn't open. See REVIEWS.md.
 
 A week of 10,000 workers in 500 teams, with 2,000 stoppages of the whole line, takes about two
 seconds. If each of those names nearly every team, it takes about three. Either way the JSON is about
