@@ -58,3 +58,53 @@ I also tried these gaps, which README.md or NOTES.md already give as rules:
   excused hour is excused twice if it has `repaired_by`, and pays 5,742.00.
 - A loss isn't made good unless a further stoppage is entered. B1 gets 4,620.00 if it waits an hour for
   A1's repair, and the ticket's team C, with no shift, gets 660.00 in place of 880.00.
+
+## 2027-01-08, second review, at 06c0f99
+No new bug. The code hasn't changed since the review above, so its bug and its questions are still open.
+
+### What I tried
+- 3,000 random weeks through six earlier versions, 500 each, from 74bed0a on. All 2,162 statements
+  that they saved open today and print as they did. The last versions before shifts and before grace
+  print and refuse exactly as today's does. From de6cc21 on, a week that's still paid prints the same.
+- Redoing the team bonuses of 2,123 printed statements from their own lines, as a supervisor would, with
+  random curves, multipliers and standards. Every step and sum came out as printed.
+- 2,800 edits of the two-shift example, each of which removed one value or made it null, mistyped or
+  extreme. There was no crash, and no refusal gave the wrong position in a list.
+- Numbers in quotes or with commas, time zones, "24:00", the years 0000 and 9999, a byte-order mark,
+  wrong command lines, and output that's closed or hits a limit on file size.
+- From another project, saving generated plants and weeks, and reading them back.
+- Size: 480,000 attendance entries; 2,000 teams; 500 shifts; a report of 500 models for every minute;
+  and 100,000 stoppages with 200,000 defects. Each took 11 seconds or less. 1,500 teams with 2,000
+  stoppages that name nearly all of them took 23. A statement of 2.3 GB read back and printed the same.
+
+### For the owner to decide
+Each of these follows the rules as written. The plant and week are those of the review above, in which
+a team ordinarily gets 5,280.00 and a worker 880.00.
+
+1. **Two teams that stop the line at the same time excuse each other.** A1 stops it on Monday, 10:00 to
+   14:00, and that report has 240, so A1 gets 2,640.00. If the same hours are also entered as B1's, to
+   share the blame, both get the full 5,280.00. If both stop it all week and build nothing, both get the
+   top rate, 7,920.00, where A1 alone would get 0.00. The statement still lists each one's own stoppages
+   as "Not excused". Should a team's own stoppage count when the one that overlaps it is another team's?
+2. **Moving an idle crew to another team cancels its loss, or costs the team that takes it in.** If
+   A1's six workers are entered in B1 for those four hours of A1's own stoppage, each gets 880.00 in
+   place of 440.00. If the stoppage names just A1, and the report still has 480, the extra attendance
+   takes B1 to 3,168.26. Each of its own workers gets 480.04, and each of A1's 1,133.45.
+3. **A defect that two teams repair counts as two.** An entry has one `repaired_by`. A1's defect of 60
+   minutes, repaired by B1, leaves A1 4,699.20. If B1 and B2 do 30 minutes each, at a handover, excusing
+   both takes two entries, and A1 drops a quality tier, to 4,229.28. So it does if half of the repair
+   was made during a stoppage, and is entered without `repaired_by` as README.md says.
+4. **A team that only repairs gets all or nothing.** A team with no stations and one worker, who
+   attends 2,400 minutes, gets 1,320.00 for 2,400 minutes of repairs for others, and 0.00 for 2,399.
+5. **A team earns on a day that it didn't work.** If only B1 comes in for a Saturday Day report of 480,
+   B1 gets 6,336.00, and A1, which stayed at home, 7,920.00.
+6. **Some slips are paid without warning.**
+   - A multiplier written as a percentage, 110 for 1.1, pays a team 528,000.00. A curve written in
+     fractions, 1.15 for 115, pays the top rate at an efficiency of 10%.
+   - If `workers` lists both "1041" and "1041 ", they're two people, and can be paid for the same minutes.
+   - A library caller who uses `json.decode`, and not README.md's `json.decode_strict`, loses the check
+     for unknown fields. With "stopages", the example's total is 490.41 in place of 833.21.
+
+I also tried a gap that README.md gives as a rule. With a daily half-hour break entered as an outside
+stoppage, and 450 in each Day report, A1 gets 5,280.00. Recording four hours' own stoppage, with the
+same vehicles, raises that to 5,412.00.
