@@ -10,7 +10,8 @@
 1. My team never loses bonus for a stoppage or a defect that's assigned to somebody else, even if we
    stood idle for it or repaired it. That holds when it costs vehicles too, as long as we still run,
    at the same running pace and with no more idle minutes, repairs, rework or defects of our own.
-   We're measured on the hours that are left, even if the lost ones would have been our best.
+   We're measured on the hours that are left, even if the lost ones would have been our best. If we're
+   sent home, we have to be entered as attending the part of the stoppage that we were due to work.
 2. Rework is charged to the team where the defect began. At the same running pace, a team never
    gains by its own stoppage, or by its own defect, whoever repairs it. Nor does it gain by its own
    defect with the same vehicles, unless it repaired that itself in a week with excused minutes.

@@ -32,9 +32,14 @@ curve and multipliers are made up.
 | `vehicles` | How many of each model were completed. |
 | `shift_reports` | If the plant has shifts, what each completed, in any order: `shift`, `from`, `to` and any `vehicles`. |
 | `workers` | Each worker's name, by id. |
-| `attendance` | `worker`, `team`, `from` and `to`. A move to another team is a new entry. |
+| `attendance` | `worker`, `team`, `from` and `to`. A move to another team is a new entry. For a worker who's sent home, see below. |
 | `stoppages` | `from`, `to` and `caused_by`. Optional: `note`, and the teams `stopped`, if not the whole line. |
 | `defects` | `caused_by` and `rework_minutes`. Optional: `note`, and `repaired_by`, if a team left its own work for the repair. |
+
+**A worker who's sent home for a stoppage,** whoever caused it, is entered as attending the part of it
+that they were due to work. The records can't show who would have stayed, and only the hours attended
+are paid. If they're entered as clocked out instead, their team loses the bonus for those hours, even
+if somebody else caused the stoppage. A team that did cause it bears no own idle minutes for them.
 
 ## A team's bonus
 Minutes are added up over the team's workers.
@@ -111,12 +116,13 @@ and `reports`, and a team's `assessment` has its `shift`. `name` and `shift` are
 there's none, and a plant without shifts has `"shifts": []`.
 
 ## Grace
-Enter the times as they were clocked. A shift starts whenever one of its reports begins, unless another
-of its own ends just then. A worker who clocks in to a team no more than `grace_minutes` after the
-latest start of its shift is credited, in that team, with the minutes that they missed since the start.
-A minute later, nothing is credited. Teams without a shift have no grace, and there's none for leaving
-early. A minute that the worker attended in any team, or that's credited for an earlier entry, isn't
-credited again.
+Enter the times as they were clocked, except for a worker who's sent home for a stoppage.
+
+A shift starts whenever one of its reports begins, unless another of its own ends just then. A worker
+who clocks in to a team no more than `grace_minutes` after the latest start of its shift is credited,
+in that team, with the minutes that they missed since the start. A minute later, nothing is credited.
+Teams without a shift have no grace, and there's none for leaving early. A minute that the worker
+attended in any team, or that's credited for an earlier entry, isn't credited again.
 
 Credited minutes count as attended in every figure, including those for stoppages. A share's line ends
 with any that it has, as in "2,400 of 14,400 minutes, 50 by grace". In the JSON and the library that's
@@ -226,7 +232,7 @@ idle. Otherwise even somebody else's stoppage or defect can bring on one of the 
 A team can still lose bonus through somebody else's stoppage or defect, if:
 - it loses its fastest hours, or the models that earn it most
 - it loses vehicles with no minutes excused, because it was away or isn't entered as stopped
-- its workers are sent home, since only the hours attended are paid
+- its workers are sent home, and aren't entered for the hours that they were due to work
 - it has some minutes available, but too few to complete a vehicle
 
 **Where the proofs stop.** They begin at the `Plant` and the `Week`, and end at the `Statement`. Of
