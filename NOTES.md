@@ -1,10 +1,7 @@
 # Notes
 
 ## Open questions for the owner
-1. Should there be grace where a shift runs over from the week before? Its report has to be split at
-   the week's start, and this week's records don't show that another ended just then. So for now that
-   counts as a start: if the week begins at 00:00, a worker who comes at 00:05 for a shift that began
-   at 22:00 is credited 5 minutes. Beginning the week between shifts avoids it.
+None.
 
 ## Rules that must always hold
 1. My team never loses bonus for a stoppage or a defect that's assigned to somebody else, even if we

@@ -124,6 +124,10 @@ in that team, with the minutes that they missed since the start. A minute later,
 Teams without a shift have no grace, and there's none for leaving early. A minute that the worker
 attended in any team, or that's credited for an earlier entry, isn't credited again.
 
+**Begin the week between shifts.** A report that's split at the week's beginning still counts as a
+start. So if the week begins at 00:00, a worker who comes at 00:05 for a shift that began at 22:00 is
+within a grace of 5 minutes.
+
 Credited minutes count as attended in every figure, including those for stoppages. A share's line ends
 with any that it has, as in "2,400 of 14,400 minutes, 50 by grace". In the JSON and the library that's
 the share's `grace_minutes`, which is left out, or none, where nothing was credited.
