@@ -33,7 +33,7 @@ import ./vehicles {
 
 part payroll, shift_totals
 part proofs/acceptance, proofs/minutes_once, proofs/on_time
-part proofs/other_shifts, proofs/vehicles_once
+part proofs/other_shifts, proofs/own_idle, proofs/vehicles_once
 
 pub data Statement is Json {
   starts: ClockTime,

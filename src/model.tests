@@ -34,6 +34,12 @@ data Scene {
   faults: [Fault?; 4],
 }
 
+fn Stop.stoppage(self) -> Stoppage {
+  var stoppage = line_stoppage(@cause.text, @first, @first + @length + 1)
+  if @only is some(crew) { stoppage.stopped = Frozen.of([crew.party().text]) }
+  stoppage
+}
+
 fn Scene.week(self) -> Week {
   var week = Week { ..samples.sample_week(), attendance: [] }
   week.vehicles = Map.of_pairs([("Sedan", @sedans), ("SUV", if @suvs { 1 } else { 0 })])
@@ -49,12 +55,7 @@ fn Scene.week(self) -> Week {
     }
   }
 
-  for stop in @stops.filter_map(each => each) {
-    var stoppage = line_stoppage(stop.cause.text, stop.first, stop.first + stop.length + 1)
-    if stop.only is some(crew) { stoppage.stopped = Frozen.of([crew.party().text]) }
-    week.stoppages.push(stoppage)
-  }
-
+  week.stoppages = @stops.filter_map(each => each).map(stop => stop.stoppage())
   for fault in @faults.filter_map(each => each) {
     var defect = Defect { caused_by: fault.cause.text, rework_minutes: fault.minutes }
     if fault.repairer is some(crew) { defect.repaired_by = crew.party().text }
@@ -94,10 +95,11 @@ fn Scene.shares_earning_on(self, crew: Crew, sedans: Int, suvs: Int) -> List<Int
   var available = 0, own_idle = 0
   for minute in 0..12 {
     causes = stops.filter(stop => stop.holds_up(crew, minute)).map(stop => stop.cause)
-    if causes.any(cause => cause != crew.party()) { continue }
+    is_idle = causes.has(crew.party()) and not causes.has(:supplier)
+    if not is_idle and not causes.is_empty() { continue }
     present = @places.count(places => places[minute] == crew)
     available += present
-    if causes.has(crew.party()) { own_idle += present }
+    if is_idle { own_idle += present }
   }
 
   // A minute can't be both idle and a repair for others.
@@ -168,6 +170,37 @@ test "every worker's pay matches the model" (scene: Scene) {
     expect worker.parts.sum(part => part.amount) == worker.total
     expect worker.parts.sum(part => part.minutes)
       == scene.places[at].count(place => place is not none)
+  }
+}
+
+// Returns the minutes that a team has under each stoppage, in the order of the records.
+fn Scene.model_listing(self, crew: Crew, stops: [Stop]) -> List<(Stop, Int)> {
+  var listing = stops.filter(stop => (stop.only else crew) == crew).map(stop => (stop, 0))
+  for minute in 0..12 {
+    causes = stops.filter(stop => stop.holds_up(crew, minute)).map(stop => stop.cause)
+    is_idle = causes.has(crew.party()) and not causes.has(:supplier)
+    edit first = listing.first_where(
+      ((stop, _)) => stop.holds_up(crew, minute) and (stop.cause == crew.party()) == is_idle
+    ) else continue
+    first.1 += @places.count(places => places[minute] == crew)
+  }
+
+  listing
+}
+
+// Nothing is built or repaired, so that the week is paid however many stoppages overlap.
+test "the minutes under each stoppage match the model" (scene: Scene, stops: [Stop; 8]) {
+  stoppages = stops.map(stop => stop.stoppage())
+  week = Week { ..scene.week(), vehicles: Map(), stoppages, defects: [] }
+  teams = calculate(sample_plant(), week).teams.map(team => team.assessment)
+  for at, crew in Crew.all {
+    var excused = List<Int>(), own = List<Int>()
+    for (stop, minutes) in scene.model_listing(crew, stops) {
+      if stop.cause == crew.party() { own.push(minutes) } else { excused.push(minutes) }
+    }
+
+    expect teams[at].excused_stoppages.map(each => Int(each.minutes)) == excused
+    expect teams[at].own_idle_stoppages.map(each => Int(each.minutes)) == own
   }
 }
 
