@@ -36,6 +36,7 @@ None.
 16. If I get to work within the grace, everyone is paid just as if I'd come at the start.
 17. With no grace, or a grace of 0, nothing is credited, and a week is paid and printed on just the
     attendance that was entered.
+18. Another team's stoppage never changes my team's own idle minutes.
 
 ## Other rules that a user would notice
 - Each attendance entry is a clocking in, so a worker who leaves and is back within the grace is
@@ -63,9 +64,9 @@ None.
   be split.
 - Times are whole minutes on the plant's clock, with no time zone. A plant near the border has to
   write a week in which its clocks change in just one of the two offsets.
-- A stoppage is excused for the workers who were in the team at the time, even if the team's own
-  stoppage overlaps it. A minute in several is shown under the first excused one in the records, or
-  else under the first of the team's own.
+- A stoppage is excused for the workers who were in the team at the time. An excused minute is shown
+  under the first stoppage of somebody else's that stopped the team then, even if only a later one's
+  outside cause excuses it. An own idle minute is shown under the first of the team's own.
 - A stoppage is made good by excusing its minutes, and no vehicles are credited for it. So `stopped`
   has to list each team that was starved or blocked, and the times have to cover the restart.
 - A repair that was made while the team was stopped, but is entered with `repaired_by` and fits, comes

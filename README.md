@@ -45,8 +45,8 @@ if somebody else caused the stoppage. A team that did cause it bears no own idle
 Minutes are added up over the team's workers.
 
     earned      = vehicles x standard minutes, for each model at each of the team's stations
+    own idle    = attended in the team's own stoppages that stopped it, unless an outside cause did too
     available   = attended - stoppages caused elsewhere - repairs of defects from elsewhere
-    own idle    = attended in the team's own stoppages that stopped it, and in no excused one
     own repairs = rework on the team's own defects that are recorded as repaired by it
     running     = available - own idle - own repairs
     pace        = (earned / running) x (attended - own idle - own repairs) / attended
@@ -60,6 +60,10 @@ shrink those. Recording an own stoppage or an own repair with the same vehicles 
 ran faster, which may raise its bonus if it has excused minutes. Don't record the same minutes as
 both, or they come off running twice. If other teams waited for a repair, enter a stoppage whose
 `stopped` names just them.
+
+**Teams don't excuse each other.** "Stoppages caused elsewhere" leaves out own idle minutes. So a minute
+in a team's own stoppage that stopped it is excused only if an outside cause also stopped the team
+then. Another team's stoppage is still listed, with just the minutes that it excuses.
 
 **Repairs for others have to fit.** A minute can't be both stopped and a repair. The week is refused,
 naming the team, its repair minutes and the limit, if a team's repairs for others exceed
@@ -185,8 +189,8 @@ those limits it may be paid or refused.
   model than the week built. Where the plant has shifts, their vehicles add up to the week's.
 - Minutes attended, available, own idle and running, own repairs, rework and defects are counted as
   above, and a minute in several stoppages counts once in those totals. The stoppages and defects
-  that are listed for a team are the right ones, and each stoppage has the minutes attended in it,
-  less any that are shown under an earlier one.
+  that are listed for a team are the right ones, and each stoppage has the excused minutes in it, or
+  for the team's own the own idle ones, less any that are shown under an earlier one.
 - The efficiency and the bonus follow by the formulas. The rate is nothing below the curve's first
   point, the centavo nearest to the straight line between two, and level after the last. The
   multiplier is that of the tier which the team's count of defects falls in.
@@ -219,6 +223,7 @@ weeks, since those decide what's credited.
   both weeks, each of its teams has the same bonus, whatever the other shifts built.
 - With the vehicles, the attendance and all else unchanged, adding a stoppage or a defect that's
   assigned elsewhere never lowers a team's bonus.
+- Adding another team's stoppage never changes a team's own idle minutes, even if it costs vehicles.
 - If vehicles are lost too, a team that still runs keeps its bonus as long as it keeps its running
   pace, with the same minutes attended, no more own idle and own repair minutes taken together, and
   no more defects or rework of its own. With no own idle minutes or own repairs, that means earning
@@ -229,9 +234,10 @@ weeks, since those decide what's credited.
   it. Nor does it with the same vehicles, unless the team repaired it and has excused minutes.
 
 Adding a valid stoppage or defect, with the same vehicles and within the limits above, is proved not
-to get a paid week refused, as long as every team still runs, or has 0 minutes available and 0 own
-idle. Otherwise even somebody else's stoppage or defect can bring on one of the last two mistakes under
-"Which weeks are paid", and nobody is paid until the records are corrected.
+to get a paid week refused, as long as every team still runs, or has repairs for others that fit and
+either earned nothing or has 0 minutes available. Otherwise even somebody else's stoppage or defect can
+bring on one of the last two mistakes under "Which weeks are paid", and nobody is paid until the
+records are corrected.
 
 A team can still lose bonus through somebody else's stoppage or defect, if:
 - it loses its fastest hours, or the models that earn it most

@@ -7,7 +7,8 @@ import ./checks {
 }
 import ./clock { ClockTime }
 import ./earnings {
-  ModelWork, has_standards, itemizes_work, same_counts_earn_the_same, same_vehicles_earn_the_same,
+  ModelWork, earned_units, has_standards, itemizes_work, same_counts_earn_the_same,
+  same_vehicles_earn_the_same,
 }
 import ./grace {
   comes_within_grace, grace_gives_the_same_minutes, has_same_minutes, has_same_starts,
@@ -15,12 +16,14 @@ import ./grace {
 }
 import ./pay { TooLarge, keeping_pace_keeps_the_bonus, most_real_minutes }
 import ./records { Plant, ShiftReport, Stint, Team, Week }
-import ./scheme { Pesos, Scheme, has_real_size }
+import ./scheme { Pesos, has_real_size }
 import ./shares {
   Share, are_same_shares, is_fair_split, is_split_in_order, minutes_attended, minutes_worked,
   same_minutes_share_the_same, share_out, shows_credits,
 }
-import ./stoppages { attendance_is_bounded, own_idle_minutes, same_minutes_add_up_the_same }
+import ./stoppages {
+  attendance_is_bounded, one_more_stoppage, own_idle_minutes, same_minutes_add_up_the_same,
+}
 import ./teams {
   Assessment, adds_defect, adds_stoppage, assess, available_minutes, bears_its_idle_minutes,
   can_be_assessed, defect_elsewhere_keeps_the_bonus, has_real_figures, is_assessment_of,
@@ -64,7 +67,7 @@ pub data TeamPart is Json { team: Text, minutes: Size, amount: Pesos }
 // These are all of the reasons to find a problem in the records.
 pub spec fn is_valid(plant: Plant, week: Week) -> Bool {
   is_well_formed(plant, week)
-    and every team in plant.teams { can_be_assessed(with_grace(plant, week), team) }
+    and every team in plant.teams { can_be_assessed(plant, with_grace(plant, week), team) }
 }
 
 // Larger records may be paid too, if their figures fit.
@@ -84,7 +87,7 @@ pub fn calculate(plant: Plant, week: Week) -> Statement {
   claim if fails Problem(_) { not is_valid(plant, week) }
   claim if fails Problem(problem) {
     is_in_records(problem, plant, week)
-      or any team in plant.teams { is_true_of_team(problem, as_paid, team) }
+      or any team in plant.teams { is_true_of_team(problem, plant, as_paid, team) }
   }
 
   claim if succeeds {
@@ -98,13 +101,13 @@ pub fn calculate(plant: Plant, week: Week) -> Statement {
   // The laws in proofs/fairness.stet are about `assess`, and this carries them to the statement.
   claim if succeeds {
     every at, team in plant.teams {
-      result.teams[at].assessment == assess(plant.scheme, as_paid, team)
-        and is_assessment_of(result.teams[at].assessment, plant.scheme, as_paid, team)
+      result.teams[at].assessment == assess(plant, as_paid, team)
+        and is_assessment_of(result.teams[at].assessment, plant, as_paid, team)
     }
   }
 
   claim if succeeds {
-    every team in result.teams { bears_its_idle_minutes(team.assessment, as_paid) }
+    every team in result.teams { bears_its_idle_minutes(team.assessment, plant, as_paid) }
   }
 
   claim if succeeds {
@@ -188,8 +191,8 @@ fn team_bonuses(plant: Plant, week: Week, credits: [Stint]) -> List<TeamBonus> {
 
   claim if succeeds {
     result.size == plant.teams.size and every at, team in plant.teams {
-      result[at].assessment == assess(plant.scheme, week, team)
-        and is_assessment_of(result[at].assessment, plant.scheme, week, team)
+      result[at].assessment == assess(plant, week, team)
+        and is_assessment_of(result[at].assessment, plant, week, team)
     }
   }
 
@@ -203,16 +206,16 @@ fn team_bonuses(plant: Plant, week: Week, credits: [Stint]) -> List<TeamBonus> {
 
   claim if fails Problem(problem) {
     any team in plant.teams {
-      is_true_of_team(problem, week, team) and not can_be_assessed(week, team)
+      is_true_of_team(problem, plant, week, team) and not can_be_assessed(plant, week, team)
     }
   }
 
   claim if is_of_real_size(plant, week)
-      and every team in plant.teams { can_be_assessed(week, team) } {
+      and every team in plant.teams { can_be_assessed(plant, week, team) } {
     succeeds
   }
 
-  plant.teams.map(team => team_bonus(plant.scheme, week, team, credits))
+  plant.teams.map(team => team_bonus(plant, week, team, credits))
 }
 
 spec fn ends_with_credits(week: Week, credits: [Stint]) -> Bool {
@@ -220,16 +223,16 @@ spec fn ends_with_credits(week: Week, credits: [Stint]) -> Bool {
     and week.attendance[week.attendance.size - credits.size..] == credits
 }
 
-fn team_bonus(scheme: Scheme, week: Week, team: Team, credits: [Stint]) -> TeamBonus {
+fn team_bonus(plant: Plant, week: Week, team: Team, credits: [Stint]) -> TeamBonus {
   proved require is_countable(week), ends_with_credits(week, credits)
   claim never panics
   claim terminates
-  claim if succeeds and has_real_size(scheme) and has_real_figures(week, team) {
+  claim if succeeds and has_real_size(plant.scheme) and has_real_figures(week, team) {
     result.assessment.pay.bonus.units
       <= 2_000_000_000 * minutes_attended(week.attendance, team.name)
   }
 
-  assessment = assess(scheme, week, team)
+  assessment = assess(plant, week, team)
   shares = share_out(assessment.pay.bonus, week.attendance, team.name, credits)
   TeamBonus { assessment, shares }
 }

@@ -13,7 +13,7 @@ pub data Tally is Json {
   earned_minutes: EarnedMinutes,
   attended_minutes: Size,
   available_minutes: Size,       // those attended, less those excused
-  own_idle_minutes: Size,        // those in the team's own stoppages, and in no excused one
+  own_idle_minutes: Size,        // those in the team's own stoppages, and in none from outside
   own_repair_minutes: Size = 0,  // the rework on its own defects that it did itself
   running_minutes: Int,          // can be negative, since own repairs have no limit
   rework_minutes: Size,

@@ -3,10 +3,10 @@ import json { Json }
 import ./checks { is_countable }
 import ./clock { ClockTime }
 import ./grace { attends, has_same_minutes }
-import ./records { Stint, Stoppage, Week, minutes_in_week }
+import ./records { Plant, Stint, Stoppage, Week, minutes_in_week }
 import ./shares { minutes_attended, minutes_worked }
 
-part proofs/headcounts
+part proofs/added_stoppage, proofs/headcounts
 
 // A stoppage as it's listed under each team that it stopped. It leaves out `stopped`, which would
 // make a statement grow by the square of the number of teams.
@@ -41,11 +41,11 @@ pub StoppageSummary is StandIn {
 
 pub data StoppageMinutes is Json { stoppage: StoppageSummary, minutes: Size }
 
-// The stoppages that stopped a team. A minute that several share belongs to the first excused one
-// in the records, or else to the first of the team's own.
+// The stoppages that stopped a team. An excused minute belongs to the first of other people's that
+// covers it, and an own idle minute to the first of the team's own.
 pub data Downtime { excused: List<StoppageMinutes>, own: List<StoppageMinutes> }
 
-// What a stoppage is to one team.
+// Which of a team's lists a stoppage is in.
 type Effect = excused | own | not_stopped
 
 fn effect_on(team: Str, stoppage: Stoppage) -> Effect {
@@ -57,6 +57,11 @@ fn effect_on(team: Str, stoppage: Stoppage) -> Effect {
 
   if stoppage.stopped is some(teams) and not teams.has(team) { return :not_stopped }
   if stoppage.caused_by == team { :own } else { :excused }
+}
+
+// It tests the cause first, since `stopped` may name hundreds of teams.
+fn has_effect(stoppage: Stoppage, team: Str, effect: Effect) -> Bool {
+  (effect != :own or stoppage.caused_by == team) and effect_on(team, stoppage) == effect
 }
 
 // Here and below, a minute is counted from the week's start.
@@ -74,22 +79,28 @@ spec fn is_stopped(stoppages: [Stoppage], team: Str, effect: Effect, clock_minut
   }
 }
 
-// The minutes attended in excused stoppages.
-pub spec fn stopped_minutes(week: Week, team: Str) -> Int {
-  range_list(0, minutes_in_week)
-    .sum(minute => if is_stopped(week.stoppages, team, :excused, week.starts.minute + minute) {
-      workers_present(week, team, minute)
-    } else {
-      0
-    })
+// Says that the team's own stoppage stopped it in this minute, and that no outside cause did.
+spec fn is_own_idle(plant: Plant, stoppages: [Stoppage], team: Str, clock_minute: Int) -> Bool {
+  is_stopped(stoppages, team, :own, clock_minute) and not any stoppage in stoppages {
+    plant.outside_causes.has(stoppage.caused_by)
+      and effect_on(team, stoppage) == :excused
+      and stoppage.from.minute <= clock_minute < stoppage.to.minute
+  }
 }
 
-// The minutes attended in the team's own stoppages that stopped it, except any that are excused.
-pub spec fn own_idle_minutes(week: Week, team: Str) -> Int {
+// The minutes attended in other people's stoppages that stopped the team, except own idle ones.
+pub spec fn stopped_minutes(plant: Plant, week: Week, team: Str) -> Int {
   range_list(0, minutes_in_week).sum(minute => {
     clock_minute = week.starts.minute + minute
-    is_idle = is_stopped(week.stoppages, team, :own, clock_minute)
-      and not is_stopped(week.stoppages, team, :excused, clock_minute)
+    is_excused = is_stopped(week.stoppages, team, :excused, clock_minute)
+      and not is_own_idle(plant, week.stoppages, team, clock_minute)
+    if is_excused { workers_present(week, team, minute) } else { 0 }
+  })
+}
+
+pub spec fn own_idle_minutes(plant: Plant, week: Week, team: Str) -> Int {
+  range_list(0, minutes_in_week).sum(minute => {
+    is_idle = is_own_idle(plant, week.stoppages, team, week.starts.minute + minute)
     if is_idle { workers_present(week, team, minute) } else { 0 }
   })
 }
@@ -102,10 +113,19 @@ spec fn any_covers(listed: [StoppageMinutes], clock_minute: Int) -> Bool {
   any each in listed { covers(each.stoppage, clock_minute) }
 }
 
-// The minutes attended in a stoppage, and in none of the earlier ones.
+// The workers that one of a team's lists can show in a minute. Its own stoppages show just the own
+// idle minutes, and other people's just the rest.
+spec fn workers_to_list(plant: Plant, week: Week, team: Str, effect: Effect, minute: Int) -> Int {
+  is_idle = is_own_idle(plant, week.stoppages, team, week.starts.minute + minute)
+  if is_idle == (effect == :own) { workers_present(week, team, minute) } else { 0 }
+}
+
+// A list's minutes that are in a stoppage, and in none of the earlier ones.
 spec fn new_minutes(
+  plant: Plant,
   week: Week,
   team: Str,
+  effect: Effect,
   stoppage: StoppageSummary,
   earlier: [StoppageMinutes],
 ) -> Int {
@@ -114,26 +134,34 @@ spec fn new_minutes(
   range_list(0, minutes_in_week).sum(minute => {
     clock_minute = week.starts.minute + minute
     is_new = covers(stoppage, clock_minute) and not any_covers(earlier, clock_minute)
-    if is_new { workers_present(week, team, minute) } else { 0 }
+    if is_new { workers_to_list(plant, week, team, effect, minute) } else { 0 }
   })
 }
 
-// Says that each stoppage is shown with the minutes attended in it, less those shown above it.
+// Says that each stoppage is shown with the list's minutes in it, less those shown above it.
 spec fn shows_new_minutes(
-  above: [StoppageMinutes],
   listed: [StoppageMinutes],
+  plant: Plant,
   week: Week,
   team: Str,
+  effect: Effect,
 ) -> Bool {
   opaque
 
   every at, each in listed {
-    each.minutes == new_minutes(week, team, each.stoppage, above + listed[..at])
+    each.minutes == new_minutes(plant, week, team, effect, each.stoppage, listed[..at])
   }
 }
 
-// Says that the counts are of the team's workers, in the minutes that no listed stoppage covers.
-spec fn counts_the_rest(counts: [Size], listed: [StoppageMinutes], week: Week, team: Str) -> Bool {
+// Says that the counts are those that a list can show, in the minutes that it doesn't cover yet.
+spec fn counts_the_rest(
+  counts: [Size],
+  listed: [StoppageMinutes],
+  plant: Plant,
+  week: Week,
+  team: Str,
+  effect: Effect,
+) -> Bool {
   opaque
 
   counts.size == minutes_in_week and every minute in 0..minutes_in_week {
@@ -141,7 +169,7 @@ spec fn counts_the_rest(counts: [Size], listed: [StoppageMinutes], week: Week, t
       == if any_covers(listed, week.starts.minute + minute) {
         0
       } else {
-        workers_present(week, team, minute)
+        workers_to_list(plant, week, team, effect, minute)
       }
   }
 }
@@ -150,58 +178,109 @@ spec fn counts_the_rest(counts: [Size], listed: [StoppageMinutes], week: Week, t
 pub spec fn lists_downtime(
   excused: [StoppageMinutes],
   own: [StoppageMinutes],
+  plant: Plant,
   week: Week,
   team: Str,
 ) -> Bool {
   excused.map(each => each.stoppage) == with_effect(week.stoppages, team, :excused)
     and own.map(each => each.stoppage) == with_effect(week.stoppages, team, :own)
-    and excused.sum(each => each.minutes) == stopped_minutes(week, team)
-    and own.sum(each => each.minutes) == own_idle_minutes(week, team)
-    and shows_new_minutes([], excused, week, team)
-    and shows_new_minutes(excused, own, week, team)
+    and excused.sum(each => each.minutes) == stopped_minutes(plant, week, team)
+    and own.sum(each => each.minutes) == own_idle_minutes(plant, week, team)
+    and shows_new_minutes(excused, plant, week, team, :excused)
+    and shows_new_minutes(own, plant, week, team, :own)
 }
 
 spec fn with_effect(stoppages: [Stoppage], team: Str, effect: Effect) -> [StoppageSummary] {
   stoppages.filter(stoppage => effect_on(team, stoppage) == effect).map(summary_of)
 }
 
-pub fn downtime_of(week: Week, team: Str) -> Downtime {
+pub fn downtime_of(plant: Plant, week: Week, team: Str) -> Downtime {
   proved require is_countable(week)
   claim never panics
-  claim lists_downtime(result.excused, result.own, week, team)
+  claim lists_downtime(result.excused, result.own, plant, week, team)
   claim result.excused.sum(each => each.minutes) + result.own.sum(each => each.minutes)
     <= minutes_attended(week.attendance, team)
 
   proof attendance_is_bounded(week, team)
   var counts = headcounts(week, team)
-  excused = take_stoppages(edit counts, week, team, :excused, proof_only([]))
-  spec available = counts
-  own = take_stoppages(edit counts, week, team, :own, proof_only(excused))
+  var idle_counts = take_marked(edit counts, own_idle_marks(plant, week, team))
+  spec rest = counts
+  spec idle = idle_counts
+  excused = take_stoppages(edit counts, plant, week, team, :excused)
+  own = take_stoppages(edit idle_counts, plant, week, team, :own)
 
-  // What the team's own stoppages took from the counts is its idle time.
+  // What the stoppages took from each list of counts is its total.
   prove counts.sum() == range_list(0, minutes_in_week).sum(minute => counts[minute])
-  prove available.sum() - counts.sum() == own_idle_minutes(week, team)
+  prove rest.sum() == range_list(0, minutes_in_week).sum(minute => rest[minute])
+  prove rest.sum() - counts.sum() == stopped_minutes(plant, week, team)
+  prove idle_counts.sum() == 0
+  prove idle.sum() == own_idle_minutes(plant, week, team)
   Downtime { excused, own }
 }
 
-// Clears the minutes of each stoppage that has this effect, and returns what each one took. `above`
-// has the stoppages that were taken before.
+// Returns whether each minute of the week is an own idle one for the team.
+fn own_idle_marks(plant: Plant, week: Week, team: Str) -> List<Bool> {
+  proved require is_countable(week)
+  claim never panics
+  claim result.size == minutes_in_week
+  claim every minute in 0..minutes_in_week {
+    result[minute] == is_own_idle(plant, week.stoppages, team, week.starts.minute + minute)
+  }
+
+  starts = week.starts.minute
+  var is_idle = List.filled(minutes_in_week, false)
+  for stoppage in week.stoppages {
+    if has_effect(stoppage, team, :own) {
+      is_idle[stoppage.from.minute - starts..stoppage.to.minute - starts].fill(true)
+    }
+  }
+
+  outside_causes = Set.of(plant.outside_causes)
+  for stoppage in week.stoppages {
+    if outside_causes.has(stoppage.caused_by) and has_effect(stoppage, team, :excused) {
+      is_idle[stoppage.from.minute - starts..stoppage.to.minute - starts].fill(false)
+    }
+  }
+
+  is_idle
+}
+
+// Moves the counts of the marked minutes to a list of their own.
+fn take_marked(edit counts: List<Size>, marks: [Bool]) -> List<Size> {
+  require counts.size == marks.size
+  claim never panics
+  claim counts.size == marks.size and result.size == marks.size
+  claim counts.sum() + result.sum() == (old counts).sum()
+  claim every minute, is_marked in marks {
+    result[minute] == (if is_marked { (old counts)[minute] } else { 0 })
+      and counts[minute] == if is_marked { 0 } else { (old counts)[minute] }
+  }
+
+  var taken = List<Size>.filled(counts.size, 0)
+  for minute, is_marked in marks {
+    if is_marked { taken[minute] = replace(edit counts[minute], 0) }
+  }
+
+  taken
+}
+
+// Clears the minutes of each stoppage that has this effect, and returns what each one took.
 fn take_stoppages(
   edit counts: List<Size>,
+  plant: Plant,
   week: Week,
   team: Str,
   effect: Effect,
-  above: ProofOnly<List<StoppageMinutes>>,
 ) -> List<StoppageMinutes> {
-  proved require counts_the_rest(counts, above, week, team)
+  proved require counts_the_rest(counts, [], plant, week, team, effect)
   require counts.size == minutes_in_week
   proved require is_countable(week), counts.sum() <= Size.largest()
   claim never panics
   claim counts.size == minutes_in_week
   claim result.map(each => each.stoppage) == with_effect(week.stoppages, team, effect)
   claim result.sum(each => each.minutes) + counts.sum() == (old counts).sum()
-  claim shows_new_minutes(above, result, week, team)
-  claim counts_the_rest(counts, above + result, week, team)
+  claim shows_new_minutes(result, plant, week, team, effect)
+  claim counts_the_rest(counts, result, plant, week, team, effect)
   claim every minute in 0..minutes_in_week {
     counts[minute]
       == if is_stopped(week.stoppages, team, effect, week.starts.minute + minute) {
@@ -214,14 +293,14 @@ fn take_stoppages(
   var taken = List<StoppageMinutes>()
   for stoppage in week.stoppages {
     // Each stoppage takes just what the earlier ones left.
-    invariant shows_new_minutes(above, taken, week, team)
-    invariant counts_the_rest(counts, above + taken, week, team)
+    invariant shows_new_minutes(taken, plant, week, team, effect)
+    invariant counts_the_rest(counts, taken, plant, week, team, effect)
 
-    if effect_on(team, stoppage) != effect { continue }
+    if not has_effect(stoppage, team, effect) { continue }
     from = stoppage.from.minute - week.starts.minute
     to = stoppage.to.minute - week.starts.minute
     minutes = take_minutes(edit counts, from, to)
-    prove minutes == new_minutes(week, team, summary_of(stoppage), above + taken)
+    prove minutes == new_minutes(plant, week, team, effect, summary_of(stoppage), taken)
     taken.push(StoppageMinutes { stoppage: summary_of(stoppage), minutes })
   }
 

@@ -1,7 +1,8 @@
-import ./samples { line_stoppage, sample_week, stint }
+import ./samples { line_stoppage, sample_plant, sample_week, stint }
 
 fn minutes_excused(team: Str, take stoppages: List<Stoppage>) -> List<Size> {
-  downtime_of(Week { ..sample_week(), stoppages }, team).excused.map(each => each.minutes)
+  downtime_of(sample_plant(), Week { ..sample_week(), stoppages }, team).excused
+    .map(each => each.minutes)
 }
 
 test "a stoppage is excused for each worker in each team but the one that caused it" {
@@ -21,9 +22,10 @@ test "a minute that two stoppages share is excused once" {
   expect minutes_excused("Chassis", stoppages) == [20, 20]
 }
 
-test "a stoppage from elsewhere is excused even during the team's own" {
-  stoppages: List<Stoppage> = [line_stoppage("Chassis", 0, 100), line_stoppage("Trim", 60, 90)]
-  expect minutes_excused("Chassis", stoppages) == [30]
+test "during a team's own stoppage, an outside cause is excused, and another team isn't" {
+  own = line_stoppage("Chassis", 0, 100)
+  expect minutes_excused("Chassis", [own, line_stoppage("Supplier", 60, 90)]) == [30]
+  expect minutes_excused("Chassis", [own, line_stoppage("Trim", 60, 90)]) == [0]
 }
 
 test "only the minutes that a worker spent in the team are excused" {
@@ -33,12 +35,13 @@ test "only the minutes that a worker spent in the team are excused" {
     stoppages: [line_stoppage("Supplier", 90, 10_080)],
   }
 
-  expect downtime_of(week, "Trim").excused[0].minutes == 10
-  expect downtime_of(week, "Chassis").excused[0].minutes == 30
+  expect downtime_of(sample_plant(), week, "Trim").excused[0].minutes == 10
+  expect downtime_of(sample_plant(), week, "Chassis").excused[0].minutes == 30
 }
 
 fn minutes_idle(team: Str, take stoppages: List<Stoppage>) -> List<Size> {
-  downtime_of(Week { ..sample_week(), stoppages }, team).own.map(each => each.minutes)
+  downtime_of(sample_plant(), Week { ..sample_week(), stoppages }, team).own
+    .map(each => each.minutes)
 }
 
 test "a team is idle for the minutes attended in its own stoppage, if that stopped it" {

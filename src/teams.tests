@@ -1,7 +1,7 @@
-import ./samples { line_stoppage, sample_plant, sample_scheme, sample_week }
+import ./samples { line_stoppage, sample_plant, sample_week }
 
-fn trim(week: Week) -> Assessment { assess(sample_scheme(), week, sample_plant().teams[0]) }
-fn chassis(week: Week) -> Assessment { assess(sample_scheme(), week, sample_plant().teams[1]) }
+fn trim(week: Week) -> Assessment { assess(sample_plant(), week, sample_plant().teams[0]) }
+fn chassis(week: Week) -> Assessment { assess(sample_plant(), week, sample_plant().teams[1]) }
 fn week_with(defect: Defect) -> Week { Week { ..sample_week(), defects: [defect] } }
 
 test "a week at the standard pace with no defects" {

@@ -32,7 +32,7 @@ pub proof fn stoppage_elsewhere_is_still_paid(
         }
       } by {
         stoppage_elsewhere_keeps_the_bonus(
-          plant.scheme,
+          plant,
           team,
           paid_without,
           before.teams[i].assessment,
@@ -70,7 +70,7 @@ pub proof fn defect_elsewhere_is_still_paid(plant: Plant, without: Week, with_it
         }
       } by {
         defect_elsewhere_keeps_the_bonus(
-          plant.scheme,
+          plant,
           team,
           paid_without,
           before.teams[i].assessment,
@@ -87,15 +87,17 @@ pub proof fn defect_elsewhere_is_still_paid(plant: Plant, without: Week, with_it
 spec fn can_run_as_credited(plant: Plant, week: Week) -> Bool {
   if not is_well_formed(plant, week) { return true }
   credited = with_grace(plant, week)
-  is_of_real_size(plant, credited) and each_team_runs_or_is_excused(plant, credited)
+  is_of_real_size(plant, credited) and each_team_runs_or_need_not(plant, credited)
 }
 
-// A team that nobody attended has no minutes available, so it meets this too. One that has own idle
-// minutes but none available has more repairs for others than fit.
-spec fn each_team_runs_or_is_excused(plant: Plant, week: Week) -> Bool {
+// A team that nobody attended has no minutes available, so it meets this too. One that has fewer
+// minutes available than own idle has more repairs for others than fit.
+spec fn each_team_runs_or_need_not(plant: Plant, week: Week) -> Bool {
   every team in plant.teams {
-    running_minutes(week, team.name) > 0
-      or (available_minutes(week, team.name) == 0 and own_idle_minutes(week, team.name) == 0)
+    available = available_minutes(plant, week, team.name)
+    running_minutes(plant, week, team.name) > 0
+      or (available >= own_idle_minutes(plant, week, team.name)
+        and (available == 0 or earned_units(team, week) == 0))
   }
 }
 

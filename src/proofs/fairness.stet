@@ -3,22 +3,22 @@ part of teams
 
 // The weeks may differ in any way in their vehicles, and in other people's stoppages and defects.
 pub proof fn vehicles_lost_to_others_cost_nothing(
-  scheme: Scheme,
+  plant: Plant,
   team: Team,
   usual: Week,
   disrupted: Week,
 ) {
   require is_countable(usual), is_countable(disrupted)
-  claim if assess(scheme, usual, team) returns before {
-    if assess(scheme, disrupted, team) returns after {
+  claim if assess(plant, usual, team) returns before {
+    if assess(plant, disrupted, team) returns after {
       if works_as_well(after.tally, before.tally) { after.pay.bonus >= before.pay.bonus }
     }
   }
 
-  if assess(scheme, usual, team) returns before {
-    if assess(scheme, disrupted, team) returns after {
+  if assess(plant, usual, team) returns before {
+    if assess(plant, disrupted, team) returns after {
       if works_as_well(after.tally, before.tally) {
-        keeping_pace_keeps_the_bonus(scheme, after.tally, after.pay, before.tally, before.pay)
+        keeping_pace_keeps_the_bonus(plant.scheme, after.tally, after.pay, before.tally, before.pay)
       }
     }
   }
@@ -39,8 +39,10 @@ spec fn runs_as_fast(tally: Tally, other: Tally) -> Bool {
     >= other.earned_minutes.units * tally.running_minutes
 }
 
+spec fn has_none_excused(tally: Tally) -> Bool { tally.available_minutes == tally.attended_minutes }
+
 pub proof fn stoppage_elsewhere_costs_nothing(
-  scheme: Scheme,
+  plant: Plant,
   team: Team,
   without: Week,
   with_it: Week,
@@ -49,19 +51,19 @@ pub proof fn stoppage_elsewhere_costs_nothing(
   require is_countable(without), is_countable(with_it)
   require adds_stoppage(without, with_it, at), with_it.stoppages[at].caused_by != team.name
   require has_same_vehicles(without, with_it)
-  claim if assess(scheme, without, team) returns before {
-    if assess(scheme, with_it, team) returns after { after.pay.bonus >= before.pay.bonus }
+  claim if assess(plant, without, team) returns before {
+    if assess(plant, with_it, team) returns after { after.pay.bonus >= before.pay.bonus }
   }
 
-  if assess(scheme, without, team) returns before {
-    if assess(scheme, with_it, team) returns after {
-      stoppage_elsewhere_keeps_the_bonus(scheme, team, without, before, with_it, after, at)
+  if assess(plant, without, team) returns before {
+    if assess(plant, with_it, team) returns after {
+      stoppage_elsewhere_keeps_the_bonus(plant, team, without, before, with_it, after, at)
     }
   }
 }
 
 pub proof fn stoppage_elsewhere_keeps_the_bonus(
-  scheme: Scheme,
+  plant: Plant,
   team: Team,
   without: Week,
   before: Assessment,
@@ -69,23 +71,23 @@ pub proof fn stoppage_elsewhere_keeps_the_bonus(
   after: Assessment,
   at: Size,
 ) {
-  require is_assessment_of(before, scheme, without, team),
-    is_assessment_of(after, scheme, with_it, team)
+  require is_assessment_of(before, plant, without, team),
+    is_assessment_of(after, plant, with_it, team)
   require adds_stoppage(without, with_it, at), with_it.stoppages[at].caused_by != team.name
   require has_same_vehicles(without, with_it)
   claim after.pay.bonus >= before.pay.bonus
 
   // The stoppage can only excuse more minutes, some of which may have been own idle ones.
-  prove stopped_minutes(with_it, team.name) >= stopped_minutes(without, team.name)
-  prove own_idle_minutes(with_it, team.name) <= own_idle_minutes(without, team.name)
-  prove stopped_minutes(with_it, team.name) + own_idle_minutes(with_it, team.name)
-    >= stopped_minutes(without, team.name) + own_idle_minutes(without, team.name)
+  prove stopped_minutes(plant, with_it, team.name) >= stopped_minutes(plant, without, team.name)
+  prove own_idle_minutes(plant, with_it, team.name) <= own_idle_minutes(plant, without, team.name)
 
-  keeping_pace_keeps_the_bonus(scheme, after.tally, after.pay, before.tally, before.pay)
+  one_more_stoppage(plant, without, with_it, at, team.name)
+
+  keeping_pace_keeps_the_bonus(plant.scheme, after.tally, after.pay, before.tally, before.pay)
 }
 
 pub proof fn defect_elsewhere_costs_nothing(
-  scheme: Scheme,
+  plant: Plant,
   team: Team,
   without: Week,
   with_it: Week,
@@ -94,19 +96,19 @@ pub proof fn defect_elsewhere_costs_nothing(
   require is_countable(without), is_countable(with_it)
   require adds_defect(without, with_it, at), with_it.defects[at].caused_by != team.name
   require has_same_vehicles(without, with_it)
-  claim if assess(scheme, without, team) returns before {
-    if assess(scheme, with_it, team) returns after { after.pay.bonus >= before.pay.bonus }
+  claim if assess(plant, without, team) returns before {
+    if assess(plant, with_it, team) returns after { after.pay.bonus >= before.pay.bonus }
   }
 
-  if assess(scheme, without, team) returns before {
-    if assess(scheme, with_it, team) returns after {
-      defect_elsewhere_keeps_the_bonus(scheme, team, without, before, with_it, after, at)
+  if assess(plant, without, team) returns before {
+    if assess(plant, with_it, team) returns after {
+      defect_elsewhere_keeps_the_bonus(plant, team, without, before, with_it, after, at)
     }
   }
 }
 
 pub proof fn defect_elsewhere_keeps_the_bonus(
-  scheme: Scheme,
+  plant: Plant,
   team: Team,
   without: Week,
   before: Assessment,
@@ -114,19 +116,19 @@ pub proof fn defect_elsewhere_keeps_the_bonus(
   after: Assessment,
   at: Size,
 ) {
-  require is_assessment_of(before, scheme, without, team),
-    is_assessment_of(after, scheme, with_it, team)
+  require is_assessment_of(before, plant, without, team),
+    is_assessment_of(after, plant, with_it, team)
   require adds_defect(without, with_it, at), with_it.defects[at].caused_by != team.name
   require has_same_vehicles(without, with_it)
   claim after.pay.bonus >= before.pay.bonus
 
-  keeping_pace_keeps_the_bonus(scheme, after.tally, after.pay, before.tally, before.pay)
+  keeping_pace_keeps_the_bonus(plant.scheme, after.tally, after.pay, before.tally, before.pay)
 }
 
 // This holds at the same running pace, or if the team no longer runs. With no minutes excused, it
 // also holds for the same vehicles.
 pub proof fn own_stoppage_gains_nothing(
-  scheme: Scheme,
+  plant: Plant,
   team: Team,
   without: Week,
   with_it: Week,
@@ -134,29 +136,40 @@ pub proof fn own_stoppage_gains_nothing(
 ) {
   require is_countable(without), is_countable(with_it)
   require adds_stoppage(without, with_it, at), with_it.stoppages[at].caused_by == team.name
-  claim if assess(scheme, without, team) returns before {
-    if assess(scheme, with_it, team) returns after {
+  claim if assess(plant, without, team) returns before {
+    if assess(plant, with_it, team) returns after {
       if runs_as_fast(before.tally, after.tally) or after.tally.running_minutes <= 0 {
         after.pay.bonus <= before.pay.bonus
       }
     }
   }
 
-  claim if assess(scheme, without, team) returns before {
-    if assess(scheme, with_it, team) returns after {
+  claim if assess(plant, without, team) returns before {
+    if assess(plant, with_it, team) returns after {
       if has_same_vehicles(without, with_it)
-          and before.tally.available_minutes == before.tally.attended_minutes {
+          and (has_none_excused(before.tally) or has_none_excused(after.tally)) {
         after.pay.bonus <= before.pay.bonus
       }
     }
   }
 
-  if assess(scheme, without, team) returns before {
-    if assess(scheme, with_it, team) returns after {
-      prove stopped_minutes(with_it, team.name) == stopped_minutes(without, team.name)
-      prove own_idle_minutes(with_it, team.name) >= own_idle_minutes(without, team.name)
+  if assess(plant, without, team) returns before {
+    if assess(plant, with_it, team) returns after {
+      // Minutes that another team's stoppage excused may become own idle ones.
+      prove stopped_minutes(plant, with_it, team.name) <= stopped_minutes(plant, without, team.name)
+      one_more_stoppage(plant, without, with_it, at, team.name)
+      prove after.tally.available_minutes >= before.tally.available_minutes
+      prove after.tally.running_minutes <= before.tally.running_minutes
+      prove if has_same_vehicles(without, with_it) {
+        after.tally.earned_minutes == before.tally.earned_minutes
+      }
+
+      prove before.tally.earned_minutes.units * after.tally.available_minutes
+        >= before.tally.earned_minutes.units * before.tally.available_minutes
+      prove own_idle_minutes(plant, with_it, team.name)
+        >= own_idle_minutes(plant, without, team.name)
       if is_no_worse(before.tally, after.tally) {
-        keeping_pace_keeps_the_bonus(scheme, before.tally, before.pay, after.tally, after.pay)
+        keeping_pace_keeps_the_bonus(plant.scheme, before.tally, before.pay, after.tally, after.pay)
       }
     }
   }
@@ -165,7 +178,7 @@ pub proof fn own_stoppage_gains_nothing(
 // This holds at the same running pace, or if the team no longer runs. It also holds for the same
 // vehicles, unless the team repaired the defect itself in a week with excused minutes.
 pub proof fn own_defect_gains_nothing(
-  scheme: Scheme,
+  plant: Plant,
   team: Team,
   without: Week,
   with_it: Week,
@@ -173,28 +186,27 @@ pub proof fn own_defect_gains_nothing(
 ) {
   require is_countable(without), is_countable(with_it)
   require adds_defect(without, with_it, at), with_it.defects[at].caused_by == team.name
-  claim if assess(scheme, without, team) returns before {
-    if assess(scheme, with_it, team) returns after {
+  claim if assess(plant, without, team) returns before {
+    if assess(plant, with_it, team) returns after {
       if runs_as_fast(before.tally, after.tally) or after.tally.running_minutes <= 0 {
         after.pay.bonus <= before.pay.bonus
       }
     }
   }
 
-  claim if assess(scheme, without, team) returns before {
-    if assess(scheme, with_it, team) returns after {
+  claim if assess(plant, without, team) returns before {
+    if assess(plant, with_it, team) returns after {
       if has_same_vehicles(without, with_it)
-          and (with_it.defects[at].repaired_by != team.name
-            or before.tally.available_minutes == before.tally.attended_minutes) {
+          and (with_it.defects[at].repaired_by != team.name or has_none_excused(before.tally)) {
         after.pay.bonus <= before.pay.bonus
       }
     }
   }
 
-  if assess(scheme, without, team) returns before {
-    if assess(scheme, with_it, team) returns after {
+  if assess(plant, without, team) returns before {
+    if assess(plant, with_it, team) returns after {
       if is_no_worse(before.tally, after.tally) {
-        keeping_pace_keeps_the_bonus(scheme, before.tally, before.pay, after.tally, after.pay)
+        keeping_pace_keeps_the_bonus(plant.scheme, before.tally, before.pay, after.tally, after.pay)
       }
     }
   }

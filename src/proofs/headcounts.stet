@@ -66,13 +66,13 @@ proof fn minutes_present(week: Week, team: Str, stint: Stint, until: Int) {
     }
 }
 
-pub proof fn same_minutes_add_up_the_same(week: Week, other: Week, team: Text) {
+pub proof fn same_minutes_add_up_the_same(plant: Plant, week: Week, other: Week, team: Text) {
   require is_countable(week), is_countable(other)
   require week.starts == other.starts, week.stoppages == other.stoppages
   require has_same_minutes(week.attendance, other.attendance)
   claim minutes_attended(week.attendance, team) == minutes_attended(other.attendance, team)
-  claim stopped_minutes(week, team) == stopped_minutes(other, team)
-  claim own_idle_minutes(week, team) == own_idle_minutes(other, team)
+  claim stopped_minutes(plant, week, team) == stopped_minutes(plant, other, team)
+  claim own_idle_minutes(plant, week, team) == own_idle_minutes(plant, other, team)
   claim every worker: Text {
     minutes_worked(week.attendance, team, worker) == minutes_worked(other.attendance, team, worker)
   } by {

@@ -19,7 +19,7 @@ pub proof fn coming_within_grace_changes_no_pay(
         pays_team_the_same(credited.teams[i], on_time.teams[i])
       } by {
         same_minutes_pay_the_same(
-          plant.scheme,
+          plant,
           team,
           with_grace(plant, late),
           credited.teams[i],
@@ -51,17 +51,19 @@ proof fn same_minutes_can_be_paid(plant: Plant, week: Week, other: Week) {
     is_countable(other),
     has_same_minutes(week.attendance, other.attendance)
   require identical(other, Week { ..week, attendance: other.attendance })
-  require is_of_real_size(plant, other), every team in plant.teams { can_be_assessed(other, team) }
-  claim is_of_real_size(plant, week) and every team in plant.teams { can_be_assessed(week, team) }
+  require is_of_real_size(plant, other),
+    every team in plant.teams { can_be_assessed(plant, other, team) }
+  claim is_of_real_size(plant, week)
+    and every team in plant.teams { can_be_assessed(plant, week, team) }
 
   prove every team in plant.teams {
-    can_be_assessed(week, team)
+    can_be_assessed(plant, week, team)
       and has_real_figures(week, team)
       and minutes_attended(week.attendance, team.name)
         == minutes_attended(other.attendance, team.name)
   } by {
     same_vehicles_earn_the_same(team, week, other)
-    same_minutes_add_up_the_same(week, other, team.name)
+    same_minutes_add_up_the_same(plant, week, other, team.name)
   }
 }
 
@@ -87,14 +89,14 @@ spec fn pays_team_the_same(team: TeamBonus, other: TeamBonus) -> Bool {
     and are_same_shares(team.shares, other.shares)
 }
 
-spec fn is_bonus_of(paid: TeamBonus, scheme: Scheme, week: Week, team: Team) -> Bool {
-  is_assessment_of(paid.assessment, scheme, week, team)
+spec fn is_bonus_of(paid: TeamBonus, plant: Plant, week: Week, team: Team) -> Bool {
+  is_assessment_of(paid.assessment, plant, week, team)
     and is_fair_split(paid.shares, paid.assessment.pay.bonus, week.attendance, team.name)
     and is_split_in_order(paid.shares, paid.assessment.pay.bonus)
 }
 
 proof fn same_minutes_pay_the_same(
-  scheme: Scheme,
+  plant: Plant,
   team: Team,
   week: Week,
   paid: TeamBonus,
@@ -105,14 +107,14 @@ proof fn same_minutes_pay_the_same(
     is_countable(other),
     has_same_minutes(week.attendance, other.attendance)
   require identical(other, Week { ..week, attendance: other.attendance })
-  require is_bonus_of(paid, scheme, week, team), is_bonus_of(other_paid, scheme, other, team)
+  require is_bonus_of(paid, plant, week, team), is_bonus_of(other_paid, plant, other, team)
   claim pays_team_the_same(paid, other_paid)
 
   (first, second) = (paid.assessment, other_paid.assessment)
-  same_minutes_add_up_the_same(week, other, team.name)
+  same_minutes_add_up_the_same(plant, week, other, team.name)
   prove first.tally == second.tally
-  keeping_pace_keeps_the_bonus(scheme, first.tally, first.pay, second.tally, second.pay)
-  keeping_pace_keeps_the_bonus(scheme, second.tally, second.pay, first.tally, first.pay)
+  keeping_pace_keeps_the_bonus(plant.scheme, first.tally, first.pay, second.tally, second.pay)
+  keeping_pace_keeps_the_bonus(plant.scheme, second.tally, second.pay, first.tally, first.pay)
   same_minutes_share_the_same(
     first.pay.bonus, team.name, week.attendance, paid.shares, other.attendance, other_paid.shares,
   )

@@ -26,7 +26,7 @@ pub proof fn other_shifts_change_nothing(plant: Plant, week: Week, other: Week, 
         }
       } by {
         same_counts_pay_the_same(
-          plant.scheme,
+          plant,
           team,
           with_grace(plant, week),
           before.teams[at].assessment,
@@ -50,14 +50,14 @@ spec fn built_the_same(week: Week, other: Week, shift: Text) -> Bool {
 }
 
 proof fn same_counts_pay_the_same(
-  scheme: Scheme,
+  plant: Plant,
   team: Team,
   week: Week,
   before: Assessment,
   other: Week,
   after: Assessment,
 ) {
-  require is_assessment_of(before, scheme, week, team), is_assessment_of(after, scheme, other, team)
+  require is_assessment_of(before, plant, week, team), is_assessment_of(after, plant, other, team)
   require reports_fit_the_week(week), reports_fit_the_week(other)
   require differs_only_in_vehicles(week, other)
   require team.shift is some(shift) and built_the_same(week, other, shift)
@@ -65,6 +65,6 @@ proof fn same_counts_pay_the_same(
 
   same_counts_earn_the_same(team, week, other)
   prove after.tally == before.tally
-  keeping_pace_keeps_the_bonus(scheme, after.tally, after.pay, before.tally, before.pay)
-  keeping_pace_keeps_the_bonus(scheme, before.tally, before.pay, after.tally, after.pay)
+  keeping_pace_keeps_the_bonus(plant.scheme, after.tally, after.pay, before.tally, before.pay)
+  keeping_pace_keeps_the_bonus(plant.scheme, before.tally, before.pay, after.tally, after.pay)
 }

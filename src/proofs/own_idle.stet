@@ -23,5 +23,15 @@ pub proof fn no_team_excuses_anothers_stoppage(
 
   if calculate(plant, without) succeeds and calculate(plant, with_it) succeeds {
     same_starts_credit_the_same(plant, without, with_it)
+    (paid_without, paid_with_it) = (with_grace(plant, without), with_grace(plant, with_it))
+    prove not plant.outside_causes.has(with_it.stoppages[at].caused_by)
+    prove every team in plant.teams {
+      if team.name != with_it.stoppages[at].caused_by {
+        own_idle_minutes(plant, paid_with_it, team.name)
+          == own_idle_minutes(plant, paid_without, team.name)
+      }
+    } by {
+      one_more_stoppage(plant, paid_without, paid_with_it, at, team.name)
+    }
   }
 }
