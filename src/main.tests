@@ -235,6 +235,22 @@ test "a report with a negative count, or no minutes, is refused as it's read" wi
   })
 }
 
+test "a report's overtime is true, false or left out" with scenarios {
+  with_tool(() => {
+    marked =
+      shifts_statement_text.replace("05 06:00 for 480 min:", "05 06:00 for 480 min, overtime:")
+    (value, expected) = each(
+      ("true", CommandResult { stdout: marked }),
+      ("false", CommandResult { stdout: shifts_statement_text }),
+      ("1", refusal(`week: "shift_reports[2].overtime": must be true or false`)),
+      ("null", refusal(`week: "shift_reports[2].overtime": is null`)),
+    )
+
+    field = `05 14:00", "overtime": ` + value + `, "vehicles"`
+    expect run_two_shifts(shifts_week_json.replace(`05 14:00", "vehicles"`, field)) == expected
+  })
+}
+
 fn with_grace(plant: Str, minutes: Str) -> Text {
   plant.replace(`"teams"`, `"grace_minutes": ` + minutes + `, "teams"`)
 }

@@ -108,6 +108,7 @@ fn draw_report() -> ShiftReport {
   from = Sim.below(5000)
   to = from + 1 + Sim.below(5000)
   var report = ShiftReport { shift: draw_name(), from: minute(from), to: minute(to) }
+  report.overtime = Sim.below(2) == 0
   for name in draw_list(() => draw_name()) { report.vehicles["Model {name}"] = draw_size() }
   report
 }
@@ -353,7 +354,8 @@ test "each printed share and total is the statement's own" (team_count: TeamCoun
 }
 
 fn ShiftReport.words(self) -> Text {
-  var words = "Report {@from} for {(@to.minute - @from.minute).with_commas()} min:"
+  var words = "Report {@from} for {(@to.minute - @from.minute).with_commas()} min"
+  words += if @overtime { ", overtime:" } else { ":" }
   for model, count in @vehicles { words += " {count.with_commas()} {model}," }
   if @vehicles.is_empty() { "{words} no vehicles" } else { words.trim_suffix(",") }
 }

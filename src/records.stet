@@ -42,7 +42,32 @@ pub data ShiftReport is Json {
   from: ClockTime,
   to: ClockTime,
   vehicles: Map<Text, Count> = Map(),
+  overtime: Bool = false,
 } where from.minute < to.minute, "must end after it begins"
+
+// A report as it's written, with `overtime` only where it's true. `omits_defaults` would also leave
+// out an empty `vehicles`.
+pub data WrittenReport {
+  shift: Text,
+  from: ClockTime,
+  to: ClockTime,
+  vehicles: Map<Text, Count> = Map(),
+  overtime: Bool? = none,
+} where from.minute < to.minute, "must end after it begins"
+
+pub WrittenReport is Json { null_is_none = false }
+
+pub ShiftReport is StandIn {
+  fn stand_in(self) -> WrittenReport {
+    overtime = if @overtime { some(true) } else { none }
+    WrittenReport { shift: @shift, from: @from, to: @to, vehicles: @vehicles, overtime }
+  }
+
+  fn from_stand_in(take written: WrittenReport) -> ShiftReport? {
+    WrittenReport { shift, from, to, vehicles, overtime } = take written
+    ShiftReport { shift, from, to, vehicles, overtime: overtime else false }
+  }
+}
 
 // A worker's unbroken time in one team. The minute `to` isn't part of it.
 pub data Stint is Json { worker: Text, team: Text, from: ClockTime, to: ClockTime }

@@ -171,7 +171,8 @@ fn report_text(report: ShiftReport) -> Text {
   length = (report.to.minute - report.from.minute).with_commas()
   counts = report.vehicles.map((model, count) => "{count.with_commas()} {model}")
   built = if counts.is_empty() { "no vehicles" } else { counts.join(", ") }
-  "{report.from} for {length} min: {built}"
+  overtime = if report.overtime { ", overtime" } else { "" }
+  "{report.from} for {length} min{overtime}: {built}"
 }
 
 fn worker_row(worker: WorkerPay) -> Row {

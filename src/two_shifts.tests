@@ -377,3 +377,18 @@ test "a team is headed by its shift, and its lines have that shift's counts" {
       .map(line => Text(line.cut_text(" built").0))
     == models
 }
+
+test "an overtime report is marked in print and in the JSON, and no other is" {
+  var week = with_report("Day", time(:monday, 5, 50), time(:monday, 6))
+  times = `"from":"2027-01-04 05:50","to":"2027-01-04 06:00"`
+  expect json.encode(calculate(usual_plant(), week)).contains(times + `,"vehicles":{}}`)
+
+  week.shift_reports[10].overtime = true
+  statement = calculate(usual_plant(), week)
+  (printed, saved) = (explain(statement), json.encode(statement))
+  expect printed.contains(" 2027-01-04 05:50 for 10 min, overtime: no vehicles\n")
+  expect saved.contains(times + `,"vehicles":{},"overtime":true}`)
+  expect printed.count("overtime") == 1 and saved.count("overtime") == 1
+  expect json.decode_strict<Statement>(saved) == statement
+  expect json.decode_strict<Week>(json.encode(week)) == week
+}

@@ -76,11 +76,17 @@ test "refusals can be told apart, and shown" {
   expect pay(Int.max_value(), "Supplier") fails TooLarge {}
 }
 
-fn pay_shift(reported_by: Str, clocks_in: Str = "06:00", grace_minutes: GraceMinutes = 0) -> Statement {
+fn pay_shift(
+  reported_by: Str,
+  clocks_in: Str = "06:00",
+  grace_minutes: GraceMinutes = 0,
+  overtime: Bool = false,
+) -> Statement {
   doors = Station { name: "Doors", standard_minutes: Map.of_pairs([("Sedan", 4)]) }
   teams: List<Team> = [Team { name: "Trim", shift: "Day", stations: [doors] }]
   (from, to) = (at("06:00"), at("14:00"))
-  report = ShiftReport { shift: reported_by, from, to, vehicles: Map.of_pairs([("Sedan", 120)]) }
+  report =
+    ShiftReport { shift: reported_by, from, to, vehicles: Map.of_pairs([("Sedan", 120)]), overtime }
   calculate(Plant { ..json.decode_strict<Plant>(plant_json), teams, grace_minutes }, Week {
     starts: at("00:00"),
     vehicles: report.vehicles,
@@ -102,6 +108,11 @@ test "shifts and their reports can be built by hand, and read from the statement
 test "the grace can be set, and the credit read" {
   share = pay_shift("Day", clocks_in: "06:07", grace_minutes: 10).teams[0].shares[0]
   expect share.minutes == 480 and share.grace_minutes == 7 and share.amount == 176
+}
+
+test "a report can be marked as overtime, and that read from the statement" {
+  overtime = each(false, true)
+  expect pay_shift("Day", overtime: overtime).shifts[0].reports[0].overtime == overtime
 }
 END
 
