@@ -171,3 +171,42 @@ test "a worker who clocks in twice is credited once, in the team that they came 
   if each(false, true) { attendance.reverse() }
   expect credits_in(attendance) == [in_team("B1", 0, 2), in_team("A1", 5, 8)]
 }
+
+// B1's first worker begins early, under a further report of Day's, and A1's begins late. Times are
+// in minutes from Monday at 06:00.
+fn early_week(report: ShiftReport, early: Int, late: Int) -> Week {
+  var week = late_on_monday(late)
+  week.attendance[6].from = minute(early)
+  week.shift_reports.push(report)
+  for model, count in report.vehicles { week.vehicles[model] += count }
+  week
+}
+
+fn overtime_report(from: Int, to: Int) -> ShiftReport {
+  ShiftReport { ..empty_report("Day", from, to), overtime: true }
+}
+
+test "early overtime leaves the shift its grace" {
+  week = early_week(overtime_report(-10, 0), -10, 5)
+  expect credits_of(plant_with_grace(), week) == [in_team("A1", 0, 5)]
+  expect bonuses(calculate(plant_with_grace(), week)) == [5280, 5265.17, 5280, 5280]
+}
+
+test "an early report that isn't overtime moves the start" {
+  week = early_week(empty_report("Day", -10, 0), -10, 5)
+  expect bonuses(calculate(plant_with_grace(), week)) == [5214.41, 5193.31, 5280, 5280]
+}
+
+test "overtime has no grace of its own, but its vehicles are earned" {
+  report = ShiftReport { ..overtime_report(-60, 0), vehicles: Map.of_pairs([("Sedan", 12)]) }
+  week = early_week(report, -55, 10)
+  expect credits_of(plant_with_grace(), week) == [in_team("A1", 0, 10)]
+  expect bonuses(calculate(plant_with_grace(), week)) == [5367.12, 5321.37, 5280, 5280]
+}
+
+test "an entry in overtime is credited from a start within the grace, across any gap" {
+  var week = Week { ..usual_week(), vehicles: Map(), attendance: [in_team("A1", 8, 60)] }
+  week.shift_reports = [empty_report("Day", 0, 3), overtime_report(5, 60)]
+  if each(false, true) { week.shift_reports.push(overtime_report(3, 5)) }
+  expect credits_of(plant_with_grace(), week) == [in_team("A1", 0, 8)]
+}
