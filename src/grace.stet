@@ -5,7 +5,7 @@ import ./checks {
 import ./clock { ClockTime }
 import ./records { GraceMinutes, Plant, ShiftReport, Stint, Week }
 
-part proofs/credits, proofs/punctual_minutes
+part proofs/credits, proofs/overtime, proofs/punctual_minutes
 
 // A stint that begins within the grace counts from its shift's start, and any other as entered.
 data Arrival { stint: Stint, counts_from: ClockTime }

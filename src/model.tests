@@ -237,7 +237,7 @@ test "the printed statement and the JSON both give the model's pay" (scene: Scen
 
 type Shift = day | evening
 
-data Report { shift: Shift, first: Minute, length: Few, sedans: Few, has_suv: Bool }
+data Report { shift: Shift, first: Minute, length: Few, sedans: Few, has_suv: Bool, overtime: Bool }
 
 // The same line with shifts. Its vehicles are those of the reports, and not the scene's.
 data ShiftScene {
@@ -264,7 +264,7 @@ fn ShiftScene.reports(self) -> List<Report> {
   for shift in shifts {
     for first in 0..12 {
       if times_reported(reports, shift, first) > 0 or @forgotten == (shift, first) { continue }
-      reports.push(Report { shift, first, length: 0, sedans: 0, has_suv: false })
+      reports.push(Report { shift, first, length: 0, sedans: 0, has_suv: false, overtime: false })
     }
   }
 
@@ -290,6 +290,7 @@ fn ShiftScene.records(self) -> (Plant, Week) {
     from: samples.minute(each.first),
     to: samples.minute(each.first + each.length + 1),
     vehicles: Map.of_pairs([("Sedan", each.sedans), ("SUV", if each.has_suv { 1 } else { 0 })]),
+    overtime: each.overtime,
   })
 
   (plant, week)
@@ -315,14 +316,15 @@ fn ShiftScene.has_unreported_attendance(self) -> Bool {
 // Goes through each worker's minutes in order. Whenever they clock in within the grace, they're put
 // in that team for each minute since the start in which they're still nowhere.
 fn ShiftScene.credited(self) -> Scene {
-  reports = @reports()
+  regular = @reports().filter(each => not each.overtime)
+  starts = regular.filter(each => times_reported(regular, each.shift, each.first - 1) == 0)
   var scene = copy @scene
   for worker, places in @scene.places {
     for minute, place in places {
       if minute > 0 and places[minute - 1] == place { continue }
       shift = @shift_of(place else continue) else continue
-      var start = minute
-      while times_reported(reports, shift, start - 1) > 0 { start -= 1 }
+      so_far = starts.filter(each => each.shift == shift and each.first <= minute)
+      start = so_far.map(each => each.first).max() else continue
       if minute - start > @grace { continue }
       for missed in start..minute {
         if scene.places[worker][missed] is none { scene.places[worker][missed] = place }
