@@ -37,11 +37,14 @@ None.
 17. With no grace, or a grace of 0, nothing is credited, and a week is paid and printed on just the
     attendance that was entered.
 18. Another team's stoppage never changes my team's own idle minutes.
+19. Adding an overtime report never changes who's credited by grace, or by how much.
 
 ## Other rules that a user would notice
 - Each attendance entry is a clocking in, so a worker who leaves and is back within the grace is
   credited with the gap. A minute that they attended in any team wasn't missed, and isn't credited.
 - A missed minute that the grace of two entries covers is credited in the team of the earlier one.
+- An entry in overtime that's within the grace of a start is credited from that start, even for minutes
+  between them that no report covers.
 - Grace is credited even where it lowers a bonus, as coming at the start would have.
 - A team whose every minute attended is excused gets the top of the curve, times its quality
   multiplier, since any less could be a loss.

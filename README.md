@@ -30,7 +30,7 @@ curve and multipliers are made up.
 |-|-|
 | `starts` | When its seven days begin. |
 | `vehicles` | How many of each model were completed. |
-| `shift_reports` | If the plant has shifts, what each completed, in any order: `shift`, `from`, `to` and any `vehicles`. |
+| `shift_reports` | If the plant has shifts, what each completed, in any order: `shift`, `from`, `to` and any `vehicles`. Optional: `overtime`, which is false if it's left out. |
 | `workers` | Each worker's name, by id. |
 | `attendance` | `worker`, `team`, `from` and `to`. A move to another team is a new entry. For a worker who's sent home, see below. |
 | `stoppages` | `from`, `to` and `caused_by`. Optional: `note`, and the teams `stopped`, if not the whole line. |
@@ -124,9 +124,16 @@ Enter the times as they were clocked, except for a worker who's sent home for a 
 
 A shift starts whenever one of its reports begins, unless another of its own ends just then. A worker
 who clocks in to a team no more than `grace_minutes` after the latest start of its shift is credited,
-in that team, with the minutes that they missed since the start. A minute later, nothing is credited.
-Teams without a shift have no grace, and there's none for leaving early. A minute that the worker
-attended in any team, or that's credited for an earlier entry, isn't credited again.
+in that team, with the minutes that they missed since the start. A minute later, or with no start at or
+before the entry, nothing is credited. Teams without a shift have no grace, and there's none for
+leaving early. A minute that the worker attended in any team, or that's credited for an earlier entry,
+isn't credited again.
+
+**If somebody comes early, cover that with a further report, and mark it `"overtime": true`.**
+Otherwise it moves the start for everyone on the shift. An overtime report is ignored in finding the
+starts: its beginning isn't one, and its end doesn't hide one. In all else it's a report like any other.
+Its line says so, as in "2027-01-04 05:50 for 10 min, overtime: no vehicles", and the JSON has
+`overtime` only where it's true.
 
 **Begin the week between shifts.** A report that's split at the week's beginning still counts as a
 start. So if the week begins at 00:00, a worker who comes at 00:05 for a shift that began at 22:00 is
@@ -206,13 +213,15 @@ those limits it may be paid or refused.
   the grand total. A plant without shifts has none.
 
 **Grace.** These are proved. The start is the one that the shift's reports give, and not a scheduled
-time, so a report that begins early for one worker moves it for everyone on that shift.
+time, so an early report that isn't marked as overtime moves it for everyone on that shift.
 - Each worker is credited, in each team, with just the minutes that "Grace" above gives. No minute is
   both attended and credited, or credited twice. A share's `grace_minutes` is that worker's credit in
   that team.
 - Take a week that's paid and is within the limits above. If a worker who came at the start had come
   within the grace instead, it would still be paid, with every bonus, share and total the same to the
   centavo.
+- Adding an overtime report never changes the minutes that are credited to a worker whose own entries
+  stay the same, whoever else is entered for the overtime.
 - With a grace of 0, nothing is credited. That such a week prints as it did before there was grace is
   only tested.
 

@@ -76,8 +76,9 @@ fn shift_starts(reports: [ShiftReport]) -> Set<(Text, Int)> {
     result.has((shift, minute)) == is_start(reports, shift, minute)
   }
 
-  begins = Set.of(reports.map(report => (report.shift, Int(report.from.minute))))
-  ends = Set.of(reports.map(report => (report.shift, Int(report.to.minute))))
+  regular = reports.filter(report => not report.overtime)
+  begins = Set.of(regular.map(report => (report.shift, Int(report.from.minute))))
+  ends = Set.of(regular.map(report => (report.shift, Int(report.to.minute))))
   begins.difference(ends)
 }
 

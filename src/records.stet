@@ -42,7 +42,7 @@ pub data ShiftReport is Json {
   from: ClockTime,
   to: ClockTime,
   vehicles: Map<Text, Count> = Map(),
-  overtime: Bool = false,
+  overtime: Bool = false,  // if so, it's ignored in finding the shift's starts
 } where from.minute < to.minute, "must end after it begins"
 
 // A report as it's written, with `overtime` only where it's true. `omits_defaults` would also leave

@@ -2,8 +2,12 @@
 part of grace
 
 pub spec fn is_start(reports: [ShiftReport], shift: Str, minute: Int) -> Bool {
-  (any report in reports { report.shift == shift and report.from.minute == minute })
-    and not any report in reports { report.shift == shift and report.to.minute == minute }
+  (any report in reports {
+    report.shift == shift and not report.overtime and report.from.minute == minute
+  })
+    and not any report in reports {
+      report.shift == shift and not report.overtime and report.to.minute == minute
+    }
 }
 
 // Says that this is the latest start of the stint's shift, and that it begins within the grace.
