@@ -94,6 +94,18 @@ pub fn calculate(plant: Plant, week: Week) -> Statement {
     is_valid(plant, week) and is_countable(as_paid) and counts_no_minute_twice(as_paid.attendance)
   }
 
+  // Nobody is paid for vehicles that were all built within one stoppage of the whole line.
+  claim if succeeds {
+    every report in week.shift_reports {
+      every stoppage in week.stoppages {
+        stoppage.stopped is not none
+          or report.from.minute < stoppage.from.minute
+          or report.to.minute > stoppage.to.minute
+          or every _, count in report.vehicles { count == 0 }
+      }
+    }
+  }
+
   claim if succeeds {
     result.starts == week.starts and result.teams.size == plant.teams.size
   }
