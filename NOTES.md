@@ -38,6 +38,8 @@ None.
     attendance that was entered.
 18. Another team's stoppage never changes my team's own idle minutes.
 19. Adding an overtime report never changes who's credited by grace, or by how much.
+20. No week is paid in which a report's vehicles were all built within one stoppage of the whole line,
+    which is one that has no `stopped`.
 
 ## Other rules that a user would notice
 - Each attendance entry is a clocking in, so a worker who leaves and is back within the grace is

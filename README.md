@@ -112,6 +112,12 @@ A report may have no vehicles, pass midnight, or overlap another shift's. The we
   that's left out counts as 0.
 - attendance in a team with a shift has a minute that no report of that shift covers. One entry may
   span reports that touch.
+- a report with at least one vehicle lies wholly within a single stoppage that has no `stopped`,
+  whoever caused it. Equal ends count as within, and the refusal names both entries.
+
+**Nothing else is compared between stoppages and reports.** A mistyped stoppage isn't caught this way
+if it leaves out even a minute of each report with vehicles, covers one only together with another
+stoppage, or has `stopped`, even naming every team. Nor is any in a plant without shifts.
 
 If the plant has shifts, the statement's section "Shifts" gives each one's bonus and teams, in the
 order in which the plant first names them, with its reports in time order. Teams without a shift are
@@ -176,6 +182,7 @@ of them, and to find a problem in no other week:
 - a station that's repeated other than on different shifts, or with different standards
 - reports of one shift that share a minute; reports that don't add up to the week's vehicles, where
   the plant has shifts; or attendance in a team with a shift that its reports don't cover
+- a report with vehicles that lies wholly within a single stoppage that has no `stopped`
 - a station with no standard for a model that its team earns on
 - a team that repaired for others for longer than it attended outside excused stoppages and own
   idle minutes
@@ -243,10 +250,10 @@ weeks, since those decide what's credited.
   it. Nor does it with the same vehicles, unless the team repaired it and has excused minutes.
 
 Adding a valid stoppage or defect, with the same vehicles and within the limits above, is proved not
-to get a paid week refused, as long as every team still runs, or has repairs for others that fit and
-either earned nothing or has 0 minutes available. Otherwise even somebody else's stoppage or defect can
-bring on one of the last two mistakes under "Which weeks are paid", and nobody is paid until the
-records are corrected.
+to get a paid week refused, on two conditions. A stoppage with no `stopped` mustn't cover the whole of
+a report with vehicles. And every team has to still run, or else have repairs for others that fit, and
+either nothing earned or 0 minutes available. Otherwise even somebody else's stoppage or defect can
+bring on a mistake under "Which weeks are paid", and nobody is paid until the records are corrected.
 
 A team can still lose bonus through somebody else's stoppage or defect, if:
 - it loses its fastest hours, or the models that earn it most

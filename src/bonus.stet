@@ -2,8 +2,8 @@
 import json { Json }
 import ./checks {
   Listing, Problem, check_records, counts_no_minute_twice, has_distinct_names, has_shifts,
-  is_countable, is_in_records, is_team, is_valid_defect, is_valid_stoppage, is_well_formed,
-  listings_of, shares_only_across_shifts,
+  is_built_within, is_countable, is_in_records, is_team, is_valid_defect, is_valid_stoppage,
+  is_well_formed, listings_of, shares_only_across_shifts,
 }
 import ./clock { ClockTime }
 import ./earnings {
@@ -214,6 +214,10 @@ fn team_bonuses(plant: Plant, week: Week, credits: [Stint]) -> List<TeamBonus> {
         and shows_credits(team.shares, credits, team.assessment.team)
         and is_split_in_order(team.shares, team.assessment.pay.bonus)
     }
+  }
+
+  claim if succeeds {
+    every team in plant.teams { can_be_assessed(plant, week, team) }
   }
 
   claim if fails Problem(problem) {

@@ -37,6 +37,7 @@ pub type Problem =
   | vehicles_differ(model: Text, in_reports: i128, in_week: Int)
   | outside_shift(entry: Entry, shift: Text)
   | standards_differ(station: Text)
+  | built_while_stopped(report: Entry, stoppage: Entry)
 
 pub Problem is Shown {
   fn text(self) -> Text {
@@ -66,6 +67,8 @@ pub Problem is Shown {
         "{entry}: has a minute that no report of shift \"{shift}\" covers"
       :standards_differ(station) =>
         "station \"{station}\" doesn't have the same standard minutes in each team that lists it"
+      :built_while_stopped(report, stoppage) =>
+        "{report} has vehicles, but lies wholly within {stoppage}, which stopped the whole line"
     }
   }
 }
@@ -184,6 +187,10 @@ pub spec fn is_in_records(problem: Problem, plant: Plant, week: Week) -> Bool {
         team.name == week.attendance[at].team and team.shift == shift
       })
       and not lies_in_shift(week, shift, week.attendance[at])
+    :built_while_stopped(:shift_report(report), :stoppage(stoppage)) => report
+        < week.shift_reports.size
+      and stoppage < week.stoppages.size
+      and is_built_within(week.shift_reports[report], week.stoppages[stoppage])
     else => false
   }
 }

@@ -313,6 +313,15 @@ fn ShiftScene.has_unreported_attendance(self) -> Bool {
   false
 }
 
+fn ShiftScene.builds_while_stopped(self) -> Bool {
+  of_the_line = @scene.stops.filter_map(each => each).filter(stop => stop.only is none)
+  @reports().filter(each => each.sedans > 0 or each.has_suv).any(each => {
+    of_the_line.any(
+      stop => stop.holds_up(:trim, each.first) and stop.holds_up(:trim, each.first + each.length)
+    )
+  })
+}
+
 // Goes through each worker's minutes in order. Whenever they clock in within the grace, they're put
 // in that team for each minute since the start in which they're still nowhere.
 fn ShiftScene.credited(self) -> Scene {
@@ -354,6 +363,11 @@ test "with shifts, every worker's pay and every refusal match the model" (line: 
 
   if line.has_unreported_attendance() {
     expect calculate(plant, week) fails Problem.outside_shift(_, _)
+    return
+  }
+
+  if line.builds_while_stopped() {
+    expect calculate(plant, week) fails Problem.built_while_stopped(_, _)
     return
   }
 

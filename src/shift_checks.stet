@@ -47,10 +47,25 @@ spec fn attends_in_shift(week: Week, team: Str, shift: Str) -> Bool {
   every stint in week.attendance { stint.team != team or lies_in_shift(week, shift, stint) }
 }
 
+// Says that a report has a vehicle, though this one stoppage had the whole line stopped throughout.
+pub spec fn is_built_within(report: ShiftReport, stoppage: Stoppage) -> Bool {
+  stoppage.stopped is none
+    and stoppage.from.minute <= report.from.minute
+    and report.to.minute <= stoppage.to.minute
+    and any _, count in report.vehicles { count > 0 }
+}
+
+spec fn builds_nothing_while_stopped(week: Week) -> Bool {
+  every report in week.shift_reports {
+    every stoppage in week.stoppages { not is_built_within(report, stoppage) }
+  }
+}
+
 spec fn has_valid_shifts(plant: Plant, week: Week) -> Bool {
   has_valid_reports(plant, week)
     and reports_no_minute_twice(week.shift_reports)
     and (not has_shifts(plant) or reports_add_up(week))
+    and builds_nothing_while_stopped(week)
     and every team in plant.teams {
       if team.shift is some(shift) { attends_in_shift(week, team.name, shift) }
     }
@@ -80,6 +95,8 @@ fn check_shifts(plant: Plant, week: Week) {
   for team in plant.teams {
     if team.shift is some(shift) { check_attendance(week, team.name, shift) }
   }
+
+  check_reports_against_stoppages(week)
 }
 
 fn check_reports(plant: Plant, week: Week) {
@@ -181,4 +198,80 @@ fn covered_minutes(week: Week, shift: Str) -> List<Bool> {
   }
 
   is_covered
+}
+
+fn check_reports_against_stoppages(week: Week) {
+  proved require every each in week.stoppages { lies_in_week(week, each.from, each.to) }
+  proved require every report in week.shift_reports { lies_in_week(week, report.from, report.to) }
+  claim never panics
+  claim succeeds == builds_nothing_while_stopped(week)
+  claim if fails Problem(problem) {
+    problem is :built_while_stopped(:shift_report(report), :stoppage(stoppage))
+      and report < week.shift_reports.size
+      and stoppage < week.stoppages.size
+      and is_built_within(week.shift_reports[report], week.stoppages[stoppage])
+  }
+
+  last_to_end = last_ending_stoppages(week)
+  for at, report in week.shift_reports {
+    stoppage = last_to_end[report.from.minute - week.starts.minute] else continue
+    if report.to.minute <= week.stoppages[stoppage].to.minute
+        and report.vehicles.any((_, count) => count > 0) {
+      fail Problem.built_while_stopped(:shift_report(at), :stoppage(stoppage))
+    }
+  }
+}
+
+spec fn stops_the_line_between(stoppage: Stoppage, first: Int, last: Int) -> Bool {
+  stoppage.stopped is none and first <= stoppage.from.minute <= last
+}
+
+// Says which ends last of the whole line's stoppages that begin in these minutes, if any do.
+spec fn is_last_to_end(position: Size?, stoppages: [Stoppage], first: Int, last: Int) -> Bool {
+  match position {
+    none => every each in stoppages { not stops_the_line_between(each, first, last) }
+    some(at) => at < stoppages.size
+      and stops_the_line_between(stoppages[at], first, last)
+      and every each in stoppages {
+        if stops_the_line_between(each, first, last) { each.to.minute <= stoppages[at].to.minute }
+      }
+  }
+}
+
+// For each minute of the week, finds the last to end of the whole line's stoppages that have begun.
+fn last_ending_stoppages(week: Week) -> List<Size?> {
+  proved require every each in week.stoppages { lies_in_week(week, each.from, each.to) }
+  claim never panics
+  claim result.size == minutes_in_week
+  claim every minute in 0..minutes_in_week {
+    is_last_to_end(result[minute], week.stoppages, week.starts.minute, week.starts.minute + minute)
+  }
+
+  starts = week.starts.minute
+  var positions = List<Size?>.filled(minutes_in_week, none)
+  for at, stoppage in week.stoppages {
+    invariant every minute, position in positions {
+      is_last_to_end(position, week.stoppages[..at], starts + minute, starts + minute)
+    }
+
+    if stoppage.stopped is not none { continue }
+    begins = stoppage.from.minute - starts
+    positions[begins] = later_to_end(positions[begins], at, week.stoppages)
+  }
+
+  for done in 1..minutes_in_week {
+    invariant every minute, position in positions {
+      first = if minute < done { starts } else { starts + minute }
+      is_last_to_end(position, week.stoppages, first, starts + minute)
+    }
+
+    positions[done] = later_to_end(positions[done - 1], positions[done], week.stoppages)
+  }
+
+  positions
+}
+
+fn later_to_end(first: Size?, second: Size?, stoppages: [Stoppage]) -> Size? {
+  (some(a), some(b)) = (first, second) else { return first else second }
+  if stoppages[b].to.minute > stoppages[a].to.minute { b } else { a }
 }

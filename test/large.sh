@@ -87,18 +87,28 @@ awk '/"Team / {
 }
 { print }' plant.json > shift_plant.json
 
-awk 'function time(minute) {
+# Its argument is the first of the 2,200 minutes in which each shift builds a vehicle.
+shifts_week() { awk -v first="$1" 'function time(minute) {
   return sprintf("\"2027-01-%02d %02d:%02d\"", 4 + minute / 1440, minute % 1440 / 60, minute % 60)
 }
 /"stoppages"/ {
   print "], \"shift_reports\": ["
   for (n = 20159; n >= 0; n--) {
+    built = first <= n / 2 && n / 2 < first + 2200
     printf "{\"shift\": \"Shift %d\", \"from\": %s, \"to\": %s, \"vehicles\": {\"Sedan\": %d}}%s\n",
-      n % 2, time(int(n / 2)), time(int(n / 2) + 1), (n < 4400), n ? "," : ""
+      n % 2, time(int(n / 2)), time(int(n / 2) + 1), built, n ? "," : ""
   }
 }
-{ sub(/"Sedan": 2200/, "\"Sedan\": 4400"); print }' week.json > shifts.json
+{ sub(/"Sedan": 2200/, "\"Sedan\": 4400"); print }' week.json; }
 
+# From the week's start, some of those minutes are stoppages of the whole line.
+shifts_week 0 > stopped.json
+code=0
+"$PROGRAM" shift_plant.json stopped.json 2> refusal.txt || code=$?
+test "$code" = 1
+grep -qF 'shift_reports[16400] has vehicles, but lies wholly within stoppages[196],' refusal.txt
+
+shifts_week 7200 > shifts.json
 "$PROGRAM" shift_plant.json shifts.json > statement.txt
 test "$(grep -c '^Shift [01]  *4,000,000.00  Team' statement.txt)" = 2
 test "$(grep -c '^  Report ' statement.txt)" = 20160

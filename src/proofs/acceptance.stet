@@ -10,6 +10,7 @@ pub proof fn stoppage_elsewhere_is_still_paid(
 ) {
   require adds_stoppage(without, with_it, at), has_same_vehicles(without, with_it)
   require is_valid_stoppage(plant, with_it, with_it.stoppages[at])
+  require not any report in with_it.shift_reports { is_built_within(report, with_it.stoppages[at]) }
   require can_run_as_credited(plant, with_it)
   claim if calculate(plant, without) returns before {
     calculate(plant, with_it) returns after
