@@ -84,6 +84,17 @@ test "a statement from before shifts prints as it did, and keeps its fields" wit
   })
 }
 
+// The first version saved and printed these for its example, so don't make them again.
+const first_version_json: Str = embed "../test/saved/first_version.json"
+const first_version_text: Str = embed "../test/saved/first_version.txt"
+
+test "a statement from the first version prints as it did, and can be saved again" {
+  statement = json.decode_strict<team_bonus.Statement>(first_version_json)
+  expect team_bonus.explain(statement) == first_version_text and statement.total == 832.08
+  expect json.decode<team_bonus.Statement>(first_version_json) == statement
+  expect json.decode_strict<team_bonus.Statement>(json.encode(statement)) == statement
+}
+
 test "a saved statement that has lost a worker is refused, and doesn't crash the report" {
   plant = json.decode_strict<Plant>(plant_json)
   saved = json.encode(team_bonus.calculate(plant, json.decode_strict<Week>(week_json)))
