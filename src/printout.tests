@@ -13,7 +13,7 @@ import ./shares { Share }
 import ./stoppages { StoppageMinutes, summary_of }
 import ./teams { Assessment }
 
-type TeamCount = Int where 0 <= it <= 4
+pub type TeamCount = Int where 0 <= it <= 4
 
 const names: List<Text> = ["Ana", "Beto", "Carmen", "Diego"]
 
@@ -146,7 +146,7 @@ fn draw_team(name: Str, workers: [WorkerPay]) -> TeamBonus {
   }
 }
 
-fn draw_statement(team_count: TeamCount) -> Statement {
+pub fn draw_statement(team_count: TeamCount) -> Statement {
   worker_names = draw_list(() => draw_name())
   workers = List.filled_by(worker_names.size, at => WorkerPay {
     id: "#{at}",
