@@ -88,4 +88,5 @@ None.
   refused, not rounded. So is a figure too large to hold, which takes about 17 digits.
 - A saved statement is refused if somebody has a share but isn't among its workers. Its figures aren't
   checked again.
+- A statement from the first version opens with no own idle minutes, and every available minute running.
 - A team that nobody attended has no bonus. Amounts are before tax, and the statement is in English.

@@ -268,11 +268,10 @@ falls, that a stint ends after it begins or that the grace is from 0 to 60, are 
 or built. These are only tested:
 - against a second, simpler calculation and by examples: who gets a leftover centavo, the order of
   the shifts' lines, and the amounts that the printed statement and the JSON pay
-- on random statements: that the printout lists every record, and shows the statement's figures
+- on random statements: that the printout lists every record, and shows the statement's figures, and
+  that they open in each earlier version's layout
 - by examples: reading the files and their times; opening saved statements; a refusal's wording; the
   printed statement's layout; the size of the JSON; the memory used; and the exit codes
-
-A statement that was saved before the JSON had `own_idle_minutes` doesn't open. See REVIEWS.md.
 
 A week of 10,000 workers in 500 teams, with 2,000 stoppages of the whole line, takes about two
 seconds. If each of those names nearly every team, it takes about three. Either way the JSON is about

@@ -95,6 +95,18 @@ test "a statement from the first version prints as it did, and can be saved agai
   expect json.decode_strict<team_bonus.Statement>(json.encode(statement)) == statement
 }
 
+test "a later statement is refused if it has lost a figure, or its minutes don't add up" {
+  (from, to) = each(
+    (`"own_idle_minutes": 0,`, ""),
+    (`"own_idle_minutes": 20,`, ""),
+    (`"running_minutes": 1625,`, ""),
+    (`"running_minutes": 1015,`, `"running_minutes": 1035,`),
+    (`"attended_minutes": 1080,`, `"attended_minutes": 1034,`),
+  )
+
+  expect reprint(before_shifts_json.replace(from, to)) fails json.Error { .. }
+}
+
 test "a saved statement that has lost a worker is refused, and doesn't crash the report" {
   plant = json.decode_strict<Plant>(plant_json)
   saved = json.encode(team_bonus.calculate(plant, json.decode_strict<Week>(week_json)))

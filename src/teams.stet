@@ -27,7 +27,7 @@ pub data Assessment is Json {
   excused_stoppages: List<StoppageMinutes>,
   excused_repairs: List<Defect>,  // defects from elsewhere that this team repaired
   own_stoppages: List<Stoppage>,
-  own_idle_stoppages: List<StoppageMinutes>,  // those of its own that stopped this team
+  own_idle_stoppages: List<StoppageMinutes> = [],  // those of its own that stopped this team
   own_defects: List<Defect>,
   tally: Tally,
   pay: Pay,
