@@ -163,7 +163,6 @@ proof fn credits_fit_the_week(plant: Plant, week: Week, credits: [Stint]) {
       and lies_in_week(week, credit.from, credit.to)
   }
 
-  unfold are_credits_of(credits, plant, week)
   stints_join(week.attendance, credits)
   prove every credit in credits {
     attends(credits, credit.worker, credit.team, credit.from.minute)

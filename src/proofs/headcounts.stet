@@ -80,16 +80,17 @@ pub proof fn same_minutes_add_up_the_same(plant: Plant, week: Week, other: Week,
     minutes_worked_add_up(other, team, worker)
   }
 
-  // Neither week has more workers in any minute, and each total is a sum of those counts.
   prove every minute in 0..minutes_in_week {
     workers_present(week, team, minute) == workers_present(other, team, minute)
   } by {
+    // Neither week has more workers in any minute.
     no_more_are_present(week, other, team, minute)
     no_more_are_present(other, week, team, minute)
   }
 
-  headcounts_add_up(week, team)
+  // Each total is a sum of those counts.
   headcounts_add_up(other, team)
+  headcounts_add_up(week, team)
 }
 
 proof fn no_more_are_present(week: Week, other: Week, team: Text, minute: Int) {

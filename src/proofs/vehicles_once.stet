@@ -100,8 +100,6 @@ proof fn listings_earn_each_vehicle_once(
     prove every report in week.shift_reports {
       listings.sum(listing => earned_from(report, listing, station, model))
         <= count_in(report.vehicles, model)
-    } by {
-      report_counts_once(report, listings, station, model)
     }
 
     sum_by_rows_or_columns(
@@ -120,10 +118,4 @@ spec fn counts_for(report: ShiftReport, listing: Listing, station: Text) -> Bool
 
 spec fn earned_from(report: ShiftReport, listing: Listing, station: Text, model: Text) -> Int {
   if counts_for(report, listing, station) { count_in(report.vehicles, model) } else { 0 }
-}
-
-proof fn report_counts_once(report: ShiftReport, listings: [Listing], station: Text, model: Text) {
-  require shares_only_across_shifts(listings)
-  claim listings.sum(listing => earned_from(report, listing, station, model))
-    <= count_in(report.vehicles, model)
 }
