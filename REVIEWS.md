@@ -1,4 +1,6 @@
 # Reviews
+Each describes the program as it was then. Nothing in these two is still open: the bug is fixed, and the
+other matters are settled by the rules in README.md and NOTES.md.
 
 ## 2027-01-08, at 084b955
 One small bug, in opening old statements. No week was paid other than as the written rules say.
