@@ -203,8 +203,8 @@ those limits it may be paid or refused.
   model than the week built. Where the plant has shifts, their vehicles add up to the week's.
 - Minutes attended, available, own idle and running, own repairs, rework and defects are counted as
   above, and a minute in several stoppages counts once in those totals. The stoppages and defects
-  that are listed for a team are the right ones, and each stoppage has the excused minutes in it, or
-  for the team's own the own idle ones, less any that are shown under an earlier one.
+  that are listed for a team are the right ones. Somebody else's stoppage has the excused minutes in it,
+  and the team's own has the own idle minutes, less any that are shown under an earlier one.
 - The efficiency and the bonus follow by the formulas. The rate is nothing below the curve's first
   point, the centavo nearest to the straight line between two, and level after the last. The
   multiplier is that of the tier which the team's count of defects falls in.

@@ -187,10 +187,8 @@ pub spec fn is_in_records(problem: Problem, plant: Plant, week: Week) -> Bool {
         team.name == week.attendance[at].team and team.shift == shift
       })
       and not lies_in_shift(week, shift, week.attendance[at])
-    :built_while_stopped(:shift_report(report), :stoppage(stoppage)) => report
-        < week.shift_reports.size
-      and stoppage < week.stoppages.size
-      and is_built_within(week.shift_reports[report], week.stoppages[stoppage])
+    :built_while_stopped(:shift_report(report), :stoppage(stoppage)) =>
+      has_report_within(week, report, stoppage)
     else => false
   }
 }

@@ -84,6 +84,12 @@ spec fn report_the_same_minute(
       < min(reports[first].to.minute, reports[second].to.minute)
 }
 
+spec fn has_report_within(week: Week, report: Int, stoppage: Int) -> Bool {
+  0 <= report < week.shift_reports.size
+    and 0 <= stoppage < week.stoppages.size
+    and is_built_within(week.shift_reports[report], week.stoppages[stoppage])
+}
+
 fn check_shifts(plant: Plant, week: Week) {
   proved require has_valid_entries(plant, week)
   claim succeeds == has_valid_shifts(plant, week)
@@ -207,9 +213,7 @@ fn check_reports_against_stoppages(week: Week) {
   claim succeeds == builds_nothing_while_stopped(week)
   claim if fails Problem(problem) {
     problem is :built_while_stopped(:shift_report(report), :stoppage(stoppage))
-      and report < week.shift_reports.size
-      and stoppage < week.stoppages.size
-      and is_built_within(week.shift_reports[report], week.stoppages[stoppage])
+      and has_report_within(week, report, stoppage)
   }
 
   last_to_end = last_ending_stoppages(week)
