@@ -40,6 +40,8 @@ None.
 19. Adding an overtime report never changes who's credited by grace, or by how much.
 20. No week is paid in which a report's vehicles were all built within one stoppage of the whole line,
     which is one that has no `stopped`.
+21. If I use the library as README.md shows, I can release my program on a machine that has never built
+    it, with no edit to the library and no proof of mine, or README.md tells me why not.
 
 ## Other rules that a user would notice
 - Each attendance entry is a clocking in, so a worker who leaves and is back within the grace is

@@ -14,7 +14,12 @@ cp "$library/examples/plant.json" "$library/examples/week.json" src
 # Releases the program on standard input, and saves what it prints in the file printed.
 release_and_run() {
   cat > src/main.stet
-  stet release
+  stet release > log 2>&1 || { cat log; exit 1; }
+  if grep '^Proved' log; then
+    echo 'a caller with no claims had to prove ours: does a `pub fn` have a `proved require`?'
+    exit 1
+  fi
+
   out/main > printed
 }
 
