@@ -55,7 +55,7 @@ pub spec fn itemizes_work(work: [ModelWork], team: Team, week: Week) -> Bool {
   }
 }
 
-pub fn work_by_model(team: Team, week: Week) -> List<ModelWork> {
+internal fn work_by_model(team: Team, week: Week) -> List<ModelWork> {
   proved require reports_fit_the_week(week)
   claim if succeeds { itemizes_work(result, team, week) }
   claim if succeeds {

@@ -11,7 +11,7 @@ part proofs/credits, proofs/overtime, proofs/punctual_minutes
 data Arrival { stint: Stint, counts_from: ClockTime }
 
 // Returns the week as it's paid, with the credits after the attendance that was entered.
-pub fn with_grace(plant: Plant, week: Week) -> Week {
+internal fn with_grace(plant: Plant, week: Week) -> Week {
   proved require is_well_formed(plant, week)
   claim never panics
   claim terminates

@@ -72,7 +72,7 @@ pub spec fn is_split_in_order(shares: [Share], bonus: Pesos) -> Bool {
 // Returns the shares in order of worker id. That order also breaks a tie for a leftover centavo, so
 // the order of the attendance records changes nothing. `credits` is the part of the attendance that
 // was credited by grace.
-pub fn share_out(
+internal fn share_out(
   bonus: Pesos,
   attendance: [Stint],
   team: Str,

@@ -194,7 +194,7 @@ spec fn with_effect(stoppages: [Stoppage], team: Str, effect: Effect) -> [Stoppa
   stoppages.filter(stoppage => effect_on(team, stoppage) == effect).map(summary_of)
 }
 
-pub fn downtime_of(plant: Plant, week: Week, team: Str) -> Downtime {
+internal fn downtime_of(plant: Plant, week: Week, team: Str) -> Downtime {
   proved require is_countable(week)
   claim never panics
   claim lists_downtime(result.excused, result.own, plant, week, team)

@@ -33,7 +33,7 @@ pub data Assessment is Json {
   pay: Pay,
 }
 
-pub fn assess(plant: Plant, week: Week, team: Team) -> Assessment {
+internal fn assess(plant: Plant, week: Week, team: Team) -> Assessment {
   proved require is_countable(week)  // `check_records` sees to that.
   claim never panics
   claim terminates
