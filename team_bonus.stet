@@ -19,7 +19,7 @@ pub fn calculate(plant: Plant, week: Week) -> Statement fails Problem | TooLarge
   claim never panics
   claim terminates
 
-  bonus.calculate(plant, week)
+  bonus.statement_of(plant, week)
 }
 
 // Writes a statement as plain text, with each step that a supervisor has to explain.

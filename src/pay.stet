@@ -114,6 +114,16 @@ pub fn pay_for(scheme: Scheme, tally: Tally) -> Pay {
   before_quality = Pesos.units(scale(pesos_per_hour.units, tally.attended_minutes, 60))
   multiplier = scheme.multiplier_for(tally.defects)
   bonus = Pesos.units(scale(before_quality.units, multiplier.units, 1000))
+
+  // A caller's release doesn't find this bound without the steps.
+  prove if schemes.has_real_size(scheme) {
+    bonus.units <= 2_000_000_000 * tally.attended_minutes
+  } by {
+    prove pesos_per_hour <= 1_000_000 and multiplier <= 1000
+    prove before_quality.units <= 2_000_000 * tally.attended_minutes
+    prove before_quality.units * multiplier.units <= before_quality.units * 1_000_000
+  }
+
   Pay { efficiency, pesos_per_hour, before_quality, multiplier, bonus }
 }
 
