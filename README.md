@@ -170,6 +170,16 @@ fn main() {
 }
 ```
 
+Ship your program with `stet release`, which needs nothing more from this project. If your program has
+claims of its own, its first release takes about a minute, as it proves part of the library again.
+
+**Your own proofs can't rest on the library's.** Stet would have to prove those again in your project,
+and it doesn't find them all there. So a release fails with `must not panic`, or with `claim never
+panics` or `claim terminates` on code that calls `calculate`. It can also fail for a claim that needs a
+promise below, such as that no total is negative. Use `must only panic explicitly` instead, and have
+your code test the figure that your claim needs. `stet prove deps` proves the library's promises in your
+copy of it.
+
 ## What's proved, and what's tested
 Below, minutes attended include those credited by grace. But an entry is checked for mistakes as it
 was entered, before any credit.
@@ -272,6 +282,8 @@ or built. These are only tested:
   that they open in each earlier version's layout
 - by examples: reading the files and their times; opening saved statements; a refusal's wording; the
   printed statement's layout; the size of the JSON; the memory used; and the exit codes
+- by releasing them with nothing cached: that programs which use the library can be shipped, both the
+  one above and others, with and without claims. slow/own_release.sh does that for the command.
 
 A week of 10,000 workers in 500 teams, with 2,000 stoppages of the whole line, takes about two
 seconds. If each of those names nearly every team, it takes about three. Either way the JSON is about
