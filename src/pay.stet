@@ -120,7 +120,11 @@ pub fn pay_for(scheme: Scheme, tally: Tally) -> Pay {
     bonus.units <= 2_000_000_000 * tally.attended_minutes
   } by {
     prove pesos_per_hour <= 1_000_000 and multiplier <= 1000
+
+    // A million pesos an hour is under two million centavos a minute.
     prove before_quality.units <= 2_000_000 * tally.attended_minutes
+
+    // The multiplier counts in thousandths.
     prove before_quality.units * multiplier.units <= before_quality.units * 1_000_000
   }
 
