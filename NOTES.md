@@ -12,35 +12,30 @@ None.
 2. Rework is charged to the team where the defect began. At the same running pace, a team never
    gains by its own stoppage, or by its own defect, whoever repairs it. Nor does it gain by its own
    defect with the same vehicles, unless it repaired that itself in a week with excused minutes.
-3. None of my minutes is counted twice, in one team or in two, whether attended or credited by grace.
-4. I share in each team that I worked in, by my minutes there.
-5. The shares add up to the team's bonus, to the centavo.
-6. No bonus and no share is negative.
-7. My total is the sum of my shares. The workers' totals add up to the grand total, as the teams'
-   bonuses do.
-8. A week is refused only for a reason that README.md or these notes give, whoever's stoppages and
-   defects it has. A refusal names the entry that's wrong.
-9. A team with own idle minutes is never paid as wholly excused. A week is refused if a team's repairs
-   for others exceed the minutes that it attended outside excused stoppages and its own idle minutes,
-   whoever's stoppage shows it.
-10. The JSON's size grows with the entries that it lists and the size of the records, and not with the
-    square of the number of teams.
+3. A team bears its own idle minutes. Another team's stoppage never changes them, and a team that has
+   any is never paid as wholly excused.
+4. No vehicle is earned twice at one station. Where the plant has shifts, their vehicles add up to
+   the week's, model by model, and what another shift built never changes my shift's bonuses.
+5. I share in each team that I worked in, by my minutes there. None of my minutes is counted twice, in
+   one team or in two, whether attended or credited by grace.
+6. If I get to work within the grace, everyone is paid just as if I'd come at the start. Adding an
+   overtime report never changes who's credited, or by how much.
+7. The money adds up to the centavo. A team's shares add up to its bonus, and my shares to my total.
+   The teams' bonuses add up to the grand total. So do the workers' totals, and where the plant has
+   shifts, so do the lines for them and for "No shift".
+8. No bonus and no share is negative.
+9. A week is refused only for a reason that README.md or these notes give, whoever's stoppages and
+   defects it has, and the refusal names the entry that's wrong. It's always refused if:
+   - a team's repairs for others exceed the minutes that it attended outside excused stoppages and its
+     own idle minutes, whoever's stoppage shows it
+   - a report's vehicles were all built within one stoppage that has no `stopped`
+10. The printed statement lists every record behind a team's figures, and each figure in it is the
+    statement's own.
 11. A statement that's saved and read back is the same statement, and one that an earlier version
     saved still opens and prints as it did.
-12. The printed statement lists every record behind a team's figures, and each figure in it is the
-    statement's own.
-13. No vehicle is earned twice at one station. Where the plant has shifts, their vehicles add up to
-    the week's, model by model.
-14. What another shift built never changes my shift's bonuses.
-15. Where the plant has shifts, the lines for them and for "No shift" add up to the grand total.
-16. If I get to work within the grace, everyone is paid just as if I'd come at the start.
-17. With no grace, or a grace of 0, nothing is credited, and a week is paid and printed on just the
-    attendance that was entered.
-18. Another team's stoppage never changes my team's own idle minutes.
-19. Adding an overtime report never changes who's credited by grace, or by how much.
-20. No week is paid in which a report's vehicles were all built within one stoppage of the whole line,
-    which is one that has no `stopped`.
-21. If I use the library as README.md shows, I can release my program on a machine that has never built
+12. The JSON's size grows with the entries that it lists and the size of the records, and not with the
+    square of the number of teams.
+13. If I use the library as README.md shows, I can release my program on a machine that has never built
     it, with no edit to the library and no proof of mine, or README.md tells me why not.
 
 ## Other rules that a user would notice
