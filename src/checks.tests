@@ -1,4 +1,4 @@
-import ./samples { line_stoppage, sample_plant, sample_week, stint }
+import ./samples { line_stoppage, refusal_of, sample_plant, sample_week, stint }
 
 fn check_stint(added: Stint) {
   var week = sample_week()
@@ -65,11 +65,6 @@ fn long_week() -> Week {
   }
 }
 
-fn refusal_of(week: Week) -> Text {
-  check_records(sample_plant(), week) catch problem { return problem.text() }
-  "accepted"
-}
-
 type WrongField =
   | stint_worker
   | stint_team
@@ -118,7 +113,7 @@ test "a refusal's words name the entry that's wrong, wherever it is in its list"
     }
   }
 
-  expect refusal_of(week) == expected.replace("N", "{at}")
+  expect refusal_of(sample_plant(), week) == expected.replace("N", "{at}")
 }
 
 test "a refusal's words name both stints that overlap" {
@@ -126,7 +121,7 @@ test "a refusal's words name both stints that overlap" {
   first = each(0..second)
   var week = long_week()
   week.attendance[second] = week.attendance[first]
-  expect refusal_of(week)
+  expect refusal_of(sample_plant(), week)
     == "attendance[{first}] and attendance[{second}] count the same minutes for worker \"1\""
 }
 

@@ -5,7 +5,7 @@ import ./bonus { Statement, calculate }
 import ./checks { Problem }
 import ./records { Defect, Plant, Station, Stoppage, Team, Week }
 import ./report { explain }
-import ./samples { line_stoppage, minute, sample_scheme, stint }
+import ./samples { line_stoppage, minute, printed_sections, sample_scheme, stint }
 import ./teams { Assessment }
 
 // When each day's shift begins, in minutes from Monday at 06:00.
@@ -282,11 +282,7 @@ test "own repairs don't count toward the limit on repairs for others" {
   expect assess_both(week) fails Problem.too_many_repairs("A", 12_961, 12_960)
 }
 
-// Returns the lines that are printed for A, without the spaces that line up their columns.
-fn printed_for_a(week: Week) -> List<Text> {
-  (before_b, _) = explain(calculate(line_plant(), week)).cut_text("\nTeam B\n")
-  before_b.lines().map(line => line.words().list().join(" "))
-}
+fn printed_for_a(week: Week) -> List<Text> { printed_sections(calculate(line_plant(), week))[1] }
 
 test "each repair for others and each own stoppage has its line" {
   lines = printed_for_a(Week {

@@ -6,8 +6,7 @@ import ./clock { ClockTime }
 import ./earnings { ModelWork }
 import ./pay { Efficiency, Pay, StandardMinutes, Tally }
 import ./records { Defect, ShiftReport, Stoppage }
-import ./report { explain }
-import ./samples { line_stoppage, minute }
+import ./samples { line_stoppage, minute, printed_sections }
 import ./scheme { Factor, Percent, Pesos }
 import ./shares { Share }
 import ./stoppages { StoppageMinutes, summary_of }
@@ -164,14 +163,6 @@ pub fn draw_statement(team_count: TeamCount) -> Statement {
   Statement { starts: minute(Sim.below(5000)), teams, shifts, workers, total: draw_pesos() }
 }
 
-// Returns the heading, each team's section, any for the shifts, and the workers', without the
-// spaces that line them up.
-fn sections_of(statement: Statement) -> List<List<Text>> {
-  explain(statement)
-    .split_text("\n\n")
-    .map(section => section.lines().map(line => line.words().list().join(" ")))
-}
-
 fn workers_section(statement: Statement) -> Int {
   statement.teams.size + if statement.shifts.is_empty() { 1 } else { 2 }
 }
@@ -206,7 +197,7 @@ test "every record behind a team's figures is printed under that team, in order"
   team_count: TeamCount,
 ) {
   statement = draw_statement(team_count)
-  sections = sections_of(statement)
+  sections = printed_sections(statement)
   expect sections.size == workers_section(statement) + 1
   for at, bonus in statement.teams {
     (team, lines) = (bonus.assessment, sections[at + 1])
@@ -227,7 +218,7 @@ test "every record behind a team's figures is printed under that team, in order"
 
 test "every worker is printed, with each of their shares" (team_count: TeamCount) {
   statement = draw_statement(team_count)
-  sections = sections_of(statement)
+  sections = printed_sections(statement)
   name_of = Map.of(statement.workers, worker => (worker.id, worker.name))
   for at, team in statement.teams {
     expect first_words(sections[at + 1].filter(line => line.starts_with("#")), 2)
@@ -275,7 +266,7 @@ fn line_if(is_shown: Bool, take line: List<Figure>) -> List<List<Figure>> {
 
 test "each of a team's printed minutes is the statement's own" (team_count: TeamCount) {
   statement = draw_statement(team_count)
-  sections = sections_of(statement)
+  sections = printed_sections(statement)
   expect sections[0][0] == "Production bonus for the week from {statement.starts}"
   for at, bonus in statement.teams {
     (tally, lines) = (bonus.assessment.tally, sections[at + 1])
@@ -306,7 +297,7 @@ fn pace_terms(tally: Tally) -> List<Figure> {
 
 test "each printed step to a team's bonus is the statement's own" (team_count: TeamCount) {
   statement = draw_statement(team_count)
-  sections = sections_of(statement)
+  sections = printed_sections(statement)
   for at, bonus in statement.teams {
     (tally, pay, lines) = (bonus.assessment.tally, bonus.assessment.pay, sections[at + 1])
     if tally.attended_minutes == 0 {
@@ -334,7 +325,7 @@ test "each printed step to a team's bonus is the statement's own" (team_count: T
 
 test "each printed share and total is the statement's own" (team_count: TeamCount) {
   statement = draw_statement(team_count)
-  sections = sections_of(statement)
+  sections = printed_sections(statement)
   for at, team in statement.teams {
     attended = whole(team.assessment.tally.attended_minutes)
     for share in team.shares {
@@ -369,7 +360,7 @@ test "each shift is printed with its own bonus, teams and reports" (team_count: 
     expected += shift.reports.map(report => report.words())
   }
 
-  sections = sections_of(statement)
+  sections = printed_sections(statement)
   if statement.shifts.is_empty() {
     expect not sections.any(lines => lines[0] == "Shifts")
   } else {

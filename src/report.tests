@@ -1,11 +1,8 @@
 import ./bonus { calculate }
 import ./records { Week }
-import ./samples { line_stoppage, sample_plant, sample_week, stint }
+import ./samples { line_stoppage, printed_lines, sample_plant, sample_week, stint }
 
-// Returns the report's lines, without the spaces that line up its columns.
-fn lines_for(week: Week) -> List<Text> {
-  explain(calculate(sample_plant(), week)).lines().map(line => line.words().list().join(" "))
-}
+fn lines_for(week: Week) -> List<Text> { printed_lines(calculate(sample_plant(), week)) }
 
 test "a team or a worker with no attendance is told why there's no bonus" {
   lines = lines_for(Week { ..sample_week(), attendance: [stint("1", "Trim", 0, 480)] })

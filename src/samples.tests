@@ -1,7 +1,39 @@
-// Sample data that several modules' tests share.
+// The plants, weeks and helpers that several files of tests share.
+import ./bonus { Statement, calculate }
+import ./checks { Problem }
 import ./clock { ClockTime }
-import ./records { Plant, Station, Stint, Stoppage, Team, Week }
-import ./scheme { CurvePoint, QualityTier, Scheme }
+import ./pay { EarnedMinutes }
+import ./records { Count, GraceMinutes, Plant, ShiftReport, Station, Stint, Stoppage, Team, Week }
+import ./report { explain }
+import ./scheme { CurvePoint, Pesos, QualityTier, Scheme }
+
+// Times and entries. A test gives each time in minutes from Monday 2027-01-04 at 06:00, either as a
+// number or by `time`.
+
+pub type Weekday = monday | tuesday | wednesday | thursday | friday | saturday | sunday
+
+pub fn time(day: Weekday, hour: Int, minutes: Int = 0) -> Int {
+  (24 * Int(day) + hour - 6) * 60 + minutes
+}
+
+pub fn minute(offset: Int) -> ClockTime {
+  starts = ClockTime.read("2027-01-04 06:00") else panic("that's a time")
+  ClockTime { minute: starts.minute + offset }
+}
+
+pub fn stint(worker: Str, team: Str, from: Int, to: Int) -> Stint {
+  Stint { worker, team, from: minute(from), to: minute(to) }
+}
+
+pub fn line_stoppage(caused_by: Str, from: Int, to: Int) -> Stoppage {
+  Stoppage { caused_by, from: minute(from), to: minute(to) }
+}
+
+pub fn empty_report(shift: Str, from: Int, to: Int) -> ShiftReport {
+  ShiftReport { shift, from: minute(from), to: minute(to) }
+}
+
+// The sample plant has two teams and three workers, and runs for one day.
 
 pub fn sample_scheme() -> Scheme {
   Scheme {
@@ -32,20 +64,6 @@ pub fn sample_plant() -> Plant {
   }
 }
 
-// The time this many minutes into the sample week.
-pub fn minute(offset: Int) -> ClockTime {
-  starts = ClockTime.read("2027-01-04 06:00") else panic("that's a time")
-  ClockTime { minute: starts.minute + offset }
-}
-
-pub fn stint(worker: Str, team: Str, from: Int, to: Int) -> Stint {
-  Stint { worker, team, from: minute(from), to: minute(to) }
-}
-
-pub fn line_stoppage(caused_by: Str, from: Int, to: Int) -> Stoppage {
-  Stoppage { caused_by, from: minute(from), to: minute(to) }
-}
-
 // One shift of 480 minutes, in which both teams work at exactly the standard pace.
 pub fn sample_week() -> Week {
   Week {
@@ -58,4 +76,95 @@ pub fn sample_week() -> Week {
       stint("3", "Chassis", 0, 480),
     ],
   }
+}
+
+// The two-shift line builds a Sedan a minute. A1 and B1 are on Day, from 06:00 to 14:00, and A2 and
+// B2 on Evening, from 14:00 to 22:00. Each has six workers, and gets 5,280 pesos if all goes well.
+
+pub fn station(name: Str, sedan: EarnedMinutes = 6, suv: EarnedMinutes = 8) -> Station {
+  Station { name, standard_minutes: Map.of_pairs([("Sedan", sedan), ("SUV", suv)]) }
+}
+
+pub fn two_shift_plant(grace_minutes: GraceMinutes = 0) -> Plant {
+  Plant {
+    scheme: sample_scheme(),
+    teams: [
+      Team { name: "A1", shift: "Day", stations: [station("Doors")] },
+      Team { name: "B1", shift: "Day", stations: [station("Axles")] },
+      Team { name: "A2", shift: "Evening", stations: [station("Doors")] },
+      Team { name: "B2", shift: "Evening", stations: [station("Axles")] },
+    ],
+    outside_causes: ["Supplier"],
+    grace_minutes,
+  }
+}
+
+// It has ten reports of 480 Sedans, in time order.
+pub fn two_shift_week(take stoppages: List<Stoppage> = []) -> Week {
+  var week = unattended_week(time(:monday, 0), 4800, stoppages)
+  for day in Weekday.all[..5] {
+    for (shift, hour) in [("Day", 6), ("Evening", 14)] {
+      (from, to) = (time(day, hour), time(day, hour + 8))
+      vehicles = Map<Text, Count>.of_pairs([("Sedan", 480)])
+      week.shift_reports.push(ShiftReport { ..empty_report(shift, from, to), vehicles })
+      for team in two_shift_plant().teams.filter(each => each.shift == shift) {
+        add_crew(edit week, team.name, 6, from, to)
+      }
+    }
+  }
+
+  week
+}
+
+// Changes the Sedans in one report of a two-shift week, and the week's to match.
+pub fn with_sedans(take week: Week, day: Weekday, shift: Str, sedans: Count) -> Week {
+  edit report = week.shift_reports.first_where(
+    each => each.shift == shift and each.from.minute >= minute(time(day, 0)).minute
+  ) else panic("the shift works on that day")
+  before = replace(edit report.vehicles["Sedan"], sedans)
+  week.vehicles["Sedan"] += sedans - before
+  week
+}
+
+// Team C has no shift, and one worker, who attends from 10:00 to 18:00.
+pub fn with_team_c(take week: Week) -> (Plant, Week) {
+  var plant = two_shift_plant()
+  plant.teams.push(Team { name: "C", stations: [station("Audit", 0.5, 0.5)] })
+  for day in Weekday.all[..5] { add_crew(edit week, "C", 1, time(day, 10), time(day, 18)) }
+  (plant, week)
+}
+
+fn unattended_week(starts: Int, sedans: Count, take stoppages: List<Stoppage>) -> Week {
+  vehicles = Map<Text, Count>.of_pairs([("Sedan", sedans)])
+  Week { starts: minute(starts), vehicles, workers: Map(), attendance: [], stoppages }
+}
+
+// Enters a stint for each of a team's workers, whose ids are such as "A1-6".
+fn add_crew(edit week: Week, team: Str, size: Int, from: Int, to: Int) {
+  for number in 1..=size {
+    id = "{team}-{number}"
+    week.workers[id] = "Worker"
+    week.attendance.push(stint(id, team, from, to))
+  }
+}
+
+// Ways to read an answer.
+
+pub fn bonuses(statement: Statement) -> List<Pesos> {
+  statement.teams.map(team => team.assessment.pay.bonus)
+}
+
+pub fn refusal_of(plant: Plant, week: Week) -> Text {
+  _ = calculate(plant, week) catch Problem(problem) { return problem.text() }
+  "paid"
+}
+
+// Returns the printed statement's lines, without the spaces that line up its columns.
+pub fn printed_lines(statement: Statement) -> List<Text> {
+  explain(statement).lines().map(line => line.words().list().join(" "))
+}
+
+// Divides those into the heading, each team's section, any for the shifts, and the workers'.
+pub fn printed_sections(statement: Statement) -> List<List<Text>> {
+  printed_lines(statement).split_where(line => line == "").map(section => copy section)
 }

@@ -2,12 +2,11 @@
 import ./bonus { Statement, calculate }
 import ./checks { Problem }
 import ./records { Plant, Stoppage, Week }
-import ./samples { line_stoppage, minute }
-import ./two_shifts { bonuses, time, usual_plant, usual_week }
-
-fn pay(week: Week) -> Statement {
-  calculate(Plant { ..usual_plant(), outside_causes: ["Supplier"], grace_minutes: 10 }, week)
+import ./samples {
+  bonuses, line_stoppage, minute, refusal_of, time, two_shift_plant, two_shift_week, with_sedans,
 }
+
+fn pay(week: Week) -> Statement { calculate(two_shift_plant(grace_minutes: 10), week) }
 
 fn stop(caused_by: Str, from_hour: Int, to_hour: Int) -> Stoppage {
   line_stoppage(caused_by, time(:monday, from_hour), time(:monday, to_hour))
@@ -15,10 +14,7 @@ fn stop(caused_by: Str, from_hour: Int, to_hour: Int) -> Stoppage {
 
 // The report has this many Sedans.
 fn week_with(sedans: Int, take stoppages: List<Stoppage>) -> Week {
-  var week = Week { ..usual_week(), stoppages }
-  week.shift_reports[0].vehicles["Sedan"] = sedans
-  week.vehicles["Sedan"] = 4320 + sedans
-  week
+  with_sedans(two_shift_week(stoppages), :monday, "Day", sedans)
 }
 
 test "a crew that's sent home keeps its bonus if it's entered for the hours that it was due" {
@@ -72,30 +68,28 @@ test "two teams that stop the line all week get nothing, and can't have earned a
   expect pay(week) fails Problem.earned_without_running("A1")
 }
 
-fn refusal_of(week: Week) -> Text {
-  _ = pay(week) catch Problem(problem) { return problem.text() }
-  "paid"
-}
-
 fn built_while_stopped(report: Int, stoppage: Int) -> Text {
   "shift_reports[{report}] has vehicles, but lies wholly within stoppages[{stoppage}], which "
     + "stopped the whole line"
 }
 
 test "a supplier's hour that's mistyped as ending the next day is refused" {
-  expect refusal_of(week_with(420, [stop("Supplier", 6, 24 + 7)])) == built_while_stopped(0, 0)
+  expect refusal_of(
+    two_shift_plant(grace_minutes: 10),
+    week_with(420, [stop("Supplier", 6, 24 + 7)]),
+  ) == built_while_stopped(0, 0)
 }
 
 test "no vehicle is built within one stoppage of the whole line, even with equal ends" {
   var week = week_with(1, [stop(each("Supplier", "A1", "A2"), each(0, 6), each(14, 7 * 24))])
   week.shift_reports[0].overtime = each(false, true)
-  expect refusal_of(week) == built_while_stopped(0, 0)
+  expect refusal_of(two_shift_plant(grace_minutes: 10), week) == built_while_stopped(0, 0)
 }
 
 test "the refusal names the report, and the stoppage that it lies within" {
   of_one_team = Stoppage { ..stop("Supplier", 14, 22), stopped: Frozen.of(["A2"]) }
   week = week_with(480, [of_one_team, stop("A1", 14, 15), stop("B1", 13, 23)])
-  expect refusal_of(week) == built_while_stopped(1, 2)
+  expect refusal_of(two_shift_plant(grace_minutes: 10), week) == built_while_stopped(1, 2)
 }
 
 test "a report may lie within a stoppage if its counts are 0" {

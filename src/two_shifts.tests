@@ -4,94 +4,43 @@
 import json
 import ./bonus { ShiftBonus, Statement, calculate }
 import ./checks { Problem }
-import ./pay { EarnedMinutes }
 import ./records { Count, Defect, Plant, ShiftReport, Station, Stoppage, Team, Week }
 import ./report { explain }
-import ./samples { line_stoppage, minute, sample_scheme, stint }
-import ./scheme { Pesos }
-
-pub type Weekday = monday | tuesday | wednesday | thursday | friday | saturday | sunday
-
-// The samples count their minutes from Monday at 06:00.
-pub fn time(day: Weekday, hour: Int, minutes: Int = 0) -> Int {
-  (24 * Int(day) + hour - 6) * 60 + minutes
-}
-
-fn station(name: Str, sedan: EarnedMinutes = 6, suv: EarnedMinutes = 8) -> Station {
-  Station { name, standard_minutes: Map.of_pairs([("Sedan", sedan), ("SUV", suv)]) }
-}
-
-pub fn usual_plant() -> Plant {
-  Plant {
-    scheme: sample_scheme(),
-    teams: [
-      Team { name: "A1", shift: "Day", stations: [station("Doors")] },
-      Team { name: "B1", shift: "Day", stations: [station("Axles")] },
-      Team { name: "A2", shift: "Evening", stations: [station("Doors")] },
-      Team { name: "B2", shift: "Evening", stations: [station("Axles")] },
-    ],
-  }
-}
-
-pub fn empty_report(shift: Str, from: Int, to: Int) -> ShiftReport {
-  ShiftReport { shift, from: minute(from), to: minute(to) }
-}
-
-// It has ten reports of 480 Sedans, in time order. A worker's id is such as "A1-6".
-pub fn usual_week() -> Week {
-  var week = Week {
-    starts: minute(time(:monday, 0)),
-    vehicles: Map.of_pairs([("Sedan", 4800)]),
-    workers: Map(),
-    attendance: [],
-  }
-
-  for day in Weekday.all[..5] {
-    for (shift, hour) in [("Day", 6), ("Evening", 14)] {
-      (from, to) = (time(day, hour), time(day, hour + 8))
-      vehicles = Map<Text, Count>.of_pairs([("Sedan", 480)])
-      week.shift_reports.push(ShiftReport { ..empty_report(shift, from, to), vehicles })
-      for team in usual_plant().teams.filter(each => each.shift == shift) {
-        for number in 1..=6 {
-          id = "{team.name}-{number}"
-          week.workers[id] = "Worker"
-          week.attendance.push(stint(id, team.name, from, to))
-        }
-      }
-    }
-  }
-
-  week
+import ./samples {
+  bonuses, empty_report, line_stoppage, minute, printed_sections, refusal_of, sample_plant,
+  sample_week, station, stint, time, two_shift_plant, two_shift_week, with_sedans, with_team_c,
 }
 
 fn with_report(shift: Str, from: Int, to: Int) -> Week {
-  var week = usual_week()
+  var week = two_shift_week()
   week.shift_reports.push(empty_report(shift, from, to))
   week
 }
 
-fn refusal_of(week: Week, plant: Plant = usual_plant()) -> Text {
-  _ = calculate(plant, week) catch Problem(problem) { return problem.text() }
-  "paid"
-}
-
 test "a report's shift has to be one that a team names" {
-  expect refusal_of(with_report("Evning", time(:saturday, 14), time(:saturday, 22)))
-    == `shift_reports[10]: "Evning" isn't any team's shift`
+  expect refusal_of(
+    two_shift_plant(),
+    with_report("Evning", time(:saturday, 14), time(:saturday, 22)),
+  ) == `shift_reports[10]: "Evning" isn't any team's shift`
 }
 
 test "a plant without shifts takes no reports" {
-  week = Week { ..samples.sample_week(), shift_reports: [empty_report("Day", 0, 480)] }
-  expect refusal_of(week, samples.sample_plant())
-    == `shift_reports[0]: "Day" isn't any team's shift`
+  week = Week { ..sample_week(), shift_reports: [empty_report("Day", 0, 480)] }
+  expect refusal_of(sample_plant(), week) == `shift_reports[0]: "Day" isn't any team's shift`
 }
 
 test "a report may pass midnight, but not either end of the week" {
   outside = "shift_reports[10]: isn't within the seven days from the week's start"
-  expect refusal_of(with_report("Day", time(:saturday, 22), time(:sunday, 24))) == "paid"
-  expect refusal_of(with_report("Day", time(:saturday, 22), time(:sunday, 24, 1))) == outside
-  expect refusal_of(with_report("Day", time(:monday, 0), time(:monday, 1))) == "paid"
-  expect refusal_of(with_report("Day", time(:monday, 0) - 1, time(:monday, 1))) == outside
+  expect refusal_of(two_shift_plant(), with_report("Day", time(:saturday, 22), time(:sunday, 24)))
+    == "paid"
+  expect refusal_of(
+    two_shift_plant(),
+    with_report("Day", time(:saturday, 22), time(:sunday, 24, 1)),
+  ) == outside
+  expect refusal_of(two_shift_plant(), with_report("Day", time(:monday, 0), time(:monday, 1)))
+    == "paid"
+  expect refusal_of(two_shift_plant(), with_report("Day", time(:monday, 0) - 1, time(:monday, 1)))
+    == outside
 }
 
 test "two reports of one shift can't share a minute" {
@@ -102,49 +51,52 @@ test "two reports of one shift can't share a minute" {
     (time(:monday, 5), time(:monday, 15)),
   )
 
-  expect refusal_of(with_report("Day", from, to))
+  expect refusal_of(two_shift_plant(), with_report("Day", from, to))
     == `shift_reports[0] and shift_reports[10] cover the same minutes of shift "Day"`
 }
 
 test "a report may touch those of its shift, and overlap another's" {
-  expect refusal_of(with_report("Day", time(:monday, 14), time(:tuesday, 6))) == "paid"
+  expect refusal_of(two_shift_plant(), with_report("Day", time(:monday, 14), time(:tuesday, 6)))
+    == "paid"
 }
 
 test "the reports have to add up to the week's vehicles" {
-  var week = usual_week()
+  var week = two_shift_week()
   (sedans, total) = each((840, 5160), (479, 4799))
   week.shift_reports[0].vehicles["Sedan"] = sedans
-  expect refusal_of(week)
+  expect refusal_of(two_shift_plant(), week)
     == "the shift reports add up to {total} of model \"Sedan\", but vehicles has 4800"
 }
 
 test "a model that's left out of the week's vehicles, or of the reports, counts as 0" {
-  var week = usual_week()
+  var week = two_shift_week()
   week.shift_reports[0].vehicles["SUV"] = 1
-  expect refusal_of(week) == `the shift reports add up to 1 of model "SUV", but vehicles has 0`
+  expect refusal_of(two_shift_plant(), week)
+    == `the shift reports add up to 1 of model "SUV", but vehicles has 0`
   week.shift_reports[0].vehicles["SUV"] = 0
   week.vehicles["Pickup"] = 1
-  expect refusal_of(week) == `the shift reports add up to 0 of model "Pickup", but vehicles has 1`
+  expect refusal_of(two_shift_plant(), week)
+    == `the shift reports add up to 0 of model "Pickup", but vehicles has 1`
   week.vehicles["Pickup"] = 0
-  expect refusal_of(week) == "paid"
+  expect refusal_of(two_shift_plant(), week) == "paid"
 }
 
 test "a plant with shifts needs reports, unless nothing was built" {
-  week = Week { ..usual_week(), attendance: [], shift_reports: [] }
-  expect calculate(usual_plant(), week) fails Problem.vehicles_differ("Sedan", 0, 4800)
-  expect refusal_of(Week { ..week, vehicles: Map() }) == "paid"
+  week = Week { ..two_shift_week(), attendance: [], shift_reports: [] }
+  expect calculate(two_shift_plant(), week) fails Problem.vehicles_differ("Sedan", 0, 4800)
+  expect refusal_of(two_shift_plant(), Week { ..week, vehicles: Map() }) == "paid"
 }
 
 test "reports whose sum is too large for a count are refused with that sum" {
-  var week = usual_week()
+  var week = two_shift_week()
   for edit report in week.shift_reports { report.vehicles["Sedan"] = Int.max_value() }
-  expect refusal_of(week)
+  expect refusal_of(two_shift_plant(), week)
     == `the shift reports add up to 92233720368547758070 of model "Sedan", but vehicles has 4800`
 }
 
 // A1's first worker stays on after Monday's shift, until 16:00. That's attendance[120].
 fn stays_on_in(team: Str) -> Week {
-  var week = usual_week()
+  var week = two_shift_week()
   week.attendance.push(stint("A1-1", team, time(:monday, 14), time(:monday, 16)))
   week
 }
@@ -152,7 +104,7 @@ fn stays_on_in(team: Str) -> Week {
 test "each minute attended needs a report of the team's own shift" {
   uncovered = `attendance[120]: has a minute that no report of shift "Day" covers`
   var week = stays_on_in("A1")
-  expect refusal_of(week) == uncovered
+  expect refusal_of(two_shift_plant(), week) == uncovered
 
   // These leave out the last minute, the first, and one between two reports.
   spans = each<List<(Int, Int)>>([(0, 119)], [(1, 120)], [(0, 60), (61, 120)])
@@ -160,39 +112,32 @@ test "each minute attended needs a report of the team's own shift" {
     week.shift_reports.push(empty_report("Day", time(:monday, 14, from), time(:monday, 14, to)))
   }
 
-  expect refusal_of(week) == uncovered
+  expect refusal_of(two_shift_plant(), week) == uncovered
 }
 
 test "a worker's minutes can't be counted on two shifts at a handover" {
   var week = stays_on_in("A2")
   week.attendance[120].from = minute(time(:monday, 13, 45))
   week.shift_reports[1].from = minute(time(:monday, 13, 45))
-  expect refusal_of(week)
+  expect refusal_of(two_shift_plant(), week)
     == `attendance[0] and attendance[120] count the same minutes for worker "A1-1"`
-}
-
-pub fn bonuses(statement: Statement) -> List<Pesos> {
-  statement.teams.map(team => team.assessment.pay.bonus)
 }
 
 // A2 stops the line for half of Tuesday's Evening shift.
 fn evening_stoppage_week() -> Week {
-  var week = usual_week()
-  week.stoppages.push(line_stoppage("A2", time(:tuesday, 14), time(:tuesday, 18)))
-  week.shift_reports[3].vehicles["Sedan"] = 240
-  week.vehicles["Sedan"] = 4560
-  week
+  stoppage = line_stoppage("A2", time(:tuesday, 14), time(:tuesday, 18))
+  with_sedans(two_shift_week([stoppage]), :tuesday, "Evening", 240)
 }
 
 test "the evening's stoppage costs the day shift nothing" {
-  statement = calculate(usual_plant(), evening_stoppage_week())
+  statement = calculate(two_shift_plant(), evening_stoppage_week())
   expect bonuses(statement) == [5280, 5280, 2640, 5280] and statement.total == 18_480
   expect statement.teams[0].shares.map(share => share.amount) == [880, 880, 880, 880, 880, 880]
 }
 
 // Each Evening report has 240 Sedans and 198 SUVs.
 fn evening_suvs_week() -> Week {
-  var week = usual_week()
+  var week = two_shift_week()
   for edit report in week.shift_reports {
     if report.shift == "Evening" {
       report.vehicles = Map.of_pairs([("Sedan", 240), ("SUV", 198)])
@@ -201,18 +146,6 @@ fn evening_suvs_week() -> Week {
 
   week.vehicles = Map.of_pairs([("Sedan", 3600), ("SUV", 990)])
   week
-}
-
-// Team C has no shift, and one worker, who attends from 10:00 to 18:00.
-pub fn with_team_c(take week: Week) -> (Plant, Week) {
-  var plant = usual_plant()
-  plant.teams.push(Team { name: "C", stations: [station("Audit", 0.5, 0.5)] })
-  week.workers["C-1"] = "Worker"
-  for day in Weekday.all[..5] {
-    week.attendance.push(stint("C-1", "C", time(day, 10), time(day, 18)))
-  }
-
-  (plant, week)
 }
 
 test "each shift earns on its own mix, and a team without one on the whole week's" {
@@ -226,7 +159,7 @@ test "each shift earns on its own mix, and a team without one on the whole week'
 
 test "a team without a shift is excused only for the stoppages that it attends" {
   (plant, week) = with_team_c(evening_stoppage_week())
-  expect bonuses(calculate(plant, with_team_c(usual_week()).1))[4] == 880
+  expect bonuses(calculate(plant, with_team_c(two_shift_week()).1))[4] == 880
   expect bonuses(calculate(plant, week))[4] == 1043.24
 
   after_c_left = line_stoppage("A2", time(:tuesday, 18), time(:tuesday, 22))
@@ -234,7 +167,7 @@ test "a team without a shift is excused only for the stoppages that it attends" 
 }
 
 test "a further stoppage makes good a team without a shift that was left short of work" {
-  (plant, usual) = with_team_c(usual_week())
+  (plant, usual) = with_team_c(two_shift_week())
   with_grace = Plant { ..plant, grace_minutes: 10 }
   var week = usual
   week.stoppages.push(line_stoppage("A2", time(:tuesday, 18), time(:tuesday, 22)))
@@ -258,20 +191,20 @@ test "a station needs standards only for the models that its team earns on" {
 }
 
 test "a stoppage over the handover and a repair for the other shift are both excused" {
-  var week = usual_week()
+  var week = two_shift_week()
   week.stoppages.push(line_stoppage("A1", time(:tuesday, 13), time(:tuesday, 15)))
   week.defects.push(Defect { caused_by: "A1", rework_minutes: 360, repaired_by: "A2" })
   for at in 2..=3 { week.shift_reports[at].vehicles["Sedan"] = 420 }
   week.vehicles["Sedan"] = 4680
 
-  teams = calculate(usual_plant(), week).teams
+  teams = calculate(two_shift_plant(), week).teams
   (a1, a2) = (teams[0].assessment, teams[2].assessment)
   expect a1.tally.own_idle_minutes == 360 and a1.pay.bonus == 3600
   expect a2.tally.available_minutes == 13_680 and a2.pay.bonus == 5742
 }
 
 test "a worker who stays on with the next crew has one total" {
-  statement = calculate(usual_plant(), stays_on_in("A2"))
+  statement = calculate(two_shift_plant(), stays_on_in("A2"))
   expect bonuses(statement) == [5280, 5280, 5103.05, 5280]
   expect statement.workers[0].total == 922.17
   expect statement.workers[0].parts.map(part => "{part.amount} from {part.team}")
@@ -283,14 +216,14 @@ test "overtime that has a report is paid, even as one entry that spans two repor
   week.shift_reports.push(empty_report("Day", time(:monday, 14), time(:monday, 16)))
   if each(false, true) { week.attendance[0].to = week.attendance.remove(120).to }
 
-  statement = calculate(usual_plant(), week)
+  statement = calculate(two_shift_plant(), week)
   expect bonuses(statement) == [5103.05, 5280, 5280, 5280]
   expect statement.workers[0].total == 885.65
 }
 
 // Nobody attends A3.
 fn with_team_a3(shift: Text?, doors: Station = station("Doors")) -> Plant {
-  var plant = usual_plant()
+  var plant = two_shift_plant()
   plant.teams.push(Team { name: "A3", shift, stations: [doors] })
   plant
 }
@@ -298,32 +231,32 @@ fn with_team_a3(shift: Text?, doors: Station = station("Doors")) -> Plant {
 test "a station is shared only by teams that each have a different shift" {
   var plant = with_team_a3(each<Text?>("Day", "Evening", none))
   if each(false, true) { plant.teams.reverse() }
-  expect calculate(plant, usual_week()) fails Problem.repeated_station("Doors")
+  expect calculate(plant, two_shift_week()) fails Problem.repeated_station("Doors")
 }
 
 test "a team with a shift can't list a station twice" {
-  var plant = usual_plant()
+  var plant = two_shift_plant()
   plant.teams[0].stations.push(station("Doors"))
-  expect calculate(plant, usual_week()) fails Problem.repeated_station("Doors")
+  expect calculate(plant, two_shift_week()) fails Problem.repeated_station("Doors")
 }
 
 test "a third shift may share a station, with its standards in any order" {
   reordered = Station { name: "Doors", standard_minutes: Map.of_pairs([("SUV", 8), ("Sedan", 6)]) }
-  statement = calculate(with_team_a3("Night", each(station("Doors"), reordered)), usual_week())
+  statement = calculate(with_team_a3("Night", each(station("Doors"), reordered)), two_shift_week())
   expect bonuses(statement) == [5280, 5280, 5280, 5280, 0] and statement.total == 21_120
 }
 
 test "a shared station has the same standards in each team, even for a model that wasn't built" {
   sedans_only = Station { name: "Doors", standard_minutes: Map.of_pairs([("Sedan", 6)]) }
   doors = each(station("Doors", sedan: 6.5), station("Doors", suv: 8.001), sedans_only)
-  expect refusal_of(usual_week(), with_team_a3("Night", doors))
+  expect refusal_of(with_team_a3("Night", doors), two_shift_week())
     == `station "Doors" doesn't have the same standard minutes in each team that lists it`
 }
 
 test "each shift has its teams, the sum of their bonuses, and its reports" {
   week = evening_stoppage_week()
   reports = week.shift_reports.group_by(report => report.shift)
-  expect calculate(usual_plant(), week).shifts == [
+  expect calculate(two_shift_plant(), week).shifts == [
     ShiftBonus { name: "Day", teams: ["A1", "B1"], bonus: 10_560, reports: reports["Day"] },
     ShiftBonus { name: "Evening", teams: ["A2", "B2"], bonus: 7920, reports: reports["Evening"] },
   ]
@@ -334,8 +267,8 @@ test "the order of the reports changes nothing, however they order their models"
   mixed.shift_reports[9].vehicles = Map.of_pairs([("SUV", 198), ("Sedan", 240)])
   week = each(evening_stoppage_week(), mixed)
   reversed = Week { ..week, shift_reports: week.shift_reports.reversed() }
-  expect json.encode(calculate(usual_plant(), reversed))
-    == json.encode(calculate(usual_plant(), week))
+  expect json.encode(calculate(two_shift_plant(), reversed))
+    == json.encode(calculate(two_shift_plant(), week))
 }
 
 test "shifts are in the order in which the plant first names them, and teams with none are last" {
@@ -346,7 +279,7 @@ test "shifts are in the order in which the plant first names them, and teams wit
 }
 
 test "a shift that didn't work is still listed" {
-  expect calculate(with_team_a3("Night"), usual_week()).shifts[2]
+  expect calculate(with_team_a3("Night"), two_shift_week()).shifts[2]
     == ShiftBonus { name: "Night", teams: ["A3"], bonus: 0, reports: [] }
 }
 
@@ -364,14 +297,13 @@ test "the JSON has the shifts, and reads back as the same statement" {
 
 test "a team is headed by its shift, and its lines have that shift's counts" {
   (plant, week) = with_team_c(evening_suvs_week())
-  lines = explain(calculate(plant, week)).lines().map(line => line.words().list().join(" "))
   (title, models) = each<(Text, List<Text>)>(
     ("Team A1, shift Day", ["Sedan 14,400 2,400"]),
     ("Team A2, shift Evening", ["Sedan 7,200 1,200", "SUV 7,920 990"]),
     ("Team C", ["Sedan 1,800 3,600", "SUV 495 990"]),
   )
 
-  section = lines.split_where(line => line == "").filter(part => part[0] == title)[0]
+  section = printed_sections(calculate(plant, week)).filter(lines => lines[0] == title)[0]
   expect section
       .filter(line => line.contains(" built x "))
       .map(line => Text(line.cut_text(" built").0))
@@ -381,10 +313,10 @@ test "a team is headed by its shift, and its lines have that shift's counts" {
 test "an overtime report is marked in print and in the JSON, and no other is" {
   var week = with_report("Day", time(:monday, 5, 50), time(:monday, 6))
   times = `"from":"2027-01-04 05:50","to":"2027-01-04 06:00"`
-  expect json.encode(calculate(usual_plant(), week)).contains(times + `,"vehicles":{}}`)
+  expect json.encode(calculate(two_shift_plant(), week)).contains(times + `,"vehicles":{}}`)
 
   week.shift_reports[10].overtime = true
-  statement = calculate(usual_plant(), week)
+  statement = calculate(two_shift_plant(), week)
   (printed, saved) = (explain(statement), json.encode(statement))
   expect printed.contains(" 2027-01-04 05:50 for 10 min, overtime: no vehicles\n")
   expect saved.contains(times + `,"vehicles":{},"overtime":true}`)
