@@ -5,8 +5,8 @@ import ./checks { Problem }
 import ./records { Defect }
 import ./report { explain }
 import ./samples {
-  Weekday, bonuses, empty_report, line_stoppage, minute, printed_lines, stint, time,
-  two_shift_plant, two_shift_week, with_sedans, with_team_c,
+  Weekday, bonuses, empty_report, minute, printed_lines, stint, stoppage_on, time, two_shift_plant,
+  two_shift_week, with_sedans, with_team_c,
 }
 
 // Moves the beginning of the worker's stint that has this time.
@@ -83,7 +83,7 @@ test "the grace may be a whole hour" {
 
 fn stopped_for_the_first_hour(cause: Str) -> Statement {
   var week = late_on_monday(10)
-  week.stoppages.push(line_stoppage(cause, time(:monday, 6), time(:monday, 7)))
+  week.stoppages.push(stoppage_on(:monday, cause, 6, 7))
   calculate(two_shift_plant(grace_minutes: 10), with_sedans(week, :monday, "Day", 420))
 }
 

@@ -3,104 +3,54 @@
 import json
 import ./bonus { Statement, calculate }
 import ./checks { Problem }
-import ./records { Defect, Plant, Station, Stoppage, Team, Week }
+import ./records { Defect, Stoppage, Week }
 import ./report { explain }
-import ./samples { line_stoppage, minute, printed_sections, sample_scheme, stint }
-import ./teams { Assessment }
-
-// When each day's shift begins, in minutes from Monday at 06:00.
-const day = 24 * 60
-const monday = 0
-const tuesday = day
-const wednesday = 2 * day
-const friday = 4 * day
-const shift = 480
-
-fn line_plant() -> Plant {
-  teams = ["A", "B"].map(name => Team {
-    name,
-    stations: [Station { name, standard_minutes: Map.of_pairs([("Sedan", 6)]) }],
-  })
-
-  Plant { scheme: sample_scheme(), teams, outside_causes: ["Supplier"] }
+import ./samples {
+  Weekday, all_day, all_week, assess_a_and_b, efficiency_and_bonus, four_hours_by_a, line_stoppage,
+  one_shift_plant, one_shift_week, pace_and_bonus, printed_sections, stoppage_on, time,
 }
-
-fn line_week(vehicles: Int, take stoppages: List<Stoppage>) -> Week {
-  var week = Week {
-    starts: minute(monday),
-    vehicles: Map.of_pairs([("Sedan", vehicles)]),
-    workers: Map(),
-    attendance: [],
-    stoppages,
-  }
-
-  for team in ["A", "B"] {
-    for number in 1..=6 {
-      id = "{team}{number}"
-      week.workers[id] = "Worker {id}"
-      for from in monday..=friday by day {
-        week.attendance.push(stint(id, team, from, from + shift))
-      }
-    }
-  }
-
-  week
-}
-
-fn assess_both(week: Week) -> (Assessment, Assessment) {
-  teams = calculate(line_plant(), week).teams
-  (teams[0].assessment, teams[1].assessment)
-}
-
-fn pace_and_bonus(team: Assessment) -> Text {
-  efficiency = team.pay.efficiency else return "no pace, {team.pay.bonus}"
-  "{efficiency.pace}%, {team.pay.bonus}"
-}
-
-fn four_hours_by_a() -> Stoppage { line_stoppage("A", tuesday, tuesday + 240) }
-fn all_day(caused_by: Str, from: Int) -> Stoppage { line_stoppage(caused_by, from, from + shift) }
 
 test "a team bears its own stoppage" {
-  (a, b) = assess_both(line_week(2160, [four_hours_by_a()]))
+  (a, b) = assess_a_and_b(one_shift_week(2160, [four_hours_by_a()]))
   expect pace_and_bonus(a) == "90.00%, 2640.00"
   expect b.pay.bonus == 5280
 }
 
 test "another team's stoppage doesn't make a team's own cost more" {
-  (a, b) = assess_both(line_week(1680, [four_hours_by_a(), all_day("B", monday)]))
+  (a, b) = assess_a_and_b(one_shift_week(1680, [four_hours_by_a(), all_day(:monday, "B")]))
   expect pace_and_bonus(a) == "90.00%, 2640.00"
   expect a.tally.own_idle_minutes == 1440 and a.tally.running_minutes == 10_080
   expect pace_and_bonus(b) == "80.00%, 0.00"
 }
 
 test "a supplier's stoppages don't make a team's own cost more" {
-  (a, b) = assess_both(line_week(1200, [
+  (a, b) = assess_a_and_b(one_shift_week(1200, [
     four_hours_by_a(),
-    all_day("Supplier", monday),
-    all_day("Supplier", wednesday),
+    all_day(:monday, "Supplier"),
+    all_day(:wednesday, "Supplier"),
   ]))
   expect pace_and_bonus(a) == "90.00%, 2640.00"
   expect b.pay.bonus == 5280
 }
 
 test "running faster makes up for a team's own stoppage" {
-  (a, b) = assess_both(line_week(1848, [four_hours_by_a(), all_day("B", monday)]))
+  (a, b) = assess_a_and_b(one_shift_week(1848, [four_hours_by_a(), all_day(:monday, "B")]))
   expect pace_and_bonus(a) == "99.00%, 5016.00"
   expect pace_and_bonus(b) == "88.00%, 2112.00"
 }
 
 test "a team isn't idle in its own stoppage if that stopped only others" {
   stops_b = Stoppage { ..four_hours_by_a(), stopped: Frozen.of(["B"]) }
-  (a, _) = assess_both(line_week(1680, [stops_b, all_day("B", monday)]))
+  (a, _) = assess_a_and_b(one_shift_week(1680, [stops_b, all_day(:monday, "B")]))
   expect a.tally.own_idle_minutes == 0
   expect pace_and_bonus(a) == "87.50%, 1980.00"
 }
 
 test "a team bears each of its idle minutes once, unless it's excused" {
-  (a, b) = assess_both(line_week(2040, [
+  (a, b) = assess_a_and_b(one_shift_week(2040, [
     four_hours_by_a(),
-    line_stoppage("A", tuesday + 60, tuesday + 180),
-    line_stoppage("Supplier", tuesday + 120, tuesday + 360),
+    stoppage_on(:tuesday, "A", 7, 9),
+    stoppage_on(:tuesday, "Supplier", 8, 12),
   ]))
 
   expect a.tally.own_idle_minutes == 720
@@ -109,35 +59,33 @@ test "a team bears each of its idle minutes once, unless it's excused" {
 }
 
 test "a repair for others doesn't make a team's own stoppage cost more" {
-  var week = line_week(1920, [four_hours_by_a()])
+  var week = one_shift_week(1920, [four_hours_by_a()])
   week.defects.push(Defect { caused_by: "Supplier", rework_minutes: 1440, repaired_by: "A" })
-  expect pace_and_bonus(assess_both(week).0) == "90.00%, 2640.00"
+  expect pace_and_bonus(assess_a_and_b(week).0) == "90.00%, 2640.00"
 }
 
 test "a week is paid however little of it others leave, down to a minute or none" {
-  stoppage = line_stoppage("Supplier", monday + 1, friday + shift)
-  (a, b) = assess_both(line_week(1, [stoppage]))
+  stoppage = line_stoppage("Supplier", time(:monday, 6, 1), time(:friday, 14))
+  (a, b) = assess_a_and_b(one_shift_week(1, [stoppage]))
   expect pace_and_bonus(a) == "100.00%, 5280.00" and b.pay.bonus == 5280
 
-  var week = line_week(1, [stoppage])
+  var week = one_shift_week(1, [stoppage])
   week.defects.push(Defect { caused_by: "Supplier", rework_minutes: 6, repaired_by: "A" })
-  expect pace_and_bonus(assess_both(week).0) == "no pace, 7920.00"
+  expect pace_and_bonus(assess_a_and_b(week).0) == "no pace, 7920.00"
   week.defects[0].rework_minutes = 7
-  expect assess_both(week) fails Problem.too_many_repairs("A", 7, 6)
+  expect assess_a_and_b(week) fails Problem.too_many_repairs("A", 7, 6)
 }
 
 test "a team that never ran has a pace of 0, and can't have earned anything" {
   stoppages: List<Stoppage> = [
-    all_day("Supplier", monday),
-    line_stoppage("A", tuesday, friday + shift),
+    all_day(:monday, "Supplier"),
+    line_stoppage("A", time(:tuesday, 6), time(:friday, 14)),
   ]
-  (a, b) = assess_both(line_week(0, stoppages))
+  (a, b) = assess_a_and_b(one_shift_week(0, stoppages))
   expect pace_and_bonus(a) == "0.00%, 0.00"
   expect pace_and_bonus(b) == "no pace, 7920.00"
-  expect assess_both(line_week(1, stoppages)) fails Problem.earned_without_running("A")
+  expect assess_a_and_b(one_shift_week(1, stoppages)) fails Problem.earned_without_running("A")
 }
-
-fn all_week(caused_by: Str) -> Stoppage { line_stoppage(caused_by, monday, friday + shift) }
 
 fn supplier_repair(rework_minutes: Int) -> Defect {
   Defect { caused_by: "Supplier", rework_minutes, repaired_by: "A" }
@@ -145,65 +93,60 @@ fn supplier_repair(rework_minutes: Int) -> Defect {
 
 test "a team that stopped the line all week had no minutes to repair for others" {
   minutes = each(14_400, 14_399, 1)
-  var week = Week { ..line_week(0, [all_week("A")]), defects: [supplier_repair(minutes)] }
-  expect assess_both(week) fails Problem.too_many_repairs("A", minutes, 0)
+  var week = one_shift_week(0, [all_week("A")], [supplier_repair(minutes)])
+  expect assess_a_and_b(week) fails Problem.too_many_repairs("A", minutes, 0)
 
   week.defects[0].repaired_by = none
-  (a, b) = assess_both(week)
+  (a, b) = assess_a_and_b(week)
   expect a.pay.bonus == 0 and b.pay.bonus == 7920
 }
 
 test "repairs for others have to fit outside a team's own stoppage" {
   (vehicles, minutes) = each((2160, 14_400), (0, 14_400), (1, 14_399), (0, 14_399), (0, 12_961))
-  week = Week { ..line_week(vehicles, [four_hours_by_a()]), defects: [supplier_repair(minutes)] }
-  expect assess_both(week) fails Problem.too_many_repairs("A", minutes, 12_960)
+  week = one_shift_week(vehicles, [four_hours_by_a()], [supplier_repair(minutes)])
+  expect assess_a_and_b(week) fails Problem.too_many_repairs("A", minutes, 12_960)
 }
 
 test "repairs for others may fill what a team's own stoppage leaves, and don't excuse it" {
-  var week = Week { ..line_week(0, [four_hours_by_a()]), defects: [supplier_repair(12_960)] }
-  expect assess_both(week).0.tally.running_minutes == 0
-  expect pace_and_bonus(assess_both(week).0) == "0.00%, 0.00"
+  var week = one_shift_week(0, [four_hours_by_a()], [supplier_repair(12_960)])
+  expect assess_a_and_b(week).0.tally.running_minutes == 0
+  expect pace_and_bonus(assess_a_and_b(week).0) == "0.00%, 0.00"
   week.vehicles["Sedan"] = 1
-  expect assess_both(week) fails Problem.earned_without_running("A")
+  expect assess_a_and_b(week) fails Problem.earned_without_running("A")
 }
 
 test "repairs for others that fit are taken at their word, even for a whole week" {
-  (a, b) = assess_both(Week { ..line_week(2400, []), defects: [supplier_repair(14_400)] })
+  (a, b) = assess_a_and_b(one_shift_week(2400, defects: [supplier_repair(14_400)]))
   expect pace_and_bonus(a) == "no pace, 7920.00" and b.pay.bonus == 5280
 }
 
 test "a team is measured on the hours that are left, even if others took its best ones" {
-  var week = line_week(2400, [])
+  var week = one_shift_week(2400)
   week.attendance.remove(0)  // One of A is away on Monday, and the rest keep up.
-  expect pace_and_bonus(assess_both(week).0) == "103.45%, 5690.96"
+  expect pace_and_bonus(assess_a_and_b(week).0) == "103.45%, 5690.96"
 
-  week.stoppages.push(all_day("B", monday))
+  week.stoppages.push(all_day(:monday, "B"))
   week.vehicles["Sedan"] = 1920
-  expect pace_and_bonus(assess_both(week).0) == "100.00%, 5104.00"
+  expect pace_and_bonus(assess_a_and_b(week).0) == "100.00%, 5104.00"
 }
 
 test "repairs that don't fit get the week refused, whoever's stoppage shows it" {
-  var week = Week { ..line_week(2280, []), defects: [supplier_repair(14_000)] }
-  expect assess_both(week) succeeds
-  week.stoppages.push(line_stoppage(each("Supplier", "B", "A"), monday, monday + 120))
-  expect assess_both(week) fails Problem.too_many_repairs("A", 14_000, 13_680)
-}
-
-fn efficiency_and_bonus(team: Assessment) -> Text {
-  efficiency = team.pay.efficiency else return "no efficiency, {team.pay.bonus}"
-  "{efficiency.net}%, {team.pay.bonus}"
+  var week = one_shift_week(2280, defects: [supplier_repair(14_000)])
+  expect assess_a_and_b(week) succeeds
+  week.stoppages.push(stoppage_on(:monday, each("Supplier", "B", "A"), 6, 8))
+  expect assess_a_and_b(week) fails Problem.too_many_repairs("A", 14_000, 13_680)
 }
 
 // A week in which all of A spend an hour repairing a defect of their own.
 fn repair_week(vehicles: Int, take stoppages: List<Stoppage>) -> Week {
   Week {
-    ..line_week(vehicles, stoppages),
+    ..one_shift_week(vehicles, stoppages),
     defects: [Defect { caused_by: "A", rework_minutes: 360, repaired_by: "A" }],
   }
 }
 
 test "a team that repairs its own defect bears the time and the rework" {
-  (a, b) = assess_both(repair_week(2340, []))
+  (a, b) = assess_a_and_b(repair_week(2340, []))
   expect pace_and_bonus(a) == "97.50%, 3600.00"
   expect efficiency_and_bonus(a) == "95.00%, 3600.00"
   expect a.tally.own_repair_minutes == 360 and a.tally.running_minutes == 14_040
@@ -211,85 +154,84 @@ test "a team that repairs its own defect bears the time and the rework" {
 }
 
 test "another team's stoppage doesn't make a team's own repair cost more" {
-  (a, _) = assess_both(repair_week(1860, [all_day("B", monday)]))
+  (a, _) = assess_a_and_b(repair_week(1860, [all_day(:monday, "B")]))
   expect efficiency_and_bonus(a) == "95.00%, 3600.00"
   expect a.tally.own_idle_minutes == 0
   expect a.tally.own_repair_minutes == 360 and a.tally.running_minutes == 11_160
 }
 
 test "a supplier's stoppages don't make a team's own repair cost more" {
-  week = repair_week(1380, [all_day("Supplier", monday), all_day("Supplier", wednesday)])
-  expect efficiency_and_bonus(assess_both(week).0) == "95.00%, 3600.00"
+  week = repair_week(1380, [all_day(:monday, "Supplier"), all_day(:wednesday, "Supplier")])
+  expect efficiency_and_bonus(assess_a_and_b(week).0) == "95.00%, 3600.00"
 }
 
 test "a repair for others doesn't make a team's own repair cost more" {
   var week = repair_week(2280, [])
   week.defects.push(Defect { caused_by: "Supplier", rework_minutes: 360, repaired_by: "A" })
-  expect efficiency_and_bonus(assess_both(week).0) == "95.00%, 3600.00"
+  expect efficiency_and_bonus(assess_a_and_b(week).0) == "95.00%, 3600.00"
 }
 
 test "a team bears its own stoppage and its own repair together" {
-  (a, _) = assess_both(repair_week(1620, [all_day("B", monday), four_hours_by_a()]))
+  (a, _) = assess_a_and_b(repair_week(1620, [all_day(:monday, "B"), four_hours_by_a()]))
   expect efficiency_and_bonus(a) == "85.00%, 1200.00"
   expect a.tally.own_idle_minutes == 1440
   expect a.tally.own_repair_minutes == 360 and a.tally.running_minutes == 9720
 }
 
 test "a defect that another team repaired, or none did, isn't an own repair" {
-  var week = repair_week(1860, [all_day("B", monday)])
+  var week = repair_week(1860, [all_day(:monday, "B")])
   week.defects[0].repaired_by = if each(true, false) { "B" } else { none }
-  (a, b) = assess_both(week)
+  (a, b) = assess_a_and_b(week)
   expect efficiency_and_bonus(a) == "94.38%, 3451.20"
   expect a.tally.own_repair_minutes == 0 and b.tally.own_repair_minutes == 0
 }
 
 test "a repair for others isn't an own repair" {
-  var week = repair_week(1740, [all_day("B", monday)])
+  var week = repair_week(1740, [all_day(:monday, "B")])
   week.defects.push(Defect { caused_by: "Supplier", rework_minutes: 720, repaired_by: "A" })
-  (a, _) = assess_both(week)
+  (a, _) = assess_a_and_b(week)
   expect efficiency_and_bonus(a) == "95.00%, 3600.00"
   expect a.tally.own_repair_minutes == 360 and a.tally.running_minutes == 10_440
 }
 
 test "running faster makes up for a team's own repair" {
-  (a, _) = assess_both(repair_week(2046, [all_day("B", monday)]))
+  (a, _) = assess_a_and_b(repair_week(2046, [all_day(:monday, "B")]))
   expect efficiency_and_bonus(a) == "104.75%, 5560.80"
 }
 
 test "a team that only repaired its own defect has a pace of 0, and can't have earned anything" {
-  var week = repair_week(0, [all_day("B", monday)])
+  var week = repair_week(0, [all_day(:monday, "B")])
   week.defects[0].rework_minutes = each(11_520, 11_521, 14_401)
-  expect pace_and_bonus(assess_both(week).0) == "0.00%, 0.00"
+  expect pace_and_bonus(assess_a_and_b(week).0) == "0.00%, 0.00"
   week.vehicles["Sedan"] = 1
-  expect assess_both(week) fails Problem.earned_without_running("A")
+  expect assess_a_and_b(week) fails Problem.earned_without_running("A")
 }
 
 test "a wholly excused week pays the top of the curve, even with an own repair" {
-  week = repair_week(0, [line_stoppage("Supplier", monday, friday + shift)])
-  expect pace_and_bonus(assess_both(week).0) == "no pace, 7200.00"
+  week = repair_week(0, [all_week("Supplier")])
+  expect pace_and_bonus(assess_a_and_b(week).0) == "no pace, 7200.00"
 }
 
 test "a team's own stoppage and own repair aren't refused in a week that others wholly excuse" {
-  (a, b) = assess_both(repair_week(0, [all_week("A"), all_week("Supplier")]))
+  (a, b) = assess_a_and_b(repair_week(0, [all_week("A"), all_week("Supplier")]))
   expect a.pay.bonus == 7200 and b.pay.bonus == 7920
 }
 
 test "own repairs don't count toward the limit on repairs for others" {
   var week = repair_week(0, [four_hours_by_a()])
   week.defects.push(supplier_repair(12_960))
-  expect pace_and_bonus(assess_both(week).0) == "0.00%, 0.00"
+  expect pace_and_bonus(assess_a_and_b(week).0) == "0.00%, 0.00"
   week.defects[1].rework_minutes = 12_961
-  expect assess_both(week) fails Problem.too_many_repairs("A", 12_961, 12_960)
+  expect assess_a_and_b(week) fails Problem.too_many_repairs("A", 12_961, 12_960)
 }
 
-fn printed_for_a(week: Week) -> List<Text> { printed_sections(calculate(line_plant(), week))[1] }
+fn printed_for_a(week: Week) -> List<Text> {
+  printed_sections(calculate(one_shift_plant(), week))[1]
+}
 
 test "each repair for others and each own stoppage has its line" {
   lines = printed_for_a(Week {
-    ..line_week(2190, [
-      line_stoppage("A", tuesday, tuesday + 60),
-      line_stoppage("A", wednesday, wednesday + 120),
-    ]),
+    ..one_shift_week(2190, [stoppage_on(:tuesday, "A", 6, 7), stoppage_on(:wednesday, "A", 6, 8)]),
     defects: [supplier_repair(60), supplier_repair(120)],
   })
 
@@ -305,16 +247,20 @@ test "each repair for others and each own stoppage has its line" {
 
 test "an efficiency below zero is printed with its sign" {
   defect = Defect { caused_by: "A", rework_minutes: 1440 }
-  lines = printed_for_a(Week { ..line_week(100, []), defects: [defect] })
+  lines = printed_for_a(one_shift_week(100, defects: [defect]))
   expect lines.has("Pace 4.17% earned / available")
   expect lines.has("Less rework 10.00% rework / attended")
   expect lines.has("Efficiency -5.83%") and lines.has("Pesos per hour 0.00 the curve at -5.83%")
   expect lines.has("Team bonus 0.00 0.00 x 1")
 }
 
+// Pays the week that named_teams.json was saved for. Its workers have ids such as "A6".
 fn named_teams_statement() -> Statement {
-  stoppage = Stoppage { ..four_hours_by_a(), stopped: Frozen.of(["A", "B"]) }
-  calculate(line_plant(), line_week(2160, [stoppage]))
+  var week =
+    one_shift_week(2160, [Stoppage { ..four_hours_by_a(), stopped: Frozen.of(["A", "B"]) }])
+  for edit entry in week.attendance { entry.worker = entry.worker.replace("-", "") }
+  week.workers = Map.of(week.attendance, entry => (entry.worker, "Worker {entry.worker}"))
+  calculate(one_shift_plant(), week)
 }
 
 test "the JSON names the teams that were stopped just once, under the team that stopped them" {
@@ -352,7 +298,7 @@ test "a statement that was saved for a week that's now refused still opens and p
   expect explain(json.decode_strict<Statement>(repairs_while_idle_json)) == repairs_while_idle_text
 }
 
-type Weekday = Int where 0 <= it < 5
+type Workday = Int where 0 <= it < 5
 type Hour = Int where 0 <= it < 8
 type ReworkHours = Int where 0 <= it <= 3
 type VehiclesPerHour = Int where 60 <= it <= 80
@@ -364,21 +310,20 @@ table Cause | text: Str {
 }
 
 type Mishap =
-  | stop(cause: Cause, weekday: Weekday, first: Hour, last: Hour)  // the whole line stops
+  | stop(cause: Cause, workday: Workday, first: Hour, last: Hour)  // the whole line stops
   | repair(cause: Cause, hours: ReworkHours)  // all of A leave their work to repair a defect
   | defect(cause: Cause, hours: ReworkHours, is_repaired_by_b: Bool)  // A works on
 
 // Returns A's bonus if it builds at a steady rate whenever it's neither stopped nor repairing. Four
 // mishaps leave it at least a day to run.
 fn steady_bonus(rate: VehiclesPerHour, mishaps: [Mishap]) -> Int {
-  var week = line_week(0, []), stopped_hours = Set<(Int, Int)>(), repair_hours = 0
+  var week = one_shift_week(0), stopped_hours = Set<(Int, Int)>(), repair_hours = 0
   for mishap in mishaps {
     match mishap {
-      :stop(cause, weekday, first, last) => {
+      :stop(cause, workday, first, last) => {
         (from, to) = (min(first, last), max(first, last) + 1)
-        for hour in from..to { stopped_hours.add((weekday, hour)) }
-        starts = weekday * day
-        week.stoppages.push(line_stoppage(cause.text, starts + from * 60, starts + to * 60))
+        for hour in from..to { stopped_hours.add((workday, hour)) }
+        week.stoppages.push(stoppage_on(Weekday.all[workday], cause.text, 6 + from, 6 + to))
       }
       :repair(cause, hours) => {
         repair_hours += hours
@@ -397,7 +342,7 @@ fn steady_bonus(rate: VehiclesPerHour, mishaps: [Mishap]) -> Int {
   }
 
   week.vehicles["Sedan"] = rate * (40 - stopped_hours.size - repair_hours)
-  assess_both(week).0.pay.bonus.units
+  assess_a_and_b(week).0.pay.bonus.units
 }
 
 test "vehicles lost to others never cost a team, and those that it loses never pay it" (

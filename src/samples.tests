@@ -3,9 +3,12 @@ import ./bonus { Statement, calculate }
 import ./checks { Problem }
 import ./clock { ClockTime }
 import ./pay { EarnedMinutes }
-import ./records { Count, GraceMinutes, Plant, ShiftReport, Station, Stint, Stoppage, Team, Week }
+import ./records {
+  Count, Defect, GraceMinutes, Plant, ShiftReport, Station, Stint, Stoppage, Team, Week,
+}
 import ./report { explain }
 import ./scheme { CurvePoint, Pesos, QualityTier, Scheme }
+import ./teams { Assessment }
 
 // Times and entries. A test gives each time in minutes from Monday 2027-01-04 at 06:00, either as a
 // number or by `time`.
@@ -27,6 +30,10 @@ pub fn stint(worker: Str, team: Str, from: Int, to: Int) -> Stint {
 
 pub fn line_stoppage(caused_by: Str, from: Int, to: Int) -> Stoppage {
   Stoppage { caused_by, from: minute(from), to: minute(to) }
+}
+
+pub fn stoppage_on(day: Weekday, caused_by: Str, from_hour: Int, to_hour: Int) -> Stoppage {
+  line_stoppage(caused_by, time(day, from_hour), time(day, to_hour))
 }
 
 pub fn empty_report(shift: Str, from: Int, to: Int) -> ShiftReport {
@@ -78,12 +85,45 @@ pub fn sample_week() -> Week {
   }
 }
 
-// The two-shift line builds a Sedan a minute. A1 and B1 are on Day, from 06:00 to 14:00, and A2 and
-// B2 on Evening, from 14:00 to 22:00. Each has six workers, and gets 5,280 pesos if all goes well.
+// The one-shift line builds a Sedan a minute, and its plant names no shifts. Teams A and B have six
+// workers each, from 06:00 to 14:00, Monday to Friday. A team gets 5,280 pesos if all goes well.
 
 pub fn station(name: Str, sedan: EarnedMinutes = 6, suv: EarnedMinutes = 8) -> Station {
   Station { name, standard_minutes: Map.of_pairs([("Sedan", sedan), ("SUV", suv)]) }
 }
+
+pub fn one_shift_plant() -> Plant {
+  teams = ["A", "B"].map(name => Team { name, stations: [station(name)] })
+  Plant { scheme: sample_scheme(), teams, outside_causes: ["Supplier"] }
+}
+
+pub fn one_shift_week(
+  sedans: Count,
+  take stoppages: List<Stoppage> = [],
+  take defects: List<Defect> = [],
+) -> Week {
+  var week = Week { ..unattended_week(time(:monday, 6), sedans, stoppages), defects }
+  for day in Weekday.all[..5] {
+    for team in ["A", "B"] { add_crew(edit week, team, 6, time(day, 6), time(day, 14)) }
+  }
+
+  week
+}
+
+pub fn assess_a_and_b(week: Week) -> (Assessment, Assessment) {
+  teams = calculate(one_shift_plant(), week).teams
+  (teams[0].assessment, teams[1].assessment)
+}
+
+pub fn four_hours_by_a() -> Stoppage { stoppage_on(:tuesday, "A", 6, 10) }
+pub fn all_day(day: Weekday, caused_by: Str) -> Stoppage { stoppage_on(day, caused_by, 6, 14) }
+
+pub fn all_week(caused_by: Str) -> Stoppage {
+  line_stoppage(caused_by, time(:monday, 6), time(:friday, 14))
+}
+
+// The two-shift line is the same, but A1 and B1 are on Day, from 06:00 to 14:00, and A2 and B2 are
+// on Evening, from 14:00 to 22:00.
 
 pub fn two_shift_plant(grace_minutes: GraceMinutes = 0) -> Plant {
   Plant {
@@ -152,6 +192,16 @@ fn add_crew(edit week: Week, team: Str, size: Int, from: Int, to: Int) {
 
 pub fn bonuses(statement: Statement) -> List<Pesos> {
   statement.teams.map(team => team.assessment.pay.bonus)
+}
+
+pub fn pace_and_bonus(team: Assessment) -> Text {
+  efficiency = team.pay.efficiency else return "no pace, {team.pay.bonus}"
+  "{efficiency.pace}%, {team.pay.bonus}"
+}
+
+pub fn efficiency_and_bonus(team: Assessment) -> Text {
+  efficiency = team.pay.efficiency else return "no efficiency, {team.pay.bonus}"
+  "{efficiency.net}%, {team.pay.bonus}"
 }
 
 pub fn refusal_of(plant: Plant, week: Week) -> Text {

@@ -3,14 +3,11 @@ import ./bonus { Statement, calculate }
 import ./checks { Problem }
 import ./records { Plant, Stoppage, Week }
 import ./samples {
-  bonuses, line_stoppage, minute, refusal_of, time, two_shift_plant, two_shift_week, with_sedans,
+  bonuses, line_stoppage, minute, refusal_of, stoppage_on, time, two_shift_plant, two_shift_week,
+  with_sedans,
 }
 
 fn pay(week: Week) -> Statement { calculate(two_shift_plant(grace_minutes: 10), week) }
-
-fn stop(caused_by: Str, from_hour: Int, to_hour: Int) -> Stoppage {
-  line_stoppage(caused_by, time(:monday, from_hour), time(:monday, to_hour))
-}
 
 // The report has this many Sedans.
 fn week_with(sedans: Int, take stoppages: List<Stoppage>) -> Week {
@@ -18,7 +15,7 @@ fn week_with(sedans: Int, take stoppages: List<Stoppage>) -> Week {
 }
 
 test "a crew that's sent home keeps its bonus if it's entered for the hours that it was due" {
-  var week = week_with(240, [stop("B1", 10, 14)])
+  var week = week_with(240, [stoppage_on(:monday, "B1", 10, 14)])
   expect bonuses(pay(week)) == [5280, 2640, 5280, 5280]
 
   for edit stint in week.attendance {
@@ -35,29 +32,35 @@ fn idle_and_excused(statement: Statement, team: Size) -> (Int, List<Int>) {
 }
 
 test "two teams that stop the line at once don't excuse each other" {
-  statement = pay(week_with(240, [stop("A1", 10, 14), stop("B1", 10, 14)]))
+  statement =
+    pay(week_with(240, [stoppage_on(:monday, "A1", 10, 14), stoppage_on(:monday, "B1", 10, 14)]))
   expect idle_and_excused(statement, each(0, 1)) == (1440, [0])
   expect bonuses(statement) == [2640, 2640, 5280, 5280]
 }
 
 test "another team's stoppage excuses just the minutes outside a team's own" {
-  statement = pay(week_with(240, [stop("A1", 10, 13), stop("B1", 12, 14)]))
+  statement =
+    pay(week_with(240, [stoppage_on(:monday, "A1", 10, 13), stoppage_on(:monday, "B1", 12, 14)]))
   expect idle_and_excused(statement, 0) == (1080, [360])
   expect idle_and_excused(statement, 1) == (720, [720])
   expect bonuses(statement) == [3300, 3960, 5280, 5280]
 }
 
 test "an outside cause excuses both teams, under the first stoppage of somebody else's" {
-  var stoppages: List<Stoppage> = [stop("A1", 10, 14), stop("B1", 10, 14)]
+  var stoppages: List<Stoppage> = [
+    stoppage_on(:monday, "A1", 10, 14),
+    stoppage_on(:monday, "B1", 10, 14),
+  ]
   if each(false, true) { stoppages.reverse() }
-  stoppages.insert(each(0, 1, 2), stop("Supplier", 12, 14))
+  stoppages.insert(each(0, 1, 2), stoppage_on(:monday, "Supplier", 12, 14))
   statement = pay(week_with(240, stoppages))
   expect idle_and_excused(statement, each(0, 1)) == (720, [720, 0])
   expect bonuses(statement) == [3960, 3960, 5280, 5280]
 }
 
 test "two teams that stop the line all week get nothing, and can't have earned anything" {
-  var week = week_with(0, [stop("A1", 0, 7 * 24), stop("B1", 0, 7 * 24)])
+  var week =
+    week_with(0, [stoppage_on(:monday, "A1", 0, 7 * 24), stoppage_on(:monday, "B1", 0, 7 * 24)])
   week.vehicles = Map()
   for edit report in week.shift_reports { report.vehicles = Map() }
   expect bonuses(pay(week)) == [0, 0, 7920, 7920]
@@ -76,24 +79,29 @@ fn built_while_stopped(report: Int, stoppage: Int) -> Text {
 test "a supplier's hour that's mistyped as ending the next day is refused" {
   expect refusal_of(
     two_shift_plant(grace_minutes: 10),
-    week_with(420, [stop("Supplier", 6, 24 + 7)]),
+    week_with(420, [stoppage_on(:monday, "Supplier", 6, 24 + 7)]),
   ) == built_while_stopped(0, 0)
 }
 
 test "no vehicle is built within one stoppage of the whole line, even with equal ends" {
-  var week = week_with(1, [stop(each("Supplier", "A1", "A2"), each(0, 6), each(14, 7 * 24))])
+  var week =
+    week_with(1, [stoppage_on(:monday, each("Supplier", "A1", "A2"), each(0, 6), each(14, 7 * 24))])
   week.shift_reports[0].overtime = each(false, true)
   expect refusal_of(two_shift_plant(grace_minutes: 10), week) == built_while_stopped(0, 0)
 }
 
 test "the refusal names the report, and the stoppage that it lies within" {
-  of_one_team = Stoppage { ..stop("Supplier", 14, 22), stopped: Frozen.of(["A2"]) }
-  week = week_with(480, [of_one_team, stop("A1", 14, 15), stop("B1", 13, 23)])
+  of_one_team = Stoppage { ..stoppage_on(:monday, "Supplier", 14, 22), stopped: Frozen.of(["A2"]) }
+  week = week_with(480, [
+    of_one_team,
+    stoppage_on(:monday, "A1", 14, 15),
+    stoppage_on(:monday, "B1", 13, 23),
+  ])
   expect refusal_of(two_shift_plant(grace_minutes: 10), week) == built_while_stopped(1, 2)
 }
 
 test "a report may lie within a stoppage if its counts are 0" {
-  expect bonuses(pay(week_with(0, [stop("Supplier", 6, 14)])))[0] == 5280
+  expect bonuses(pay(week_with(0, [stoppage_on(:monday, "Supplier", 6, 14)])))[0] == 5280
 }
 
 test "a report may have vehicles if one of its minutes is outside the stoppage" {
@@ -102,8 +110,14 @@ test "a report may have vehicles if one of its minutes is outside the stoppage" 
 }
 
 test "a report isn't compared with two stoppages together, or with one that names its teams" {
-  every_team = Stoppage { ..stop("Supplier", 6, 14), stopped: Frozen.of(["A1", "B1", "A2", "B2"]) }
-  stoppages =
-    each<List<Stoppage>>([stop("Supplier", 6, 10), stop("Supplier", 10, 14)], [every_team])
+  every_team = Stoppage {
+    ..stoppage_on(:monday, "Supplier", 6, 14),
+    stopped: Frozen.of(["A1", "B1", "A2", "B2"]),
+  }
+
+  stoppages = each<List<Stoppage>>(
+    [stoppage_on(:monday, "Supplier", 6, 10), stoppage_on(:monday, "Supplier", 10, 14)],
+    [every_team],
+  )
   expect bonuses(pay(week_with(1, stoppages)))[0] == 5287.92
 }

@@ -7,8 +7,8 @@ import ./checks { Problem }
 import ./records { Count, Defect, Plant, ShiftReport, Station, Stoppage, Team, Week }
 import ./report { explain }
 import ./samples {
-  bonuses, empty_report, line_stoppage, minute, printed_sections, refusal_of, sample_plant,
-  sample_week, station, stint, time, two_shift_plant, two_shift_week, with_sedans, with_team_c,
+  bonuses, empty_report, minute, printed_sections, refusal_of, sample_plant, sample_week, station,
+  stint, stoppage_on, time, two_shift_plant, two_shift_week, with_sedans, with_team_c,
 }
 
 fn with_report(shift: Str, from: Int, to: Int) -> Week {
@@ -125,7 +125,7 @@ test "a worker's minutes can't be counted on two shifts at a handover" {
 
 // A2 stops the line for half of Tuesday's Evening shift.
 fn evening_stoppage_week() -> Week {
-  stoppage = line_stoppage("A2", time(:tuesday, 14), time(:tuesday, 18))
+  stoppage = stoppage_on(:tuesday, "A2", 14, 18)
   with_sedans(two_shift_week([stoppage]), :tuesday, "Evening", 240)
 }
 
@@ -162,7 +162,7 @@ test "a team without a shift is excused only for the stoppages that it attends" 
   expect bonuses(calculate(plant, with_team_c(two_shift_week()).1))[4] == 880
   expect bonuses(calculate(plant, week))[4] == 1043.24
 
-  after_c_left = line_stoppage("A2", time(:tuesday, 18), time(:tuesday, 22))
+  after_c_left = stoppage_on(:tuesday, "A2", 18, 22)
   expect bonuses(calculate(plant, Week { ..week, stoppages: [after_c_left] }))[4] == 660
 }
 
@@ -170,12 +170,12 @@ test "a further stoppage makes good a team without a shift that was left short o
   (plant, usual) = with_team_c(two_shift_week())
   with_grace = Plant { ..plant, grace_minutes: 10 }
   var week = usual
-  week.stoppages.push(line_stoppage("A2", time(:tuesday, 18), time(:tuesday, 22)))
+  week.stoppages.push(stoppage_on(:tuesday, "A2", 18, 22))
   week.shift_reports[3].vehicles["Sedan"] = 240
   week.vehicles["Sedan"] = 4560
   expect bonuses(calculate(with_grace, week)) == [5280, 5280, 2640, 5280, 660]
 
-  starved = line_stoppage("A2", time(:wednesday, 10), time(:wednesday, 12))
+  starved = stoppage_on(:wednesday, "A2", 10, 12)
   week.stoppages.push(Stoppage { ..starved, stopped: Frozen.of(["C"]) })
   expect bonuses(calculate(with_grace, week)) == [5280, 5280, 2640, 5280, 880]
 }
@@ -192,7 +192,7 @@ test "a station needs standards only for the models that its team earns on" {
 
 test "a stoppage over the handover and a repair for the other shift are both excused" {
   var week = two_shift_week()
-  week.stoppages.push(line_stoppage("A1", time(:tuesday, 13), time(:tuesday, 15)))
+  week.stoppages.push(stoppage_on(:tuesday, "A1", 13, 15))
   week.defects.push(Defect { caused_by: "A1", rework_minutes: 360, repaired_by: "A2" })
   for at in 2..=3 { week.shift_reports[at].vehicles["Sedan"] = 420 }
   week.vehicles["Sedan"] = 4680
