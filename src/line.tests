@@ -4,7 +4,6 @@ import json
 import ./bonus { Statement, calculate }
 import ./checks { Problem }
 import ./records { Defect, Stoppage, Week }
-import ./report { explain }
 import ./samples {
   Weekday, all_day, all_week, assess_a_and_b, efficiency_and_bonus, four_hours_by_a, line_stoppage,
   one_shift_plant, one_shift_week, pace_and_bonus, printed_sections, stoppage_on, time,
@@ -254,17 +253,9 @@ test "an efficiency below zero is printed with its sign" {
   expect lines.has("Team bonus 0.00 0.00 x 1")
 }
 
-// Pays the week that named_teams.json was saved for. Its workers have ids such as "A6".
-fn named_teams_statement() -> Statement {
-  var week =
-    one_shift_week(2160, [Stoppage { ..four_hours_by_a(), stopped: Frozen.of(["A", "B"]) }])
-  for edit entry in week.attendance { entry.worker = entry.worker.replace("-", "") }
-  week.workers = Map.of(week.attendance, entry => (entry.worker, "Worker {entry.worker}"))
-  calculate(one_shift_plant(), week)
-}
-
 test "the JSON names the teams that were stopped just once, under the team that stopped them" {
-  statement = named_teams_statement()
+  stoppage = Stoppage { ..four_hours_by_a(), stopped: Frozen.of(["A", "B"]) }
+  statement = calculate(one_shift_plant(), one_shift_week(2160, [stoppage]))
   expect statement.teams.map(team => team.assessment.pay.bonus) == [2640, 5280]
 
   saved = json.encode(statement)
@@ -279,23 +270,6 @@ test "the JSON names the teams that were stopped just once, under the team that 
       .json()
     == `["A","B"]`
   expect json.decode_strict<Statement>(saved) == statement
-}
-
-// An earlier version saved and printed these, so don't make them again with this one.
-const named_teams_json: Str = embed "../test/saved/named_teams.json"
-const named_teams_text: Str = embed "../test/saved/named_teams.txt"
-const repairs_while_idle_json: Str = embed "../test/saved/repairs_while_idle.json"
-const repairs_while_idle_text: Str = embed "../test/saved/repairs_while_idle.txt"
-
-test "a statement that was saved with `stopped` under every team is still the same statement" {
-  expect named_teams_json.count(`"stopped"`) == 3
-  statement = json.decode_strict<Statement>(named_teams_json)
-  expect statement == named_teams_statement()
-  expect explain(statement) == named_teams_text
-}
-
-test "a statement that was saved for a week that's now refused still opens and prints" {
-  expect explain(json.decode_strict<Statement>(repairs_while_idle_json)) == repairs_while_idle_text
 }
 
 type Workday = Int where 0 <= it < 5

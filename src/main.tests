@@ -1,23 +1,27 @@
 // These tests run the real main on a simulated machine.
 import server/scenarios { CommandResult, run_command, start_command, write_file }
-
-const plant_json: Str = embed "../examples/plant.json"
-const week_json: Str = embed "../examples/week.json"
-const statement_text: Str = embed "../examples/statement.txt"
+import ./samples {
+  example_before_shifts_json, example_plant_json, example_statement_text, example_week_json,
+}
 
 fn with_tool(scene: fn()) {
-  scenarios.run(main, autostart: false, files: [("plant", plant_json), ("week", week_json)], scene)
+  scenarios.run(
+    main,
+    autostart: false,
+    files: [("plant", example_plant_json), ("week", example_week_json)],
+    scene,
+  )
 }
 
 // Runs the example with a piece of its week's records replaced.
 fn run_changed(from: Str, to: Str) -> CommandResult {
-  write_file("changed", week_json.replace(from, to))
+  write_file("changed", example_week_json.replace(from, to))
   run_command("plant changed")
 }
 
 // The same, for the plant's records.
 fn run_changed_plant(from: Str, to: Str) -> CommandResult {
-  write_file("changed", plant_json.replace(from, to))
+  write_file("changed", example_plant_json.replace(from, to))
   run_command("changed week")
 }
 
@@ -27,7 +31,7 @@ fn refusal(message: Str) -> CommandResult {
 
 test "the example's statement explains each step" with scenarios {
   with_tool(() => {
-    expect run_command("plant week") == CommandResult { stdout: statement_text }
+    expect run_command("plant week") == CommandResult { stdout: example_statement_text }
   })
 }
 
@@ -37,8 +41,8 @@ test "the example's statement can be read by another program" with scenarios {
     expect statement.workers.map(worker => "{worker.id} {worker.total}")
       == ["1041 338.80", "1187 318.45", "1230 175.96"]
     expect statement == team_bonus.calculate(
-      json.decode_strict<Plant>(plant_json),
-      json.decode_strict<Week>(week_json),
+      json.decode_strict<Plant>(example_plant_json),
+      json.decode_strict<Week>(example_week_json),
     )
   })
 }
@@ -53,7 +57,10 @@ test "the JSON gives own idle and running minutes" with scenarios {
 
 test "the JSON gives own repair minutes, even for a team with none" with scenarios {
   with_tool(() => {
-    write_file("changed", week_json.replace(`"repaired_by": "Trim"`, `"repaired_by": "Chassis"`))
+    write_file(
+      "changed",
+      example_week_json.replace(`"repaired_by": "Trim"`, `"repaired_by": "Chassis"`),
+    )
     output = run_command("plant changed --json").stdout
     expect output.contains(`"own_repair_minutes": 0,`)
     expect output.contains(`"own_repair_minutes": 25,`)
@@ -61,58 +68,11 @@ test "the JSON gives own repair minutes, even for a team with none" with scenari
   })
 }
 
-test "a statement that was saved without own repair minutes can still be read" with scenarios {
+test "the JSON has the fields that it had before shifts, and only adds `shifts`" with scenarios {
   with_tool(() => {
     output = run_command("plant week --json").stdout
-    expect json.decode_strict<team_bonus.Statement>(output.replace(`"own_repair_minutes": 0,`, ""))
-      == json.decode_strict<team_bonus.Statement>(output)
+    expect output.replace("  \"shifts\": [],\n", "") == example_before_shifts_json
   })
-}
-
-fn reprint(saved: Str) -> Text {
-  team_bonus.explain(json.decode_strict<team_bonus.Statement>(saved))
-}
-
-// The last version without shifts saved this for the example, so don't make it again.
-const before_shifts_json: Str = embed "../test/saved/before_shifts.json"
-
-test "a statement from before shifts prints as it did, and keeps its fields" with scenarios {
-  expect reprint(before_shifts_json) == statement_text
-  with_tool(() => {
-    output = run_command("plant week --json").stdout
-    expect output.replace("  \"shifts\": [],\n", "") == before_shifts_json
-  })
-}
-
-// The first version saved and printed these for its example, so don't make them again.
-const first_version_json: Str = embed "../test/saved/first_version.json"
-const first_version_text: Str = embed "../test/saved/first_version.txt"
-
-test "a statement from the first version prints as it did, and can be saved again" {
-  statement = json.decode_strict<team_bonus.Statement>(first_version_json)
-  expect team_bonus.explain(statement) == first_version_text and statement.total == 832.08
-  expect json.decode<team_bonus.Statement>(first_version_json) == statement
-  expect json.decode_strict<team_bonus.Statement>(json.encode(statement)) == statement
-}
-
-test "a later statement is refused if it has lost a figure, or its minutes don't add up" {
-  (from, to) = each(
-    (`"own_idle_minutes": 0,`, ""),
-    (`"own_idle_minutes": 20,`, ""),
-    (`"running_minutes": 1625,`, ""),
-    (`"running_minutes": 1015,`, `"running_minutes": 1035,`),
-    (`"attended_minutes": 1080,`, `"attended_minutes": 1034,`),
-  )
-
-  expect reprint(before_shifts_json.replace(from, to)) fails json.Error { .. }
-}
-
-test "a saved statement that has lost a worker is refused, and doesn't crash the report" {
-  plant = json.decode_strict<Plant>(plant_json)
-  saved = json.encode(team_bonus.calculate(plant, json.decode_strict<Week>(week_json)))
-  damaged = saved.replace(`"id":"1187"`, `"id":"1178"`)
-  expect reprint(saved) == statement_text
-  expect reprint(damaged) fails json.Error { .. }
 }
 
 test "a mistake in the records is named, and nothing is paid" with scenarios {
@@ -219,7 +179,7 @@ test "damaged records are refused or paid exactly, and never crash" (
   new_byte: u8,
   is_plant: Bool,
 ) {
-  var plant_bytes = copy plant_json.bytes, week_bytes = copy week_json.bytes
+  var plant_bytes = copy example_plant_json.bytes, week_bytes = copy example_week_json.bytes
   edit damaged = if is_plant { plant_bytes } else { week_bytes }
   damaged[Int(position) % damaged.size] = new_byte
   statement = team_bonus.calculate(
@@ -281,14 +241,14 @@ fn with_grace(plant: Str, minutes: Str) -> Text {
 test "a grace is a whole number of minutes, from 0 to 60" with scenarios {
   with_tool(() => {
     (minutes, expected) = each(
-      ("0", CommandResult { stdout: statement_text }),
-      ("60", CommandResult { stdout: statement_text }),
+      ("0", CommandResult { stdout: example_statement_text }),
+      ("60", CommandResult { stdout: example_statement_text }),
       ("61", refusal(`plant: "grace_minutes": must be 0 to 60`)),
       ("-1", refusal(`plant: "grace_minutes": must be 0 to 60`)),
       ("2.5", refusal(`plant: "grace_minutes": must be a whole number`)),
     )
 
-    write_file("plant", with_grace(plant_json, minutes))
+    write_file("plant", with_grace(example_plant_json, minutes))
     expect run_command("plant week") == expected
   })
 }

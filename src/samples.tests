@@ -1,4 +1,5 @@
 // The plants, weeks and helpers that several files of tests share.
+import json
 import ./bonus { Statement, calculate }
 import ./checks { Problem }
 import ./clock { ClockTime }
@@ -186,6 +187,20 @@ fn add_crew(edit week: Week, team: Str, size: Int, from: Int, to: Int) {
     week.workers[id] = "Worker"
     week.attendance.push(stint(id, team, from, to))
   }
+}
+
+// The example in README.md.
+
+pub const example_plant_json: Str = embed "../examples/plant.json"
+pub const example_week_json: Str = embed "../examples/week.json"
+pub const example_statement_text: Str = embed "../examples/statement.txt"
+
+// The last version without shifts saved this, so don't make it again.
+pub const example_before_shifts_json: Str = embed "../test/saved/before_shifts.json"
+
+pub fn pay_example() -> Statement {
+  plant = json.decode_strict<Plant>(example_plant_json)
+  calculate(plant, json.decode_strict<Week>(example_week_json))
 }
 
 // Ways to read an answer.

@@ -1,8 +1,82 @@
-// Opens random statements, written with just the fields that each earlier version had.
+// Opens the statements that earlier versions saved, and refuses damaged ones.
 import json
-import ./bonus { Statement }
+import ./bonus { Statement, calculate }
 import ./pay { Tally }
 import ./printout { TeamCount, draw_statement }
+import ./records { Stoppage }
+import ./report { explain }
+import ./samples {
+  example_before_shifts_json, example_statement_text, four_hours_by_a, one_shift_plant,
+  one_shift_week, pay_example,
+}
+
+// Earlier versions saved and printed these, so don't make them again with this one.
+const first_version_json: Str = embed "../test/saved/first_version.json"
+const first_version_text: Str = embed "../test/saved/first_version.txt"
+const named_teams_json: Str = embed "../test/saved/named_teams.json"
+const named_teams_text: Str = embed "../test/saved/named_teams.txt"
+const repairs_while_idle_json: Str = embed "../test/saved/repairs_while_idle.json"
+const repairs_while_idle_text: Str = embed "../test/saved/repairs_while_idle.txt"
+
+fn reprint(saved: Str) -> Text { explain(json.decode_strict<Statement>(saved)) }
+
+test "a statement from the first version prints as it did, and can be saved again" {
+  statement = json.decode_strict<Statement>(first_version_json)
+  expect explain(statement) == first_version_text and statement.total == 832.08
+  expect json.decode<Statement>(first_version_json) == statement
+  expect json.decode_strict<Statement>(json.encode(statement)) == statement
+}
+
+test "a statement that was saved without own repair minutes can still be read" {
+  saved = json.encode(pay_example())
+  older = saved.replace(`"own_repair_minutes":0,`, "")
+  expect older != saved and json.decode_strict<Statement>(older) == pay_example()
+}
+
+test "a statement from before shifts prints as it did" {
+  expect reprint(example_before_shifts_json) == example_statement_text
+}
+
+// Pays the week that named_teams.json was saved for. Its workers have ids such as "A6".
+fn named_teams_statement() -> Statement {
+  var week =
+    one_shift_week(2160, [Stoppage { ..four_hours_by_a(), stopped: Frozen.of(["A", "B"]) }])
+  for edit entry in week.attendance { entry.worker = entry.worker.replace("-", "") }
+  week.workers = Map.of(week.attendance, entry => (entry.worker, "Worker {entry.worker}"))
+  calculate(one_shift_plant(), week)
+}
+
+test "a statement that was saved with `stopped` under every team is still the same statement" {
+  expect named_teams_json.count(`"stopped"`) == 3
+  statement = json.decode_strict<Statement>(named_teams_json)
+  expect statement == named_teams_statement()
+  expect explain(statement) == named_teams_text
+}
+
+test "a statement that was saved for a week that's now refused still opens and prints" {
+  expect explain(json.decode_strict<Statement>(repairs_while_idle_json)) == repairs_while_idle_text
+}
+
+test "a later statement is refused if it has lost a figure, or its minutes don't add up" {
+  (from, to) = each(
+    (`"own_idle_minutes": 0,`, ""),
+    (`"own_idle_minutes": 20,`, ""),
+    (`"running_minutes": 1625,`, ""),
+    (`"running_minutes": 1015,`, `"running_minutes": 1035,`),
+    (`"attended_minutes": 1080,`, `"attended_minutes": 1034,`),
+  )
+
+  expect reprint(example_before_shifts_json.replace(from, to)) fails json.Error { .. }
+}
+
+test "a saved statement that has lost a worker is refused, and doesn't crash the report" {
+  saved = json.encode(pay_example())
+  damaged = saved.replace(`"id":"1187"`, `"id":"1178"`)
+  expect reprint(saved) == example_statement_text
+  expect reprint(damaged) fails json.Error { .. }
+}
+
+// The rest opens random statements, written with just the fields that each earlier version had.
 
 // Each is named for what it added to the JSON.
 type Version = first | own_idle | own_repairs | shifts | grace | overtime
