@@ -2,7 +2,7 @@
 import json
 import ./bonus { Statement, calculate }
 import ./pay { Tally }
-import ./printout { TeamCount, draw_statement }
+import ./random_statements { TeamCount, draw_statement }
 import ./records { Stoppage }
 import ./report { explain }
 import ./samples {
