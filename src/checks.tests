@@ -1,4 +1,9 @@
-import ./samples { line_stoppage, refusal_of, sample_plant, sample_week, stint }
+// Which records are refused, and in what words. See also shift_checks.tests and
+// station_checks.tests.
+import ./samples {
+  line_stoppage, minute, refusal_of, sample_plant, sample_week, stays_on_in, stint, time,
+  two_shift_plant,
+}
 
 fn check_stint(added: Stint) {
   var week = sample_week()
@@ -22,6 +27,14 @@ test "a minute can't be counted twice, in two teams or in one" {
   expect check_stint(
     stint("1", each("Trim", "Chassis"), each(0, 479), each(480, 600))
   ) fails Problem.overlap("1", :attendance(0), :attendance(3))
+}
+
+test "a worker's minutes can't be counted on two shifts at a handover" {
+  var week = stays_on_in("A2")
+  week.attendance[120].from = minute(time(:monday, 13, 45))
+  week.shift_reports[1].from = minute(time(:monday, 13, 45))
+  expect refusal_of(two_shift_plant(), week)
+    == `attendance[0] and attendance[120] count the same minutes for worker "A1-1"`
 }
 
 test "records may run to the week's last minute, and no further" {
@@ -129,12 +142,6 @@ test "a name stands for one team or one outside cause" {
   var plant = sample_plant()
   if each(true, false) { plant.teams[1].name = "Trim" } else { plant.outside_causes.push("Trim") }
   expect check_records(plant, sample_week()) fails Problem.repeated_name("Trim")
-}
-
-test "two teams can't both earn a station's minutes" {
-  var plant = sample_plant()
-  plant.teams[1].stations[0].name = "Doors"
-  expect check_records(plant, sample_week()) fails Problem.repeated_station("Doors")
 }
 
 test "each refusal says what's wrong, and where" {

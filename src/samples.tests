@@ -167,6 +167,45 @@ pub fn with_sedans(take week: Week, day: Weekday, shift: Str, sedans: Count) -> 
   week
 }
 
+pub fn with_report(shift: Str, from: Int, to: Int) -> Week {
+  var week = two_shift_week()
+  week.shift_reports.push(empty_report(shift, from, to))
+  week
+}
+
+// A1's first worker stays on after Monday's shift, until 16:00. That's attendance[120].
+pub fn stays_on_in(team: Str) -> Week {
+  var week = two_shift_week()
+  week.attendance.push(stint("A1-1", team, time(:monday, 14), time(:monday, 16)))
+  week
+}
+
+// A2 stops the line for half of Tuesday's Evening shift.
+pub fn evening_stoppage_week() -> Week {
+  stoppage = stoppage_on(:tuesday, "A2", 14, 18)
+  with_sedans(two_shift_week([stoppage]), :tuesday, "Evening", 240)
+}
+
+// Each Evening report has 240 Sedans and 198 SUVs.
+pub fn evening_suvs_week() -> Week {
+  var week = two_shift_week()
+  for edit report in week.shift_reports {
+    if report.shift == "Evening" {
+      report.vehicles = Map.of_pairs([("Sedan", 240), ("SUV", 198)])
+    }
+  }
+
+  week.vehicles = Map.of_pairs([("Sedan", 3600), ("SUV", 990)])
+  week
+}
+
+// Nobody attends A3.
+pub fn with_team_a3(shift: Text?, doors: Station = station("Doors")) -> Plant {
+  var plant = two_shift_plant()
+  plant.teams.push(Team { name: "A3", shift, stations: [doors] })
+  plant
+}
+
 // Team C has no shift, and one worker, who attends from 10:00 to 18:00.
 pub fn with_team_c(take week: Week) -> (Plant, Week) {
   var plant = two_shift_plant()

@@ -3,8 +3,7 @@ import ./bonus { Statement, calculate }
 import ./checks { Problem }
 import ./records { Plant, Stoppage, Week }
 import ./samples {
-  bonuses, line_stoppage, minute, refusal_of, stoppage_on, time, two_shift_plant, two_shift_week,
-  with_sedans,
+  bonuses, minute, stoppage_on, time, two_shift_plant, two_shift_week, with_sedans,
 }
 
 fn pay(week: Week) -> Statement { calculate(two_shift_plant(grace_minutes: 10), week) }
@@ -69,55 +68,4 @@ test "two teams that stop the line all week get nothing, and can't have earned a
   week.vehicles["Sedan"] = 1
   week.shift_reports[0].vehicles["Sedan"] = 1
   expect pay(week) fails Problem.earned_without_running("A1")
-}
-
-fn built_while_stopped(report: Int, stoppage: Int) -> Text {
-  "shift_reports[{report}] has vehicles, but lies wholly within stoppages[{stoppage}], which "
-    + "stopped the whole line"
-}
-
-test "a supplier's hour that's mistyped as ending the next day is refused" {
-  expect refusal_of(
-    two_shift_plant(grace_minutes: 10),
-    week_with(420, [stoppage_on(:monday, "Supplier", 6, 24 + 7)]),
-  ) == built_while_stopped(0, 0)
-}
-
-test "no vehicle is built within one stoppage of the whole line, even with equal ends" {
-  var week =
-    week_with(1, [stoppage_on(:monday, each("Supplier", "A1", "A2"), each(0, 6), each(14, 7 * 24))])
-  week.shift_reports[0].overtime = each(false, true)
-  expect refusal_of(two_shift_plant(grace_minutes: 10), week) == built_while_stopped(0, 0)
-}
-
-test "the refusal names the report, and the stoppage that it lies within" {
-  of_one_team = Stoppage { ..stoppage_on(:monday, "Supplier", 14, 22), stopped: Frozen.of(["A2"]) }
-  week = week_with(480, [
-    of_one_team,
-    stoppage_on(:monday, "A1", 14, 15),
-    stoppage_on(:monday, "B1", 13, 23),
-  ])
-  expect refusal_of(two_shift_plant(grace_minutes: 10), week) == built_while_stopped(1, 2)
-}
-
-test "a report may lie within a stoppage if its counts are 0" {
-  expect bonuses(pay(week_with(0, [stoppage_on(:monday, "Supplier", 6, 14)])))[0] == 5280
-}
-
-test "a report may have vehicles if one of its minutes is outside the stoppage" {
-  (from, to) = each((0, 479), (1, 480))
-  expect bonuses(pay(week_with(1, [line_stoppage("Supplier", from, to)])))[0] == 5280
-}
-
-test "a report isn't compared with two stoppages together, or with one that names its teams" {
-  every_team = Stoppage {
-    ..stoppage_on(:monday, "Supplier", 6, 14),
-    stopped: Frozen.of(["A1", "B1", "A2", "B2"]),
-  }
-
-  stoppages = each<List<Stoppage>>(
-    [stoppage_on(:monday, "Supplier", 6, 10), stoppage_on(:monday, "Supplier", 10, 14)],
-    [every_team],
-  )
-  expect bonuses(pay(week_with(1, stoppages)))[0] == 5287.92
 }

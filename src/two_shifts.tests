@@ -7,145 +7,14 @@ import ./checks { Problem }
 import ./records { Count, Defect, Plant, ShiftReport, Station, Stoppage, Team, Week }
 import ./report { explain }
 import ./samples {
-  bonuses, empty_report, minute, printed_sections, refusal_of, sample_plant, sample_week, station,
-  stint, stoppage_on, time, two_shift_plant, two_shift_week, with_sedans, with_team_c,
-}
-
-fn with_report(shift: Str, from: Int, to: Int) -> Week {
-  var week = two_shift_week()
-  week.shift_reports.push(empty_report(shift, from, to))
-  week
-}
-
-test "a report's shift has to be one that a team names" {
-  expect refusal_of(
-    two_shift_plant(),
-    with_report("Evning", time(:saturday, 14), time(:saturday, 22)),
-  ) == `shift_reports[10]: "Evning" isn't any team's shift`
-}
-
-test "a plant without shifts takes no reports" {
-  week = Week { ..sample_week(), shift_reports: [empty_report("Day", 0, 480)] }
-  expect refusal_of(sample_plant(), week) == `shift_reports[0]: "Day" isn't any team's shift`
-}
-
-test "a report may pass midnight, but not either end of the week" {
-  outside = "shift_reports[10]: isn't within the seven days from the week's start"
-  expect refusal_of(two_shift_plant(), with_report("Day", time(:saturday, 22), time(:sunday, 24)))
-    == "paid"
-  expect refusal_of(
-    two_shift_plant(),
-    with_report("Day", time(:saturday, 22), time(:sunday, 24, 1)),
-  ) == outside
-  expect refusal_of(two_shift_plant(), with_report("Day", time(:monday, 0), time(:monday, 1)))
-    == "paid"
-  expect refusal_of(two_shift_plant(), with_report("Day", time(:monday, 0) - 1, time(:monday, 1)))
-    == outside
-}
-
-test "two reports of one shift can't share a minute" {
-  (from, to) = each(
-    (time(:monday, 13, 59), time(:monday, 15)),
-    (time(:monday, 5), time(:monday, 6, 1)),
-    (time(:monday, 8), time(:monday, 9)),
-    (time(:monday, 5), time(:monday, 15)),
-  )
-
-  expect refusal_of(two_shift_plant(), with_report("Day", from, to))
-    == `shift_reports[0] and shift_reports[10] cover the same minutes of shift "Day"`
-}
-
-test "a report may touch those of its shift, and overlap another's" {
-  expect refusal_of(two_shift_plant(), with_report("Day", time(:monday, 14), time(:tuesday, 6)))
-    == "paid"
-}
-
-test "the reports have to add up to the week's vehicles" {
-  var week = two_shift_week()
-  (sedans, total) = each((840, 5160), (479, 4799))
-  week.shift_reports[0].vehicles["Sedan"] = sedans
-  expect refusal_of(two_shift_plant(), week)
-    == "the shift reports add up to {total} of model \"Sedan\", but vehicles has 4800"
-}
-
-test "a model that's left out of the week's vehicles, or of the reports, counts as 0" {
-  var week = two_shift_week()
-  week.shift_reports[0].vehicles["SUV"] = 1
-  expect refusal_of(two_shift_plant(), week)
-    == `the shift reports add up to 1 of model "SUV", but vehicles has 0`
-  week.shift_reports[0].vehicles["SUV"] = 0
-  week.vehicles["Pickup"] = 1
-  expect refusal_of(two_shift_plant(), week)
-    == `the shift reports add up to 0 of model "Pickup", but vehicles has 1`
-  week.vehicles["Pickup"] = 0
-  expect refusal_of(two_shift_plant(), week) == "paid"
-}
-
-test "a plant with shifts needs reports, unless nothing was built" {
-  week = Week { ..two_shift_week(), attendance: [], shift_reports: [] }
-  expect calculate(two_shift_plant(), week) fails Problem.vehicles_differ("Sedan", 0, 4800)
-  expect refusal_of(two_shift_plant(), Week { ..week, vehicles: Map() }) == "paid"
-}
-
-test "reports whose sum is too large for a count are refused with that sum" {
-  var week = two_shift_week()
-  for edit report in week.shift_reports { report.vehicles["Sedan"] = Int.max_value() }
-  expect refusal_of(two_shift_plant(), week)
-    == `the shift reports add up to 92233720368547758070 of model "Sedan", but vehicles has 4800`
-}
-
-// A1's first worker stays on after Monday's shift, until 16:00. That's attendance[120].
-fn stays_on_in(team: Str) -> Week {
-  var week = two_shift_week()
-  week.attendance.push(stint("A1-1", team, time(:monday, 14), time(:monday, 16)))
-  week
-}
-
-test "each minute attended needs a report of the team's own shift" {
-  uncovered = `attendance[120]: has a minute that no report of shift "Day" covers`
-  var week = stays_on_in("A1")
-  expect refusal_of(two_shift_plant(), week) == uncovered
-
-  // These leave out the last minute, the first, and one between two reports.
-  spans = each<List<(Int, Int)>>([(0, 119)], [(1, 120)], [(0, 60), (61, 120)])
-  for (from, to) in spans {
-    week.shift_reports.push(empty_report("Day", time(:monday, 14, from), time(:monday, 14, to)))
-  }
-
-  expect refusal_of(two_shift_plant(), week) == uncovered
-}
-
-test "a worker's minutes can't be counted on two shifts at a handover" {
-  var week = stays_on_in("A2")
-  week.attendance[120].from = minute(time(:monday, 13, 45))
-  week.shift_reports[1].from = minute(time(:monday, 13, 45))
-  expect refusal_of(two_shift_plant(), week)
-    == `attendance[0] and attendance[120] count the same minutes for worker "A1-1"`
-}
-
-// A2 stops the line for half of Tuesday's Evening shift.
-fn evening_stoppage_week() -> Week {
-  stoppage = stoppage_on(:tuesday, "A2", 14, 18)
-  with_sedans(two_shift_week([stoppage]), :tuesday, "Evening", 240)
+  bonuses, empty_report, evening_stoppage_week, evening_suvs_week, printed_sections, stays_on_in,
+  stoppage_on, time, two_shift_plant, two_shift_week, with_report, with_team_a3, with_team_c,
 }
 
 test "the evening's stoppage costs the day shift nothing" {
   statement = calculate(two_shift_plant(), evening_stoppage_week())
   expect bonuses(statement) == [5280, 5280, 2640, 5280] and statement.total == 18_480
   expect statement.teams[0].shares.map(share => share.amount) == [880, 880, 880, 880, 880, 880]
-}
-
-// Each Evening report has 240 Sedans and 198 SUVs.
-fn evening_suvs_week() -> Week {
-  var week = two_shift_week()
-  for edit report in week.shift_reports {
-    if report.shift == "Evening" {
-      report.vehicles = Map.of_pairs([("Sedan", 240), ("SUV", 198)])
-    }
-  }
-
-  week.vehicles = Map.of_pairs([("Sedan", 3600), ("SUV", 990)])
-  week
 }
 
 test "each shift earns on its own mix, and a team without one on the whole week's" {
@@ -219,38 +88,6 @@ test "overtime that has a report is paid, even as one entry that spans two repor
   statement = calculate(two_shift_plant(), week)
   expect bonuses(statement) == [5103.05, 5280, 5280, 5280]
   expect statement.workers[0].total == 885.65
-}
-
-// Nobody attends A3.
-fn with_team_a3(shift: Text?, doors: Station = station("Doors")) -> Plant {
-  var plant = two_shift_plant()
-  plant.teams.push(Team { name: "A3", shift, stations: [doors] })
-  plant
-}
-
-test "a station is shared only by teams that each have a different shift" {
-  var plant = with_team_a3(each<Text?>("Day", "Evening", none))
-  if each(false, true) { plant.teams.reverse() }
-  expect calculate(plant, two_shift_week()) fails Problem.repeated_station("Doors")
-}
-
-test "a team with a shift can't list a station twice" {
-  var plant = two_shift_plant()
-  plant.teams[0].stations.push(station("Doors"))
-  expect calculate(plant, two_shift_week()) fails Problem.repeated_station("Doors")
-}
-
-test "a third shift may share a station, with its standards in any order" {
-  reordered = Station { name: "Doors", standard_minutes: Map.of_pairs([("SUV", 8), ("Sedan", 6)]) }
-  statement = calculate(with_team_a3("Night", each(station("Doors"), reordered)), two_shift_week())
-  expect bonuses(statement) == [5280, 5280, 5280, 5280, 0] and statement.total == 21_120
-}
-
-test "a shared station has the same standards in each team, even for a model that wasn't built" {
-  sedans_only = Station { name: "Doors", standard_minutes: Map.of_pairs([("Sedan", 6)]) }
-  doors = each(station("Doors", sedan: 6.5), station("Doors", suv: 8.001), sedans_only)
-  expect refusal_of(with_team_a3("Night", doors), two_shift_week())
-    == `station "Doors" doesn't have the same standard minutes in each team that lists it`
 }
 
 test "each shift has its teams, the sum of their bonuses, and its reports" {
