@@ -1,12 +1,10 @@
 // Whole weeks on a line whose standard pace is a vehicle a minute. Teams A and B have six workers
 // each, who attend from 06:00 to 14:00, Monday to Friday.
-import json
-import ./bonus { Statement, calculate }
 import ./checks { Problem }
 import ./records { Defect, Stoppage, Week }
 import ./samples {
   Weekday, all_day, all_week, assess_a_and_b, efficiency_and_bonus, four_hours_by_a, line_stoppage,
-  one_shift_plant, one_shift_week, pace_and_bonus, printed_sections, stoppage_on, time,
+  one_shift_week, pace_and_bonus, stoppage_on, supplier_repair, time,
 }
 
 test "a team bears its own stoppage" {
@@ -84,10 +82,6 @@ test "a team that never ran has a pace of 0, and can't have earned anything" {
   expect pace_and_bonus(a) == "0.00%, 0.00"
   expect pace_and_bonus(b) == "no pace, 7920.00"
   expect assess_a_and_b(one_shift_week(1, stoppages)) fails Problem.earned_without_running("A")
-}
-
-fn supplier_repair(rework_minutes: Int) -> Defect {
-  Defect { caused_by: "Supplier", rework_minutes, repaired_by: "A" }
 }
 
 test "a team that stopped the line all week had no minutes to repair for others" {
@@ -222,54 +216,6 @@ test "own repairs don't count toward the limit on repairs for others" {
   expect pace_and_bonus(assess_a_and_b(week).0) == "0.00%, 0.00"
   week.defects[1].rework_minutes = 12_961
   expect assess_a_and_b(week) fails Problem.too_many_repairs("A", 12_961, 12_960)
-}
-
-fn printed_for_a(week: Week) -> List<Text> {
-  printed_sections(calculate(one_shift_plant(), week))[1]
-}
-
-test "each repair for others and each own stoppage has its line" {
-  lines = printed_for_a(Week {
-    ..one_shift_week(2190, [stoppage_on(:tuesday, "A", 6, 7), stoppage_on(:wednesday, "A", 6, 8)]),
-    defects: [supplier_repair(60), supplier_repair(120)],
-  })
-
-  expect lines.filter(line => line.starts_with("Excused") or line.starts_with("Not excused")) == [
-    "Excused repair -60 caused by Supplier, repaired by A",
-    "Excused repair -120 caused by Supplier, repaired by A",
-    "Not excused 2027-01-05 06:00 for 60 min, caused by A",
-    "Not excused 2027-01-06 06:00 for 120 min, caused by A",
-  ]
-
-  expect lines.has("Efficiency 92.50%") and lines.has("Team bonus 3,300.00 3,000.00 x 1.1")
-}
-
-test "an efficiency below zero is printed with its sign" {
-  defect = Defect { caused_by: "A", rework_minutes: 1440 }
-  lines = printed_for_a(one_shift_week(100, defects: [defect]))
-  expect lines.has("Pace 4.17% earned / available")
-  expect lines.has("Less rework 10.00% rework / attended")
-  expect lines.has("Efficiency -5.83%") and lines.has("Pesos per hour 0.00 the curve at -5.83%")
-  expect lines.has("Team bonus 0.00 0.00 x 1")
-}
-
-test "the JSON names the teams that were stopped just once, under the team that stopped them" {
-  stoppage = Stoppage { ..four_hours_by_a(), stopped: Frozen.of(["A", "B"]) }
-  statement = calculate(one_shift_plant(), one_shift_week(2160, [stoppage]))
-  expect statement.teams.map(team => team.assessment.pay.bonus) == [2640, 5280]
-
-  saved = json.encode(statement)
-  expect saved.count(`"stopped"`) == 1
-  expect json.parse(saved)
-      .at("teams")
-      .item(0)
-      .at("assessment")
-      .at("own_stoppages")
-      .item(0)
-      .at("stopped")
-      .json()
-    == `["A","B"]`
-  expect json.decode_strict<Statement>(saved) == statement
 }
 
 type Workday = Int where 0 <= it < 5

@@ -1,6 +1,10 @@
+// The wording of the printed statement, by examples. printout.tests checks it on random statements.
 import ./bonus { calculate }
 import ./records { Week }
-import ./samples { line_stoppage, printed_lines, sample_plant, sample_week, stint }
+import ./samples {
+  evening_suvs_week, line_stoppage, one_shift_plant, one_shift_week, printed_lines,
+  printed_sections, sample_plant, sample_week, stint, stoppage_on, supplier_repair, with_team_c,
+}
 
 fn lines_for(week: Week) -> List<Text> { printed_lines(calculate(sample_plant(), week)) }
 
@@ -75,4 +79,48 @@ test "a name can't add a line to the report" {
   var week = sample_week()
   week.workers["1"] = "Ana\nTotal 9,999.00"
   expect lines_for(week).size == lines_for(sample_week()).size
+}
+
+fn printed_for_a(week: Week) -> List<Text> {
+  printed_sections(calculate(one_shift_plant(), week))[1]
+}
+
+test "each repair for others and each own stoppage has its line" {
+  lines = printed_for_a(Week {
+    ..one_shift_week(2190, [stoppage_on(:tuesday, "A", 6, 7), stoppage_on(:wednesday, "A", 6, 8)]),
+    defects: [supplier_repair(60), supplier_repair(120)],
+  })
+
+  expect lines.filter(line => line.starts_with("Excused") or line.starts_with("Not excused")) == [
+    "Excused repair -60 caused by Supplier, repaired by A",
+    "Excused repair -120 caused by Supplier, repaired by A",
+    "Not excused 2027-01-05 06:00 for 60 min, caused by A",
+    "Not excused 2027-01-06 06:00 for 120 min, caused by A",
+  ]
+
+  expect lines.has("Efficiency 92.50%") and lines.has("Team bonus 3,300.00 3,000.00 x 1.1")
+}
+
+test "an efficiency below zero is printed with its sign" {
+  defect = Defect { caused_by: "A", rework_minutes: 1440 }
+  lines = printed_for_a(one_shift_week(100, defects: [defect]))
+  expect lines.has("Pace 4.17% earned / available")
+  expect lines.has("Less rework 10.00% rework / attended")
+  expect lines.has("Efficiency -5.83%") and lines.has("Pesos per hour 0.00 the curve at -5.83%")
+  expect lines.has("Team bonus 0.00 0.00 x 1")
+}
+
+test "a team is headed by its shift, and its lines have that shift's counts" {
+  (plant, week) = with_team_c(evening_suvs_week())
+  (title, models) = each<(Text, List<Text>)>(
+    ("Team A1, shift Day", ["Sedan 14,400 2,400"]),
+    ("Team A2, shift Evening", ["Sedan 7,200 1,200", "SUV 7,920 990"]),
+    ("Team C", ["Sedan 1,800 3,600", "SUV 495 990"]),
+  )
+
+  section = printed_sections(calculate(plant, week)).filter(lines => lines[0] == title)[0]
+  expect section
+      .filter(line => line.contains(" built x "))
+      .map(line => Text(line.cut_text(" built").0))
+    == models
 }

@@ -123,6 +123,10 @@ pub fn all_week(caused_by: Str) -> Stoppage {
   line_stoppage(caused_by, time(:monday, 6), time(:friday, 14))
 }
 
+pub fn supplier_repair(rework_minutes: Int) -> Defect {
+  Defect { caused_by: "Supplier", rework_minutes, repaired_by: "A" }
+}
+
 // The two-shift line is the same, but A1 and B1 are on Day, from 06:00 to 14:00, and A2 and B2 are
 // on Evening, from 14:00 to 22:00.
 

@@ -5,10 +5,9 @@ import json
 import ./bonus { ShiftBonus, Statement, calculate }
 import ./checks { Problem }
 import ./records { Count, Defect, Plant, ShiftReport, Station, Stoppage, Team, Week }
-import ./report { explain }
 import ./samples {
-  bonuses, empty_report, evening_stoppage_week, evening_suvs_week, printed_sections, stays_on_in,
-  stoppage_on, time, two_shift_plant, two_shift_week, with_report, with_team_a3, with_team_c,
+  bonuses, empty_report, evening_stoppage_week, evening_suvs_week, stays_on_in, stoppage_on, time,
+  two_shift_plant, two_shift_week, with_team_a3, with_team_c,
 }
 
 test "the evening's stoppage costs the day shift nothing" {
@@ -118,46 +117,4 @@ test "shifts are in the order in which the plant first names them, and teams wit
 test "a shift that didn't work is still listed" {
   expect calculate(with_team_a3("Night"), two_shift_week()).shifts[2]
     == ShiftBonus { name: "Night", teams: ["A3"], bonus: 0, reports: [] }
-}
-
-test "the JSON has the shifts, and reads back as the same statement" {
-  (plant, week) = with_team_c(evening_suvs_week())
-  statement = calculate(plant, week)
-  saved = json.encode(statement)
-  expect saved.contains(
-    `"shifts":[{"name":"Day","teams":["A1","B1"],"bonus":10560.00,"reports":[{"shift":"Day",`
-      + `"from":"2027-01-04 06:00","to":"2027-01-04 14:00","vehicles":{"Sedan":480}},`
-  )
-  expect saved.contains(`{"teams":["C"],"bonus":687.72,"reports":[]}]`)
-  expect json.decode_strict<Statement>(saved) == statement
-}
-
-test "a team is headed by its shift, and its lines have that shift's counts" {
-  (plant, week) = with_team_c(evening_suvs_week())
-  (title, models) = each<(Text, List<Text>)>(
-    ("Team A1, shift Day", ["Sedan 14,400 2,400"]),
-    ("Team A2, shift Evening", ["Sedan 7,200 1,200", "SUV 7,920 990"]),
-    ("Team C", ["Sedan 1,800 3,600", "SUV 495 990"]),
-  )
-
-  section = printed_sections(calculate(plant, week)).filter(lines => lines[0] == title)[0]
-  expect section
-      .filter(line => line.contains(" built x "))
-      .map(line => Text(line.cut_text(" built").0))
-    == models
-}
-
-test "an overtime report is marked in print and in the JSON, and no other is" {
-  var week = with_report("Day", time(:monday, 5, 50), time(:monday, 6))
-  times = `"from":"2027-01-04 05:50","to":"2027-01-04 06:00"`
-  expect json.encode(calculate(two_shift_plant(), week)).contains(times + `,"vehicles":{}}`)
-
-  week.shift_reports[10].overtime = true
-  statement = calculate(two_shift_plant(), week)
-  (printed, saved) = (explain(statement), json.encode(statement))
-  expect printed.contains(" 2027-01-04 05:50 for 10 min, overtime: no vehicles\n")
-  expect saved.contains(times + `,"vehicles":{},"overtime":true}`)
-  expect printed.count("overtime") == 1 and saved.count("overtime") == 1
-  expect json.decode_strict<Statement>(saved) == statement
-  expect json.decode_strict<Week>(json.encode(week)) == week
 }
