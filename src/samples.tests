@@ -86,6 +86,12 @@ pub fn sample_week() -> Week {
   }
 }
 
+pub fn assess_trim(week: Week) -> Assessment { calculate(sample_plant(), week).teams[0].assessment }
+
+pub fn assess_chassis(week: Week) -> Assessment {
+  calculate(sample_plant(), week).teams[1].assessment
+}
+
 // The one-shift line builds a Sedan a minute, and its plant names no shifts. Teams A and B have six
 // workers each, from 06:00 to 14:00, Monday to Friday. A team gets 5,280 pesos if all goes well.
 
@@ -125,6 +131,14 @@ pub fn all_week(caused_by: Str) -> Stoppage {
 
 pub fn supplier_repair(rework_minutes: Int) -> Defect {
   Defect { caused_by: "Supplier", rework_minutes, repaired_by: "A" }
+}
+
+// A week in which all of A spend an hour repairing a defect of their own.
+pub fn own_repair_week(vehicles: Int, take stoppages: List<Stoppage>) -> Week {
+  Week {
+    ..one_shift_week(vehicles, stoppages),
+    defects: [Defect { caused_by: "A", rework_minutes: 360, repaired_by: "A" }],
+  }
 }
 
 // The two-shift line is the same, but A1 and B1 are on Day, from 06:00 to 14:00, and A2 and B2 are
