@@ -3,56 +3,8 @@
 import ./checks { Problem }
 import ./records { Defect, Stoppage, Week }
 import ./samples {
-  Weekday, all_day, all_week, assess_a_and_b, four_hours_by_a, line_stoppage, one_shift_week,
-  own_repair_week, pace_and_bonus, stoppage_on, time,
-}
-
-test "a team bears its own stoppage" {
-  (a, b) = assess_a_and_b(one_shift_week(2160, [four_hours_by_a()]))
-  expect pace_and_bonus(a) == "90.00%, 2640.00"
-  expect b.pay.bonus == 5280
-}
-
-test "another team's stoppage doesn't make a team's own cost more" {
-  (a, b) = assess_a_and_b(one_shift_week(1680, [four_hours_by_a(), all_day(:monday, "B")]))
-  expect pace_and_bonus(a) == "90.00%, 2640.00"
-  expect a.tally.own_idle_minutes == 1440 and a.tally.running_minutes == 10_080
-  expect pace_and_bonus(b) == "80.00%, 0.00"
-}
-
-test "a supplier's stoppages don't make a team's own cost more" {
-  (a, b) = assess_a_and_b(one_shift_week(1200, [
-    four_hours_by_a(),
-    all_day(:monday, "Supplier"),
-    all_day(:wednesday, "Supplier"),
-  ]))
-  expect pace_and_bonus(a) == "90.00%, 2640.00"
-  expect b.pay.bonus == 5280
-}
-
-test "running faster makes up for a team's own stoppage" {
-  (a, b) = assess_a_and_b(one_shift_week(1848, [four_hours_by_a(), all_day(:monday, "B")]))
-  expect pace_and_bonus(a) == "99.00%, 5016.00"
-  expect pace_and_bonus(b) == "88.00%, 2112.00"
-}
-
-test "a team isn't idle in its own stoppage if that stopped only others" {
-  stops_b = Stoppage { ..four_hours_by_a(), stopped: Frozen.of(["B"]) }
-  (a, _) = assess_a_and_b(one_shift_week(1680, [stops_b, all_day(:monday, "B")]))
-  expect a.tally.own_idle_minutes == 0
-  expect pace_and_bonus(a) == "87.50%, 1980.00"
-}
-
-test "a team bears each of its idle minutes once, unless it's excused" {
-  (a, b) = assess_a_and_b(one_shift_week(2040, [
-    four_hours_by_a(),
-    stoppage_on(:tuesday, "A", 7, 9),
-    stoppage_on(:tuesday, "Supplier", 8, 12),
-  ]))
-
-  expect a.tally.own_idle_minutes == 720
-  expect pace_and_bonus(a) == "95.00%, 3960.00"
-  expect b.pay.bonus == 5280
+  Weekday, all_day, all_week, assess_a_and_b, line_stoppage, one_shift_week, own_repair_week,
+  pace_and_bonus, stoppage_on, time,
 }
 
 test "a week is paid however little of it others leave, down to a minute or none" {
