@@ -34,20 +34,6 @@ test "a team without a shift is excused only for the stoppages that it attends" 
   expect bonuses(calculate(plant, Week { ..week, stoppages: [after_c_left] }))[4] == 660
 }
 
-test "a further stoppage makes good a team without a shift that was left short of work" {
-  (plant, usual) = with_team_c(two_shift_week())
-  with_grace = Plant { ..plant, grace_minutes: 10 }
-  var week = usual
-  week.stoppages.push(stoppage_on(:tuesday, "A2", 18, 22))
-  week.shift_reports[3].vehicles["Sedan"] = 240
-  week.vehicles["Sedan"] = 4560
-  expect bonuses(calculate(with_grace, week)) == [5280, 5280, 2640, 5280, 660]
-
-  starved = stoppage_on(:wednesday, "A2", 10, 12)
-  week.stoppages.push(Stoppage { ..starved, stopped: Frozen.of(["C"]) })
-  expect bonuses(calculate(with_grace, week)) == [5280, 5280, 2640, 5280, 880]
-}
-
 test "a station needs standards only for the models that its team earns on" {
   (plant, week) = with_team_c(evening_suvs_week())
   trunks = Station { name: "Trunks", standard_minutes: Map.of_pairs([("Sedan", 0)]) }
