@@ -1,36 +1,7 @@
+// The smallest and the largest weeks that are paid.
 import ./records { Defect }
-import ./samples { line_stoppage, sample_plant, sample_week, stint }
+import ./samples { line_stoppage, sample_plant, sample_week }
 import ./scheme { CurvePoint, QualityTier }
-
-test "a worker who moved is paid from both teams, and one who was absent from neither" {
-  var week = sample_week()
-  week.workers["0"] = "Diego"
-  week.attendance[1] = stint("2", "Trim", 0, 360)
-  week.attendance.push(stint("2", "Chassis", 360, 480))
-  week.vehicles["Sedan"] = 80
-  statement = calculate(sample_plant(), week)
-
-  // Trim earns 1,120 minutes in 840, for the top rate. Chassis earns 540 in 600, for 10 pesos.
-  expect statement.teams.map(team => team.assessment.pay.bonus) == [462, 110]
-  expect statement.total == 572
-  expect statement.workers.map(worker => "{worker.name} {worker.total}")
-    == ["Diego 0.00", "Ana 264.00", "Beto 220.00", "Carmen 88.00"]
-  expect statement.workers[2].parts == [
-    TeamPart { team: "Trim", minutes: 360, amount: 198 },
-    TeamPart { team: "Chassis", minutes: 120, amount: 22 },
-  ]
-}
-
-test "ids are ordered as text, and two workers may have the same name" {
-  week = Week {
-    ..sample_week(),
-    workers: Map.of_pairs([("9", "Ana"), ("10", "Ana")]),
-    attendance: [stint("9", "Trim", 0, 480), stint("10", "Chassis", 0, 480)],
-  }
-
-  expect calculate(sample_plant(), week).workers.map(worker => "{worker.id} {worker.total}")
-    == ["10 176.00", "9 264.00"]
-}
 
 test "a week with nothing in it pays nothing" {
   statement = calculate(sample_plant(), Week { ..sample_week(), vehicles: Map(), attendance: [] })

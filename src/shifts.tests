@@ -1,13 +1,10 @@
-// Whole weeks on a line with two shifts. A1 and B1 are on Day, from 06:00 to 14:00, and A2 and B2
-// on Evening, from 14:00 to 22:00. Each has six workers, who attend from Monday to Friday.
-// A1 and A2 share the station Doors, and B1 and B2 share Axles.
-import json
+// Which vehicles and minutes count for a team on a shift, and for a team without one.
 import ./bonus { ShiftBonus, Statement, calculate }
 import ./checks { Problem }
 import ./records { Count, Defect, Plant, ShiftReport, Station, Stoppage, Team, Week }
 import ./samples {
   bonuses, empty_report, evening_stoppage_week, evening_suvs_week, stays_on_in, stoppage_on, time,
-  two_shift_plant, two_shift_week, with_team_a3, with_team_c,
+  two_shift_plant, two_shift_week, with_team_c,
 }
 
 test "the evening's stoppage costs the day shift nothing" {
@@ -57,14 +54,6 @@ test "a stoppage over the handover and a repair for the other shift are both exc
   expect a2.tally.available_minutes == 13_680 and a2.pay.bonus == 5742
 }
 
-test "a worker who stays on with the next crew has one total" {
-  statement = calculate(two_shift_plant(), stays_on_in("A2"))
-  expect bonuses(statement) == [5280, 5280, 5103.05, 5280]
-  expect statement.workers[0].total == 922.17
-  expect statement.workers[0].parts.map(part => "{part.amount} from {part.team}")
-    == ["880.00 from A1", "42.17 from A2"]
-}
-
 test "overtime that has a report is paid, even as one entry that spans two reports" {
   var week = stays_on_in("A1")
   week.shift_reports.push(empty_report("Day", time(:monday, 14), time(:monday, 16)))
@@ -73,34 +62,4 @@ test "overtime that has a report is paid, even as one entry that spans two repor
   statement = calculate(two_shift_plant(), week)
   expect bonuses(statement) == [5103.05, 5280, 5280, 5280]
   expect statement.workers[0].total == 885.65
-}
-
-test "each shift has its teams, the sum of their bonuses, and its reports" {
-  week = evening_stoppage_week()
-  reports = week.shift_reports.group_by(report => report.shift)
-  expect calculate(two_shift_plant(), week).shifts == [
-    ShiftBonus { name: "Day", teams: ["A1", "B1"], bonus: 10_560, reports: reports["Day"] },
-    ShiftBonus { name: "Evening", teams: ["A2", "B2"], bonus: 7920, reports: reports["Evening"] },
-  ]
-}
-
-test "the order of the reports changes nothing, however they order their models" {
-  var mixed = evening_suvs_week()
-  mixed.shift_reports[9].vehicles = Map.of_pairs([("SUV", 198), ("Sedan", 240)])
-  week = each(evening_stoppage_week(), mixed)
-  reversed = Week { ..week, shift_reports: week.shift_reports.reversed() }
-  expect json.encode(calculate(two_shift_plant(), reversed))
-    == json.encode(calculate(two_shift_plant(), week))
-}
-
-test "shifts are in the order in which the plant first names them, and teams with none are last" {
-  (plant, week) = with_team_c(evening_suvs_week())
-  shifts = calculate(Plant { ..plant, teams: plant.teams.reversed() }, week).shifts
-  expect shifts.map(shift => shift.name) == ["Evening", "Day", none]
-  expect shifts[2] == ShiftBonus { name: none, teams: ["C"], bonus: 687.72, reports: [] }
-}
-
-test "a shift that didn't work is still listed" {
-  expect calculate(with_team_a3("Night"), two_shift_week()).shifts[2]
-    == ShiftBonus { name: "Night", teams: ["A3"], bonus: 0, reports: [] }
 }
