@@ -1,11 +1,12 @@
 // Who bears a defect's rework, and the time that its repair takes.
+import ./bonus { calculate }
 import ./checks { Problem }
 import ./pay { Tally, TooLarge }
 import ./records { Defect, Week }
 import ./samples {
-  all_day, all_week, assess_a_and_b, assess_chassis, assess_trim, efficiency_and_bonus,
+  all_day, all_week, assess_a_and_b, assess_chassis, assess_trim, bonuses, efficiency_and_bonus,
   four_hours_by_a, line_stoppage, one_shift_week, own_repair_week, pace_and_bonus, sample_week,
-  stoppage_on, supplier_repair,
+  stoppage_on, supplier_repair, two_shift_plant, two_shift_week, with_sedans,
 }
 
 // Rework.
@@ -91,6 +92,21 @@ test "repairs for others may fill what a team's own stoppage leaves, and don't e
 test "repairs for others that fit are taken at their word, even for a whole week" {
   (a, b) = assess_a_and_b(one_shift_week(2400, defects: [supplier_repair(14_400)]))
   expect pace_and_bonus(a) == "no pace, 7920.00" and b.pay.bonus == 5280
+}
+
+test "a repair that was made while stopped comes off running twice if it has repaired_by" {
+  stoppage = stoppage_on(:tuesday, "A1", 6, 10)
+  var week = with_sedans(two_shift_week([stoppage]), :tuesday, "Day", 240)
+  week.defects.push(Defect { caused_by: "Supplier", rework_minutes: 1440 })
+  without = calculate(two_shift_plant(), week)
+  expect efficiency_and_bonus(without.teams[0].assessment) == "90.00%, 2640.00"
+  expect bonuses(without) == [2640, 5280, 5280, 5280]
+
+  week.defects[0].repaired_by = "A1"
+  with_it = calculate(two_shift_plant(), week)
+  expect with_it.teams[0].assessment.tally.running_minutes == 11_520
+  expect efficiency_and_bonus(with_it.teams[0].assessment) == "101.25%, 5499.12"
+  expect bonuses(with_it) == [5499.12, 5280, 5280, 5280]
 }
 
 test "repairs that don't fit get the week refused, whoever's stoppage shows it" {

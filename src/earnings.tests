@@ -1,4 +1,7 @@
-import ./samples { sample_plant, sample_week }
+import ./bonus { calculate }
+import ./samples {
+  bonuses, efficiency_and_bonus, sample_plant, sample_week, two_shift_plant, two_shift_week,
+}
 
 fn week_of(vehicles: [(Text, Count)]) -> Week {
   Week { ..sample_week(), vehicles: Map.of_pairs(vehicles) }
@@ -21,6 +24,17 @@ test "as many vehicles earn more in a heavier mix" {
 test "a model needs a standard only if some were built" {
   expect trim_earns([("Pickup", 0)]) == 0
   expect trim_earns([("Pickup", 1)]) fails Problem.no_standard("Doors", "Pickup")
+}
+
+test "a team with no stations earns no minutes" {
+  var plant = two_shift_plant()
+  plant.teams[0].stations = []
+  statement = calculate(plant, two_shift_week())
+  a1 = statement.teams[0]
+  expect a1.assessment.tally.earned_minutes == 0
+  expect efficiency_and_bonus(a1.assessment) == "0.00%, 0.00"
+  expect a1.shares.map(share => share.amount) == [0, 0, 0, 0, 0, 0]
+  expect bonuses(statement) == [0, 5280, 5280, 5280] and statement.total == 15_840
 }
 
 test "standards that each fit, but not together, are refused" {

@@ -3,8 +3,8 @@ import json
 import ./bonus { ShiftBonus, calculate }
 import ./records { Plant, Week }
 import ./samples {
-  evening_stoppage_week, evening_suvs_week, two_shift_plant, two_shift_week, with_team_a3,
-  with_team_c,
+  bonuses, evening_stoppage_week, evening_suvs_week, printed_sections, two_shift_plant,
+  two_shift_week, with_team_a3, with_team_c,
 }
 
 test "each shift has its teams, the sum of their bonuses, and its reports" {
@@ -35,4 +35,24 @@ test "shifts are in the order in which the plant first names them, and teams wit
 test "a shift that didn't work is still listed" {
   expect calculate(with_team_a3("Night"), two_shift_week()).shifts[2]
     == ShiftBonus { name: "Night", teams: ["A3"], bonus: 0, reports: [] }
+}
+
+test "a shift that's named No shift is kept apart from the teams that have none" {
+  (usual_plant, usual_week) = with_team_c(two_shift_week())
+  var plant = usual_plant, week = usual_week
+  for at in 2..4 { plant.teams[at].shift = "No shift" }
+  for edit report in week.shift_reports {
+    if report.shift == "Evening" { report.shift = "No shift" }
+  }
+
+  statement = calculate(plant, week)
+  expect bonuses(statement) == [5280, 5280, 5280, 5280, 880]
+  expect statement.shifts.map(shift => shift.reports.size) == [5, 5, 0]
+  lines = printed_sections(statement).filter(section => section[0] == "Shifts")[0]
+  expect lines.filter(line => not line.starts_with("Report"))
+    == ["Shifts", "Day 10,560.00 A1, B1", "No shift 10,560.00 A2, B2", "No shift 880.00 C"]
+
+  saved = json.encode(statement)
+  expect saved.contains(`{"name":"No shift","teams":["A2","B2"],"bonus":10560.00,`)
+  expect saved.contains(`{"teams":["C"],"bonus":880.00,"reports":[]}]`)
 }

@@ -3,8 +3,8 @@ import ./bonus { ShiftBonus, Statement, calculate }
 import ./checks { Problem }
 import ./records { Count, Defect, Plant, ShiftReport, Station, Stoppage, Team, Week }
 import ./samples {
-  bonuses, empty_report, evening_stoppage_week, evening_suvs_week, stays_on_in, stoppage_on, time,
-  two_shift_plant, two_shift_week, with_team_c,
+  bonuses, efficiency_and_bonus, empty_report, evening_stoppage_week, evening_suvs_week,
+  stays_on_in, stoppage_on, time, two_shift_plant, two_shift_week, with_report, with_team_c,
 }
 
 test "the evening's stoppage costs the day shift nothing" {
@@ -62,4 +62,13 @@ test "overtime that has a report is paid, even as one entry that spans two repor
   statement = calculate(two_shift_plant(), week)
   expect bonuses(statement) == [5103.05, 5280, 5280, 5280]
   expect statement.workers[0].total == 885.65
+}
+
+test "a team earns on its shift's report even if nobody attended it" {
+  var week = with_report("Day", time(:saturday, 6), time(:saturday, 7))
+  week.shift_reports[10].vehicles["Sedan"] = 24
+  week.vehicles["Sedan"] += 24
+  statement = calculate(two_shift_plant(), week)
+  expect efficiency_and_bonus(statement.teams[each(0, 1)].assessment) == "101.00%, 5456.88"
+  expect bonuses(statement)[2..] == [5280, 5280] and statement.total == 21_473.76
 }

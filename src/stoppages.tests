@@ -2,9 +2,9 @@
 import ./bonus { Statement, calculate }
 import ./checks { Problem }
 import ./samples {
-  all_day, assess_a_and_b, assess_chassis, assess_trim, bonuses, four_hours_by_a, line_stoppage,
-  one_shift_week, pace_and_bonus, sample_plant, sample_week, stint, stoppage_on, time,
-  two_shift_plant, two_shift_week, with_sedans,
+  Weekday, all_day, assess_a_and_b, assess_chassis, assess_trim, bonuses, four_hours_by_a,
+  line_stoppage, one_shift_week, pace_and_bonus, sample_plant, sample_week, stint, stoppage_on,
+  time, two_shift_plant, two_shift_week, with_sedans,
 }
 
 fn minutes_excused(team: Str, take stoppages: List<Stoppage>) -> List<Size> {
@@ -182,4 +182,33 @@ test "two teams that stop the line all week get nothing, and can't have earned a
   week.vehicles["Sedan"] = 1
   week.shift_reports[0].vehicles["Sedan"] = 1
   expect calculate(plant, week) fails Problem.earned_without_running("A1")
+}
+
+test "a break isn't paid if it's left out of attendance, and is if it's an outside stoppage" {
+  is_attended = each(false, true)
+  plant = Plant { ..two_shift_plant(), outside_causes: ["Supplier", "Lunch"] }
+  var week = two_shift_week()
+  for day in Weekday.all[..5] {
+    week = with_sedans(week, day, "Day", 450)
+    lunch = line_stoppage("Lunch", time(day, 10), time(day, 10, 30))
+    if is_attended { week.stoppages.push(lunch) } else { clock_out_for(lunch, edit week) }
+  }
+
+  statement = calculate(plant, week)
+  team = statement.teams[each(0, 1)].assessment
+  expect team.tally.available_minutes == 13_500 and team.pay.efficiency?.net == 100
+  expect team.pay.bonus == if is_attended { 5280 } else { 4950 }
+  expect bonuses(statement)[2..] == [5280, 5280]
+}
+
+fn clock_out_for(pause: Stoppage, edit week: Week) {
+  var afterward = List<Stint>()
+  for edit entry in week.attendance {
+    if entry.from.minute < pause.from.minute < entry.to.minute {
+      afterward.push(Stint { ..entry, from: pause.to })
+      entry.to = pause.from
+    }
+  }
+
+  week.attendance += afterward
 }
