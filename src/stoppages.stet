@@ -43,20 +43,21 @@ pub data StoppageMinutes is Json { stoppage: StoppageSummary, minutes: Size }
 
 // The stoppages that stopped a team. An excused minute belongs to the first of other people's that
 // covers it, and an own idle minute to the first of the team's own.
-pub data Downtime { excused: List<StoppageMinutes>, own: List<StoppageMinutes> }
+pub data Downtime { from_elsewhere: List<StoppageMinutes>, own: List<StoppageMinutes> }
 
-// Which of a team's lists a stoppage is in.
-type Effect = excused | own | not_stopped
+// Whether a stoppage stopped a team, and if so, whose it was. One from elsewhere may excuse
+// nothing, as when it's another team's and lies within the team's own.
+type Effect = from_elsewhere | own | not_stopped
 
 fn effect_on(team: Str, stoppage: Stoppage) -> Effect {
-  claim if stoppage.caused_by == team { result != :excused } else { result != :own }
+  claim if stoppage.caused_by == team { result != :from_elsewhere } else { result != :own }
   claim (result != :not_stopped) == match stoppage.stopped {
     none => true
     some(teams) => teams.has(team)
   }
 
   if stoppage.stopped is some(teams) and not teams.has(team) { return :not_stopped }
-  if stoppage.caused_by == team { :own } else { :excused }
+  if stoppage.caused_by == team { :own } else { :from_elsewhere }
 }
 
 // It tests the cause first, since `stopped` may name hundreds of teams.
@@ -83,16 +84,16 @@ spec fn is_stopped(stoppages: [Stoppage], team: Str, effect: Effect, clock_minut
 spec fn is_own_idle(plant: Plant, stoppages: [Stoppage], team: Str, clock_minute: Int) -> Bool {
   is_stopped(stoppages, team, :own, clock_minute) and not any stoppage in stoppages {
     plant.outside_causes.has(stoppage.caused_by)
-      and effect_on(team, stoppage) == :excused
+      and effect_on(team, stoppage) == :from_elsewhere
       and stoppage.from.minute <= clock_minute < stoppage.to.minute
   }
 }
 
 // The minutes attended in other people's stoppages that stopped the team, except own idle ones.
-pub spec fn stopped_minutes(plant: Plant, week: Week, team: Str) -> Int {
+pub spec fn excused_stoppage_minutes(plant: Plant, week: Week, team: Str) -> Int {
   range_list(0, minutes_in_week).sum(minute => {
     clock_minute = week.starts.minute + minute
-    is_excused = is_stopped(week.stoppages, team, :excused, clock_minute)
+    is_excused = is_stopped(week.stoppages, team, :from_elsewhere, clock_minute)
       and not is_own_idle(plant, week.stoppages, team, clock_minute)
     if is_excused { workers_present(week, team, minute) } else { 0 }
   })
@@ -176,17 +177,17 @@ spec fn counts_the_rest(
 
 // Says that each stoppage that stopped a team is in the right list, with the right minutes.
 pub spec fn lists_downtime(
-  excused: [StoppageMinutes],
+  from_elsewhere: [StoppageMinutes],
   own: [StoppageMinutes],
   plant: Plant,
   week: Week,
   team: Str,
 ) -> Bool {
-  excused.map(each => each.stoppage) == with_effect(week.stoppages, team, :excused)
+  from_elsewhere.map(each => each.stoppage) == with_effect(week.stoppages, team, :from_elsewhere)
     and own.map(each => each.stoppage) == with_effect(week.stoppages, team, :own)
-    and excused.sum(each => each.minutes) == stopped_minutes(plant, week, team)
+    and from_elsewhere.sum(each => each.minutes) == excused_stoppage_minutes(plant, week, team)
     and own.sum(each => each.minutes) == own_idle_minutes(plant, week, team)
-    and shows_new_minutes(excused, plant, week, team, :excused)
+    and shows_new_minutes(from_elsewhere, plant, week, team, :from_elsewhere)
     and shows_new_minutes(own, plant, week, team, :own)
 }
 
@@ -197,25 +198,25 @@ spec fn with_effect(stoppages: [Stoppage], team: Str, effect: Effect) -> [Stoppa
 internal fn downtime_of(plant: Plant, week: Week, team: Str) -> Downtime {
   proved require is_countable(week)
   claim never panics
-  claim lists_downtime(result.excused, result.own, plant, week, team)
-  claim result.excused.sum(each => each.minutes) + result.own.sum(each => each.minutes)
+  claim lists_downtime(result.from_elsewhere, result.own, plant, week, team)
+  claim result.from_elsewhere.sum(each => each.minutes) + result.own.sum(each => each.minutes)
     <= minutes_attended(week.attendance, team)
 
   proof attendance_is_bounded(week, team)
   var counts = headcounts(week, team)
-  var idle_counts = take_marked(edit counts, own_idle_marks(plant, week, team))
+  var idle_counts = split_off_marked(edit counts, own_idle_marks(plant, week, team))
   spec rest = counts
   spec idle = idle_counts
-  excused = take_stoppages(edit counts, plant, week, team, :excused)
-  own = take_stoppages(edit idle_counts, plant, week, team, :own)
+  from_elsewhere = itemize_stoppages(edit counts, plant, week, team, :from_elsewhere)
+  own = itemize_stoppages(edit idle_counts, plant, week, team, :own)
 
   // What the stoppages took from each list of counts is its total.
   prove counts.sum() == range_list(0, minutes_in_week).sum(minute => counts[minute])
   prove rest.sum() == range_list(0, minutes_in_week).sum(minute => rest[minute])
-  prove rest.sum() - counts.sum() == stopped_minutes(plant, week, team)
+  prove rest.sum() - counts.sum() == excused_stoppage_minutes(plant, week, team)
   prove idle_counts.sum() == 0
   prove idle.sum() == own_idle_minutes(plant, week, team)
-  Downtime { excused, own }
+  Downtime { from_elsewhere, own }
 }
 
 // Returns whether each minute of the week is an own idle one for the team.
@@ -237,7 +238,7 @@ fn own_idle_marks(plant: Plant, week: Week, team: Str) -> List<Bool> {
 
   outside_causes = Set.of(plant.outside_causes)
   for stoppage in week.stoppages {
-    if outside_causes.has(stoppage.caused_by) and has_effect(stoppage, team, :excused) {
+    if outside_causes.has(stoppage.caused_by) and has_effect(stoppage, team, :from_elsewhere) {
       is_idle[stoppage.from.minute - starts..stoppage.to.minute - starts].fill(false)
     }
   }
@@ -246,7 +247,7 @@ fn own_idle_marks(plant: Plant, week: Week, team: Str) -> List<Bool> {
 }
 
 // Moves the counts of the marked minutes to a list of their own.
-fn take_marked(edit counts: List<Size>, marks: [Bool]) -> List<Size> {
+fn split_off_marked(edit counts: List<Size>, marks: [Bool]) -> List<Size> {
   require counts.size == marks.size
   claim never panics
   claim counts.size == marks.size and result.size == marks.size
@@ -256,16 +257,17 @@ fn take_marked(edit counts: List<Size>, marks: [Bool]) -> List<Size> {
       and counts[minute] == if is_marked { 0 } else { (old counts)[minute] }
   }
 
-  var taken = List<Size>.filled(counts.size, 0)
+  var marked = List<Size>.filled(counts.size, 0)
   for minute, is_marked in marks {
-    if is_marked { taken[minute] = replace(edit counts[minute], 0) }
+    if is_marked { marked[minute] = replace(edit counts[minute], 0) }
   }
 
-  taken
+  marked
 }
 
-// Clears the minutes of each stoppage that has this effect, and returns what each one took.
-fn take_stoppages(
+// Lists each stoppage that has this effect, with the minutes that `counts` has in it. Those are
+// then cleared, so that no later stoppage shows them again.
+fn itemize_stoppages(
   edit counts: List<Size>,
   plant: Plant,
   week: Week,
@@ -290,21 +292,21 @@ fn take_stoppages(
       }
   }
 
-  var taken = List<StoppageMinutes>()
+  var listed = List<StoppageMinutes>()
   for stoppage in week.stoppages {
     // Each stoppage takes just what the earlier ones left.
-    invariant shows_new_minutes(taken, plant, week, team, effect)
-    invariant counts_the_rest(counts, taken, plant, week, team, effect)
+    invariant shows_new_minutes(listed, plant, week, team, effect)
+    invariant counts_the_rest(counts, listed, plant, week, team, effect)
 
     if not has_effect(stoppage, team, effect) { continue }
     from = stoppage.from.minute - week.starts.minute
     to = stoppage.to.minute - week.starts.minute
-    minutes = take_minutes(edit counts, from, to)
-    prove minutes == new_minutes(plant, week, team, effect, summary_of(stoppage), taken)
-    taken.push(StoppageMinutes { stoppage: summary_of(stoppage), minutes })
+    minutes = clear_span(edit counts, from, to)
+    prove minutes == new_minutes(plant, week, team, effect, summary_of(stoppage), listed)
+    listed.push(StoppageMinutes { stoppage: summary_of(stoppage), minutes })
   }
 
-  taken
+  listed
 }
 
 // Returns how many workers the team had in each minute of the week.
@@ -328,7 +330,7 @@ fn headcounts(week: Week, team: Str) -> List<Size> {
 }
 
 // Clears a span of minutes, and returns the total that it held.
-fn take_minutes(edit counts: List<Size>, from: Int, to: Int) -> Size {
+fn clear_span(edit counts: List<Size>, from: Int, to: Int) -> Size {
   require 0 <= from <= to <= counts.size
   proved require counts.sum() <= Size.largest()
   claim never panics

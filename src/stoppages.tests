@@ -8,7 +8,7 @@ import ./samples {
 }
 
 fn minutes_excused(team: Str, take stoppages: List<Stoppage>) -> List<Size> {
-  downtime_of(sample_plant(), Week { ..sample_week(), stoppages }, team).excused
+  downtime_of(sample_plant(), Week { ..sample_week(), stoppages }, team).from_elsewhere
     .map(each => each.minutes)
 }
 
@@ -42,8 +42,8 @@ test "only the minutes that a worker spent in the team are excused" {
     stoppages: [line_stoppage("Supplier", 90, 10_080)],
   }
 
-  expect downtime_of(sample_plant(), week, "Trim").excused[0].minutes == 10
-  expect downtime_of(sample_plant(), week, "Chassis").excused[0].minutes == 30
+  expect downtime_of(sample_plant(), week, "Trim").from_elsewhere[0].minutes == 10
+  expect downtime_of(sample_plant(), week, "Chassis").from_elsewhere[0].minutes == 30
 }
 
 fn minutes_idle(team: Str, take stoppages: List<Stoppage>) -> List<Size> {

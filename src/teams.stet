@@ -14,7 +14,7 @@ import ./scheme { has_real_size }
 import ./shares { minutes_attended }
 import ./stoppages {
   StoppageMinutes, attendance_is_bounded, downtime_of, lists_downtime, one_more_stoppage,
-  own_idle_minutes, stopped_minutes,
+  own_idle_minutes, excused_stoppage_minutes,
 }
 import ./vehicles { count_earned_on, has_same_vehicles }
 
@@ -58,9 +58,9 @@ internal fn assess(plant: Plant, week: Week, team: Team) -> Assessment {
   own_defects = week.defects.filter(defect => defect.caused_by == name)
 
   attended = attended_by(week.attendance, name)
-  not_excused = attended - total_minutes(downtime.excused)
+  not_excused = attended - total_minutes(downtime.from_elsewhere)
   prove attended == minutes_attended(week.attendance, name)
-  prove not_excused == attended - stopped_minutes(plant, week, name)
+  prove not_excused == attended - excused_stoppage_minutes(plant, week, name)
   prove not_excused <= attended
   prove excused_repairs.sum(defect => defect.rework_minutes) == repairs_for_others(week, name)
   prove own_defects.sum(defect => defect.rework_minutes) == rework_minutes(week, name)
@@ -97,7 +97,7 @@ internal fn assess(plant: Plant, week: Week, team: Team) -> Assessment {
     team: name,
     shift: team.shift,
     work,
-    excused_stoppages: downtime.excused,
+    excused_stoppages: downtime.from_elsewhere,
     excused_repairs,
     own_stoppages,
     own_idle_stoppages: downtime.own,
@@ -165,13 +165,13 @@ spec fn rework_minutes(week: Week, team: Str) -> Int {
 // A minute in which a team was stopped, by anyone, can't also be a repair for others.
 spec fn repair_limit(plant: Plant, week: Week, team: Str) -> Int {
   minutes_attended(week.attendance, team)
-    - stopped_minutes(plant, week, team)
+    - excused_stoppage_minutes(plant, week, team)
     - own_idle_minutes(plant, week, team)
 }
 
 pub spec fn available_minutes(plant: Plant, week: Week, team: Str) -> Int {
   minutes_attended(week.attendance, team)
-    - stopped_minutes(plant, week, team)
+    - excused_stoppage_minutes(plant, week, team)
     - repairs_for_others(week, team)
 }
 

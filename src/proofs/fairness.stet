@@ -78,7 +78,8 @@ pub proof fn stoppage_elsewhere_keeps_the_bonus(
   claim after.pay.bonus >= before.pay.bonus
 
   // The stoppage can only excuse more minutes, some of which may have been own idle ones.
-  prove stopped_minutes(plant, with_it, team.name) >= stopped_minutes(plant, without, team.name)
+  prove excused_stoppage_minutes(plant, with_it, team.name)
+    >= excused_stoppage_minutes(plant, without, team.name)
   prove own_idle_minutes(plant, with_it, team.name) <= own_idle_minutes(plant, without, team.name)
 
   one_more_stoppage(plant, without, with_it, at, team.name)
@@ -156,7 +157,8 @@ pub proof fn own_stoppage_gains_nothing(
   if assess(plant, without, team) returns before {
     if assess(plant, with_it, team) returns after {
       // Minutes that another team's stoppage excused may become own idle ones.
-      prove stopped_minutes(plant, with_it, team.name) <= stopped_minutes(plant, without, team.name)
+      prove excused_stoppage_minutes(plant, with_it, team.name)
+        <= excused_stoppage_minutes(plant, without, team.name)
       one_more_stoppage(plant, without, with_it, at, team.name)
       prove after.tally.available_minutes >= before.tally.available_minutes
       prove after.tally.running_minutes <= before.tally.running_minutes

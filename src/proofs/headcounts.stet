@@ -71,7 +71,7 @@ pub proof fn same_minutes_add_up_the_same(plant: Plant, week: Week, other: Week,
   require week.starts == other.starts, week.stoppages == other.stoppages
   require has_same_minutes(week.attendance, other.attendance)
   claim minutes_attended(week.attendance, team) == minutes_attended(other.attendance, team)
-  claim stopped_minutes(plant, week, team) == stopped_minutes(plant, other, team)
+  claim excused_stoppage_minutes(plant, week, team) == excused_stoppage_minutes(plant, other, team)
   claim own_idle_minutes(plant, week, team) == own_idle_minutes(plant, other, team)
   claim every worker: Text {
     minutes_worked(week.attendance, team, worker) == minutes_worked(other.attendance, team, worker)
