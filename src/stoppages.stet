@@ -6,40 +6,8 @@ import ./grace { attends, has_same_minutes }
 import ./records { Plant, Stint, Stoppage, Week, minutes_in_week }
 import ./shares { minutes_attended, minutes_worked }
 
+part stoppage_summary, specs/stoppage_minutes
 part proofs/added_stoppage, proofs/headcounts
-
-// A stoppage as it's listed under each team that it stopped. It leaves out `stopped`, which would
-// make a statement grow by the square of the number of teams.
-pub data StoppageSummary is Json {
-  from: ClockTime,
-  to: ClockTime,
-  caused_by: Text,
-  note: Text = "",
-} where from.minute < to.minute, "must end after it begins"
-
-pub fn summary_of(stoppage: Stoppage) -> StoppageSummary {
-  // The claims on a team's lists use this too, so they wouldn't notice a slip here.
-  claim result.from == stoppage.from and result.to == stoppage.to
-  claim result.caused_by == stoppage.caused_by and result.note == stoppage.note
-
-  StoppageSummary {
-    from: stoppage.from,
-    to: stoppage.to,
-    caused_by: stoppage.caused_by,
-    note: stoppage.note,
-  }
-}
-
-// It's read as a whole stoppage, since statements that earlier versions saved have `stopped` here.
-pub StoppageSummary is StandIn {
-  fn stand_in(self) -> Stoppage {
-    Stoppage { from: @from, to: @to, caused_by: @caused_by, note: @note }
-  }
-
-  fn from_stand_in(take stoppage: Stoppage) -> StoppageSummary? { summary_of(stoppage) }
-}
-
-pub data StoppageMinutes is Json { stoppage: StoppageSummary, minutes: Size }
 
 // The stoppages that stopped a team. An excused minute belongs to the first of other people's that
 // covers it, and an own idle minute to the first of the team's own.
@@ -48,152 +16,6 @@ pub data Downtime { from_elsewhere: List<StoppageMinutes>, own: List<StoppageMin
 // Whether a stoppage stopped a team, and if so, whose it was. One from elsewhere may excuse
 // nothing, as when it's another team's and lies within the team's own.
 type Effect = from_elsewhere | own | not_stopped
-
-fn effect_on(team: Str, stoppage: Stoppage) -> Effect {
-  claim if stoppage.caused_by == team { result != :from_elsewhere } else { result != :own }
-  claim (result != :not_stopped) == match stoppage.stopped {
-    none => true
-    some(teams) => teams.has(team)
-  }
-
-  if stoppage.stopped is some(teams) and not teams.has(team) { return :not_stopped }
-  if stoppage.caused_by == team { :own } else { :from_elsewhere }
-}
-
-// It tests the cause first, since `stopped` may name hundreds of teams.
-fn has_effect(stoppage: Stoppage, team: Str, effect: Effect) -> Bool {
-  (effect != :own or stoppage.caused_by == team) and effect_on(team, stoppage) == effect
-}
-
-// Here and below, a minute is counted from the week's start.
-pub spec fn workers_present(week: Week, team: Str, minute: Int) -> Int {
-  week.attendance.count(
-    stint => stint.team == team
-      and stint.from.minute <= week.starts.minute + minute < stint.to.minute
-  )
-}
-
-spec fn is_stopped(stoppages: [Stoppage], team: Str, effect: Effect, clock_minute: Int) -> Bool {
-  any stoppage in stoppages {
-    effect_on(team, stoppage) == effect
-      and stoppage.from.minute <= clock_minute < stoppage.to.minute
-  }
-}
-
-// Says that the team's own stoppage stopped it in this minute, and that no outside cause did.
-spec fn is_own_idle(plant: Plant, stoppages: [Stoppage], team: Str, clock_minute: Int) -> Bool {
-  is_stopped(stoppages, team, :own, clock_minute) and not any stoppage in stoppages {
-    plant.outside_causes.has(stoppage.caused_by)
-      and effect_on(team, stoppage) == :from_elsewhere
-      and stoppage.from.minute <= clock_minute < stoppage.to.minute
-  }
-}
-
-// The minutes attended in other people's stoppages that stopped the team, except own idle ones.
-pub spec fn excused_stoppage_minutes(plant: Plant, week: Week, team: Str) -> Int {
-  range_list(0, minutes_in_week).sum(minute => {
-    clock_minute = week.starts.minute + minute
-    is_excused = is_stopped(week.stoppages, team, :from_elsewhere, clock_minute)
-      and not is_own_idle(plant, week.stoppages, team, clock_minute)
-    if is_excused { workers_present(week, team, minute) } else { 0 }
-  })
-}
-
-pub spec fn own_idle_minutes(plant: Plant, week: Week, team: Str) -> Int {
-  range_list(0, minutes_in_week).sum(minute => {
-    is_idle = is_own_idle(plant, week.stoppages, team, week.starts.minute + minute)
-    if is_idle { workers_present(week, team, minute) } else { 0 }
-  })
-}
-
-spec fn covers(stoppage: StoppageSummary, clock_minute: Int) -> Bool {
-  stoppage.from.minute <= clock_minute < stoppage.to.minute
-}
-
-spec fn any_covers(listed: [StoppageMinutes], clock_minute: Int) -> Bool {
-  any each in listed { covers(each.stoppage, clock_minute) }
-}
-
-// The workers that one of a team's lists can show in a minute. Its own stoppages show just the own
-// idle minutes, and other people's just the rest.
-spec fn workers_to_list(plant: Plant, week: Week, team: Str, effect: Effect, minute: Int) -> Int {
-  is_idle = is_own_idle(plant, week.stoppages, team, week.starts.minute + minute)
-  if is_idle == (effect == :own) { workers_present(week, team, minute) } else { 0 }
-}
-
-// A list's minutes that are in a stoppage, and in none of the earlier ones.
-spec fn new_minutes(
-  plant: Plant,
-  week: Week,
-  team: Str,
-  effect: Effect,
-  stoppage: StoppageSummary,
-  earlier: [StoppageMinutes],
-) -> Int {
-  opaque
-
-  range_list(0, minutes_in_week).sum(minute => {
-    clock_minute = week.starts.minute + minute
-    is_new = covers(stoppage, clock_minute) and not any_covers(earlier, clock_minute)
-    if is_new { workers_to_list(plant, week, team, effect, minute) } else { 0 }
-  })
-}
-
-// Says that each stoppage is shown with the list's minutes in it, less those shown above it.
-spec fn shows_new_minutes(
-  listed: [StoppageMinutes],
-  plant: Plant,
-  week: Week,
-  team: Str,
-  effect: Effect,
-) -> Bool {
-  opaque
-
-  every at, each in listed {
-    each.minutes == new_minutes(plant, week, team, effect, each.stoppage, listed[..at])
-  }
-}
-
-// Says that the counts are those that a list can show, in the minutes that it doesn't cover yet.
-spec fn counts_the_rest(
-  counts: [Size],
-  listed: [StoppageMinutes],
-  plant: Plant,
-  week: Week,
-  team: Str,
-  effect: Effect,
-) -> Bool {
-  opaque
-
-  counts.size == minutes_in_week and every minute in 0..minutes_in_week {
-    counts[minute]
-      == if any_covers(listed, week.starts.minute + minute) {
-        0
-      } else {
-        workers_to_list(plant, week, team, effect, minute)
-      }
-  }
-}
-
-// Says that each stoppage that stopped a team is in the right list, with the right minutes.
-pub spec fn lists_downtime(
-  from_elsewhere: [StoppageMinutes],
-  own: [StoppageMinutes],
-  plant: Plant,
-  week: Week,
-  team: Str,
-) -> Bool {
-  from_elsewhere.map(each => each.stoppage) == with_effect(week.stoppages, team, :from_elsewhere)
-    and own.map(each => each.stoppage) == with_effect(week.stoppages, team, :own)
-    and from_elsewhere.sum(each => each.minutes) == excused_stoppage_minutes(plant, week, team)
-    and own.sum(each => each.minutes) == own_idle_minutes(plant, week, team)
-    and shows_new_minutes(from_elsewhere, plant, week, team, :from_elsewhere)
-    and shows_new_minutes(own, plant, week, team, :own)
-}
-
-spec fn with_effect(stoppages: [Stoppage], team: Str, effect: Effect) -> [StoppageSummary] {
-  stoppages.filter(stoppage => effect_on(team, stoppage) == effect).map(summary_of)
-}
 
 internal fn downtime_of(plant: Plant, week: Week, team: Str) -> Downtime {
   proved require is_countable(week)
@@ -217,6 +39,26 @@ internal fn downtime_of(plant: Plant, week: Week, team: Str) -> Downtime {
   prove idle_counts.sum() == 0
   prove idle.sum() == own_idle_minutes(plant, week, team)
   Downtime { from_elsewhere, own }
+}
+
+// Returns how many workers the team had in each minute of the week.
+fn headcounts(week: Week, team: Str) -> List<Size> {
+  proved require is_countable(week)
+  claim never panics
+  claim result.size == minutes_in_week
+  claim result.sum() == minutes_attended(week.attendance, team)
+  claim every minute in 0..minutes_in_week { result[minute] == workers_present(week, team, minute) }
+
+  var counts = List<Size>.filled(minutes_in_week, 0)
+  for stint in week.attendance {
+    if stint.team != team { continue }
+    for minute in stint.from.minute - week.starts.minute..stint.to.minute - week.starts.minute {
+      counts[minute] += 1
+    }
+  }
+
+  proof headcounts_add_up(week, team)
+  counts
 }
 
 // Returns whether each minute of the week is an own idle one for the team.
@@ -309,26 +151,6 @@ fn itemize_stoppages(
   listed
 }
 
-// Returns how many workers the team had in each minute of the week.
-fn headcounts(week: Week, team: Str) -> List<Size> {
-  proved require is_countable(week)
-  claim never panics
-  claim result.size == minutes_in_week
-  claim result.sum() == minutes_attended(week.attendance, team)
-  claim every minute in 0..minutes_in_week { result[minute] == workers_present(week, team, minute) }
-
-  var counts = List<Size>.filled(minutes_in_week, 0)
-  for stint in week.attendance {
-    if stint.team != team { continue }
-    for minute in stint.from.minute - week.starts.minute..stint.to.minute - week.starts.minute {
-      counts[minute] += 1
-    }
-  }
-
-  proof headcounts_add_up(week, team)
-  counts
-}
-
 // Clears a span of minutes, and returns the total that it held.
 fn clear_span(edit counts: List<Size>, from: Int, to: Int) -> Size {
   require 0 <= from <= to <= counts.size
@@ -349,4 +171,20 @@ fn clear_span(edit counts: List<Size>, from: Int, to: Int) -> Size {
   }
 
   total
+}
+
+fn effect_on(team: Str, stoppage: Stoppage) -> Effect {
+  claim if stoppage.caused_by == team { result != :from_elsewhere } else { result != :own }
+  claim (result != :not_stopped) == match stoppage.stopped {
+    none => true
+    some(teams) => teams.has(team)
+  }
+
+  if stoppage.stopped is some(teams) and not teams.has(team) { return :not_stopped }
+  if stoppage.caused_by == team { :own } else { :from_elsewhere }
+}
+
+// It tests the cause first, since `stopped` may name hundreds of teams.
+fn has_effect(stoppage: Stoppage, team: Str, effect: Effect) -> Bool {
+  (effect != :own or stoppage.caused_by == team) and effect_on(team, stoppage) == effect
 }
