@@ -5,6 +5,8 @@ import ./scheme as schemes {
   HourlyRate, Multiplier, Percent, Pesos, Scheme, is_multiplier_for, is_rate_at, is_top_rate,
 }
 
+part written_tally, specs/pay_formulas, proofs/keeping_pace_keeps_the_bonus
+
 pub type StandardMinutes = Decimal(3)
 pub type EarnedMinutes = StandardMinutes where it >= 0, "can't be negative"
 
@@ -22,57 +24,6 @@ pub data Tally is Json {
   where own_idle_minutes <= attended_minutes
     and available_minutes <= attended_minutes
     and running_minutes == available_minutes - own_idle_minutes - own_repair_minutes
-
-// A tally as it's written. The first version had neither own idle nor running minutes, and counted
-// every available minute as running.
-pub data WrittenTally {
-  earned_minutes: EarnedMinutes,
-  attended_minutes: Size,
-  available_minutes: Size,
-  own_idle_minutes: Size? = none,
-  own_repair_minutes: Size = 0,
-  running_minutes: Int? = none,
-  rework_minutes: Size,
-  defects: Size,
-}
-  where (own_idle_minutes is none) == (running_minutes is none),
-    "needs both own_idle_minutes and running_minutes, or neither"
-
-pub WrittenTally is Json { null_is_none = false }
-
-pub Tally is StandIn {
-  rejection = "has minutes that don't add up"
-
-  fn stand_in(self) -> WrittenTally {
-    WrittenTally {
-      earned_minutes: @earned_minutes,
-      attended_minutes: @attended_minutes,
-      available_minutes: @available_minutes,
-      own_idle_minutes: @own_idle_minutes,
-      own_repair_minutes: @own_repair_minutes,
-      running_minutes: @running_minutes,
-      rework_minutes: @rework_minutes,
-      defects: @defects,
-    }
-  }
-
-  fn from_stand_in(take written: WrittenTally) -> Tally? {
-    own_idle = written.own_idle_minutes else 0
-    running = written.running_minutes else written.available_minutes
-    if max(own_idle, written.available_minutes) > written.attended_minutes { return none }
-    if running != written.available_minutes - own_idle - written.own_repair_minutes { return none }
-    Tally {
-      earned_minutes: written.earned_minutes,
-      attended_minutes: written.attended_minutes,
-      available_minutes: written.available_minutes,
-      own_idle_minutes: own_idle,
-      own_repair_minutes: written.own_repair_minutes,
-      running_minutes: running,
-      rework_minutes: written.rework_minutes,
-      defects: written.defects,
-    }
-  }
-}
 
 // The pace less the rework is the net efficiency, which is looked up on the curve.
 pub data Efficiency is Json { pace: Percent, rework: Percent, net: Percent }
@@ -131,12 +82,6 @@ pub fn pay_for(scheme: Scheme, tally: Tally) -> Pay {
   Pay { efficiency, pesos_per_hour, before_quality, multiplier, bonus }
 }
 
-spec fn has_real_minutes(tally: Tally) -> Bool {
-  tally.earned_minutes.units <= 1000 * most_real_minutes
-    and tally.attended_minutes <= most_real_minutes
-    and tally.rework_minutes <= most_real_minutes
-}
-
 fn efficiency_of(tally: Tally) -> Efficiency? {
   if tally.attended_minutes == 0 or tally.available_minutes == 0 { return none }
 
@@ -175,173 +120,4 @@ fn scale(amount: Int, times: Int, per: Int) -> Int {
   claim if amount * times <= Int.max_value() * per { succeeds }
 
   amount.mul_div(times, per, :half_up) else fail TooLarge {}
-}
-
-spec fn rounded(numerator: Int, denominator: Int) -> Int {
-  if denominator <= 0 { 0 } else { (2 * numerator + denominator) / (2 * denominator) }
-}
-
-// Every promise counts a team's own idle minutes and its own repairs together.
-pub spec fn own_lost_minutes(tally: Tally) -> Int {
-  tally.own_idle_minutes + tally.own_repair_minutes
-}
-
-spec fn pace_units(tally: Tally) -> Int {
-  rounded(
-    tally.earned_minutes.units * 10 * (tally.attended_minutes - own_lost_minutes(tally)),
-    tally.running_minutes * tally.attended_minutes,
-  )
-}
-
-// The formulas in README.md, with no limit on a figure's size.
-pub spec fn follows_scheme(pay: Pay, scheme: Scheme, tally: Tally) -> Bool {
-  is_measured = tally.attended_minutes > 0 and tally.available_minutes > 0
-  rate_is_right = match pay.efficiency {
-    none => not is_measured and is_top_rate(pay.pesos_per_hour, scheme.curve)
-    some(efficiency) => is_measured
-      and efficiency.pace.units == pace_units(tally)
-      and efficiency.rework.units == rounded(tally.rework_minutes * 10_000, tally.attended_minutes)
-      and efficiency.net.units == efficiency.pace.units - efficiency.rework.units
-      and is_rate_at(pay.pesos_per_hour, scheme.curve, efficiency.net)
-  }
-
-  rate_is_right
-    and pay.before_quality.units == rounded(pay.pesos_per_hour.units * tally.attended_minutes, 60)
-    and is_multiplier_for(pay.multiplier, scheme.quality, tally.defects)
-    and pay.bonus.units == rounded(pay.before_quality.units * pay.multiplier.units, 1000)
-}
-
-// Says that a team ran at least as fast in the first week, with no more lost minutes of its own, or
-// else that it did nothing in the second.
-spec fn keeps_running_pace(better: Tally, worse: Tally) -> Bool {
-  worse.running_minutes <= 0
-    or worse.earned_minutes == 0
-    or (better.running_minutes > 0
-      and own_lost_minutes(better) <= own_lost_minutes(worse)
-      and better.earned_minutes.units * worse.running_minutes
-        >= worse.earned_minutes.units * better.running_minutes)
-}
-
-// Says that a team earned at least as much for each minute available in the first week. That's a
-// fair comparison unless the second had both excused minutes and lost minutes of its own.
-spec fn keeps_available_pace(better: Tally, worse: Tally) -> Bool {
-  (own_lost_minutes(worse) == 0 or worse.available_minutes == worse.attended_minutes)
-    and better.running_minutes > 0
-    and better.earned_minutes.units * worse.available_minutes
-      >= worse.earned_minutes.units * better.available_minutes
-}
-
-// Says that a team attended for as long in both weeks, and that in the first it kept its pace, with
-// no more rework and no more defects.
-pub spec fn is_no_worse(better: Tally, worse: Tally) -> Bool {
-  keeps_pace = better.available_minutes == 0
-    or (worse.available_minutes > 0
-      and (keeps_running_pace(better, worse) or keeps_available_pace(better, worse)))
-
-  keeps_pace
-    and better.attended_minutes == worse.attended_minutes
-    and better.rework_minutes <= worse.rework_minutes
-    and better.defects <= worse.defects
-}
-
-// However many minutes are excused, and however many vehicles are lost with them, a team that keeps
-// its pace and its quality keeps its bonus.
-pub proof fn keeping_pace_keeps_the_bonus(
-  scheme: Scheme,
-  better: Tally,
-  higher: Pay,
-  worse: Tally,
-  lower: Pay,
-) {
-  require follows_scheme(higher, scheme, better), follows_scheme(lower, scheme, worse)
-  require is_no_worse(better, worse)
-  claim higher.bonus >= lower.bonus
-
-  if higher.efficiency is some(high) and lower.efficiency is some(low) {
-    if keeps_running_pace(better, worse) {
-      running_pace_orders_paces(better, worse)
-    } else {
-      available_pace_orders_paces(better, worse)
-    }
-
-    rounding_keeps_order(
-      better.rework_minutes * 10_000,
-      better.attended_minutes,
-      worse.rework_minutes * 10_000,
-      worse.attended_minutes,
-    )
-    schemes.more_efficiency_never_pays_less(
-      scheme.curve, low.net, lower.pesos_per_hour, high.net, higher.pesos_per_hour,
-    )
-  } else if lower.efficiency is some(low) {
-    // A wholly excused week pays the top rate, which no measured week can beat.
-    schemes.no_rate_is_above_the_top(
-      scheme.curve, low.net, lower.pesos_per_hour, higher.pesos_per_hour,
-    )
-  }
-
-  // The rate is no lower, and it's paid for the same hours.
-  prove higher.before_quality >= lower.before_quality >= 0
-
-  // Nor is the multiplier any lower.
-  schemes.more_defects_never_pay_more(
-    scheme.quality, better.defects, higher.multiplier, worse.defects, lower.multiplier,
-  )
-}
-
-proof fn running_pace_orders_paces(better: Tally, worse: Tally) {
-  require keeps_running_pace(better, worse), better.attended_minutes == worse.attended_minutes
-  require better.attended_minutes > 0
-  claim pace_units(better) >= pace_units(worse)
-
-  attended = better.attended_minutes
-  if worse.running_minutes > 0 and worse.earned_minutes > 0 {
-    rounding_keeps_order(
-      worse.earned_minutes.units * 10 * (attended - own_lost_minutes(worse)),
-      worse.running_minutes * attended,
-      better.earned_minutes.units * 10 * (attended - own_lost_minutes(better)),
-      better.running_minutes * attended,
-    )
-  }
-}
-
-proof fn available_pace_orders_paces(better: Tally, worse: Tally) {
-  require keeps_available_pace(better, worse), worse.running_minutes > 0, worse.attended_minutes > 0
-  claim pace_units(better) >= pace_units(worse)
-
-  compare_with_available_pace(worse)
-  rounding_keeps_order(
-    worse.earned_minutes.units * 10,
-    worse.available_minutes,
-    better.earned_minutes.units * 10,
-    better.available_minutes,
-  )
-  compare_with_available_pace(better)
-}
-
-// The pace is at least earned / available, and only differs with both lost and excused minutes.
-proof fn compare_with_available_pace(tally: Tally) {
-  require tally.running_minutes > 0, tally.attended_minutes > 0
-  claim pace_units(tally) >= rounded(tally.earned_minutes.units * 10, tally.available_minutes)
-  claim if own_lost_minutes(tally) == 0 or tally.available_minutes == tally.attended_minutes {
-    pace_units(tally) <= rounded(tally.earned_minutes.units * 10, tally.available_minutes)
-  }
-
-  earned = tally.earned_minutes.units * 10
-  numerator = earned * (tally.attended_minutes - own_lost_minutes(tally))
-  denominator = tally.running_minutes * tally.attended_minutes
-  excused = tally.attended_minutes - tally.available_minutes
-
-  // This is the gap between the two fractions, over their common denominator.
-  prove numerator * tally.available_minutes - earned * denominator
-    == earned * own_lost_minutes(tally) * excused
-  rounding_keeps_order(earned, tally.available_minutes, numerator, denominator)
-  if own_lost_minutes(tally) == 0 or excused == 0 {
-    rounding_keeps_order(numerator, denominator, earned, tally.available_minutes)
-  }
-}
-
-proof fn rounding_keeps_order(low: Int, low_per: Int, high: Int, high_per: Int) {
-  require low >= 0, high >= 0, low_per > 0, high_per > 0, low * high_per <= high * low_per
-  claim rounded(low, low_per) <= rounded(high, high_per)
 }
