@@ -37,6 +37,7 @@ import ./vehicles {
 part payroll, shift_totals
 part proofs/acceptance, proofs/minutes_once, proofs/on_time
 part proofs/other_shifts, proofs/own_idle, proofs/vehicles_once
+part proofs/real_bonuses_fit, proofs/shifts_cover_the_teams
 
 pub data Statement is Json {
   starts: ClockTime,

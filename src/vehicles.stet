@@ -1,6 +1,8 @@
 // Counts the vehicles in the shift reports, by model.
 import ./records { Count, ShiftReport, Week }
 
+part proofs/no_shift_exceeds_the_week
+
 // A model that's left out counts as 0.
 pub spec fn count_in(vehicles: Map<Text, Count>, model: Str) -> Int { vehicles.get(model) else 0 }
 
@@ -58,11 +60,4 @@ pub fn add_up_reports(reports: [ShiftReport], shift: Text?) -> Map<Text, i128> {
   }
 
   totals
-}
-
-pub proof fn no_shift_exceeds_the_week(week: Week, shift: Text?) {
-  require reports_fit_the_week(week)
-  claim every model: Text {
-    count_earned_on(week, shift, model) <= count_in(week.vehicles, model)
-  }
 }
