@@ -35,9 +35,14 @@ import ./vehicles {
 }
 
 part payroll, shift_totals
-part proofs/acceptance, proofs/minutes_once, proofs/on_time
-part proofs/other_shifts, proofs/own_idle, proofs/vehicles_once
-part proofs/real_bonuses_fit, proofs/shifts_cover_the_teams
+part proofs/added_entry_is_still_paid
+part proofs/each_minute_is_paid_once
+part proofs/grace_gives_the_same_pay
+part proofs/no_team_excuses_another
+part proofs/no_vehicle_is_earned_twice
+part proofs/other_shifts_change_nothing
+part proofs/real_bonuses_fit
+part proofs/shifts_cover_the_teams
 
 pub data Statement is Json {
   starts: ClockTime,

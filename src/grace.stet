@@ -5,7 +5,9 @@ import ./checks {
 import ./clock { ClockTime }
 import ./records { GraceMinutes, Plant, ShiftReport, Stint, Week }
 
-part proofs/credits, proofs/overtime, proofs/punctual_minutes
+part proofs/credits_are_the_minutes_owed
+part proofs/grace_gives_the_same_minutes
+part proofs/overtime_changes_no_credit
 
 // A stint that begins within the grace counts from its shift's start, and any other as entered.
 data Arrival { stint: Stint, counts_from: ClockTime }

@@ -1,7 +1,7 @@
 // The plant's bonus curve and quality multipliers.
 import json { Json }
 
-part proofs/scheme_order
+part proofs/better_never_pays_less
 
 pub type Pesos = Decimal(2)
 pub type Percent = Decimal(2)

@@ -7,7 +7,8 @@ import ./records { Plant, Stint, Stoppage, Week, minutes_in_week }
 import ./shares { minutes_attended, minutes_worked }
 
 part stoppage_summary, specs/stoppage_minutes
-part proofs/added_stoppage, proofs/headcounts
+part proofs/downtime_never_shrinks
+part proofs/headcounts_add_up
 
 // The stoppages that stopped a team. An excused minute belongs to the first of other people's that
 // covers it, and an own idle minute to the first of the team's own.

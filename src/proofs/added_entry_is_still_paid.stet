@@ -1,13 +1,9 @@
 // The laws in fairness.stet compare two weeks that were both accepted. These two say that the
-// second week is accepted, so that a refusal can't stand in for a loss.
+// second week is accepted, so that a refusal can't stand in for a loss. The stoppage or the defect
+// that's added may be anybody's, and costs no team but the one that caused it.
 part of bonus
 
-pub proof fn stoppage_elsewhere_is_still_paid(
-  plant: Plant,
-  without: Week,
-  with_it: Week,
-  at: Size,
-) {
+pub proof fn added_stoppage_is_still_paid(plant: Plant, without: Week, with_it: Week, at: Size) {
   require adds_stoppage(without, with_it, at), has_same_vehicles(without, with_it)
   require is_valid_stoppage(plant, with_it, with_it.stoppages[at])
   require not any report in with_it.shift_reports { is_built_within(report, with_it.stoppages[at]) }
@@ -46,7 +42,7 @@ pub proof fn stoppage_elsewhere_is_still_paid(
   }
 }
 
-pub proof fn defect_elsewhere_is_still_paid(plant: Plant, without: Week, with_it: Week, at: Size) {
+pub proof fn added_defect_is_still_paid(plant: Plant, without: Week, with_it: Week, at: Size) {
   require adds_defect(without, with_it, at), has_same_vehicles(without, with_it)
   require is_valid_defect(plant, with_it.defects[at])
   require can_run_as_credited(plant, with_it)

@@ -1,4 +1,5 @@
-// Shows how one more stoppage changes a team's excused and own idle minutes.
+// Shows that one more stoppage never lowers a team's excused and own idle minutes taken together,
+// and that another team's leaves the own idle ones alone. The laws about bonuses build on this.
 part of stoppages
 
 pub proof fn one_more_stoppage(plant: Plant, without: Week, with_it: Week, at: Size, team: Text) {
