@@ -14,7 +14,9 @@ import ./grace {
   comes_within_grace, grace_gives_the_same_minutes, has_same_minutes, has_same_starts,
   late_week_is_well_formed, same_starts_credit_the_same, with_grace,
 }
-import ./pay { TooLarge, keeping_pace_keeps_the_bonus, most_real_minutes }
+import ./pay {
+  TooLarge, keeping_pace_keeps_the_bonus, most_real_centavos_a_minute, most_real_minutes,
+}
 import ./records { Plant, ShiftReport, Stint, Team, Week }
 import ./scheme { Pesos, has_real_size }
 import ./shares {
@@ -212,7 +214,7 @@ fn team_bonuses(plant: Plant, week: Week, credits: [Stint]) -> List<TeamBonus> {
   claim if succeeds and is_of_real_size(plant, week) {
     result.size == plant.teams.size and every at, team in result {
       team.assessment.pay.bonus.units
-        <= 2_000_000_000 * minutes_attended(week.attendance, plant.teams[at].name)
+        <= most_real_centavos_a_minute * minutes_attended(week.attendance, plant.teams[at].name)
     }
   }
 
@@ -260,7 +262,7 @@ fn team_bonus(plant: Plant, week: Week, team: Team, credits: [Stint]) -> TeamBon
   claim terminates
   claim if succeeds and has_real_size(plant.scheme) and has_real_figures(week, team) {
     result.assessment.pay.bonus.units
-      <= 2_000_000_000 * minutes_attended(week.attendance, team.name)
+      <= most_real_centavos_a_minute * minutes_attended(week.attendance, team.name)
   }
 
   assessment = assess(plant, week, team)

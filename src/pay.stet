@@ -42,6 +42,11 @@ pub data TooLarge {}
 // Up to this many minutes, none is too large. That's a 48-hour week for over 300,000 workers.
 pub const most_real_minutes = 1_000_000_000
 
+// No real bonus comes to more than this for each minute attended. It's a million pesos an hour,
+// rounded up to two million centavos a minute, times a multiplier of 1,000. Over
+// `most_real_minutes`, that still fits in an Int, and so the grand total does.
+pub const most_real_centavos_a_minute = 2_000_000_000
+
 pub fn pay_for(scheme: Scheme, tally: Tally) -> Pay {
   claim if succeeds { result.bonus >= 0 }
   claim if succeeds and tally.attended_minutes == 0 { result.bonus == 0 }
@@ -49,7 +54,7 @@ pub fn pay_for(scheme: Scheme, tally: Tally) -> Pay {
 
   // The bound on the bonus is only there to show that the grand total fits too.
   claim if schemes.has_real_size(scheme) and has_real_minutes(tally) {
-    succeeds and result.bonus.units <= 2_000_000_000 * tally.attended_minutes
+    succeeds and result.bonus.units <= most_real_centavos_a_minute * tally.attended_minutes
   }
 
   efficiency = efficiency_of(tally)
@@ -68,7 +73,7 @@ pub fn pay_for(scheme: Scheme, tally: Tally) -> Pay {
 
   // A caller's release doesn't find this bound without the steps.
   prove if schemes.has_real_size(scheme) {
-    bonus.units <= 2_000_000_000 * tally.attended_minutes
+    bonus.units <= most_real_centavos_a_minute * tally.attended_minutes
   } by {
     prove pesos_per_hour <= 1_000_000 and multiplier <= 1000
 

@@ -7,7 +7,7 @@ import ./earnings {
 }
 import ./pay {
   Pay, Tally, TooLarge, follows_scheme, is_no_worse, keeping_pace_keeps_the_bonus,
-  most_real_minutes, own_lost_minutes, pay_for,
+  most_real_centavos_a_minute, most_real_minutes, own_lost_minutes, pay_for,
 }
 import ./records { Defect, Plant, Stint, Stoppage, Team, Week }
 import ./scheme { has_real_size }
@@ -45,7 +45,8 @@ internal fn assess(plant: Plant, week: Week, team: Team) -> Assessment {
   claim if can_be_assessed(plant, week, team)
       and has_real_size(plant.scheme)
       and has_real_figures(week, team) {
-    succeeds and result.pay.bonus.units <= 2_000_000_000 * result.tally.attended_minutes
+    succeeds
+      and result.pay.bonus.units <= most_real_centavos_a_minute * result.tally.attended_minutes
   }
 
   name = team.name
