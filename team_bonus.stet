@@ -2,10 +2,10 @@
 pub module
 
 import ./src/bonus
-import ./src/checks
 import ./src/clock
 import ./src/earnings
 import ./src/pay
+import ./src/problems
 import ./src/records
 import ./src/report
 import ./src/scheme
@@ -64,8 +64,8 @@ pub type WorkerPay = bonus.WorkerPay
 pub type TeamPart = bonus.TeamPart
 
 // Why a week is refused.
-pub type Problem = checks.Problem
-pub type Entry = checks.Entry
+pub type Problem = problems.Problem
+pub type Entry = problems.Entry
 pub type TooLarge = pay.TooLarge
 
 // The kinds of figure.

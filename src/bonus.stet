@@ -1,9 +1,9 @@
 // Turns a week's records into its bonus statement. Callers reach it through team_bonus.stet.
 import json { Json }
 import ./checks {
-  Listing, Problem, check_records, counts_no_minute_twice, has_distinct_names, has_shifts,
-  is_built_within, is_countable, is_in_records, is_team, is_valid_defect, is_valid_stoppage,
-  is_well_formed, listings_of, shares_only_across_shifts,
+  Listing, check_records, counts_no_minute_twice, has_distinct_names, has_shifts, is_built_within,
+  is_countable, is_in_records, is_team, is_valid_defect, is_valid_stoppage, is_well_formed,
+  listings_of, shares_only_across_shifts,
 }
 import ./clock { ClockTime }
 import ./earnings {
@@ -17,6 +17,7 @@ import ./grace {
 import ./pay {
   TooLarge, keeping_pace_keeps_the_bonus, most_real_centavos_a_minute, most_real_minutes,
 }
+import ./problems { Problem }
 import ./records { Plant, ShiftReport, Stint, Team, Week }
 import ./scheme { Pesos, has_real_size }
 import ./shares {

@@ -1,7 +1,7 @@
 // Who bears a defect's rework, and the time that its repair takes.
 import ./bonus { calculate }
-import ./checks { Problem }
 import ./pay { Tally, TooLarge }
+import ./problems { Problem }
 import ./records { Defect, Week }
 import ./samples {
   all_day, all_week, assess_a_and_b, assess_chassis, assess_trim, bonuses, efficiency_and_bonus,

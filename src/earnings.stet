@@ -1,7 +1,7 @@
 // Finds the standard minutes that a team earned from its shift's mix of models, or the line's.
 import json { Json }
-import ./checks { Problem }
 import ./pay { EarnedMinutes, StandardMinutes, TooLarge }
+import ./problems { Problem }
 import ./records { Count, Station, Team, Week }
 import ./vehicles {
   add_up_reports, count_earned_on, has_same_vehicles, no_shift_exceeds_the_week,

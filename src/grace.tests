@@ -1,7 +1,7 @@
 // Late arrivals on the two-shift line. The late worker is A1's first, whose id is "A1-1".
 import json
 import ./bonus { Statement, calculate }
-import ./checks { Problem }
+import ./problems { Problem }
 import ./records { Defect }
 import ./report { explain }
 import ./samples {

@@ -2,7 +2,7 @@
 // minutes.
 import json
 import ./bonus { Statement, calculate }
-import ./checks { Problem }
+import ./problems { Problem }
 import ./records { Defect, Plant, ShiftReport, Stoppage, Week }
 import ./report { explain }
 import ./samples { line_stoppage, sample_plant, stint }

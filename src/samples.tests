@@ -1,9 +1,9 @@
 // The plants, weeks and helpers that several files of tests share.
 import json
 import ./bonus { Statement, calculate }
-import ./checks { Problem }
 import ./clock { ClockTime }
 import ./pay { EarnedMinutes }
+import ./problems { Problem }
 import ./records {
   Count, Defect, GraceMinutes, Plant, ShiftReport, Station, Stint, Stoppage, Team, Week,
 }

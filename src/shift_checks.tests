@@ -1,6 +1,6 @@
 // Which shift reports are refused, and which attendance they have to cover.
 import ./bonus { calculate }
-import ./checks { Problem }
+import ./problems { Problem }
 import ./records { Stoppage, Week }
 import ./samples {
   bonuses, empty_report, line_stoppage, refusal_of, sample_plant, sample_week, stays_on_in,

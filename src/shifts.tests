@@ -1,6 +1,6 @@
 // Which vehicles and minutes count for a team on a shift, and for a team without one.
 import ./bonus { ShiftBonus, Statement, calculate }
-import ./checks { Problem }
+import ./problems { Problem }
 import ./records { Count, Defect, Plant, ShiftReport, Station, Stoppage, Team, Week }
 import ./samples {
   bonuses, efficiency_and_bonus, empty_report, evening_stoppage_week, evening_suvs_week,

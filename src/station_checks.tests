@@ -1,6 +1,7 @@
 // Which teams may list the same station.
 import ./bonus { calculate }
-import ./checks { Problem, check_records }
+import ./checks { check_records }
+import ./problems { Problem }
 import ./records { Station }
 import ./samples {
   bonuses, refusal_of, sample_plant, sample_week, station, two_shift_plant, two_shift_week,

@@ -1,6 +1,6 @@
 // Which of a stoppage's minutes are excused, and which a team bears as its own idle minutes.
 import ./bonus { Statement, calculate }
-import ./checks { Problem }
+import ./problems { Problem }
 import ./samples {
   Weekday, all_day, assess_a_and_b, assess_chassis, assess_trim, bonuses, four_hours_by_a,
   line_stoppage, one_shift_week, pace_and_bonus, sample_plant, sample_week, stint, stoppage_on,

@@ -1,6 +1,6 @@
 // Works out one team's bonus, and keeps the records that explain it.
 import json { Json }
-import ./checks { Problem, is_countable }
+import ./checks { is_countable }
 import ./earnings {
   ModelWork, earned_units, has_standards, itemizes_work, lacks_standard, total_earned,
   work_by_model,
@@ -9,6 +9,7 @@ import ./pay {
   Pay, Tally, TooLarge, follows_scheme, is_no_worse, keeping_pace_keeps_the_bonus,
   most_real_centavos_a_minute, most_real_minutes, own_lost_minutes, pay_for,
 }
+import ./problems { Problem }
 import ./records { Defect, Plant, Stint, Stoppage, Team, Week }
 import ./scheme { has_real_size }
 import ./shares { minutes_attended }
