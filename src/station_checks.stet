@@ -22,20 +22,6 @@ pub spec fn shares_only_across_shifts(listings: [Listing]) -> Bool {
   }
 }
 
-// Says that two listings of the station that the problem names clash in just that way.
-spec fn is_in_listings(problem: Problem, listings: [Listing]) -> Bool {
-  any later, b in listings {
-    any a in listings[..later] {
-      a.station.name == b.station.name and match problem {
-        :repeated_station(name) => name == b.station.name and not are_on_different_shifts(a, b)
-        :standards_differ(name) =>
-          name == b.station.name and a.station.standard_minutes != b.station.standard_minutes
-        else => false
-      }
-    }
-  }
-}
-
 fn check_stations(teams: [Team]) {
   claim succeeds == shares_only_across_shifts(listings_of(teams))
   claim if fails Problem(problem) { is_in_listings(problem, listings_of(teams)) }
