@@ -154,6 +154,14 @@ spec fn is_last_to_end(position: Size?, stoppages: [Stoppage], first: Int, last:
 }
 
 // For each minute of the week, finds the last to end of the whole line's stoppages that have begun.
+//
+// That's the only one that a report which begins in the minute has to be compared with. To hold the
+// report, a stoppage must have begun by then and must last to the report's end, so if any does, the
+// last to end does.
+//
+// Without the table, each report would be compared with each stoppage. test/large.sh has 20,160
+// reports and 2,000 stoppages, which make 40 million pairs. The table takes one pass over the
+// stoppages and one over the week's minutes, and then each report takes one lookup.
 fn last_ending_stoppages(week: Week) -> List<Size?> {
   proved require every each in week.stoppages { lies_in_week(week, each.from, each.to) }
   claim never panics
