@@ -1,5 +1,6 @@
 // Refuses records that would pay the wrong amount if they were taken at their word.
 import ./clock { ClockTime }
+import ./overlaps { Span, first_overlap }
 import ./problems { Entry, Problem }
 import ./records {
   Defect, Plant, ShiftReport, Station, Stint, Stoppage, Team, Week, minutes_in_week,
@@ -86,26 +87,8 @@ fn check_overlaps(attendance: [Stint]) {
       and share_a_minute(attendance, worker, first, second)
   }
 
-  var positions_by_worker = Map<Text, List<Size>>()
-  for later, stint in attendance {
-    invariant counts_no_minute_twice(attendance[..later])
-    invariant every earlier in 0..later {
-      positions_by_worker.get(attendance[earlier].worker) is some(seen) and seen.has(earlier)
-    }
-
-    invariant every worker, seen in positions_by_worker {
-      every earlier in seen { earlier < later and attendance[earlier].worker == worker }
-    }
-
-    edit positions = positions_by_worker.get_or_insert(stint.worker, [])
-    if positions.first_where(at => overlaps(attendance[at], stint)) is some(earlier) {
-      fail Problem.overlap(stint.worker, :attendance(earlier), :attendance(later))
-    }
-
-    positions.push(later)
+  spans = attendance.map(stint => Span { owner: stint.worker, from: stint.from, to: stint.to })
+  if first_overlap(spans) is some((earlier, later)) {
+    fail Problem.overlap(attendance[later].worker, :attendance(earlier), :attendance(later))
   }
-}
-
-fn overlaps(a: Stint, b: Stint) -> Bool {
-  a.from.minute < b.to.minute and b.from.minute < a.to.minute
 }

@@ -38,28 +38,10 @@ fn check_report_overlaps(reports: [ShiftReport]) {
       and report_the_same_minute(reports, shift, first, second)
   }
 
-  var positions_by_shift = Map<Text, List<Size>>()
-  for later, report in reports {
-    invariant reports_no_minute_twice(reports[..later])
-    invariant every earlier in 0..later {
-      positions_by_shift.get(reports[earlier].shift) is some(seen) and seen.has(earlier)
-    }
-
-    invariant every shift, seen in positions_by_shift {
-      every earlier in seen { earlier < later and reports[earlier].shift == shift }
-    }
-
-    edit positions = positions_by_shift.get_or_insert(report.shift, [])
-    if positions.first_where(at => reports_overlap(reports[at], report)) is some(earlier) {
-      fail Problem.reports_overlap(report.shift, :shift_report(earlier), :shift_report(later))
-    }
-
-    positions.push(later)
+  spans = reports.map(report => Span { owner: report.shift, from: report.from, to: report.to })
+  if first_overlap(spans) is some((earlier, later)) {
+    fail Problem.reports_overlap(reports[later].shift, :shift_report(earlier), :shift_report(later))
   }
-}
-
-fn reports_overlap(a: ShiftReport, b: ShiftReport) -> Bool {
-  a.from.minute < b.to.minute and b.from.minute < a.to.minute
 }
 
 fn check_vehicles(week: Week) {
