@@ -181,28 +181,27 @@ pub fn statement_of(plant: Plant, week: Week) -> Statement {
   claim terminates
 
   check_records(plant, week)
-  credited = with_grace(plant, week)
-  credits = credited.attendance[week.attendance.size..]
-  teams = team_bonuses(plant, credited, credits)
-  prove if is_of_real_size(plant, credited) {
+  as_paid = with_grace(plant, week)
+  teams = team_bonuses(plant, as_paid, first_credit: week.attendance.size)
+  prove if is_of_real_size(plant, as_paid) {
     teams.sum(team => team.assessment.pay.bonus.units) <= Int.max_value()
   } by {
-    real_bonuses_fit(plant, credited, teams)
+    real_bonuses_fit(plant, as_paid, teams)
   }
 
   total = grand_total(teams)
   workers = pay_by_worker(week.workers, teams)
-  prove every worker in workers { is_paid_each_minute_once(worker, credited.attendance) } by {
-    each_minute_is_paid_once(plant, credited, teams, worker)
+  prove every worker in workers { is_paid_each_minute_once(worker, as_paid.attendance) } by {
+    each_minute_is_paid_once(plant, as_paid, teams, worker)
   }
 
   shifts = shift_bonuses(teams, week.shift_reports)
   Statement { starts: week.starts, teams, shifts, workers, total }
 }
 
-// Here and below, `week` is as it's paid, so its attendance includes the credits.
-fn team_bonuses(plant: Plant, week: Week, credits: [Stint]) -> List<TeamBonus> {
-  proved require is_countable(week), ends_with_credits(week, credits)
+// Here and below, `week` is as it's paid, so its attendance from `first_credit` on is by grace.
+fn team_bonuses(plant: Plant, week: Week, first_credit: Size) -> List<TeamBonus> {
+  proved require is_countable(week), first_credit <= week.attendance.size
   claim never panics
   claim if succeeds {
     every team in result {
@@ -229,7 +228,7 @@ fn team_bonuses(plant: Plant, week: Week, credits: [Stint]) -> List<TeamBonus> {
   claim if succeeds {
     every team in result {
       is_fair_split(team.shares, team.assessment.pay.bonus, week.attendance, team.assessment.team)
-        and shows_credits(team.shares, credits, team.assessment.team)
+        and shows_credits(team.shares, week.attendance[first_credit..], team.assessment.team)
         and is_split_in_order(team.shares, team.assessment.pay.bonus)
     }
   }
@@ -249,16 +248,11 @@ fn team_bonuses(plant: Plant, week: Week, credits: [Stint]) -> List<TeamBonus> {
     succeeds
   }
 
-  plant.teams.map(team => team_bonus(plant, week, team, credits))
+  plant.teams.map(team => team_bonus(plant, week, team, first_credit))
 }
 
-spec fn ends_with_credits(week: Week, credits: [Stint]) -> Bool {
-  credits.size <= week.attendance.size
-    and week.attendance[week.attendance.size - credits.size..] == credits
-}
-
-fn team_bonus(plant: Plant, week: Week, team: Team, credits: [Stint]) -> TeamBonus {
-  proved require is_countable(week), ends_with_credits(week, credits)
+fn team_bonus(plant: Plant, week: Week, team: Team, first_credit: Size) -> TeamBonus {
+  proved require is_countable(week), first_credit <= week.attendance.size
   claim never panics
   claim terminates
   claim if succeeds and has_real_size(plant.scheme) and has_real_figures(week, team) {
@@ -267,7 +261,7 @@ fn team_bonus(plant: Plant, week: Week, team: Team, credits: [Stint]) -> TeamBon
   }
 
   assessment = assess(plant, week, team)
-  shares = share_out(assessment.pay.bonus, week.attendance, team.name, credits)
+  shares = share_out(assessment.pay.bonus, week.attendance, team.name, first_credit)
   TeamBonus { assessment, shares }
 }
 

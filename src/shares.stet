@@ -72,27 +72,27 @@ pub spec fn is_split_in_order(shares: [Share], bonus: Pesos) -> Bool {
 }
 
 // Returns the shares in order of worker id. That order also breaks a tie for a leftover centavo, so
-// the order of the attendance records changes nothing. `credits` is the part of the attendance that
-// was credited by grace.
+// the order of the attendance records changes nothing. The attendance from `first_credit` on was
+// credited by grace.
 internal fn share_out(
   bonus: Pesos,
   attendance: [Stint],
   team: Str,
-  credits: [Stint] = [],
+  first_credit: Size,
 ) -> List<Share> {
   proved require bonus >= 0, bonus == 0 or minutes_attended(attendance, team) > 0
   proved require minutes_attended(attendance, team) <= Size.largest()
-  proved require minutes_attended(credits, team) <= Size.largest()
+  proved require first_credit <= attendance.size
   claim never panics
   claim is_fair_split(result, bonus, attendance, team)
-  claim shows_credits(result, credits, team)
+  claim shows_credits(result, attendance[first_credit..], team)
   claim is_split_in_order(result, bonus)
 
   workers = minutes_by_worker(attendance, team).entry_list().sorted_by(entry => entry.key[..])
   if workers.is_empty() { return [] }
   amounts = bonus.split_by_weights(workers.map(entry => Int(entry.value)))
     else panic("each stint lasts at least a minute")
-  credited = minutes_by_worker(credits, team)
+  credited = minutes_by_worker(attendance[first_credit..], team)
   List.filled_by(workers.size, at => Share {
     worker: workers[at].key,
     minutes: workers[at].value,
