@@ -1,4 +1,5 @@
 // Turns a week's records into its bonus statement. Callers reach it through team_bonus.stet.
+// Read `statement_of` for the steps, and `calculate` for what they promise.
 import json { Json }
 import ./checks {
   Listing, check_records, counts_no_minute_twice, has_distinct_names, has_shifts, is_built_within,
@@ -37,7 +38,7 @@ import ./vehicles {
   reports_fit_the_week,
 }
 
-part payroll, shift_totals
+part payroll, shift_totals, specs/promises
 part proofs/added_entry_is_still_paid
 part proofs/each_minute_is_paid_once
 part proofs/grace_gives_the_same_pay
@@ -55,17 +56,6 @@ pub data Statement is Json {
   total: Pesos,
 } where lists_each_sharer(workers, teams), "must list each worker who has a share"
 
-fn lists_each_sharer(workers: [WorkerPay], teams: [TeamBonus]) -> Bool {
-  claim result == every team in teams {
-    every share in team.shares {
-      any worker in workers { worker.id == share.worker }
-    }
-  }
-
-  ids = Set.of(workers.map(worker => worker.id))
-  teams.all(team => team.shares.all(share => ids.has(share.worker)))
-}
-
 pub data TeamBonus is Json { assessment: Assessment, shares: List<Share> }
 
 pub data WorkerPay is Json { id: Text, name: Text, parts: List<TeamPart> = [], total: Pesos = 0 }
@@ -73,109 +63,7 @@ pub data WorkerPay is Json { id: Text, name: Text, parts: List<TeamPart> = [], t
 // What a worker gets from one team.
 pub data TeamPart is Json { team: Text, minutes: Size, amount: Pesos }
 
-// These are all of the reasons to find a problem in the records.
-pub spec fn is_valid(plant: Plant, week: Week) -> Bool {
-  is_well_formed(plant, week)
-    and every team in plant.teams { can_be_assessed(plant, with_grace(plant, week), team) }
-}
-
-// Larger records may be paid too, if their figures fit.
-pub spec fn is_of_real_size(plant: Plant, week: Week) -> Bool {
-  has_real_size(plant.scheme)
-    and plant.teams.sum(team => minutes_attended(week.attendance, team.name)) <= most_real_minutes
-    and every team in plant.teams { has_real_figures(week, team) }
-}
-
-// Fails with a `checks.Problem` if the records can't be right, or with `pay.TooLarge`.
-pub fn calculate(plant: Plant, week: Week) -> Statement {
-  spec as_paid = with_grace(plant, week)
-
-  claim never panics
-  claim terminates
-  claim if is_valid(plant, week) and is_of_real_size(plant, as_paid) { succeeds }
-  claim if fails Problem(_) { not is_valid(plant, week) }
-  claim if fails Problem(problem) {
-    is_in_records(problem, plant, week)
-      or any team in plant.teams { is_true_of_team(problem, plant, as_paid, team) }
-  }
-
-  claim if succeeds {
-    is_valid(plant, week) and is_countable(as_paid) and counts_no_minute_twice(as_paid.attendance)
-  }
-
-  // Nobody is paid for vehicles that were all built within one stoppage of the whole line.
-  claim if succeeds {
-    every report in week.shift_reports {
-      every stoppage in week.stoppages {
-        stoppage.stopped is not none
-          or report.from.minute < stoppage.from.minute
-          or report.to.minute > stoppage.to.minute
-          or every _, count in report.vehicles { count == 0 }
-      }
-    }
-  }
-
-  claim if succeeds {
-    result.starts == week.starts and result.teams.size == plant.teams.size
-  }
-
-  // The laws in proofs/fairness.stet are about `assess`, and this carries them to the statement.
-  claim if succeeds {
-    every at, team in plant.teams {
-      result.teams[at].assessment == assess(plant, as_paid, team)
-        and is_assessment_of(result.teams[at].assessment, plant, as_paid, team)
-    }
-  }
-
-  claim if succeeds {
-    every team in result.teams { bears_its_idle_minutes(team.assessment, plant, as_paid) }
-  }
-
-  claim if succeeds {
-    every team in result.teams {
-      team.assessment.pay.bonus >= 0
-        and is_fair_split(
-          team.shares, team.assessment.pay.bonus, as_paid.attendance, team.assessment.team,
-        )
-    }
-  }
-
-  claim if succeeds {
-    every team in result.teams {
-      shows_credits(team.shares, as_paid.attendance[week.attendance.size..], team.assessment.team)
-        and is_split_in_order(team.shares, team.assessment.pay.bonus)
-    }
-  }
-
-  claim if succeeds {
-    lists_everyone_once(result.workers, week.workers) and every worker in result.workers {
-      worker.total >= 0 and is_paid_their_shares(worker, result.teams)
-    }
-  }
-
-  claim if succeeds {
-    every worker in result.workers { is_paid_each_minute_once(worker, as_paid.attendance) }
-  }
-
-  claim if succeeds {
-    result.total.units == result.teams.sum(team => team.assessment.pay.bonus.units)
-      and result.total.units == result.workers.sum(worker => worker.total.units)
-  }
-
-  claim if succeeds {
-    lists_each_shift(result.shifts.map(shift => shift.name), result.teams)
-      and every shift in result.shifts { is_summary_of(shift, result.teams, week.shift_reports) }
-  }
-
-  claim if succeeds and has_shifts(plant) {
-    result.total.units == result.shifts.sum(shift => shift.bonus.units)
-  }
-
-  statement_of(plant, week)
-}
-
-// This is apart from `calculate` because a caller's proofs get stuck on the claims there, at
-// `with_grace`. So team_bonus.stet calls this, and claims to be the same as `calculate`.
+// Fails with a `Problem` if the records can't be right, or with `TooLarge`.
 pub fn statement_of(plant: Plant, week: Week) -> Statement {
   claim never panics
   claim terminates
@@ -199,40 +87,86 @@ pub fn statement_of(plant: Plant, week: Week) -> Statement {
   Statement { starts: week.starts, teams, shifts, workers, total }
 }
 
+// These claims aren't on `statement_of`, because a caller's proofs get stuck on them, at
+// `with_grace`. So team_bonus.stet calls that, and claims to be the same as this. The promises that
+// compare two weeks are in proofs/.
+pub fn calculate(plant: Plant, week: Week) -> Statement {
+  spec as_paid = with_grace(plant, week)
+
+  // Any records get an answer.
+  claim never panics
+  claim terminates
+
+  // A week is refused only for its size or for a mistake, and the mistake that's named is there.
+  claim if is_valid(plant, week) and is_of_real_size(plant, as_paid) { succeeds }
+  claim if fails Problem(_) { not is_valid(plant, week) }
+  claim if fails Problem(problem) {
+    is_in_records(problem, plant, week)
+      or any team in plant.teams { is_true_of_team(problem, plant, as_paid, team) }
+  }
+
+  // No week with a mistake is paid, and no minute is counted twice, even by grace.
+  claim if succeeds {
+    is_valid(plant, week) and is_countable(as_paid) and counts_no_minute_twice(as_paid.attendance)
+  }
+
+  // Nobody is paid for vehicles that were all built within one stoppage of the whole line.
+  claim if succeeds { no_stoppage_holds_a_report_with_vehicles(week) }
+
+  // Each team's figures follow from the records. The laws in proofs/fairness.stet are about
+  // `assess`, and this carries them to the statement.
+  claim if succeeds {
+    result.starts == week.starts and result.teams.size == plant.teams.size
+  }
+
+  claim if succeeds {
+    every at, team in plant.teams {
+      result.teams[at].assessment == assess(plant, as_paid, team)
+        and is_assessment_of(result.teams[at].assessment, plant, as_paid, team)
+    }
+  }
+
+  // A team with own idle minutes is never paid as wholly excused.
+  claim if succeeds {
+    every team in result.teams { bears_its_idle_minutes(team.assessment, plant, as_paid) }
+  }
+
+  // Workers share by their minutes, the shares add up to the bonus, and none is negative.
+  claim if succeeds { splits_each_bonus_fairly(result.teams, as_paid) }
+
+  // A share shows its minutes by grace, and only minutes and ids decide the leftover centavos.
+  claim if succeeds {
+    orders_shares_and_shows_credits(result.teams, as_paid.attendance[week.attendance.size..])
+  }
+
+  // Each worker is listed once, and gets the sum of their shares, for each of their minutes once.
+  claim if succeeds { pays_everyone_their_shares(result, week) }
+  claim if succeeds {
+    every worker in result.workers { is_paid_each_minute_once(worker, as_paid.attendance) }
+  }
+
+  // Each shift has one line, with its own teams, bonus and reports.
+  claim if succeeds { summarizes_each_shift(result, week) }
+
+  // The grand total is the same by team, by worker and by shift.
+  claim if succeeds {
+    result.total.units == result.teams.sum(team => team.assessment.pay.bonus.units)
+      and result.total.units == result.workers.sum(worker => worker.total.units)
+  }
+
+  claim if succeeds and has_shifts(plant) {
+    result.total.units == result.shifts.sum(shift => shift.bonus.units)
+  }
+
+  statement_of(plant, week)
+}
+
 // Here and below, `week` is as it's paid, so its attendance from `first_credit` on is by grace.
 fn team_bonuses(plant: Plant, week: Week, first_credit: Size) -> List<TeamBonus> {
   proved require is_countable(week), first_credit <= week.attendance.size
   claim never panics
-  claim if succeeds {
-    every team in result {
-      are_payable(team.shares, week.workers)
-        and team.assessment.pay.bonus >= 0
-        and team.shares.sum(share => share.amount.units) == team.assessment.pay.bonus.units
-    }
-  }
 
-  claim if succeeds and is_of_real_size(plant, week) {
-    result.size == plant.teams.size and every at, team in result {
-      team.assessment.pay.bonus.units
-        <= most_real_centavos_a_minute * minutes_attended(week.attendance, plant.teams[at].name)
-    }
-  }
-
-  claim if succeeds {
-    result.size == plant.teams.size and every at, team in plant.teams {
-      result[at].assessment == assess(plant, week, team)
-        and is_assessment_of(result[at].assessment, plant, week, team)
-    }
-  }
-
-  claim if succeeds {
-    every team in result {
-      is_fair_split(team.shares, team.assessment.pay.bonus, week.attendance, team.assessment.team)
-        and shows_credits(team.shares, week.attendance[first_credit..], team.assessment.team)
-        and is_split_in_order(team.shares, team.assessment.pay.bonus)
-    }
-  }
-
+  // Apart from its size, the week is refused just if a team has a problem, which is then named.
   claim if succeeds {
     every team in plant.teams { can_be_assessed(plant, week, team) }
   }
@@ -246,6 +180,37 @@ fn team_bonuses(plant: Plant, week: Week, first_credit: Size) -> List<TeamBonus>
   claim if is_of_real_size(plant, week)
       and every team in plant.teams { can_be_assessed(plant, week, team) } {
     succeeds
+  }
+
+  // Each team's figures follow from the records.
+  claim if succeeds {
+    result.size == plant.teams.size and every at, team in plant.teams {
+      result[at].assessment == assess(plant, week, team)
+        and is_assessment_of(result[at].assessment, plant, week, team)
+    }
+  }
+
+  // Each bonus is shared as `calculate` promises.
+  claim if succeeds {
+    splits_each_bonus_fairly(result, week)
+      and orders_shares_and_shows_credits(result, week.attendance[first_credit..])
+  }
+
+  // The totals add up, as each share is a known worker's, and a team's shares make its bonus.
+  claim if succeeds {
+    every team in result {
+      are_payable(team.shares, week.workers)
+        and team.assessment.pay.bonus >= 0
+        and team.shares.sum(share => share.amount.units) == team.assessment.pay.bonus.units
+    }
+  }
+
+  // A week of a real size isn't refused for its grand total.
+  claim if succeeds and is_of_real_size(plant, week) {
+    result.size == plant.teams.size and every at, team in result {
+      team.assessment.pay.bonus.units
+        <= most_real_centavos_a_minute * minutes_attended(week.attendance, plant.teams[at].name)
+    }
   }
 
   plant.teams.map(team => team_bonus(plant, week, team, first_credit))
@@ -279,4 +244,15 @@ fn grand_total(teams: [TeamBonus]) -> Pesos {
   }
 
   total
+}
+
+fn lists_each_sharer(workers: [WorkerPay], teams: [TeamBonus]) -> Bool {
+  claim result == every team in teams {
+    every share in team.shares {
+      any worker in workers { worker.id == share.worker }
+    }
+  }
+
+  ids = Set.of(workers.map(worker => worker.id))
+  teams.all(team => team.shares.all(share => ids.has(share.worker)))
 }
