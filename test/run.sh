@@ -22,6 +22,13 @@ examples=$(dirname "$0")/../examples
 expect_exit 0 "$PROGRAM" "$examples/plant.json" "$examples/week.json"
 diff "$examples/statement.txt" out
 
+# README.md shows some of those lines.
+sed -n '/^```text$/,/^```$/p' "$examples/../README.md" | grep -v -e '^```' -e '^\.\.\.$' > shown
+if grep -vxFf out shown; then
+  echo "README.md shows those lines, but the example doesn't print them"
+  exit 1
+fi
+
 sed 's/"Power"/"Powr"/' "$examples/week.json" > misspelled.json
 expect_exit 1 "$PROGRAM" "$examples/plant.json" misspelled.json
 expect_text err 'neither a team nor an outside cause'
