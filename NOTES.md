@@ -40,16 +40,11 @@ None.
 
 ## Other rules that a user would notice
 - Each attendance entry is a clocking in, so a worker who leaves and is back within the grace is
-  credited with the gap. A minute that they attended in any team wasn't missed, and isn't credited.
-- A missed minute that the grace of two entries covers is credited in the team of the earlier one.
+  credited with the gap.
 - An entry in overtime that's within the grace of a start is credited from that start, even for minutes
   between them that no report covers.
 - Grace is credited even where it lowers a bonus, as coming at the start would have.
-- A team whose every minute attended is excused gets the top of the curve, times its quality
-  multiplier, since any less could be a loss.
-- A team that repairs its own defect bears both the time and the deduction.
 - A team earns on all of its shift's reports, even those for hours in which nobody attended it.
-- A plant without shifts refuses any shift report, as its shift is unknown.
 - A shared station's standards are the same if they have the same models with the same minutes, in any
   order. A model that only one team lists is a difference, even if none was built.
 - A team's lines for models are in the order of the week's `vehicles`, without those that its shift
@@ -58,12 +53,9 @@ None.
 - Pace and rework are each rounded once, to 0.01%, and the hourly rate, the amount before quality and
   the bonus to the centavo. A half rounds up, and each step uses the rounded figure before it.
 - Shares are rounded down, and leftover centavos go to those who lost the most by that. A tie goes to
-  the id that sorts first as text, so "10" comes before "9". They fall anew with each bonus.
-- Overlapping attendance for a worker is refused, even within one team. Nothing is merged or guessed.
+  the id that sorts first as text, so "10" comes before "9".
 - A break that shouldn't count is left out of attendance. To pay it without counting it as available,
   enter it as a stoppage with an outside cause.
-- Attendance, stoppages and shift reports must lie within the week, so one that crosses its end has to
-  be split.
 - Times are whole minutes on the plant's clock, with no time zone. A plant near the border has to
   write a week in which its clocks change in just one of the two offsets.
 - A stoppage is excused for the workers who were in the team at the time. An excused minute is shown
@@ -73,14 +65,9 @@ None.
   has to list each team that was starved or blocked, and the times have to cover the restart.
 - A repair that was made while the team was stopped, but is entered with `repaired_by` and fits, comes
   off running twice.
-- A defect excuses only the team that repaired it. Other teams that waited for the repair lose bonus
-  for the vehicles, unless a stoppage is entered that names just them.
 - Each defect entry counts as one defect, even with 0 minutes of rework.
-- Names and ids must match exactly. An unknown worker, team, shift, cause or JSON field is refused,
-  and so are a repeated team or cause, and a station that's repeated other than on different shifts.
-- Every station needs a standard for each model that its team earns on. It may be 0. A team with no
-  stations earns no minutes.
-- A curve that falls, or a multiplier that rises with defects, is refused.
+- The command refuses an unknown JSON field.
+- A station's standard for a model may be 0. A team with no stations earns no minutes.
 - Standards and multipliers take up to three decimals, and pesos and percentages two. More are
   refused, not rounded. So is a figure too large to hold, which takes about 17 digits.
 - A saved statement is refused if somebody has a share but isn't among its workers. Its figures aren't
