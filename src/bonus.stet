@@ -25,17 +25,14 @@ import ./shares {
   Share, are_same_shares, is_fair_split, is_split_in_order, minutes_attended, minutes_worked,
   same_minutes_share_the_same, share_out, shows_credits,
 }
-import ./stoppages {
-  attendance_is_bounded, one_more_stoppage, own_idle_minutes, same_minutes_add_up_the_same,
-}
+import ./stoppages { one_more_stoppage, own_idle_minutes, same_minutes_add_up_the_same }
 import ./teams {
   Assessment, adds_defect, adds_stoppage, assess, available_minutes, bears_its_idle_minutes,
   can_be_assessed, defect_elsewhere_keeps_the_bonus, has_real_figures, is_assessment_of,
   is_true_of_team, running_minutes, stoppage_elsewhere_keeps_the_bonus,
 }
 import ./vehicles {
-  count_earned_on, count_in, has_same_vehicles, no_shift_exceeds_the_week, reported_count,
-  reports_fit_the_week,
+  count_earned_on, count_in, has_same_vehicles, reported_count, reports_fit_the_week,
 }
 
 part payroll, shift_totals, specs/promises

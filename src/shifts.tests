@@ -1,7 +1,7 @@
 // Which vehicles and minutes count for a team on a shift, and for a team without one.
-import ./bonus { ShiftBonus, Statement, calculate }
+import ./bonus { calculate }
 import ./problems { Problem }
-import ./records { Count, Defect, Plant, ShiftReport, Station, Stoppage, Team, Week }
+import ./records { Defect, Station, Week }
 import ./samples {
   bonuses, efficiency_and_bonus, empty_report, evening_stoppage_week, evening_suvs_week,
   stays_on_in, stoppage_on, time, two_shift_plant, two_shift_week, with_report, with_team_c,
