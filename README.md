@@ -98,6 +98,8 @@ under [The rules](#the-rules).
   week that's within the [limits](#limits-and-speed).
 - Each team's minutes, efficiency and bonus follow from the records by the formulas. The right models,
   stoppages and defects are listed for it, with the right minutes.
+- A team with own idle minutes is never paid as wholly excused. Its pace can still reach the top of
+  the curve, as when repairs for others leave it little time running.
 - No vehicle is earned twice at one station.
 - Each of a team's workers, and nobody else, has one share, which is less than a centavo from their
   exact part. The shares add up to the bonus exactly, and no bonus or share is negative.
